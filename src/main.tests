@@ -1,0 +1,63 @@
+// These tests run the real main on a simulated network and clock.
+import server/scenarios { checkpoint, send_sigterm, wait, write_bytes }
+
+with scenarios
+
+fn with_broker(scenario: fn()) {
+  scenarios.run(main, settings: ["--listen", "127.0.0.1:8090"], scenario)
+}
+
+// Sends text on the named connection, which stays open, and returns the answer. This takes 100 ms
+// of simulated time, or 200 ms if there's no answer.
+fn send(connection: Str, text: Str) -> Text {
+  write_bytes(connection, text, 200ms).bytes().utf8_lossy()
+}
+
+fn receive(connection: Str) -> Text { send(connection, "") }
+
+fn nanoseconds_from_now(offset: Duration) -> Int { (Clock.now() + offset).micros() * 1000 }
+
+test "a promise belongs to its station, and never moves back" {
+  with_broker(() => {
+    expect send("link", "promise A 50\npromise B 7\n") == "ok 50\nok 7\n"
+    expect send("spare", "promise A 20\npromise A 60\n") == "ok 50\nok 60\n"
+  })
+}
+
+test "a promise from a clock that's far ahead is refused" {
+  with_broker(() => {
+    soon = nanoseconds_from_now(9s)
+    expect send("link", "promise A {nanoseconds_from_now(12s)}\n") == "refused future\n"
+    expect send("link", "promise A {soon}\n") == "ok {soon}\n"
+  })
+}
+
+test "a bad line closes the connection" {
+  with_broker(() => {
+    reply = write_bytes("link", "hello\npromise A 1\n", 1s)
+    expect reply.bytes() == "error unknown command\n"
+    expect reply.is_closed()
+    expect send("long", "x".repeat(300_000)) == "error the line is too long\n"
+  })
+}
+
+test "a station may be silent for minutes, but a stranger may not" {
+  with_broker(() => {
+    expect send("link", "promise A 1\n") == "ok 1\n"
+    expect receive("stranger") == ""
+    wait(5m)
+    expect send("link", "promise A 2\n") == "ok 2\n"
+    expect receive("stranger") == "error silent for too long\n"
+  })
+}
+
+test "a shutdown doesn't wait for an idle station" {
+  with_broker(() => {
+    expect send("link", "promise A 1\n") == "ok 1\n"
+    since = checkpoint()
+    send_sigterm()
+    expect since.exit_codes() == [0]
+    expect checkpoint().at - since.at < 1000
+    expect receive("link") == "error shutting down\n"
+  })
+}

@@ -1,21 +1,43 @@
 // Parses the lines that clients send.
-import ./samples { Time }
+import ./samples { Block, Time }
 
 pub const max_line_size = 256 << 10
 const max_name_size = 32
+const max_block_size = 10_000
 
-pub type Command = promise(station: Text, time: Time)
+pub type Command = block(station: Text, block: Block) | promise(station: Text, time: Time)
 
 // `problem` is sent to the client, so it never quotes the line.
 pub data BadLine { problem: Text }
 
 pub fn parse(line: [u8]) -> Command fails BadLine {
   text = line.utf8() else fail BadLine { problem: "a line has to be UTF-8" }
-  match text.words().list() {
+  words = text.words().list()
+  match words {
+    ["block", station, start, step, _, ..] => {
+      :block(parse_name(station), parse_block(start, step, words[4..]))
+    }
+    ["block", ..] => fail BadLine { problem: "expected: block STATION START STEP VALUE..." }
     ["promise", station, time] => :promise(parse_name(station), parse_time(time))
     ["promise", ..] => fail BadLine { problem: "expected: promise STATION TIME" }
     else => fail BadLine { problem: "unknown command" }
   }
+}
+
+fn parse_block(start: Str, step: Str, values: [Str]) -> Block fails BadLine {
+  if values.size > max_block_size {
+    fail BadLine { problem: "a block has at most {max_block_size} values" }
+  }
+
+  spacing = parse_time(step)
+  if spacing == 0 { fail BadLine { problem: "a block's step is at least 1" } }
+  Block.evenly_spaced(parse_time(start), spacing, values.map(parse_value))
+    else fail BadLine { problem: "the block ends after 9e18" }
+}
+
+fn parse_value(word: Str) -> i32 fails BadLine {
+  if word.to_int() is some(number) and i32.of(number) is some(value) { return value }
+  fail BadLine { problem: "a value is a signed 32-bit integer" }
 }
 
 fn parse_name(word: Str) -> Text fails BadLine {

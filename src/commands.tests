@@ -22,6 +22,32 @@ test "a malformed promise is rejected" {
   )
 }
 
+test "a block's values are a step apart" {
+  :block(station, block) = parse("block A 100 25 7 -2147483648 2147483647") else panic("no block")
+  expect station == "A"
+  expect block.samples.map(sample => sample.time) == [100, 125, 150]
+  expect block.samples.map(sample => sample.value) == [7, -2147483648, 2147483647]
+}
+
+test "a malformed block is rejected" {
+  expect is_rejected(
+    each(
+      "block A 100 25",
+      "block A 100 0 1",
+      "block A 100 -1 1",
+      "block A 100 25 1 x",
+      "block A 100 25 2147483648",
+      "block A 9000000000000000000 1 1 2",
+      "block A 9000000000000000000 9000000000000000000 1 2",
+    )
+  )
+}
+
+test "a block has at most 10,000 values" {
+  expect not is_rejected("block A 0 1{" 5".repeat(10_000)}")
+  expect is_rejected("block A 0 1{" 5".repeat(10_001)}")
+}
+
 test "a name has at most 32 bytes" {
   expect not is_rejected("promise {"n".repeat(32)} 1")
   expect is_rejected("promise {"n".repeat(33)} 1")

@@ -2,3 +2,40 @@
 
 // Nanoseconds since the start of 1970 (UTC), up to the year 2255.
 pub type Time = Int where 0 <= it <= 9_000_000_000_000_000_000
+
+pub data Sample { time: Time, value: i32 }
+
+// Samples from one station, oldest first. Once a block is trimmed, it may have holes or be empty.
+pub type Block { pub readonly samples: List<Sample> }
+  claim is_ascending(@samples)
+
+pub spec fn is_ascending(samples: [Sample]) -> Bool {
+  every j in 0..samples.size {
+    every i in 0..j { samples[i].time < samples[j].time }
+  }
+}
+
+pub fn Block.new(take samples: List<Sample>) -> Block {
+  proved require is_ascending(samples)
+
+  Block { samples }
+}
+
+// Returns none if a sample would come after the last Time.
+pub fn Block.evenly_spaced(start: Time, step: Int, values: [i32]) -> Block? {
+  require step >= 1
+
+  var samples = List<Sample>(), next: Int? = start
+  for value in values {
+    invariant is_ascending(samples)
+    invariant if next is some(time) {
+      every sample in samples { sample.time < time }
+    }
+
+    time = try Time.of(try next)
+    samples.push(Sample { time, value })
+    next = time.checked_add(step)
+  }
+
+  Block { samples }
+}

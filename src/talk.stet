@@ -30,6 +30,7 @@ pub fn handle_connection(edit connection: listener.Connection) {
 
 fn run_command(command: Command) -> Text fails Refusal {
   match command {
+    :block(station, block) => "ok {Hub.publish(station, block)}\n"
     :promise(station, time) => "ok {Hub.promise(station, time)}\n"
   }
 }

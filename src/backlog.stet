@@ -1,0 +1,73 @@
+// The samples that one subscriber has yet to be sent, merged into time order. Blocks are shared
+// among subscribers, so a backlog only keeps its own place in each.
+import ./samples { Block, Sample, Time }
+
+// A station's position in the list that the subscriber chose.
+pub type Source = Size
+
+pub data Reading { source: Source, sample: Sample }
+
+// `time` repeats the next sample's, so that sifting the heap doesn't read the blocks.
+type Cursor { time: Time, source: Source, block: Frozen<Block>, at: Size }
+  claim @at < @block.samples.size and @time == @block.samples[@at].time
+
+spec fn Cursor.holds(self, reading: Reading) -> Bool {
+  reading.source == @source and @block.samples[@at..].has(reading.sample)
+}
+
+fn comes_before(a: Cursor, b: Cursor) -> Bool {
+  a.time < b.time or (a.time == b.time and a.source < b.source)
+}
+
+pub type Backlog { cursors: Heap<Cursor> = Heap() }
+  claim is_heap(@cursors.items(), comes_before)
+
+pub fn Backlog.new() -> Backlog { Backlog {} }
+
+// How many times the backlog holds this reading.
+pub spec fn Backlog.copies_of(self, reading: Reading) -> Int {
+  @cursors.items().count(cursor => cursor.holds(reading))
+}
+
+pub fn Backlog.add(edit self, source: Source, take block: Frozen<Block>) {
+  claim every reading: Reading {
+    @copies_of(reading)
+      == (old self).copies_of(reading)
+        + Int(reading.source == source and (old block).samples.has(reading.sample))
+  }
+
+  first = block.samples.first() else return
+  @cursors.push(Cursor { time: first.time, source, block, at: 0 }, comes_before)
+}
+
+pub fn Backlog.oldest_time(self) -> Time? {
+  claim every reading: Reading {
+    if @copies_of(reading) > 0 { result is some(time) and time <= reading.sample.time }
+  }
+
+  @cursors.peek()?.time
+}
+
+// Removes the oldest reading. Of those that tie, it's the one whose station was listed first.
+pub fn Backlog.pop(edit self) -> Reading {
+  require @oldest_time() is not none
+  claim (old self).oldest_time() == result.sample.time
+  claim every reading: Reading {
+    @copies_of(reading) == (old self).copies_of(reading) - Int(reading == result)
+  }
+
+  cursor = @cursors.peek() else panic("the backlog is empty")
+  reading = Reading { source: cursor.source, sample: cursor.block.samples[cursor.at] }
+  if cursor.block.samples.get(cursor.at + 1) is some(next) {
+    advanced = Cursor { ..cursor, time: next.time, at: cursor.at + 1 }
+    prove every other: Reading {
+      Int(advanced.holds(other)) == Int(cursor.holds(other)) - Int(other == reading)
+    }
+
+    @cursors.replace_first(advanced, comes_before)
+  } else {
+    @cursors.pop(comes_before)
+  }
+
+  reading
+}

@@ -1,7 +1,9 @@
 // The values that stations publish.
 
-// Nanoseconds since the start of 1970 (UTC), up to the year 2255.
-pub type Time = Int where 0 <= it <= 9_000_000_000_000_000_000
+pub const last_time = 9_000_000_000_000_000_000  // This is in the year 2255.
+
+// Nanoseconds since the start of 1970 (UTC).
+pub type Time = Int where 0 <= it <= last_time
 
 pub data Sample { time: Time, value: i32 }
 

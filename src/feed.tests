@@ -93,3 +93,119 @@ test "a feed that stops waiting gives up all that it holds" {
   feed.stop_waiting()
   expect feed.drain() == "gap A0, A9000000000000000000"
 }
+
+// A judge that watches what goes into a feed and what comes out. It's written from the rules in
+// NOTES.md, with plain lists, and calls nothing of the feed's.
+data Owed { source: Int, time: Int, due_second: Int, kept_promise: Bool }
+data Gap { source: Int, from: Int, to: Int? = none }
+
+type Judge {
+  second: Int = 0,
+  promised: List<Int> = [0, 0, 0],
+  owed: List<Owed> = [],
+  overdue_times: List<Int> = [],
+  gaps: List<Gap> = [],
+  latest: Int = 0,
+}
+
+fn Judge.is_promised(self, time: Int) -> Bool { @promised.all(promise => promise > time) }
+
+fn Judge.is_overdue(self, time: Int) -> Bool { @overdue_times.any(overdue => overdue >= time) }
+
+fn Judge.open_gap(self, source: Int) -> Int? {
+  @gaps.find_where(gap => gap.source == source and gap.to is none)
+}
+
+fn Judge.note_what_is_due(edit self) {
+  for owed in @owed {
+    if owed.due_second <= @second { @overdue_times.push(owed.time) }
+  }
+}
+
+fn Judge.deliver(edit self, reading: Reading) -> Owed {
+  index =
+    @owed.find_where(owed => owed.source == reading.source and owed.time == reading.sample.time)
+  @owed.remove(index else panic("a sample was sent twice, or was never published"))
+}
+
+fn Judge.move_to(edit self, time: Int) {
+  expect time >= @latest
+  @latest = time
+}
+
+fn Judge.check(edit self, item: Item) {
+  match item {
+    :sample(reading) => {
+      time = reading.sample.time
+      _ = @deliver(reading)
+      @move_to(time)
+      expect @is_promised(time) or @is_overdue(time)
+      for source, promise in @promised {
+        expect (promise <= time) == (@open_gap(source) is not none)
+      }
+    }
+    :late(reading) => {
+      owed = @deliver(reading)
+      expect owed.time < @latest
+      expect not owed.kept_promise
+        or @gaps.any(gap => gap.source == owed.source and gap.from <= owed.time and gap.to is none)
+    }
+    :gap(source, time) => {
+      @move_to(time)
+      expect @open_gap(source) is none and time == @promised[source] and @is_overdue(time)
+      @gaps.push(Gap { source, from: time })
+    }
+    :resume(source, time) => {
+      @move_to(time)
+      expect @promised[source] > time
+      index = @open_gap(source) else panic("no gap is open")
+      @gaps[index].to = time
+    }
+  }
+}
+
+fn Judge.check_all(edit self, edit feed: Feed) {
+  @note_what_is_due()
+  feed.advance_clock(at(1s * @second))
+  while feed.next() is some(item) { @check(item) }
+  for owed in @owed {
+    expect owed.time >= @latest and not @is_promised(owed.time) and not @is_overdue(owed.time)
+    expect feed.next_deadline() is some(deadline) and deadline <= at(1s * owed.due_second)
+  }
+}
+
+type Few = Int where 0 <= it <= 2
+type Early = Int where 0 <= it <= 30
+
+type Step =
+  | publish(source: Few, start: Early, pause: Few, count: Few)
+  | promise(source: Few, time: Early)
+  | sleep(seconds: Few)
+  | send
+
+test "a feed keeps every rule, whatever its stations do" (patience: Few, steps: List<Step>) {
+  var feed = Feed(3, 1s * patience), judge = Judge {}
+  for step in steps {
+    match step {
+      :publish(source, start, pause, count) => {
+        feed.add(source, start, pause + 1, count, 1s * judge.second)
+        for i in 0..count {
+          time = start + i * (pause + 1)
+          kept_promise = time >= judge.promised[source]
+          judge.owed.push(Owed { source, time, due_second: judge.second + patience, kept_promise })
+        }
+      }
+      :promise(source, time) => {
+        feed.add_promise(source, time)
+        judge.promised[source] = max(judge.promised[source], time)
+      }
+      :sleep(seconds) => judge.second += seconds
+      :send => judge.check_all(edit feed)
+    }
+  }
+
+  judge.check_all(edit feed)
+  judge.second += patience
+  judge.check_all(edit feed)
+  expect judge.owed.is_empty()
+}

@@ -4,8 +4,13 @@ import ./samples { Block, Time }
 pub const max_line_size = 256 << 10
 const max_name_size = 32
 const max_block_size = 10_000
+const max_chosen_stations = 5_000
+const max_patience = 24h
 
-pub type Command = block(station: Text, block: Block) | promise(station: Text, time: Time)
+pub type Command =
+  | block(station: Text, block: Block)
+  | promise(station: Text, time: Time)
+  | subscribe(patience: Duration, stations: List<Text>)
 
 // `problem` is sent to the client, so it never quotes the line.
 pub data BadLine { problem: Text }
@@ -20,6 +25,8 @@ pub fn parse(line: [u8]) -> Command fails BadLine {
     ["block", ..] => fail BadLine { problem: "expected: block STATION START STEP VALUE..." }
     ["promise", station, time] => :promise(parse_name(station), parse_time(time))
     ["promise", ..] => fail BadLine { problem: "expected: promise STATION TIME" }
+    ["subscribe", patience, _, ..] => :subscribe(parse_patience(patience), parse_names(words[2..]))
+    ["subscribe", ..] => fail BadLine { problem: "expected: subscribe PATIENCE_MS STATION..." }
     else => fail BadLine { problem: "unknown command" }
   }
 }
@@ -38,6 +45,21 @@ fn parse_block(start: Str, step: Str, values: [Str]) -> Block fails BadLine {
 fn parse_value(word: Str) -> i32 fails BadLine {
   if word.to_int() is some(number) and i32.of(number) is some(value) { return value }
   fail BadLine { problem: "a value is a signed 32-bit integer" }
+}
+
+fn parse_patience(word: Str) -> Duration fails BadLine {
+  if word.to_int() is some(ms) and 0 <= ms <= max_patience.ms() { return Duration.from_ms(ms) }
+  fail BadLine { problem: "patience is 0 to {max_patience.ms()} milliseconds" }
+}
+
+fn parse_names(words: [Str]) -> List<Text> fails BadLine {
+  if words.size > max_chosen_stations {
+    fail BadLine { problem: "a subscription has at most {max_chosen_stations} stations" }
+  }
+
+  names = words.map(parse_name)
+  if Set.of(names).size < names.size { fail BadLine { problem: "a station is listed twice" } }
+  names
 }
 
 fn parse_name(word: Str) -> Text fails BadLine {

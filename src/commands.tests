@@ -48,6 +48,21 @@ test "a block has at most 10,000 values" {
   expect is_rejected("block A 0 1{" 5".repeat(10_001)}")
 }
 
+expect parse("subscribe 1500 B A") == :subscribe(1.5s, ["B", "A"])
+expect parse("subscribe 86400000 A") == :subscribe(24h, ["A"])
+
+test "a malformed subscription is rejected" {
+  expect is_rejected(each("subscribe 5", "subscribe A B", "subscribe -1 A", "subscribe 86400001 A"))
+  expect is_rejected("subscribe 5 A B A")
+}
+
+test "a subscription has at most 5,000 stations" {
+  names = List.filled_by(5_000, i => i.zero_pad(32)).join(" ")
+  expect "subscribe 86400000 {names}".size <= max_line_size
+  expect not is_rejected("subscribe 5 {names}")
+  expect is_rejected("subscribe 5 {names} A")
+}
+
 test "a name has at most 32 bytes" {
   expect not is_rejected("promise {"n".repeat(32)} 1")
   expect is_rejected("promise {"n".repeat(33)} 1")

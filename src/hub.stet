@@ -1,32 +1,90 @@
 // The state that all connections share. It's edited in place, where a panic would end the process.
 must only panic explicitly
 
+import tasks
+import ./backlog { Source }
 import ./samples { Block, Time }
 import ./station { Refusal, Station }
 
 const max_stations = 100_000
+const news_added = tasks.Notify.new()
 
-pub shared port Hub = State { publish, promise }
+pub shared port Hub = State { publish, promise, subscribe, unsubscribe, has_news, take_news }
 
-pub type State { stations: Map<Text, Station> = Map() }
+pub type News = block(block: Frozen<Block>, arrived: MonotonicTime) | promise(Time)
+pub data Event { source: Source, news: News }
+
+type Subscriber { sources: Map<Text, Source>, inbox: List<Event> }
+
+pub type State {
+  stations: Map<Text, Station> = Map(),
+  subscribers: Map<Int, Subscriber> = Map(),
+  last_id: Int = 0,
+}
+
+// However its connection ends, a subscriber is removed when this is dropped.
+pub unique type Membership { pub readonly id: Int } cleanup Hub.unsubscribe(id)
 
 pub fn new() -> State { State {} }
+
+// This is woken when there's news for the subscriber.
+pub fn news_for(id: Int) -> tasks.Notify { news_added.derive(id) }
 
 // Takes in a block, and returns how many of its samples are new.
 pub fn State.publish(edit self, name: Str, block: Block) -> Size fails Refusal {
   if not @has_room_for(name) { fail Refusal.full }
   fresh = @stations.get_or_insert(name, Station()).trim(block, Clock.now())
-  fresh.samples.size
+  count = fresh.samples.size
+  if count > 0 { @announce(name, :block(Frozen.of(fresh), Clock.monotonic())) }
+  count
 }
 
 // Records a promise, and returns the station's latest.
 pub fn State.promise(edit self, name: Str, time: Time) -> Time fails Refusal {
   if not @has_room_for(name) { fail Refusal.full }
   edit station = @stations.get_or_insert(name, Station())
+  earlier = station.promised
   station.promise(time, Clock.now())
-  station.promised
+  if time > earlier { @announce(name, :promise(time)) }
+  max(earlier, time)
 }
 
 fn State.has_room_for(self, name: Str) -> Bool {
   @stations.size < max_stations or @stations.has(name)
+}
+
+fn State.announce(edit self, name: Str, news: News) {
+  for id, edit subscriber in @subscribers {
+    source = subscriber.sources.get(name) else continue
+    subscriber.inbox.push(Event { source, news })
+    news_for(id).wake_all()
+  }
+}
+
+// The subscriber's first news is what its stations have promised so far.
+pub fn State.subscribe(edit self, names: [Text]) -> Membership {
+  var subscriber = Subscriber { sources: Map(), inbox: [] }
+  for source, name in names {
+    subscriber.sources[name] = source
+    if @stations.get(name) is some(station) {
+      subscriber.inbox.push(Event { source, news: :promise(station.promised) })
+    }
+  }
+
+  @last_id += 1
+  @subscribers[@last_id] = subscriber
+  Membership { id: @last_id }
+}
+
+pub fn State.unsubscribe(edit self, id: Int) { @subscribers.swap_remove(id) }
+
+pub fn State.has_news(self, id: Int) -> Bool {
+  subscriber = @subscribers.get(id) else panic("a subscriber stays while it has its Membership")
+  not subscriber.inbox.is_empty()
+}
+
+pub fn State.take_news(edit self, id: Int) -> List<Event> {
+  edit subscriber =
+    @subscribers.get(id) else panic("a subscriber stays while it has its Membership")
+  replace(edit subscriber.inbox, [])
 }

@@ -1,9 +1,10 @@
 // Handles one connection: it reads each line, parses it, and sends the reply.
 import net
 import server/listener
-import ./commands { Command, max_line_size }
+import ./commands { max_line_size }
 import ./hub { Hub }
 import ./station { Refusal }
+import ./subscription
 
 // A link can stall for minutes, so a station gets longer than a client that has said nothing.
 const station_idle_timeout = 1h
@@ -22,23 +23,22 @@ pub fn handle_connection(edit connection: listener.Connection) {
 
     // A bad line closes the connection, since the client may be speaking some other protocol.
     command = commands.parse(line) catch e { return connection.send("error {e.problem}\n") }
-    reply = run_command(command) catch refusal { "refused {describe(refusal)}\n" }
-    connection.send(reply)
-    connection.idle_timeout = station_idle_timeout
-  }
-}
+    reply = match command {
+      :block(station, block) => ("ok {Hub.publish(station, block)}") catch e { describe(e) }
+      :promise(station, time) => ("ok {Hub.promise(station, time)}") catch e { describe(e) }
+      :subscribe(patience, stations) =>
+        return subscription.serve(edit connection, stations, patience)
+    }
 
-fn run_command(command: Command) -> Text fails Refusal {
-  match command {
-    :block(station, block) => "ok {Hub.publish(station, block)}\n"
-    :promise(station, time) => "ok {Hub.promise(station, time)}\n"
+    connection.send("{reply}\n")
+    connection.idle_timeout = station_idle_timeout
   }
 }
 
 fn describe(refusal: Refusal) -> Text {
   match refusal {
-    :in_the_future => "future"
-    :full => "full"
+    :in_the_future => "refused future"
+    :full => "refused full"
   }
 }
 

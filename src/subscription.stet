@@ -1,0 +1,67 @@
+// Serves one subscriber. Its feed belongs to its own task, so the work of merging, and any wait for
+// a slow reader, happen outside the shared state.
+import tasks
+import server/listener
+import ./backlog { Reading, Source }
+import ./feed { Feed, Item }
+import ./hub { Hub }
+
+const chunk_size = 64 << 10
+
+pub fn serve(edit connection: listener.Connection, stations: [Text], patience: Duration) {
+  membership = Hub.subscribe(stations)
+  var feed = Feed(stations.size, patience)
+  connection.idle_timeout = forever  // A subscriber only listens. TCP keepalive drops a dead one.
+  connection.send("ok\n")
+  loop {
+    catch_up(edit feed, membership.id)
+    send_ready_items(edit connection, edit feed, stations)
+    timeout = if feed.next_deadline() is some(due) { due - Clock.monotonic() } else { forever }
+    connection.mark_idle()
+    woken_by = connection.wait_for_input_or(
+      hub.news_for(membership.id),
+      timeout,
+      () => Hub.has_news(membership.id),
+    )
+    if woken_by is :input { return }
+  }
+}
+
+// The clock is only advanced with an empty inbox, so a promise that came in time always counts.
+fn catch_up(edit feed: Feed, id: Int) {
+  for event in Hub.take_news(id) {
+    match event.news {
+      :block(block, arrived) => feed.add_block(event.source, block, arrived)
+      :promise(time) => feed.add_promise(event.source, time)
+    }
+  }
+
+  feed.advance_clock(Clock.monotonic())
+}
+
+fn send_ready_items(edit connection: listener.Connection, edit feed: Feed, stations: [Text]) {
+  var lines = ""
+  while feed.next() is some(item) {
+    add_line(edit lines, item, stations)
+    if lines.size >= chunk_size {
+      connection.send(lines)
+      lines.clear()
+      _ = tasks.yield_now()  // One promise can release millions of samples.
+    }
+  }
+
+  connection.send(lines)
+}
+
+fn add_line(edit lines: Text, item: Item, stations: [Text]) {
+  match item {
+    :sample(Reading { source, sample }) => {
+      lines.add("sample {sample.time} {stations[source]} {sample.value}\n")
+    }
+    :late(Reading { source, sample }) => {
+      lines.add("late {sample.time} {stations[source]} {sample.value}\n")
+    }
+    :gap(source, time) => lines.add("gap {time} {stations[source]}\n")
+    :resume(source, time) => lines.add("resume {time} {stations[source]}\n")
+  }
+}

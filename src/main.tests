@@ -156,3 +156,47 @@ test "a shutdown doesn't wait for an idle station" {
     expect receive("link") == "error shutting down\n"
   })
 }
+
+test "a subscriber that leaves is first sent all that it was waiting for" {
+  (request, last_line) = each(
+    ("unsubscribe\r\n", "end unsubscribed\n"),
+    ("promise A 1\n", "error expected: unsubscribe\n"),
+  )
+
+  with_broker(() => {
+    _ = send("reader", "subscribe 60000 A\n")
+    _ = send("link", "block A 10 10 1 2\npromise A 15\n")
+    reply = write_bytes("reader", request, 1s)
+    expect reply.bytes().utf8_lossy() == "sample 10 A 1\ngap 15 A\nsample 20 A 2\n{last_line}"
+    expect reply.is_closed()
+  })
+}
+
+test "a shutdown sends every accepted sample, even of blocks that race with it" {
+  with_broker(() => {
+    _ = send("reader", "subscribe 60000 A\n")
+    expect send("link", "block A 10 10 1\n") == "ok 1\n"
+    since = checkpoint()
+    (reply, _) =
+      simulate(only: [], () => tasks.all(() => send("link", "block A 20 10 2\n"), send_sigterm))
+    expect since.exit_codes() == [0]
+    expect checkpoint().at - since.at < 3000
+
+    second = if reply.starts_with("ok 1\n") { "sample 20 A 2\n" } else { "" }
+    expect receive("reader") == "gap 0 A\nsample 10 A 1\n{second}end shutdown\n"
+  })
+}
+
+test "a block that's completed during a shutdown isn't accepted" {
+  with_broker(() => {
+    _ = send("reader", "subscribe 60000 A\n")
+    _ = send("link", "block A 10 10")
+    (_, reply) = tasks.all(send_sigterm, () => {
+      _ = tasks.sleep(1s)
+      send("link", " 1\n")
+    })
+
+    expect reply == "error shutting down\n"
+    expect receive("reader") == "end shutdown\n"
+  })
+}

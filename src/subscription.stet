@@ -3,27 +3,65 @@
 import tasks
 import server/listener
 import ./backlog { Reading, Source }
+import ./commands
 import ./feed { Feed, Item }
 import ./hub { Hub }
 
 const chunk_size = 64 << 10
+
+// A shutdown doesn't wait for a connection that's marked as idle, and doesn't wake one that isn't.
+// A subscriber is still owed its backlog, so it's never marked, and looks for a shutdown this
+// often.
+const shutdown_check_interval = 500ms
+
+type Ending = sent_input | shutdown
 
 pub fn serve(edit connection: listener.Connection, stations: [Text], patience: Duration) {
   membership = Hub.subscribe(stations)
   var feed = Feed(stations.size, patience)
   connection.idle_timeout = forever  // A subscriber only listens. TCP keepalive drops a dead one.
   connection.send("ok\n")
-  loop {
-    catch_up(edit feed, membership.id)
+  ending = follow(edit connection, edit feed, membership.id, stations)
+
+  // Every sample that a station has been told is accepted is sent before the last line.
+  catch_up(edit feed, membership.id)
+  feed.stop_waiting()
+  send_ready_items(edit connection, edit feed, stations)
+  line = last_line(edit connection, ending)
+  connection.send(line)
+}
+
+// Sends the feed until the subscription has to end.
+fn follow(
+  edit connection: listener.Connection,
+  edit feed: Feed,
+  id: Int,
+  stations: [Text],
+) -> Ending {
+  while not listener.is_draining() {
+    catch_up(edit feed, id)
     send_ready_items(edit connection, edit feed, stations)
-    timeout = if feed.next_deadline() is some(due) { due - Clock.monotonic() } else { forever }
-    connection.mark_idle()
-    woken_by = connection.wait_for_input_or(
-      hub.news_for(membership.id),
-      timeout,
-      () => Hub.has_news(membership.id),
-    )
-    if woken_by is :input { return }
+    until_due = if feed.next_deadline() is some(due) { due - Clock.monotonic() } else { forever }
+    timeout = min(until_due, shutdown_check_interval)
+    if connection.wait_for_input_or(hub.news_for(id), timeout, () => Hub.has_news(id)) is :input {
+      return :sent_input
+    }
+  }
+
+  :shutdown
+}
+
+fn last_line(edit connection: listener.Connection, ending: Ending) -> Text {
+  match ending {
+    :sent_input => {
+      line = connection.read_line(commands.max_line_size)
+      if line.trim() == "unsubscribe" {
+        "end unsubscribed\n"
+      } else {
+        "error expected: unsubscribe\n"
+      }
+    }
+    :shutdown => "end shutdown\n"
   }
 }
 

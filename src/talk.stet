@@ -11,7 +11,8 @@ const station_idle_timeout = 1h
 
 pub const options: listener.Options = listener.Options {
   read_timeout: 10m,
-  shutdown_timeout: 8s,
+  drain_timeout: 10s,  // Subscribers have this long to read their backlogs.
+  shutdown_timeout: 15s,
   files_per_connection: 0,
   memory_per_connection: max_line_size,
 }
@@ -20,6 +21,9 @@ pub fn handle_connection(edit connection: listener.Connection) {
   loop {
     connection.mark_idle()
     line = connection.read_line(max_line_size)
+
+    // Subscribers may have been sent their last line, so a block accepted now would be lost.
+    if listener.is_draining() { fail listener.EndReason.draining }
 
     // A bad line closes the connection, since the client may be speaking some other protocol.
     command = commands.parse(line) catch e { return connection.send("error {e.problem}\n") }

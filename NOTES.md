@@ -18,5 +18,5 @@
 4. A sample is sent as soon as all my stations have promised past it, and never waits longer than
    my patience.
 5. My feed never moves past a station's promise without marking a gap for that station.
-6. Nothing is dropped in silence. A station is told when its block is refused, and a subscriber is
-   told when it's cut off.
+6. Nothing is dropped in silence. A station is told when its block is refused, and my feed's last
+   line is `end` only if I missed nothing.

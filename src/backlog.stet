@@ -19,7 +19,11 @@ fn comes_before(a: Cursor, b: Cursor) -> Bool {
   a.time < b.time or (a.time == b.time and a.source < b.source)
 }
 
-pub type Backlog { cursors: Heap<Cursor> = Heap() }
+pub type Backlog {
+  cursors: Heap<Cursor> = Heap(),
+  pub readonly memory: Int = 0,  // A block counts in full until its last sample is taken.
+}
+  claim @memory == @cursors.items().sum(cursor => 16 * cursor.block.samples.size + 128)
   claim is_heap(@cursors.items(), comes_before)
 
 pub fn Backlog.new() -> Backlog { Backlog {} }
@@ -37,6 +41,7 @@ pub fn Backlog.add(edit self, source: Source, take block: Frozen<Block>) {
   }
 
   first = block.samples.first() else return
+  @memory += block.memory()
   @cursors.push(Cursor { time: first.time, source, block, at: 0 }, comes_before)
 }
 
@@ -66,6 +71,7 @@ pub fn Backlog.pop(edit self) -> Reading {
 
     @cursors.replace_first(advanced, comes_before)
   } else {
+    @memory -= cursor.block.memory()
     @cursors.pop(comes_before)
   }
 

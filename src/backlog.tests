@@ -15,5 +15,5 @@ test "readings come out by time, and then by station" (bursts: List<Burst>) {
     expect backlog.pop() == Reading { source, sample: Sample { time, value: 0 } }
   }
 
-  expect backlog.oldest_time() is none
+  expect backlog.oldest_time() is none and backlog.memory == 0
 }

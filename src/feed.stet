@@ -17,11 +17,12 @@ pub type Feed {
   backlog: Backlog = Backlog(),
   promises: Promises,
   patience: Patience,
+  max_memory: Int,     // While the backlog is larger than this, its oldest samples stop waiting.
   position: Time = 0,  // The latest timestamp in the main feed.
 }
 
-pub fn Feed.new(station_count: Size, patience: Duration) -> Feed {
-  Feed { promises: Promises(station_count), patience: Patience(patience) }
+pub fn Feed.new(station_count: Size, patience: Duration, max_memory: Int) -> Feed {
+  Feed { promises: Promises(station_count), patience: Patience(patience), max_memory }
 }
 
 pub fn Feed.add_block(
@@ -45,6 +46,10 @@ pub fn Feed.next_deadline(self) -> MonotonicTime? { @patience.next_deadline() }
 // Makes `next` return all that the feed still holds.
 pub fn Feed.stop_waiting(edit self) { @patience.end_all() }
 
+fn Feed.is_out_of_patience_for(self, time: Time) -> Bool {
+  @patience.has_run_out_for(time) or @backlog.memory > @max_memory
+}
+
 // Returns the next item to send, or none if the feed has to wait.
 pub fn Feed.next(edit self) -> Item? {
   // Stragglers go first, so that they've all been sent by the time that their gap is closed.
@@ -58,7 +63,7 @@ pub fn Feed.next(edit self) -> Item? {
   }
 
   time = try oldest
-  is_out_of_patience = @patience.has_run_out_for(time)
+  is_out_of_patience = @is_out_of_patience_for(time)
   if @promises.slowest_awaited() is some(promise) and promise.time <= time {
     if not is_out_of_patience { return none }
     @promises.set_in_gap(promise.source, true)

@@ -1,3 +1,5 @@
+const plenty = 1 << 30
+
 fn at(elapsed: Duration) -> MonotonicTime { MonotonicTime.distant_past() + elapsed }
 
 // Adds a block whose values are all 0.
@@ -25,7 +27,7 @@ fn Feed.drain(edit self, now: Duration = 0s) -> Text {
 fn name_of(source: Source) -> Str { "ABCD"[source..source + 1] }
 
 test "samples are released up to the slowest promise, but not at it" {
-  var feed = Feed(2, 5s)
+  var feed = Feed(2, 5s, plenty)
   feed.add(1, 10, 5, 4)
   feed.add(0, 10, 10, 3)
   feed.add_promise(0, 100)
@@ -39,7 +41,7 @@ test "samples are released up to the slowest promise, but not at it" {
 }
 
 test "a block that breaks a promise is late only as far as the feed has moved" {
-  var feed = Feed(2, 5s)
+  var feed = Feed(2, 5s, plenty)
   feed.add(0, 20, 1, 1)
   feed.add_promise(0, 50)
   feed.add_promise(1, 50)
@@ -49,7 +51,7 @@ test "a block that breaks a promise is late only as far as the feed has moved" {
 }
 
 test "when patience runs out, a gap is marked until the station catches up" {
-  var feed = Feed(2, 5s)
+  var feed = Feed(2, 5s, plenty)
   feed.add(0, 10, 10, 3)
   feed.add_promise(0, 100)
   feed.add_promise(1, 15)
@@ -66,7 +68,7 @@ test "when patience runs out, a gap is marked until the station catches up" {
 }
 
 test "a station in a gap is still waited for, and its gap is marked once" {
-  var feed = Feed(2, 5s)
+  var feed = Feed(2, 5s, plenty)
   feed.add(0, 10, 1, 1)
   feed.add_promise(0, 100)
   expect feed.drain(5s) == "gap B0, A10"
@@ -76,7 +78,7 @@ test "a station in a gap is still waited for, and its gap is marked once" {
 }
 
 test "a sample that's due takes older ones with it, and leaves newer ones waiting" {
-  var feed = Feed(3, 5s)
+  var feed = Feed(3, 5s, plenty)
   feed.add(0, 50, 1, 1)
   feed.add(1, 40, 20, 2, 4s)
   feed.add_promise(0, 51)
@@ -87,11 +89,21 @@ test "a sample that's due takes older ones with it, and leaves newer ones waitin
 }
 
 test "a feed that stops waiting gives up all that it holds" {
-  var feed = Feed(1, 1h)
+  var feed = Feed(1, 1h, plenty)
   feed.add(0, 9_000_000_000_000_000_000, 1, 1)
   expect feed.drain() == ""
   feed.stop_waiting()
   expect feed.drain() == "gap A0, A9000000000000000000"
+}
+
+test "a full backlog ends the wait for its oldest samples, and only until the rest fit" {
+  var feed = Feed(2, 1h, 400)
+  feed.add_promise(0, 100)
+  feed.add(0, 10, 1, 2)
+  feed.add(0, 20, 1, 2)
+  expect feed.drain() == ""
+  feed.add(0, 30, 1, 2)
+  expect feed.drain() == "gap B0, A10, A11"
 }
 
 // A judge that watches what goes into a feed and what comes out. It's written from the rules in
@@ -184,7 +196,7 @@ type Step =
   | send
 
 test "a feed keeps every rule, whatever its stations do" (patience: Few, steps: List<Step>) {
-  var feed = Feed(3, 1s * patience), judge = Judge {}
+  var feed = Feed(3, 1s * patience, plenty), judge = Judge {}
   for step in steps {
     match step {
       :publish(source, start, pause, count) => {

@@ -9,14 +9,43 @@ import ./station { Refusal, Station }
 const max_stations = 100_000
 const news_added = tasks.Notify.new()
 
-pub shared port Hub = State { publish, promise, subscribe, unsubscribe, has_news, take_news }
+pub shared port Hub = State {
+  publish,
+  promise,
+  subscribe,
+  unsubscribe,
+  has_news,
+  take_news,
+  is_cut_off,
+}
 
 pub type News = block(block: Frozen<Block>, arrived: MonotonicTime) | promise(Time)
 pub data Event { source: Source, news: News }
 
-type Subscriber { sources: Map<Text, Source>, inbox: List<Event> }
+fn News.memory(self) -> Int {
+  match self {
+    :block(block, _) => block.memory()
+    :promise(_) => 64
+  }
+}
+
+type Subscriber {
+  sources: Map<Text, Source> = Map(),
+  inbox: List<Event> = [],
+  inbox_memory: Size = 0,
+  is_cut_off: Bool = false,  // Once it has missed one event it gets no more, so it has no holes.
+}
+
+fn Subscriber.deliver(edit self, take event: Event, max_memory: Size) {
+  memory = event.news.memory()
+  if memory > max_memory - @inbox_memory { @is_cut_off = true }
+  if @is_cut_off { return }
+  @inbox_memory += memory
+  @inbox.push(event)
+}
 
 pub type State {
+  max_inbox_memory: Size,
   stations: Map<Text, Station> = Map(),
   subscribers: Map<Int, Subscriber> = Map(),
   last_id: Int = 0,
@@ -25,7 +54,7 @@ pub type State {
 // However its connection ends, a subscriber is removed when this is dropped.
 pub unique type Membership { pub readonly id: Int } cleanup Hub.unsubscribe(id)
 
-pub fn new() -> State { State {} }
+pub fn new(max_inbox_memory: Size) -> State { State { max_inbox_memory } }
 
 // This is woken when there's news for the subscriber.
 pub fn news_for(id: Int) -> tasks.Notify { news_added.derive(id) }
@@ -56,14 +85,14 @@ fn State.has_room_for(self, name: Str) -> Bool {
 fn State.announce(edit self, name: Str, news: News) {
   for id, edit subscriber in @subscribers {
     source = subscriber.sources.get(name) else continue
-    subscriber.inbox.push(Event { source, news })
+    subscriber.deliver(Event { source, news }, @max_inbox_memory)
     news_for(id).wake_all()
   }
 }
 
 // The subscriber's first news is what its stations have promised so far.
 pub fn State.subscribe(edit self, names: [Text]) -> Membership {
-  var subscriber = Subscriber { sources: Map(), inbox: [] }
+  var subscriber = Subscriber {}
   for source, name in names {
     subscriber.sources[name] = source
     if @stations.get(name) is some(station) {
@@ -79,12 +108,18 @@ pub fn State.subscribe(edit self, names: [Text]) -> Membership {
 pub fn State.unsubscribe(edit self, id: Int) { @subscribers.swap_remove(id) }
 
 pub fn State.has_news(self, id: Int) -> Bool {
-  subscriber = @subscribers.get(id) else panic("a subscriber stays while it has its Membership")
-  not subscriber.inbox.is_empty()
+  subscriber = @subscriber(id)
+  subscriber.is_cut_off or not subscriber.inbox.is_empty()
 }
 
 pub fn State.take_news(edit self, id: Int) -> List<Event> {
-  edit subscriber =
-    @subscribers.get(id) else panic("a subscriber stays while it has its Membership")
+  edit subscriber = @subscriber(id)
+  subscriber.inbox_memory = 0
   replace(edit subscriber.inbox, [])
+}
+
+pub fn State.is_cut_off(self, id: Int) -> Bool { @subscriber(id).is_cut_off }
+
+fn State.subscriber(self, id: Int) -> edit Subscriber {
+  @subscribers.get(id) else panic("a subscriber stays while it has its Membership")
 }

@@ -1,4 +1,4 @@
-// broker --listen HOST:PORT
+// broker --listen HOST:PORT [--backlog-mb N]
 //
 // Merges delayed seismometer streams into one time-ordered feed for each subscriber.
 
@@ -9,20 +9,24 @@ import server/listener
 import ./hub { Hub }
 import ./talk
 
+type Megabytes = Int where 1 <= it <= 1 << 20
+
 data Options is cli.Cli {
-  listen: net.Address,  // where stations and subscribers connect
+  listen: net.Address,          // where stations and subscribers connect
+  backlog_mb: Megabytes = 256,  // how much may wait for one subscriber
 }
 
 // The exit code is 2 for a bad option, and 1 for any other failure.
 fn main() {
-  Options { listen: address } = cli.read<Options>("broker")
-  with Hub = hub.new() {
+  Options { listen: address, backlog_mb } = cli.read<Options>("broker")
+  max_backlog: Size = backlog_mb << 20
+  with Hub = hub.new(max_backlog) {
     has_listened = listener.serve(
       address.host,
       address.port,
       talk.options,
       port => Console.line("listening on {address.line_with_port(port)}"),
-      connection => talk.handle_connection(edit connection),
+      connection => talk.handle_connection(edit connection, max_backlog),
       talk.send_goodbye,
     )
     if not has_listened { tasks.quit(1) }

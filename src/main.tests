@@ -5,7 +5,7 @@ import server/scenarios { checkpoint, close, send_sigterm, wait, write_bytes }
 with scenarios
 
 fn with_broker(scenario: fn()) {
-  scenarios.run(main, settings: ["--listen", "127.0.0.1:8090"], scenario)
+  scenarios.run(main, settings: ["--listen", "127.0.0.1:8090", "--backlog-mb", "1"], scenario)
 }
 
 // Sends text on the named connection, which stays open, and returns the answer. This takes 100 ms
@@ -124,6 +124,36 @@ test "links that publish overlapping blocks at once give every subscriber the sa
     for reader in ["one", "two"] {
       expect receive(reader) == "sample 10 A 1\nsample 20 B 2\nsample 30 A 3\n"
     }
+  })
+}
+
+// Block `index` of an unbroken stream whose times are 0, 1, 2 and so on.
+fn large_block(index: Int) -> Text { "block A {index * 10_000} 1{" 7".repeat(10_000)}\n" }
+
+fn samples_until(end: Int) -> Text { List.filled_by(end, time => "sample {time} A 7\n").join("") }
+
+test "a subscriber that stops reading is cut off and told, and holds up nobody else" {
+  with_broker(() => {
+    for reader in ["stalled", "prompt"] { _ = send(reader, "subscribe 60000 A\n") }
+    _ = send("link", "promise A 1000000\n")
+    var received = ""
+    for index in 0..9 {
+      expect send("link", large_block(index)) == "ok 10000\n"
+      received += receive("prompt")
+    }
+
+    expect received == samples_until(90_000)
+
+    // One block was being sent, and six more fit in a megabyte.
+    expect receive("stalled") == samples_until(70_000) + "error fell too far behind\n"
+  })
+}
+
+test "a backlog that outgrows its limit is sent early, behind a gap" {
+  with_broker(() => {
+    _ = send("reader", "subscribe 60000 A\n")
+    for index in 0..7 { expect send("link", large_block(index)) == "ok 10000\n" }
+    expect receive("reader") == "gap 0 A\n" + samples_until(10_000)
   })
 }
 

@@ -23,6 +23,9 @@ pub fn Block.new(take samples: List<Sample>) -> Block {
   Block { samples }
 }
 
+// Roughly how many bytes it takes to keep the block waiting for a subscriber.
+pub fn Block.memory(self) -> Int { 16 * @samples.size + 128 }
+
 // Returns none if a sample would come after the last Time.
 pub fn Block.evenly_spaced(start: Time, step: Int, values: [i32]) -> Block? {
   require step >= 1

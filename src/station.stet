@@ -54,6 +54,7 @@ pub fn Station.trim(edit self, block: Block, now: Moment) -> Block fails Refusal
     if @seen.add(sample.time) { fresh.push(sample) }
   }
 
+  fresh.shrink_to_fit()  // Subscribers may hold it for minutes.
   Block(fresh)
 }
 

@@ -14,17 +14,23 @@ const chunk_size = 64 << 10
 // often.
 const shutdown_check_interval = 500ms
 
-type Ending = sent_input | shutdown
+type Ending = sent_input | shutdown | fell_behind
 
-pub fn serve(edit connection: listener.Connection, stations: [Text], patience: Duration) {
+pub fn serve(
+  edit connection: listener.Connection,
+  stations: [Text],
+  patience: Duration,
+  max_memory: Size,
+) {
   membership = Hub.subscribe(stations)
-  var feed = Feed(stations.size, patience)
+  var feed = Feed(stations.size, patience, max_memory)
   connection.idle_timeout = forever  // A subscriber only listens. TCP keepalive drops a dead one.
   connection.send("ok\n")
-  ending = follow(edit connection, edit feed, membership.id, stations)
+  var ending = follow(edit connection, edit feed, membership.id, stations)
 
-  // Every sample that a station has been told is accepted is sent before the last line.
+  // A last line of `end` says that nothing was missed up to here.
   catch_up(edit feed, membership.id)
+  if Hub.is_cut_off(membership.id) { ending = :fell_behind }
   feed.stop_waiting()
   send_ready_items(edit connection, edit feed, stations)
   line = last_line(edit connection, ending)
@@ -39,6 +45,7 @@ fn follow(
   stations: [Text],
 ) -> Ending {
   while not listener.is_draining() {
+    if Hub.is_cut_off(id) { return :fell_behind }
     catch_up(edit feed, id)
     send_ready_items(edit connection, edit feed, stations)
     until_due = if feed.next_deadline() is some(due) { due - Clock.monotonic() } else { forever }
@@ -62,6 +69,7 @@ fn last_line(edit connection: listener.Connection, ending: Ending) -> Text {
       }
     }
     :shutdown => "end shutdown\n"
+    :fell_behind => "error fell too far behind\n"
   }
 }
 

@@ -17,7 +17,7 @@ pub const options: listener.Options = listener.Options {
   memory_per_connection: max_line_size,
 }
 
-pub fn handle_connection(edit connection: listener.Connection) {
+pub fn handle_connection(edit connection: listener.Connection, max_backlog: Size) {
   loop {
     connection.mark_idle()
     line = connection.read_line(max_line_size)
@@ -30,8 +30,9 @@ pub fn handle_connection(edit connection: listener.Connection) {
     reply = match command {
       :block(station, block) => ("ok {Hub.publish(station, block)}") catch e { describe(e) }
       :promise(station, time) => ("ok {Hub.promise(station, time)}") catch e { describe(e) }
-      :subscribe(patience, stations) =>
-        return subscription.serve(edit connection, stations, patience)
+      :subscribe(patience, stations) => {
+        return subscription.serve(edit connection, stations, patience, max_backlog)
+      }
     }
 
     connection.send("{reply}\n")

@@ -2,6 +2,7 @@
 must only panic explicitly
 
 import tasks
+import server/config
 import ./backlog { Source }
 import ./samples { Block, Time }
 import ./station { Refusal, Station }
@@ -61,7 +62,7 @@ pub fn news_for(id: Int) -> tasks.Notify { news_added.derive(id) }
 
 // Takes in a block, and returns how many of its samples are new.
 pub fn State.publish(edit self, name: Str, block: Block) -> Size fails Refusal {
-  if not @has_room_for(name) { fail Refusal.full }
+  if not @has_room_for(name) or not config.has_memory_for_growth() { fail Refusal.full }
   fresh = @stations.get_or_insert(name, Station()).trim(block, Clock.now())
   count = fresh.samples.size
   if count > 0 { @announce(name, :block(Frozen.of(fresh), Clock.monotonic())) }

@@ -34,7 +34,10 @@ fn Run.split_around(self, time: Time) -> (Run, Run) {
   (Run { ..self, last: below }, Run { ..self, first: below + @step })
 }
 
-pub type Seen { runs: List<Run> = [] }
+pub type Seen {
+  runs: List<Run> = [],
+  pub readonly horizon: Time = 0,  // Times before this may have been forgotten.
+}
   claim every j in 0..@runs.size {
     every i in 0..j { @runs[i].last < @runs[j].first }
   }
@@ -45,10 +48,14 @@ pub spec fn Seen.has(self, time: Time) -> Bool {
   any run in @runs { run.has(time) }
 }
 
+pub fn Seen.run_count(self) -> Size { @runs.size }
+
 // Adds a time, and returns whether it's new.
 pub fn Seen.add(edit self, time: Time) -> Bool {
   claim result == not (old self).has(time)
   claim every other: Time { @has(other) == ((old self).has(other) or other == time) }
+
+  claim @horizon == old @horizon
 
   at = @runs.partition_point(run => run.first <= time)
   if at > 0 and time <= @runs[at - 1].last {
@@ -65,4 +72,17 @@ pub fn Seen.add(edit self, time: Time) -> Bool {
   }
 
   true
+}
+
+// Forgets up to `max_runs` of the oldest runs, but only those that end before `time`.
+pub fn Seen.forget(edit self, max_runs: Size, time: Time) {
+  claim old @horizon <= @horizon <= max(old @horizon, time)
+  claim every other: Time {
+    if other >= @horizon { @has(other) == (old self).has(other) }
+  }
+
+  count = min(@runs.partition_point(run => run.last < time), max_runs)
+  if count == 0 { return }
+  @horizon = max(@horizon, @runs[count - 1].last + 1)
+  @runs.remove_range(0, count)
 }

@@ -6,15 +6,24 @@ import ./seen { Seen }
 // next year would send every other station to the late feed until then.
 const max_clock_lead = 10s
 
-pub type Refusal = in_the_future | full
+// Each break in a station's timing starts a new run. With many, the oldest ones that are behind its
+// promise are forgotten. A station that promises none of them away is refused in the end.
+const runs_kept = 8_192
+const max_runs = 4 * runs_kept
+
+pub type Refusal = in_the_future | forgotten(horizon: Time) | too_fragmented | full
 
 pub type Station {
   pub readonly promised: Time = 0,  // The station has said that nothing older than this is coming.
   seen: Seen = Seen(),
 }
+  claim @seen.horizon <= @promised
 
 pub fn Station.new() -> Station { Station {} }
 
+pub spec fn Station.remembers(self, time: Time) -> Bool { time >= @seen.horizon }
+
+// This is only reliable for a time that the station `remembers`.
 pub spec fn Station.has_sent(self, time: Time) -> Bool { @seen.has(time) }
 
 // Takes in a block, and returns it without the samples whose times were sent before.
@@ -33,15 +42,24 @@ pub fn Station.trim(edit self, block: Block, now: Moment) -> Block fails Refusal
     }
   }
 
-  claim if fails { identical(self, old self) }
-
-  if block.samples.last() is some(last) and is_in_the_future(last.time, now) {
-    fail Refusal.in_the_future
+  claim if succeeds {
+    every sample in block.samples { (old self).remembers(sample.time) }
   }
 
+  claim @promised == old @promised and @seen.horizon == old @seen.horizon
+  claim if fails { identical(self, old self) }
+
+  // A block that keeps the station's promise and isn't from the future is taken, if there's room.
+  claim if old @seen.run_count() < max_runs and every sample in block.samples {
+    sample.time >= old @promised and sample.time <= now.micros() * 1000
+  } {
+    succeeds
+  }
+
+  if @refusal(block, now) is some(reason) { fail reason }
   var fresh = List<Sample>()
   for at, sample in block.samples {
-    invariant is_ascending(fresh)
+    invariant is_ascending(fresh) and @seen.horizon == old @seen.horizon
     invariant every other: Sample {
       fresh.has(other) == (block.samples[..at].has(other) and not (old self).has_sent(other.time))
     }
@@ -58,12 +76,31 @@ pub fn Station.trim(edit self, block: Block, now: Moment) -> Block fails Refusal
   Block(fresh)
 }
 
+fn Station.refusal(self, block: Block, now: Moment) -> Refusal? {
+  if block.samples.last() is some(last) and is_in_the_future(last.time, now) {
+    return :in_the_future
+  }
+
+  if block.samples.first() is some(first) and first.time < @seen.horizon {
+    return :forgotten(@seen.horizon)
+  }
+
+  if @seen.run_count() >= max_runs { :too_fragmented } else { none }
+}
+
 // A promise can't be taken back, so one that's older than an earlier one changes nothing.
 pub fn Station.promise(edit self, time: Time, now: Moment) fails Refusal {
   claim @promised == if succeeds { max(old @promised, time) } else { old @promised }
+  claim every other: Time {
+    if @remembers(other) {
+      (old self).remembers(other) and @has_sent(other) == (old self).has_sent(other)
+    }
+  }
 
   if is_in_the_future(time, now) { fail Refusal.in_the_future }
   @promised = max(@promised, time)
+  runs = @seen.run_count()
+  if runs >= 2 * runs_kept { @seen.forget(runs - runs_kept, @promised) }
 }
 
 fn is_in_the_future(time: Time, now: Moment) -> Bool {

@@ -43,6 +43,8 @@ pub fn handle_connection(edit connection: listener.Connection, max_backlog: Size
 fn describe(refusal: Refusal) -> Text {
   match refusal {
     :in_the_future => "refused future"
+    :forgotten(horizon) => "refused too-old {horizon}"
+    :too_fragmented => "refused fragmented"
     :full => "refused full"
   }
 }

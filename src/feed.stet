@@ -13,12 +13,44 @@ pub type Item =
   | resume(source: Source, time: Time)
   | late(Reading)
 
+// The item's timestamp, if it's in the main feed.
+spec fn Item.main_time(self) -> Time? {
+  match self {
+    :sample(reading) => reading.sample.time
+    :gap(_, time) | :resume(_, time) => time
+    :late(_) => none
+  }
+}
+
+spec fn Item.carries(self, reading: Reading) -> Bool {
+  self is :sample(sent) | :late(sent) and sent == reading
+}
+
 pub type Feed {
   backlog: Backlog = Backlog(),
   promises: Promises,
   patience: Patience,
   max_memory: Int,     // While the backlog is larger than this, its oldest samples stop waiting.
   position: Time = 0,  // The latest timestamp in the main feed.
+}
+  // The feed is never past a station's promise without a gap that's open for that station.
+  claim every source, promised in @promises.times {
+    promised >= @position or @promises.is_in_gap(source)
+  }
+
+  // Only `next` moves the feed or changes its gaps, and only it and `add_block` change its backlog.
+  claim every method except [next] {
+    @position == old @position and every source: Source {
+      @promises.is_in_gap(source) == (old self).promises.is_in_gap(source)
+    }
+  }
+
+  claim every method except [next, add_block] { identical(@backlog, old @backlog) }
+  claim every method except [add_promise] { @promises.times == old @promises.times }
+
+// Whether all the stations have promised that nothing is coming at this time or before it.
+spec fn Feed.is_promised(self, time: Time) -> Bool {
+  every promised in @promises.times { promised > time }
 }
 
 pub fn Feed.new(station_count: Size, patience: Duration, max_memory: Int) -> Feed {
@@ -31,11 +63,22 @@ pub fn Feed.add_block(
   take block: Frozen<Block>,
   arrived: MonotonicTime,
 ) {
+  claim every reading: Reading {
+    @backlog.copies_of(reading)
+      == (old self).backlog.copies_of(reading)
+        + Int(reading.source == source and (old block).samples.has(reading.sample))
+  }
+
   if block.samples.last() is some(last) { @patience.start(last.time, arrived) }
   @backlog.add(source, block)
 }
 
-pub fn Feed.add_promise(edit self, source: Source, time: Time) { @promises.raise(source, time) }
+pub fn Feed.add_promise(edit self, source: Source, time: Time) {
+  claim @promises.times
+    == (old @promises.times).with_item_at(source, max((old @promises.times)[source], time))
+
+  @promises.raise(source, time)
+}
 
 // Tells the feed the time, so that it stops waiting for the samples that are due.
 pub fn Feed.advance_clock(edit self, now: MonotonicTime) { @patience.advance(now, @position) }
@@ -44,7 +87,11 @@ pub fn Feed.advance_clock(edit self, now: MonotonicTime) { @patience.advance(now
 pub fn Feed.next_deadline(self) -> MonotonicTime? { @patience.next_deadline() }
 
 // Makes `next` return all that the feed still holds.
-pub fn Feed.stop_waiting(edit self) { @patience.end_all() }
+pub fn Feed.stop_waiting(edit self) {
+  claim every time: Time { @is_out_of_patience_for(time) }
+
+  @patience.end_all()
+}
 
 fn Feed.is_out_of_patience_for(self, time: Time) -> Bool {
   @patience.has_run_out_for(time) or @backlog.memory > @max_memory
@@ -52,6 +99,46 @@ fn Feed.is_out_of_patience_for(self, time: Time) -> Bool {
 
 // Returns the next item to send, or none if the feed has to wait.
 pub fn Feed.next(edit self) -> Item? {
+  // The main feed never goes backward, and a sample is late only if it would make it do so.
+  claim @position >= old @position
+  claim @position == (result?.main_time() else old @position)
+  claim if result is some(:late(reading)) { reading.sample.time < @position }
+
+  // A sample leaves the backlog exactly when it's returned.
+  claim every reading: Reading {
+    @backlog.copies_of(reading)
+      == (old self).backlog.copies_of(reading) - Int(result is some(item) and item.carries(reading))
+  }
+
+  // A sample isn't sent early, and the feed only waits if it has a reason to wait for every sample.
+  claim if result is some(:sample(reading)) {
+    @is_promised(reading.sample.time) or (old self).is_out_of_patience_for(reading.sample.time)
+  }
+
+  claim every reading: Reading {
+    if result is none and @backlog.copies_of(reading) > 0 {
+      not @is_promised(reading.sample.time) and not @is_out_of_patience_for(reading.sample.time)
+    }
+  }
+
+  // A gap opens and closes only with its mark, and starts at the station's promise.
+  claim every source: Source {
+    @promises.is_in_gap(source) == match result {
+      some(:gap(marked, _)) if marked == source => true
+      some(:resume(marked, _)) if marked == source => false
+      else => (old self).promises.is_in_gap(source)
+    }
+  }
+
+  claim if result is some(:gap(source, time)) { @promises.times.get(source) == time }
+
+  // When a sample is sent, the stations in a gap are just those that haven't promised past it.
+  claim if result is some(:sample(reading)) {
+    every source, promised in @promises.times {
+      @promises.is_in_gap(source) == (promised <= reading.sample.time)
+    }
+  }
+
   // Stragglers go first, so that they've all been sent by the time that their gap is closed.
   oldest = @backlog.oldest_time()
   if oldest is some(time) and time < @position { return :late(@backlog.pop()) }

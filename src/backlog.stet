@@ -69,6 +69,14 @@ pub fn Backlog.pop(edit self) -> Reading {
       Int(advanced.holds(other)) == Int(cursor.holds(other)) - Int(other == reading)
     }
 
+    spec before = @cursors.items()
+    prove every other: Reading {
+      before.with_item_at(0, advanced).count(each => each.holds(other))
+        == before.count(each => each.holds(other)) - Int(other == reading)
+    } by {
+      count_with(before, 0, advanced, each => each.holds(other))
+    }
+
     @cursors.replace_first(advanced, comes_before)
   } else {
     @memory -= cursor.block.memory()

@@ -38,6 +38,10 @@ type Subscriber {
 }
 
 fn Subscriber.deliver(edit self, take event: Event, max_memory: Size) {
+  claim @is_cut_off
+    == (old @is_cut_off or old @inbox_memory + (old event).news.memory() > max_memory)
+  claim identical(@inbox, if @is_cut_off { old @inbox } else { old @inbox + [old event] })
+
   memory = event.news.memory()
   if memory > max_memory - @inbox_memory { @is_cut_off = true }
   if @is_cut_off { return }
@@ -84,6 +88,15 @@ fn State.has_room_for(self, name: Str) -> Bool {
 }
 
 fn State.announce(edit self, name: Str, news: News) {
+  // News reaches each subscriber that chose its station once, and leaves the others untouched.
+  claim every id, before in old @subscribers {
+    @subscribers.get(id) is some(after) and match before.sources.get(name) {
+      none => identical(after, before)
+      some(source) =>
+        after.is_cut_off or identical(after.inbox, before.inbox + [Event { source, news }])
+    }
+  }
+
   for id, edit subscriber in @subscribers {
     source = subscriber.sources.get(name) else continue
     subscriber.deliver(Event { source, news }, @max_inbox_memory)

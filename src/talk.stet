@@ -11,8 +11,7 @@ const station_idle_timeout = 1h
 
 pub const options: listener.Options = listener.Options {
   read_timeout: 10m,
-  drain_timeout: 10s,  // Subscribers have this long to read their backlogs.
-  shutdown_timeout: 15s,
+  shutdown_timeout: 15s,  // Subscribers have about this long to read their backlogs.
   files_per_connection: 0,
   memory_per_connection: max_line_size,
 }

@@ -18,6 +18,8 @@ pub shared port Hub = State {
   has_news,
   take_news,
   is_cut_off,
+  set_waiting_for_turn,
+  should_pause,
 }
 
 pub type News = block(block: Frozen<Block>, arrived: MonotonicTime) | promise(Time)
@@ -35,6 +37,7 @@ type Subscriber {
   inbox: List<Event> = [],
   inbox_memory: Size = 0,
   is_cut_off: Bool = false,  // Once it has missed one event it gets no more, so it has no holes.
+  is_waiting_for_turn: Bool = false,  // It has more to send, and only the processor holds it up.
 }
 
 fn Subscriber.deliver(edit self, take event: Event, max_memory: Size) {
@@ -133,6 +136,21 @@ pub fn State.take_news(edit self, id: Int) -> List<Event> {
 }
 
 pub fn State.is_cut_off(self, id: Int) -> Bool { @subscriber(id).is_cut_off }
+
+pub fn State.set_waiting_for_turn(edit self, id: Int, is_waiting: Bool) {
+  @subscriber(id).is_waiting_for_turn = is_waiting
+}
+
+// Whether a station should let the broker catch up before it publishes more. Blocks are cheaper to
+// take in than to send out, so a fast replay would otherwise cut off subscribers that read at full
+// speed. A subscriber that's waiting for its own socket never pauses a station.
+pub fn State.should_pause(self, name: Str) -> Bool {
+  @subscribers.any((_, subscriber) => {
+    subscriber.is_waiting_for_turn
+      and subscriber.inbox_memory > @max_inbox_memory / 4
+      and subscriber.sources.has(name)
+  })
+}
 
 fn State.subscriber(self, id: Int) -> edit Subscriber {
   @subscribers.get(id) else panic("a subscriber stays while it has its Membership")

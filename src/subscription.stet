@@ -32,7 +32,7 @@ pub fn serve(
   catch_up(edit feed, membership.id)
   if Hub.is_cut_off(membership.id) { ending = :fell_behind }
   feed.stop_waiting()
-  send_ready_items(edit connection, edit feed, stations)
+  send_ready_items(edit connection, edit feed, membership.id, stations)
   line = last_line(edit connection, ending)
   connection.send(line)
 }
@@ -47,7 +47,7 @@ fn follow(
   while not listener.is_draining() {
     if Hub.is_cut_off(id) { return :fell_behind }
     catch_up(edit feed, id)
-    send_ready_items(edit connection, edit feed, stations)
+    send_ready_items(edit connection, edit feed, id, stations)
     until_due = if feed.next_deadline() is some(due) { due - Clock.monotonic() } else { forever }
     timeout = min(until_due, shutdown_check_interval)
     if connection.wait_for_input_or(hub.news_for(id), timeout, () => Hub.has_news(id)) is :input {
@@ -85,18 +85,29 @@ fn catch_up(edit feed: Feed, id: Int) {
   feed.advance_clock(Clock.monotonic())
 }
 
-fn send_ready_items(edit connection: listener.Connection, edit feed: Feed, stations: [Text]) {
+fn send_ready_items(
+  edit connection: listener.Connection,
+  edit feed: Feed,
+  id: Int,
+  stations: [Text],
+) {
   var lines = ""
   while feed.next() is some(item) {
     add_line(edit lines, item, stations)
     if lines.size >= chunk_size {
       connection.send(lines)
       lines.clear()
-      _ = tasks.yield_now()  // One promise can release millions of samples.
+      let_others_run(id)  // One promise can release millions of samples.
     }
   }
 
   connection.send(lines)
+}
+
+fn let_others_run(id: Int) {
+  Hub.set_waiting_for_turn(id, true)
+  _ = tasks.sleep(0s)
+  Hub.set_waiting_for_turn(id, false)
 }
 
 fn add_line(edit lines: Text, item: Item, stations: [Text]) {

@@ -1,5 +1,6 @@
 // Handles one connection: it reads each line, parses it, and sends the reply.
 import net
+import tasks
 import server/listener
 import ./commands { max_line_size }
 import ./hub { Hub }
@@ -21,11 +22,13 @@ pub fn handle_connection(edit connection: listener.Connection, max_backlog: Size
     connection.mark_idle()
     line = connection.read_line(max_line_size)
 
+    // A bad line closes the connection, since the client may be speaking some other protocol.
+    command = commands.parse(line) catch e { return connection.send("error {e.problem}\n") }
+    if command is :block(station, _) { pause_while_overloaded(station) }
+
     // Subscribers may have been sent their last line, so a block accepted now would be lost.
     if listener.is_draining() { fail listener.EndReason.draining }
 
-    // A bad line closes the connection, since the client may be speaking some other protocol.
-    command = commands.parse(line) catch e { return connection.send("error {e.problem}\n") }
     reply = match command {
       :block(station, block) => ("ok {Hub.publish(station, block)}") catch e { describe(e) }
       :promise(station, time) => ("ok {Hub.promise(station, time)}") catch e { describe(e) }
@@ -37,6 +40,10 @@ pub fn handle_connection(edit connection: listener.Connection, max_backlog: Size
     connection.send("{reply}\n")
     connection.idle_timeout = station_idle_timeout
   }
+}
+
+fn pause_while_overloaded(station: Str) {
+  while Hub.should_pause(station) and tasks.sleep(5ms) is :woke {}
 }
 
 fn describe(refusal: Refusal) -> Text {

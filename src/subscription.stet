@@ -14,7 +14,7 @@ const chunk_size = 64 << 10
 // often.
 const shutdown_check_interval = 500ms
 
-type Ending = sent_input | shutdown | fell_behind
+type Ending = sent_input | closed_input | shutdown | fell_behind
 
 pub fn serve(
   edit connection: listener.Connection,
@@ -50,9 +50,15 @@ fn follow(
     send_ready_items(edit connection, edit feed, id, stations)
     until_due = if feed.next_deadline() is some(due) { due - Clock.monotonic() } else { forever }
     timeout = min(until_due, shutdown_check_interval)
-    if connection.wait_for_input_or(hub.news_for(id), timeout, () => Hub.has_news(id)) is :input {
-      return :sent_input
-    }
+    woken_by = connection.wait_for_input_or(
+      hub.news_for(id),
+      timeout,
+      () => Hub.has_news(id),
+    ) catch :closed {
+      return :closed_input
+    }  // It may still be reading.
+
+    if woken_by is :input { return :sent_input }
   }
 
   :shutdown
@@ -68,6 +74,7 @@ fn last_line(edit connection: listener.Connection, ending: Ending) -> Text {
         "error expected: unsubscribe\n"
       }
     }
+    :closed_input => "end unsubscribed\n"
     :shutdown => "end shutdown\n"
     :fell_behind => "error fell too far behind\n"
   }

@@ -22,6 +22,7 @@ fn main() {
   if Exec.stream(server, :output)?.next() is none { panic("the broker didn't start") }
 
   merge_a_network(port)
+  leave_by_closing_one_side(port)
 
   // The largest subscription is owed fifty of the largest blocks when the broker is stopped.
   names = List.filled_by(5_000, i => i.zero_pad(32))
@@ -106,6 +107,14 @@ fn read_feed(edit client: Client) -> Int {
   while line.starts_with("resume ") { line = client.read_line() }
   if line != "end unsubscribed" { panic("an extra line: {line}") }
   late_count
+}
+
+fn leave_by_closing_one_side(port: net.Port) {
+  var reader = Client.connect(port), link = Client.connect(port)
+  reader.ask("subscribe 3600000 A", "ok")
+  link.ask("block A 5 1 7", "ok 1")
+  Net.shutdown(reader.socket)
+  for line in ["gap 0 A", "sample 5 A 7", "end unsubscribed"] { reader.expect_line(line) }
 }
 
 type Client { socket: net.Conn, connection: listener.Connection }

@@ -16,7 +16,28 @@
 2. I get every distinct sample of my stations exactly once, in the main feed or the late one.
 3. A station that I didn't choose never delays me.
 4. A sample is sent as soon as all my stations have promised past it, and never waits longer than
-   my patience.
+   my patience, as long as I keep reading.
 5. My feed never moves past a station's promise without marking a gap for that station.
 6. Nothing is dropped in silence. A station is told when its block is refused, and my feed's last
    line is `end` only if I missed nothing.
+
+## Other rules
+- A promise of time T releases the samples before T, and not one at T. A block promises nothing.
+- A promise that's older than the station's latest changes nothing.
+- A block that breaks its station's promise is still delivered. Its samples go to the main feed
+  where they fit, and otherwise to the late one, even with no gap marked.
+- When a block has waited its full time, all of it is sent, along with every older sample.
+- Samples of equal time that are released together come in the order that the subscriber listed
+  their stations. A sample whose time equals the main feed's latest isn't late.
+- A gap is only marked when there's a sample to send past it, so a feed whose stations are all
+  silent says nothing. For a station that has never promised, the gap starts at time 0.
+- A station that's in a gap is still waited for, with the subscriber's full patience.
+- A subscriber may choose a station that hasn't published yet. It gets no samples from before it
+  subscribed, even if they're sent again, and no gap is marked for those.
+- Any line from a subscriber ends its subscription, with an error unless it's `unsubscribe`.
+- If the broker can't send as fast as a station publishes, it pauses that station. A subscriber that
+  reads slowly never pauses one.
+- Once a shutdown has begun, a command gets `error shutting down` and isn't carried out.
+- A connection is closed after a silence of a minute before its first command, ten minutes within a
+  line, or an hour between a station's commands. A line has at most 256 KiB.
+- A restart forgets all promises, and which samples were sent.

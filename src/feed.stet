@@ -54,6 +54,10 @@ spec fn Feed.is_promised(self, time: Time) -> Bool {
 }
 
 pub fn Feed.new(station_count: Size, patience: Duration, max_memory: Int) -> Feed {
+  claim result.position == 0 and every reading: Reading { result.backlog.copies_of(reading) == 0 }
+  claim result.promises.times == List.filled(station_count, 0)
+  claim every source: Source { not result.promises.is_in_gap(source) }
+
   Feed { promises: Promises(station_count), patience: Patience(patience), max_memory }
 }
 

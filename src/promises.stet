@@ -18,12 +18,14 @@ pub type Promises {
 
 // No station has promised anything yet.
 pub fn Promises.new(station_count: Size) -> Promises {
-  claim result.times.size == station_count
+  claim result.times.size == station_count and every time in result.times { time == 0 }
   claim every source: Source { not result.is_in_gap(source) }
 
   var promises = Promises { times: [], awaited: SortedMap.new(), in_gap: SortedMap.new() }
   for source in 0..station_count {
     invariant promises.times.size == source and promises.in_gap.entries().size == 0
+
+    invariant every time in promises.times { time == 0 }
 
     promises.add_station()
   }

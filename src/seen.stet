@@ -1,5 +1,7 @@
 // The exact set of times for which a station has sent a sample. It's kept as evenly spaced runs, so
 // an unbroken stream takes one run however long it lasts.
+must only panic explicitly
+
 import ./samples { Time }
 
 // The times `first`, `first + step` and so on, up to `last`.

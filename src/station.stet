@@ -1,4 +1,6 @@
 // What the broker remembers about one station, whichever connections it publishes on.
+must only panic explicitly
+
 import ./samples { Block, Sample, Time, is_ascending }
 import ./seen { Seen }
 
@@ -19,7 +21,11 @@ pub type Station {
 }
   claim @seen.horizon <= @promised
 
-pub fn Station.new() -> Station { Station {} }
+pub fn Station.new() -> Station {
+  claim result.promised == 0 and every time: Time { not result.has_sent(time) }
+
+  Station {}
+}
 
 pub spec fn Station.remembers(self, time: Time) -> Bool { time >= @seen.horizon }
 

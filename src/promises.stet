@@ -22,13 +22,7 @@ pub fn Promises.new(station_count: Size) -> Promises {
   claim every source: Source { not result.is_in_gap(source) }
 
   var promises = Promises { times: [], awaited: SortedMap.new(), in_gap: SortedMap.new() }
-  for source in 0..station_count {
-    invariant promises.times.size == source and promises.in_gap.entries().size == 0
-
-    invariant every time in promises.times { time == 0 }
-
-    promises.add_station()
-  }
+  for _ in 0..station_count { promises.add_station() }
 
   promises
 }

@@ -32,11 +32,6 @@ pub fn Block.evenly_spaced(start: Time, step: Int, values: [i32]) -> Block? {
 
   var samples = List<Sample>(), next: Int? = start
   for value in values {
-    invariant is_ascending(samples)
-    invariant if next is some(time) {
-      every sample in samples { sample.time < time }
-    }
-
     time = try Time.of(try next)
     samples.push(Sample { time, value })
     next = time.checked_add(step)

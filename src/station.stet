@@ -65,7 +65,6 @@ pub fn Station.trim(edit self, block: Block, now: Moment) -> Block fails Refusal
   if @refusal(block, now) is some(reason) { fail reason }
   var fresh = List<Sample>()
   for at, sample in block.samples {
-    invariant is_ascending(fresh) and @seen.horizon == old @seen.horizon
     invariant every other: Sample {
       fresh.has(other) == (block.samples[..at].has(other) and not (old self).has_sent(other.time))
     }

@@ -63,25 +63,52 @@ pub fn Backlog.pop(edit self) -> Reading {
 
   cursor = @cursors.peek() else panic("the backlog is empty")
   reading = Reading { source: cursor.source, sample: cursor.block.samples[cursor.at] }
+  spec before = @cursors.items()
   if cursor.block.samples.get(cursor.at + 1) is some(next) {
     advanced = Cursor { ..cursor, time: next.time, at: cursor.at + 1 }
-    prove every other: Reading {
-      Int(advanced.holds(other)) == Int(cursor.holds(other)) - Int(other == reading)
-    }
-
-    spec before = @cursors.items()
-    prove every other: Reading {
-      before.with_item_at(0, advanced).count(each => each.holds(other))
-        == before.count(each => each.holds(other)) - Int(other == reading)
-    } by {
-      count_with(before, 0, advanced, each => each.holds(other))
-    }
-
+    spec replacement = advanced
     @cursors.replace_first(advanced, comes_before)
+    proof advancing_takes_one(before, @cursors.items(), replacement, reading)
   } else {
     @memory -= cursor.block.memory()
     @cursors.pop(comes_before)
+    proof finishing_takes_one(before, @cursors.items(), reading)
   }
 
   reading
+}
+
+spec fn Cursor.is_at(self, reading: Reading) -> Bool {
+  reading.source == @source and reading.sample == @block.samples[@at]
+}
+
+spec fn has_lost_just(before: [Cursor], after: [Cursor], reading: Reading) -> Bool {
+  every other: Reading {
+    after.count(cursor => cursor.holds(other))
+      == before.count(cursor => cursor.holds(other)) - Int(other == reading)
+  }
+}
+
+proof fn advancing_takes_one(
+  before: [Cursor],
+  after: [Cursor],
+  advanced: Cursor,
+  reading: Reading,
+) {
+  require before.size > 0, before[0].is_at(reading)
+  require advanced.source == before[0].source, advanced.at == before[0].at + 1
+  require advanced.block.samples == before[0].block.samples
+  require is_permutation(after, before.with_item_at(0, advanced))
+  claim has_lost_just(before, after, reading)
+
+  prove every other: Reading {
+    Int(advanced.holds(other)) == Int(before[0].holds(other)) - Int(other == reading)
+  }
+}
+
+proof fn finishing_takes_one(before: [Cursor], after: [Cursor], reading: Reading) {
+  require before.size > 0, before[0].is_at(reading)
+  require before[0].at == before[0].block.samples.size - 1
+  require is_permutation(after + [before[0]], before)
+  claim has_lost_just(before, after, reading)
 }

@@ -65,6 +65,7 @@ pub fn Station.trim(edit self, block: Block, now: Moment) -> Block fails Refusal
   if @refusal(block, now) is some(reason) { fail reason }
   var fresh = List<Sample>()
   for at, sample in block.samples {
+    // Times in a block are distinct, so one of its own samples never causes another to be trimmed.
     invariant every other: Sample {
       fresh.has(other) == (block.samples[..at].has(other) and not (old self).has_sent(other.time))
     }

@@ -35,6 +35,7 @@
 - A subscriber may choose a station that hasn't published yet. It gets no samples from before it
   subscribed, even if they're sent again, and no gap is marked for those.
 - Any line from a subscriber ends its subscription, with an error unless it's `unsubscribe`.
+  Until the whole line has come, its feed goes on as usual.
 - If the broker can't send as fast as a station publishes, it pauses that station. A subscriber that
   reads slowly never pauses one.
 - Once a shutdown has begun, a command gets `error shutting down` and isn't carried out.

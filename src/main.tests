@@ -202,6 +202,50 @@ test "a subscriber that leaves is first sent all that it was waiting for" {
   })
 }
 
+test "a subscriber is served until the whole of its `unsubscribe` has come" {
+  request = "unsubscribe\r\n"
+  cut = each(1..request.size)
+  with_broker(() => {
+    _ = send("reader", "subscribe 0 U\n")
+    expect send("reader", request[..cut]) == ""
+    expect send("link", "block U 1 1 5\n") == "ok 1\n"
+    expect receive("reader") == "gap 0 U\nsample 1 U 5\n"
+    expect send("reader", request[cut..]) == "end unsubscribed\n"
+  })
+}
+
+test "half a line doesn't cut a subscriber's patience short, or hold up a shutdown" {
+  with_broker(() => {
+    _ = send("reader", "subscribe 60000 U\nunsub")
+    expect send("link", "block U 1 1 5\n") == "ok 1\n"
+    expect receive("reader") == ""
+    since = checkpoint()
+    send_sigterm()
+    expect checkpoint().at - since.at < 3000
+    expect receive("reader") == "gap 0 U\nsample 1 U 5\nend shutdown\n"
+  })
+}
+
+test "a subscriber whose line never ends is sent its backlog, and then an error" {
+  (text, silence, problem) =
+    each(("unsub", 11m, "silent for too long"), ("x".repeat(300_000), 0s, "the line is too long"))
+
+  with_broker(() => {
+    _ = send("reader", "subscribe 3600000 U\n")
+    expect send("link", "block U 1 1 5\n") == "ok 1\n"
+    first = send("reader", text)
+    wait(silence)
+    rest = if silence > 0s { receive("reader") } else { "" }
+    expect first + rest == "gap 0 U\nsample 1 U 5\nerror {problem}\n"
+  })
+}
+
+test "a subscriber may leave in the same write that it joins in" {
+  with_broker(() => {
+    expect send("reader", "subscribe 0 U\nunsubscribe\n") == "ok\nend unsubscribed\n"
+  })
+}
+
 test "a shutdown sends every accepted sample, even of blocks that race with it" {
   with_broker(() => {
     _ = send("reader", "subscribe 60000 A\n")

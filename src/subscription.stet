@@ -3,7 +3,7 @@
 import tasks
 import server/listener
 import ./backlog { Reading, Source }
-import ./commands
+import ./commands { max_line_size }
 import ./feed { Feed, Item }
 import ./hub { Hub }
 
@@ -14,7 +14,7 @@ const chunk_size = 64 << 10
 // often.
 const shutdown_check_interval = 500ms
 
-type Ending = sent_input | closed_input | shutdown | fell_behind
+type Ending = unsubscribed | shutdown | sent_bad_line | fell_behind | failed(listener.EndReason)
 
 pub fn serve(
   edit connection: listener.Connection,
@@ -33,8 +33,7 @@ pub fn serve(
   if Hub.is_cut_off(membership.id) { ending = :fell_behind }
   feed.stop_waiting()
   send_ready_items(edit connection, edit feed, membership.id, stations)
-  line = last_line(edit connection, ending)
-  connection.send(line)
+  send_last_line(edit connection, ending)
 }
 
 // Sends the feed until the subscription has to end.
@@ -50,33 +49,40 @@ fn follow(
     send_ready_items(edit connection, edit feed, id, stations)
     until_due = if feed.next_deadline() is some(due) { due - Clock.monotonic() } else { forever }
     timeout = min(until_due, shutdown_check_interval)
-    woken_by = connection.wait_for_input_or(
-      hub.news_for(id),
-      timeout,
-      () => Hub.has_news(id),
-    ) catch :closed {
-      return :closed_input
-    }  // It may still be reading.
-
-    if woken_by is :input { return :sent_input }
+    if wait(edit connection, id, timeout) is some(ending) { return ending }
   }
 
   :shutdown
 }
 
-fn last_line(edit connection: listener.Connection, ending: Ending) -> Text {
-  match ending {
-    :sent_input => {
-      line = connection.read_line(commands.max_line_size)
-      if line.trim() == "unsubscribe" {
-        "end unsubscribed\n"
-      } else {
-        "error expected: unsubscribe\n"
-      }
+// Waits for news or input, and returns how the subscription ends if it does. Part of a line ends
+// nothing, since the subscriber is owed its samples until the rest has come.
+fn wait(edit connection: listener.Connection, id: Int, timeout: Duration) -> Ending? {
+  {
+    woken_by = connection.wait_for_more_input_or(hub.news_for(id), timeout, () => Hub.has_news(id))
+    if woken_by is not :input { return none }
+    if not connection.buffered().has('\n') {
+      return if connection.buffered_size() > max_line_size + 1 { :failed(:too_long) } else { none }
     }
-    :closed_input => "end unsubscribed\n"
-    :shutdown => "end shutdown\n"
-    :fell_behind => "error fell too far behind\n"
+
+    line = connection.read_line(max_line_size)
+    if line.trim() == "unsubscribe" { :unsubscribed } else { :sent_bad_line }
+  } catch reason {
+    // One that has closed its sending side may still be reading.
+    if reason is :closed { :unsubscribed } else { :failed(reason) }
+  }
+}
+
+fn send_last_line(edit connection: listener.Connection, ending: Ending) {
+  match ending {
+    :unsubscribed => connection.send("end unsubscribed\n")
+    :shutdown => connection.send("end shutdown\n")
+    :sent_bad_line => connection.send("error expected: unsubscribe\n")
+    :fell_behind => connection.send("error fell too far behind\n")
+    :failed(reason) => {
+      connection.mark_idle()  // Otherwise the listener would reset it, and not give the reason.
+      fail reason
+    }
   }
 }
 

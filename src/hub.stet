@@ -18,7 +18,7 @@ pub shared port Hub = State {
   has_news,
   take_news,
   is_cut_off,
-  set_waiting_for_turn,
+  set_writing,
   should_pause,
 }
 
@@ -37,7 +37,7 @@ type Subscriber {
   inbox: List<Event> = [],
   inbox_memory: Size = 0,
   is_cut_off: Bool = false,  // Once it has missed one event it gets no more, so it has no holes.
-  is_waiting_for_turn: Bool = false,  // It has more to send, and only the processor holds it up.
+  is_writing: Bool = false,  // It's waiting for its own socket, and not for the processor.
 }
 
 fn Subscriber.deliver(edit self, take event: Event, max_memory: Size) {
@@ -137,8 +137,8 @@ pub fn State.take_news(edit self, id: Int) -> List<Event> {
 
 pub fn State.is_cut_off(self, id: Int) -> Bool { @subscriber(id).is_cut_off }
 
-pub fn State.set_waiting_for_turn(edit self, id: Int, is_waiting: Bool) {
-  @subscriber(id).is_waiting_for_turn = is_waiting
+pub fn State.set_writing(edit self, id: Int, is_writing: Bool) {
+  @subscriber(id).is_writing = is_writing
 }
 
 // Whether a station should let the broker catch up before it publishes more. Blocks are cheaper to
@@ -146,7 +146,7 @@ pub fn State.set_waiting_for_turn(edit self, id: Int, is_waiting: Bool) {
 // speed. A subscriber that's waiting for its own socket never pauses a station.
 pub fn State.should_pause(self, name: Str) -> Bool {
   @subscribers.any((_, subscriber) => {
-    subscriber.is_waiting_for_turn
+    not subscriber.is_writing
       and subscriber.inbox_memory > @max_inbox_memory / 4
       and subscriber.sources.has(name)
   })

@@ -7,10 +7,11 @@ fn block_at(start: Time) -> Block {
 
 test "a station pauses only for its own subscriber that the broker is keeping waiting" {
   membership = Hub.subscribe(["A"])
+  Hub.set_writing(membership.id, true)
   expect Hub.publish("A", block_at(0)) == 10
   expect not Hub.should_pause("A")
 
-  Hub.set_waiting_for_turn(membership.id, true)
+  Hub.set_writing(membership.id, false)
   expect Hub.should_pause("A") and not Hub.should_pause("B")
 
   expect Hub.take_news(membership.id).size == 1

@@ -149,6 +149,19 @@ test "a subscriber that stops reading is cut off and told, and holds up nobody e
   })
 }
 
+test "a burst from many links pauses them, and doesn't cut off a subscriber that's keeping up" {
+  with_broker(() => {
+    _ = send("reader", "subscribe 60000 A\n")
+    for index in 0..10 { _ = send("link-{index}", large_block(index).trim()) }
+    replies = tasks.map_index(10, index => send("link-{index}", "\n"))
+    expect replies.all(reply => reply == "ok 10000\n")
+
+    feed = send("reader", "unsubscribe\n")
+    expect feed.count(" A 7\n") == 100_000
+    expect feed.ends_with("end unsubscribed\n")
+  })
+}
+
 test "a backlog that outgrows its limit is sent early, behind a gap" {
   with_broker(() => {
     _ = send("reader", "subscribe 60000 A\n")

@@ -25,7 +25,7 @@ pub fn serve(
   membership = Hub.subscribe(stations)
   var feed = Feed(stations.size, patience, max_memory)
   connection.idle_timeout = forever  // A subscriber only listens. TCP keepalive drops a dead one.
-  connection.send("ok\n")
+  write(edit connection, membership.id, "ok\n")
   var ending = follow(edit connection, edit feed, membership.id, stations)
 
   // A last line of `end` says that nothing was missed up to here.
@@ -33,7 +33,7 @@ pub fn serve(
   if Hub.is_cut_off(membership.id) { ending = :fell_behind }
   feed.stop_waiting()
   send_ready_items(edit connection, edit feed, membership.id, stations)
-  send_last_line(edit connection, ending)
+  send_last_line(edit connection, membership.id, ending)
 }
 
 // Sends the feed until the subscription has to end.
@@ -73,17 +73,19 @@ fn wait(edit connection: listener.Connection, id: Int, timeout: Duration) -> End
   }
 }
 
-fn send_last_line(edit connection: listener.Connection, ending: Ending) {
-  match ending {
-    :unsubscribed => connection.send("end unsubscribed\n")
-    :shutdown => connection.send("end shutdown\n")
-    :sent_bad_line => connection.send("error expected: unsubscribe\n")
-    :fell_behind => connection.send("error fell too far behind\n")
+fn send_last_line(edit connection: listener.Connection, id: Int, ending: Ending) {
+  line = match ending {
+    :unsubscribed => "end unsubscribed\n"
+    :shutdown => "end shutdown\n"
+    :sent_bad_line => "error expected: unsubscribe\n"
+    :fell_behind => "error fell too far behind\n"
     :failed(reason) => {
       connection.mark_idle()  // Otherwise the listener would reset it, and not give the reason.
       fail reason
     }
   }
+
+  write(edit connection, id, line)
 }
 
 // The clock is only advanced with an empty inbox, so a promise that came in time always counts.
@@ -108,19 +110,21 @@ fn send_ready_items(
   while feed.next() is some(item) {
     add_line(edit lines, item, stations)
     if lines.size >= chunk_size {
-      connection.send(lines)
+      write(edit connection, id, lines)
       lines.clear()
-      let_others_run(id)  // One promise can release millions of samples.
+      _ = tasks.sleep(0s)  // One promise can release millions of samples.
     }
   }
 
-  connection.send(lines)
+  if not lines.is_empty() { write(edit connection, id, lines) }
 }
 
-fn let_others_run(id: Int) {
-  Hub.set_waiting_for_turn(id, true)
-  _ = tasks.sleep(0s)
-  Hub.set_waiting_for_turn(id, false)
+// All output goes through here, so that the hub never pauses a station for a slow reader.
+fn write(edit connection: listener.Connection, id: Int, text: Str) {
+  Hub.set_writing(id, true)
+  connection.send(text)
+  connection.flush()
+  Hub.set_writing(id, false)
 }
 
 fn add_line(edit lines: Text, item: Item, stations: [Text]) {

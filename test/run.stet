@@ -1,10 +1,6 @@
-// Tries the built broker on real sockets, under load and with the largest commands. Its path is in
-// PROGRAM, and a free port is in PORT.
-import exec
-import net
-import settings
+// Tries the built broker on real sockets, under load and with the largest commands.
 import tasks
-import server/listener
+import ./broker { Client }
 
 const station_count = 200
 const block_count = 50
@@ -14,25 +10,19 @@ const epoch = 1_700_000_000_000_000_000
 const step = 10_000_000  // 100 samples a second
 
 fn main() {
-  program = Env.get("PROGRAM") else panic("PROGRAM isn't set")
-  port = settings.port("PORT") else panic("PORT isn't set")
-  command = exec.any_program(program, ["--listen", "127.0.0.1:{port}"])
-  :started(server) = exec.start(command, exec.Start { output: :pipe, error: :inherit })
-    else panic("the broker didn't start")
-  if Exec.stream(server, :output)?.next() is none { panic("the broker didn't start") }
-
-  merge_a_network(port)
-  leave_by_closing_one_side(port)
+  server = broker.start()
+  merge_a_network()
+  leave_by_closing_one_side()
 
   // The largest subscription is owed fifty of the largest blocks when the broker is stopped.
   names = List.filled_by(5_000, i => i.zero_pad(32))
-  var reader = Client.connect(port), link = Client.connect(port)
+  var reader = Client.connect(), link = Client.connect()
   reader.ask("subscribe 86400000 {names.join(" ")}", "ok")
   for name in names[..50] {
     link.ask("block {name} {epoch} {step}{" -2147483648".repeat(10_000)}", "ok 10000")
   }
 
-  (_, stopped) = tasks.all(
+  _ = tasks.all(
     () => {
       for name in names { reader.expect_line("gap 0 {name}") }
       for index in 0..10_000 {
@@ -43,17 +33,15 @@ fn main() {
 
       reader.expect_line("end shutdown")
     },
-    () => exec.stop(server, :term, 20s),
+    () => broker.stop(server),
   )
-
-  if stopped is not :exited(0) { panic("the broker didn't stop cleanly") }
 }
 
 // A million samples come in overlapping blocks, while a patient and a hasty subscriber read them.
 // Only the hasty one should get any late.
-fn merge_a_network(port: net.Port) {
+fn merge_a_network() {
   names = List.filled_by(station_count, i => "{i}").join(" ")
-  var readers = [Client.connect(port), Client.connect(port)]
+  var readers = [Client.connect(), Client.connect()]
   readers[0].ask("subscribe 3600000 {names}", "ok")
   readers[1].ask("subscribe 0 {names}", "ok")
   _ = tasks.all(
@@ -61,13 +49,13 @@ fn merge_a_network(port: net.Port) {
       late_count = read_feed(edit reader)
       if (late_count > 0) != (index == 1) { panic("reader {index} got {late_count} late samples") }
     }),
-    () => tasks.map_index(station_count, station => publish(port, station)),
+    () => tasks.map_index(station_count, station => publish(station)),
   )
 }
 
 // A sample's value is its index in its station's stream.
-fn publish(port: net.Port, station: Int) {
-  var link = Client.connect(port)
+fn publish(station: Int) {
+  var link = Client.connect()
   if station % 10 == 0 { _ = tasks.sleep(1s) }
   for block in 0..block_count {
     first = max(block * block_size - overlap, 0)
@@ -109,30 +97,10 @@ fn read_feed(edit client: Client) -> Int {
   late_count
 }
 
-fn leave_by_closing_one_side(port: net.Port) {
-  var reader = Client.connect(port), link = Client.connect(port)
+fn leave_by_closing_one_side() {
+  var reader = Client.connect(), link = Client.connect()
   reader.ask("subscribe 3600000 A", "ok")
   link.ask("block A 5 1 7", "ok 1")
   Net.shutdown(reader.socket)
   for line in ["gap 0 A", "sample 5 A 7", "end unsubscribed"] { reader.expect_line(line) }
-}
-
-type Client { socket: net.Conn, connection: listener.Connection }
-
-fn Client.connect(port: net.Port) -> Client {
-  socket = net.connect("127.0.0.1", port)
-  connection = listener.wrap_outgoing(socket.id(), 60s)
-  Client { socket, connection }
-}
-
-fn Client.read_line(edit self) -> Text { @connection.read_line(256).utf8_lossy() }
-
-fn Client.expect_line(edit self, expected: Str) {
-  line = @read_line()
-  if line != expected { panic("expected `{expected}`, but got `{line}`") }
-}
-
-fn Client.ask(edit self, request: Str, expected: Str) {
-  @connection.send("{request}\n")
-  @expect_line(expected)
 }

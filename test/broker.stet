@@ -1,0 +1,55 @@
+// Starts the built broker and talks to it, for the scripts in this folder. Its path is in PROGRAM,
+// and a free port is in PORT.
+import exec
+import net
+import settings
+import server/listener
+
+pub fn port() -> net.Port { settings.port("PORT") else panic("PORT isn't set") }
+
+pub fn start(backlog_mb: Int = 256, take variables: List<exec.EnvVar> = []) -> exec.Child {
+  program = Env.get("PROGRAM") else panic("PROGRAM isn't set")
+  arguments: List<Text> = ["--listen", "127.0.0.1:{port()}", "--backlog-mb", "{backlog_mb}"]
+  options = exec.Start { output: :pipe, error: :inherit, settings: variables }
+  :started(server) =
+    exec.start(exec.any_program(program, arguments), options) else panic("the broker didn't start")
+  if Exec.stream(server, :output)?.next() is none { panic("the broker didn't start") }
+  server
+}
+
+pub fn stop(server: exec.Child) {
+  if exec.stop(server, :term, 20s) is not :exited(0) { panic("the broker didn't stop cleanly") }
+}
+
+pub data Client { socket: net.Conn, connection: listener.Connection }
+
+pub fn Client.connect() -> Client {
+  socket = net.connect("127.0.0.1", port())
+  connection = listener.wrap_outgoing(socket.id(), 60s)
+  Client { socket, connection }
+}
+
+pub fn Client.read_line(edit self) -> Text { @connection.read_line(256).utf8_lossy() }
+
+pub fn Client.expect_line(edit self, expected: Str) {
+  line = @read_line()
+  if line != expected { panic("expected `{expected}`, but got `{line}`") }
+}
+
+pub fn Client.ask(edit self, request: Str, expected: Str) {
+  @connection.send("{request}\n")
+  @expect_line(expected)
+}
+
+// Reads until the connection ends, far faster than the broker can write. Returns how many bytes
+// came, and the last line.
+pub fn Client.read_to_end(edit self) -> (Int, Text) {
+  var size = 0, tail = List<u8>()
+  loop {
+    bytes = @connection.read_some(1 << 20) catch _ { break }
+    size += bytes.size
+    tail = concat([tail.last_items(100), bytes.last_items(100)])
+  }
+
+  (size, tail.utf8_lossy().lines().last() else "")
+}

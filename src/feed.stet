@@ -90,6 +90,10 @@ pub fn Feed.advance_clock(edit self, now: MonotonicTime) { @patience.advance(now
 // When `advance_clock` next has to be called, if nothing else happens.
 pub fn Feed.next_deadline(self) -> MonotonicTime? { @patience.next_deadline() }
 
+pub fn Feed.memory(self) -> Size { @backlog.memory }
+
+pub fn Feed.set_max_memory(edit self, max_memory: Int) { @max_memory = max_memory }
+
 // Makes `next` return all that the feed still holds.
 pub fn Feed.stop_waiting(edit self) {
   claim every time: Time { @is_out_of_patience_for(time) }

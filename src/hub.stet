@@ -2,8 +2,8 @@
 must only panic explicitly
 
 import tasks
-import server/config
 import ./backlog { Source }
+import ./memory { Memory }
 import ./samples { Block, Time }
 import ./station { Refusal, Station }
 
@@ -19,6 +19,9 @@ pub shared port Hub = State {
   take_news,
   is_cut_off,
   set_writing,
+  set_backlog_memory,
+  backlog_limit,
+  make_room,
   should_pause,
 }
 
@@ -36,9 +39,13 @@ type Subscriber {
   sources: Map<Text, Source> = Map(),
   inbox: List<Event> = [],
   inbox_memory: Size = 0,
+  backlog_memory: Size = 0,  // What its own task holds, as that last reported.
   is_cut_off: Bool = false,  // Once it has missed one event it gets no more, so it has no holes.
   is_writing: Bool = false,  // It's waiting for its own socket, and not for the processor.
 }
+
+// A block counts in full for each subscriber that holds it, since it stays until all have let go.
+fn Subscriber.memory(self) -> Int { @inbox_memory + @backlog_memory }
 
 fn Subscriber.deliver(edit self, take event: Event, max_memory: Size) {
   claim @is_cut_off
@@ -54,6 +61,8 @@ fn Subscriber.deliver(edit self, take event: Event, max_memory: Size) {
 
 pub type State {
   max_inbox_memory: Size,
+  max_backlog_memory: Size,  // This is the same as for an inbox, unless memory is short.
+  memory: Memory = Memory {},
   stations: Map<Text, Station> = Map(),
   subscribers: Map<Int, Subscriber> = Map(),
   last_id: Int = 0,
@@ -62,14 +71,16 @@ pub type State {
 // However its connection ends, a subscriber is removed when this is dropped.
 pub unique type Membership { pub readonly id: Int } cleanup Hub.unsubscribe(id)
 
-pub fn new(max_inbox_memory: Size) -> State { State { max_inbox_memory } }
+pub fn new(max_memory: Size) -> State {
+  State { max_inbox_memory: max_memory, max_backlog_memory: max_memory }
+}
 
 // This is woken when there's news for the subscriber.
 pub fn news_for(id: Int) -> tasks.Notify { news_added.derive(id) }
 
 // Takes in a block, and returns how many of its samples are new.
 pub fn State.publish(edit self, name: Str, block: Block) -> Size fails Refusal {
-  if not @has_room_for(name) or not config.has_memory_for_growth() { fail Refusal.full }
+  if not @has_room_for(name) or @is_out_of_memory() { fail Refusal.full }
   fresh = @stations.get_or_insert(name, Station()).trim(block, Clock.now())
   count = fresh.samples.size
   if count > 0 { @announce(name, :block(Frozen.of(fresh), Clock.monotonic())) }
@@ -88,6 +99,11 @@ pub fn State.promise(edit self, name: Str, time: Time) -> Time fails Refusal {
 
 fn State.has_room_for(self, name: Str) -> Bool {
   @stations.size < max_stations or @stations.has(name)
+}
+
+// Memory that a large backlog is about to give up is no reason to refuse a station.
+fn State.is_out_of_memory(self) -> Bool {
+  not @memory.has_room and @largest_holding() <= @fair_share()
 }
 
 fn State.announce(edit self, name: Str, news: News) {
@@ -126,7 +142,9 @@ pub fn State.unsubscribe(edit self, id: Int) { @subscribers.swap_remove(id) }
 
 pub fn State.has_news(self, id: Int) -> Bool {
   subscriber = @subscriber(id)
-  subscriber.is_cut_off or not subscriber.inbox.is_empty()
+  subscriber.is_cut_off
+    or not subscriber.inbox.is_empty()
+    or subscriber.backlog_memory > @max_backlog_memory
 }
 
 pub fn State.take_news(edit self, id: Int) -> List<Event> {
@@ -141,14 +159,50 @@ pub fn State.set_writing(edit self, id: Int, is_writing: Bool) {
   @subscriber(id).is_writing = is_writing
 }
 
+pub fn State.set_backlog_memory(edit self, id: Int, memory: Size) {
+  @subscriber(id).backlog_memory = memory
+}
+
+pub fn State.backlog_limit(self) -> Size { @max_backlog_memory }
+
+// While memory is short, this keeps the limit on backlogs a little under the largest. So those give
+// way first, and the others aren't touched.
+pub fn State.make_room(edit self, memory: Memory) {
+  @memory = memory
+  @max_backlog_memory = @max_inbox_memory
+  if not memory.is_short() { return }
+
+  limit = max(@largest_holding() / 8 * 7, @fair_share())
+  @max_backlog_memory = min(limit, @max_inbox_memory)
+  for id, subscriber in @subscribers {
+    if subscriber.memory() > @max_backlog_memory { news_for(id).wake_all() }
+  }
+}
+
+fn State.largest_holding(self) -> Int {
+  var largest = 0
+  for _, subscriber in @subscribers { largest = max(largest, subscriber.memory()) }
+  largest
+}
+
+// What each subscriber may hold, however short memory is.
+fn State.fair_share(self) -> Size { @memory.reserve() / max(@subscribers.size, 1) }
+
 // Whether a station should let the broker catch up before it publishes more. Blocks are cheaper to
 // take in than to send out, so a fast replay would otherwise cut off subscribers that read at full
 // speed. A subscriber that's waiting for its own socket never pauses a station.
 pub fn State.should_pause(self, name: Str) -> Bool {
+  is_making_room = @is_behind_on_making_room()
   @subscribers.any((_, subscriber) => {
-    not subscriber.is_writing
-      and subscriber.inbox_memory > @max_inbox_memory / 4
+    is_behind = not subscriber.is_writing and subscriber.inbox_memory > @max_inbox_memory / 4
+    (is_behind or (is_making_room and subscriber.memory() > @fair_share()))
       and subscriber.sources.has(name)
+  })
+}
+
+fn State.is_behind_on_making_room(self) -> Bool {
+  @memory.is_very_short() and @subscribers.any((_, subscriber) => {
+    not subscriber.is_writing and subscriber.memory() > @max_backlog_memory
   })
 }
 

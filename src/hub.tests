@@ -35,3 +35,52 @@ test "a full table refuses new stations, and still serves the others" {
   expect state.publish("new", block_at(0)) fails :full
   expect state.publish("7", block_at(0)) == 10
 }
+
+// Three subscribers, to A, B and C, with a fair share of 1,000 bytes each.
+fn hub_holding(backlogs: [Size]) -> (State, List<Membership>) {
+  var state = new(100_000)
+  members = List.filled_by(3, i => state.subscribe(["ABC"[i..i + 1]]))
+  for i, member in members { state.set_backlog_memory(member.id, backlogs[i]) }
+  (state, members)
+}
+
+fn memory_at(percent: Size) -> Memory {
+  Memory { limit: 24_000, used: 240 * percent, has_room: percent < 70 }
+}
+
+test "only the largest backlogs give way, and only while memory is short" {
+  var (state, members) = hub_holding([8_000, 7_500, 7_000])
+  state.make_room(memory_at(50))
+  expect state.backlog_limit() == 100_000
+
+  state.make_room(memory_at(51))
+  expect state.backlog_limit() == 7_000
+  expect members.map(member => state.has_news(member.id)) == [true, true, false]
+
+  state.make_room(memory_at(50))
+  expect state.backlog_limit() == 100_000
+}
+
+test "while the broker is behind on making room, it pauses only what adds to a large backlog" {
+  var (state, members) = hub_holding([8_000, 1_001, 1_000])
+  state.make_room(memory_at(55))
+  expect not state.should_pause(each("A", "B", "C"))
+
+  state.make_room(memory_at(56))
+  expect state.should_pause("A") and state.should_pause("B") and not state.should_pause("C")
+
+  state.set_writing(members[0].id, true)
+  expect not state.should_pause("A") and not state.should_pause("B")
+}
+
+test "a block is refused for memory only if no backlog is over its share" {
+  var (state, members) = hub_holding([1_001, 1_000, 1_000])
+  state.make_room(memory_at(70))
+  expect state.backlog_limit() == 1_000
+  expect state.publish("D", block_at(0)) == 10
+
+  state.set_backlog_memory(members[0].id, 1_000)
+  expect state.publish("D", block_at(10)) fails :full
+  state.make_room(memory_at(69))
+  expect state.publish("D", block_at(10)) == 10
+}

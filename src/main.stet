@@ -19,14 +19,13 @@ data Options is cli.Cli {
 // The exit code is 2 for a bad option, and 1 for any other failure.
 fn main() {
   Options { listen: address, backlog_mb } = cli.read<Options>("broker")
-  max_backlog: Size = backlog_mb << 20
-  with Hub = hub.new(max_backlog) {
+  with Hub = hub.new(backlog_mb << 20) {
     has_listened = listener.serve(
       address.host,
       address.port,
       talk.options,
       port => Console.line("listening on {address.line_with_port(port)}"),
-      connection => talk.handle_connection(edit connection, max_backlog),
+      talk.handle_connection,
       talk.send_goodbye,
     )
     if not has_listened { tasks.quit(1) }

@@ -1,4 +1,5 @@
 // These tests run the real main on a simulated network and clock.
+import runtime
 import tasks
 import server/scenarios { checkpoint, close, send_sigterm, wait, write_bytes }
 
@@ -167,6 +168,17 @@ test "a backlog that outgrows its limit is sent early, behind a gap" {
     _ = send("reader", "subscribe 60000 A\n")
     for index in 0..7 { expect send("link", large_block(index)) == "ok 10000\n" }
     expect receive("reader") == "gap 0 A\n" + samples_until(10_000)
+  })
+}
+
+test "with no memory and no backlog to give way, a block is refused, and may be sent again" {
+  with_broker(() => {
+    _ = send("reader", "subscribe 0 A\n")
+    runtime.simulate_memory_shortage(true)
+    expect send("link", "block A 10 10 1\npromise A 5\n") == "refused full\nok 5\n"
+    runtime.simulate_memory_shortage(false)
+    expect send("link", "block A 10 10 1\n") == "ok 1\n"
+    expect receive("reader") == "gap 5 A\nsample 10 A 1\n"
   })
 }
 

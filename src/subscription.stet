@@ -16,14 +16,9 @@ const shutdown_check_interval = 500ms
 
 type Ending = unsubscribed | shutdown | sent_bad_line | fell_behind | failed(listener.EndReason)
 
-pub fn serve(
-  edit connection: listener.Connection,
-  stations: [Text],
-  patience: Duration,
-  max_memory: Size,
-) {
+pub fn serve(edit connection: listener.Connection, stations: [Text], patience: Duration) {
   membership = Hub.subscribe(stations)
-  var feed = Feed(stations.size, patience, max_memory)
+  var feed = Feed(stations.size, patience, Hub.backlog_limit())
   connection.idle_timeout = forever  // A subscriber only listens. TCP keepalive drops a dead one.
   write(edit connection, membership.id, "ok\n")
   var ending = follow(edit connection, edit feed, membership.id, stations)
@@ -98,6 +93,8 @@ fn catch_up(edit feed: Feed, id: Int) {
   }
 
   feed.advance_clock(Clock.monotonic())
+  feed.set_max_memory(Hub.backlog_limit())
+  Hub.set_backlog_memory(id, feed.memory())
 }
 
 fn send_ready_items(
@@ -110,12 +107,14 @@ fn send_ready_items(
   while feed.next() is some(item) {
     add_line(edit lines, item, stations)
     if lines.size >= chunk_size {
+      Hub.set_backlog_memory(id, feed.memory())
       write(edit connection, id, lines)
       lines.clear()
       _ = tasks.sleep(0s)  // One promise can release millions of samples.
     }
   }
 
+  Hub.set_backlog_memory(id, feed.memory())
   if not lines.is_empty() { write(edit connection, id, lines) }
 }
 

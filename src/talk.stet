@@ -4,6 +4,7 @@ import tasks
 import server/listener
 import ./commands { max_line_size }
 import ./hub { Hub }
+import ./memory { Memory }
 import ./station { Refusal }
 import ./subscription
 
@@ -17,13 +18,14 @@ pub const options: listener.Options = listener.Options {
   memory_per_connection: max_line_size,
 }
 
-pub fn handle_connection(edit connection: listener.Connection, max_backlog: Size) {
+pub fn handle_connection(edit connection: listener.Connection) {
   loop {
     connection.mark_idle()
     line = connection.read_line(max_line_size)
 
     // A bad line closes the connection, since the client may be speaking some other protocol.
     command = commands.parse(line) catch e { return connection.send("error {e.problem}\n") }
+    Hub.make_room(Memory.measure())
     if command is :block(station, _) { pause_while_overloaded(station) }
 
     // Subscribers may have been sent their last line, so a block accepted now would be lost.
@@ -33,7 +35,7 @@ pub fn handle_connection(edit connection: listener.Connection, max_backlog: Size
       :block(station, block) => ("ok {Hub.publish(station, block)}") catch e { describe(e) }
       :promise(station, time) => ("ok {Hub.promise(station, time)}") catch e { describe(e) }
       :subscribe(patience, stations) => {
-        return subscription.serve(edit connection, stations, patience, max_backlog)
+        return subscription.serve(edit connection, stations, patience)
       }
     }
 
@@ -43,7 +45,7 @@ pub fn handle_connection(edit connection: listener.Connection, max_backlog: Size
 }
 
 fn pause_while_overloaded(station: Str) {
-  while Hub.should_pause(station) and tasks.sleep(5ms) is :woke {}
+  while Hub.should_pause(station) and tasks.sleep(5ms) is :woke { Hub.make_room(Memory.measure()) }
 }
 
 fn describe(refusal: Refusal) -> Text {

@@ -1,0 +1,35 @@
+// How full the process's memory is, and what the hub does about it at each stage. A station is only
+// refused at the last one, so that a backlog behind one slow station can't shut out the others.
+must only panic explicitly
+
+import net
+import runtime
+import server/config
+
+pub data Memory {
+  limit: Size = Size.largest(),
+  used: Size = 0,
+  has_room: Bool = true,  // This is false from about 70% of the limit.
+}
+
+pub fn Memory.measure() -> Memory {
+  limit = read(:memory_limit) else return Memory {}
+  Memory { limit, used: read(:memory) else 0, has_room: config.has_memory_for_growth() }
+}
+
+fn read(metric: net.Metric) -> Size? { Size.of(try runtime.read(metric)) }
+
+// The largest backlogs stop waiting for their oldest samples.
+pub fn Memory.is_short(self) -> Bool { @is_past(50) }
+
+// Sending those isn't keeping up, so the stations that add to large backlogs are paused.
+pub fn Memory.is_very_short(self) -> Bool { @is_past(55) }
+
+fn Memory.is_past(self, percent: Int) -> Bool {
+  require 0 <= percent <= 100
+
+  not @has_room or @used * 100 > @limit * percent
+}
+
+// What the subscribers may hold between them, however short memory is.
+pub fn Memory.reserve(self) -> Size { @limit / 8 }

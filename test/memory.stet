@@ -1,0 +1,48 @@
+// Backlogs behind a silent station outgrow the broker's memory, while someone else follows a
+// station of their own. That bystander must not notice.
+import exec
+import tasks
+import ./broker { Client }
+
+const block_count = 4_000  // They would take 640 MB.
+const block_size = 10_000
+const epoch = 1_700_000_000_000_000_000
+
+fn main() {
+  server = broker.start(variables: [exec.EnvVar { name: "STET_MEMORY", value: "512M" }])
+  var readers = [subscribe("A0"), subscribe("A1")]
+  _ = tasks.all(
+    () => tasks.each(edit readers, (_, reader) => expect_every_sample(edit reader)),
+    () => {
+      publish_beside_a_bystander()
+      broker.stop(server)
+    },
+  )
+}
+
+fn subscribe(station: Str) -> Client {
+  var reader = Client.connect()
+  reader.ask("subscribe 3600000 {station} SLOW", "ok")
+  reader
+}
+
+fn expect_every_sample(edit reader: Client) {
+  (size, last_line) = reader.read_to_end()
+  if last_line != "end shutdown" { panic("a fast reader got `{last_line}`") }
+  expected = block_count / 2 * block_size * "sample {epoch} A0 7\n".size
+    + "gap 0 A0\ngap 0 SLOW\nend shutdown\n".size
+  if size != expected { panic("a reader got {size} bytes, and not {expected}") }
+}
+
+// The bystander's samples go out when they're promised, with no gap, and none is refused.
+fn publish_beside_a_bystander() {
+  var link = Client.connect(), bystander = Client.connect()
+  bystander.ask("subscribe 3600000 BY", "ok")
+  values = " 7".repeat(block_size)
+  for block in 0..block_count {
+    link.ask("block A{block % 2} {epoch + block / 2 * block_size} 1{values}", "ok {block_size}")
+    link.ask("block BY {block} 1 5", "ok 1")
+    link.ask("promise BY {block}", "ok {block}")
+    if block > 0 { bystander.expect_line("sample {block - 1} BY 5") }
+  }
+}

@@ -9,6 +9,7 @@ import ./station { Refusal, Station }
 
 const max_stations = 100_000
 const news_added = tasks.Notify.new()
+const subscriber_dropped = tasks.Notify.new()
 
 pub shared port Hub = State {
   publish,
@@ -18,6 +19,7 @@ pub shared port Hub = State {
   has_news,
   take_news,
   is_cut_off,
+  is_dropped,
   set_writing,
   set_backlog_memory,
   backlog_limit,
@@ -41,6 +43,7 @@ type Subscriber {
   inbox_memory: Size = 0,
   backlog_memory: Size = 0,  // What its own task holds, as that last reported.
   is_cut_off: Bool = false,  // Once it has missed one event it gets no more, so it has no holes.
+  is_dropped: Bool = false,  // Its connection is being reset, to free its memory.
   is_writing: Bool = false,  // It's waiting for its own socket, and not for the processor.
 }
 
@@ -77,6 +80,11 @@ pub fn new(max_memory: Size) -> State {
 
 // This is woken when there's news for the subscriber.
 pub fn news_for(id: Int) -> tasks.Notify { news_added.derive(id) }
+
+// Returns once the subscriber has been dropped, or this task is canceled.
+pub fn wait_until_dropped(id: Int) {
+  _ = subscriber_dropped.derive(id).wait_until(forever, () => Hub.is_dropped(id))
+}
 
 // Takes in a block, and returns how many of its samples are new.
 pub fn State.publish(edit self, name: Str, block: Block) -> Size fails Refusal {
@@ -155,6 +163,8 @@ pub fn State.take_news(edit self, id: Int) -> List<Event> {
 
 pub fn State.is_cut_off(self, id: Int) -> Bool { @subscriber(id).is_cut_off }
 
+pub fn State.is_dropped(self, id: Int) -> Bool { @subscriber(id).is_dropped }
+
 pub fn State.set_writing(edit self, id: Int, is_writing: Bool) {
   @subscriber(id).is_writing = is_writing
 }
@@ -174,8 +184,15 @@ pub fn State.make_room(edit self, memory: Memory) {
 
   limit = max(@largest_holding() / 8 * 7, @fair_share())
   @max_backlog_memory = min(limit, @max_inbox_memory)
-  for id, subscriber in @subscribers {
-    if subscriber.memory() > @max_backlog_memory { news_for(id).wake_all() }
+  for id, edit subscriber in @subscribers {
+    if subscriber.memory() <= @max_backlog_memory { continue }
+    news_for(id).wake_all()
+
+    // Waiting for it to read would hold up the stations.
+    if subscriber.is_writing and memory.is_critical() {
+      subscriber.is_dropped = true
+      subscriber_dropped.derive(id).wake_all()
+    }
   }
 }
 

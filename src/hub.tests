@@ -84,3 +84,13 @@ test "a block is refused for memory only if no backlog is over its share" {
   state.make_room(memory_at(69))
   expect state.publish("D", block_at(10)) == 10
 }
+
+test "a subscriber is dropped only if memory is critical, it's among the largest and isn't reading" {
+  var (state, members) = hub_holding([8_000, 8_000, 7_000])
+  for i in [0, 2] { state.set_writing(members[i].id, true) }
+  state.make_room(memory_at(60))
+  expect not members.any(member => state.is_dropped(member.id))
+
+  state.make_room(memory_at(61))
+  expect members.map(member => state.is_dropped(member.id)) == [true, false, false]
+}

@@ -25,6 +25,9 @@ pub fn Memory.is_short(self) -> Bool { @is_past(50) }
 // Sending those isn't keeping up, so the stations that add to large backlogs are paused.
 pub fn Memory.is_very_short(self) -> Bool { @is_past(55) }
 
+// Some of the largest backlogs aren't being read, so their subscribers are dropped.
+pub fn Memory.is_critical(self) -> Bool { @is_past(60) }
+
 fn Memory.is_past(self, percent: Int) -> Bool {
   require 0 <= percent <= 100
 

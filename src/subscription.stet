@@ -18,17 +18,27 @@ type Ending = unsubscribed | shutdown | sent_bad_line | fell_behind | failed(lis
 
 pub fn serve(edit connection: listener.Connection, stations: [Text], patience: Duration) {
   membership = Hub.subscribe(stations)
+  id = membership.id
+
+  // Only a cancel can end a write that's waiting for the subscriber to read.
+  tasks.cancel_when(
+    () => send_feed(edit connection, id, stations, patience),
+    () => hub.wait_until_dropped(id),
+  )
+}
+
+fn send_feed(edit connection: listener.Connection, id: Int, stations: [Text], patience: Duration) {
   var feed = Feed(stations.size, patience, Hub.backlog_limit())
   connection.idle_timeout = forever  // A subscriber only listens. TCP keepalive drops a dead one.
-  write(edit connection, membership.id, "ok\n")
-  var ending = follow(edit connection, edit feed, membership.id, stations)
+  write(edit connection, id, "ok\n")
+  var ending = follow(edit connection, edit feed, id, stations)
 
   // A last line of `end` says that nothing was missed up to here.
-  catch_up(edit feed, membership.id)
-  if Hub.is_cut_off(membership.id) { ending = :fell_behind }
+  catch_up(edit feed, id)
+  if Hub.is_cut_off(id) { ending = :fell_behind }
   feed.stop_waiting()
-  send_ready_items(edit connection, edit feed, membership.id, stations)
-  send_last_line(edit connection, membership.id, ending)
+  send_ready_items(edit connection, edit feed, id, stations)
+  send_last_line(edit connection, id, ending)
 }
 
 // Sends the feed until the subscription has to end.

@@ -9,7 +9,17 @@ const block_size = 10_000
 const epoch = 1_700_000_000_000_000_000
 
 fn main() {
-  server = broker.start(variables: [exec.EnvVar { name: "STET_MEMORY", value: "512M" }])
+  with_subscribers_that_read()
+  with_subscribers_that_stall()
+}
+
+fn start_broker() -> exec.Child {
+  broker.start(variables: [exec.EnvVar { name: "STET_MEMORY", value: "512M" }])
+}
+
+// They're sent their samples early, and lose none.
+fn with_subscribers_that_read() {
+  server = start_broker()
   var readers = [subscribe("A0"), subscribe("A1")]
   _ = tasks.all(
     () => tasks.each(edit readers, (_, reader) => expect_every_sample(edit reader)),
@@ -18,6 +28,19 @@ fn main() {
       broker.stop(server)
     },
   )
+}
+
+// They can't both be kept, and neither is told that it missed nothing.
+fn with_subscribers_that_stall() {
+  server = start_broker()
+  var readers = [subscribe("A0"), subscribe("A1")]
+  publish_beside_a_bystander()
+  for edit reader in readers {
+    (_, last_line) = reader.read_to_end()
+    if last_line.starts_with("end") { panic("a stalled reader got `{last_line}`") }
+  }
+
+  broker.stop(server)
 }
 
 fn subscribe(station: Str) -> Client {

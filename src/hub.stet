@@ -217,9 +217,11 @@ pub fn State.should_pause(self, name: Str) -> Bool {
   })
 }
 
+// Without the margin, a backlog that's sitting at the limit would cause a pause after every block.
 fn State.is_behind_on_making_room(self) -> Bool {
+  margin = @max_backlog_memory / 16
   @memory.is_very_short() and @subscribers.any((_, subscriber) => {
-    not subscriber.is_writing and subscriber.memory() > @max_backlog_memory
+    not subscriber.is_writing and subscriber.memory() > @max_backlog_memory + margin
   })
 }
 

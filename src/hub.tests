@@ -73,6 +73,14 @@ test "while the broker is behind on making room, it pauses only what adds to a l
   expect not state.should_pause("A") and not state.should_pause("B")
 }
 
+test "a backlog that's one block over the limit pauses nothing" {
+  var (state, members) = hub_holding([8_000, 7_000, 0])
+  state.set_writing(members[0].id, true)
+  expect state.publish("B", block_at(0)) == 10
+  state.make_room(memory_at(56))
+  expect state.has_news(members[1].id) and not state.should_pause("B")
+}
+
 test "a block is refused for memory only if no backlog is over its share" {
   var (state, members) = hub_holding([1_001, 1_000, 1_000])
   state.make_room(memory_at(70))

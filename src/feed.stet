@@ -1,7 +1,7 @@
 // Decides what one subscriber is sent next. A feed only hears of the stations that its subscriber
 // chose, so no other station can delay it.
 import ./backlog { Backlog, Reading, Source }
-import ./patience { Patience }
+import ./patience { Arrival, Patience }
 import ./promises { Promises }
 import ./samples { Block, Time }
 
@@ -48,15 +48,40 @@ pub type Feed {
   claim every method except [next, add_block] { identical(@backlog, old @backlog) }
   claim every method except [add_promise] { @promises.times == old @promises.times }
 
+  // Its patience hears of its blocks, its clock and its end, and of nothing else.
+  claim @patience.position <= @position
+  claim every method { @patience.limit == old @patience.limit }
+  claim every method except [add_block] { @patience.arrivals == old @patience.arrivals }
+  claim every method except [advance_clock] { @patience.now == old @patience.now }
+  claim every method except [stop_waiting] { @patience.has_ended == old @patience.has_ended }
+  claim every method except [set_max_memory] { @max_memory == old @max_memory }
+
+  // Once patience has run out for a sample, it stays so.
+  claim every method {
+    every time: Time {
+      if (old self).patience.has_run_out_for(time) { @patience.has_run_out_for(time) }
+    }
+  }
+
 // Whether all the stations have promised that nothing is coming at this time or before it.
 spec fn Feed.is_promised(self, time: Time) -> Bool {
   every promised in @promises.times { promised > time }
+}
+
+// The only reasons to move up to a time that isn't promised.
+spec fn Feed.may_give_up_on(self, time: Time) -> Bool {
+  @patience.has_waited_for(time, @patience.now)
+    or @patience.has_ended
+    or @backlog.memory > @max_memory
 }
 
 pub fn Feed.new(station_count: Size, patience: Duration, max_memory: Int) -> Feed {
   claim result.position == 0 and every reading: Reading { result.backlog.copies_of(reading) == 0 }
   claim result.promises.times == List.filled(station_count, 0)
   claim every source: Source { not result.promises.is_in_gap(source) }
+  claim result.patience.limit == patience and result.max_memory == max_memory
+  claim result.patience.arrivals.size == 0 and not result.patience.has_ended
+  claim result.patience.now == MonotonicTime.distant_past()
 
   Feed { promises: Promises(station_count), patience: Patience(patience), max_memory }
 }
@@ -73,6 +98,16 @@ pub fn Feed.add_block(
         + Int(reading.source == source and (old block).samples.has(reading.sample))
   }
 
+  // The block's wait starts when it arrived, and covers all of its samples.
+  claim @patience.arrivals == match (old block).samples.last() {
+    some(last) => old @patience.arrivals + [Arrival { through: last.time, arrived }]
+    none => old @patience.arrivals
+  }
+
+  claim every sample in (old block).samples {
+    @patience.has_waited_for(sample.time, arrived + @patience.limit)
+  }
+
   if block.samples.last() is some(last) { @patience.start(last.time, arrived) }
   @backlog.add(source, block)
 }
@@ -85,18 +120,39 @@ pub fn Feed.add_promise(edit self, source: Source, time: Time) {
 }
 
 // Tells the feed the time, so that it stops waiting for the samples that are due.
-pub fn Feed.advance_clock(edit self, now: MonotonicTime) { @patience.advance(now, @position) }
+pub fn Feed.advance_clock(edit self, now: MonotonicTime) {
+  claim @patience.now == max(old @patience.now, now)
+  claim every time: Time {
+    if @patience.is_in_order() and @patience.has_waited_for(time, now) {
+      @patience.has_run_out_for(time)
+    }
+  }
+
+  @patience.advance(now, @position)
+}
 
 // When `advance_clock` next has to be called, if nothing else happens.
-pub fn Feed.next_deadline(self) -> MonotonicTime? { @patience.next_deadline() }
+pub fn Feed.next_deadline(self) -> MonotonicTime? {
+  claim every arrival in @patience.arrivals {
+    if @patience.is_in_order() and not @patience.has_run_out_for(arrival.through) {
+      result is some(due) and due <= arrival.arrived + @patience.limit
+    }
+  }
+
+  @patience.next_deadline()
+}
 
 pub fn Feed.memory(self) -> Size { @backlog.memory }
 
-pub fn Feed.set_max_memory(edit self, max_memory: Int) { @max_memory = max_memory }
+pub fn Feed.set_max_memory(edit self, max_memory: Int) {
+  claim @max_memory == max_memory
+
+  @max_memory = max_memory
+}
 
 // Makes `next` return all that the feed still holds.
 pub fn Feed.stop_waiting(edit self) {
-  claim every time: Time { @is_out_of_patience_for(time) }
+  claim every time: Time { @patience.has_run_out_for(time) }
 
   @patience.end_all()
 }
@@ -120,12 +176,14 @@ pub fn Feed.next(edit self) -> Item? {
 
   // A sample isn't sent early, and the feed only waits if it has a reason to wait for every sample.
   claim if result is some(:sample(reading)) {
-    @is_promised(reading.sample.time) or (old self).is_out_of_patience_for(reading.sample.time)
+    @is_promised(reading.sample.time) or (old self).may_give_up_on(reading.sample.time)
   }
 
   claim every reading: Reading {
     if result is none and @backlog.copies_of(reading) > 0 {
-      not @is_promised(reading.sample.time) and not @is_out_of_patience_for(reading.sample.time)
+      not @is_promised(reading.sample.time)
+        and not @patience.has_run_out_for(reading.sample.time)
+        and @backlog.memory <= @max_memory
     }
   }
 
@@ -139,6 +197,9 @@ pub fn Feed.next(edit self) -> Item? {
   }
 
   claim if result is some(:gap(source, time)) { @promises.times.get(source) == time }
+
+  // A station isn't given up on early, which would send its next samples to the late feed.
+  claim if result is some(:gap(_, time)) { (old self).may_give_up_on(time) }
 
   // When a sample is sent, the stations in a gap are just those that haven't promised past it.
   claim if result is some(:sample(reading)) {

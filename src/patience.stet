@@ -5,32 +5,117 @@ import ./samples { Time, last_time }
 // At `due`, the wait ends for all samples up to and including `through`.
 data Deadline { due: MonotonicTime, through: Time }
 
+// A block that ends at `through`.
+pub data Arrival { through: Time, arrived: MonotonicTime }
+
 pub type Patience {
-  limit: Duration,
-  deadlines: Deque<Deadline> = Deque(),  // Ascending by both fields.
+  pub readonly limit: Duration,
+  deadlines: Deque<Deadline> = Deque(),
   ended_through: Time? = none,
+
+  // All that it has been told, which only the claims read.
+  pub readonly arrivals: ProofOnly<List<Arrival>> = proof_only([]),
+  pub readonly now: ProofOnly<MonotonicTime> = proof_only(MonotonicTime.distant_past()),
+  pub readonly position: ProofOnly<Time> = proof_only(0),
+  pub readonly has_ended: ProofOnly<Bool> = proof_only(false),
+}
+  // It never runs out early for a sample that could still go in the main feed.
+  claim if @ended_through is some(through) {
+    @has_ended or through < @position or @has_waited_for(through, @now)
+  }
+
+  claim if @has_ended { @ended_through == last_time }
+
+  // Each deadline is a block's, and each block that's still waiting has one that's soon enough.
+  claim every deadline in @deadlines { @is_for_an_arrival(deadline) }
+  claim if @is_in_order() {
+    every arrival in @arrivals { @has_run_out_for(arrival.through) or @is_scheduled(arrival) }
+  }
+
+  // Deadlines ascend by both fields.
+  claim every deadline in @deadlines { not @has_run_out_for(deadline.through) }
+  claim every j in 0..@deadlines.size {
+    every i in 0..j {
+      @deadlines[i].through < @deadlines[j].through
+        and (not @is_in_order() or @deadlines[i].due <= @deadlines[j].due)
+    }
+  }
+
+  claim every method { @limit == old @limit }
+  claim every method except [start] { @arrivals == old @arrivals }
+  claim every method except [advance] { @now == old @now and @position == old @position }
+  claim every method except [end_all] { @has_ended == old @has_ended }
+
+// The rule: whether a block that reaches `time` has waited its full time by `now`.
+pub spec fn Patience.has_waited_for(self, time: Time, now: MonotonicTime) -> Bool {
+  any arrival in @arrivals { arrival.through >= time and arrival.arrived + @limit <= now }
 }
 
-pub fn Patience.new(limit: Duration) -> Patience { Patience { limit } }
+// Whether its blocks were given to it in order of arrival.
+pub spec fn Patience.is_in_order(self) -> Bool {
+  every j in 0..@arrivals.size {
+    every i in 0..j { @arrivals[i].arrived <= @arrivals[j].arrived }
+  }
+}
+
+spec fn Patience.is_for_an_arrival(self, deadline: Deadline) -> Bool {
+  any arrival in @arrivals {
+    deadline.through == arrival.through and deadline.due == arrival.arrived + @limit
+  }
+}
+
+spec fn Patience.is_scheduled(self, arrival: Arrival) -> Bool {
+  any deadline in @deadlines {
+    deadline.through >= arrival.through and deadline.due <= arrival.arrived + @limit
+  }
+}
+
+pub fn Patience.new(limit: Duration) -> Patience {
+  claim result.limit == limit and result.arrivals.size == 0 and not result.has_ended
+  claim result.now == MonotonicTime.distant_past() and result.position == 0
+
+  Patience { limit }
+}
 
 // Starts the wait for a block that ends at `through`. Call it in order of arrival.
 pub fn Patience.start(edit self, through: Time, arrived: MonotonicTime) {
-  if @has_run_out_for(through) { return }
+  claim @arrivals == old @arrivals + [Arrival { through, arrived }]
+
+  @arrivals = proof_only(@arrivals + [Arrival { through, arrived }])
+  if @ended_through is some(ended) and through <= ended { return }
   if @deadlines.last() is some(earlier) and earlier.through >= through { return }
   @deadlines.push_back(Deadline { due: arrived + @limit, through })
 }
 
 // Ends the waits that are due, and drops those for samples that the feed has moved past.
 pub fn Patience.advance(edit self, now: MonotonicTime, position: Time) {
-  while @deadlines.first() is some(first) and (first.due <= now or first.through < position) {
-    @ended_through = first.through
-    @deadlines.pop_front()
+  claim @now == max(old @now, now) and @position == max(old @position, position)
+  claim every time: Time {
+    if @is_in_order() and @has_waited_for(time, now) { @has_run_out_for(time) }
   }
+
+  @now = proof_only(max(@now, now))
+  @position = proof_only(max(@position, position))
+  while @deadlines.first() is some(first) and (first.due <= now or first.through < position) {
+    @end_first_wait()
+  }
+}
+
+fn Patience.end_first_wait(edit self) {
+  proved require @deadlines.size > 0
+  proved require @deadlines[0].due <= @now or @deadlines[0].through < @position
+
+  spec before = @deadlines
+  @ended_through = @deadlines[0].through
+  @deadlines.pop_front()
+  prove every i in 1..before.size { before[i] == @deadlines[i - 1] }
+  prove every i in 0..@deadlines.size { @deadlines[i] == before[i + 1] }
 }
 
 pub fn Patience.end_all(edit self) {
   claim every time: Time { @has_run_out_for(time) }
 
+  @has_ended = proof_only(true)
   @ended_through = last_time
   @deadlines.clear()
 }
@@ -39,4 +124,13 @@ pub fn Patience.has_run_out_for(self, time: Time) -> Bool {
   @ended_through is some(through) and time <= through
 }
 
-pub fn Patience.next_deadline(self) -> MonotonicTime? { @deadlines.first()?.due }
+pub fn Patience.next_deadline(self) -> MonotonicTime? {
+  // Whoever sleeps until then doesn't miss the end of any wait.
+  claim every arrival in @arrivals {
+    if @is_in_order() and not @has_run_out_for(arrival.through) {
+      result is some(due) and due <= arrival.arrived + @limit
+    }
+  }
+
+  @deadlines.first()?.due
+}

@@ -46,6 +46,7 @@ type Subscriber {
   is_dropped: Bool = false,  // Its connection is being reset, to free its memory.
   is_writing: Bool = false,  // It's waiting for its own socket, and not for the processor.
 }
+  claim @inbox_memory == @inbox.sum(event => event.news.memory())
 
 // A block counts in full for each subscriber that holds it, since it stays until all have let go.
 fn Subscriber.memory(self) -> Int { @inbox_memory + @backlog_memory }
@@ -62,6 +63,27 @@ fn Subscriber.deliver(edit self, take event: Event, max_memory: Size) {
   @inbox.push(event)
 }
 
+// News of a station reaches a subscriber that chose it, once, and leaves any other untouched. It
+// only cuts one off if it doesn't fit in the inbox.
+spec fn is_told(before: Subscriber, after: Subscriber, name: Str, news: News, limit: Int) -> Bool {
+  source = before.sources.get(name) else return identical(after, before)
+  is_cut_off = before.is_cut_off or before.inbox_memory + news.memory() > limit
+  identical(after.sources, before.sources)
+    and after.is_cut_off == is_cut_off
+    and after.is_dropped == before.is_dropped
+    and identical(
+      after.inbox,
+      if is_cut_off { before.inbox } else { before.inbox + [Event { source, news }] },
+    )
+}
+
+// Whether a subscriber still has the same stations and news, and is cut off only if it was before.
+spec fn has_same_news(before: Subscriber, after: Subscriber) -> Bool {
+  identical(after.sources, before.sources)
+    and identical(after.inbox, before.inbox)
+    and after.is_cut_off == before.is_cut_off
+}
+
 pub type State {
   max_inbox_memory: Size,
   max_backlog_memory: Size,  // This is the same as for an inbox, unless memory is short.
@@ -70,6 +92,16 @@ pub type State {
   subscribers: Map<Int, Subscriber> = Map(),
   last_id: Int = 0,
 }
+  claim every id, _ in @subscribers { id <= @last_id }
+  claim every method except [subscriber] { @max_inbox_memory == old @max_inbox_memory }
+  claim every method except [publish, promise, subscriber] { identical(@stations, old @stations) }
+
+  // Nothing else loses a subscriber or its news, or cuts it off.
+  claim every method except [publish, promise, announce, take_news, unsubscribe, subscriber] {
+    every id, before in old @subscribers {
+      @subscribers.get(id) is some(after) and has_same_news(before, after)
+    }
+  }
 
 // However its connection ends, a subscriber is removed when this is dropped.
 pub unique type Membership { pub readonly id: Int } cleanup Hub.unsubscribe(id)
@@ -114,15 +146,14 @@ fn State.is_out_of_memory(self) -> Bool {
   not @memory.has_room and @largest_holding() <= @fair_share()
 }
 
-fn State.announce(edit self, name: Str, news: News) {
-  // News reaches each subscriber that chose its station once, and leaves the others untouched.
-  claim every id, before in old @subscribers {
-    @subscribers.get(id) is some(after) and match before.sources.get(name) {
-      none => identical(after, before)
-      some(source) =>
-        after.is_cut_off or identical(after.inbox, before.inbox + [Event { source, news }])
-    }
+spec fn State.has_told_everyone(self, earlier: State, name: Str, news: News) -> Bool {
+  every id, before in earlier.subscribers {
+    @subscribers.get(id) is some(after) and is_told(before, after, name, news, @max_inbox_memory)
   }
+}
+
+fn State.announce(edit self, name: Str, news: News) {
+  claim @has_told_everyone(old self, name, news)
 
   for id, edit subscriber in @subscribers {
     source = subscriber.sources.get(name) else continue
@@ -133,11 +164,23 @@ fn State.announce(edit self, name: Str, news: News) {
 
 // The subscriber's first news is what its stations have promised so far.
 pub fn State.subscribe(edit self, names: [Text]) -> Membership {
+  claim not (old @subscribers).has(result.id)
+  claim @subscribers.get(result.id) is some(joined)
+    and not joined.is_cut_off
+    and not joined.is_dropped
+    and joined.has_chosen(names)
+    and @are_promises_of(names, joined.inbox)
+
   var subscriber = Subscriber {}
   for source, name in names {
+    invariant subscriber.has_chosen(names[..source])
+    invariant @are_promises_of(names[..source], subscriber.inbox)
+
     subscriber.sources[name] = source
     if @stations.get(name) is some(station) {
-      subscriber.inbox.push(Event { source, news: :promise(station.promised) })
+      news = News.promise(station.promised)
+      subscriber.inbox_memory += news.memory()
+      subscriber.inbox.push(Event { source, news })
     }
   }
 
@@ -146,7 +189,37 @@ pub fn State.subscribe(edit self, names: [Text]) -> Membership {
   Membership { id: @last_id }
 }
 
-pub fn State.unsubscribe(edit self, id: Int) { @subscribers.swap_remove(id) }
+spec fn Subscriber.has_chosen(self, names: [Text]) -> Bool {
+  (every name in names { @sources.has(name) })
+    and every name, source in @sources { source < names.size and names[source] == name }
+}
+
+// Whether the events are the latest promise of each of these stations that's known, and no more.
+spec fn State.are_promises_of(self, names: [Text], events: [Event]) -> Bool {
+  (every event in events {
+    event.source < names.size
+      and @stations.get(names[event.source]) is some(station)
+      and event.news is :promise(time)
+      and time == station.promised
+  })
+    and every source, name in names {
+      if @stations.has(name) {
+        any event in events { event.source == source }
+      }
+    }
+}
+
+pub fn State.unsubscribe(edit self, id: Int) {
+  claim not @subscribers.has(id) and @has_left_others_alone(old self, id)
+
+  @subscribers.swap_remove(id)
+}
+
+spec fn State.has_left_others_alone(self, earlier: State, id: Int) -> Bool {
+  every other, before in earlier.subscribers {
+    other == id or (@subscribers.get(other) is some(after) and identical(after, before))
+  }
+}
 
 pub fn State.has_news(self, id: Int) -> Bool {
   subscriber = @subscriber(id)
@@ -156,6 +229,14 @@ pub fn State.has_news(self, id: Int) -> Bool {
 }
 
 pub fn State.take_news(edit self, id: Int) -> List<Event> {
+  claim @has_left_others_alone(old self, id)
+  claim (old @subscribers).get(id) is some(before)
+    and @subscribers.get(id) is some(after)
+    and identical(result, before.inbox)
+    and after.inbox.is_empty()
+    and identical(after.sources, before.sources)
+    and after.is_cut_off == before.is_cut_off
+
   edit subscriber = @subscriber(id)
   subscriber.inbox_memory = 0
   replace(edit subscriber.inbox, [])

@@ -4,7 +4,7 @@ must only panic explicitly
 import tasks
 import ./backlog { Source }
 import ./memory { Memory }
-import ./samples { Block, Time }
+import ./samples { Block, Sample, Time }
 import ./station { Refusal, Station }
 
 const max_stations = 100_000
@@ -118,8 +118,58 @@ pub fn wait_until_dropped(id: Int) {
   _ = subscriber_dropped.derive(id).wait_until(forever, () => Hub.is_dropped(id))
 }
 
+spec fn State.has_sent(self, name: Str, time: Time) -> Bool {
+  @stations.get(name) is some(station) and station.has_sent(time)
+}
+
+spec fn State.remembers(self, name: Str, time: Time) -> Bool {
+  if @stations.get(name) is some(station) { station.remembers(time) } else { true }
+}
+
+spec fn State.promised(self, name: Str) -> Time { @stations.get(name)?.promised else 0 }
+
+// Whether `fresh` has just those of the block's samples that the station hasn't sent.
+spec fn State.trims_to(self, name: Str, block: Block, fresh: Block) -> Bool {
+  every sample: Sample {
+    fresh.samples.has(sample) == (block.samples.has(sample) and not @has_sent(name, sample.time))
+  }
+}
+
 // Takes in a block, and returns how many of its samples are new.
 pub fn State.publish(edit self, name: Str, block: Block) -> Size fails Refusal {
+  // The station's subscribers are told of just its new samples, and when they arrived.
+  claim if succeeds and result > 0 {
+    any news: News {
+      news is :block(fresh, arrived)
+        and fresh.samples.size == result
+        and (old self).trims_to(name, block, fresh)
+        and @has_told_everyone(old self, name, news)
+        and Clock.monotonic returned arrived
+    }
+  }
+
+  claim if succeeds and result == 0 {
+    every sample in block.samples { (old self).has_sent(name, sample.time) }
+  }
+
+  claim if fails or result == 0 { identical(@subscribers, old @subscribers) }
+
+  // A sample counts as sent once it's accepted, and not before, so a refused one can be sent again.
+  claim every other: Text, time: Time {
+    @has_sent(other, time)
+      == ((old self).has_sent(other, time)
+        or (succeeds and other == name and any sample in block.samples { sample.time == time }))
+  }
+
+  claim if succeeds {
+    every sample in block.samples { (old self).remembers(name, sample.time) }
+  }
+
+  claim every other: Text, time: Time {
+    @promised(other) == (old self).promised(other)
+      and @remembers(other, time) == (old self).remembers(other, time)
+  }
+
   if not @has_room_for(name) or @is_out_of_memory() { fail Refusal.full }
   fresh = @stations.get_or_insert(name, Station()).trim(block, Clock.now())
   count = fresh.samples.size
@@ -129,6 +179,26 @@ pub fn State.publish(edit self, name: Str, block: Block) -> Size fails Refusal {
 
 // Records a promise, and returns the station's latest.
 pub fn State.promise(edit self, name: Str, time: Time) -> Time fails Refusal {
+  // Each promise that moves is announced, and no other.
+  claim if succeeds and time > (old self).promised(name) {
+    @has_told_everyone(old self, name, :promise(time))
+  } else {
+    identical(@subscribers, old @subscribers)
+  }
+
+  claim if succeeds { result == @promised(name) }
+  claim every other: Text {
+    earlier = (old self).promised(other)
+    @promised(other) == if succeeds and other == name { max(earlier, time) } else { earlier }
+  }
+
+  // It may forget old samples, but then it knows that it has.
+  claim every other: Text, at: Time {
+    if @remembers(other, at) {
+      (old self).remembers(other, at) and @has_sent(other, at) == (old self).has_sent(other, at)
+    }
+  }
+
   if not @has_room_for(name) { fail Refusal.full }
   edit station = @stations.get_or_insert(name, Station())
   earlier = station.promised

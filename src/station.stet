@@ -23,6 +23,7 @@ pub type Station {
 
 pub fn Station.new() -> Station {
   claim result.promised == 0 and every time: Time { not result.has_sent(time) }
+  claim every time: Time { result.remembers(time) }
 
   Station {}
 }

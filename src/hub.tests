@@ -102,3 +102,13 @@ test "a subscriber is dropped only if memory is critical, it's among the largest
   state.make_room(memory_at(61))
   expect members.map(member => state.is_dropped(member.id)) == [true, false, false]
 }
+
+test "a subscriber within its share isn't dropped, even with more than the limit on a backlog" {
+  var state = new(1_000)
+  member = state.subscribe(["A"])
+  state.set_backlog_memory(member.id, 1_000)
+  state.set_writing(member.id, true)
+  expect state.publish("A", block_at(0)) == 10
+  state.make_room(memory_at(61))
+  expect not state.is_dropped(member.id)
+}

@@ -104,6 +104,8 @@ pub fn Station.promise(edit self, time: Time, now: Moment) fails Refusal {
     }
   }
 
+  claim if time <= now.micros() * 1000 { succeeds }
+
   if is_in_the_future(time, now) { fail Refusal.in_the_future }
   @promised = max(@promised, time)
   runs = @seen.run_count()

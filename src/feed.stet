@@ -68,6 +68,11 @@ spec fn Feed.is_promised(self, time: Time) -> Bool {
   every promised in @promises.times { promised > time }
 }
 
+// How many times this reading is waiting to be sent.
+pub spec fn Feed.copies_of(self, reading: Reading) -> Int { @backlog.copies_of(reading) }
+
+pub spec fn Feed.has_stopped_waiting(self) -> Bool { @patience.has_ended }
+
 // The only reasons to move up to a time that isn't promised.
 spec fn Feed.may_give_up_on(self, time: Time) -> Bool {
   @patience.has_waited_for(time, @patience.now)
@@ -152,7 +157,7 @@ pub fn Feed.set_max_memory(edit self, max_memory: Int) {
 
 // Makes `next` return all that the feed still holds.
 pub fn Feed.stop_waiting(edit self) {
-  claim every time: Time { @patience.has_run_out_for(time) }
+  claim @has_stopped_waiting() and every time: Time { @patience.has_run_out_for(time) }
 
   @patience.end_all()
 }

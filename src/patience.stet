@@ -113,7 +113,7 @@ fn Patience.end_first_wait(edit self) {
 }
 
 pub fn Patience.end_all(edit self) {
-  claim every time: Time { @has_run_out_for(time) }
+  claim @has_ended and every time: Time { @has_run_out_for(time) }
 
   @has_ended = proof_only(true)
   @ended_through = last_time

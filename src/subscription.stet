@@ -5,7 +5,7 @@ import server/listener
 import ./backlog { Reading, Source }
 import ./commands { max_line_size }
 import ./feed { Feed, Item }
-import ./hub { Hub }
+import ./hub { Event, Hub }
 
 const chunk_size = 64 << 10
 
@@ -28,16 +28,29 @@ pub fn serve(edit connection: listener.Connection, stations: [Text], patience: D
 }
 
 fn send_feed(edit connection: listener.Connection, id: Int, stations: [Text], patience: Duration) {
+  claim never uses listener.Connection.send except [write]
+
+  // `end` is only sent if the inbox was emptied after the subscriber's last line had come, and it
+  // had missed nothing by then.
+  claim before send_last_line(_, _, ending) {
+    (after listener.Connection.read_line returned _ { Hub.take_news(id) called })
+      and (after follow returned _ { Hub.take_news(id) called })
+      and (ending is :fell_behind
+        or (last Hub.is_cut_off(id) returned false
+          and after Hub.take_news returned _ { Hub.is_cut_off(id) called }))
+  }
+
   var feed = Feed(stations.size, patience, Hub.backlog_limit())
   connection.idle_timeout = forever  // A subscriber only listens. TCP keepalive drops a dead one.
   write(edit connection, id, "ok\n")
   var ending = follow(edit connection, edit feed, id, stations)
-
-  // A last line of `end` says that nothing was missed up to here.
   catch_up(edit feed, id)
   if Hub.is_cut_off(id) { ending = :fell_behind }
   feed.stop_waiting()
   send_ready_items(edit connection, edit feed, id, stations)
+
+  // The feed is empty, so the last line leaves nothing behind.
+  prove every reading: Reading { feed.copies_of(reading) == 0 }
   send_last_line(edit connection, id, ending)
 }
 
@@ -95,7 +108,20 @@ fn send_last_line(edit connection: listener.Connection, id: Int, ending: Ending)
 
 // The clock is only advanced with an empty inbox, so a promise that came in time always counts.
 fn catch_up(edit feed: Feed, id: Int) {
-  for event in Hub.take_news(id) {
+  // The feed gains just the samples that were in the inbox.
+  claim Hub.take_news.calls.size == 1
+  claim last Hub.take_news(id) returned events and every reading: Reading {
+    feed.copies_of(reading)
+      == (old feed).copies_of(reading) + events.count(event => carries(event, reading))
+  }
+
+  inbox = Hub.take_news(id)
+  for at, event in inbox {
+    invariant every reading: Reading {
+      feed.copies_of(reading)
+        == (old feed).copies_of(reading) + inbox[..at].count(done => carries(done, reading))
+    }
+
     match event.news {
       :block(block, arrived) => feed.add_block(event.source, block, arrived)
       :promise(time) => feed.add_promise(event.source, time)
@@ -107,12 +133,22 @@ fn catch_up(edit feed: Feed, id: Int) {
   Hub.set_backlog_memory(id, feed.memory())
 }
 
+spec fn carries(event: Event, reading: Reading) -> Bool {
+  event.source == reading.source
+    and event.news is :block(block, _)
+    and block.samples.has(reading.sample)
+}
+
 fn send_ready_items(
   edit connection: listener.Connection,
   edit feed: Feed,
   id: Int,
   stations: [Text],
 ) {
+  claim if succeeds and (old feed).has_stopped_waiting() {
+    every reading: Reading { feed.copies_of(reading) == 0 }
+  }
+
   var lines = ""
   while feed.next() is some(item) {
     add_line(edit lines, item, stations)

@@ -19,6 +19,12 @@ pub const options: listener.Options = listener.Options {
 }
 
 pub fn handle_connection(edit connection: listener.Connection) {
+  // No block is accepted once the subscribers may have been sent their last line.
+  claim before Hub.publish(_, _) {
+    last listener.is_draining returned false
+      and after pause_while_overloaded returned _ { listener.is_draining called }
+  }
+
   loop {
     connection.mark_idle()
     line = connection.read_line(max_line_size)

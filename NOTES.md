@@ -35,7 +35,8 @@
 - A subscriber may choose a station that hasn't published yet. It gets no samples from before it
   subscribed, even if they're sent again, and no gap is marked for those.
 - Any line from a subscriber ends its subscription, with an error unless it's `unsubscribe`.
-  Until the whole line has come, its feed goes on as usual.
+  Until the whole line has come, its feed goes on as usual. If it closes its sending side partway
+  through a line, that counts as `unsubscribe`.
 - If the broker can't send as fast as a station publishes, it pauses that station. A subscriber that
   reads slowly never pauses one. Past 55% of memory, while the broker is behind on sending the
   largest backlogs, it also pauses the stations of each subscriber that holds more than its share.

@@ -91,6 +91,21 @@ test "a slow station delays only those who chose it, each for as long as they ch
   })
 }
 
+// A subscriber's task also wakes every 500 ms, which would hide a broken timer at a round number.
+test "a sample is sent just when patience runs out, counting from its block's arrival" {
+  patience = each(730, 1270)
+  with_broker(() => {
+    _ = send("reader", "subscribe {patience} A\n")
+    wait(1s)
+    _ = send("link", "block A 10 10 1\n")
+    accepted = checkpoint().at
+    expect write_bytes("reader", "", 5s).bytes() == "gap 0 A\nsample 10 A 1\n"
+
+    // Both replies take as long to reach the test, apart from a few milliseconds of jitter.
+    expect (checkpoint().at - accepted - patience).abs() <= 5
+  })
+}
+
 test "a new subscriber gets earlier promises, but no earlier samples" {
   with_broker(() => {
     _ = send("link", "block A 10 10 1\npromise B 500\n")
@@ -297,5 +312,123 @@ test "a block that's completed during a shutdown isn't accepted" {
 
     expect reply == "error shutting down\n"
     expect receive("reader") == "end shutdown\n"
+  })
+}
+
+// A plain model of what each subscriber is owed, written from the rules in NOTES.md. It's checked
+// on the wire, so it covers parsing, printing and all that joins the proved parts.
+type Name = a | b | c
+type Early = Int where 0 <= it <= 12
+type Few = Int where 1 <= it <= 3
+
+type Step =
+  | block(station: Name, start: Early, step: Few, count: Few)
+  | promise(station: Name, time: Early)
+  | join(first: Name, second: Name, is_patient: Bool)
+  | begin_leaving(reader: Few)
+  | leave(reader: Few)
+
+type Steps = List<Step> where it.size <= 14
+
+data Owed { time: Int, station: Name, value: Int }
+
+type Reader {
+  connection: Text,
+  stations: List<Name>,
+  is_patient: Bool,                 // It waits for an hour, or else not at all.
+  goodbye: Text = "unsubscribe\n",  // What it has yet to send, in order to leave.
+  owed: List<Owed> = [],
+  in_gap: Set<Text> = Set(),
+  latest: Int = 0,
+}
+
+fn Reader.is_promised(self, time: Int, promises: [Int]) -> Bool {
+  @stations.all(station => promises[Int(station)] > time)
+}
+
+fn Reader.check(edit self, lines: [Str], promises: [Int], may_give_up: Bool) {
+  for line in lines {
+    words = line.words().list()
+    time = words[1].to_int() else panic("a bad line: {line}")
+    station = Name.from_name(words[2]) else panic("a bad line: {line}")
+    expect @stations.has(station)
+    expect (words[0] == "late") == (time < @latest)
+    @latest = max(@latest, time)
+    match words {
+      ["gap", _, name] =>
+        expect may_give_up and @in_gap.add(name) and time == promises[Int(station)]
+      ["resume", _, name] => expect @in_gap.swap_remove(name) and time < promises[Int(station)]
+      ["sample" | "late", _, _, value] => {
+        index = @owed.find(Owed { time, station, value: value.to_int() else panic("{line}") })
+        @owed.remove(index else panic("this isn't owed: {line}"))
+      }
+      else => panic("a bad line: {line}")
+    }
+
+    if words[0] == "sample" {
+      expect @stations.all(chosen => @in_gap.has(chosen.name) == (promises[Int(chosen)] <= time))
+    }
+  }
+
+  // It's only kept waiting by its own stations.
+  expect @owed.all(owed => not may_give_up and not @is_promised(owed.time, promises))
+}
+
+fn Reader.leave(edit self, promises: [Int]) {
+  text = send(@connection, @goodbye)
+  feed = text.strip_suffix("end unsubscribed\n") else panic("no last line: {text}")
+  @check(feed.lines(), promises, may_give_up: true)
+}
+
+test "each subscriber gets what a plain model owes it, whoever comes and goes" (steps: Steps) {
+  with_broker(() => {
+    var readers = List<Reader>(), promises = [0, 0, 0], sent = Set<(Name, Int)>()
+    first_steps: List<Step> = [:join(:a, :b, true), :join(:b, :a, false), :join(:a, :a, true)]
+    for number, step in first_steps + steps {
+      link = "link-{number % 2}"
+      match step {
+        :block(station, start, spacing, count) => {
+          samples = List.filled_by(count, i => Owed {
+            time: start + i * spacing,
+            station,
+            value: number + i,
+          })
+
+          fresh = samples.filter(sample => sent.add((station, sample.time)))
+          values = samples.map(sample => "{sample.value}").join(" ")
+          reply = send(link, "block {station.name} {start} {spacing} {values}\n")
+          expect reply == "ok {fresh.size}\n"
+          for edit reader in readers {
+            if reader.stations.has(station) { reader.owed.extend(fresh) }
+          }
+        }
+        :promise(station, time) => {
+          promises[Int(station)] = max(promises[Int(station)], time)
+          expect send(link, "promise {station.name} {time}\n") == "ok {promises[Int(station)]}\n"
+        }
+        :join(first, second, is_patient) => {
+          stations: List<Name> = if first == second { [first] } else { [first, second] }
+          names = stations.map(station => station.name).join(" ")
+          connection = "reader-{number}"
+          expect send(connection, "subscribe {Int(is_patient) * 3_600_000} {names}\n") == "ok\n"
+          readers.push(Reader { connection, stations, is_patient })
+        }
+        :begin_leaving(which) => if edit readers.get(which - 1) is some(reader) {
+          half = reader.goodbye.size / 2
+          expect send(reader.connection, reader.goodbye[..half]) == ""
+          reader.goodbye = reader.goodbye[half..]
+        }
+        :leave(which) => if which <= readers.size {
+          var reader = readers.remove(which - 1)
+          reader.leave(promises)
+        }
+      }
+
+      for edit reader in readers {
+        reader.check(receive(reader.connection).lines(), promises, not reader.is_patient)
+      }
+    }
+
+    for edit reader in readers { reader.leave(promises) }
   })
 }

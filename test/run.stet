@@ -12,7 +12,8 @@ const step = 10_000_000  // 100 samples a second
 fn main() {
   server = broker.start()
   merge_a_network()
-  leave_by_closing_one_side()
+  leave_by_closing_one_side("A", "")
+  leave_by_closing_one_side("B", "unsub")
 
   // The largest subscription is owed fifty of the largest blocks when the broker is stopped.
   names = List.filled_by(5_000, i => i.zero_pad(32))
@@ -97,10 +98,11 @@ fn read_feed(edit client: Client) -> Int {
   late_count
 }
 
-fn leave_by_closing_one_side() {
+fn leave_by_closing_one_side(name: Str, last_words: Str) {
   var reader = Client.connect(), link = Client.connect()
-  reader.ask("subscribe 3600000 A", "ok")
-  link.ask("block A 5 1 7", "ok 1")
+  reader.ask("subscribe 3600000 {name}", "ok")
+  link.ask("block {name} 5 1 7", "ok 1")
+  reader.connection.send(last_words)
   Net.shutdown(reader.socket)
-  for line in ["gap 0 A", "sample 5 A 7", "end unsubscribed"] { reader.expect_line(line) }
+  for line in ["gap 0 {name}", "sample 5 {name} 7", "end unsubscribed"] { reader.expect_line(line) }
 }

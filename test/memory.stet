@@ -6,11 +6,13 @@ import ./broker { Client }
 
 const block_count = 4_000  // They would take 640 MB.
 const block_size = 10_000
+const values: Text = " 7".repeat(block_size)
 const epoch = 1_700_000_000_000_000_000
 
 fn main() {
   with_subscribers_that_read()
   with_subscribers_that_stall()
+  with_a_replay_that_outruns_the_broker()
 }
 
 fn start_broker() -> exec.Child {
@@ -43,6 +45,28 @@ fn with_subscribers_that_stall() {
   broker.stop(server)
 }
 
+// The second backlog grows faster than the first can be sent, while neither inbox is full. So its
+// station has to be paused, or readers that are keeping up would be dropped.
+fn with_a_replay_that_outruns_the_broker() {
+  server = start_broker()
+  var readers = [subscribe("A0"), subscribe("A0"), subscribe("A1")]
+  _ = tasks.all(
+    () => tasks.each(edit readers, (_, reader) => expect_every_sample(edit reader)),
+    () => {
+      var link = Client.connect()
+      for station in 0..2 {
+        for index in 0..block_count / 2 { publish(edit link, station, index) }
+      }
+
+      broker.stop(server)
+    },
+  )
+}
+
+fn publish(edit link: Client, station: Int, index: Int) {
+  link.ask("block A{station} {epoch + index * block_size} 1{values}", "ok {block_size}")
+}
+
 fn subscribe(station: Str) -> Client {
   var reader = Client.connect()
   reader.ask("subscribe 3600000 {station} SLOW", "ok")
@@ -61,9 +85,8 @@ fn expect_every_sample(edit reader: Client) {
 fn publish_beside_a_bystander() {
   var link = Client.connect(), bystander = Client.connect()
   bystander.ask("subscribe 3600000 BY", "ok")
-  values = " 7".repeat(block_size)
   for block in 0..block_count {
-    link.ask("block A{block % 2} {epoch + block / 2 * block_size} 1{values}", "ok {block_size}")
+    publish(edit link, block % 2, block / 2)
     link.ask("block BY {block} 1 5", "ok 1")
     link.ask("promise BY {block}", "ok {block}")
     if block > 0 { bystander.expect_line("sample {block - 1} BY 5") }

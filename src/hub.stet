@@ -1,6 +1,8 @@
 // The state that all connections share. It's edited in place, where a panic would end the process.
 must only panic explicitly
 
+part overload
+
 import tasks
 import ./backlog { Source }
 import ./memory { Memory }
@@ -132,11 +134,6 @@ spec fn State.is_too_many(self, name: Str) -> Bool {
   @stations.size >= 100_000 and not @stations.has(name)
 }
 
-spec fn State.is_within_share(self, subscriber: Subscriber) -> Bool {
-  subscriber.inbox_memory + subscriber.backlog_memory
-    <= @memory.limit / 8 / max(@subscribers.size, 1)
-}
-
 // Whether `fresh` has just those of the block's samples that the station hasn't sent.
 spec fn State.trims_to(self, name: Str, block: Block, fresh: Block) -> Bool {
   every sample: Sample {
@@ -228,11 +225,6 @@ pub fn State.promise(edit self, name: Str, time: Time) -> Time fails Refusal {
 
 fn State.has_room_for(self, name: Str) -> Bool {
   @stations.size < max_stations or @stations.has(name)
-}
-
-// Memory that a large backlog is about to give up is no reason to refuse a station.
-fn State.is_out_of_memory(self) -> Bool {
-  not @memory.has_room and @largest_holding() <= @fair_share()
 }
 
 spec fn State.has_told_everyone(self, earlier: State, name: Str, news: News) -> Bool {
@@ -334,128 +326,6 @@ pub fn State.take_news(edit self, id: Int) -> List<Event> {
 pub fn State.is_cut_off(self, id: Int) -> Bool { @subscriber(id).is_cut_off }
 
 pub fn State.is_dropped(self, id: Int) -> Bool { @subscriber(id).is_dropped }
-
-pub fn State.set_writing(edit self, id: Int, is_writing: Bool) {
-  @subscriber(id).is_writing = is_writing
-}
-
-pub fn State.set_backlog_memory(edit self, id: Int, memory: Size) {
-  @subscriber(id).backlog_memory = memory
-}
-
-pub fn State.backlog_limit(self) -> Size { @max_backlog_memory }
-
-// While memory is short, this keeps the limit on backlogs a little under the largest. So those give
-// way first, and the others aren't touched.
-pub fn State.make_room(edit self, memory: Memory) {
-  claim @memory == memory and @max_backlog_memory <= @max_inbox_memory
-  claim if memory.has_room and 2 * memory.used <= memory.limit {
-    @max_backlog_memory == @max_inbox_memory
-  }
-
-  // A subscriber within its share loses nothing, and nor does one that's well under the largest.
-  claim every _, subscriber in @subscribers {
-    if @is_spared(subscriber) {
-      min(subscriber.memory(), @max_inbox_memory) <= @max_backlog_memory
-    }
-  }
-
-  claim every id, before in old @subscribers {
-    @subscribers.get(id) is some(after)
-      and identical(after, Subscriber { ..before, is_dropped: after.is_dropped })
-      and if after.is_dropped != before.is_dropped {
-        after.is_dropped and before.is_writing and memory.is_critical() and not @is_spared(after)
-      }
-  }
-
-  // Before memory runs out, the largest has to give way, whether it reads or not.
-  claim every _, subscriber in @subscribers {
-    if memory.is_short() and @is_largest(subscriber) and not @is_within_share(subscriber) {
-      subscriber.memory() > @max_backlog_memory
-        and if memory.is_critical() and subscriber.is_writing { subscriber.is_dropped }
-    }
-  }
-
-  @memory = memory
-  @max_backlog_memory = @max_inbox_memory
-  if not memory.is_short() { return }
-
-  limit = max(@largest_holding() / 8 * 7, @fair_share())
-  @max_backlog_memory = min(limit, @max_inbox_memory)
-  for id, edit subscriber in @subscribers {
-    if subscriber.memory() <= limit { continue }
-    news_for(id).wake_all()
-
-    // Waiting for it to read would hold up the stations.
-    if subscriber.is_writing and memory.is_critical() {
-      subscriber.is_dropped = true
-      subscriber_dropped.derive(id).wake_all()
-    }
-  }
-}
-
-spec fn State.is_largest(self, subscriber: Subscriber) -> Bool {
-  every _, other in @subscribers { other.memory() <= subscriber.memory() }
-}
-
-spec fn State.is_spared(self, subscriber: Subscriber) -> Bool {
-  @is_within_share(subscriber)
-    or any _, other in @subscribers { subscriber.memory() <= other.memory() / 8 * 7 }
-}
-
-fn State.largest_holding(self) -> Int {
-  claim every _, subscriber in @subscribers { subscriber.memory() <= result }
-  claim result == 0 or any _, subscriber in @subscribers { subscriber.memory() == result }
-
-  var largest = 0
-  for _, subscriber in @subscribers { largest = max(largest, subscriber.memory()) }
-  largest
-}
-
-// What each subscriber may hold, however short memory is.
-fn State.fair_share(self) -> Size { @memory.reserve() / max(@subscribers.size, 1) }
-
-// Whether a station should let the broker catch up before it publishes more. Blocks are cheaper to
-// take in than to send out, so a fast replay would otherwise cut off subscribers that read at full
-// speed. A subscriber that's waiting for its own socket never pauses a station.
-pub fn State.should_pause(self, name: Str) -> Bool {
-  // A station is paused well before it could fill the inbox of a subscriber that's keeping up.
-  claim every _, subscriber in @subscribers {
-    if subscriber.sources.has(name) and @is_behind_on(subscriber) { result }
-  }
-
-  // It's only paused for a subscriber that chose it, and never just because someone reads slowly.
-  claim if result {
-    any _, subscriber in @subscribers {
-      subscriber.sources.has(name)
-        and (@is_behind_on(subscriber)
-          or (@memory.is_very_short() and not @is_within_share(subscriber)))
-    }
-  }
-
-  claim if result {
-    any _, subscriber in @subscribers { not subscriber.is_writing }
-  }
-
-  is_making_room = @is_behind_on_making_room()
-  @subscribers.any((_, subscriber) => {
-    is_behind = not subscriber.is_writing and subscriber.inbox_memory > @max_inbox_memory / 4
-    (is_behind or (is_making_room and subscriber.memory() > @fair_share()))
-      and subscriber.sources.has(name)
-  })
-}
-
-spec fn State.is_behind_on(self, subscriber: Subscriber) -> Bool {
-  not subscriber.is_writing and 4 * subscriber.inbox_memory > @max_inbox_memory
-}
-
-// Without the margin, a backlog that's sitting at the limit would cause a pause after every block.
-fn State.is_behind_on_making_room(self) -> Bool {
-  margin = @max_backlog_memory / 16
-  @memory.is_very_short() and @subscribers.any((_, subscriber) => {
-    not subscriber.is_writing and subscriber.memory() > @max_backlog_memory + margin
-  })
-}
 
 fn State.subscriber(self, id: Int) -> edit Subscriber {
   @subscribers.get(id) else panic("a subscriber stays while it has its Membership")

@@ -1,0 +1,134 @@
+// Who gives way when the broker is short of memory or of time.
+part of hub
+
+pub fn State.set_writing(edit self, id: Int, is_writing: Bool) {
+  @subscriber(id).is_writing = is_writing
+}
+
+pub fn State.set_backlog_memory(edit self, id: Int, memory: Size) {
+  @subscriber(id).backlog_memory = memory
+}
+
+pub fn State.backlog_limit(self) -> Size { @max_backlog_memory }
+
+// While memory is short, this keeps the limit on backlogs a little under the largest. So those give
+// way first, and the others aren't touched.
+pub fn State.make_room(edit self, memory: Memory) {
+  claim @memory == memory and @max_backlog_memory <= @max_inbox_memory
+  claim if memory.has_room and 2 * memory.used <= memory.limit {
+    @max_backlog_memory == @max_inbox_memory
+  }
+
+  // A subscriber within its share loses nothing, and nor does one that's well under the largest.
+  claim every _, subscriber in @subscribers {
+    if @is_spared(subscriber) {
+      min(subscriber.memory(), @max_inbox_memory) <= @max_backlog_memory
+    }
+  }
+
+  claim every id, before in old @subscribers {
+    @subscribers.get(id) is some(after)
+      and identical(after, Subscriber { ..before, is_dropped: after.is_dropped })
+      and if after.is_dropped != before.is_dropped {
+        after.is_dropped and before.is_writing and memory.is_critical() and not @is_spared(after)
+      }
+  }
+
+  // Before memory runs out, the largest has to give way, whether it reads or not.
+  claim every _, subscriber in @subscribers {
+    if memory.is_short() and @is_largest(subscriber) and not @is_within_share(subscriber) {
+      subscriber.memory() > @max_backlog_memory
+        and if memory.is_critical() and subscriber.is_writing { subscriber.is_dropped }
+    }
+  }
+
+  @memory = memory
+  @max_backlog_memory = @max_inbox_memory
+  if not memory.is_short() { return }
+
+  limit = max(@largest_holding() / 8 * 7, @fair_share())
+  @max_backlog_memory = min(limit, @max_inbox_memory)
+  for id, edit subscriber in @subscribers {
+    if subscriber.memory() <= limit { continue }
+    news_for(id).wake_all()
+
+    // Waiting for it to read would hold up the stations.
+    if subscriber.is_writing and memory.is_critical() {
+      subscriber.is_dropped = true
+      subscriber_dropped.derive(id).wake_all()
+    }
+  }
+}
+
+spec fn State.is_within_share(self, subscriber: Subscriber) -> Bool {
+  subscriber.inbox_memory + subscriber.backlog_memory
+    <= @memory.limit / 8 / max(@subscribers.size, 1)
+}
+
+spec fn State.is_largest(self, subscriber: Subscriber) -> Bool {
+  every _, other in @subscribers { other.memory() <= subscriber.memory() }
+}
+
+spec fn State.is_spared(self, subscriber: Subscriber) -> Bool {
+  @is_within_share(subscriber)
+    or any _, other in @subscribers { subscriber.memory() <= other.memory() / 8 * 7 }
+}
+
+fn State.largest_holding(self) -> Int {
+  claim every _, subscriber in @subscribers { subscriber.memory() <= result }
+  claim result == 0 or any _, subscriber in @subscribers { subscriber.memory() == result }
+
+  var largest = 0
+  for _, subscriber in @subscribers { largest = max(largest, subscriber.memory()) }
+  largest
+}
+
+// What each subscriber may hold, however short memory is.
+fn State.fair_share(self) -> Size { @memory.reserve() / max(@subscribers.size, 1) }
+
+// Memory that a large backlog is about to give up is no reason to refuse a station.
+fn State.is_out_of_memory(self) -> Bool {
+  not @memory.has_room and @largest_holding() <= @fair_share()
+}
+
+// Whether a station should let the broker catch up before it publishes more. Blocks are cheaper to
+// take in than to send out, so a fast replay would otherwise cut off subscribers that read at full
+// speed. A subscriber that's waiting for its own socket never pauses a station.
+pub fn State.should_pause(self, name: Str) -> Bool {
+  // A station is paused well before it could fill the inbox of a subscriber that's keeping up.
+  claim every _, subscriber in @subscribers {
+    if subscriber.sources.has(name) and @is_behind_on(subscriber) { result }
+  }
+
+  // It's only paused for a subscriber that chose it, and never just because someone reads slowly.
+  claim if result {
+    any _, subscriber in @subscribers {
+      subscriber.sources.has(name)
+        and (@is_behind_on(subscriber)
+          or (@memory.is_very_short() and not @is_within_share(subscriber)))
+    }
+  }
+
+  claim if result {
+    any _, subscriber in @subscribers { not subscriber.is_writing }
+  }
+
+  is_making_room = @is_behind_on_making_room()
+  @subscribers.any((_, subscriber) => {
+    is_behind = not subscriber.is_writing and subscriber.inbox_memory > @max_inbox_memory / 4
+    (is_behind or (is_making_room and subscriber.memory() > @fair_share()))
+      and subscriber.sources.has(name)
+  })
+}
+
+spec fn State.is_behind_on(self, subscriber: Subscriber) -> Bool {
+  not subscriber.is_writing and 4 * subscriber.inbox_memory > @max_inbox_memory
+}
+
+// Without the margin, a backlog that's sitting at the limit would cause a pause after every block.
+fn State.is_behind_on_making_room(self) -> Bool {
+  margin = @max_backlog_memory / 16
+  @memory.is_very_short() and @subscribers.any((_, subscriber) => {
+    not subscriber.is_writing and subscriber.memory() > @max_backlog_memory + margin
+  })
+}

@@ -1,6 +1,12 @@
 # Notes
 
 ## Open questions about the spec
+- **Who gives way when the backlogs don't fit in memory?** Refusing blocks would break rule 3. So
+  here the largest backlogs stop waiting early, and their subscribers are reset if they don't read
+  fast enough. Such a subscriber loses its backlog, and gets no `end`.
+- **Does sharing one processor count as a delay?** Here, no. A station that sends faster than the
+  broker can pass it on is paused. That holds up all of its subscribers, and other stations on the
+  same connection, even if the broker is busy with a backlog that a slow station caused.
 - **What makes a sample distinct?** Here, its station and its time. If a station sends another
   value for a time that it has already sent, the first value stands and the second is trimmed.
 - **When does a subscriber's wait start?** Here, when a block reaches the broker, and not at its

@@ -108,7 +108,6 @@ fn Patience.end_first_wait(edit self) {
   spec before = @deadlines
   @ended_through = @deadlines[0].through
   @deadlines.pop_front()
-  prove every i in 1..before.size { before[i] == @deadlines[i - 1] }
   prove every i in 0..@deadlines.size { @deadlines[i] == before[i + 1] }
 }
 

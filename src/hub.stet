@@ -68,6 +68,7 @@ fn Subscriber.deliver(edit self, take event: Event, max_memory: Size) {
 // News of a station reaches a subscriber that chose it, once, and leaves any other untouched. It
 // only cuts one off if it doesn't fit in the inbox.
 spec fn is_told(before: Subscriber, after: Subscriber, name: Str, news: News, limit: Int) -> Bool {
+  opaque
   source = before.sources.get(name) else return identical(after, before)
   is_cut_off = before.is_cut_off or before.inbox_memory + news.memory() > limit
   identical(after.sources, before.sources)
@@ -98,7 +99,16 @@ pub type State {
   claim every method except [subscriber] { @max_inbox_memory == old @max_inbox_memory }
   claim every method except [publish, promise, subscriber] { identical(@stations, old @stations) }
 
-  // Nothing else loses a subscriber or its news, or cuts it off.
+  // Only `make_room` lowers the limit on backlogs, or drops a subscriber.
+  claim every method except [make_room, subscriber] {
+    @max_backlog_memory == old @max_backlog_memory and every id, after in @subscribers {
+      if after.is_dropped {
+        (old @subscribers).get(id) is some(before) and before.is_dropped
+      }
+    }
+  }
+
+  // Only these lose a subscriber or its news, or cut it off.
   claim every method except [publish, promise, announce, take_news, unsubscribe, subscriber] {
     every id, before in old @subscribers {
       @subscribers.get(id) is some(after) and has_same_news(before, after)
@@ -237,6 +247,15 @@ fn State.announce(edit self, name: Str, news: News) {
   claim @has_told_everyone(old self, name, news)
 
   for id, edit subscriber in @subscribers {
+    invariant every other, before in old @subscribers {
+      @subscribers.get(other) is some(after)
+        and if _rest.has(other) {
+          identical(after, before)
+        } else {
+          is_told(before, after, name, news, @max_inbox_memory)
+        }
+    }
+
     source = subscriber.sources.get(name) else continue
     subscriber.deliver(Event { source, news }, @max_inbox_memory)
     news_for(id).wake_all()

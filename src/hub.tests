@@ -18,6 +18,14 @@ test "a station pauses only for its own subscriber that the broker is keeping wa
   expect not Hub.should_pause("A")
 }
 
+test "a slow station that's catching up doesn't pause one that sends a trickle" {
+  var state = new(4_000)
+  _both = state.subscribe(["A", "SLOW"])
+  for i in 0..4 { expect state.publish("SLOW", block_at(i * 10)) == 10 }
+  expect state.should_pause("SLOW")
+  expect not state.should_pause("A")
+}
+
 test "a subscriber that has missed a block gets no later one" {
   membership = Hub.subscribe(["A"])
   for i in 0..4 { expect Hub.publish("A", block_at(i * 10)) == 10 }

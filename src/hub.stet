@@ -39,6 +39,10 @@ fn News.memory(self) -> Int {
   }
 }
 
+spec fn memory_from(events: [Event], source: Source) -> Int {
+  events.sum(event => if event.source == source { event.news.memory() } else { 0 })
+}
+
 type Subscriber {
   sources: Map<Text, Source> = Map(),
   inbox: List<Event> = [],

@@ -1,6 +1,7 @@
 with Hub = new(1_000)
 
-// This takes 288 bytes of an inbox.
+const block_memory = 288  // What `block_at` takes of an inbox.
+
 fn block_at(start: Time) -> Block {
   Block.evenly_spaced(start, 1, List.filled(10, i32(0))) else panic("out of range")
 }
@@ -9,21 +10,21 @@ test "a station pauses only for its own subscriber that the broker is keeping wa
   membership = Hub.subscribe(["A"])
   Hub.set_writing(membership.id, true)
   expect Hub.publish("A", block_at(0)) == 10
-  expect not Hub.should_pause("A")
+  expect not Hub.should_pause("A", block_memory)
 
   Hub.set_writing(membership.id, false)
-  expect Hub.should_pause("A") and not Hub.should_pause("B")
+  expect Hub.should_pause("A", block_memory) and not Hub.should_pause("B", block_memory)
 
   expect Hub.take_news(membership.id).size == 1
-  expect not Hub.should_pause("A")
+  expect not Hub.should_pause("A", block_memory)
 }
 
 test "a slow station that's catching up doesn't pause one that sends a trickle" {
   var state = new(4_000)
   _both = state.subscribe(["A", "SLOW"])
   for i in 0..4 { expect state.publish("SLOW", block_at(i * 10)) == 10 }
-  expect state.should_pause("SLOW")
-  expect not state.should_pause("A")
+  expect state.should_pause("SLOW", block_memory)
+  expect not state.should_pause("A", block_memory)
 }
 
 test "a subscriber that has missed a block gets no later one" {
@@ -72,13 +73,15 @@ test "only the largest backlogs give way, and only while memory is short" {
 test "while the broker is behind on making room, it pauses only what adds to a large backlog" {
   var (state, members) = hub_holding([8_000, 1_001, 1_000])
   state.make_room(memory_at(55))
-  expect not state.should_pause(each("A", "B", "C"))
+  expect not state.should_pause(each("A", "B", "C"), block_memory)
 
   state.make_room(memory_at(56))
-  expect state.should_pause("A") and state.should_pause("B") and not state.should_pause("C")
+  expect state.should_pause("A", block_memory)
+    and state.should_pause("B", block_memory)
+    and not state.should_pause("C", block_memory)
 
   state.set_writing(members[0].id, true)
-  expect not state.should_pause("A") and not state.should_pause("B")
+  expect not state.should_pause("A", block_memory) and not state.should_pause("B", block_memory)
 }
 
 test "a backlog that's one block over the limit pauses nothing" {
@@ -86,7 +89,7 @@ test "a backlog that's one block over the limit pauses nothing" {
   state.set_writing(members[0].id, true)
   expect state.publish("B", block_at(0)) == 10
   state.make_room(memory_at(56))
-  expect state.has_news(members[1].id) and not state.should_pause("B")
+  expect state.has_news(members[1].id) and not state.should_pause("B", block_memory)
 }
 
 test "a block is refused for memory only if no backlog is over its share" {

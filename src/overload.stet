@@ -94,17 +94,18 @@ fn State.is_out_of_memory(self) -> Bool {
 // Whether a station should let the broker catch up before it publishes more. Blocks are cheaper to
 // take in than to send out, so a fast replay would otherwise cut off subscribers that read at full
 // speed. A subscriber that's waiting for its own socket never pauses a station.
-pub fn State.should_pause(self, name: Str) -> Bool {
+pub fn State.should_pause(self, name: Str, memory: Size) -> Bool {
   // A station is paused well before it could fill the inbox of a subscriber that's keeping up.
   claim every _, subscriber in @subscribers {
     if subscriber.sources.has(name) and @is_behind_on(subscriber) { result }
   }
 
   // It's only paused for a subscriber that chose it, and never just because someone reads slowly.
+  // While memory lasts, it's never paused for what other stations have sent.
   claim if result {
     any _, subscriber in @subscribers {
       subscriber.sources.has(name)
-        and (@is_behind_on(subscriber)
+        and ((@is_behind_on(subscriber) and @would_crowd(subscriber, name, memory))
           or (@memory.is_very_short() and not @is_within_share(subscriber)))
     }
   }
@@ -123,6 +124,13 @@ pub fn State.should_pause(self, name: Str) -> Bool {
 
 spec fn State.is_behind_on(self, subscriber: Subscriber) -> Bool {
   not subscriber.is_writing and 4 * subscriber.inbox_memory > @max_inbox_memory
+}
+
+// Whether this much more would give the station over its equal part of a quarter of the inbox.
+spec fn State.would_crowd(self, subscriber: Subscriber, name: Str, memory: Int) -> Bool {
+  subscriber.sources.get(name) is some(source)
+    and memory_from(subscriber.inbox, source) + memory
+      > @max_inbox_memory / 4 / subscriber.sources.size
 }
 
 // Without the margin, a backlog that's sitting at the limit would cause a pause after every block.

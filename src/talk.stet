@@ -32,7 +32,7 @@ pub fn handle_connection(edit connection: listener.Connection) {
     // A bad line closes the connection, since the client may be speaking some other protocol.
     command = commands.parse(line) catch e { return connection.send("error {e.problem}\n") }
     Hub.make_room(Memory.measure())
-    if command is :block(station, _) { pause_while_overloaded(station) }
+    if command is :block(station, block) { pause_while_overloaded(station, block.memory()) }
 
     // Subscribers may have been sent their last line, so a block accepted now would be lost.
     if listener.is_draining() { fail listener.EndReason.draining }
@@ -50,8 +50,10 @@ pub fn handle_connection(edit connection: listener.Connection) {
   }
 }
 
-fn pause_while_overloaded(station: Str) {
-  while Hub.should_pause(station) and tasks.sleep(5ms) is :woke { Hub.make_room(Memory.measure()) }
+fn pause_while_overloaded(station: Str, memory: Size) {
+  while Hub.should_pause(station, memory) and tasks.sleep(5ms) is :woke {
+    Hub.make_room(Memory.measure())
+  }
 }
 
 fn describe(refusal: Refusal) -> Text {

@@ -43,9 +43,10 @@
 - Any line from a subscriber ends its subscription, with an error unless it's `unsubscribe`.
   Until the whole line has come, its feed goes on as usual. If it closes its sending side partway
   through a line, that counts as `unsubscribe`.
-- If the broker can't send as fast as a station publishes, it pauses that station. A subscriber that
-  reads slowly never pauses one. Past 55% of memory, while the broker is behind on sending the
-  largest backlogs, it also pauses the stations of each subscriber that holds more than its share.
+- If the broker can't send as fast as a station publishes, it pauses that station, and not those
+  that send little beside it. A subscriber that reads slowly never pauses one. Past 55% of memory,
+  while the broker is behind on sending the largest backlogs, it also pauses all the stations of
+  each subscriber that holds more than its share.
 - Once a shutdown has begun, a command gets `error shutting down` and isn't carried out.
 - A connection is closed after a silence of a minute before its first command, ten minutes within a
   line, or an hour between a station's commands. A line has at most 256 KiB.

@@ -47,12 +47,18 @@ type Subscriber {
   sources: Map<Text, Source> = Map(),
   inbox: List<Event> = [],
   inbox_memory: Size = 0,
+  inbox_memory_by_source: Map<Source, Size> = Map(),
   backlog_memory: Size = 0,  // What its own task holds, as that last reported.
   is_cut_off: Bool = false,  // Once it has missed one event it gets no more, so it has no holes.
   is_dropped: Bool = false,  // Its connection is being reset, to free its memory.
   is_writing: Bool = false,  // It's waiting for its own socket, and not for the processor.
 }
   claim @inbox_memory == @inbox.sum(event => event.news.memory())
+  claim every source: Source { @inbox_memory_from(source) == memory_from(@inbox, source) }
+
+fn Subscriber.inbox_memory_from(self, source: Source) -> Size {
+  @inbox_memory_by_source.get(source) else 0
+}
 
 // A block counts in full for each subscriber that holds it, since it stays until all have let go.
 fn Subscriber.memory(self) -> Int { @inbox_memory + @backlog_memory }
@@ -62,10 +68,16 @@ fn Subscriber.deliver(edit self, take event: Event, max_memory: Size) {
     == (old @is_cut_off or old @inbox_memory + (old event).news.memory() > max_memory)
   claim identical(@inbox, if @is_cut_off { old @inbox } else { old @inbox + [old event] })
 
+  if event.news.memory() > max_memory - @inbox_memory { @is_cut_off = true }
+  if not @is_cut_off { @add_to_inbox(event) }
+}
+
+fn Subscriber.add_to_inbox(edit self, take event: Event) {
+  proved require @inbox_memory + event.news.memory() <= Size.largest()
+
   memory = event.news.memory()
-  if memory > max_memory - @inbox_memory { @is_cut_off = true }
-  if @is_cut_off { return }
   @inbox_memory += memory
+  @inbox_memory_by_source.get_or_insert(event.source, 0) += memory
   @inbox.push(event)
 }
 
@@ -277,14 +289,13 @@ pub fn State.subscribe(edit self, names: [Text]) -> Membership {
 
   var subscriber = Subscriber {}
   for source, name in names {
+    invariant not subscriber.is_cut_off and not subscriber.is_dropped
     invariant subscriber.has_chosen(names[..source])
     invariant @are_promises_of(names[..source], subscriber.inbox)
 
     subscriber.sources[name] = source
     if @stations.get(name) is some(station) {
-      news = News.promise(station.promised)
-      subscriber.inbox_memory += news.memory()
-      subscriber.inbox.push(Event { source, news })
+      subscriber.add_to_inbox(Event { source, news: :promise(station.promised) })
     }
   }
 
@@ -343,6 +354,7 @@ pub fn State.take_news(edit self, id: Int) -> List<Event> {
 
   edit subscriber = @subscriber(id)
   subscriber.inbox_memory = 0
+  subscriber.inbox_memory_by_source.clear()
   replace(edit subscriber.inbox, [])
 }
 

@@ -27,6 +27,23 @@ test "a slow station that's catching up doesn't pause one that sends a trickle" 
   expect not state.should_pause("A", block_memory)
 }
 
+type Sender = Int where 0 <= it <= 3
+type Count = Int where 1 <= it <= 50
+
+test "stations that pause when they're asked to never fill an inbox" (
+  sends: List<(Sender, Count)>,
+) {
+  var state = new(4_000)
+  member = state.subscribe(["0", "1", "2", "3"])
+  for index, (station, count) in sends {
+    block = Block.evenly_spaced(index * 50, 1, List.filled(count, i32(0))) else panic("too late")
+    if state.should_pause("{station}", block.memory()) { continue }
+    expect state.publish("{station}", block) == count
+  }
+
+  expect not state.is_cut_off(member.id)
+}
+
 test "a subscriber that has missed a block gets no later one" {
   membership = Hub.subscribe(["A"])
   for i in 0..4 { expect Hub.publish("A", block_at(i * 10)) == 10 }

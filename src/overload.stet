@@ -91,13 +91,13 @@ fn State.is_out_of_memory(self) -> Bool {
   not @memory.has_room and @largest_holding() <= @fair_share()
 }
 
-// Whether a station should let the broker catch up before it publishes more. Blocks are cheaper to
-// take in than to send out, so a fast replay would otherwise cut off subscribers that read at full
-// speed. A subscriber that's waiting for its own socket never pauses a station.
+// Whether a station should let the broker catch up before it publishes news that takes `memory`.
+// Blocks are cheaper to take in than to send out, so a fast replay would otherwise cut off
+// subscribers that read at full speed.
 pub fn State.should_pause(self, name: Str, memory: Size) -> Bool {
   // A station is paused well before it could fill the inbox of a subscriber that's keeping up.
   claim every _, subscriber in @subscribers {
-    if subscriber.sources.has(name) and @is_behind_on(subscriber) { result }
+    if @is_behind_on(subscriber) and @would_crowd(subscriber, name, memory) { result }
   }
 
   // It's only paused for a subscriber that chose it, and never just because someone reads slowly.
@@ -116,10 +116,17 @@ pub fn State.should_pause(self, name: Str, memory: Size) -> Bool {
 
   is_making_room = @is_behind_on_making_room()
   @subscribers.any((_, subscriber) => {
-    is_behind = not subscriber.is_writing and subscriber.inbox_memory > @max_inbox_memory / 4
-    (is_behind or (is_making_room and subscriber.memory() > @fair_share()))
-      and subscriber.sources.has(name)
+    subscriber.is_crowded_by(name, memory, @max_inbox_memory / 4)
+      or (is_making_room and subscriber.memory() > @fair_share() and subscriber.sources.has(name))
   })
+}
+
+// Once an inbox is past `room`, its stations get as much again between them, in equal parts. So one
+// that sends little carries on while another catches up.
+fn Subscriber.is_crowded_by(self, name: Str, memory: Size, room: Size) -> Bool {
+  if @is_writing or @inbox_memory <= room { return false }
+  source = @sources.get(name) else return false
+  @inbox_memory_from(source) + memory > room / @sources.size
 }
 
 spec fn State.is_behind_on(self, subscriber: Subscriber) -> Bool {

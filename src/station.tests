@@ -32,6 +32,11 @@ test "a station that never promises is refused in the end, until it does" {
   expect station.send(400_000, 1) == 1
 }
 
+test "an unbroken stream is accepted however long it is, even if its newest blocks come first" {
+  var station = Station()
+  for i in reverse 0..33_000 { expect station.send(i * 3, 3) == 3 }
+}
+
 test "a clock may be ten seconds ahead, and no more" {
   var station = Station()
   expect station.send(10_000_000_000, 1) == 1

@@ -14,6 +14,24 @@ test "a time is new exactly when a plain set says so" (bursts: List<Burst>) {
   for time in 0..80 { expect seen.add(time) == not model.has(time) }
 }
 
+// A break is a time whose distances from the one before it and the one after it differ.
+test "only a break in timing costs a run, in whatever order the times come" (bursts: List<Burst>) {
+  var seen = Seen(), times = List<Int>()
+  for burst in bursts {
+    for i in 0..burst.count {
+      time = burst.start + i * burst.step
+      if seen.add(time) { times.push(time) }
+      times.sort()
+      var breaks = 0
+      for at in 2..times.size {
+        if times[at] - times[at - 1] != times[at - 1] - times[at - 2] { breaks += 1 }
+      }
+
+      expect seen.run_count() <= breaks + 1
+    }
+  }
+}
+
 test "an unbroken stream takes one run" {
   var seen = Seen()
   for i in 0..10_000 { expect seen.add(7 + i * 25) }

@@ -1,5 +1,5 @@
 // The exact set of times for which a station has sent a sample. It's kept as evenly spaced runs, so
-// an unbroken stream takes one run however long it lasts.
+// an unbroken stream takes one run however long it lasts, and in whatever order it comes.
 must only panic explicitly
 
 import ./samples { Time }
@@ -12,17 +12,20 @@ fn Run.of_one(time: Time) -> Run { Run { first: time, last: time, step: 1 } }
 
 fn Run.has(self, time: Time) -> Bool { @first <= time <= @last and (time - @first) % @step == 0 }
 
-// Returns the run with a later time added, or none if that would break its spacing.
-fn Run.extended_to(self, time: Time) -> Run? {
-  require time > @last
-  claim if result is some(longer) {
-    longer.first == @first
-      and longer.last == time
-      and every other: Time { longer.has(other) == (@has(other) or other == time) }
+fn Run.fits_step(self, step: Int) -> Bool { @first == @last or @step == step }
+
+// Returns this run and a later one as one, or none if their times together aren't evenly spaced.
+fn Run.joined_to(self, later: Run) -> Run? {
+  require later.first > @last
+  claim if result is some(joined) {
+    joined.first == @first
+      and joined.last == later.last
+      and every other: Time { joined.has(other) == (@has(other) or later.has(other)) }
   }
 
-  step = time - @last
-  if @first == @last or step == @step { Run { first: @first, last: time, step } } else { none }
+  step = later.first - @last
+  if not @fits_step(step) or not later.fits_step(step) { return none }
+  Run { first: @first, last: later.last, step }
 }
 
 // Returns the parts before and after a time that falls between two of the run's own.
@@ -67,13 +70,41 @@ pub fn Seen.add(edit self, time: Time) -> Bool {
     @runs.insert(at, later)
   }
 
-  if at > 0 and @runs[at - 1].extended_to(time) is some(longer) {
+  @insert(at, time)
+  @join_around(at)
+  true
+}
+
+// Adds a time that comes after the runs before `at`, and before the rest.
+fn Seen.insert(edit self, at: Size, time: Time) {
+  proved require at <= @runs.size
+  proved require at == 0 or @runs[at - 1].last < time
+  proved require at == @runs.size or time < @runs[at].first
+  claim every other: Time { @has(other) == ((old self).has(other) or other == time) }
+  claim @horizon == old @horizon
+
+  if at > 0 and @runs[at - 1].joined_to(Run.of_one(time)) is some(longer) {
     @runs[at - 1] = longer
   } else {
     @runs.insert(at, Run.of_one(time))
   }
+}
 
-  true
+// A new time may have filled a hole, and a split may have left a lone time on either side of it.
+fn Seen.join_around(edit self, at: Size) {
+  claim every time: Time { @has(time) == (old self).has(time) }
+  claim @horizon == old @horizon
+
+  for index in reverse max(at - 1, 1)..min(at + 3, @runs.size) { @join_to_previous(index) }
+}
+
+fn Seen.join_to_previous(edit self, index: Size) {
+  require 0 < index < @runs.size
+  claim every time: Time { @has(time) == (old self).has(time) }
+  claim @horizon == old @horizon and @runs.size >= index
+
+  @runs[index - 1] = @runs[index - 1].joined_to(@runs[index]) else return
+  _ = @runs.remove(index)
 }
 
 // Forgets up to `max_runs` of the oldest runs, but only those that end before `time`.

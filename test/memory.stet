@@ -1,5 +1,4 @@
-// Backlogs behind a silent station outgrow the broker's memory, while someone else follows a
-// station of their own. That bystander must not notice.
+// Runs the broker short of memory. Someone who had no part in that must not notice.
 import exec
 import tasks
 import ./broker { Client }
@@ -13,10 +12,11 @@ fn main() {
   with_subscribers_that_read()
   with_subscribers_that_stall()
   with_a_replay_that_outruns_the_broker()
+  with_stations_whose_timing_is_uneven()
 }
 
-fn start_broker() -> exec.Child {
-  broker.start(variables: [exec.EnvVar { name: "STET_MEMORY", value: "512M" }])
+fn start_broker(memory: Setting = "512M") -> exec.Child {
+  broker.start(variables: [exec.EnvVar { name: "STET_MEMORY", value: memory }])
 }
 
 // They're sent their samples early, and lose none.
@@ -61,6 +61,23 @@ fn with_a_replay_that_outruns_the_broker() {
       broker.stop(server)
     },
   )
+}
+
+// Each station's samples come in 10,000 close pairs, and to remember them all would take 96 MB.
+fn with_stations_whose_timing_is_uneven() {
+  server = start_broker("64M")
+  var link = Client.connect()
+  end = epoch + 10 * block_size
+  for station in 0..400 {
+    for offset in 0..2 {
+      link.ask("block A{station} {epoch + offset} 10{values}", "ok {block_size}")
+    }
+
+    link.ask("promise A{station} {end}", "ok {end}")
+  }
+
+  link.ask("block BY 1 1 5", "ok 1")
+  broker.stop(server)
 }
 
 fn publish(edit link: Client, station: Int, index: Int) {

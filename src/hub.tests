@@ -140,3 +140,38 @@ test "a subscriber within its share isn't dropped, even with more than the limit
   state.make_room(memory_at(61))
   expect not state.is_dropped(member.id)
 }
+
+type Turns = List<(Sender, Count)> where it.size <= 20
+
+// Each of a station's blocks is a run of its own, which takes 24 bytes.
+test "once memory is short, what's remembered behind promises fits an eighth of it" (turns: Turns) {
+  short = Memory { limit: 50_000, used: 30_000 }
+  var state = new(1_000), block_counts = [0; 4]
+  for (station, count) in turns {
+    for _ in 0..count {
+      expect state.publish("{station}", block_at(block_counts[station] * 20)) == 10
+      block_counts[station] += 1
+    }
+
+    _ = state.promise("{station}", block_counts[station] * 20)
+    state.make_room(Memory { ..short, used: 1_000 * count })
+  }
+
+  state.make_room(short)
+
+  // A block that's sent again is never taken as new, and the latest ones aren't refused.
+  var remembered = 0
+  for station, count in block_counts {
+    for index in 0..count {
+      fresh = state.publish("{station}", block_at(index * 20)) catch refusal {
+        expect refusal is :forgotten(_) and index < count - 16
+        continue
+      }
+
+      expect fresh == 0
+      remembered += 1
+    }
+  }
+
+  expect remembered * 24 <= short.limit / 8
+}

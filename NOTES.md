@@ -47,6 +47,9 @@
   that send little beside it. A subscriber that reads slowly never pauses one. Past 55% of memory,
   while the broker is behind on sending the largest backlogs, it also pauses all the stations of
   each subscriber that holds more than its share.
+- Once memory has been over half full, each station's record of the samples behind its promise is
+  kept to an equal part of an eighth of memory, until a restart. It always covers the latest 16
+  runs of evenly spaced samples.
 - Once a shutdown has begun, a command gets `error shutting down` and isn't carried out.
 - A connection is closed after a silence of a minute before its first command, ten minutes within a
   line, or an hour between a station's commands. A line has at most 256 KiB.

@@ -7,7 +7,7 @@ import tasks
 import ./backlog { Source }
 import ./memory { Memory }
 import ./samples { Block, Sample, Time }
-import ./station { Refusal, Station }
+import ./station { Refusal, Station, most_runs_kept, runs_that_fit }
 
 const max_stations = 100_000
 const news_added = tasks.Notify.new()
@@ -108,12 +108,26 @@ pub type State {
   max_backlog_memory: Size,  // This is the same as for an inbox, unless memory is short.
   memory: Memory = Memory {},
   stations: Map<Text, Station> = Map(),
+  runs_kept: Size = most_runs_kept,  // This is for each station, and falls when memory is short.
   subscribers: Map<Int, Subscriber> = Map(),
   last_id: Int = 0,
 }
   claim every id, _ in @subscribers { id <= @last_id }
   claim every method except [subscriber] { @max_inbox_memory == old @max_inbox_memory }
-  claim every method except [publish, promise, subscriber] { identical(@stations, old @stations) }
+
+  // Anything else leaves the stations as they were, apart from forgetting old samples.
+  claim every method except [publish, promise, subscriber] {
+    every name: Text {
+      match (old @stations).get(name) {
+        some(before) => @stations.get(name) is some(after) and after.is_what_remains_of(before)
+        none => not @stations.has(name)
+      }
+    }
+  }
+
+  claim every method except [publish, promise, make_room, shorten_records, subscriber] {
+    identical(@stations, old @stations)
+  }
 
   // Only `make_room` lowers the limit on backlogs, or drops a subscriber.
   claim every method except [make_room, subscriber] {
@@ -244,7 +258,7 @@ pub fn State.promise(edit self, name: Str, time: Time) -> Time fails Refusal {
   if not @has_room_for(name) { fail Refusal.full }
   edit station = @stations.get_or_insert(name, Station())
   earlier = station.promised
-  station.promise(time, Clock.now())
+  station.promise(time, Clock.now(), @runs_kept)
   if time > earlier { @announce(name, :promise(time)) }
   max(earlier, time)
 }

@@ -19,7 +19,7 @@ pub fn Memory.measure() -> Memory {
 
 fn read(metric: net.Metric) -> Size? { Size.of(try runtime.read(metric)) }
 
-// The largest backlogs stop waiting for their oldest samples.
+// The largest backlogs stop waiting for their oldest samples, and long records are cut short.
 pub fn Memory.is_short(self) -> Bool { @is_past(50) }
 
 // Sending those isn't keeping up, so the stations that add to large backlogs are paused.
@@ -34,5 +34,6 @@ fn Memory.is_past(self, percent: Int) -> Bool {
   not @has_room or @used * 100 > @limit * percent
 }
 
-// What the subscribers may hold between them, however short memory is.
+// What the subscribers may hold between them, however short memory is. The stations' records of
+// their past samples may take as much again.
 pub fn Memory.reserve(self) -> Size { @limit / 8 }

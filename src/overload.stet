@@ -46,6 +46,7 @@ pub fn State.make_room(edit self, memory: Memory) {
   @max_backlog_memory = @max_inbox_memory
   if not memory.is_short() { return }
 
+  @shorten_records()
   limit = max(@largest_holding() / 8 * 7, @fair_share())
   @max_backlog_memory = min(limit, @max_inbox_memory)
   for id, edit subscriber in @subscribers {
@@ -58,6 +59,14 @@ pub fn State.make_room(edit self, memory: Memory) {
       subscriber_dropped.derive(id).wake_all()
     }
   }
+}
+
+// From now on, each station remembers only as much behind its promise as fits in its share.
+fn State.shorten_records(edit self) {
+  runs_kept = runs_that_fit(@memory.reserve() / max(@stations.size, 1))
+  if runs_kept >= @runs_kept { return }
+  @runs_kept = runs_kept
+  for _, edit station in @stations { station.forget_old_runs(runs_kept) }
 }
 
 spec fn State.is_within_share(self, subscriber: Subscriber) -> Bool {

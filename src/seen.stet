@@ -118,4 +118,5 @@ pub fn Seen.forget(edit self, max_runs: Size, time: Time) {
   if count == 0 { return }
   @horizon = max(@horizon, @runs[count - 1].last + 1)
   @runs.remove_range(0, count)
+  @runs.shrink_to_fit()
 }

@@ -10,8 +10,13 @@ const max_clock_lead = 10s
 
 // Each break in a station's timing starts a new run. With many, the oldest ones that are behind its
 // promise are forgotten. A station that promises none of them away is refused in the end.
-const runs_kept = 8_192
-const max_runs = 4 * runs_kept
+pub const most_runs_kept = 8_192
+const fewest_runs_kept = 16  // Even so, a station can send its latest blocks again.
+const max_runs = 4 * most_runs_kept
+
+// How many runs a station can keep in this much memory. A run takes 24 bytes, twice as many gather
+// before any are forgotten, and their list may be half empty.
+pub fn runs_that_fit(memory: Size) -> Size { max(memory / (4 * 24), fewest_runs_kept) }
 
 pub type Refusal = in_the_future | forgotten(horizon: Time) | too_fragmented | full
 
@@ -96,7 +101,8 @@ fn Station.refusal(self, block: Block, now: Moment) -> Refusal? {
 }
 
 // A promise can't be taken back, so one that's older than an earlier one changes nothing.
-pub fn Station.promise(edit self, time: Time, now: Moment) fails Refusal {
+pub fn Station.promise(edit self, time: Time, now: Moment, runs_kept: Size = most_runs_kept)
+    fails Refusal {
   claim @promised == if succeeds { max(old @promised, time) } else { old @promised }
   claim every other: Time {
     if @remembers(other) {
@@ -108,8 +114,23 @@ pub fn Station.promise(edit self, time: Time, now: Moment) fails Refusal {
 
   if is_in_the_future(time, now) { fail Refusal.in_the_future }
   @promised = max(@promised, time)
+  @forget_old_runs(runs_kept)
+}
+
+pub fn Station.forget_old_runs(edit self, runs_kept: Size) {
+  claim @is_what_remains_of(old self)
+
   runs = @seen.run_count()
-  if runs >= 2 * runs_kept { @seen.forget(runs - runs_kept, @promised) }
+  if runs / 2 >= runs_kept { @seen.forget(runs - runs_kept, @promised) }
+}
+
+// Whether this is the earlier record, apart from times that it knows it has forgotten.
+pub spec fn Station.is_what_remains_of(self, earlier: Station) -> Bool {
+  @promised == earlier.promised and every time: Time {
+    if @remembers(time) {
+      earlier.remembers(time) and @has_sent(time) == earlier.has_sent(time)
+    }
+  }
 }
 
 fn is_in_the_future(time: Time, now: Moment) -> Bool {

@@ -25,6 +25,15 @@ pub fn handle_connection(edit connection: listener.Connection) {
       and after pause_while_overloaded returned _ { listener.is_draining called }
   }
 
+  // Whatever adds to the inboxes first waits for room in them, every time.
+  claim before Hub.publish(station, _) {
+    after listener.Connection.read_line returned _ { pause_while_overloaded(station) returned _ }
+  }
+
+  claim before Hub.promise(station, _) {
+    after listener.Connection.read_line returned _ { pause_while_overloaded(station) returned _ }
+  }
+
   loop {
     connection.mark_idle()
     line = connection.read_line(max_line_size)

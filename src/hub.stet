@@ -9,6 +9,7 @@ import ./memory { Memory }
 import ./samples { Block, Sample, Time }
 import ./station { Refusal, Station, most_runs_kept, runs_that_fit }
 
+pub const promise_memory = 64  // Roughly how many bytes a promise takes in an inbox.
 const max_stations = 100_000
 const news_added = tasks.Notify.new()
 const subscriber_dropped = tasks.Notify.new()
@@ -35,7 +36,7 @@ pub data Event { source: Source, news: News }
 fn News.memory(self) -> Int {
   match self {
     :block(block, _) => block.memory()
-    :promise(_) => 64
+    :promise(_) => promise_memory
   }
 }
 

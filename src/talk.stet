@@ -41,7 +41,11 @@ pub fn handle_connection(edit connection: listener.Connection) {
     // A bad line closes the connection, since the client may be speaking some other protocol.
     command = commands.parse(line) catch e { return connection.send("error {e.problem}\n") }
     Hub.make_room(Memory.measure())
-    if command is :block(station, block) { pause_while_overloaded(station, block.memory()) }
+    match command {
+      :block(station, block) => pause_while_overloaded(station, block.memory())
+      :promise(station, _) => pause_while_overloaded(station, hub.promise_memory)
+      :subscribe(_, _) => {}
+    }
 
     // Subscribers may have been sent their last line, so a block accepted now would be lost.
     if listener.is_draining() { fail listener.EndReason.draining }

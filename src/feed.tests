@@ -1,3 +1,6 @@
+import runtime
+import tasks
+
 const plenty = 1 << 30
 
 fn at(elapsed: Duration) -> MonotonicTime { MonotonicTime.distant_past() + elapsed }
@@ -220,4 +223,37 @@ test "a feed keeps every rule, whatever its stations do" (patience: Few, steps: 
   judge.second += patience
   judge.check_all(edit feed)
   expect judge.owed.is_empty()
+}
+
+type Relief = promise | patience | limit
+type Hundreds = Int where 0 <= it <= 10
+data Wait { added: Hundreds, left: Few, relief: Relief }
+type Waits = List<Wait> where it.size <= 4
+
+fn memory_left() -> Int { runtime.read(:memory_left) else panic("there's no limit") }
+
+// The hub makes room by what feeds say that they hold, so it can't get back any more than that.
+test "a feed takes memory for what it holds now, and not for what it once held" (waits: Waits) {
+  tasks.isolated(limits: tasks.Limits { memory: 64 << 20 }, () => {
+    var feed = Feed(1, 1h, plenty), end = 0, now = 0s
+    at_first = memory_left()
+    for wait in waits {
+      for _ in 0..wait.added * 100 {
+        feed.add(0, end, 1, 1, now)
+        end += 1
+        now += 1s
+      }
+
+      match wait.relief {
+        :promise => feed.add_promise(0, max(end - wait.left, 0))
+        :patience => now += 1h - 1s * (wait.left + 1)
+        :limit => feed.set_max_memory(144 * wait.left)
+      }
+
+      // A feed's task wakes again after it has sent something.
+      for _ in 0..2 { _ = feed.drain(now) }
+      feed.set_max_memory(plenty)
+      expect at_first - memory_left() <= 4 * feed.memory() + 20_000
+    }
+  })
 }

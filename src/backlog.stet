@@ -1,5 +1,6 @@
 // The samples that one subscriber has yet to be sent, merged into time order. Blocks are shared
 // among subscribers, so a backlog only keeps its own place in each.
+import ./peak { Peak }
 import ./samples { Block, Sample, Time }
 
 // A station's position in the list that the subscriber chose.
@@ -21,6 +22,7 @@ fn comes_before(a: Cursor, b: Cursor) -> Bool {
 
 pub type Backlog {
   cursors: Heap<Cursor> = Heap(),
+  peak: Peak = Peak(),
   pub readonly memory: Int = 0,  // A block counts in full until its last sample is taken.
 }
   claim @memory == @cursors.items().sum(cursor => 16 * cursor.block.samples.size + 128)
@@ -72,6 +74,7 @@ pub fn Backlog.pop(edit self) -> Reading {
   } else {
     @memory -= cursor.block.memory()
     @cursors.pop(comes_before)
+    if @peak.should_shrink(@cursors.size) { @cursors.shrink_to_fit() }
     proof finishing_takes_one(before, @cursors.items(), reading)
   }
 

@@ -1,5 +1,6 @@
 // Works out which samples a subscriber has waited long enough for. Once a block has waited its full
 // time it has to be sent, and so does every older sample, however lately that arrived.
+import ./peak { Peak }
 import ./samples { Time, last_time }
 
 // At `due`, the wait ends for all samples up to and including `through`.
@@ -11,6 +12,7 @@ pub data Arrival { through: Time, arrived: MonotonicTime }
 pub type Patience {
   pub readonly limit: Duration,
   deadlines: Deque<Deadline> = Deque(),
+  peak: Peak = Peak(),
   ended_through: Time? = none,
 
   // All that it has been told, which only the claims read.
@@ -108,6 +110,7 @@ fn Patience.end_first_wait(edit self) {
   spec before = @deadlines
   @ended_through = @deadlines[0].through
   @deadlines.pop_front()
+  if @peak.should_shrink(@deadlines.size) { @deadlines.shrink_to_fit() }
   prove every i in 0..@deadlines.size { @deadlines[i] == before[i + 1] }
 }
 

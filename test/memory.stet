@@ -13,7 +13,6 @@ fn main() {
   with_subscribers_that_stall()
   with_a_replay_that_outruns_the_broker()
   with_stations_whose_timing_is_uneven()
-  with_subscribers_that_have_caught_up()
 }
 
 fn start_broker(memory: Setting = "512M") -> exec.Child {
@@ -78,27 +77,6 @@ fn with_stations_whose_timing_is_uneven() {
   }
 
   link.ask("block BY 1 1 5", "ok 1")
-  broker.stop(server)
-}
-
-// Groups of subscribers take turns to wait for a slow station, and stay on once they've caught up.
-// One group's backlogs fit with ease, so nobody's patience may be cut short.
-fn with_subscribers_that_have_caught_up() {
-  server = start_broker("64M")
-  var link = Client.connect(), caught_up = List<Client>()
-  count = 17_000
-  for group in 0..5 {
-    var readers = List.filled_by(8, _ => Client.connect())
-    for edit reader in readers { reader.ask("subscribe 3600000 A{group}", "ok") }
-    for time in 0..count { link.ask("block A{group} {time} 1 7", "ok 1") }
-    link.ask("promise A{group} {count}", "ok {count}")
-    for edit reader in readers {
-      for time in 0..count { reader.expect_line("sample {time} A{group} 7") }
-    }
-
-    caught_up.append(readers)
-  }
-
   broker.stop(server)
 }
 

@@ -1,0 +1,44 @@
+// Subscribers to the same station hold the same number of blocks, so all their lists double at the
+// same moment. With small blocks those lists are most of memory, and the jump mustn't hurt anyone
+// who's reading or publishing.
+import exec
+import tasks
+import ./broker { Client }
+
+const block_count = 40_000
+const batch_size = 50
+const epoch = 1_700_000_000_000_000_000
+
+fn main() { with_subscribers_that_wait(33) }
+
+fn start_broker() -> exec.Child {
+  broker.start(variables: [exec.EnvVar { name: "STET_MEMORY", value: "64M" }])
+}
+
+// Their backlogs grow.
+fn with_subscribers_that_wait(count: Size) {
+  server = start_broker()
+  var readers = List.filled_by(count, _ => Client.connect())
+  for edit reader in readers { reader.ask("subscribe 3600000 A", "ok") }
+  _ = tasks.all(
+    () => tasks.each(edit readers, (_, reader) => {
+      (size, last_line) = reader.read_to_end()
+      if last_line != "end shutdown" { panic("one of {count} readers got `{last_line}`") }
+      expected = block_count * "sample {epoch} A 7\n".size + "gap 0 A\nend shutdown\n".size
+      if size != expected { panic("a reader got {size} bytes, and not {expected}") }
+    }),
+    () => {
+      publish_small_blocks()
+      broker.stop(server)
+    },
+  )
+}
+
+fn publish_small_blocks() {
+  var link = Client.connect()
+  for first in 0..block_count by batch_size {
+    blocks = List.filled_by(batch_size, i => "block A {epoch + first + i} 1 7\n")
+    link.connection.send(blocks.join(""))
+    for _ in blocks { link.expect_line("ok 1") }
+  }
+}

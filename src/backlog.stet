@@ -30,6 +30,8 @@ pub type Backlog {
 
 pub fn Backlog.new() -> Backlog { Backlog {} }
 
+pub fn Backlog.block_count(self) -> Size { @cursors.size }
+
 // How many times the backlog holds this reading.
 pub spec fn Backlog.copies_of(self, reading: Reading) -> Int {
   @cursors.items().count(cursor => cursor.holds(reading))

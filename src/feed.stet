@@ -149,6 +149,8 @@ pub fn Feed.next_deadline(self) -> MonotonicTime? {
 
 pub fn Feed.memory(self) -> Size { @backlog.memory }
 
+pub fn Feed.block_count(self) -> Size { @backlog.block_count() }
+
 pub fn Feed.set_max_memory(edit self, max_memory: Int) {
   claim @max_memory == max_memory
 

@@ -5,7 +5,7 @@ part overload
 
 import tasks
 import ./backlog { Source }
-import ./memory { Memory }
+import ./memory { Growth, Memory }
 import ./samples { Block, Sample, Time }
 import ./station { Refusal, Station, most_runs_kept, runs_that_fit }
 
@@ -25,6 +25,8 @@ pub shared port Hub = State {
   is_dropped,
   set_writing,
   set_backlog_memory,
+  set_backlog_size,
+  growth,
   backlog_limit,
   make_room,
   should_pause,
@@ -50,6 +52,7 @@ type Subscriber {
   inbox_memory: Size = 0,
   inbox_memory_by_source: Map<Source, Size> = Map(),
   backlog_memory: Size = 0,  // What its own task holds, as that last reported.
+  backlog_size: Size = 0,    // The same, in blocks.
   is_cut_off: Bool = false,  // Once it has missed one event it gets no more, so it has no holes.
   is_dropped: Bool = false,  // Its connection is being reset, to free its memory.
   is_writing: Bool = false,  // It's waiting for its own socket, and not for the processor.

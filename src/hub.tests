@@ -101,6 +101,20 @@ test "while the broker is behind on making room, it pauses only what adds to a l
   expect not state.should_pause("A", block_memory) and not state.should_pause("B", block_memory)
 }
 
+test "room is kept for lists to double, and only an inbox's can get its subscriber dropped" {
+  var (state, members) = hub_holding([8_000, 0, 0])
+  state.set_writing(members[0].id, true)
+  state.set_backlog_size(members[0].id, 50)
+  expect state.publish("B", block_at(0)) == 10
+  expect state.growth() == Growth { inboxes: 32, backlogs: 2_800 }
+
+  state.make_room(Memory { ..memory_at(50), growth: state.growth() })
+  expect state.backlog_limit() == 7_000 and not state.is_dropped(members[0].id)
+
+  state.make_room(Memory { ..memory_at(60), growth: state.growth() })
+  expect state.is_dropped(members[0].id)
+}
+
 test "a backlog that's one block over the limit pauses nothing" {
   var (state, members) = hub_holding([8_000, 7_000, 0])
   state.set_writing(members[0].id, true)

@@ -10,7 +10,12 @@ pub data Memory {
   limit: Size = Size.largest(),
   used: Size = 0,
   has_room: Bool = true,  // This is false from about 70% of the limit.
+  growth: Growth = Growth {},
 }
+
+// What the next block could add. Subscribers to the same stations have lists of the same length, so
+// those all double at once, with no chance to make room in between.
+pub data Growth { inboxes: Size = 0, backlogs: Size = 0 }
 
 pub fn Memory.measure() -> Memory {
   limit = read(:memory_limit) else return Memory {}
@@ -19,8 +24,9 @@ pub fn Memory.measure() -> Memory {
 
 fn read(metric: net.Metric) -> Size? { Size.of(try runtime.read(metric)) }
 
-// The largest backlogs stop waiting for their oldest samples, and long records are cut short.
-pub fn Memory.is_short(self) -> Bool { @is_past(50) }
+// The largest backlogs stop waiting for their oldest samples, and long records are cut short. That
+// stops them growing, so the later stages needn't allow for it.
+pub fn Memory.is_short(self) -> Bool { @is_past(50, @growth.backlogs) }
 
 // Sending those isn't keeping up, so the stations that add to large backlogs are paused.
 pub fn Memory.is_very_short(self) -> Bool { @is_past(55) }
@@ -28,10 +34,10 @@ pub fn Memory.is_very_short(self) -> Bool { @is_past(55) }
 // Some of the largest backlogs aren't being read, so their subscribers are dropped.
 pub fn Memory.is_critical(self) -> Bool { @is_past(60) }
 
-fn Memory.is_past(self, percent: Int) -> Bool {
+fn Memory.is_past(self, percent: Int, more: Size = 0) -> Bool {
   require 0 <= percent <= 100
 
-  not @has_room or @used * 100 > @limit * percent
+  not @has_room or i128(@used + @growth.inboxes + more) * 100 > @limit * percent
 }
 
 // What the subscribers may hold between them, however short memory is. The stations' records of

@@ -1,6 +1,10 @@
 // Who gives way when the broker is short of memory or of time.
 part of hub
 
+// The bytes that an entry takes in a subscriber's own lists.
+const event_room = 32
+const block_room = 56
+
 pub fn State.set_writing(edit self, id: Int, is_writing: Bool) {
   @subscriber(id).is_writing = is_writing
 }
@@ -9,13 +13,31 @@ pub fn State.set_backlog_memory(edit self, id: Int, memory: Size) {
   @subscriber(id).backlog_memory = memory
 }
 
+pub fn State.set_backlog_size(edit self, id: Int, size: Size) {
+  @subscriber(id).backlog_size = size
+}
+
+pub fn State.growth(self) -> Growth {
+  var inboxes: i128 = 0, backlogs: i128 = 0
+  for _, subscriber in @subscribers {
+    inboxes += subscriber.inbox.size * event_room
+    backlogs += subscriber.backlog_size * block_room
+  }
+
+  Growth {
+    inboxes: Size.of(inboxes) else panic("the inboxes are in memory"),
+    backlogs: Size.of(backlogs) else panic("the backlogs are in memory"),
+  }
+}
+
 pub fn State.backlog_limit(self) -> Size { @max_backlog_memory }
 
 // While memory is short, this keeps the limit on backlogs a little under the largest. So those give
 // way first, and the others aren't touched.
 pub fn State.make_room(edit self, memory: Memory) {
   claim @memory == memory and @max_backlog_memory <= @max_inbox_memory
-  claim if memory.has_room and 2 * memory.used <= memory.limit {
+  claim if memory.has_room
+      and 2 * (memory.used + memory.growth.inboxes + memory.growth.backlogs) <= memory.limit {
     @max_backlog_memory == @max_inbox_memory
   }
 

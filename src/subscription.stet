@@ -130,7 +130,7 @@ fn catch_up(edit feed: Feed, id: Int) {
 
   feed.advance_clock(Clock.monotonic())
   feed.set_max_memory(Hub.backlog_limit())
-  Hub.set_backlog_memory(id, feed.memory())
+  report_backlog(feed, id)
 }
 
 spec fn carries(event: Event, reading: Reading) -> Bool {
@@ -153,15 +153,20 @@ fn send_ready_items(
   while feed.next() is some(item) {
     add_line(edit lines, item, stations)
     if lines.size >= chunk_size {
-      Hub.set_backlog_memory(id, feed.memory())
+      report_backlog(feed, id)
       write(edit connection, id, lines)
       lines.clear()
       _ = tasks.sleep(0s)  // One promise can release millions of samples.
     }
   }
 
-  Hub.set_backlog_memory(id, feed.memory())
+  report_backlog(feed, id)
   if not lines.is_empty() { write(edit connection, id, lines) }
+}
+
+fn report_backlog(feed: Feed, id: Int) {
+  Hub.set_backlog_memory(id, feed.memory())
+  Hub.set_backlog_size(id, feed.block_count())
 }
 
 // All output goes through here, so that the hub never pauses a station for a slow reader.

@@ -40,7 +40,7 @@ pub fn handle_connection(edit connection: listener.Connection) {
 
     // A bad line closes the connection, since the client may be speaking some other protocol.
     command = commands.parse(line) catch e { return connection.send("error {e.problem}\n") }
-    Hub.make_room(Memory.measure())
+    make_room()
     match command {
       :block(station, block) => pause_while_overloaded(station, block.memory())
       :promise(station, _) => pause_while_overloaded(station, hub.promise_memory)
@@ -63,10 +63,16 @@ pub fn handle_connection(edit connection: listener.Connection) {
   }
 }
 
+fn make_room() {
+  var memory = Memory.measure()
+
+  // This visits every subscriber, and under a quarter of memory no doubling could reach half.
+  if memory.used > memory.limit / 4 { memory.growth = Hub.growth() }
+  Hub.make_room(memory)
+}
+
 fn pause_while_overloaded(station: Str, memory: Size) {
-  while Hub.should_pause(station, memory) and tasks.sleep(5ms) is :woke {
-    Hub.make_room(Memory.measure())
-  }
+  while Hub.should_pause(station, memory) and tasks.sleep(5ms) is :woke { make_room() }
 }
 
 fn describe(refusal: Refusal) -> Text {

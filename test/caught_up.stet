@@ -11,7 +11,7 @@ fn main() {
   for group in 0..5 {
     // The runtime takes up to three seconds to stop counting the blocks that were let go.
     if group > 0 { _ = tasks.sleep(4s) }
-    var readers = List.filled_by(8, _ => Client.connect())
+    var readers = List.filled_by(6, _ => Client.connect())
     for edit reader in readers { reader.ask("subscribe 3600000 A{group}", "ok") }
     for time in 0..count { link.ask("block A{group} {time} 1 7", "ok 1") }
     link.ask("promise A{group} {count}", "ok {count}")

@@ -11,9 +11,10 @@
   reset subscribers that are reading.
 - **How long may a shutdown take?** Here, 15 s. With 20 full backlogs that isn't enough, and all of
   their subscribers are reset without `end`, however fast they read. It could wait for them instead.
-- **Should a feed mark a hole that no wait caused?** Here it doesn't. If a station's block is refused
-  and it promises past that, only the station is told. A new subscriber gets no gap for samples that
-  were sent ahead of a promise before it joined, though other stations' may cover the same times.
+- **Should a feed mark a hole that no wait caused?** Here it doesn't. If a station's block is
+  refused and it promises past that, only the station is told. A new subscriber gets no gap for
+  samples that were sent ahead of a promise before it joined, though other stations' may cover the
+  same times.
 - **How far ahead may a station's clock be?** Here, 10 s. If that's more than a subscriber's
   patience, such a station sends the punctual ones to its late feed.
 - **What should happen to a straggler that's too old to judge?** Here it's refused, since it may be

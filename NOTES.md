@@ -1,37 +1,11 @@
 # Notes
 
 ## Open questions about the spec
-- **Who gives way when the backlogs don't fit in memory?** Refusing blocks would break rule 3. So
-  here the largest backlogs stop waiting early, and their subscribers are reset if they don't read
-  fast enough. Such a subscriber loses its backlog, and gets no `end`.
-- **Does sharing one processor count as a delay?** Here, no. A station that sends faster than the
-  broker can pass it on is paused. That holds up all of its subscribers, and other stations on the
-  same connection, even if the broker is busy with a backlog that a slow station caused. Past 55% of
-  memory, a station that sends little can be paused for a second or so too. The alternative is to
-  reset subscribers that are reading.
 - **How long may a shutdown take?** Here, 15 s. With 20 full backlogs that isn't enough, and all of
   their subscribers are reset without `end`, however fast they read. It could wait for them instead.
-- **Should a feed mark a hole that no wait caused?** Here it doesn't. If a station's block is
-  refused and it promises past that, only the station is told. A new subscriber gets no gap for
-  samples that were sent ahead of a promise before it joined, though other stations' may cover the
-  same times.
 - **How far ahead may a station's clock be?** Here, 10 s. If that's more than a subscriber's
   patience, such a station sends the punctual ones to its late feed.
-- **What should happen to a straggler that's too old to judge?** Here it's refused, since it may be
-  a repeat. That takes a station that breaks its promise. To accept it could send a sample twice.
-- **What makes a sample distinct?** Here, its station and its time. If a station sends another
-  value for a time that it has already sent, the first value stands and the second is trimmed.
-- **When does a subscriber's wait start?** Here, when a block reaches the broker, and not at its
-  samples' own times. So old recordings can be replayed and merged like live ones.
-- **Is the late channel a second connection?** Here it's a second kind of line on the same one, so
-  that a subscriber can't hold one feed and miss the other.
-- **Is a subscriber owed what came while it was away?** Here, no. It's owed the samples that the
-  broker first accepts while it's connected, and nothing is kept on disk.
-- **Who may publish as a station?** The spec has no sign-in, so anyone who can reach the port.
-- **Should one client have a quota?** Here none does. One can use up the 100,000 station names until
-  a restart, even by refused commands. Stations with uneven timing that never promise can get
-  everyone `refused full` until they do. A subscription to 5,000 stations takes over 1 MB, and once
-  those fill memory, new ones are reset with no reason given.
+- **May short memory pause a station that sends little?** Here it can, for a second or so.
 
 ## Rules that must always hold
 1. Timestamps in my main feed never go backward.
@@ -44,6 +18,18 @@
    line is `end` only if I missed nothing.
 
 ## Other rules
+- A sample is distinct by its station and its time. If a station sends another value for a time that
+  it has already sent, the first value stands and the second is trimmed.
+- A subscriber's wait starts when a block reaches the broker, so old recordings can be replayed and
+  merged like live ones.
+- A subscriber is owed the samples that the broker first accepts while it's connected, and nothing
+  from before. Nothing is kept on disk.
+- A hole that no wait caused isn't marked. If a station's block is refused and it promises past
+  that, only the station is told. A new subscriber gets no gap for samples that were sent ahead of a
+  promise before it joined, though other stations' may cover the same times.
+- Sharing one processor is no delay under rule 3. A station that sends faster than the broker can
+  pass it on is paused. That holds up all of its subscribers, and other stations on the same
+  connection, even if the broker is busy with a backlog that a slow station caused.
 - A promise of time T releases the samples before T, and not one at T. A block promises nothing.
 - A promise that's older than the station's latest changes nothing.
 - A block that breaks its station's promise is still delivered. Its samples go to the main feed

@@ -1,4 +1,5 @@
 // These tests run the real main on a simulated network and clock.
+import net
 import runtime
 import tasks
 import server/scenarios { checkpoint, close, send_sigterm, wait, write_bytes }
@@ -430,5 +431,60 @@ test "each subscriber gets what a plain model owes it, whoever comes and goes" (
     }
 
     for edit reader in readers { reader.leave(promises) }
+  })
+}
+
+// A stop can outlast `send_sigterm`, and its clients read at their own pace. So these tests signal
+// a process of their own, and use plain sockets.
+fn with_process(scenario: fn(scenarios.HostProcess)) {
+  scenarios.run(main, autostart: false, () => {
+    broker = scenarios.start_command("--listen 127.0.0.1:8090")
+    wait(1s)
+    scenario(broker)
+  })
+}
+
+fn connect_and_send(text: Str) -> net.Conn {
+  socket = net.connect("127.0.0.1", 8090) catch e { panic("{e}") }
+  _ = tasks.limit_waits(100ms, () => Net.write(socket, text))
+  wait(100ms)
+  socket
+}
+
+data Received { text: Text, was_reset: Bool, took: Duration }
+
+// Reads `size` bytes after each pause, until the connection ends.
+fn read_steadily(socket: net.Conn, size: Size, pause: Duration) -> Received {
+  began = Clock.monotonic()
+  var bytes = List<u8>(), goal = 0
+  loop {
+    if bytes.size == goal {
+      _ = tasks.sleep(pause)
+      goal += size
+    }
+
+    outcome = Net.read(socket, edit bytes, goal - bytes.size)
+    if outcome is :ok(_) { continue }
+    took = Clock.monotonic() - began
+    return Received { text: bytes.utf8_lossy(), was_reset: outcome is not :closed, took }
+  }
+}
+
+// Leaves 20,000 samples waiting for SLOW, and returns all that a subscriber is then owed.
+fn publish_a_backlog() -> Text {
+  for index in 0..2 { expect send("link", large_block(index)) == "ok 10000\n" }
+  expect send("link", "promise A 20000\n") == "ok 20000\n"
+  "ok\ngap 0 SLOW\n{samples_until(20_000)}end shutdown\n"
+}
+
+test "a stop lasts until a subscriber that reads steadily has had everything" {
+  with_process(broker => {
+    reader = connect_and_send("subscribe 600000 A SLOW\n")
+    owed = publish_a_backlog()
+    broker.signal(:term)
+    received = read_steadily(reader, owed.size / 40, 1s)
+    expect not received.was_reset and received.took >= 40s
+    expect received.text == owed
+    expect broker.wait_for_exit(1s) == 0
   })
 }

@@ -17,8 +17,9 @@ pub fn start(backlog_mb: Int = 256, take variables: List<exec.EnvVar> = []) -> e
   server
 }
 
-pub fn stop(server: exec.Child) {
-  if exec.stop(server, :term, 20s) is not :exited(0) { panic("the broker didn't stop cleanly") }
+pub fn stop(server: exec.Child, time_limit: Duration = 20s) {
+  outcome = exec.stop(server, :term, time_limit)
+  if outcome is not :exited(0) { panic("the broker didn't stop cleanly within {time_limit}") }
 }
 
 pub data Client { socket: net.Conn, connection: listener.Connection }

@@ -488,3 +488,80 @@ test "a stop lasts until a subscriber that reads steadily has had everything" {
     expect broker.wait_for_exit(1s) == 0
   })
 }
+
+// How long a subscriber takes to read all that it's owed, and how long a stop may wait for it.
+table Pace | seconds_to_read: Int | holds_up: Duration {
+  brisk    | 2                    | 2s
+  steady   | 100                  | 100s
+  barely   | 590                  | 590s
+  too_slow | 3_600                | 10m
+  stalled  | 1                    | 61s
+}
+
+type OtherClient = silent | half_a_line | endless_line | deaf | deaf_and_rude | half_deaf
+
+fn OtherClient.first_words(self) -> Text {
+  match self {
+    :silent => ""
+    :half_a_line | :endless_line => "block B 1 1"
+    :deaf | :half_deaf => "promise B 1000000000000000000\n".repeat(5_000)
+    :deaf_and_rude => "{"promise B 1000000000000000000\n".repeat(1_000)}hello\n"
+  }
+}
+
+// Does its best to keep the broker from exiting.
+fn OtherClient.linger(self, socket: net.Conn) {
+  var replies = List<u8>()
+  while tasks.sleep(5s) is :woke {
+    if self is :endless_line { _ = Net.write(socket, " 7") }
+    if self is :half_deaf { _ = Net.read(socket, edit replies, 100) }
+  }
+}
+
+type Paces = List<Pace> where it.size <= 2
+type OtherClients = List<OtherClient> where it.size <= 2
+
+test "a stop waits for subscribers that read, and for nobody else" (
+  paces: Paces,
+  others: OtherClients,
+) {
+  set_time_limit(120s)
+  with_process(broker => check_stop(broker, paces, others))
+}
+
+test "no other client holds up a stop for over 15 s" {
+  other = each(OtherClient.all)
+  with_process(broker => check_stop(broker, [], [other]))
+}
+
+test "a stop waits a minute for a stalled subscriber, and ten for a slow one" {
+  paces = each([Pace.steady, :stalled], [:brisk, :stalled], [:barely, :too_slow])
+  with_process(broker => check_stop(broker, paces, [:half_a_line]))
+}
+
+fn check_stop(broker: scenarios.HostProcess, paces: [Pace], others: [OtherClient]) {
+  readers = paces.map(_ => connect_and_send("subscribe 600000 A SLOW\n"))
+  owed = publish_a_backlog()
+  sockets = others.map(other => connect_and_send(other.first_words()))
+  longest = paces.map(pace => pace.holds_up).max() else 0s
+  time_limit = max(longest + 1s, if others.is_empty() { 0s } else { 15s })
+  broker.signal(:term)
+  _ = tasks.all(
+    () => tasks.map_index(paces.size, i => check_reader(readers[i], paces[i], owed)),
+    () => tasks.map_index(others.size, i => {
+      tasks.limit_waits(time_limit, () => others[i].linger(sockets[i]))
+    }),
+    () => { expect broker.wait_for_exit(time_limit) == 0 },
+  )
+}
+
+fn check_reader(socket: net.Conn, pace: Pace, owed: Str) {
+  if pace is :stalled { _ = tasks.sleep(70s) }
+  received = read_steadily(socket, owed.size.ceil_div(pace.seconds_to_read), 1s)
+  if pace is :too_slow | :stalled {
+    expect received.was_reset and not received.text.contains("end")
+    expect pace is :stalled or 599s <= received.took <= 602s
+  } else {
+    expect not received.was_reset and received.text == owed
+  }
+}

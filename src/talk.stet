@@ -25,6 +25,9 @@ pub fn handle_connection(edit connection: listener.Connection) {
       and after pause_while_overloaded returned _ { listener.is_draining called }
   }
 
+  // During a shutdown, no subscriber is dropped to make room for a command.
+  claim before Hub.make_room(_) { last listener.is_draining returned false }
+
   // Whatever adds to the inboxes first waits for room in them, every time.
   claim before Hub.publish(station, _) {
     after listener.Connection.read_line returned _ { pause_while_overloaded(station) returned _ }

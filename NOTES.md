@@ -1,8 +1,6 @@
 # Notes
 
 ## Open questions about the spec
-- **How long may a shutdown take?** Here, 15 s. With 20 full backlogs that isn't enough, and all of
-  their subscribers are reset without `end`, however fast they read. It could wait for them instead.
 - **How far ahead may a station's clock be?** Here, 10 s. If that's more than a subscriber's
   patience, such a station sends the punctual ones to its late feed.
 - **May short memory pause a station that sends little?** Here it can, for a second or so.
@@ -16,6 +14,7 @@
 5. My feed never moves past a station's promise without marking a gap for that station.
 6. Nothing is dropped in silence. A station is told when its block is refused, and my feed's last
    line is `end` only if I missed nothing.
+7. If I keep reading, a stop gives me every sample and `end shutdown`, within its ten minutes.
 
 ## Other rules
 - A sample is distinct by its station and its time. If a station sends another value for a time that
@@ -52,7 +51,10 @@
 - Once memory has been over half full, each station's record of the samples behind its promise is
   kept to an equal part of an eighth of memory, until a restart. It always covers the latest 16
   runs of evenly spaced samples.
-- Once a shutdown has begun, a command gets `error shutting down` and isn't carried out.
+- Once a shutdown has begun, a command gets `error shutting down` and isn't carried out. No
+  subscriber is reset for memory after that.
+- A client that isn't a subscriber is closed 14 s into a shutdown, or when the last subscriber is
+  done if that's later. It loses any replies that it hasn't received by then.
 - A connection is closed after a silence of a minute before its first command, ten minutes within a
   line, or an hour between a station's commands. A line has at most 256 KiB.
 - A restart forgets all promises, and which samples were sent.

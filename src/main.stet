@@ -7,6 +7,7 @@ import net
 import tasks
 import server/listener
 import ./hub { Hub }
+import ./shutdown { Readers, Sockets }
 import ./talk
 
 type Megabytes = Int where 1 <= it <= 1 << 20
@@ -19,14 +20,17 @@ data Options is cli.Cli {
 // The exit code is 2 for a bad option, and 1 for any other failure.
 fn main() {
   Options { listen: address, backlog_mb } = cli.read<Options>("broker")
-  with Hub = hub.new(backlog_mb << 20) {
-    has_listened = listener.serve(
-      address.host,
-      address.port,
-      talk.options,
-      port => Console.line("listening on {address.line_with_port(port)}"),
-      talk.handle_connection,
-      talk.send_goodbye,
+  with Hub = hub.new(backlog_mb << 20), Readers = Sockets() {
+    has_listened = tasks.cancel_when(
+      () => listener.serve(
+        address.host,
+        address.port,
+        talk.options,
+        port => Console.line("listening on {address.line_with_port(port)}"),
+        talk.handle_connection,
+        talk.send_goodbye,
+      ),
+      shutdown.end_when_subscribers_are_done,
     )
     if not has_listened { tasks.quit(1) }
   }

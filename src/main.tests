@@ -470,11 +470,12 @@ fn read_steadily(socket: net.Conn, size: Size, pause: Duration) -> Received {
   }
 }
 
-// Leaves 20,000 samples waiting for SLOW, and returns all that a subscriber is then owed.
+// Leaves a megabyte of lines waiting for SLOW, and returns all that a subscriber is then owed. A
+// sender only sees reading in steps of 64 KB, and this has over one for each minute of a stop.
 fn publish_a_backlog() -> Text {
-  for index in 0..2 { expect send("link", large_block(index)) == "ok 10000\n" }
-  expect send("link", "promise A 20000\n") == "ok 20000\n"
-  "ok\ngap 0 SLOW\n{samples_until(20_000)}end shutdown\n"
+  for index in 0..6 { expect send("link", large_block(index)) == "ok 10000\n" }
+  expect send("link", "promise A 60000\n") == "ok 60000\n"
+  "ok\ngap 0 SLOW\n{samples_until(60_000)}end shutdown\n"
 }
 
 test "a stop lasts until a subscriber that reads steadily has had everything" {
@@ -494,7 +495,7 @@ table Pace | seconds_to_read: Int | holds_up: Duration {
   brisk    | 2                    | 2s
   steady   | 100                  | 100s
   barely   | 590                  | 590s
-  too_slow | 3_600                | 10m
+  too_slow | 720                  | 10m
   stalled  | 1                    | 61s
 }
 

@@ -6,6 +6,7 @@ import ./backlog { Reading, Source }
 import ./commands { max_line_size }
 import ./feed { Feed, Item }
 import ./hub { Event, Hub }
+import ./shutdown { Readers }
 
 const chunk_size = 64 << 10
 
@@ -19,6 +20,7 @@ type Ending = unsubscribed | shutdown | sent_bad_line | fell_behind | failed(lis
 pub fn serve(edit connection: listener.Connection, stations: [Text], patience: Duration) {
   membership = Hub.subscribe(stations)
   id = membership.id
+  Readers.add(connection.socket)
 
   // Only a cancel can end a write that's waiting for the subscriber to read.
   tasks.cancel_when(

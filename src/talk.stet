@@ -5,6 +5,7 @@ import server/listener
 import ./commands { max_line_size }
 import ./hub { Hub }
 import ./memory { Memory }
+import ./shutdown
 import ./station { Refusal }
 import ./subscription
 
@@ -13,7 +14,7 @@ const station_idle_timeout = 1h
 
 pub const options: listener.Options = listener.Options {
   read_timeout: 10m,
-  shutdown_timeout: 15s,  // Subscribers have about this long to read their backlogs.
+  shutdown_timeout: shutdown.time_limit + 2s,  // src/shutdown.stet ends it before then.
   files_per_connection: 0,
   memory_per_connection: max_line_size,
 }
@@ -66,7 +67,9 @@ pub fn handle_connection(edit connection: listener.Connection) {
   }
 }
 
+// A shutdown takes nothing more in, so it needs no room, and a pause ends with it.
 fn make_room() {
+  if listener.is_draining() { fail listener.EndReason.draining }
   var memory = Memory.measure()
 
   // This visits every subscriber, and under a quarter of memory no doubling could reach half.

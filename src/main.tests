@@ -107,6 +107,65 @@ test "a sample is sent just when patience runs out, counting from its block's ar
   })
 }
 
+// The broker's clock at the start of a test, from which that counts both times and timestamps.
+data Start { at: Moment }
+
+fn Start.new() -> Start { Start { at: Clock.now() } }
+
+fn Start.time(self, offset: Duration) -> Int { (@at + offset).micros() * 1000 }
+
+fn Start.wait_until(self, offset: Duration) { wait(@at + offset - Clock.now()) }
+
+// The reader is sent nothing until then, and then just this. A reply takes 100 ms to end.
+fn Start.expect_at(self, offset: Duration, lines: Str) {
+  expect write_bytes("reader", "", 1m).bytes().utf8_lossy() == lines
+  expect (Clock.now() - 100ms - (@at + offset)).abs() <= 10ms
+}
+
+test "a station whose clock is ahead doesn't send a punctual one to the late feed" {
+  with_broker(() => {
+    _ = send("reader", "subscribe 2000 P F\n")
+    n = Start()
+    _ = send("link", "promise P {n.time(0s)}\nblock F {n.time(5s)} 1 7\npromise F {n.time(6s)}\n")
+    n.wait_until(3s)
+    _ = send("link", "block P {n.time(2.5s)} 1 8\n")
+    n.expect_at(5s, "gap {n.time(0s)} P\nsample {n.time(2.5s)} P 8\n")
+    n.expect_at(7s, "sample {n.time(5s)} F 7\n")
+  })
+}
+
+test "a promise releases a sample that's ahead of the clock at once" {
+  with_broker(() => {
+    _ = send("reader", "subscribe 2000 F\n")
+    n = Start()
+    _ = send("link", "block F {n.time(5s)} 1 7\npromise F {n.time(6s)}\n")
+    n.expect_at(100ms, "sample {n.time(5s)} F 7\n")
+  })
+}
+
+test "each sample of a block waits from its own time, unless its subscriber leaves" {
+  ending = each("wait", "unsubscribe", "stop")
+  with_broker(() => {
+    _ = send("reader", "subscribe 1000 F\n")
+    n = Start()
+    _ = send("link", "block F {n.time(-2s)} 2000000000 1 2 3 4\n")
+    n.expect_at(1s, "gap 0 F\nsample {n.time(-2s)} F 1\nsample {n.time(0s)} F 2\n")
+    (third, fourth) = ("sample {n.time(2s)} F 3\n", "sample {n.time(4s)} F 4\n")
+    n.wait_until(2s)
+    match ending {
+      "unsubscribe" => expect send("reader", "unsubscribe\n") == "{third}{fourth}end unsubscribed\n"
+      "stop" => {
+        send_sigterm()
+        expect Clock.now() < n.at + 3s and receive("reader") == "{third}{fourth}end shutdown\n"
+      }
+      else => {
+        n.expect_at(3s, third)
+        n.expect_at(5s, fourth)
+      }
+    }
+  })
+}
+
 test "a new subscriber gets earlier promises, but no earlier samples" {
   with_broker(() => {
     _ = send("link", "block A 10 10 1\npromise B 500\n")

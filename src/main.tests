@@ -166,6 +166,62 @@ test "each sample of a block waits from its own time, unless its subscriber leav
   })
 }
 
+type Seconds = Int where 0 <= it <= 3
+type Lead = Int where -4 <= it <= 6
+data Burst { station: Name, lead: Lead, step: Int where 1 <= it <= 2, count: Few }
+type Bursts = List<Burst?> where it.size <= 8
+data Waiting { line: Text, time: Int, arrived: Int }
+
+// All times here are in seconds from the start. Up to one block comes each second, and nothing is
+// promised. The patience has a quarter of a second more, so that no wait ends just as a block
+// comes.
+test "samples wait from their own time, whichever clocks are ahead or behind" (
+  patience: Seconds,
+  bursts: Bursts,
+) {
+  with_broker(() => {
+    _ = send("reader", "subscribe {patience * 1000 + 250} a b c\n")
+    n = Start()
+    var waiting = List<Waiting>(), sent = Set<Text>(), through = Int.min_value()
+    for now in 0..bursts.size + patience + 10 {
+      n.wait_until(1s * now)
+      if bursts.get(now) is some(some(Burst { station, lead, step, count })) {
+        for i in 0..count {
+          time = now + lead + i * step
+          line = "{n.time(1s * time)} {station.name} 7"
+          if sent.add(line) { waiting.push(Waiting { line, time, arrived: now }) }
+        }
+
+        times = "{n.time(1s * (now + lead))} {step * 1_000_000_000}"
+        expect send("link", "block {station.name} {times}{" 7".repeat(count)}\n").starts_with("ok")
+      }
+
+      // A sample that has waited in full takes every older one with it.
+      for sample in waiting {
+        if max(sample.arrived, sample.time) + patience <= now {
+          through = max(through, sample.time)
+        }
+      }
+
+      n.wait_until(1s * now + 500ms)
+      for line in receive("reader").lines() {
+        (kind, rest) = line.cut(' ')
+        if kind == "gap" { continue }
+        index = waiting.find_where(sample => sample.line == (rest else ""))
+        sample = waiting.remove(index else panic("this isn't owed: {line}"))
+
+        // A sample that arrives within the patience of its own time is never late.
+        expect kind == "sample" or sample.arrived > sample.time + patience
+        expect sample.time <= through
+      }
+
+      expect waiting.all(sample => sample.time > through)
+    }
+
+    expect waiting.is_empty()
+  })
+}
+
 test "a new subscriber gets earlier promises, but no earlier samples" {
   with_broker(() => {
     _ = send("link", "block A 10 10 1\npromise B 500\n")

@@ -1,8 +1,6 @@
 # Notes
 
 ## Open questions about the spec
-- **How far ahead may a station's clock be?** Here, 10 s. If that's more than a subscriber's
-  patience, such a station sends the punctual ones to its late feed.
 - **May short memory pause a station that sends little?** Here it can, for a second or so.
 
 ## Rules that must always hold
@@ -10,17 +8,21 @@
 2. I get every distinct sample of my stations exactly once, in the main feed or the late one.
 3. A station that I didn't choose never delays me.
 4. A sample is sent as soon as all my stations have promised past it, and never waits longer than
-   my patience, as long as I keep reading.
+   my patience, as long as I keep reading. Its wait starts when it reaches the broker, or when the
+   broker's clock reaches its own time, whichever is later.
 5. My feed never moves past a station's promise without marking a gap for that station.
 6. Nothing is dropped in silence. A station is told when its block is refused, and my feed's last
    line is `end` only if I missed nothing.
 7. If I keep reading, a stop gives me every sample and `end shutdown`, within its ten minutes.
+8. A sample that keeps its station's promise, and arrives within my patience of its own time, is
+   never late, unless my backlog was over its limit.
 
 ## Other rules
 - A sample is distinct by its station and its time. If a station sends another value for a time that
   it has already sent, the first value stands and the second is trimmed.
-- A subscriber's wait starts when a block reaches the broker, so old recordings can be replayed and
-  merged like live ones.
+- A block reaches the broker when it's accepted, which is after any pause. How far each of its
+  samples is ahead of the broker's clock is measured then, to the microsecond. Setting the clock
+  afterward doesn't move a wait, so rule 8 supposes that the clock isn't set meanwhile.
 - A subscriber is owed the samples that the broker first accepts while it's connected, and nothing
   from before. Nothing is kept on disk.
 - A hole that no wait caused isn't marked. If a station's block is refused and it promises past
@@ -33,7 +35,6 @@
 - A promise that's older than the station's latest changes nothing.
 - A block that breaks its station's promise is still delivered. Its samples go to the main feed
   where they fit, and otherwise to the late one, even with no gap marked.
-- When a block has waited its full time, all of it is sent, along with every older sample.
 - Samples of equal time that are released together come in the order that the subscriber listed
   their stations. A sample whose time equals the main feed's latest isn't late.
 - A gap is only marked when there's a sample to send past it, so a feed whose stations are all

@@ -1,7 +1,8 @@
 // Decides what one subscriber is sent next. A feed only hears of the stations that its subscriber
 // chose, so no other station can delay it.
 import ./backlog { Backlog, Reading, Source }
-import ./patience { Arrival, Patience }
+import ./clocks { Clocks }
+import ./patience { Patience }
 import ./promises { Promises }
 import ./samples { Block, Time }
 
@@ -51,7 +52,7 @@ pub type Feed {
   // Its patience hears of its blocks, its clock and its end, and of nothing else.
   claim @patience.position <= @position
   claim every method { @patience.limit == old @patience.limit }
-  claim every method except [add_block] { @patience.arrivals == old @patience.arrivals }
+  claim every method except [add_block] { @patience.has_same_waits(old @patience) }
   claim every method except [advance_clock] { @patience.now == old @patience.now }
   claim every method except [stop_waiting] { @patience.has_ended == old @patience.has_ended }
   claim every method except [set_max_memory] { @max_memory == old @max_memory }
@@ -86,34 +87,23 @@ pub fn Feed.new(station_count: Size, patience: Duration, max_memory: Int) -> Fee
   claim every source: Source { not result.promises.is_in_gap(source) }
   claim result.patience.limit == patience and result.max_memory == max_memory
   claim result.patience.arrivals.size == 0 and not result.patience.has_ended
+  claim every time: Time, now: MonotonicTime { not result.patience.has_waited_for(time, now) }
   claim result.patience.now == MonotonicTime.distant_past()
 
   Feed { promises: Promises(station_count), patience: Patience(patience), max_memory }
 }
 
-pub fn Feed.add_block(
-  edit self,
-  source: Source,
-  take block: Frozen<Block>,
-  arrived: MonotonicTime,
-) {
+pub fn Feed.add_block(edit self, source: Source, take block: Frozen<Block>, arrived: Clocks) {
   claim every reading: Reading {
     @backlog.copies_of(reading)
       == (old self).backlog.copies_of(reading)
         + Int(reading.source == source and (old block).samples.has(reading.sample))
   }
 
-  // The block's wait starts when it arrived, and covers all of its samples.
-  claim @patience.arrivals == match (old block).samples.last() {
-    some(last) => old @patience.arrivals + [Arrival { through: last.time, arrived }]
-    none => old @patience.arrivals
-  }
+  // Each sample waits from its arrival or its own time, whichever is later.
+  claim @patience.has_added(old @patience, old block, arrived)
 
-  claim every sample in (old block).samples {
-    @patience.has_waited_for(sample.time, arrived + @patience.limit)
-  }
-
-  if block.samples.last() is some(last) { @patience.start(last.time, arrived) }
+  @patience.start(block, arrived)
   @backlog.add(source, block)
 }
 
@@ -138,18 +128,26 @@ pub fn Feed.advance_clock(edit self, now: MonotonicTime) {
 
 // When `advance_clock` next has to be called, if nothing else happens.
 pub fn Feed.next_deadline(self) -> MonotonicTime? {
-  claim every arrival in @patience.arrivals {
-    if @patience.is_in_order() and not @patience.has_run_out_for(arrival.through) {
-      result is some(due) and due <= arrival.arrived + @patience.limit
+  claim every time: Time, now: MonotonicTime {
+    if @patience.is_in_order()
+        and @patience.has_waited_for(time, now)
+        and not @patience.has_run_out_for(time) {
+      result is some(due) and due <= now
     }
   }
 
   @patience.next_deadline()
 }
 
+// Until this is called, the waits of samples that have been sent may keep their blocks alive.
+pub fn Feed.drop_past_waits(edit self) {
+  @patience.advance(MonotonicTime.distant_past(), @position)
+}
+
 pub fn Feed.memory(self) -> Size { @backlog.memory }
 
-pub fn Feed.block_count(self) -> Size { @backlog.block_count() }
+// A block that came early is in a second list, so it counts twice.
+pub fn Feed.block_count(self) -> Size { @backlog.block_count() + @patience.early.block_count() }
 
 pub fn Feed.set_max_memory(edit self, max_memory: Int) {
   claim @max_memory == max_memory

@@ -1,14 +1,25 @@
 import runtime
 import tasks
+import ./samples { last_time }
 
 const plenty = 1 << 30
+const second = 1_000_000_000
 
 fn at(elapsed: Duration) -> MonotonicTime { MonotonicTime.distant_past() + elapsed }
 
-// Adds a block whose values are all 0.
-fn Feed.add(edit self, source: Source, start: Time, step: Int, count: Size, now: Duration = 0s) {
+// Adds a block whose values are all 0. Unless `clock` says otherwise, their times have all passed.
+fn Feed.add(
+  edit self,
+  source: Source,
+  start: Time,
+  step: Int,
+  count: Size,
+  now: Duration = 0s,
+  clock: Int = last_time,
+) {
   block = Block.evenly_spaced(start, step, List.filled(count, i32(0))) else panic("out of range")
-  @add_block(source, Frozen.of(block), at(now))
+  wall = Moment.epoch() + 1us * (clock / 1000)
+  @add_block(source, Frozen.of(block), Clocks { wall, monotonic: at(now) })
 }
 
 // Takes all that can be sent now. Stations are named A, B and so on.
@@ -190,10 +201,14 @@ fn Judge.check_all(edit self, edit feed: Feed) {
 }
 
 type Few = Int where 0 <= it <= 2
+type Count = Int where 0 <= it <= 4
 type Early = Int where 0 <= it <= 30
+type Lead = Int where -6 <= it <= 3
 
+// Times are in seconds. Each block has its own lead on the broker's clock, so that clock jumps
+// about.
 type Step =
-  | publish(source: Few, start: Early, pause: Few, count: Few)
+  | publish(source: Few, start: Early, pause: Few, count: Count, lead: Lead)
   | promise(source: Few, time: Early)
   | sleep(seconds: Few)
   | send
@@ -202,17 +217,26 @@ test "a feed keeps every rule, whatever its stations do" (patience: Few, steps: 
   var feed = Feed(3, 1s * patience, plenty), judge = Judge {}
   for step in steps {
     match step {
-      :publish(source, start, pause, count) => {
-        feed.add(source, start, pause + 1, count, 1s * judge.second)
+      :publish(source, start, pause, count, lead) => {
+        clock = start - lead
+        feed.add(
+          source,
+          start * second,
+          (pause + 1) * second,
+          count,
+          1s * judge.second,
+          clock * second,
+        )
         for i in 0..count {
           time = start + i * (pause + 1)
-          kept_promise = time >= judge.promised[source]
-          judge.owed.push(Owed { source, time, due_second: judge.second + patience, kept_promise })
+          kept_promise = time * second >= judge.promised[source]
+          due_second = judge.second + max(time - clock, 0) + patience
+          judge.owed.push(Owed { source, time: time * second, due_second, kept_promise })
         }
       }
       :promise(source, time) => {
-        feed.add_promise(source, time)
-        judge.promised[source] = max(judge.promised[source], time)
+        feed.add_promise(source, time * second)
+        judge.promised[source] = max(judge.promised[source], time * second)
       }
       :sleep(seconds) => judge.second += seconds
       :send => judge.check_all(edit feed)
@@ -220,8 +244,11 @@ test "a feed keeps every rule, whatever its stations do" (patience: Few, steps: 
   }
 
   judge.check_all(edit feed)
-  judge.second += patience
-  judge.check_all(edit feed)
+  while judge.owed.any(owed => owed.due_second > judge.second) {
+    judge.second += 1
+    judge.check_all(edit feed)
+  }
+
   expect judge.owed.is_empty()
 }
 
@@ -255,5 +282,25 @@ test "a feed takes memory for what it holds now, and not for what it once held" 
       feed.set_max_memory(plenty)
       expect at_first - memory_left() <= 4 * feed.memory() + 20_000
     }
+  })
+}
+
+// Each station's block ends at the same time, which is where the feed then rests.
+test "blocks that came early take no memory once they've been sent" {
+  relief = each(Relief.all)
+  tasks.isolated(limits: tasks.Limits { memory: 64 << 20 }, () => {
+    var feed = Feed(4, 1h, plenty)
+    at_first = memory_left()
+    for source in 0..4 { feed.add(source, second, 1_000, 2_000, clock: 0) }
+    expect at_first - memory_left() >= feed.memory() / 2
+    match relief {
+      :promise => for source in 0..4 { feed.add_promise(source, 2 * second) }
+      :patience => feed.advance_clock(at(2h))
+      :limit => feed.set_max_memory(0)
+    }
+
+    while feed.next() is not none {}
+    feed.drop_past_waits()
+    expect feed.memory() == 0 and at_first - memory_left() <= 5_000
   })
 }

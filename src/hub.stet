@@ -5,6 +5,7 @@ part overload
 
 import tasks
 import ./backlog { Source }
+import ./clocks { Clocks }
 import ./memory { Growth, Memory }
 import ./samples { Block, Sample, Time }
 import ./station { Refusal, Station, most_runs_kept, runs_that_fit }
@@ -32,7 +33,7 @@ pub shared port Hub = State {
   should_pause,
 }
 
-pub type News = block(block: Frozen<Block>, arrived: MonotonicTime) | promise(Time)
+pub type News = block(block: Frozen<Block>, arrived: Clocks) | promise(Time)
 pub data Event { source: Source, news: News }
 
 fn News.memory(self) -> Int {
@@ -187,14 +188,19 @@ spec fn State.trims_to(self, name: Str, block: Block, fresh: Block) -> Bool {
 
 // Takes in a block, and returns how many of its samples are new.
 pub fn State.publish(edit self, name: Str, block: Block) -> Size fails Refusal {
-  // The station's subscribers are told of just its new samples, and when they arrived.
+  // The station's subscribers are told of just its new samples, and when they arrived. Each
+  // one's wait starts within 10 s of that.
   claim if succeeds and result > 0 {
     any news: News {
       news is :block(fresh, arrived)
         and fresh.samples.size == result
         and (old self).trims_to(name, block, fresh)
         and @has_told_everyone(old self, name, news)
-        and Clock.monotonic returned arrived
+        and Clock.now returned arrived.wall
+        and Clock.monotonic returned arrived.monotonic
+        and every sample in fresh.samples {
+          arrived.wait_start(sample.time) <= arrived.monotonic + 10s
+        }
     }
   }
 
@@ -229,9 +235,10 @@ pub fn State.publish(edit self, name: Str, block: Block) -> Size fails Refusal {
   }
 
   if not @has_room_for(name) or @is_out_of_memory() { fail Refusal.full }
-  fresh = @stations.get_or_insert(name, Station()).trim(block, Clock.now())
+  arrived = Clocks.read()
+  fresh = @stations.get_or_insert(name, Station()).trim(block, arrived.wall)
   count = fresh.samples.size
-  if count > 0 { @announce(name, :block(Frozen.of(fresh), Clock.monotonic())) }
+  if count > 0 { @announce(name, :block(Frozen.of(fresh), arrived)) }
   count
 }
 

@@ -106,7 +106,7 @@ test "room is kept for lists to double, and only an inbox's can get its subscrib
   state.set_writing(members[0].id, true)
   state.set_backlog_size(members[0].id, 50)
   expect state.publish("B", block_at(0)) == 10
-  expect state.growth() == Growth { inboxes: 32, backlogs: 2_800 }
+  expect state.growth() == Growth { inboxes: 40, backlogs: 2_800 }
 
   state.make_room(Memory { ..memory_at(50), growth: state.growth() })
   expect state.backlog_limit() == 7_000 and not state.is_dropped(members[0].id)

@@ -166,6 +166,17 @@ test "each sample of a block waits from its own time, unless its subscriber leav
   })
 }
 
+test "no sample waits longer than its patience and 10 s, however the broker's clock is set" {
+  change = each(-1h, 0s, 1h)
+  with_broker(() => {
+    _ = send("reader", "subscribe 1000 F\n")
+    n = Start()
+    expect send("link", "block F {n.time(10s)} 1 7\n") == "ok 1\n"
+    scenarios.move_clock(change)
+    n.expect_at(11s + change, "gap 0 F\nsample {n.time(10s)} F 7\n")
+  })
+}
+
 type Seconds = Int where 0 <= it <= 3
 type Lead = Int where -4 <= it <= 6
 data Burst { station: Name, lead: Lead, step: Int where 1 <= it <= 2, count: Few }

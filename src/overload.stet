@@ -2,7 +2,7 @@
 part of hub
 
 // The bytes that an entry takes in a subscriber's own lists.
-const event_room = 32
+const event_room = 40
 const block_room = 56
 
 pub fn State.set_writing(edit self, id: Int, is_writing: Bool) {

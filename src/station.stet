@@ -4,8 +4,8 @@ must only panic explicitly
 import ./samples { Block, Sample, Time, is_ascending }
 import ./seen { Seen }
 
-// How far a station's clock may run ahead of the broker's. A feed can't go back, so one sample from
-// next year would send every other station to the late feed until then.
+// How far a station's clock may run ahead of the broker's. A sample's wait starts no sooner than
+// its own time, so this is how much longer than a subscriber's patience one can be held.
 const max_clock_lead = 10s
 
 // Each break in a station's timing starts a new run. With many, the oldest ones that are behind its
@@ -55,7 +55,9 @@ pub fn Station.trim(edit self, block: Block, now: Moment) -> Block fails Refusal
   }
 
   claim if succeeds {
-    every sample in block.samples { (old self).remembers(sample.time) }
+    every sample in block.samples {
+      (old self).remembers(sample.time) and sample.time / 1000 <= (now + 10s).micros()
+    }
   }
 
   claim @promised == old @promised and @seen.horizon == old @seen.horizon

@@ -132,7 +132,7 @@ fn catch_up(edit feed: Feed, id: Int) {
 
   feed.advance_clock(Clock.monotonic())
   feed.set_max_memory(Hub.backlog_limit())
-  report_backlog(feed, id)
+  report_backlog(edit feed, id)
 }
 
 spec fn carries(event: Event, reading: Reading) -> Bool {
@@ -155,18 +155,19 @@ fn send_ready_items(
   while feed.next() is some(item) {
     add_line(edit lines, item, stations)
     if lines.size >= chunk_size {
-      report_backlog(feed, id)
+      report_backlog(edit feed, id)
       write(edit connection, id, lines)
       lines.clear()
       _ = tasks.sleep(0s)  // One promise can release millions of samples.
     }
   }
 
-  report_backlog(feed, id)
+  report_backlog(edit feed, id)
   if not lines.is_empty() { write(edit connection, id, lines) }
 }
 
-fn report_backlog(feed: Feed, id: Int) {
+fn report_backlog(edit feed: Feed, id: Int) {
+  feed.drop_past_waits()
   Hub.set_backlog_memory(id, feed.memory())
   Hub.set_backlog_size(id, feed.block_count())
 }

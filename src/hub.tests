@@ -101,6 +101,38 @@ test "while the broker is behind on making room, it pauses only what adds to a l
   expect not state.should_pause("A", block_memory) and not state.should_pause("B", block_memory)
 }
 
+const megabyte = 1 << 20
+const very_short: Memory = Memory { limit: 256 * megabyte, used: 145 * megabyte }
+
+// Forty subscribers to these stations have backlogs that the broker is behind on sending.
+fn hub_behind_on(stations: [Text]) -> (State, List<Membership>) {
+  var state = new(256 * megabyte)
+  members = List.filled_by(40, _ => state.subscribe(stations))
+  for member in members { state.set_backlog_memory(member.id, 130 * megabyte) }
+  state.make_room(very_short)
+  (state, members)
+}
+
+// Does what a station's connection does, and returns false if that would pause.
+fn State.try_to_send(edit self, name: Str, index: Int, size: Size) -> Bool {
+  values = List.filled(size, i32(0))
+  block = Block.evenly_spaced(index * 10_000, 1, values) else panic("out of range")
+  @make_room(@memory)
+  if @should_pause(name, block.memory()) { return false }
+  expect @publish(name, block) == size
+  true
+}
+
+test "short memory pauses a busy station, and not a quiet one beside it" {
+  var (state, _members) = hub_behind_on(["B", "QUIET", "SLOW"])
+  for index in 0..300 {
+    expect state.try_to_send("QUIET", index, 1)
+    if index < 10 {
+      expect not state.try_to_send("B", index, 10_000) or index == 0
+    }
+  }
+}
+
 test "room is kept for lists to double, and only an inbox's can get its subscriber dropped" {
   var (state, members) = hub_holding([8_000, 0, 0])
   state.set_writing(members[0].id, true)

@@ -1,0 +1,80 @@
+// Forty subscribers chose a busy station, a silent one and a quiet one, and their backlogs fill
+// memory. Someone who chose only the quiet one must not notice, and the forty must lose nothing.
+import exec
+import tasks
+import ../test/broker { Client }
+
+const block_count = 2_000
+const block_size = 10_000
+const batch_size = 100
+const epoch = 1_700_000_000_000_000_000
+const end = epoch + block_count * block_size
+const longest_wait = 200ms  // Sharing the processor takes a fraction of this.
+
+data Reader { client: Client, size: Int = 0 }
+
+fn main() {
+  server = broker.start(variables: [exec.EnvVar { name: "STET_MEMORY", value: "256M" }])
+  var readers = List.filled_by(40, _ => Reader { client: Client.connect() })
+  for edit reader in readers { reader.client.ask("subscribe 3600000 B QUIET SLOW", "ok") }
+  sockets = readers.map(reader => reader.client.socket.id())
+  (_, quiet_count) = tasks.all(
+    () => tasks.each(edit readers, (_, reader) => {
+      (size, last_line) = reader.client.read_to_end()
+      if last_line != "end unsubscribed" { panic("a reader got `{last_line}`") }
+      reader.size = size
+    }),
+    () => {
+      count = tasks.cancel_when(publish_quietly, () => publish_busily() catch e { panic("{e}") })
+      for socket in sockets { _ = Net.write(socket, "unsubscribe\n") }
+      count
+    },
+  )
+
+  expected = block_count * block_size * "sample {epoch} B 7\n".size
+    + quiet_count * "sample {end} QUIET 5\n".size
+    + "gap 0 QUIET\ngap 0 SLOW\ngap {end} B\nend unsubscribed\n".size
+  for reader in readers {
+    if reader.size != expected {
+      panic("a reader got {reader.size} bytes, and not {expected}")
+    }
+  }
+
+  broker.stop(server)
+}
+
+fn publish_busily() {
+  var link = Client.connect()
+  values = " 7".repeat(block_size)
+  for first in 0..block_count by batch_size {
+    starts = List.filled_by(batch_size, i => epoch + (first + i) * block_size)
+    for start in starts {
+      link.connection.send("block B {start} 1{values}\npromise B {start + block_size}\n")
+    }
+
+    for start in starts {
+      link.expect_line("ok {block_size}")
+      link.expect_line("ok {start + block_size}")
+    }
+  }
+}
+
+// Sends a sample every 10 ms until it's canceled, and returns how many it sent.
+fn publish_quietly() -> Int {
+  var link = Client.connect(), bystander = Client.connect(), count = 0
+  bystander.ask("subscribe 0 QUIET", "ok")
+  while tasks.sleep(10ms) is :woke {
+    began = Clock.monotonic()
+    tasks.uncanceled(1m, () => {
+      link.ask("block QUIET {end + count} 1 5", "ok 1")
+      if count == 0 { bystander.expect_line("gap 0 QUIET") }
+      bystander.expect_line("sample {end + count} QUIET 5")
+    })
+
+    waited = Clock.monotonic() - began
+    if waited > longest_wait { panic("the bystander waited {waited} for a sample") }
+    count += 1
+  }
+
+  count
+}

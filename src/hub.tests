@@ -104,10 +104,10 @@ test "while the broker is behind on making room, it pauses only what adds to a l
 const megabyte = 1 << 20
 const very_short: Memory = Memory { limit: 256 * megabyte, used: 145 * megabyte }
 
-// Forty subscribers to these stations have backlogs that the broker is behind on sending.
-fn hub_behind_on(stations: [Text]) -> (State, List<Membership>) {
+// The subscribers to these stations have backlogs that the broker is behind on sending.
+fn hub_behind_on(stations: [Text], subscribers: Size) -> (State, List<Membership>) {
   var state = new(256 * megabyte)
-  members = List.filled_by(40, _ => state.subscribe(stations))
+  members = List.filled_by(subscribers, _ => state.subscribe(stations))
   for member in members { state.set_backlog_memory(member.id, 130 * megabyte) }
   state.make_room(very_short)
   (state, members)
@@ -124,13 +124,67 @@ fn State.try_to_send(edit self, name: Str, index: Int, size: Size) -> Bool {
 }
 
 test "short memory pauses a busy station, and not a quiet one beside it" {
-  var (state, _members) = hub_behind_on(["B", "QUIET", "SLOW"])
+  var (state, _members) = hub_behind_on(["B", "QUIET", "SLOW"], subscribers: 40)
   for index in 0..300 {
     expect state.try_to_send("QUIET", index, 1)
     if index < 10 {
       expect not state.try_to_send("B", index, 10_000) or index == 0
     }
   }
+}
+
+type BlockSize = one | hundred | largest
+type Crowd = none_more | silent | idle
+data Flood { station: Sender, size: BlockSize }
+type Floods = List<Flood> where it.size <= 4
+
+table samples_in(size: BlockSize) -> Size {
+  :one     => 1
+  :hundred => 100
+  :largest => 10_000
+}
+
+// Each flood sends until it's paused. A thousand more stations may be chosen too, which have never
+// published, or aren't doing so now.
+test "a quiet station carries on, whichever others flood or are silent" (
+  floods: Floods,
+  crowd: Crowd,
+) {
+  set_time_limit(120s)
+  others = List.filled_by(if crowd is :none_more { 0 } else { 1_000 }, i => "other-{i}")
+  var (state, _members) = hub_behind_on(["0", "1", "2", "3", "QUIET"] + others, subscribers: 4)
+  if crowd is :idle {
+    state.make_room(Memory {})
+    for name in others { expect state.try_to_send(name, 0, 1) }
+    state.make_room(very_short)
+  }
+
+  var index = 0
+  for flood in floods {
+    while state.try_to_send("{flood.station}", index, samples_in(flood.size)) { index += 1 }
+    for _ in 0..50 {
+      expect state.try_to_send("QUIET", index, 1)
+      index += 1
+    }
+  }
+}
+
+// Memory is critical a twentieth further on, and then readers would be reset.
+test "stations that send a little each can't fill short memory" {
+  (subscribers, size) = (each(1, 40), samples_in(each(BlockSize.all)))
+  names = List.filled_by(2_000, i => "{i}")
+  var (state, _members) = hub_behind_on(names, subscribers)
+  var added = 0
+  for name in names {
+    var index = 0
+    while state.try_to_send(name, index, size) {
+      // A block is shared, but each subscriber has its own entries for it.
+      added += 16 * size + 64 + 48 * subscribers
+      index += 1
+    }
+  }
+
+  expect added <= very_short.limit / 25
 }
 
 test "room is kept for lists to double, and only an inbox's can get its subscriber dropped" {

@@ -1,12 +1,15 @@
 # Notes
 
 ## Open questions about the spec
-- **May short memory pause a station that sends little?** Here it can, for a second or so.
+- **May dozens of busy stations get a quiet one paused?** Here they can, as thousands of quiet ones
+  can, by using up the allowance that README.md describes. In 256 MB with forty subscribers to all
+  of them, 20 that were catching up didn't, and 50 did, for up to 3.5 s. That falls short of rule 3,
+  but to let them all on would reset subscribers that are reading.
 
 ## Rules that must always hold
 1. Timestamps in my main feed never go backward.
 2. I get every distinct sample of my stations exactly once, in the main feed or the late one.
-3. A station that I didn't choose never delays me.
+3. A station that I didn't choose never delays me, even when memory is short.
 4. A sample is sent as soon as all my stations have promised past it, and never waits longer than
    my patience, as long as I keep reading. Its wait starts when it reaches the broker, or when the
    broker's clock reaches its own time, whichever is later.
@@ -46,9 +49,9 @@
   Until the whole line has come, its feed goes on as usual. If it closes its sending side partway
   through a line, that counts as `unsubscribe`.
 - If the broker can't send as fast as a station publishes, it pauses that station, and not those
-  that send little beside it. A subscriber that reads slowly never pauses one. Past 55% of memory,
-  while the broker is behind on sending the largest backlogs, it also pauses all the stations of
-  each subscriber that holds more than its share.
+  that send little beside it. A subscriber that reads slowly never pauses one. Short memory only
+  pauses a station that a subscriber with more than its share has chosen, and that doesn't send
+  little, as README.md defines it.
 - Once memory has been over half full, each station's record of the samples behind its promise is
   kept to an equal part of an eighth of memory, until a restart. It always covers the latest 16
   runs of evenly spaced samples.

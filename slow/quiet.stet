@@ -9,7 +9,6 @@ const block_size = 10_000
 const batch_size = 100
 const epoch = 1_700_000_000_000_000_000
 const end = epoch + block_count * block_size
-const longest_wait = 200ms  // Sharing the processor takes a fraction of this.
 
 data Reader { client: Client, size: Int = 0 }
 
@@ -61,18 +60,21 @@ fn publish_busily() {
 
 // Sends a sample every 10 ms until it's canceled, and returns how many it sent.
 fn publish_quietly() -> Int {
-  var link = Client.connect(), bystander = Client.connect(), count = 0
+  var link = Client.connect(), other_link = Client.connect(), bystander = Client.connect()
   bystander.ask("subscribe 0 QUIET", "ok")
+  var count = 0
   while tasks.sleep(10ms) is :woke {
-    began = Clock.monotonic()
     tasks.uncanceled(1m, () => {
-      link.ask("block QUIET {end + count} 1 5", "ok 1")
+      link.connection.send("block QUIET {end + count} 1 5\n")
+
+      // The machine can stall too, so a pause is told by later commands being answered first.
+      for _ in 0..3 { other_link.ask("promise UNCHOSEN 1", "ok 1") }
+      if Net.peek(link.socket) is not :has_input { panic("QUIET was paused at sample {count}") }
+      link.expect_line("ok 1")
       if count == 0 { bystander.expect_line("gap 0 QUIET") }
       bystander.expect_line("sample {end + count} QUIET 5")
     })
 
-    waited = Clock.monotonic() - began
-    if waited > longest_wait { panic("the bystander waited {waited} for a sample") }
     count += 1
   }
 

@@ -4,6 +4,7 @@ must only panic explicitly
 part overload
 
 import tasks
+import ./allowance { Allowance }
 import ./backlog { Source }
 import ./clocks { Clocks }
 import ./memory { Growth, Memory }
@@ -36,7 +37,7 @@ pub shared port Hub = State {
 pub type News = block(block: Frozen<Block>, arrived: Clocks) | promise(Time)
 pub data Event { source: Source, news: News }
 
-fn News.memory(self) -> Int {
+fn News.memory(self) -> Size {
   match self {
     :block(block, _) => block.memory()
     :promise(_) => promise_memory
@@ -112,6 +113,7 @@ pub type State {
   max_inbox_memory: Size,
   max_backlog_memory: Size,  // This is the same as for an inbox, unless memory is short.
   memory: Memory = Memory {},
+  allowance: Allowance = Allowance(),
   stations: Map<Text, Station> = Map(),
   runs_kept: Size = most_runs_kept,  // This is for each station, and falls when memory is short.
   subscribers: Map<Int, Subscriber> = Map(),
@@ -142,6 +144,17 @@ pub type State {
       }
     }
   }
+
+  // Only a station's own news counts as what it has sent.
+  claim every method except [
+    publish,
+    promise,
+    announce,
+    count_as_sent,
+    make_room,
+    refresh_allowance,
+    subscriber,
+  ] { identical(@allowance, old @allowance) }
 
   // Only these lose a subscriber or its news, or cut it off.
   claim every method except [publish, promise, announce, take_news, unsubscribe, subscriber] {
@@ -209,6 +222,7 @@ pub fn State.publish(edit self, name: Str, block: Block) -> Size fails Refusal {
   }
 
   claim if fails or result == 0 { identical(@subscribers, old @subscribers) }
+  claim @has_counted_at_most(old self, name, if succeeds { 16 * result + 128 } else { 0 })
 
   // A sample counts as sent once it's accepted, and not before, so a refused one can be sent again.
   claim every other: Text, time: Time {
@@ -251,6 +265,7 @@ pub fn State.promise(edit self, name: Str, time: Time) -> Time fails Refusal {
     identical(@subscribers, old @subscribers)
   }
 
+  claim @has_counted_at_most(old self, name, promise_memory)
   claim if succeeds { result == @promised(name) }
   claim every other: Text {
     earlier = (old self).promised(other)
@@ -286,7 +301,9 @@ spec fn State.has_told_everyone(self, earlier: State, name: Str, news: News) -> 
 
 fn State.announce(edit self, name: Str, news: News) {
   claim @has_told_everyone(old self, name, news)
+  claim @has_counted_at_most(old self, name, news.memory())
 
+  @count_as_sent(name, news.memory())
   for id, edit subscriber in @subscribers {
     invariant every other, before in old @subscribers {
       @subscribers.get(other) is some(after)

@@ -1,3 +1,5 @@
+import tasks
+
 with Hub = new(1_000)
 
 const block_memory = 288  // What `block_at` takes of an inbox.
@@ -102,6 +104,7 @@ test "while the broker is behind on making room, it pauses only what adds to a l
 }
 
 const megabyte = 1 << 20
+const filling: Memory = Memory { limit: 256 * megabyte, used: 100 * megabyte }
 const very_short: Memory = Memory { limit: 256 * megabyte, used: 145 * megabyte }
 
 // The subscribers to these stations have backlogs that the broker is behind on sending.
@@ -154,7 +157,7 @@ test "a quiet station carries on, whichever others flood or are silent" (
   others = List.filled_by(if crowd is :none_more { 0 } else { 1_000 }, i => "other-{i}")
   var (state, _members) = hub_behind_on(["0", "1", "2", "3", "QUIET"] + others, subscribers: 4)
   if crowd is :idle {
-    state.make_room(Memory {})
+    state.make_room(filling)
     for name in others { expect state.try_to_send(name, 0, 1) }
     state.make_room(very_short)
   }
@@ -167,6 +170,39 @@ test "a quiet station carries on, whichever others flood or are silent" (
       index += 1
     }
   }
+}
+
+test "dozens of stations that were catching up leave the allowance to a quiet one" {
+  busy = List.filled_by(50, i => "{i}")
+  var (state, _members) = hub_behind_on(busy + ["QUIET"], subscribers: 40)
+  state.make_room(filling)
+  for name in busy {
+    for index in 0..70 { expect state.try_to_send(name, index, 100) }
+  }
+
+  state.make_room(very_short)
+  for name in busy {
+    var index = 70
+    while state.try_to_send(name, index, 100) { index += 1 }
+  }
+
+  for index in 0..300 { expect state.try_to_send("QUIET", index, 1) }
+}
+
+test "a station that was busy sends little after two seconds, unless the broker is still behind" {
+  (memory, is_writing) = (each(filling, very_short), each(false, true))
+  var (state, members) = hub_behind_on(["A"], subscribers: 1)
+  state.make_room(filling)
+  for index in 0..2 { expect state.try_to_send("A", index, 10_000) }
+  state.set_writing(members[0].id, is_writing)
+  for _ in 0..2 {
+    _ = tasks.sleep(1s)
+    state.make_room(memory)
+  }
+
+  state.set_writing(members[0].id, false)
+  state.make_room(very_short)
+  expect state.try_to_send("A", 2, 1) == (memory == filling or is_writing)
 }
 
 // Memory is critical a twentieth further on, and then readers would be reset.
@@ -196,6 +232,7 @@ test "room is kept for lists to double, and only an inbox's can get its subscrib
 
   state.make_room(Memory { ..memory_at(50), growth: state.growth() })
   expect state.backlog_limit() == 7_000 and not state.is_dropped(members[0].id)
+  expect state.memory.is_very_short()
 
   state.make_room(Memory { ..memory_at(60), growth: state.growth() })
   expect state.is_dropped(members[0].id)

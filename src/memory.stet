@@ -24,14 +24,17 @@ pub fn Memory.measure() -> Memory {
 
 fn read(metric: net.Metric) -> Size? { Size.of(try runtime.read(metric)) }
 
-// The largest backlogs stop waiting for their oldest samples, and long records are cut short. That
-// stops them growing, so the later stages needn't allow for it.
+// The hub needn't prepare for a shortage. From under a quarter, no doubling could reach half.
+pub fn Memory.is_plentiful(self) -> Bool { not @is_past(25) }
+
+// The largest backlogs stop waiting for their oldest samples, and long records are cut short.
 pub fn Memory.is_short(self) -> Bool { @is_past(50, @growth.backlogs) }
 
-// Sending those isn't keeping up, so the stations that add to large backlogs are paused.
-pub fn Memory.is_very_short(self) -> Bool { @is_past(55) }
+// Sending those isn't keeping up, so the stations that add much to large backlogs are paused.
+pub fn Memory.is_very_short(self) -> Bool { @is_past(55, @growth.backlogs) }
 
-// Some of the largest backlogs aren't being read, so their subscribers are dropped.
+// Some of the largest backlogs aren't being read, so their subscribers are dropped. The last stage
+// has stopped the backlogs growing, so this one needn't allow for that.
 pub fn Memory.is_critical(self) -> Bool { @is_past(60) }
 
 fn Memory.is_past(self, percent: Int, more: Size = 0) -> Bool {
@@ -43,3 +46,7 @@ fn Memory.is_past(self, percent: Int, more: Size = 0) -> Bool {
 // What the subscribers may hold between them, however short memory is. The stations' records of
 // their past samples may take as much again.
 pub fn Memory.reserve(self) -> Size { @limit / 8 }
+
+// What the stations that aren't paused may add between them, while memory is very short. That stops
+// well before it's critical.
+pub fn Memory.allowance(self) -> Size { @limit / 32 }

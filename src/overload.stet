@@ -64,13 +64,18 @@ pub fn State.make_room(edit self, memory: Memory) {
     }
   }
 
+  // The allowance is whole again once memory is no longer very short.
+  claim if not memory.is_very_short() { @allowance.used == 0 }
+  claim every name: Text { @allowance.sent_by(name) <= (old @allowance).sent_by(name) }
+
   @memory = memory
   @max_backlog_memory = @max_inbox_memory
-  if not memory.is_short() { return }
+  if not memory.is_short() { return @refresh_allowance() }
 
   @shorten_records()
   limit = max(@largest_holding() / 8 * 7, @fair_share())
   @max_backlog_memory = min(limit, @max_inbox_memory)
+  @refresh_allowance()
   for id, edit subscriber in @subscribers {
     if subscriber.memory() <= limit { continue }
     news_for(id).wake_all()
@@ -132,12 +137,14 @@ pub fn State.should_pause(self, name: Str, memory: Size) -> Bool {
   }
 
   // It's only paused for a subscriber that chose it, and never just because someone reads slowly.
-  // While memory lasts, it's never paused for what other stations have sent.
+  // Nor is it paused if it has sent little itself.
   claim if result {
     any _, subscriber in @subscribers {
       subscriber.sources.has(name)
         and ((@is_behind_on(subscriber) and @would_crowd(subscriber, name, memory))
-          or (@memory.is_very_short() and not @is_within_share(subscriber)))
+          or (@memory.is_very_short()
+            and not @is_within_share(subscriber)
+            and not @sends_little(name, memory)))
     }
   }
 
@@ -145,11 +152,13 @@ pub fn State.should_pause(self, name: Str, memory: Size) -> Bool {
     any _, subscriber in @subscribers { not subscriber.is_writing }
   }
 
-  is_making_room = @is_behind_on_making_room()
-  @subscribers.any((_, subscriber) => {
-    subscriber.is_crowded_by(name, memory, @max_inbox_memory / 4)
-      or (is_making_room and subscriber.memory() > @fair_share() and subscriber.sources.has(name))
-  })
+  @subscribers.any((_, subscriber) => subscriber.is_crowded_by(name, memory, @max_inbox_memory / 4))
+    or (@needs_allowance(name) and not @allowance.covers(name, memory, @memory))
+}
+
+// The rule in README.md, which counts this much more as sent.
+spec fn State.sends_little(self, name: Str, memory: Int) -> Bool {
+  @allowance.sent_by(name) + memory <= (@memory.limit / 32 - @allowance.used).floor_div(32)
 }
 
 // Once an inbox is past `room`, its stations get as much again between them, in equal parts. So one
@@ -171,10 +180,51 @@ spec fn State.would_crowd(self, subscriber: Subscriber, name: Str, memory: Int) 
       > @max_inbox_memory / 4 / subscriber.sources.size
 }
 
-// Without the margin, a backlog that's sitting at the limit would cause a pause after every block.
+// Whether the station adds to a large backlog, while the broker is behind on making room.
+fn State.needs_allowance(self, name: Str) -> Bool {
+  @is_behind_on_making_room()
+    and @subscribers.any((_, other) => other.memory() > @fair_share() and other.sources.has(name))
+}
+
+fn State.is_making_room(self) -> Bool {
+  @memory.is_very_short() and @subscribers.any((_, subscriber) => @has_room_to_give(subscriber))
+}
+
 fn State.is_behind_on_making_room(self) -> Bool {
-  margin = @max_backlog_memory / 16
   @memory.is_very_short() and @subscribers.any((_, subscriber) => {
-    not subscriber.is_writing and subscriber.memory() > @max_backlog_memory + margin
+    not subscriber.is_writing and @has_room_to_give(subscriber)
   })
+}
+
+// Without the margin, a backlog that's sitting at the limit would cause a pause after every block.
+fn State.has_room_to_give(self, subscriber: Subscriber) -> Bool {
+  subscriber.memory() > @max_backlog_memory + @max_backlog_memory / 16
+}
+
+// A wait for a reader's socket makes no room, so it doesn't renew the allowance. But nobody is
+// paused during it, so what was sent before it can be forgotten.
+fn State.refresh_allowance(edit self) {
+  if not @is_making_room() { @allowance.renew() }
+  if not @is_behind_on_making_room() { @allowance.forget_old_news(Clock.monotonic()) }
+}
+
+fn State.count_as_sent(edit self, name: Str, memory: Size) {
+  claim @has_counted_at_most(old self, name, memory)
+
+  if @memory.is_plentiful() { return }
+  @allowance.count(name, memory, if @needs_allowance(name) { @cost_of(name, memory) } else { 0 })
+}
+
+// News is shared, but each of its subscribers has entries of its own, in lists that may double.
+fn State.cost_of(self, name: Str, memory: Size) -> Size {
+  holders = @subscribers.count((_, subscriber) => subscriber.sources.has(name))
+  Size.of(memory + holders * 2 * block_room) else panic("the subscribers are in memory")
+}
+
+// Whether up to `memory` more is counted as sent by this station, and nothing by any other.
+spec fn State.has_counted_at_most(self, earlier: State, name: Str, memory: Int) -> Bool {
+  every other: Text {
+    @allowance.sent_by(other)
+      <= earlier.allowance.sent_by(other) + if other == name { memory } else { 0 }
+  }
 }

@@ -71,9 +71,7 @@ pub fn handle_connection(edit connection: listener.Connection) {
 fn make_room() {
   if listener.is_draining() { fail listener.EndReason.draining }
   var memory = Memory.measure()
-
-  // This visits every subscriber, and under a quarter of memory no doubling could reach half.
-  if memory.used > memory.limit / 4 { memory.growth = Hub.growth() }
+  if not memory.is_plentiful() { memory.growth = Hub.growth() }  // This visits every subscriber.
   Hub.make_room(memory)
 }
 

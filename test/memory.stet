@@ -13,6 +13,7 @@ fn main() {
   with_subscribers_that_stall()
   with_a_replay_that_outruns_the_broker()
   with_stations_whose_timing_is_uneven()
+  with_thousands_of_stations_that_send_a_little()
 }
 
 fn start_broker(memory: Setting = "512M") -> exec.Child {
@@ -78,6 +79,33 @@ fn with_stations_whose_timing_is_uneven() {
 
   link.ask("block BY 1 1 5", "ok 1")
   broker.stop(server)
+}
+
+// None of them is busy, but together they'd fill memory twice over. The readers lose nothing.
+fn with_thousands_of_stations_that_send_a_little() {
+  server = start_broker("64M")
+  names = List.filled_by(2_000, i => i.zero_pad(4))
+  rounds = 100
+  var readers = List.filled_by(20, _ => Client.connect())
+  for edit reader in readers { reader.ask("subscribe 3600000 {names.join(" ")}", "ok") }
+  _ = tasks.all(
+    () => tasks.each(edit readers, (_, reader) => {
+      (size, last_line) = reader.read_to_end()
+      if last_line != "end shutdown" { panic("a fast reader got `{last_line}`") }
+      each_station = "gap 0 0000\n".size + rounds * "sample {epoch} 0000 7\n".size
+      expected = names.size * each_station + "end shutdown\n".size
+      if size != expected { panic("a reader got {size} bytes, and not {expected}") }
+    }),
+    () => {
+      var link = Client.connect()
+      for round in 0..rounds {
+        link.connection.send(names.map(name => "block {name} {epoch + round} 1 7\n").join(""))
+        for _ in names { link.expect_line("ok 1") }
+      }
+
+      broker.stop(server)
+    },
+  )
 }
 
 fn publish(edit link: Client, station: Int, index: Int) {

@@ -18,8 +18,7 @@ fn Countdown.new(arrived: Clocks, block: Frozen<Block>, at: Size) -> Countdown {
   start = arrived.wait_start(sample.time)
   if at == 0 or at < block.samples.size - 1 { return Countdown { start, arrived, block, at } }
 
-  // A feed can rest at this sample's time with the whole block sent, and that mustn't keep it
-  // alive.
+  // A feed can rest at this sample's time with the whole block sent, so let go of the rest.
   Countdown { start, arrived, block: Frozen.of(Block([sample])), at: 0 }
 }
 

@@ -5,8 +5,7 @@ import ./early { Deadline, EarlyWaits }
 import ./peak { Peak }
 import ./samples { Block, Time, last_time }
 
-// A block's samples up to `through`, whose time had passed. They share one wait, from their
-// arrival.
+// A block's samples up to `through`, whose time had passed when it arrived. They share one wait.
 pub data Arrival { through: Time, arrived: MonotonicTime }
 
 pub type Patience {

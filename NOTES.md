@@ -1,15 +1,18 @@
 # Notes
 
 ## Open questions about the spec
-- **May dozens of busy stations get a quiet one paused?** Here they can, as thousands of quiet ones
-  can, by using up the allowance that README.md describes. In 256 MB with forty subscribers to all
-  of them, 20 that were catching up didn't, and 50 did, for up to 3.5 s. That falls short of rule 3,
-  but to let them all on would reset subscribers that are reading.
+- **May a kept subscription be forgotten sooner than a subscriber that isn't reading is reset?**
+  Here it can, in one case. While the broker is behind on a reader's backlog in very short memory,
+  one that isn't reading gets its stations paused. Rule 11 forbids that for someone who's away or
+  doesn't confirm. So their stations carry on, and if memory then reaches 60%, they're forgotten if
+  they're over their share, even if they aren't among the largest. Otherwise readers would be reset.
 
 ## Rules that must always hold
 1. Timestamps in my main feed never go backward.
 2. I get every distinct sample of my stations exactly once, in the main feed or the late one.
-3. A station that I didn't choose never delays me, even when memory is short.
+3. A station that I didn't choose never delays me, even when memory is short. The one limit is that
+   dozens of stations that together outrun the broker while memory is short may get a quiet one
+   paused, since readers losing nothing comes first.
 4. A sample is sent as soon as all my stations have promised past it, and never waits longer than
    my patience, as long as I keep reading. Its wait starts when it reaches the broker, or when the
    broker's clock reaches its own time, whichever is later.
@@ -19,6 +22,10 @@
 7. If I keep reading, a stop gives me every sample and `end shutdown`, within its ten minutes.
 8. A sample that keeps its station's promise, and arrives within my patience of its own time, is
    never late, unless my backlog was over its limit.
+9. However often I rejoin a kept subscription, my lines make one feed, with none lost, repeated or
+   changed, and every rule of a feed holds across it.
+10. If the broker can't give me the rest, it says so. I never get `end` after a hole.
+11. Someone who's away or doesn't confirm never pauses a station or delays another subscriber.
 
 ## Other rules
 - A sample is distinct by its station and its time. If a station sends another value for a time that
@@ -26,7 +33,7 @@
 - A block reaches the broker when it's accepted, which is after any pause. How far each of its
   samples is ahead of the broker's clock is measured then, to the microsecond. Setting the clock
   afterward doesn't move a wait, so rule 8 supposes that the clock isn't set meanwhile.
-- A subscriber is owed the samples that the broker first accepts while it's connected, and nothing
+- A subscriber is owed the samples that the broker first accepts while it's subscribed, and nothing
   from before. Nothing is kept on disk.
 - A hole that no wait caused isn't marked. If a station's block is refused and it promises past
   that, only the station is told. A new subscriber gets no gap for samples that were sent ahead of a
@@ -45,7 +52,7 @@
 - A station that's in a gap is still waited for, with the subscriber's full patience.
 - A subscriber may choose a station that hasn't published yet. It gets no samples from before it
   subscribed, even if they're sent again, and no gap is marked for those.
-- Any line from a subscriber ends its subscription, with an error unless it's `unsubscribe`.
+- Any line from a plain subscriber ends its subscription, with an error unless it's `unsubscribe`.
   Until the whole line has come, its feed goes on as usual. If it closes its sending side partway
   through a line, that counts as `unsubscribe`.
 - If the broker can't send as fast as a station publishes, it pauses that station, and not those
@@ -61,4 +68,24 @@
   done if that's later. It loses any replies that it hasn't received by then.
 - A connection is closed after a silence of a minute before its first command, ten minutes within a
   line, or an hour between a station's commands. A line has at most 256 KiB.
-- A restart forgets all promises, and which samples were sent.
+- A restart forgets all promises, which samples were sent, and every key.
+
+## Other rules of kept subscriptions
+- A line counts as sent once the broker has begun to write it, on any connection.
+- A `got` never makes a connection skip lines that its `rejoin` asked for.
+- A second `unsubscribe` changes nothing. One that's followed by closing my sending side counts, but
+  I'm away then, and may have to rejoin for the rest.
+- An unconfirmed line counts as 16 bytes. The subscription ends at the first block that comes with
+  more than `--backlog-mb` of them piled up, and that block is the first that I miss.
+- Samples that waited for a slow station keep the room that they had when they're released. So a
+  release never ends a subscription, and up to twice `--backlog-mb` may be unconfirmed after one.
+- What comes while I'm away or not reading is held as it is for a plain subscriber that isn't
+  reading, where a block takes 128 bytes more and a promise 64. The subscription also ends if that's
+  over `--backlog-mb`, and all that it holds is over twice as much.
+- I count as not confirming while my unconfirmed lines are over 4 MB, half of `--backlog-mb` or my
+  share of memory, whichever is least. Up to then I'm like any reader.
+- `keep` is refused for memory at 70%, or at 50% if no subscriber holds more than its share.
+- An ended subscription counts among the 1,000 until it's forgotten. I'm away from when my system
+  has received its last line. A `got` is still taken after that, until I've confirmed nothing new
+  for a minute, or for 2 s during a stop.
+- Any word may be given as a key, and one that isn't a key gets `refused unknown`.

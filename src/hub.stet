@@ -20,7 +20,9 @@ pub shared port Hub = State {
   publish,
   promise,
   subscribe,
+  stop_news,
   unsubscribe,
+  has_left,
   has_news,
   take_news,
   is_cut_off,
@@ -34,13 +36,23 @@ pub shared port Hub = State {
   should_pause,
 }
 
-pub type News = block(block: Frozen<Block>, arrived: Clocks) | promise(Time)
+pub type News =
+  | block(block: Frozen<Block>, arrived: Clocks)
+  | promise(time: Time, arrived: MonotonicTime)
+
 pub data Event { source: Source, news: News }
 
-fn News.memory(self) -> Size {
+pub fn News.memory(self) -> Size {
   match self {
     :block(block, _) => block.memory()
-    :promise(_) => promise_memory
+    :promise(_, _) => promise_memory
+  }
+}
+
+pub fn News.arrived(self) -> MonotonicTime {
+  match self {
+    :block(_, clocks) => clocks.monotonic
+    :promise(_, arrived) => arrived
   }
 }
 
@@ -157,7 +169,15 @@ pub type State {
   ] { identical(@allowance, old @allowance) }
 
   // Only these lose a subscriber or its news, or cut it off.
-  claim every method except [publish, promise, announce, take_news, unsubscribe, subscriber] {
+  claim every method except [
+    publish,
+    promise,
+    announce,
+    take_news,
+    stop_news,
+    unsubscribe,
+    subscriber,
+  ] {
     every id, before in old @subscribers {
       @subscribers.get(id) is some(after) and has_same_news(before, after)
     }
@@ -260,7 +280,10 @@ pub fn State.publish(edit self, name: Str, block: Block) -> Size fails Refusal {
 pub fn State.promise(edit self, name: Str, time: Time) -> Time fails Refusal {
   // Each promise that moves is announced, and no other.
   claim if succeeds and time > (old self).promised(name) {
-    @has_told_everyone(old self, name, :promise(time))
+    any arrived: MonotonicTime {
+      Clock.monotonic returned arrived
+        and @has_told_everyone(old self, name, :promise(time, arrived))
+    }
   } else {
     identical(@subscribers, old @subscribers)
   }
@@ -285,7 +308,7 @@ pub fn State.promise(edit self, name: Str, time: Time) -> Time fails Refusal {
   edit station = @stations.get_or_insert(name, Station())
   earlier = station.promised
   station.promise(time, Clock.now(), @runs_kept)
-  if time > earlier { @announce(name, :promise(time)) }
+  if time > earlier { @announce(name, :promise(time, Clock.monotonic())) }
   max(earlier, time)
 }
 
@@ -329,6 +352,7 @@ pub fn State.subscribe(edit self, names: [Text]) -> Membership {
     and joined.has_chosen(names)
     and @are_promises_of(names, joined.inbox)
 
+  now = Clock.monotonic()
   var subscriber = Subscriber {}
   for source, name in names {
     invariant not subscriber.is_cut_off and not subscriber.is_dropped
@@ -337,7 +361,7 @@ pub fn State.subscribe(edit self, names: [Text]) -> Membership {
 
     subscriber.sources[name] = source
     if @stations.get(name) is some(station) {
-      subscriber.add_to_inbox(Event { source, news: :promise(station.promised) })
+      subscriber.add_to_inbox(Event { source, news: :promise(station.promised, now) })
     }
   }
 
@@ -356,7 +380,7 @@ spec fn State.are_promises_of(self, names: [Text], events: [Event]) -> Bool {
   (every event in events {
     event.source < names.size
       and @stations.get(names[event.source]) is some(station)
-      and event.news is :promise(time)
+      and event.news is :promise(time, _)
       and time == station.promised
   })
     and every source, name in names {
@@ -365,6 +389,20 @@ spec fn State.are_promises_of(self, names: [Text], events: [Event]) -> Bool {
       }
     }
 }
+
+// The subscriber keeps what's in its inbox, and gets no more.
+pub fn State.stop_news(edit self, id: Int) {
+  claim @has_left_others_alone(old self, id)
+  claim (old @subscribers).get(id) is some(before)
+    and @subscribers.get(id) is some(after)
+    and after.sources.is_empty()
+    and identical(after, Subscriber { ..before, sources: after.sources })
+
+  @subscriber(id).sources = Map()
+  news_for(id).wake_all()
+}
+
+pub fn State.has_left(self, id: Int) -> Bool { @subscriber(id).sources.is_empty() }
 
 pub fn State.unsubscribe(edit self, id: Int) {
   claim not @subscribers.has(id) and @has_left_others_alone(old self, id)

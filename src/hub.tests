@@ -56,6 +56,25 @@ test "a subscriber that has missed a block gets no later one" {
   expect Hub.take_news(membership.id).is_empty()
 }
 
+test "a subscriber that has left keeps its inbox, and is neither told more nor cut off" {
+  membership = Hub.subscribe(["A"])
+  expect Hub.publish("A", block_at(0)) == 10
+  Hub.stop_news(membership.id)
+  for i in 1..9 { expect Hub.publish("A", block_at(i * 10)) == 10 }
+  expect Hub.has_left(membership.id) and not Hub.is_cut_off(membership.id)
+  expect Hub.take_news(membership.id).size == 1
+}
+
+test "news says when it arrived" {
+  membership = Hub.subscribe(["A"])
+  began = Clock.monotonic()
+  expect Hub.publish("A", block_at(0)) == 10
+  _ = tasks.sleep(5s)
+  expect Hub.promise("A", 10) == 10
+  expect Hub.take_news(membership.id).map(event => (event.news.arrived() - began).seconds())
+    == [0, 5]
+}
+
 test "a full table refuses new stations, and still serves the others" {
   var state = new(1_000)
   for i in 0..100_000 { expect state.promise("{i}", 1) == 1 }

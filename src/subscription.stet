@@ -126,7 +126,7 @@ fn catch_up(edit feed: Feed, id: Int) {
 
     match event.news {
       :block(block, arrived) => feed.add_block(event.source, block, arrived)
-      :promise(time) => feed.add_promise(event.source, time)
+      :promise(time, _) => feed.add_promise(event.source, time)
     }
   }
 

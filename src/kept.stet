@@ -1,0 +1,184 @@
+// The subscriptions that outlive their connections. A keeper (src/keeper.stet) adds each one's
+// lines, and its latest connection (src/link.stet) takes them. Like the hub, it's edited in place.
+must only panic explicitly
+
+import tasks
+import ./hub { Hub, Membership }
+import ./ledger { Ledger, Line, page_size }
+
+const max_subscriptions = 1_000
+const opened = tasks.Notify.new()
+const lines_moved = tasks.Notify.new()
+const link_changed = tasks.Notify.new()
+
+pub shared port Kept = Register {
+  open,
+  rejoin,
+  is_latest,
+  is_connected,
+  confirm,
+  unsubscribe,
+  leave,
+  has_output,
+  take_output,
+  next_to_start,
+  add_lines,
+  wants_lines,
+  end,
+  time_left,
+  forget,
+}
+
+pub data Terms { keep: Duration, patience: Duration, stations: Frozen<List<Text>> }
+
+// One of a subscription's connections. `id` is the subscription's, and is the same in the hub.
+pub data Link { id: Int, number: Int }
+
+pub type Ending = unsubscribed | shutdown | fell_behind
+pub type Output = lines(List<Line>) | last_line(Ending) | nothing
+pub type Denial = full | unknown | out_of_range(low: Int, high: Int)
+
+// However its connection ends, a subscriber is away once this is dropped.
+pub unique type Visit { pub readonly link: Link, pub readonly stations: Frozen<List<Text>> }
+  cleanup Kept.leave(link)
+
+// However its keeper ends, a subscription is forgotten once this is dropped.
+pub unique type Charge { pub readonly id: Int, pub readonly terms: Terms } cleanup Kept.forget(id)
+
+type Entry {
+  key: Text,
+  terms: Terms,
+  membership: Membership,
+  ledger: Ledger = Ledger(),
+  ending: Ending? = none,
+  latest_link: Int = 0,
+  away_since: MonotonicTime? = none,
+}
+
+fn Entry.time_left(self, now: MonotonicTime) -> Duration {
+  if @away_since is some(since) { since + @terms.keep - now } else { forever }
+}
+
+pub type Register { entries: Map<Int, Entry> = Map(), unstarted: List<Int> = [] }
+
+pub fn Register.new() -> Register { Register {} }
+
+pub fn Register.open(edit self, key: Str, take terms: Terms) -> Visit fails Denial {
+  if @entries.size >= max_subscriptions { fail Denial.full }
+  membership = Hub.subscribe(terms.stations)
+  id = membership.id
+  @entries[id] = Entry { key, terms, membership }
+  @unstarted.push(id)
+  opened.wake_all()
+  Visit { link: Link { id, number: 0 }, stations: terms.stations }
+}
+
+pub fn Register.rejoin(edit self, key: Str, count: Int) -> Visit fails Denial {
+  id = @find(key) else fail Denial.unknown
+  edit entry = @entry(id)
+  if entry.time_left(Clock.monotonic()) <= 0s or Hub.is_dropped(id) { fail Denial.unknown }
+  if not entry.ledger.rejoin(count) {
+    fail Denial.out_of_range(entry.ledger.confirmed, entry.ledger.sent)
+  }
+
+  entry.latest_link += 1
+  entry.away_since = none
+  announce_link(id)
+  Visit { link: Link { id, number: entry.latest_link }, stations: entry.terms.stations }
+}
+
+fn Register.find(self, key: Str) -> Int? {
+  for id, entry in @entries {
+    if entry.key == key { return id }
+  }
+
+  none
+}
+
+// Nothing counts from any other connection.
+pub fn Register.is_latest(self, link: Link) -> Bool {
+  @entries.get(link.id) is some(entry) and entry.latest_link == link.number
+}
+
+pub fn Register.is_connected(self, link: Link) -> Bool {
+  @is_latest(link) and @entry(link.id).away_since is none
+}
+
+// Returns false if that many lines haven't been sent.
+pub fn Register.confirm(edit self, link: Link, count: Int) -> Bool {
+  if not @is_latest(link) { return true }
+  @entry(link.id).ledger.confirm(count)
+}
+
+pub fn Register.unsubscribe(edit self, link: Link) {
+  if @is_connected(link) { Hub.stop_news(link.id) }
+}
+
+pub fn Register.leave(edit self, link: Link) {
+  if not @is_connected(link) { return }
+  @entry(link.id).away_since = Clock.monotonic()
+  announce_link(link.id)
+}
+
+pub fn Register.has_output(self, link: Link) -> Bool {
+  if not @is_connected(link) { return false }
+  entry = @entry(link.id)
+  entry.ledger.unsent() > 0 or entry.ending is not none
+}
+
+pub fn Register.take_output(edit self, link: Link) -> Output {
+  if not @is_connected(link) { return :nothing }
+  edit entry = @entry(link.id)
+  lines = entry.ledger.take_lines()
+  if lines.is_empty() { return :last_line(entry.ending else return :nothing) }
+  lines_moved.derive(link.id).wake_all()
+  :lines(lines)
+}
+
+pub fn Register.next_to_start(edit self) -> Charge? {
+  id = try @unstarted.pop()
+  Charge { id, terms: @entry(id).terms }
+}
+
+pub fn Register.add_lines(edit self, id: Int, lines: [Line]) {
+  edit entry = @entry(id)
+  if entry.ending is not none { panic("nothing comes after the last line") }
+  for line in lines { entry.ledger.add(line) }
+  lines_moved.derive(id).wake_all()
+}
+
+// Lines take memory of their own, where blocks are shared, so few are made before they can be sent.
+pub fn Register.wants_lines(self, id: Int) -> Bool { @entry(id).ledger.unsent() < page_size }
+
+pub fn Register.end(edit self, id: Int, ending: Ending) {
+  edit entry = @entry(id)
+  if entry.ending is not none { panic("a subscription only ends once") }
+  entry.ending = ending
+  lines_moved.derive(id).wake_all()
+}
+
+pub fn Register.time_left(self, id: Int) -> Duration { @entry(id).time_left(Clock.monotonic()) }
+
+pub fn Register.forget(edit self, id: Int) {
+  _ = @entries.swap_remove(id)
+  announce_link(id)
+}
+
+fn Register.entry(self, id: Int) -> edit Entry {
+  @entries.get(id) else panic("a subscription stays while its keeper has its Charge")
+}
+
+fn announce_link(id: Int) {
+  link_changed.derive(id).wake_all()
+  lines_moved.derive(id).wake_all()
+}
+
+// This is woken when the subscriber leaves or rejoins, or is forgotten.
+pub fn link_news(id: Int) -> tasks.Notify { link_changed.derive(id) }
+
+// So is this, and also when lines are added or taken.
+pub fn line_news(id: Int) -> tasks.Notify { lines_moved.derive(id) }
+
+pub fn wait_for_new_subscription() -> tasks.Next<Charge> {
+  opened.wait_for_item(() => Kept.next_to_start())
+}

@@ -7,6 +7,11 @@ pub const time_limit = 10m
 const time_for_others = 14s  // A command that's completed within this is still told `error`.
 const time_for_goodbyes = 500ms
 
+// A shutdown doesn't wait for a connection that's marked as idle, and doesn't wake one that isn't.
+// A subscriber is still owed its backlog, so it's never marked, and looks for a shutdown this
+// often.
+pub const check_interval = 500ms
+
 // A socket stays open after its subscription has ended, until the subscriber has received it all.
 pub shared port Readers = Sockets { add, open_sockets }
 

@@ -10,11 +10,6 @@ import ./shutdown { Readers }
 
 const chunk_size = 64 << 10
 
-// A shutdown doesn't wait for a connection that's marked as idle, and doesn't wake one that isn't.
-// A subscriber is still owed its backlog, so it's never marked, and looks for a shutdown this
-// often.
-const shutdown_check_interval = 500ms
-
 type Ending = unsubscribed | shutdown | sent_bad_line | fell_behind | failed(listener.EndReason)
 
 pub fn serve(edit connection: listener.Connection, stations: [Text], patience: Duration) {
@@ -68,7 +63,7 @@ fn follow(
     catch_up(edit feed, id)
     send_ready_items(edit connection, edit feed, id, stations)
     until_due = if feed.next_deadline() is some(due) { due - Clock.monotonic() } else { forever }
-    timeout = min(until_due, shutdown_check_interval)
+    timeout = min(until_due, shutdown.check_interval)
     if wait(edit connection, id, timeout) is some(ending) { return ending }
   }
 

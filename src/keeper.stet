@@ -1,0 +1,112 @@
+// Makes the feed of one kept subscription, in a task that outlives its connections. While nobody is
+// taking the lines, news waits in the inbox, where blocks are shared and cost no work. It's then
+// played by the times of its arrival, so the feed comes out as if it had been read all along.
+import tasks
+import server/listener
+import ./feed { Feed }
+import ./hub { Event, Hub }
+import ./kept { Charge, Ending, Kept, Terms }
+import ./ledger { Line, page_size }
+import ./shutdown
+
+// News this close together is taken in at once, as it would be for a subscriber that's reading.
+const one_moment = 1ms
+
+// Keeps every subscription until it's forgotten, or this task is canceled.
+pub fn keep_all() {
+  tasks.workers(max_tasks: tasks.unlimited, kept.wait_for_new_subscription, keep)
+}
+
+fn keep(take charge: Charge) {
+  id = charge.id
+  _ = tasks.race(
+    () => {
+      make_feed(id, charge.terms) catch Forgotten(_) { return }
+      _ = tasks.sleep(forever)  // An ended subscription can still be rejoined.
+    },
+    () => wait_until_expired(id),
+    () => hub.wait_until_dropped(id),
+  )
+}
+
+fn wait_until_expired(id: Int) {
+  while Kept.time_left(id) > 0s and not tasks.is_canceled() {
+    _ = kept.link_news(id).wait(Kept.time_left(id))
+  }
+}
+
+type Forgotten {}
+
+type Keeper {
+  id: Int,
+  feed: Feed,
+  lines: List<Line> = [],                             // These have yet to be handed over.
+  now: MonotonicTime = MonotonicTime.distant_past(),  // How far it has played.
+}
+
+fn make_feed(id: Int, terms: Terms) {
+  var keeper = Keeper { id, feed: Feed(terms.stations.size, terms.patience, Hub.backlog_limit()) }
+  ending = keeper.follow()
+  keeper.feed.stop_waiting()
+  keeper.make_ready_lines()
+  keeper.hand_over()
+  Kept.end(id, ending)
+}
+
+// Makes lines until the subscription has to end.
+fn Keeper.follow(edit self) -> Ending {
+  loop {
+    // Once there's an ending, no more news can come.
+    ending = find_ending(@id)
+    @play(Hub.take_news(@id), Clock.monotonic())
+    if ending is some(reason) { return reason }
+    until_due = if @feed.next_deadline() is some(due) { due - Clock.monotonic() } else { forever }
+    timeout = min(until_due, shutdown.check_interval)
+    _ = hub.news_for(@id).wait_until(timeout, () => Hub.has_news(@id) or Hub.has_left(@id))
+    if tasks.is_canceled() { fail Forgotten {} }
+  }
+}
+
+fn find_ending(id: Int) -> Ending? {
+  if Hub.is_cut_off(id) { return :fell_behind }
+  if Hub.has_left(id) { return :unsubscribed }
+  if listener.is_draining() { :shutdown } else { none }
+}
+
+// `inbox` has all the news up to `until`.
+fn Keeper.play(edit self, take inbox: List<Event>, until: MonotonicTime) {
+  for event in take inbox {
+    if event.news.arrived() - @now >= one_moment { @advance_to(event.news.arrived()) }
+    match event.news {
+      :block(block, arrived) => @feed.add_block(event.source, block, arrived)
+      :promise(time, _) => @feed.add_promise(event.source, time)
+    }
+  }
+
+  @advance_to(until)
+  @hand_over()
+}
+
+fn Keeper.advance_to(edit self, now: MonotonicTime) {
+  @now = now
+  @feed.advance_clock(now)
+  @feed.set_max_memory(Hub.backlog_limit())
+  @make_ready_lines()
+}
+
+fn Keeper.make_ready_lines(edit self) {
+  while @feed.next() is some(item) {
+    @lines.push(Line(item))
+    if @lines.size == page_size { @hand_over() }
+  }
+}
+
+// Passes the lines on, and waits until more are wanted.
+fn Keeper.hand_over(edit self) {
+  @feed.drop_past_waits()
+  Hub.set_backlog_memory(@id, @feed.memory())
+  Hub.set_backlog_size(@id, @feed.block_count())
+  if @lines.is_empty() { return }
+  Kept.add_lines(@id, replace(edit @lines, []))
+  if not kept.line_news(@id).wait_until(forever, () => Kept.wants_lines(@id)) { fail Forgotten {} }
+}

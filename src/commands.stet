@@ -5,19 +5,23 @@ pub const max_line_size = 256 << 10
 const max_name_size = 32
 const max_block_size = 10_000
 const max_chosen_stations = 5_000
-const max_patience = 24h
+const max_duration = 24h
 
 pub type Command =
   | block(station: Text, block: Block)
   | promise(station: Text, time: Time)
   | subscribe(patience: Duration, stations: List<Text>)
+  | keep(keep: Duration, patience: Duration, stations: List<Text>)
+  | rejoin(key: Text, count: Int)
+
+// What the subscriber of a kept subscription may send.
+pub type Request = got(count: Int) | unsubscribe
 
 // `problem` is sent to the client, so it never quotes the line.
 pub data BadLine { problem: Text }
 
 pub fn parse(line: [u8]) -> Command fails BadLine {
-  text = line.utf8() else fail BadLine { problem: "a line has to be UTF-8" }
-  words = text.words().list()
+  words = words_of(line)
   match words {
     ["block", station, start, step, _, ..] => {
       :block(parse_name(station), parse_block(start, step, words[4..]))
@@ -25,10 +29,35 @@ pub fn parse(line: [u8]) -> Command fails BadLine {
     ["block", ..] => fail BadLine { problem: "expected: block STATION START STEP VALUE..." }
     ["promise", station, time] => :promise(parse_name(station), parse_time(time))
     ["promise", ..] => fail BadLine { problem: "expected: promise STATION TIME" }
-    ["subscribe", patience, _, ..] => :subscribe(parse_patience(patience), parse_names(words[2..]))
+    ["subscribe", patience, _, ..] => {
+      :subscribe(parse_duration(patience, "patience"), parse_names(words[2..]))
+    }
     ["subscribe", ..] => fail BadLine { problem: "expected: subscribe PATIENCE_MS STATION..." }
+    ["keep", keep, patience, _, ..] => {
+      :keep(
+        parse_duration(keep, "the time to keep"),
+        parse_duration(patience, "patience"),
+        parse_names(words[3..]),
+      )
+    }
+    ["keep", ..] => fail BadLine { problem: "expected: keep KEEP_MS PATIENCE_MS STATION..." }
+    ["rejoin", key, count] => :rejoin(key, parse_count(count))
+    ["rejoin", ..] => fail BadLine { problem: "expected: rejoin KEY N" }
     else => fail BadLine { problem: "unknown command" }
   }
+}
+
+pub fn parse_request(line: [u8]) -> Request fails BadLine {
+  match words_of(line) {
+    ["got", count] => :got(parse_count(count))
+    ["unsubscribe"] => :unsubscribe
+    else => fail BadLine { problem: "expected: got N, or unsubscribe" }
+  }
+}
+
+fn words_of(line: [u8]) -> List<Str> fails BadLine {
+  text = line.utf8() else fail BadLine { problem: "a line has to be UTF-8" }
+  text.words().list()
 }
 
 fn parse_block(start: Str, step: Str, values: [Str]) -> Block fails BadLine {
@@ -47,9 +76,14 @@ fn parse_value(word: Str) -> i32 fails BadLine {
   fail BadLine { problem: "a value is a signed 32-bit integer" }
 }
 
-fn parse_patience(word: Str) -> Duration fails BadLine {
-  if word.to_int() is some(ms) and 0 <= ms <= max_patience.ms() { return Duration.from_ms(ms) }
-  fail BadLine { problem: "patience is 0 to {max_patience.ms()} milliseconds" }
+fn parse_duration(word: Str, name: Str) -> Duration fails BadLine {
+  if word.to_int() is some(ms) and 0 <= ms <= max_duration.ms() { return Duration.from_ms(ms) }
+  fail BadLine { problem: "{name} is 0 to {max_duration.ms()} milliseconds" }
+}
+
+fn parse_count(word: Str) -> Int fails BadLine {
+  if word.to_int() is some(count) and count >= 0 { return count }
+  fail BadLine { problem: "a count of lines is a whole number, in digits" }
 }
 
 fn parse_names(words: [Str]) -> List<Text> fails BadLine {

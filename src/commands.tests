@@ -69,3 +69,19 @@ test "a name has at most 32 bytes" {
 }
 
 test "no line makes the parser panic" (line: List<u8>) { _ = is_rejected(line) }
+
+expect parse("keep 86400000 1500 B A") == :keep(24h, 1.5s, ["B", "A"])
+expect parse("rejoin abc123 0") == :rejoin("abc123", 0)
+expect parse_request(" got\t12 ") == :got(12) and parse_request("unsubscribe") == :unsubscribe
+
+test "a malformed keep or rejoin is rejected" {
+  expect is_rejected(
+    each("keep 5 5", "keep 5 A B", "keep -1 5 A", "keep 86400001 5 A", "keep 5 5 A A")
+  )
+  expect is_rejected(each("rejoin K", "rejoin K -1", "rejoin K x", "rejoin K 1 2", "got 1"))
+}
+
+test "a kept subscriber may only confirm or unsubscribe" {
+  line = each("", "got", "got -1", "got x", "got 1 2", "unsubscribe A", "rejoin K 0", "promise A 1")
+  expect parse_request(line) fails BadLine { .. }
+}

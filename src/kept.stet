@@ -34,7 +34,12 @@ pub data Terms { keep: Duration, patience: Duration, stations: Frozen<List<Text>
 // One of a subscription's connections. `id` is the subscription's, and is the same in the hub.
 pub data Link { id: Int, number: Int }
 
-pub type Ending = unsubscribed | shutdown | fell_behind
+pub table Ending | line: Str {
+  unsubscribed   | "end unsubscribed\n"
+  shutdown       | "end shutdown\n"
+  fell_behind    | "error fell too far behind\n"
+}
+
 pub type Output = lines(List<Line>) | last_line(Ending) | nothing
 pub type Denial = full | unknown | out_of_range(low: Int, high: Int)
 

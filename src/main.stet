@@ -7,6 +7,8 @@ import net
 import tasks
 import server/listener
 import ./hub { Hub }
+import ./keeper
+import ./kept { Kept, Register }
 import ./shutdown { Readers, Sockets }
 import ./talk
 
@@ -20,7 +22,7 @@ data Options is cli.Cli {
 // The exit code is 2 for a bad option, and 1 for any other failure.
 fn main() {
   Options { listen: address, backlog_mb } = cli.read<Options>("broker")
-  with Hub = hub.new(backlog_mb << 20), Readers = Sockets() {
+  with Hub = hub.new(backlog_mb << 20), Kept = Register(), Readers = Sockets() {
     has_listened = tasks.cancel_when(
       () => listener.serve(
         address.host,
@@ -29,6 +31,7 @@ fn main() {
         port => Console.line("listening on {address.line_with_port(port)}"),
         talk.handle_connection,
         talk.send_goodbye,
+        background: keeper.keep_all,
       ),
       shutdown.end_when_subscribers_are_done,
     )

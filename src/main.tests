@@ -692,3 +692,97 @@ fn check_reader(socket: net.Conn, pace: Pace, owed: Str) {
     expect not received.was_reset and received.text == owed
   }
 }
+
+// Sends `keep` with these words, and returns the key.
+fn keep(connection: Str, words: Str) -> Text {
+  reply = send(connection, "keep {words}\n")
+  key = reply.strip_prefix("ok ")?.strip_suffix("\n") else panic("no key: {reply}")
+  expect 1 <= key.size <= 32 and key.bytes.all(byte => byte.is_letter() or byte.is_digit())
+  key
+}
+
+// Leaves "first" connected with three lines, and returns its key.
+fn open_and_read_three() -> Text {
+  key = keep("first", "60000 600000 A")
+  _ = send("link", "block A 10 10 1 2 3\npromise A 40\n")
+  expect receive("first") == "sample 10 A 1\nsample 20 A 2\nsample 30 A 3\n"
+  key
+}
+
+// Sends text, and returns the answer, after which the broker has to close the connection.
+fn send_last(connection: Str, text: Str) -> Text {
+  reply = write_bytes(connection, text, 200ms)
+  expect reply.is_closed()
+  reply.bytes().utf8_lossy()
+}
+
+test "a kept subscription picks up where its link dropped, even after it has ended" {
+  with_broker(() => {
+    key = open_and_read_three()
+    close("first")
+    _ = send("link", "block A 40 10 4 5\npromise A 60\n")
+    expect send("second", "rejoin {key} 2\n") == "ok\nsample 30 A 3\nsample 40 A 4\nsample 50 A 5\n"
+    expect send_last("second", "unsubscribe\n") == "end unsubscribed\n"
+    _ = send("link", "block A 60 10 6\npromise A 70\n")
+    expect send_last("third", "rejoin {key} 4\n") == "ok\nsample 50 A 5\nend unsubscribed\n"
+  })
+}
+
+test "patience runs out while a subscriber is away" {
+  with_broker(() => {
+    key = keep("first", "60000 1000 A B")
+    close("first")
+    _ = send("link", "block A 100 10 1 2 3\npromise A 130\npromise B 105\n")
+    wait(2s)
+    _ = send("link", "block B 105 20 7 8\npromise B 130\n")
+    expect send("second", "rejoin {key} 0\n").lines() == [
+      "ok", "sample 100 A 1", "gap 105 B", "sample 110 A 2", "sample 120 A 3", "late 105 B 7",
+      "resume 120 B", "sample 125 B 8",
+    ]
+  })
+}
+
+test "a refused rejoin changes nothing, and one that's accepted closes the old connection" {
+  with_broker(() => {
+    key = open_and_read_three()
+    expect send("first", "got 2\ngot 1\n") == ""
+    for count in [1, 4] {
+      expect send("second", "rejoin {key} {count}\n") == "refused range 2 3\n"
+    }
+
+    expect send("second", "rejoin nosuchkey 0\n") == "refused unknown\n"
+    _ = send("link", "block A 40 10 4\npromise A 50\n")
+    expect receive("first") == "sample 40 A 4\n"
+    expect send("second", "rejoin {key} 3\n") == "ok\nsample 40 A 4\n"
+    expect send_last("first", "") == ""
+  })
+}
+
+test "a bad line or a closed sending side only makes a subscriber away" {
+  bad_line = each("got 4\n", "hello\nunsubscribe\n", "x".repeat(300_000))
+  with_broker(() => {
+    key = open_and_read_three()
+    expect send_last("first", bad_line).starts_with("error ")
+    second = connect_and_send("rejoin {key} 3\nunsubscribe")
+    Net.shutdown(second)
+    received = read_steadily(second, 100, 0s)
+    expect received.text == "ok\n" and not received.was_reset
+    _ = send("link", "block A 40 10 4\npromise A 50\n")
+    expect send("third", "rejoin {key} 3\n") == "ok\nsample 40 A 4\n"
+    _ = send("link", "block A 50 10 5\npromise A 60\n")
+    expect receive("third") == "sample 50 A 5\n"
+  })
+}
+
+test "a subscription is forgotten once its subscriber has been away for its time at a stretch" {
+  with_broker(() => {
+    key = keep("first", "1000 0 A")
+    wait(3s)
+    close("first")
+    wait(500ms)
+    expect send("second", "rejoin {key} 0\n") == "ok\n"
+    close("second")
+    wait(2s)
+    expect send("third", "rejoin {key} 0\n") == "refused unknown\n"
+  })
+}

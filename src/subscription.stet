@@ -76,16 +76,19 @@ fn wait(edit connection: listener.Connection, id: Int, timeout: Duration) -> End
   {
     woken_by = connection.wait_for_more_input_or(hub.news_for(id), timeout, () => Hub.has_news(id))
     if woken_by is not :input { return none }
-    if not connection.buffered().has('\n') {
-      return if connection.buffered_size() > max_line_size + 1 { :failed(:too_long) } else { none }
-    }
-
-    line = connection.read_line(max_line_size)
+    line = try read_whole_line(edit connection)
     if line.trim() == "unsubscribe" { :unsubscribed } else { :sent_bad_line }
   } catch reason {
     // One that has closed its sending side may still be reading.
     if reason is :closed { :unsubscribed } else { :failed(reason) }
   }
+}
+
+// Returns none if only part of a line has come, and doesn't wait for the rest.
+pub fn read_whole_line(edit connection: listener.Connection) -> List<u8>? {
+  if connection.buffered().has('\n') { return connection.read_line(max_line_size) }
+  if connection.buffered_size() > max_line_size + 1 { fail listener.EndReason.too_long }
+  none
 }
 
 fn send_last_line(edit connection: listener.Connection, id: Int, ending: Ending) {
@@ -175,7 +178,7 @@ fn write(edit connection: listener.Connection, id: Int, text: Str) {
   Hub.set_writing(id, false)
 }
 
-fn add_line(edit lines: Text, item: Item, stations: [Text]) {
+pub fn add_line(edit lines: Text, item: Item, stations: [Text]) {
   match item {
     :sample(Reading { source, sample }) => {
       lines.add("sample {sample.time} {stations[source]} {sample.value}\n")

@@ -1,9 +1,12 @@
 // Handles one connection: it reads each line, parses it, and sends the reply.
+import codec
 import net
 import tasks
 import server/listener
 import ./commands { max_line_size }
 import ./hub { Hub }
+import ./kept { Denial, Kept, Terms }
+import ./link
 import ./memory { Memory }
 import ./shutdown
 import ./station { Refusal }
@@ -48,7 +51,7 @@ pub fn handle_connection(edit connection: listener.Connection) {
     match command {
       :block(station, block) => pause_while_overloaded(station, block.memory())
       :promise(station, _) => pause_while_overloaded(station, hub.promise_memory)
-      :subscribe(_, _) => {}
+      :subscribe(_, _) | :keep(_, _, _) | :rejoin(_, _) => {}
     }
 
     // Subscribers may have been sent their last line, so a block accepted now would be lost.
@@ -59,6 +62,22 @@ pub fn handle_connection(edit connection: listener.Connection) {
       :promise(station, time) => ("ok {Hub.promise(station, time)}") catch e { describe(e) }
       :subscribe(patience, stations) => {
         return subscription.serve(edit connection, stations, patience)
+      }
+      :keep(keep, patience, stations) => {
+        key = codec.hex(Random.bytes(16))
+        terms = Terms { keep, patience, stations: Frozen.of(stations) }
+        {
+          return link.serve(edit connection, Kept.open(key, terms), "ok {key}\n")
+        } catch Denial(denial) {
+          explain(denial)
+        }
+      }
+      :rejoin(key, count) => {
+        {
+          return link.serve(edit connection, Kept.rejoin(key, count), "ok\n")
+        } catch Denial(denial) {
+          explain(denial)
+        }
       }
     }
 
@@ -88,15 +107,25 @@ fn describe(refusal: Refusal) -> Text {
   }
 }
 
+fn explain(denial: Denial) -> Text {
+  match denial {
+    :full => "refused full"
+    :unknown => "refused unknown"
+    :out_of_range(low, high) => "refused range {low} {high}"
+  }
+}
+
 // The listener calls this whenever a connection ends, unless handle_connection returned normally.
 pub fn send_goodbye(socket: net.Conn, reason: listener.EndReason) {
-  line = match reason {
+  if goodbye(reason) is some(line) { _ = Net.write(socket, line) }
+}
+
+pub fn goodbye(reason: listener.EndReason) -> Text? {
+  match reason {
     :full => "error the broker is full\n"
     :idle => "error silent for too long\n"
     :too_long => "error the line is too long\n"
     :draining => "error shutting down\n"
-    :stopped(_) | :closed | :aborted => return
+    :stopped(_) | :closed | :aborted => none
   }
-
-  _ = Net.write(socket, line)
 }

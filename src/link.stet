@@ -1,0 +1,127 @@
+// Serves one connection of a kept subscription. One task reads while another writes, so that what
+// the subscriber says counts at once, however far behind its reading is.
+import net
+import tasks
+import server/listener
+import ./commands { BadLine, Request, max_line_size }
+import ./kept { Kept, Link, Visit }
+import ./shutdown { Readers }
+import ./subscription
+import ./talk
+
+const time_to_let_go = 1s
+
+pub fn serve(edit connection: listener.Connection, take visit: Visit, reply: Str) {
+  socket = connection.socket
+  Readers.add(socket)
+  connection.idle_timeout = forever
+  tasks.cancel_when(
+    () => converse(edit connection, visit, reply),
+    () => wait_until_unwanted(visit.link),
+  )
+
+  if Net.unacked_bytes(socket) > 0 { net.reset(socket) }
+}
+
+// Someone who's away may still read what was on its way, but nobody waits long for that.
+fn wait_until_unwanted(link: Link) {
+  while Kept.is_connected(link) or (Kept.is_latest(link) and not listener.is_draining()) {
+    if kept.link_news(link.id).wait(shutdown.check_interval) is :canceled { return }
+  }
+
+  _ = tasks.sleep(time_to_let_go)
+}
+
+fn converse(edit connection: listener.Connection, visit: Visit, reply: Str) {
+  (socket, link) = (connection.socket, visit.link)
+  connection.send(reply)
+  connection.flush()
+  (complaint, has_ended) = tasks.all(
+    () => read_requests(edit connection, link),
+    () => write_feed(socket, link, visit.stations),
+  )
+
+  if has_ended { return }
+  if complaint is some(line) { _ = write(socket, line) }
+  finish(socket)
+}
+
+// Reads until the subscriber is away, and returns the error that it's owed, if any.
+fn read_requests(edit connection: listener.Connection, link: Link) -> Text? {
+  complaint = {
+    while Kept.is_connected(link) {
+      if next_request(edit connection, link, forever) is some(request) { carry_out(request, link) }
+    }
+
+    return none
+  } catch problem {
+    match problem {
+      BadLine(bad) => some("error {bad.problem}\n")
+      listener.EndReason(reason) => talk.goodbye(reason)
+    }
+  }
+
+  Kept.leave(link)
+  complaint
+}
+
+fn next_request(edit connection: listener.Connection, link: Link, timeout: Duration) -> Request? {
+  was_connected = Kept.is_connected(link)
+  woken_by = connection.wait_for_more_input_or(kept.link_news(link.id), timeout, () => {
+    Kept.is_connected(link) != was_connected
+  })
+
+  if woken_by is not :input { return none }
+  commands.parse_request(try subscription.read_whole_line(edit connection))
+}
+
+fn carry_out(request: Request, link: Link) {
+  match request {
+    :got(count) => if not Kept.confirm(link, count) {
+      fail BadLine { problem: "those lines haven't been sent" }
+    }
+    :unsubscribe => Kept.unsubscribe(link)
+  }
+}
+
+// Writes until the subscriber is away, and returns whether it got to the last line.
+fn write_feed(socket: net.ConnId, link: Link, stations: [Text]) -> Bool {
+  news = kept.line_news(link.id)
+  var text = ""
+  while news.wait_until(forever, () => Kept.has_output(link) or not Kept.is_connected(link)) {
+    match Kept.take_output(link) {
+      :lines(lines) => {
+        text.clear()
+        for line in lines { subscription.add_line(edit text, line.item(), stations) }
+        if not write(socket, text) { break }
+        _ = tasks.sleep(0s)  // A rejoin can ask for millions of lines.
+      }
+      :last_line(ending) => {
+        if write(socket, ending.line) { finish(socket) }
+        Kept.leave(link)
+        return true
+      }
+      :nothing => break
+    }
+  }
+
+  Kept.leave(link)
+  false
+}
+
+// Returns false if the connection has ended, as it does if the subscriber reads nothing.
+fn write(socket: net.ConnId, text: Str) -> Bool {
+  (outcome, _) = net.write_counted(socket, text, talk.options.write_timeout)
+  if outcome is not :sent { net.reset(socket) }
+  outcome is :sent
+}
+
+// Closes the sending side, and waits for as long as the subscriber keeps receiving what's left.
+fn finish(socket: net.ConnId) {
+  Net.shutdown(socket)
+  var left = Net.unacked_bytes(socket), since = Clock.monotonic()
+  while left > 0 and Clock.monotonic() - since < talk.options.write_timeout {
+    if Net.peek(socket) is :broken or tasks.sleep(20ms) is not :woke { return }
+    if replace(edit left, Net.unacked_bytes(socket)) > left { since = Clock.monotonic() }
+  }
+}

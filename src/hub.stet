@@ -30,8 +30,10 @@ pub shared port Hub = State {
   set_writing,
   set_backlog_memory,
   set_backlog_size,
+  set_kept,
   growth,
   backlog_limit,
+  pile_limit,
   make_room,
   should_pause,
 }
@@ -70,6 +72,9 @@ type Subscriber {
   is_cut_off: Bool = false,  // Once it has missed one event it gets no more, so it has no holes.
   is_dropped: Bool = false,  // Its connection is being reset, to free its memory.
   is_writing: Bool = false,  // It's waiting for its own socket, and not for the processor.
+  is_kept: Bool = false,
+  is_away: Bool = false,
+  unconfirmed_memory: Size = 0,
 }
   claim @inbox_memory == @inbox.sum(event => event.news.memory())
   claim every source: Source { @inbox_memory_from(source) == memory_from(@inbox, source) }
@@ -79,7 +84,17 @@ fn Subscriber.inbox_memory_from(self, source: Source) -> Size {
 }
 
 // A block counts in full for each subscriber that holds it, since it stays until all have let go.
-fn Subscriber.memory(self) -> Int { @inbox_memory + @backlog_memory }
+fn Subscriber.memory(self) -> Int { @inbox_memory + @backlog_memory + @unconfirmed_memory }
+
+// A kept subscription may have `limit` waiting for slow stations, and as much again piled up. Only
+// its keeper can tell which its news is, so the inbox has room for both.
+fn Subscriber.inbox_limit(self, limit: Size) -> Size {
+  claim limit <= result <= if @is_kept { 2 * limit } else { limit }
+
+  if not @is_kept { return limit }
+  unused = max(limit - @backlog_memory - @unconfirmed_memory, 0)
+  Size.of(limit + unused) else panic("the limit on a backlog is far below a Size's")
+}
 
 fn Subscriber.deliver(edit self, take event: Event, max_memory: Size) {
   claim @is_cut_off
@@ -101,10 +116,10 @@ fn Subscriber.add_to_inbox(edit self, take event: Event) {
 
 // News of a station reaches a subscriber that chose it, once, and leaves any other untouched. It
 // only cuts one off if it doesn't fit in the inbox.
-spec fn is_told(before: Subscriber, after: Subscriber, name: Str, news: News, limit: Int) -> Bool {
+spec fn is_told(before: Subscriber, after: Subscriber, name: Str, news: News, limit: Size) -> Bool {
   opaque
   source = before.sources.get(name) else return identical(after, before)
-  is_cut_off = before.is_cut_off or before.inbox_memory + news.memory() > limit
+  is_cut_off = before.is_cut_off or before.inbox_memory + news.memory() > before.inbox_limit(limit)
   identical(after.sources, before.sources)
     and after.is_cut_off == is_cut_off
     and after.is_dropped == before.is_dropped
@@ -338,7 +353,7 @@ fn State.announce(edit self, name: Str, news: News) {
     }
 
     source = subscriber.sources.get(name) else continue
-    subscriber.deliver(Event { source, news }, @max_inbox_memory)
+    subscriber.deliver(Event { source, news }, subscriber.inbox_limit(@max_inbox_memory))
     news_for(id).wake_all()
   }
 }

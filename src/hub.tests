@@ -21,6 +21,14 @@ test "a station pauses only for its own subscriber that the broker is keeping wa
   expect not Hub.should_pause("A", block_memory)
 }
 
+test "a station isn't paused for someone who's away or doesn't confirm" {
+  (is_away, unconfirmed) = (each(false, true), each(0, 500, 501))
+  membership = Hub.subscribe(["A"])
+  Hub.set_kept(membership.id, is_away, unconfirmed)
+  expect Hub.publish("A", block_at(0)) == 10
+  expect Hub.should_pause("A", block_memory) == (not is_away and unconfirmed <= 500)
+}
+
 test "a slow station that's catching up doesn't pause one that sends a trickle" {
   var state = new(4_000)
   _both = state.subscribe(["A", "SLOW"])

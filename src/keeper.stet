@@ -4,9 +4,10 @@
 import tasks
 import server/listener
 import ./feed { Feed }
-import ./hub { Event, Hub }
+import ./hub { Hub }
 import ./kept { Charge, Ending, Kept, Terms }
 import ./ledger { Line, page_size }
+import ./pile { Pile }
 import ./shutdown
 
 // News this close together is taken in at once, as it would be for a subscriber that's reading.
@@ -40,6 +41,8 @@ type Forgotten {}
 type Keeper {
   id: Int,
   feed: Feed,
+  pile: Pile = Pile(),
+  unplayed_memory: Size = 0,
   lines: List<Line> = [],                             // These have yet to be handed over.
   now: MonotonicTime = MonotonicTime.distant_past(),  // How far it has played.
 }
@@ -47,6 +50,11 @@ type Keeper {
 fn make_feed(id: Int, terms: Terms) {
   var keeper = Keeper { id, feed: Feed(terms.stations.size, terms.patience, Hub.backlog_limit()) }
   ending = keeper.follow()
+
+  // If it fell behind, then the rest of its news came after it had ended.
+  Hub.stop_news(id)
+  _ = Hub.take_news(id)
+  keeper.unplayed_memory = 0
   keeper.feed.stop_waiting()
   keeper.make_ready_lines()
   keeper.hand_over()
@@ -58,7 +66,7 @@ fn Keeper.follow(edit self) -> Ending {
   loop {
     // Once there's an ending, no more news can come.
     ending = find_ending(@id)
-    @play(Hub.take_news(@id), Clock.monotonic())
+    if not @catch_up() { return :fell_behind }
     if ending is some(reason) { return reason }
     until_due = if @feed.next_deadline() is some(due) { due - Clock.monotonic() } else { forever }
     timeout = min(until_due, shutdown.check_interval)
@@ -73,18 +81,30 @@ fn find_ending(id: Int) -> Ending? {
   if listener.is_draining() { :shutdown } else { none }
 }
 
-// `inbox` has all the news up to `until`.
-fn Keeper.play(edit self, take inbox: List<Event>, until: MonotonicTime) {
+// Plays all the news so far, or returns false at the first block that finds too much piled up.
+fn Keeper.catch_up(edit self) -> Bool {
+  (inbox, taken_at, limit) = (Hub.take_news(@id), Clock.monotonic(), Hub.pile_limit())
+  @unplayed_memory = inbox.sum(event => event.news.memory())
+  @report_backlog()
+
+  // What's confirmed from here on was still piled up when this news came.
+  @pile.confirm(Kept.confirmed(@id))
   for event in take inbox {
     if event.news.arrived() - @now >= one_moment { @advance_to(event.news.arrived()) }
+    @unplayed_memory -= event.news.memory()
+    @pile.add_news(event.news.memory())
     match event.news {
-      :block(block, arrived) => @feed.add_block(event.source, block, arrived)
+      :block(block, arrived) => {
+        if @pile.is_over(limit) { return false }
+        @feed.add_block(event.source, block, arrived)
+      }
       :promise(time, _) => @feed.add_promise(event.source, time)
     }
   }
 
-  @advance_to(until)
+  @advance_to(taken_at)
   @hand_over()
+  true
 }
 
 fn Keeper.advance_to(edit self, now: MonotonicTime) {
@@ -92,21 +112,27 @@ fn Keeper.advance_to(edit self, now: MonotonicTime) {
   @feed.advance_clock(now)
   @feed.set_max_memory(Hub.backlog_limit())
   @make_ready_lines()
+  @pile.settle()
 }
 
 fn Keeper.make_ready_lines(edit self) {
   while @feed.next() is some(item) {
     @lines.push(Line(item))
+    @pile.add_line()
     if @lines.size == page_size { @hand_over() }
   }
 }
 
 // Passes the lines on, and waits until more are wanted.
 fn Keeper.hand_over(edit self) {
-  @feed.drop_past_waits()
-  Hub.set_backlog_memory(@id, @feed.memory())
-  Hub.set_backlog_size(@id, @feed.block_count())
+  @report_backlog()
   if @lines.is_empty() { return }
   Kept.add_lines(@id, replace(edit @lines, []))
   if not kept.line_news(@id).wait_until(forever, () => Kept.wants_lines(@id)) { fail Forgotten {} }
+}
+
+fn Keeper.report_backlog(edit self) {
+  @feed.drop_past_waits()
+  Hub.set_backlog_memory(@id, @feed.memory() + @unplayed_memory)
+  Hub.set_backlog_size(@id, @feed.block_count())
 }

@@ -21,9 +21,11 @@ pub shared port Kept = Register {
   leave,
   has_output,
   take_output,
+  set_writing,
   next_to_start,
   add_lines,
   wants_lines,
+  confirmed,
   end,
   time_left,
   forget,
@@ -73,6 +75,7 @@ pub fn Register.open(edit self, key: Str, take terms: Terms) -> Visit fails Deni
   membership = Hub.subscribe(terms.stations)
   id = membership.id
   @entries[id] = Entry { key, terms, membership }
+  @report(id)
   @unstarted.push(id)
   opened.wake_all()
   Visit { link: Link { id, number: 0 }, stations: terms.stations }
@@ -88,8 +91,11 @@ pub fn Register.rejoin(edit self, key: Str, count: Int) -> Visit fails Denial {
 
   entry.latest_link += 1
   entry.away_since = none
+  stations = entry.terms.stations
+  link = Link { id, number: entry.latest_link }
+  @report(id)
   announce_link(id)
-  Visit { link: Link { id, number: entry.latest_link }, stations: entry.terms.stations }
+  Visit { link, stations }
 }
 
 fn Register.find(self, key: Str) -> Int? {
@@ -112,7 +118,9 @@ pub fn Register.is_connected(self, link: Link) -> Bool {
 // Returns false if that many lines haven't been sent.
 pub fn Register.confirm(edit self, link: Link, count: Int) -> Bool {
   if not @is_latest(link) { return true }
-  @entry(link.id).ledger.confirm(count)
+  were_sent = @entry(link.id).ledger.confirm(count)
+  @report(link.id)
+  were_sent
 }
 
 pub fn Register.unsubscribe(edit self, link: Link) {
@@ -122,6 +130,7 @@ pub fn Register.unsubscribe(edit self, link: Link) {
 pub fn Register.leave(edit self, link: Link) {
   if not @is_connected(link) { return }
   @entry(link.id).away_since = Clock.monotonic()
+  @report(link.id)
   announce_link(link.id)
 }
 
@@ -136,8 +145,13 @@ pub fn Register.take_output(edit self, link: Link) -> Output {
   edit entry = @entry(link.id)
   lines = entry.ledger.take_lines()
   if lines.is_empty() { return :last_line(entry.ending else return :nothing) }
+  @report(link.id)
   lines_moved.derive(link.id).wake_all()
   :lines(lines)
+}
+
+pub fn Register.set_writing(edit self, link: Link, is_writing: Bool) {
+  if @is_latest(link) { Hub.set_writing(link.id, is_writing) }
 }
 
 pub fn Register.next_to_start(edit self) -> Charge? {
@@ -149,11 +163,14 @@ pub fn Register.add_lines(edit self, id: Int, lines: [Line]) {
   edit entry = @entry(id)
   if entry.ending is not none { panic("nothing comes after the last line") }
   for line in lines { entry.ledger.add(line) }
+  @report(id)
   lines_moved.derive(id).wake_all()
 }
 
 // Lines take memory of their own, where blocks are shared, so few are made before they can be sent.
 pub fn Register.wants_lines(self, id: Int) -> Bool { @entry(id).ledger.unsent() < page_size }
+
+pub fn Register.confirmed(self, id: Int) -> Size { @entry(id).ledger.confirmed }
 
 pub fn Register.end(edit self, id: Int, ending: Ending) {
   edit entry = @entry(id)
@@ -171,6 +188,11 @@ pub fn Register.forget(edit self, id: Int) {
 
 fn Register.entry(self, id: Int) -> edit Entry {
   @entries.get(id) else panic("a subscription stays while its keeper has its Charge")
+}
+
+fn Register.report(self, id: Int) {
+  entry = @entry(id)
+  Hub.set_kept(id, entry.away_since is not none, entry.ledger.memory())
 }
 
 fn announce_link(id: Int) {

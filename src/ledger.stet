@@ -131,4 +131,6 @@ fn forget(edit pages: Map<Int, List<Line>>, from: Size, to: Size) -> Size {
 
 pub fn Ledger.unsent(self) -> Int { @made - @position }
 
-pub fn Ledger.memory(self) -> Int { line_memory * (@made - @forgotten) }
+pub fn Ledger.memory(self) -> Size {
+  Size.of(line_memory * (@made - @forgotten)) else panic("the lines are in memory")
+}

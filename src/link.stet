@@ -34,15 +34,17 @@ fn wait_until_unwanted(link: Link) {
 
 fn converse(edit connection: listener.Connection, visit: Visit, reply: Str) {
   (socket, link) = (connection.socket, visit.link)
+  Kept.set_writing(link, true)
   connection.send(reply)
   connection.flush()
+  Kept.set_writing(link, false)
   (complaint, has_ended) = tasks.all(
     () => read_requests(edit connection, link),
     () => write_feed(socket, link, visit.stations),
   )
 
   if has_ended { return }
-  if complaint is some(line) { _ = write(socket, line) }
+  if complaint is some(line) { _ = write(socket, link, line) }
   finish(socket)
 }
 
@@ -93,11 +95,11 @@ fn write_feed(socket: net.ConnId, link: Link, stations: [Text]) -> Bool {
       :lines(lines) => {
         text.clear()
         for line in lines { subscription.add_line(edit text, line.item(), stations) }
-        if not write(socket, text) { break }
+        if not write(socket, link, text) { break }
         _ = tasks.sleep(0s)  // A rejoin can ask for millions of lines.
       }
       :last_line(ending) => {
-        if write(socket, ending.line) { finish(socket) }
+        if write(socket, link, ending.line) { finish(socket) }
         Kept.leave(link)
         return true
       }
@@ -110,8 +112,10 @@ fn write_feed(socket: net.ConnId, link: Link, stations: [Text]) -> Bool {
 }
 
 // Returns false if the connection has ended, as it does if the subscriber reads nothing.
-fn write(socket: net.ConnId, text: Str) -> Bool {
+fn write(socket: net.ConnId, link: Link, text: Str) -> Bool {
+  Kept.set_writing(link, true)
   (outcome, _) = net.write_counted(socket, text, talk.options.write_timeout)
+  Kept.set_writing(link, false)
   if outcome is not :sent { net.reset(socket) }
   outcome is :sent
 }

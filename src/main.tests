@@ -786,3 +786,63 @@ test "a subscription is forgotten once its subscriber has been away for its time
     expect send("third", "rejoin {key} 0\n") == "refused unknown\n"
   })
 }
+
+fn publish_promised_blocks(first: Int, end: Int) {
+  for index in first..end {
+    promised = (index + 1) * 10_000
+    expect send("link", large_block(index)) == "ok 10000\n"
+    expect send("link", "promise A {promised}\n") == "ok {promised}\n"
+  }
+}
+
+test "a subscription ends once too much has piled up, and still gives all of that" {
+  (manner, block_count) = (each("away", "stalled", "unconfirming"), each(9, 20))
+  with_broker(() => {
+    key = keep("first", "600000 600000 A")
+    if manner == "away" { close("first") }
+    var received = ""
+    for index in 0..block_count {
+      publish_promised_blocks(index, index + 1)
+      if manner == "unconfirming" and index <= 7 { received += receive("first") }
+    }
+
+    // The seventh block took it past a megabyte.
+    expected = samples_until(70_000) + "error fell too far behind\n"
+    if manner == "stalled" { received = receive("first") }
+    expect manner == "away" or received == expected
+    expect send_last("second", "rejoin {key} 0\n") == "ok\n{expected}"
+    expect send_last("third", "rejoin {key} 70000\n") == "ok\nerror fell too far behind\n"
+  })
+}
+
+test "samples that wait for a slow station haven't piled up, even while the subscriber is away" {
+  with_broker(() => {
+    key = keep("first", "600000 600000 A SLOW")
+    close("first")
+    _ = send("link", "promise SLOW 50000\n")
+    publish_promised_blocks(0, 11)
+    expect send("second", "rejoin {key} 0\n") == "ok\n{samples_until(50_000)}"
+    rest = send_last("second", "unsubscribe\n").replace("gap 50000 SLOW\n", "")
+    expect samples_until(50_000) + rest == samples_until(110_000) + "end unsubscribed\n"
+  })
+}
+
+test "a slow station never cuts off someone who confirms, even by releasing a whole backlog" {
+  with_broker(() => {
+    _ = keep("reader", "600000 600000 A SLOW")
+    var received = ""
+    for index in 0..12 {
+      publish_promised_blocks(index, index + 1)
+      received += receive("reader")
+      expect send("reader", "got {received.count("\n")}\n") == ""
+    }
+
+    // Another block takes it past a megabyte, and one more comes before it can confirm.
+    _ = send("link", "{large_block(12)}promise A 130000\npromise SLOW 1000000\n")
+    received += receive("reader")
+    publish_promised_blocks(13, 14)
+    received += send_last("reader", "unsubscribe\n")
+    samples = received.replace("resume 69999 SLOW\n", "")
+    expect samples == "gap 0 SLOW\n{samples_until(140_000)}end unsubscribed\n"
+  })
+}

@@ -5,6 +5,9 @@ part of hub
 const event_room = 40
 const block_room = 56
 
+// This is more lines than a fast reader has on their way to it.
+const most_unconfirmed = 4 << 20
+
 pub fn State.set_writing(edit self, id: Int, is_writing: Bool) {
   @subscriber(id).is_writing = is_writing
 }
@@ -15,6 +18,13 @@ pub fn State.set_backlog_memory(edit self, id: Int, memory: Size) {
 
 pub fn State.set_backlog_size(edit self, id: Int, size: Size) {
   @subscriber(id).backlog_size = size
+}
+
+pub fn State.set_kept(edit self, id: Int, is_away: Bool, unconfirmed_memory: Size) {
+  edit subscriber = @subscriber(id)
+  subscriber.is_kept = true
+  subscriber.is_away = is_away
+  subscriber.unconfirmed_memory = unconfirmed_memory
 }
 
 pub fn State.growth(self) -> Growth {
@@ -31,6 +41,8 @@ pub fn State.growth(self) -> Growth {
 }
 
 pub fn State.backlog_limit(self) -> Size { @max_backlog_memory }
+
+pub fn State.pile_limit(self) -> Size { @max_inbox_memory }
 
 // While memory is short, this keeps the limit on backlogs a little under the largest. So those give
 // way first, and the others aren't touched.
@@ -97,7 +109,7 @@ fn State.shorten_records(edit self) {
 }
 
 spec fn State.is_within_share(self, subscriber: Subscriber) -> Bool {
-  subscriber.inbox_memory + subscriber.backlog_memory
+  subscriber.inbox_memory + subscriber.backlog_memory + subscriber.unconfirmed_memory
     <= @memory.limit / 8 / max(@subscribers.size, 1)
 }
 
@@ -137,10 +149,11 @@ pub fn State.should_pause(self, name: Str, memory: Size) -> Bool {
   }
 
   // It's only paused for a subscriber that chose it, and never just because someone reads slowly.
-  // Nor is it paused if it has sent little itself.
+  // Nor is it paused for someone who's away or doesn't confirm, or if it has sent little itself.
   claim if result {
     any _, subscriber in @subscribers {
       subscriber.sources.has(name)
+        and not @is_absent(subscriber)
         and ((@is_behind_on(subscriber) and @would_crowd(subscriber, name, memory))
           or (@memory.is_very_short()
             and not @is_within_share(subscriber)
@@ -152,8 +165,26 @@ pub fn State.should_pause(self, name: Str, memory: Size) -> Bool {
     any _, subscriber in @subscribers { not subscriber.is_writing }
   }
 
-  @subscribers.any((_, subscriber) => subscriber.is_crowded_by(name, memory, @max_inbox_memory / 4))
-    or (@needs_allowance(name) and not @allowance.covers(name, memory, @memory))
+  @subscribers.any((_, subscriber) => {
+    subscriber.is_crowded_by(name, memory, @max_inbox_memory / 4)
+      and not @counts_as_absent(subscriber)
+  }) or (@needs_allowance(name) and not @allowance.covers(name, memory, @memory))
+}
+
+// The rule in NOTES.md for someone who's away or doesn't confirm.
+spec fn State.is_absent(self, subscriber: Subscriber) -> Bool {
+  subscriber.is_away
+    or subscriber.unconfirmed_memory > 4 * 1024 * 1024
+    or 2 * subscriber.unconfirmed_memory > @max_inbox_memory
+    or subscriber.unconfirmed_memory > @memory.limit / 8 / max(@subscribers.size, 1)
+}
+
+fn State.counts_as_absent(self, subscriber: Subscriber) -> Bool {
+  claim result == @is_absent(subscriber)
+
+  subscriber.is_away
+    or subscriber.unconfirmed_memory
+      > min(most_unconfirmed, min(@max_inbox_memory / 2, @fair_share()))
 }
 
 // The rule in README.md, which counts this much more as sent.
@@ -170,7 +201,9 @@ fn Subscriber.is_crowded_by(self, name: Str, memory: Size, room: Size) -> Bool {
 }
 
 spec fn State.is_behind_on(self, subscriber: Subscriber) -> Bool {
-  not subscriber.is_writing and 4 * subscriber.inbox_memory > @max_inbox_memory
+  not subscriber.is_writing
+    and not @is_absent(subscriber)
+    and 4 * subscriber.inbox_memory > @max_inbox_memory
 }
 
 // Whether this much more would give the station over its equal part of a quarter of the inbox.
@@ -182,8 +215,9 @@ spec fn State.would_crowd(self, subscriber: Subscriber, name: Str, memory: Int) 
 
 // Whether the station adds to a large backlog, while the broker is behind on making room.
 fn State.needs_allowance(self, name: Str) -> Bool {
-  @is_behind_on_making_room()
-    and @subscribers.any((_, other) => other.memory() > @fair_share() and other.sources.has(name))
+  @is_behind_on_making_room() and @subscribers.any((_, other) => {
+    other.memory() > @fair_share() and other.sources.has(name) and not @counts_as_absent(other)
+  })
 }
 
 fn State.is_making_room(self) -> Bool {
@@ -199,6 +233,7 @@ fn State.is_behind_on_making_room(self) -> Bool {
 // Without the margin, a backlog that's sitting at the limit would cause a pause after every block.
 fn State.has_room_to_give(self, subscriber: Subscriber) -> Bool {
   subscriber.memory() > @max_backlog_memory + @max_backlog_memory / 16
+    and not @counts_as_absent(subscriber)
 }
 
 // A wait for a reader's socket makes no room, so it doesn't renew the allowance. But nobody is

@@ -82,8 +82,9 @@
 - What comes while I'm away or not reading is held as it is for a plain subscriber that isn't
   reading, where a block takes 128 bytes more and a promise 64. The subscription also ends if that's
   over `--backlog-mb`, and all that it holds is over twice as much.
-- I count as not confirming while my unconfirmed lines are over 4 MB, half of `--backlog-mb` or my
-  share of memory, whichever is least. Up to then I'm like any reader.
+- I count as not confirming while my unconfirmed lines are over 4 MB or half of `--backlog-mb`, or
+  over my share while memory is short. Up to then I'm like any reader.
+- At 60% of memory, those who are away or don't confirm are forgotten before any reader is reset.
 - `keep` is refused for memory at 70%, or at 50% if no subscriber holds more than its share.
 - An ended subscription counts among the 1,000 until it's forgotten. I'm away from when my system
   has received its last line. A `got` is still taken after that, until I've confirmed nothing new

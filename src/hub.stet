@@ -33,8 +33,10 @@ pub shared port Hub = State {
   set_kept,
   growth,
   backlog_limit,
+  backlog_limit_for,
   pile_limit,
   make_room,
+  has_room_to_keep,
   should_pause,
 }
 
@@ -435,7 +437,7 @@ pub fn State.has_news(self, id: Int) -> Bool {
   subscriber = @subscriber(id)
   subscriber.is_cut_off
     or not subscriber.inbox.is_empty()
-    or subscriber.backlog_memory > @max_backlog_memory
+    or subscriber.backlog_memory > @backlog_limit_for(id)
 }
 
 pub fn State.take_news(edit self, id: Int) -> List<Event> {

@@ -305,6 +305,51 @@ test "a subscriber within its share isn't dropped, even with more than the limit
   expect not state.is_dropped(member.id)
 }
 
+test "someone who's away or doesn't confirm gives way like one who isn't reading, and before them" {
+  (is_away, unconfirmed) = each((true, 0), (false, 1_001))
+  var (state, members) = hub_holding([8_000 - unconfirmed, 8_000, 7_000 - unconfirmed])
+  for i in [0, 2] { state.set_kept(members[i].id, is_away, unconfirmed) }
+  state.set_writing(members[1].id, true)
+  state.make_room(memory_at(60))
+  expect not members.any(member => state.is_dropped(member.id))
+  expect not ["A", "B", "C"].any(name => state.should_pause(name, block_memory))
+
+  state.make_room(memory_at(61))
+  expect members.map(member => state.is_dropped(member.id)) == [true, false, false]
+
+  state.unsubscribe(members[0].id)
+  state.make_room(memory_at(61))
+  expect members[1..].map(member => state.is_dropped(member.id)) == [true, false]
+}
+
+test "while a reader's stations are paused, those of someone who's away carry on at its own cost" {
+  var (state, members) = hub_holding([8_000, 1_001, 1_000])
+  for member in members[1..] { state.set_kept(member.id, true, 0) }
+  state.make_room(memory_at(60))
+  expect state.should_pause("A", block_memory) and not state.should_pause("B", block_memory)
+
+  state.make_room(memory_at(61))
+  expect members.map(member => state.is_dropped(member.id)) == [false, true, false]
+}
+
+test "while memory is short, a backlog makes room for lines that are about to be confirmed" {
+  var (state, members) = hub_holding([900, 0, 0])
+  id = members[0].id
+  state.set_kept(id, false, 700)
+  state.make_room(memory_at(50))
+  expect state.backlog_limit_for(id) == 100_000
+
+  state.make_room(memory_at(51))
+  expect state.backlog_limit_for(id) == 700 and state.has_news(id)
+}
+
+test "a new kept subscription needs memory that's free, or that a large backlog will give up" {
+  (percent, largest) = (each(50, 51, 70), each(1_000, 1_001))
+  var (state, _members) = hub_holding([largest, 0, 0])
+  state.make_room(memory_at(percent))
+  expect state.has_room_to_keep() == (percent == 50 or (percent == 51 and largest > 1_000))
+}
+
 type Turns = List<(Sender, Count)> where it.size <= 20
 
 // Each of a station's blocks is a run of its own, which takes 24 bytes.

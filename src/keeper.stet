@@ -9,6 +9,7 @@ import ./kept { Charge, Ending, Kept, Terms }
 import ./ledger { Line, page_size }
 import ./pile { Pile }
 import ./shutdown
+import ./talk
 
 // News this close together is taken in at once, as it would be for a subscriber that's reading.
 const one_moment = 1ms
@@ -110,16 +111,22 @@ fn Keeper.catch_up(edit self) -> Bool {
 fn Keeper.advance_to(edit self, now: MonotonicTime) {
   @now = now
   @feed.advance_clock(now)
-  @feed.set_max_memory(Hub.backlog_limit())
+  @feed.set_max_memory(Hub.backlog_limit_for(@id))
   @make_ready_lines()
   @pile.settle()
+  _ = tasks.yield_now()
 }
 
 fn Keeper.make_ready_lines(edit self) {
   while @feed.next() is some(item) {
     @lines.push(Line(item))
     @pile.add_line()
-    if @lines.size == page_size { @hand_over() }
+    if @pile.made % page_size == 0 {
+      @hand_over()
+
+      // Unconfirmed lines can fill memory while no station is sending.
+      talk.make_room() catch _ {}  // That only fails during a shutdown, which needs no room.
+    }
   }
 }
 

@@ -71,7 +71,7 @@ pub type Register { entries: Map<Int, Entry> = Map(), unstarted: List<Int> = [] 
 pub fn Register.new() -> Register { Register {} }
 
 pub fn Register.open(edit self, key: Str, take terms: Terms) -> Visit fails Denial {
-  if @entries.size >= max_subscriptions { fail Denial.full }
+  if @entries.size >= max_subscriptions or not Hub.has_room_to_keep() { fail Denial.full }
   membership = Hub.subscribe(terms.stations)
   id = membership.id
   @entries[id] = Entry { key, terms, membership }

@@ -846,3 +846,12 @@ test "a slow station never cuts off someone who confirms, even by releasing a wh
     expect samples == "gap 0 SLOW\n{samples_until(140_000)}end unsubscribed\n"
   })
 }
+
+test "with no memory for another subscription, `keep` is refused, and may be sent again" {
+  with_broker(() => {
+    runtime.simulate_memory_shortage(true)
+    expect send("reader", "keep 1000 0 A\n") == "refused full\n"
+    runtime.simulate_memory_shortage(false)
+    _ = keep("reader", "1000 0 A")
+  })
+}

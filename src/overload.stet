@@ -42,6 +42,14 @@ pub fn State.growth(self) -> Growth {
 
 pub fn State.backlog_limit(self) -> Size { @max_backlog_memory }
 
+// While memory is short, a backlog also has to make room for its subscriber's unconfirmed lines.
+// That would free nothing if they aren't being confirmed.
+pub fn State.backlog_limit_for(self, id: Int) -> Size {
+  subscriber = @subscriber(id)
+  if not @memory.is_short() or @counts_as_absent(subscriber) { return @max_backlog_memory }
+  max(@max_backlog_memory - subscriber.unconfirmed_memory, 0)
+}
+
 pub fn State.pile_limit(self) -> Size { @max_inbox_memory }
 
 // While memory is short, this keeps the limit on backlogs a little under the largest. So those give
@@ -64,15 +72,26 @@ pub fn State.make_room(edit self, memory: Memory) {
     @subscribers.get(id) is some(after)
       and identical(after, Subscriber { ..before, is_dropped: after.is_dropped })
       and if after.is_dropped != before.is_dropped {
-        after.is_dropped and before.is_writing and memory.is_critical() and not @is_spared(after)
+        after.is_dropped
+          and memory.is_critical()
+          and if @is_absent(after) {
+            not @is_within_share(after) and (not @is_spared(after) or @is_behind_on_making_room())
+          } else {
+            before.is_writing and not @is_spared(after)
+          }
       }
   }
 
-  // Before memory runs out, the largest has to give way, whether it reads or not.
+  // Before memory runs out, the largest has to give way, whether it reads or not. It's only let off
+  // while someone who's away or doesn't confirm is being dropped.
   claim every _, subscriber in @subscribers {
     if memory.is_short() and @is_largest(subscriber) and not @is_within_share(subscriber) {
       subscriber.memory() > @max_backlog_memory
-        and if memory.is_critical() and subscriber.is_writing { subscriber.is_dropped }
+        and if memory.is_critical() and @is_absent(subscriber) { subscriber.is_dropped }
+        and if memory.is_critical() and subscriber.is_writing {
+          subscriber.is_dropped
+            or any _, other in @subscribers { @is_absent(other) and other.is_dropped }
+        }
     }
   }
 
@@ -88,12 +107,24 @@ pub fn State.make_room(edit self, memory: Memory) {
   limit = max(@largest_holding() / 8 * 7, @fair_share())
   @max_backlog_memory = min(limit, @max_inbox_memory)
   @refresh_allowance()
-  for id, edit subscriber in @subscribers {
-    if subscriber.memory() <= limit { continue }
-    news_for(id).wake_all()
 
-    // Waiting for it to read would hold up the stations.
-    if subscriber.is_writing and memory.is_critical() {
+  // The absent pause no station, so they can't have more than their share while others are paused.
+  absent_limit = if @is_behind_on_making_room() { @fair_share() } else { limit }
+  unconfirmed_limit = @unconfirmed_limit()
+  is_any_absent = @subscribers.any(
+    (_, other) => other.is_absent(unconfirmed_limit) and other.memory() > absent_limit
+  )
+  for id, edit subscriber in @subscribers {
+    if subscriber.memory() > limit { news_for(id).wake_all() }
+
+    // Waiting for it to read would hold up the stations. The absent go before any reader does.
+    is_in_the_way = if is_any_absent {
+      subscriber.is_absent(unconfirmed_limit) and subscriber.memory() > absent_limit
+    } else {
+      subscriber.is_writing and subscriber.memory() > limit
+    }
+
+    if is_in_the_way and memory.is_critical() {
       subscriber.is_dropped = true
       subscriber_dropped.derive(id).wake_all()
     }
@@ -111,6 +142,28 @@ fn State.shorten_records(edit self) {
 spec fn State.is_within_share(self, subscriber: Subscriber) -> Bool {
   subscriber.inbox_memory + subscriber.backlog_memory + subscriber.unconfirmed_memory
     <= @memory.limit / 8 / max(@subscribers.size, 1)
+}
+
+// The rule in NOTES.md for someone who's away or doesn't confirm.
+spec fn State.is_absent(self, subscriber: Subscriber) -> Bool {
+  subscriber.is_away
+    or subscriber.unconfirmed_memory > 4 * 1024 * 1024
+    or 2 * subscriber.unconfirmed_memory > @max_inbox_memory
+    or (@memory.is_short()
+      and subscriber.unconfirmed_memory > @memory.limit / 8 / max(@subscribers.size, 1))
+}
+
+fn State.counts_as_absent(self, subscriber: Subscriber) -> Bool {
+  claim result == @is_absent(subscriber)
+
+  subscriber.is_absent(@unconfirmed_limit())
+}
+
+fn Subscriber.is_absent(self, limit: Size) -> Bool { @is_away or @unconfirmed_memory > limit }
+
+fn State.unconfirmed_limit(self) -> Size {
+  limit = min(most_unconfirmed, @max_inbox_memory / 2)
+  if @memory.is_short() { min(limit, @fair_share()) } else { limit }
 }
 
 spec fn State.is_largest(self, subscriber: Subscriber) -> Bool {
@@ -137,6 +190,11 @@ fn State.fair_share(self) -> Size { @memory.reserve() / max(@subscribers.size, 1
 // Memory that a large backlog is about to give up is no reason to refuse a station.
 fn State.is_out_of_memory(self) -> Bool {
   not @memory.has_room and @largest_holding() <= @fair_share()
+}
+
+// A kept subscription can stay for a day, so they mustn't take the memory that blocks need.
+pub fn State.has_room_to_keep(self) -> Bool {
+  @memory.has_room and (not @memory.is_short() or @largest_holding() > @fair_share())
 }
 
 // Whether a station should let the broker catch up before it publishes news that takes `memory`.
@@ -169,22 +227,6 @@ pub fn State.should_pause(self, name: Str, memory: Size) -> Bool {
     subscriber.is_crowded_by(name, memory, @max_inbox_memory / 4)
       and not @counts_as_absent(subscriber)
   }) or (@needs_allowance(name) and not @allowance.covers(name, memory, @memory))
-}
-
-// The rule in NOTES.md for someone who's away or doesn't confirm.
-spec fn State.is_absent(self, subscriber: Subscriber) -> Bool {
-  subscriber.is_away
-    or subscriber.unconfirmed_memory > 4 * 1024 * 1024
-    or 2 * subscriber.unconfirmed_memory > @max_inbox_memory
-    or subscriber.unconfirmed_memory > @memory.limit / 8 / max(@subscribers.size, 1)
-}
-
-fn State.counts_as_absent(self, subscriber: Subscriber) -> Bool {
-  claim result == @is_absent(subscriber)
-
-  subscriber.is_away
-    or subscriber.unconfirmed_memory
-      > min(most_unconfirmed, min(@max_inbox_memory / 2, @fair_share()))
 }
 
 // The rule in README.md, which counts this much more as sent.

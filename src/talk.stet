@@ -87,7 +87,9 @@ pub fn handle_connection(edit connection: listener.Connection) {
 }
 
 // A shutdown takes nothing more in, so it needs no room, and a pause ends with it.
-fn make_room() {
+pub fn make_room() {
+  claim before Hub.make_room(_) { last listener.is_draining returned false }
+
   if listener.is_draining() { fail listener.EndReason.draining }
   var memory = Memory.measure()
   if not memory.is_plentiful() { memory.growth = Hub.growth() }  // This visits every subscriber.

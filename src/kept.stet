@@ -17,6 +17,7 @@ pub shared port Kept = Register {
   is_latest,
   is_connected,
   confirm,
+  forget_sent_lines,
   unsubscribe,
   leave,
   has_output,
@@ -42,7 +43,7 @@ pub table Ending | line: Str {
   fell_behind    | "error fell too far behind\n"
 }
 
-pub type Output = lines(List<Line>) | last_line(Ending) | nothing
+pub type Output = lines(List<Line>) | last_line(ending: Ending, after: Size) | nothing
 pub type Denial = full | unknown | out_of_range(low: Int, high: Int)
 
 // However its connection ends, a subscriber is away once this is dropped.
@@ -123,6 +124,11 @@ pub fn Register.confirm(edit self, link: Link, count: Int) -> Bool {
   were_sent
 }
 
+// This is for a shutdown, when nobody can rejoin.
+pub fn Register.forget_sent_lines(edit self, link: Link) {
+  if @is_latest(link) { _ = @confirm(link, @entry(link.id).ledger.sent) }
+}
+
 pub fn Register.unsubscribe(edit self, link: Link) {
   if @is_connected(link) { Hub.stop_news(link.id) }
 }
@@ -144,7 +150,11 @@ pub fn Register.take_output(edit self, link: Link) -> Output {
   if not @is_connected(link) { return :nothing }
   edit entry = @entry(link.id)
   lines = entry.ledger.take_lines()
-  if lines.is_empty() { return :last_line(entry.ending else return :nothing) }
+  if lines.is_empty() {
+    ending = entry.ending else return :nothing
+    return :last_line(ending, entry.ledger.made)
+  }
+
   @report(link.id)
   lines_moved.derive(link.id).wake_all()
   :lines(lines)

@@ -29,7 +29,7 @@ test "the last line comes after all the others, on every connection" {
   for _ in 0..2 {
     again = Kept.rejoin("key", 0)
     expect Kept.take_output(again.link) == :lines(gaps(2))
-    expect Kept.take_output(again.link) == :last_line(:fell_behind)
+    expect Kept.take_output(again.link) == :last_line(:fell_behind, 2)
   }
 }
 

@@ -60,7 +60,7 @@ pub type Ledger {
   claim (@pages.get(@made / page_size)?.size else 0) == @made % page_size
   claim every number, _ in @pages { number <= @made / page_size }
 
-  // A line never changes, and only the subscriber's word confirms it.
+  // A line never changes, and each count only moves for its own reason.
   claim every method except [add] { @history == old @history }
   claim every method except [confirm, rejoin] { @confirmed == old @confirmed }
   claim every method except [take_lines] { @sent == old @sent }

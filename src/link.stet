@@ -10,17 +10,20 @@ import ./subscription
 import ./talk
 
 const time_to_let_go = 1s
+const time_to_confirm = 1m
+const time_to_confirm_in_a_stop = 2s
 
 pub fn serve(edit connection: listener.Connection, take visit: Visit, reply: Str) {
   socket = connection.socket
   Readers.add(socket)
   connection.idle_timeout = forever
-  tasks.cancel_when(
+  line_count = tasks.cancel_when(
     () => converse(edit connection, visit, reply),
     () => wait_until_unwanted(visit.link),
   )
 
-  if Net.unacked_bytes(socket) > 0 { net.reset(socket) }
+  if Net.unacked_bytes(socket) > 0 { return net.reset(socket) }
+  if line_count is some(count) { take_last_confirmations(edit connection, visit.link, count) }
 }
 
 // Someone who's away may still read what was on its way, but nobody waits long for that.
@@ -32,20 +35,25 @@ fn wait_until_unwanted(link: Link) {
   _ = tasks.sleep(time_to_let_go)
 }
 
-fn converse(edit connection: listener.Connection, visit: Visit, reply: Str) {
+// Returns how many lines the feed had, if all went well to the last one.
+fn converse(edit connection: listener.Connection, visit: Visit, reply: Str) -> Size? {
   (socket, link) = (connection.socket, visit.link)
   Kept.set_writing(link, true)
   connection.send(reply)
   connection.flush()
   Kept.set_writing(link, false)
-  (complaint, has_ended) = tasks.all(
+  (complaint, line_count) = tasks.all(
     () => read_requests(edit connection, link),
     () => write_feed(socket, link, visit.stations),
   )
 
-  if has_ended { return }
+  if line_count is not none {
+    return if complaint is none { line_count } else { none }
+  }
+
   if complaint is some(line) { _ = write(socket, link, line) }
   finish(socket)
+  none
 }
 
 // Reads until the subscriber is away, and returns the error that it's owed, if any.
@@ -67,6 +75,20 @@ fn read_requests(edit connection: listener.Connection, link: Link) -> Text? {
   complaint
 }
 
+// The subscriber's system has the last line, but megabytes before that may still be unread. If the
+// connection were closed now, the next `got` would reset it.
+fn take_last_confirmations(edit connection: listener.Connection, link: Link, line_count: Size) {
+  var confirmed = 0, since = Clock.monotonic()
+  while confirmed < line_count and not tasks.is_canceled() {
+    limit = if listener.is_draining() { time_to_confirm_in_a_stop } else { time_to_confirm }
+    if Clock.monotonic() - since >= limit { return }
+    request = next_request(edit connection, link, shutdown.check_interval) catch _ { return }
+    some(:got(count)) = request else continue
+    if not Kept.confirm(link, count) { return }
+    if count > confirmed { (confirmed, since) = (count, Clock.monotonic()) }
+  }
+}
+
 fn next_request(edit connection: listener.Connection, link: Link, timeout: Duration) -> Request? {
   was_connected = Kept.is_connected(link)
   woken_by = connection.wait_for_more_input_or(kept.link_news(link.id), timeout, () => {
@@ -86,8 +108,9 @@ fn carry_out(request: Request, link: Link) {
   }
 }
 
-// Writes until the subscriber is away, and returns whether it got to the last line.
-fn write_feed(socket: net.ConnId, link: Link, stations: [Text]) -> Bool {
+// Writes until the subscriber is away, and returns how many lines the feed had if it got to the
+// end.
+fn write_feed(socket: net.ConnId, link: Link, stations: [Text]) -> Size? {
   news = kept.line_news(link.id)
   var text = ""
   while news.wait_until(forever, () => Kept.has_output(link) or not Kept.is_connected(link)) {
@@ -96,19 +119,20 @@ fn write_feed(socket: net.ConnId, link: Link, stations: [Text]) -> Bool {
         text.clear()
         for line in lines { subscription.add_line(edit text, line.item(), stations) }
         if not write(socket, link, text) { break }
+        if listener.is_draining() { Kept.forget_sent_lines(link) }
         _ = tasks.sleep(0s)  // A rejoin can ask for millions of lines.
       }
-      :last_line(ending) => {
+      :last_line(ending, line_count) => {
         if write(socket, link, ending.line) { finish(socket) }
         Kept.leave(link)
-        return true
+        return line_count
       }
       :nothing => break
     }
   }
 
   Kept.leave(link)
-  false
+  none
 }
 
 // Returns false if the connection has ended, as it does if the subscriber reads nothing.

@@ -855,3 +855,99 @@ test "with no memory for another subscription, `keep` is refused, and may be sen
     _ = keep("reader", "1000 0 A")
   })
 }
+
+test "a confirmation still counts after the last line, and the time away starts without one" {
+  with_broker(() => {
+    first = connect_and_send("keep 5000 600000 A\n")
+    _ = send("link", "block A 10 10 1 2 3\npromise A 40\n")
+    _ = Net.write(first, "unsubscribe\n")
+    text = read_steadily(first, 1_000, 0s).text
+    expect text.ends_with("sample 30 A 3\nend unsubscribed\n")
+    key = text.lines()[0].trim_prefix("ok ")
+    wait(4s)
+    _ = Net.write(first, "got 2\n")
+    wait(100ms)
+    expect send("second", "rejoin {key} 1\n") == "refused range 2 3\n"
+    wait(1s)
+    expect send("second", "rejoin {key} 2\n") == "refused unknown\n"
+  })
+}
+
+test "`unsubscribe` counts at once, even from a subscriber that's far behind on reading" {
+  with_broker(() => {
+    key = keep("first", "60000 600000 A")
+    publish_promised_blocks(0, 2)
+    stalled = connect_and_send("rejoin {key} 0\n")
+    _ = Net.write(stalled, "unsubscribe\n")
+    publish_promised_blocks(2, 20)
+    expect send_last("third", "rejoin {key} 0\n") == "ok\n{samples_until(20_000)}end unsubscribed\n"
+  })
+}
+
+test "a kept subscriber that reads nothing for a minute is reset, and is just away" {
+  with_broker(() => {
+    key = keep("first", "60000 600000 A")
+    stalled = connect_and_send("rejoin {key} 0\n")
+    publish_promised_blocks(0, 2)
+    wait(90s)
+    expect read_steadily(stalled, 100_000, 0s).was_reset
+    expect send("third", "rejoin {key} 0\n") == "ok\n{samples_until(20_000)}"
+  })
+}
+
+test "a stop gives a kept subscriber everything, and a restart forgets every key" {
+  does_confirm = each(false, true)
+  with_process(broker => {
+    keys = ["reader", "away"].map(name => keep(name, "600000 600000 A SLOW"))
+    (reader, away) =
+      (connect_and_send("rejoin {keys[0]} 0\n"), connect_and_send("rejoin {keys[1]} 0\n"))
+    owed = publish_a_backlog()
+    _ = send("link", "promise SLOW 30000\n")
+
+    Net.close(away)
+    broker.signal(:term)
+    var received = List<u8>()
+    while tasks.sleep(1s) is :woke and Net.read(reader, edit received, 50_000) is :ok(_) {
+      count = received.count(byte => byte == '\n') - 1
+      if does_confirm {
+        expect Net.write(reader, "got {min(count, 60_001)}\n") is :sent
+      }
+    }
+
+    expected =
+      owed.replace("gap 0 SLOW\n", "").replace("sample 30000 ", "gap 30000 SLOW\nsample 30000 ")
+    expect received.utf8_lossy() == expected
+    expect broker.wait_for_exit(3s) == 0
+
+    _restarted = scenarios.start_command("--listen 127.0.0.1:8090")
+    wait(1s)
+    for key in keys {
+      expect send("later", "rejoin {key} 0\n") == "refused unknown\n"
+    }
+  })
+}
+
+type Absence = closed | half_closed | bad_line | replaced
+
+fn Absence.befall(self, socket: net.Conn, key: Str) {
+  match self {
+    :closed => Net.close(socket)
+    :half_closed => Net.shutdown(socket)
+    :bad_line => _ = Net.write(socket, "hello\n")
+    :replaced => Net.close(connect_and_send("rejoin {key} 0\n"))
+  }
+
+  wait(100ms)
+}
+
+test "those who are away don't hold up a stop, however much is on its way to them" {
+  absence = each(Absence.all)
+  with_process(broker => {
+    key = keep("first", "600000 600000 A")
+    away = connect_and_send("rejoin {key} 0\n")
+    _ = publish_a_backlog()
+    absence.befall(away, key)
+    broker.signal(:term)
+    expect broker.wait_for_exit(2s) == 0
+  })
+}

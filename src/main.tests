@@ -951,3 +951,92 @@ test "those who are away don't hold up a stop, however much is on its way to the
     expect broker.wait_for_exit(2s) == 0
   })
 }
+
+test "of three connections that rejoin at once, just one is left with the feed" {
+  with_broker(() => {
+    key = open_and_read_three()
+    names = ["x", "y", "z"]
+    replies = simulate(only: [], () => tasks.map(names, name => {
+      write_bytes(name, "rejoin {key} 2\n", 200ms)
+    }))
+
+    expect replies.all(reply => reply.bytes() == "ok\n" or reply.bytes() == "ok\nsample 30 A 3\n")
+    expect replies.count(reply => not reply.is_closed()) == 1
+    winner = replies.find_where(reply => not reply.is_closed()) else panic("nobody is left")
+    _ = send("link", "block A 40 10 4\npromise A 50\n")
+    expect replies[winner].bytes() == "ok\nsample 30 A 3\n"
+    expect receive(names[winner]) == "sample 40 A 4\n"
+    expect send_last("first", "") == ""
+  })
+}
+
+type Mishap =
+  | block(station: Name, start: Early, step: Few, count: Few)
+  | promise(station: Name, time: Early)
+  | confirm
+  | drop(lines_lost: Early)
+  | rejoin(lines_lost: Early)
+
+type Mishaps = List<Mishap> where it.size <= 14
+
+// A kept subscriber, which has `lines` from all of its connections.
+type Traveler { key: Text, connection: Text?, lines: List<Text> = [], confirmed: Size = 0 }
+
+fn Traveler.lose(edit self, count: Size) { @lines.truncate(max(@lines.size - count, @confirmed)) }
+
+fn Traveler.say(edit self, text: Str) {
+  for line in send(@connection else return, text).lines() { @lines.push(line) }
+}
+
+fn Traveler.rejoin(edit self, connection: Str) {
+  @connection = connection
+  @confirmed = @lines.size
+  @say("rejoin {@key} {@confirmed}\n")
+  expect @lines.remove(@confirmed) == "ok"
+}
+
+// The plain subscriber is the one that the model above checks. A step comes each second, and no
+// wait ends just as one does. The first block may be enough to make the rest wait to be played.
+test "however often a subscriber rejoins, it gets the lines of one that stayed" (
+  mishaps: Mishaps,
+  patience: Seconds,
+  starts_large: Bool,
+) {
+  with_broker(() => {
+    terms = "{if patience == 0 { 0 } else { patience * 1000 + 500 }} a b c"
+    expect send("stayer", "subscribe {terms}\n") == "ok\n"
+    var traveler = Traveler { key: keep("first", "60000 {terms}"), connection: none }
+    close("first")
+    base = if starts_large { 1_100 } else { 1 }
+    _ = send("link", "promise a {base}\npromise b {base}\npromise c {base}\n")
+    _ = send("link", "block a 0 1{" 7".repeat(base)}\n")
+    n = Start()
+    for now, mishap in mishaps {
+      n.wait_until(1s * now)
+      match mishap {
+        :block(station, start, step, count) => {
+          _ = send("link", "block {station.name} {base + start} {step}{" {now}".repeat(count)}\n")
+        }
+        :promise(station, time) => _ = send("link", "promise {station.name} {base + time}\n")
+        :confirm => if traveler.connection is not none {
+          traveler.confirmed = traveler.lines.size
+          traveler.say("got {traveler.confirmed}\n")
+        }
+        :drop(lines_lost) => {
+          if traveler.connection.take() is some(connection) { close(connection) }
+          traveler.lose(lines_lost)
+        }
+        :rejoin(lines_lost) => {
+          traveler.lose(lines_lost)
+          traveler.rejoin("connection-{now}")
+        }
+      }
+
+      traveler.say("")
+    }
+
+    traveler.rejoin("last")
+    traveler.say("unsubscribe\n")
+    expect traveler.lines.join("\n") + "\n" == send("stayer", "unsubscribe\n")
+  })
+}

@@ -42,6 +42,18 @@ pub fn Client.ask(edit self, request: Str, expected: Str) {
   @expect_line(expected)
 }
 
+// Sends `keep` with these words, and returns the key.
+pub fn Client.keep(edit self, words: Str) -> Text {
+  @connection.send("keep {words}\n")
+  reply = @read_line()
+  reply.strip_prefix("ok ") else panic("expected a key, but got `{reply}`")
+}
+
+pub fn Client.say(edit self, line: Str) {
+  @connection.send("{line}\n")
+  @connection.flush()
+}
+
 // Reads until the connection ends, far faster than the broker can write. Returns how many bytes
 // came, and the last line.
 pub fn Client.read_to_end(edit self) -> (Int, Text) {

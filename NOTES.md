@@ -84,7 +84,8 @@
   over `--backlog-mb`, and all that it holds is over twice as much.
 - I count as not confirming while my unconfirmed lines are over 4 MB or half of `--backlog-mb`, or
   over my share while memory is short. Up to then I'm like any reader.
-- At 60% of memory, those who are away or don't confirm are forgotten before any reader is reset.
+- At 60% of memory, those who are away, or aren't confirming and have confirmed nothing for a
+  second, are forgotten before anyone else is reset.
 - `keep` is refused for memory at 70%, or at 50% if no subscriber holds more than its share.
 - An ended subscription counts among the 1,000 until it's forgotten. I'm away from when my system
   has received its last line. A `got` is still taken after that, until I've confirmed nothing new

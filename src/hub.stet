@@ -77,6 +77,7 @@ type Subscriber {
   is_kept: Bool = false,
   is_away: Bool = false,
   unconfirmed_memory: Size = 0,
+  confirmed_at: MonotonicTime = MonotonicTime.distant_past(),
 }
   claim @inbox_memory == @inbox.sum(event => event.news.memory())
   claim every source: Source { @inbox_memory_from(source) == memory_from(@inbox, source) }

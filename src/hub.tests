@@ -322,6 +322,16 @@ test "someone who's away or doesn't confirm gives way like one who isn't reading
   expect members[1..].map(member => state.is_dropped(member.id)) == [true, false]
 }
 
+test "someone who's only behind on confirming isn't forgotten along with those who never do" {
+  silence = each(0s, 2s)
+  var (state, members) = hub_holding([6_000, 6_000, 0])
+  for member in members[..2] { state.set_kept(member.id, false, 2_000) }
+  state.set_kept(members[1].id, false, 1_900)
+  _ = tasks.sleep(silence)
+  state.make_room(memory_at(61))
+  expect members.map(member => state.is_dropped(member.id)) == [true, silence > 0s, false]
+}
+
 test "while a reader's stations are paused, those of someone who's away carry on at its own cost" {
   var (state, members) = hub_holding([8_000, 1_001, 1_000])
   for member in members[1..] { state.set_kept(member.id, true, 0) }

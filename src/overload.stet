@@ -24,6 +24,10 @@ pub fn State.set_kept(edit self, id: Int, is_away: Bool, unconfirmed_memory: Siz
   edit subscriber = @subscriber(id)
   subscriber.is_kept = true
   subscriber.is_away = is_away
+  if unconfirmed_memory < subscriber.unconfirmed_memory {
+    subscriber.confirmed_at = Clock.monotonic()
+  }
+
   subscriber.unconfirmed_memory = unconfirmed_memory
 }
 
@@ -87,8 +91,8 @@ pub fn State.make_room(edit self, memory: Memory) {
   claim every _, subscriber in @subscribers {
     if memory.is_short() and @is_largest(subscriber) and not @is_within_share(subscriber) {
       subscriber.memory() > @max_backlog_memory
-        and if memory.is_critical() and @is_absent(subscriber) { subscriber.is_dropped }
-        and if memory.is_critical() and subscriber.is_writing {
+        and if memory.is_critical() and subscriber.is_away { subscriber.is_dropped }
+        and if memory.is_critical() and (subscriber.is_writing or @is_absent(subscriber)) {
           subscriber.is_dropped
             or any _, other in @subscribers { @is_absent(other) and other.is_dropped }
         }
@@ -109,26 +113,33 @@ pub fn State.make_room(edit self, memory: Memory) {
   @refresh_allowance()
 
   // The absent pause no station, so they can't have more than their share while others are paused.
-  absent_limit = if @is_behind_on_making_room() { @fair_share() } else { limit }
-  unconfirmed_limit = @unconfirmed_limit()
-  is_any_absent = @subscribers.any(
-    (_, other) => other.is_absent(unconfirmed_limit) and other.memory() > absent_limit
-  )
+  absent_memory = if @is_behind_on_making_room() { @fair_share() } else { limit }
+  limits = Limits { memory: limit, absent_memory, unconfirmed_memory: @unconfirmed_limit() }
+
+  // Unconfirmed lines aren't shared, so those who have stopped confirming go before any reader.
+  now = Clock.monotonic()
+  is_any_silent =
+    @subscribers.any((_, other) => other.is_in_the_way(limits) and other.is_silent(limits, now))
   for id, edit subscriber in @subscribers {
     if subscriber.memory() > limit { news_for(id).wake_all() }
-
-    // Waiting for it to read would hold up the stations. The absent go before any reader does.
-    is_in_the_way = if is_any_absent {
-      subscriber.is_absent(unconfirmed_limit) and subscriber.memory() > absent_limit
-    } else {
-      subscriber.is_writing and subscriber.memory() > limit
-    }
-
-    if is_in_the_way and memory.is_critical() {
+    if is_any_silent and not subscriber.is_silent(limits, now) { continue }
+    if memory.is_critical() and subscriber.is_in_the_way(limits) {
       subscriber.is_dropped = true
       subscriber_dropped.derive(id).wake_all()
     }
   }
+}
+
+data Limits { memory: Int, absent_memory: Int, unconfirmed_memory: Size }
+
+// Waiting for it to read, to confirm or to come back would hold up the stations.
+fn Subscriber.is_in_the_way(self, limits: Limits) -> Bool {
+  if @is_absent(limits.unconfirmed_memory) { return @memory() > limits.absent_memory }
+  @is_writing and @memory() > limits.memory
+}
+
+fn Subscriber.is_silent(self, limits: Limits, now: MonotonicTime) -> Bool {
+  @is_away or (@is_absent(limits.unconfirmed_memory) and now - @confirmed_at >= 1s)
 }
 
 // From now on, each station remembers only as much behind its promise as fits in its share.

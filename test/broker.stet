@@ -49,19 +49,28 @@ pub fn Client.keep(edit self, words: Str) -> Text {
   reply.strip_prefix("ok ") else panic("expected a key, but got `{reply}`")
 }
 
+pub fn keep_and_leave(words: Str) -> Text {
+  var client = Client.connect()
+  client.keep(words)
+}
+
 pub fn Client.say(edit self, line: Str) {
   @connection.send("{line}\n")
   @connection.flush()
 }
 
 // Reads until the connection ends, far faster than the broker can write. Returns how many bytes
-// came, and the last line.
-pub fn Client.read_to_end(edit self) -> (Int, Text) {
-  var size = 0, tail = List<u8>()
+// came, and the last line. If it confirms, it leaves out the latest line, which may be the last.
+pub fn Client.read_to_end(edit self, confirms: Bool = false) -> (Int, Text) {
+  var size = 0, line_count = 0, tail = List<u8>()
   loop {
     bytes = @connection.read_some(1 << 20) catch _ { break }
     size += bytes.size
     tail = concat([tail.last_items(100), bytes.last_items(100)])
+    if confirms {
+      line_count += bytes.count(byte => byte == '\n')
+      @say("got {max(line_count - 1, 0)}") catch _ { break }
+    }
   }
 
   (size, tail.utf8_lossy().lines().last() else "")

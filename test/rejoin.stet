@@ -13,11 +13,6 @@ fn main() {
   with_a_stop()
 }
 
-fn keep_and_leave(words: Str) -> Text {
-  var client = Client.connect()
-  client.keep(words)
-}
-
 // Expects a gap and then A's samples, and confirms every thousand lines.
 fn confirm_samples(edit reader: Client, first: Int, end: Int) {
   if first == 0 { reader.expect_line("gap 0 SLOW") }
@@ -29,7 +24,7 @@ fn confirm_samples(edit reader: Client, first: Int, end: Int) {
 
 fn with_one_that_piles_up_and_one_that_confirms() {
   server = broker.start(backlog_mb: 1)
-  key = keep_and_leave("600000 600000 A")
+  key = broker.keep_and_leave("600000 600000 A")
   var reader = Client.connect()
   _ = reader.keep("600000 600000 A SLOW")
   _ = tasks.all(
@@ -125,7 +120,7 @@ fn publish_five_minutes() {
 fn with_a_stop() {
   server = broker.start()
   var reader = Client.connect()
-  keys = [reader.keep("600000 600000 A SLOW"), keep_and_leave("600000 600000 A SLOW")]
+  keys = [reader.keep("600000 600000 A SLOW"), broker.keep_and_leave("600000 600000 A SLOW")]
   long_stop.publish()
   (read_at, stopped_at) = tasks.all(
     () => {

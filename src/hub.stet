@@ -167,7 +167,7 @@ pub type State {
   }
 
   // Only `make_room` lowers the limit on backlogs, or drops a subscriber.
-  claim every method except [make_room, subscriber] {
+  claim every method except [make_room, drop_those_over, subscriber] {
     @max_backlog_memory == old @max_backlog_memory and every id, after in @subscribers {
       if after.is_dropped {
         (old @subscribers).get(id) is some(before) and before.is_dropped

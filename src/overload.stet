@@ -112,34 +112,62 @@ pub fn State.make_room(edit self, memory: Memory) {
   @max_backlog_memory = min(limit, @max_inbox_memory)
   @refresh_allowance()
 
+  for id, subscriber in @subscribers {
+    if subscriber.memory() > limit { news_for(id).wake_all() }
+  }
+
+  if not memory.is_critical() { return }
+
   // The absent pause no station, so they can't have more than their share while others are paused.
   absent_memory = if @is_behind_on_making_room() { @fair_share() } else { limit }
   limits = Limits { memory: limit, absent_memory, unconfirmed_memory: @unconfirmed_limit() }
-
-  // Unconfirmed lines aren't shared, so those who have stopped confirming go before any reader.
-  now = Clock.monotonic()
-  is_any_silent =
-    @subscribers.any((_, other) => other.is_in_the_way(limits) and other.is_silent(limits, now))
-  for id, edit subscriber in @subscribers {
-    if subscriber.memory() > limit { news_for(id).wake_all() }
-    if is_any_silent and not subscriber.is_silent(limits, now) { continue }
-    if memory.is_critical() and subscriber.is_in_the_way(limits) {
-      subscriber.is_dropped = true
-      subscriber_dropped.derive(id).wake_all()
-    }
-  }
+  @drop_those_over(limits, Clock.monotonic())
 }
 
 data Limits { memory: Int, absent_memory: Int, unconfirmed_memory: Size }
+
+// Unconfirmed lines aren't shared, so those who have stopped confirming go before any reader.
+fn State.drop_those_over(edit self, limits: Limits, now: MonotonicTime) {
+  spec has_silent = any _, other in old @subscribers { other.goes_first(limits, now) }
+  claim identical(self, State { ..old self, subscribers: @subscribers })
+  claim @subscribers.size == (old @subscribers).size
+  claim every id, _ in @subscribers { (old @subscribers).has(id) }
+  claim every id, before in old @subscribers {
+    @subscribers.get(id) is some(after)
+      and identical(after, Subscriber { ..before, is_dropped: after.is_dropped })
+      and after.is_dropped == (before.is_dropped or before.goes(limits, now, has_silent))
+  }
+
+  is_any_silent = @subscribers.any((_, other) => other.goes_first(limits, now))
+  prove is_any_silent == has_silent
+  for id, edit subscriber in @subscribers {
+    invariant every other, before in old @subscribers {
+      @subscribers.get(other) is some(after)
+        and identical(after, Subscriber { ..before, is_dropped: after.is_dropped })
+        and after.is_dropped
+          == (before.is_dropped
+            or (not _rest.has(other) and before.goes(limits, now, is_any_silent)))
+    }
+
+    if not subscriber.goes(limits, now, is_any_silent) { continue }
+    subscriber.is_dropped = true
+    subscriber_dropped.derive(id).wake_all()
+  }
+}
+
+fn Subscriber.goes(self, limits: Limits, now: MonotonicTime, is_any_silent: Bool) -> Bool {
+  if is_any_silent { @goes_first(limits, now) } else { @is_in_the_way(limits) }
+}
+
+fn Subscriber.goes_first(self, limits: Limits, now: MonotonicTime) -> Bool {
+  @is_in_the_way(limits)
+    and (@is_away or (@is_absent(limits.unconfirmed_memory) and now - @confirmed_at >= 1s))
+}
 
 // Waiting for it to read, to confirm or to come back would hold up the stations.
 fn Subscriber.is_in_the_way(self, limits: Limits) -> Bool {
   if @is_absent(limits.unconfirmed_memory) { return @memory() > limits.absent_memory }
   @is_writing and @memory() > limits.memory
-}
-
-fn Subscriber.is_silent(self, limits: Limits, now: MonotonicTime) -> Bool {
-  @is_away or (@is_absent(limits.unconfirmed_memory) and now - @confirmed_at >= 1s)
 }
 
 // From now on, each station remembers only as much behind its promise as fits in its share.

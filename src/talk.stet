@@ -5,7 +5,7 @@ import tasks
 import server/listener
 import ./commands { max_line_size }
 import ./hub { Hub }
-import ./kept { Denial, Kept, Terms }
+import ./kept { Denial, Kept, Terms, Visit }
 import ./link
 import ./memory { Memory }
 import ./shutdown
@@ -22,15 +22,30 @@ pub const options: listener.Options = listener.Options {
   memory_per_connection: max_line_size,
 }
 
+// What a connection turns out to be, once it has sent its last command.
+type Role =
+  | subscriber(patience: Duration, stations: List<Text>)
+  | kept(visit: Visit, reply: Text)
+  | stranger(problem: Text)
+
 pub fn handle_connection(edit connection: listener.Connection) {
+  claim never uses Hub.publish except [answer_commands]
+  claim never uses Hub.promise except [answer_commands]
+  claim never uses Hub.make_room except [make_room]
+
+  match take answer_commands(edit connection) {
+    :subscriber(patience, stations) => subscription.serve(edit connection, stations, patience)
+    :kept(visit, reply) => link.serve(edit connection, visit, reply)
+    :stranger(problem) => connection.send("error {problem}\n")
+  }
+}
+
+fn answer_commands(edit connection: listener.Connection) -> Role {
   // No block is accepted once the subscribers may have been sent their last line.
   claim before Hub.publish(_, _) {
     last listener.is_draining returned false
       and after pause_while_overloaded returned _ { listener.is_draining called }
   }
-
-  // During a shutdown, no subscriber is dropped to make room for a command.
-  claim before Hub.make_room(_) { last listener.is_draining returned false }
 
   // Whatever adds to the inboxes first waits for room in them, every time.
   claim before Hub.publish(station, _) {
@@ -46,7 +61,7 @@ pub fn handle_connection(edit connection: listener.Connection) {
     line = connection.read_line(max_line_size)
 
     // A bad line closes the connection, since the client may be speaking some other protocol.
-    command = commands.parse(line) catch e { return connection.send("error {e.problem}\n") }
+    command = commands.parse(line) catch e { return :stranger(e.problem) }
     make_room()
     match command {
       :block(station, block) => pause_while_overloaded(station, block.memory())
@@ -60,24 +75,16 @@ pub fn handle_connection(edit connection: listener.Connection) {
     reply = match command {
       :block(station, block) => ("ok {Hub.publish(station, block)}") catch e { describe(e) }
       :promise(station, time) => ("ok {Hub.promise(station, time)}") catch e { describe(e) }
-      :subscribe(patience, stations) => {
-        return subscription.serve(edit connection, stations, patience)
-      }
+      :subscribe(patience, stations) => return :subscriber(patience, stations)
       :keep(keep, patience, stations) => {
         key = codec.hex(Random.bytes(16))
         terms = Terms { keep, patience, stations: Frozen.of(stations) }
-        {
-          return link.serve(edit connection, Kept.open(key, terms), "ok {key}\n")
-        } catch Denial(denial) {
-          explain(denial)
-        }
+        { return :kept(Kept.open(key, terms), "ok {key}\n") } catch e { explain(e) }
       }
       :rejoin(key, count) => {
-        {
-          return link.serve(edit connection, Kept.rejoin(key, count), "ok\n")
-        } catch Denial(denial) {
-          explain(denial)
-        }
+        return :kept(Kept.rejoin(key, count), "ok\n")
+      } catch e {
+        explain(e)
       }
     }
 
@@ -88,6 +95,7 @@ pub fn handle_connection(edit connection: listener.Connection) {
 
 // A shutdown takes nothing more in, so it needs no room, and a pause ends with it.
 pub fn make_room() {
+  // During a shutdown, no subscriber is dropped to make room.
   claim before Hub.make_room(_) { last listener.is_draining returned false }
 
   if listener.is_draining() { fail listener.EndReason.draining }

@@ -23,7 +23,7 @@ spec fn Item.main_time(self) -> Time? {
   }
 }
 
-spec fn Item.carries(self, reading: Reading) -> Bool {
+pub spec fn Item.carries(self, reading: Reading) -> Bool {
   self is :sample(sent) | :late(sent) and sent == reading
 }
 

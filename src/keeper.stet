@@ -3,12 +3,14 @@
 // played by the times of its arrival, so the feed comes out as if it had been read all along.
 import tasks
 import server/listener
+import ./backlog { Reading }
 import ./feed { Feed }
 import ./hub { Hub }
 import ./kept { Charge, Ending, Kept, Terms }
 import ./ledger { Line, page_size }
 import ./pile { Pile }
 import ./shutdown
+import ./subscription
 import ./talk
 
 // News this close together is taken in at once, as it would be for a subscriber that's reading.
@@ -46,9 +48,19 @@ type Keeper {
   unplayed_memory: Size = 0,
   lines: List<Line> = [],                             // These have yet to be handed over.
   now: MonotonicTime = MonotonicTime.distant_past(),  // How far it has played.
+  handed_over: ProofOnly<List<Line>> = proof_only([]),
+}
+
+// How many times the reading is waiting in the feed, or has been made into a line.
+spec fn Keeper.copies_of(self, reading: Reading) -> Int {
+  @feed.copies_of(reading)
+    + @lines.count(line => line.item().carries(reading))
+    + @handed_over.count(line => line.item().carries(reading))
 }
 
 fn make_feed(id: Int, terms: Terms) {
+  claim before Kept.end(_, ending) { last Keeper.follow returned ending }
+
   var keeper = Keeper { id, feed: Feed(terms.stations.size, terms.patience, Hub.backlog_limit()) }
   ending = keeper.follow()
 
@@ -59,11 +71,21 @@ fn make_feed(id: Int, terms: Terms) {
   keeper.feed.stop_waiting()
   keeper.make_ready_lines()
   keeper.hand_over()
+
+  // The last line leaves nothing behind.
+  prove keeper.lines.is_empty() and every reading: Reading { keeper.feed.copies_of(reading) == 0 }
   Kept.end(id, ending)
 }
 
 // Makes lines until the subscription has to end.
 fn Keeper.follow(edit self) -> Ending {
+  // `end` is only given if nothing was missed when the news stopped, and all of it was then played.
+  claim if succeeds and result is not :fell_behind {
+    last Hub.is_cut_off returned false
+      and (after find_ending returned _ { Keeper.catch_up called })
+      and last Keeper.catch_up returned true
+  }
+
   loop {
     // Once there's an ending, no more news can come.
     ending = find_ending(@id)
@@ -84,13 +106,30 @@ fn find_ending(id: Int) -> Ending? {
 
 // Plays all the news so far, or returns false at the first block that finds too much piled up.
 fn Keeper.catch_up(edit self) -> Bool {
+  // It gains just the samples that were in the inbox.
+  claim Hub.take_news.calls.size == 1
+  claim if succeeds and result {
+    last Hub.take_news returned events and every reading: Reading {
+      @copies_of(reading)
+        == (old self).copies_of(reading)
+          + events.count(event => subscription.carries(event, reading))
+    }
+  }
+
   (inbox, taken_at, limit) = (Hub.take_news(@id), Clock.monotonic(), Hub.pile_limit())
   @unplayed_memory = inbox.sum(event => event.news.memory())
   @report_backlog()
 
   // What's confirmed from here on was still piled up when this news came.
   @pile.confirm(Kept.confirmed(@id))
-  for event in take inbox {
+  spec events = inbox
+  for at, event in take inbox {
+    invariant every reading: Reading {
+      @copies_of(reading)
+        == (old self).copies_of(reading)
+          + events[..at].count(done => subscription.carries(done, reading))
+    }
+
     if event.news.arrived() - @now >= one_moment { @advance_to(event.news.arrived()) }
     @unplayed_memory -= event.news.memory()
     @pile.add_news(event.news.memory())
@@ -109,6 +148,8 @@ fn Keeper.catch_up(edit self) -> Bool {
 }
 
 fn Keeper.advance_to(edit self, now: MonotonicTime) {
+  claim every reading: Reading { @copies_of(reading) == (old self).copies_of(reading) }
+
   @now = now
   @feed.advance_clock(now)
   @feed.set_max_memory(Hub.backlog_limit_for(@id))
@@ -118,6 +159,11 @@ fn Keeper.advance_to(edit self, now: MonotonicTime) {
 }
 
 fn Keeper.make_ready_lines(edit self) {
+  claim every reading: Reading { @copies_of(reading) == (old self).copies_of(reading) }
+  claim if succeeds and (old @feed).has_stopped_waiting() {
+    every reading: Reading { @feed.copies_of(reading) == 0 }
+  }
+
   while @feed.next() is some(item) {
     @lines.push(Line(item))
     @pile.add_line()
@@ -132,8 +178,15 @@ fn Keeper.make_ready_lines(edit self) {
 
 // Passes the lines on, and waits until more are wanted.
 fn Keeper.hand_over(edit self) {
+  claim @lines.is_empty() and @handed_over == old @handed_over + old @lines
+  claim (old @lines).is_empty() or Kept.add_lines(@id, old @lines) called
+  claim Kept.add_lines.calls.size <= 1
+  claim every reading: Reading { @feed.copies_of(reading) == (old @feed).copies_of(reading) }
+  claim @feed.has_stopped_waiting() == (old @feed).has_stopped_waiting()
+
   @report_backlog()
   if @lines.is_empty() { return }
+  @handed_over = proof_only(@handed_over + @lines)
   Kept.add_lines(@id, replace(edit @lines, []))
   if not kept.line_news(@id).wait_until(forever, () => Kept.wants_lines(@id)) { fail Forgotten {} }
 }

@@ -68,6 +68,24 @@ fn Entry.time_left(self, now: MonotonicTime) -> Duration {
 }
 
 pub type Register { entries: Map<Int, Entry> = Map(), unstarted: List<Int> = [] }
+  // A subscription's feed only grows, and never once it has its last line.
+  claim every method except [open, forget, entry] {
+    every id, before in old @entries {
+      @entries.get(id) is some(after)
+        and after.ledger.made >= before.ledger.made
+        and after.ledger.history[..before.ledger.made] == before.ledger.history
+        and if before.ending is not none {
+          after.ending == before.ending and after.ledger.made == before.ledger.made
+        }
+    }
+  }
+
+  // A connection that has been replaced stays so.
+  claim every method except [open, forget, entry] {
+    every id, before in old @entries {
+      @entries.get(id) is some(after) and after.latest_link >= before.latest_link
+    }
+  }
 
 pub fn Register.new() -> Register { Register {} }
 
@@ -83,6 +101,18 @@ pub fn Register.open(edit self, key: Str, take terms: Terms) -> Visit fails Deni
 }
 
 pub fn Register.rejoin(edit self, key: Str, count: Int) -> Visit fails Denial {
+  // The key's feed goes on after `count` lines, on a connection that replaces all the others.
+  claim if succeeds {
+    (old @entries).get(result.link.id) is some(before)
+      and before.key == key
+      and before.ledger.confirmed <= count <= before.ledger.sent
+      and result.link.number > before.latest_link
+      and @is_connected(result.link)
+      and @entry(result.link.id).ledger.position == count
+  }
+
+  claim if fails { @has_same_entries(old self) }
+
   id = @find(key) else fail Denial.unknown
   edit entry = @entry(id)
   if entry.time_left(Clock.monotonic()) <= 0s or Hub.is_dropped(id) { fail Denial.unknown }
@@ -99,7 +129,18 @@ pub fn Register.rejoin(edit self, key: Str, count: Int) -> Visit fails Denial {
   Visit { link, stations }
 }
 
+spec fn Register.has_same_entries(self, earlier: Register) -> Bool {
+  every id, before in earlier.entries {
+    @entries.get(id) is some(after) and identical(after, before)
+  }
+}
+
 fn Register.find(self, key: Str) -> Int? {
+  claim if result is some(id) { @entries.get(id) is some(entry) and entry.key == key }
+  claim if result is none {
+    every _, entry in @entries { entry.key != key }
+  }
+
   for id, entry in @entries {
     if entry.key == key { return id }
   }
@@ -118,6 +159,8 @@ pub fn Register.is_connected(self, link: Link) -> Bool {
 
 // Returns false if that many lines haven't been sent.
 pub fn Register.confirm(edit self, link: Link, count: Int) -> Bool {
+  claim if not (old self).is_latest(link) { identical(self, old self) }
+
   if not @is_latest(link) { return true }
   were_sent = @entry(link.id).ledger.confirm(count)
   @report(link.id)
@@ -130,10 +173,14 @@ pub fn Register.forget_sent_lines(edit self, link: Link) {
 }
 
 pub fn Register.unsubscribe(edit self, link: Link) {
+  claim if not (old self).is_latest(link) { Hub.stop_news never called }
+
   if @is_connected(link) { Hub.stop_news(link.id) }
 }
 
 pub fn Register.leave(edit self, link: Link) {
+  claim if not (old self).is_latest(link) { identical(self, old self) }
+
   if not @is_connected(link) { return }
   @entry(link.id).away_since = Clock.monotonic()
   @report(link.id)
@@ -147,6 +194,21 @@ pub fn Register.has_output(self, link: Link) -> Bool {
 }
 
 pub fn Register.take_output(edit self, link: Link) -> Output {
+  // A connection gets the lines that follow its last ones, and the last line only after them all.
+  claim match result {
+    :lines(lines) => {
+      ledger = @entry(link.id).ledger
+      lines == ledger.history[(old self).entry(link.id).ledger.position..ledger.position]
+    }
+    :last_line(ending, count) => {
+      entry = (old self).entry(link.id)
+      entry.ending == ending and entry.ledger.position == count and entry.ledger.made == count
+    }
+    :nothing => not (old self).has_output(link)
+  }
+
+  claim if not (old self).is_latest(link) { result is :nothing and identical(self, old self) }
+
   if not @is_connected(link) { return :nothing }
   edit entry = @entry(link.id)
   lines = entry.ledger.take_lines()
@@ -170,6 +232,8 @@ pub fn Register.next_to_start(edit self) -> Charge? {
 }
 
 pub fn Register.add_lines(edit self, id: Int, lines: [Line]) {
+  claim @entry(id).ledger.history == (old self).entry(id).ledger.history + lines
+
   edit entry = @entry(id)
   if entry.ending is not none { panic("nothing comes after the last line") }
   for line in lines { entry.ledger.add(line) }

@@ -133,7 +133,7 @@ fn catch_up(edit feed: Feed, id: Int) {
   report_backlog(edit feed, id)
 }
 
-spec fn carries(event: Event, reading: Reading) -> Bool {
+pub spec fn carries(event: Event, reading: Reading) -> Bool {
   event.source == reading.source
     and event.news is :block(block, _)
     and block.samples.has(reading.sample)

@@ -305,7 +305,7 @@ test "a subscriber within its share isn't dropped, even with more than the limit
   expect not state.is_dropped(member.id)
 }
 
-test "someone who's away or doesn't confirm gives way like one who isn't reading, and before them" {
+test "someone who's away or doesn't confirm gives way like one who isn't reading, and first" {
   (is_away, unconfirmed) = each((true, 0), (false, 1_001))
   var (state, members) = hub_holding([8_000 - unconfirmed, 8_000, 7_000 - unconfirmed])
   for i in [0, 2] { state.set_kept(members[i].id, is_away, unconfirmed) }

@@ -1,11 +1,11 @@
 # Notes
 
 ## Open questions about the spec
-- **May a kept subscription be forgotten sooner than a subscriber that isn't reading is reset?**
-  Here it can, in one case. While the broker is behind on a reader's backlog in very short memory,
-  one that isn't reading gets its stations paused. Rule 11 forbids that for someone who's away or
-  doesn't confirm. So their stations carry on, and if memory then reaches 60%, they're forgotten if
-  they're over their share, even if they aren't among the largest. Otherwise readers would be reset.
+- **May `dropped` come late, when I'm still owed samples of that station?** Here it does. Samples that
+  it sent before my drop may be waiting for my other stations. Throwing them away would break rule
+  2, and sending them early would break rule 8. So they come in their turn, and `dropped` follows the
+  last of them. If the feed passes the station's promise before then, rule 5 still gets it a `gap`.
+  Nothing waits for the station meanwhile.
 
 ## Rules that must always hold
 1. Timestamps in my main feed never go backward.
@@ -16,7 +16,8 @@
 4. A sample is sent as soon as all my stations have promised past it, and never waits longer than
    my patience, as long as I keep reading. Its wait starts when it reaches the broker, or when the
    broker's clock reaches its own time, whichever is later.
-5. My feed never moves past a station's promise without marking a gap for that station.
+5. My feed never moves past a station's promise without marking a gap for that station, until I've
+   been sent its `dropped`.
 6. Nothing is dropped in silence. A station is told when its block is refused, and my feed's last
    line is `end` only if I missed nothing.
 7. If I keep reading, a stop gives me every sample and `end shutdown`, within its ten minutes.
@@ -26,6 +27,10 @@
    changed, and every rule of a feed holds across it.
 10. If the broker can't give me the rest, it says so. I never get `end` after a hole.
 11. Someone who's away or doesn't confirm never pauses a station or delays another subscriber.
+    Readers come first. So while a reader's stations are paused for very short memory, theirs carry
+    on, and at 60% they're forgotten if they're over their share, even if not among the largest.
+12. Once I've dropped a station, it never delays me again, and no line after `dropped` names it.
+13. My drop changes nothing for any other subscriber.
 
 ## Other rules
 - A sample is distinct by its station and its time. If a station sends another value for a time that
@@ -34,7 +39,7 @@
   samples is ahead of the broker's clock is measured then, to the microsecond. Setting the clock
   afterward doesn't move a wait, so rule 8 supposes that the clock isn't set meanwhile.
 - A subscriber is owed the samples that the broker first accepts while it's subscribed, and nothing
-  from before. Nothing is kept on disk.
+  from before, or from a station after dropping it. Nothing is kept on disk.
 - A hole that no wait caused isn't marked. If a station's block is refused and it promises past
   that, only the station is told. A new subscriber gets no gap for samples that were sent ahead of a
   promise before it joined, though other stations' may cover the same times.
@@ -52,9 +57,14 @@
 - A station that's in a gap is still waited for, with the subscriber's full patience.
 - A subscriber may choose a station that hasn't published yet. It gets no samples from before it
   subscribed, even if they're sent again, and no gap is marked for those.
-- Any line from a plain subscriber ends its subscription, with an error unless it's `unsubscribe`.
-  Until the whole line has come, its feed goes on as usual. If it closes its sending side partway
-  through a line, that counts as `unsubscribe`.
+- Any line from a plain subscriber but a valid `drop` ends its subscription, with an error unless
+  it's `unsubscribe`. Until the whole line has come, its feed goes on as usual. If it closes its
+  sending side partway through a line, that counts as `unsubscribe`.
+- A drop counts from when the broker reads it. That's at once on a kept subscription. On a plain one
+  it's between writes of about 64 KB, so it has to wait while I'm not reading.
+- `dropped` lines come in the order of my drops, apart from any that follows samples I'm still owed.
+- A drop changes nothing once I've fallen too far behind. It's never the cause of that, but until
+  the feed gets to it, it takes 64 bytes like a promise.
 - If the broker can't send as fast as a station publishes, it pauses that station, and not those
   that send little beside it. A subscriber that reads slowly never pauses one. Short memory only
   pauses a station that a subscriber with more than its share has chosen, and that doesn't send
@@ -62,8 +72,8 @@
 - Once memory has been over half full, each station's record of the samples behind its promise is
   kept to an equal part of an eighth of memory, until a restart. It always covers the latest 16
   runs of evenly spaced samples.
-- Once a shutdown has begun, a command gets `error shutting down` and isn't carried out. No
-  subscriber is reset for memory after that.
+- Once a shutdown has begun, a command gets `error shutting down` and isn't carried out. A `drop`
+  gets no reply. No subscriber is reset for memory after that.
 - A client that isn't a subscriber is closed 14 s into a shutdown, or when the last subscriber is
   done if that's later. It loses any replies that it hasn't received by then.
 - A connection is closed after a silence of a minute before its first command, ten minutes within a
@@ -72,6 +82,7 @@
 
 ## Other rules of kept subscriptions
 - A line counts as sent once the broker has begun to write it, on any connection.
+- A `drop` from a connection that another has replaced changes nothing.
 - A `got` never makes a connection skip lines that its `rejoin` asked for.
 - A second `unsubscribe` changes nothing. One that's followed by closing my sending side counts, but
   I'm away then, and may have to rejoin for the rest.

@@ -23,6 +23,7 @@ fn comes_before(a: Cursor, b: Cursor) -> Bool {
 pub type Backlog {
   cursors: Heap<Cursor> = Heap(),
   peak: Peak = Peak(),
+  blocks_by_source: List<Int> = [],
   pub readonly memory: Int = 0,  // A block counts in full until its last sample is taken.
 }
   claim @memory == @cursors.items().sum(cursor => 16 * cursor.block.samples.size + 128)
@@ -31,6 +32,10 @@ pub type Backlog {
 pub fn Backlog.new() -> Backlog { Backlog {} }
 
 pub fn Backlog.block_count(self) -> Size { @cursors.size }
+
+pub fn Backlog.has_samples_of(self, source: Source) -> Bool { @blocks_of(source) > 0 }
+
+fn Backlog.blocks_of(self, source: Source) -> Int { @blocks_by_source.get(source) else 0 }
 
 // How many times the backlog holds this reading.
 pub spec fn Backlog.copies_of(self, reading: Reading) -> Int {
@@ -46,6 +51,8 @@ pub fn Backlog.add(edit self, source: Source, take block: Frozen<Block>) {
 
   first = block.samples.first() else return
   @memory += block.memory()
+  @blocks_by_source.grow_to(source + 1, 0)
+  @blocks_by_source[source] += 1
   @cursors.push(Cursor { time: first.time, source, block, at: 0 }, comes_before)
 }
 
@@ -75,6 +82,7 @@ pub fn Backlog.pop(edit self) -> Reading {
     proof advancing_takes_one(before, @cursors.items(), replacement, reading)
   } else {
     @memory -= cursor.block.memory()
+    @blocks_by_source[cursor.source] -= 1
     @cursors.pop(comes_before)
     if @peak.should_shrink(@cursors.size) { @cursors.shrink_to_fit() }
     proof finishing_takes_one(before, @cursors.items(), reading)

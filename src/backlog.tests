@@ -17,3 +17,19 @@ test "readings come out by time, and then by station" (bursts: List<Burst>) {
 
   expect backlog.oldest_time() is none and backlog.memory == 0
 }
+
+test "a backlog has a station's samples until the last of them is taken" (bursts: List<Burst>) {
+  var backlog = Backlog(), held = [0; 6]
+  for burst in bursts {
+    values = List.filled(burst.count, i32(0))
+    block = Block.evenly_spaced(burst.start, burst.pause + 1, values) else panic("out of range")
+    backlog.add(burst.source, Frozen.of(block))
+    held[burst.source] += burst.count
+  }
+
+  loop {
+    for source, count in held { expect backlog.has_samples_of(source) == (count > 0) }
+    if backlog.oldest_time() is none { break }
+    held[backlog.pop().source] -= 1
+  }
+}

@@ -3,23 +3,25 @@
 import ./backlog { Backlog, Reading, Source }
 import ./clocks { Clocks }
 import ./patience { Patience }
-import ./promises { Promises }
+import ./promises { Promise, Promises, Standing }
 import ./samples { Block, Time }
 
 // `late` is the late feed, and the rest is the main feed. From a station's `gap` up to its
-// `resume`, the main feed moved on without that station's promise.
+// `resume`, the main feed moved on without that station's promise. `dropped` is the last item that
+// names a station.
 pub type Item =
   | sample(Reading)
   | gap(source: Source, time: Time)
   | resume(source: Source, time: Time)
   | late(Reading)
+  | dropped(source: Source)
 
 // The item's timestamp, if it's in the main feed.
 spec fn Item.main_time(self) -> Time? {
   match self {
     :sample(reading) => reading.sample.time
     :gap(_, time) | :resume(_, time) => time
-    :late(_) => none
+    :late(_) | :dropped(_) => none
   }
 }
 
@@ -31,12 +33,13 @@ pub type Feed {
   backlog: Backlog = Backlog(),
   promises: Promises,
   patience: Patience,
-  max_memory: Int,     // While the backlog is larger than this, its oldest samples stop waiting.
+  max_memory: Int,  // While the backlog is larger than this, its oldest samples stop waiting.
   position: Time = 0,  // The latest timestamp in the main feed.
+  finished: Deque<Source> = Deque(),  // The leaving stations that have no samples left.
 }
-  // The feed is never past a station's promise without a gap that's open for that station.
+  // The feed is never past a station's promise without an open gap or a `dropped` for it.
   claim every source, promised in @promises.times {
-    promised >= @position or @promises.is_in_gap(source)
+    promised >= @position or @promises.is_in_gap(source) or @has_sent_dropped(source)
   }
 
   // Only `next` moves the feed or changes its gaps, and only it and `add_block` change its backlog.
@@ -64,9 +67,18 @@ pub type Feed {
     }
   }
 
-// Whether all the stations have promised that nothing is coming at this time or before it.
+// Whether all the stations that weren't dropped have promised that nothing is coming at this time
+// or before it.
 spec fn Feed.is_promised(self, time: Time) -> Bool {
-  every promised in @promises.times { promised > time }
+  every source, promised in @promises.times { promised > time or @is_dropped(source) }
+}
+
+fn Feed.is_dropped(self, source: Source) -> Bool {
+  @promises.standings.get(source) is some(standing) and standing.is_dropped
+}
+
+spec fn Feed.has_sent_dropped(self, source: Source) -> Bool {
+  @promises.standings.get(source) == :gone
 }
 
 // How many times this reading is waiting to be sent.
@@ -94,6 +106,7 @@ pub fn Feed.new(station_count: Size, patience: Duration, max_memory: Int) -> Fee
 }
 
 pub fn Feed.add_block(edit self, source: Source, take block: Frozen<Block>, arrived: Clocks) {
+  require not @is_dropped(source)
   claim every reading: Reading {
     @backlog.copies_of(reading)
       == (old self).backlog.copies_of(reading)
@@ -112,6 +125,16 @@ pub fn Feed.add_promise(edit self, source: Source, time: Time) {
     == (old @promises.times).with_item_at(source, max((old @promises.times)[source], time))
 
   @promises.raise(source, time)
+}
+
+// Stops waiting for a station. Its samples that are here already are still owed, and they keep
+// their turn, since sending them sooner would make the other stations' late.
+pub fn Feed.drop_station(edit self, source: Source) {
+  require not @is_dropped(source)
+
+  is_in_gap = @promises.standings[source].is_in_gap
+  @promises.set_standing(source, if is_in_gap { :leaving_in_gap } else { :leaving })
+  if not @backlog.has_samples_of(source) { @finished.push_back(source) }
 }
 
 // Tells the feed the time, so that it stops waiting for the samples that are due.
@@ -196,44 +219,72 @@ pub fn Feed.next(edit self) -> Item? {
   claim every source: Source {
     @promises.is_in_gap(source) == match result {
       some(:gap(marked, _)) if marked == source => true
-      some(:resume(marked, _)) if marked == source => false
+      some(:resume(marked, _) | :dropped(marked)) if marked == source => false
       else => (old self).promises.is_in_gap(source)
     }
   }
 
   claim if result is some(:gap(source, time)) { @promises.times.get(source) == time }
 
-  // A station isn't given up on early, which would send its next samples to the late feed.
-  claim if result is some(:gap(_, time)) { (old self).may_give_up_on(time) }
+  // A station isn't given up on early, which would send its next samples to the late feed. The gap
+  // of one that was dropped doesn't take the feed past any other's promise.
+  claim if result is some(:gap(source, time)) {
+    (old self).may_give_up_on(time) or (@is_dropped(source) and @is_promised(time))
+  }
 
-  // When a sample is sent, the stations in a gap are just those that haven't promised past it.
+  // When a sample is sent, the stations in a gap are just those that haven't promised past it. But
+  // one that was dropped never resumes.
   claim if result is some(:sample(reading)) {
     every source, promised in @promises.times {
-      @promises.is_in_gap(source) == (promised <= reading.sample.time)
+      if promised <= reading.sample.time {
+        @promises.is_in_gap(source) or @has_sent_dropped(source)
+      } else {
+        not @promises.is_in_gap(source) or @is_dropped(source)
+      }
     }
+  }
+
+  if @finished.pop_front() is some(source) {
+    @promises.set_standing(source, :gone)
+    return :dropped(source)
   }
 
   // Stragglers go first, so that they've all been sent by the time that their gap is closed.
   oldest = @backlog.oldest_time()
-  if oldest is some(time) and time < @position { return :late(@backlog.pop()) }
+  if oldest is some(time) and time < @position { return :late(@take_oldest()) }
 
   in_gap = @promises.furthest_in_gap()
   if in_gap is some(promise) and promise.time > @position {
-    @promises.set_in_gap(promise.source, false)
+    @promises.set_standing(promise.source, :awaited)
     return :resume(promise.source, @position)
   }
 
+  // A station that's still in a gap is behind the feed, so it hasn't promised this sample either.
   time = try oldest
-  is_out_of_patience = @is_out_of_patience_for(time)
-  if @promises.slowest_awaited() is some(promise) and promise.time <= time {
-    if not is_out_of_patience { return none }
-    @promises.set_in_gap(promise.source, true)
+  awaited = @promises.slowest_awaited()
+  is_unpromised = in_gap is not none or (awaited is some(promise) and promise.time <= time)
+  if is_unpromised and not @is_out_of_patience_for(time) { return none }
+
+  if earlier(awaited, @promises.slowest_leaving()) is some(promise) and promise.time <= time {
+    standing: Standing = if @is_dropped(promise.source) { :leaving_in_gap } else { :in_gap }
+    @promises.set_standing(promise.source, standing)
     @position = promise.time
     return :gap(promise.source, promise.time)
   }
 
-  // A station that's still in a gap is behind the feed, so it hasn't promised this sample either.
-  if in_gap is not none and not is_out_of_patience { return none }
   @position = time
-  :sample(@backlog.pop())
+  :sample(@take_oldest())
+}
+
+fn earlier(a: Promise?, b: Promise?) -> Promise? {
+  if a is some(first) and b is some(second) and second.time < first.time { b } else { a else b }
+}
+
+fn Feed.take_oldest(edit self) -> Reading {
+  reading = @backlog.pop()
+  if @is_dropped(reading.source) and not @backlog.has_samples_of(reading.source) {
+    @finished.push_back(reading.source)
+  }
+
+  reading
 }

@@ -32,6 +32,7 @@ fn Feed.drain(edit self, now: Duration = 0s) -> Text {
       :gap(source, time) => "gap {name_of(source)}{time}"
       :resume(source, time) => "resume {name_of(source)}{time}"
       :late(reading) => "late {name_of(reading.source)}{reading.sample.time}"
+      :dropped(source) => "dropped {name_of(source)}"
     })
   }
 
@@ -120,6 +121,63 @@ test "a full backlog ends the wait for its oldest samples, and only until the re
   expect feed.drain() == "gap B0, A10, A11"
 }
 
+test "a drop releases what waited only for that station, after saying so" {
+  var feed = Feed(4, 5s, plenty)
+  feed.add(0, 10, 10, 3)
+  feed.add_promise(0, 100)
+  feed.add_promise(1, 15)
+  for source in [3, 2] { feed.drop_station(source) }
+  expect feed.drain() == "dropped D, dropped C, A10"
+  feed.drop_station(1)
+  expect feed.drain() == "dropped B, A20, A30"
+}
+
+test "a station that's dropped in a gap sends its stragglers, and doesn't resume" {
+  var feed = Feed(2, 5s, plenty)
+  feed.add(0, 10, 10, 2)
+  feed.add_promise(0, 100)
+  expect feed.drain(5s) == "gap B0, A10, A20"
+  feed.add(1, 15, 10, 2, 6s)
+  feed.add(0, 30, 1, 1, 6s)
+  feed.drop_station(1)
+  expect feed.drain(6s) == "late B15, B25, dropped B, A30"
+}
+
+test "a dropped station's samples keep their turn, and `dropped` follows the last of them" {
+  var feed = Feed(2, 5s, plenty)
+  feed.add(1, 10, 10, 2)
+  feed.add_promise(1, 21)
+  feed.drop_station(1)
+  expect feed.drain() == ""
+  feed.add(0, 5, 10, 3)
+  feed.add_promise(0, 100)
+  expect feed.drain() == "A5, B10, A15, B20, dropped B, A25"
+}
+
+test "a feed that passes a dropped station's promise before `dropped` marks a gap, but doesn't wait" {
+  var feed = Feed(2, 5s, plenty)
+  feed.add(1, 10, 10, 2)
+  feed.add_promise(1, 12)
+  feed.add(0, 15, 10, 2)
+  feed.add_promise(0, 100)
+  expect feed.drain() == "B10"
+  feed.drop_station(1)
+  expect feed.drain() == "gap B12, A15, B20, dropped B, A25"
+}
+
+test "a dropped station's gap doesn't make another station's samples late" {
+  var feed = Feed(2, 5s, plenty)
+  feed.add(1, 10, 1, 1)
+  feed.add_promise(1, 50)
+  expect feed.drain(5s) == "gap A0, B10"
+  feed.add(1, 60, 1, 1, 6s)
+  feed.drop_station(1)
+  expect feed.drain(6s) == ""
+  feed.add(0, 20, 1, 1, 7s)
+  feed.add_promise(0, 100)
+  expect feed.drain(7s) == "resume A10, A20, gap B50, B60, dropped B"
+}
+
 // A judge that watches what goes into a feed and what comes out. It's written from the rules in
 // NOTES.md, with plain lists, and calls nothing of the feed's.
 data Owed { source: Int, time: Int, due_second: Int, kept_promise: Bool }
@@ -132,9 +190,13 @@ type Judge {
   overdue_times: List<Int> = [],
   gaps: List<Gap> = [],
   latest: Int = 0,
+  dropped: Set<Int> = Set(),
+  gone: Set<Int> = Set(),  // Their `dropped` has been sent.
 }
 
-fn Judge.is_promised(self, time: Int) -> Bool { @promised.all(promise => promise > time) }
+fn Judge.is_promised(self, time: Int) -> Bool {
+  [0, 1, 2].all(source => @promised[source] > time or @dropped.has(source))
+}
 
 fn Judge.is_overdue(self, time: Int) -> Bool { @overdue_times.any(overdue => overdue >= time) }
 
@@ -147,6 +209,8 @@ fn Judge.note_what_is_due(edit self) {
     if owed.due_second <= @second { @overdue_times.push(owed.time) }
   }
 }
+
+fn Judge.owes(self, source: Int) -> Bool { @owed.any(owed => owed.source == source) }
 
 fn Judge.deliver(edit self, reading: Reading) -> Owed {
   index =
@@ -167,6 +231,7 @@ fn Judge.check(edit self, item: Item) {
       @move_to(time)
       expect @is_promised(time) or @is_overdue(time)
       for source, promise in @promised {
+        if @gone.has(source) or (@dropped.has(source) and promise > time) { continue }
         expect (promise <= time) == (@open_gap(source) is not none)
       }
     }
@@ -178,15 +243,17 @@ fn Judge.check(edit self, item: Item) {
     }
     :gap(source, time) => {
       @move_to(time)
-      expect @open_gap(source) is none and time == @promised[source] and @is_overdue(time)
+      expect @open_gap(source) is none and time == @promised[source] and not @gone.has(source)
+      expect @is_overdue(time) or (@dropped.has(source) and @is_promised(time))
       @gaps.push(Gap { source, from: time })
     }
     :resume(source, time) => {
       @move_to(time)
-      expect @promised[source] > time
+      expect @promised[source] > time and not @dropped.has(source)
       index = @open_gap(source) else panic("no gap is open")
       @gaps[index].to = time
     }
+    :dropped(source) => expect @dropped.has(source) and not @owes(source) and @gone.add(source)
   }
 }
 
@@ -194,6 +261,7 @@ fn Judge.check_all(edit self, edit feed: Feed) {
   @note_what_is_due()
   feed.advance_clock(at(1s * @second))
   while feed.next() is some(item) { @check(item) }
+  expect @dropped.all(source => @gone.has(source) or @owes(source))
   for owed in @owed {
     expect owed.time >= @latest and not @is_promised(owed.time) and not @is_overdue(owed.time)
     expect feed.next_deadline() is some(deadline) and deadline <= at(1s * owed.due_second)
@@ -210,13 +278,28 @@ type Lead = Int where -6 <= it <= 3
 type Step =
   | publish(source: Few, start: Early, pause: Few, count: Count, lead: Lead)
   | promise(source: Few, time: Early)
+  | drop(source: Few)
   | sleep(seconds: Few)
   | send
 
 test "a feed keeps every rule, whatever its stations do" (patience: Few, steps: List<Step>) {
+  check_history(patience, steps.filter(step => step is not :drop(_)))
+}
+
+test "a feed keeps every rule, whenever its stations are dropped" (
+  patience: Few,
+  steps: List<Step>,
+) {
+  check_history(patience, steps)
+}
+
+fn check_history(patience: Few, steps: [Step]) {
   var feed = Feed(3, 1s * patience, plenty), judge = Judge {}
   for step in steps {
     match step {
+      // The hub passes on nothing more of a station that was dropped.
+      :publish(source, _, _, _, _) | :promise(source, _) | :drop(source)
+        if judge.dropped.has(source) => {}
       :publish(source, start, pause, count, lead) => {
         clock = start - lead
         feed.add(
@@ -237,6 +320,10 @@ test "a feed keeps every rule, whatever its stations do" (patience: Few, steps: 
       :promise(source, time) => {
         feed.add_promise(source, time * second)
         judge.promised[source] = max(judge.promised[source], time * second)
+      }
+      :drop(source) => {
+        feed.drop_station(source)
+        _ = judge.dropped.add(source)
       }
       :sleep(seconds) => judge.second += seconds
       :send => judge.check_all(edit feed)

@@ -9,7 +9,7 @@ import ./samples { Sample, Time }
 pub const line_memory = 16
 pub const page_size = 1024
 
-type Kind = sample | gap | resume | late
+type Kind = sample | gap | resume | late | dropped
 
 // An Item, packed into the memory that its sample took in a block.
 pub type Line { time: Time, value: i32, source: u16, kind: Kind }
@@ -22,6 +22,7 @@ pub fn Line.new(item: Item) -> Line {
     :late(Reading { source, sample }) => pack(:late, source, sample.time, sample.value)
     :gap(source, time) => pack(:gap, source, time, 0)
     :resume(source, time) => pack(:resume, source, time, 0)
+    :dropped(source) => pack(:dropped, source, 0, 0)
   }
 }
 
@@ -36,6 +37,7 @@ pub fn Line.item(self) -> Item {
     :late => :late(reading)
     :gap => :gap(@source, @time)
     :resume => :resume(@source, @time)
+    :dropped => :dropped(@source)
   }
 }
 

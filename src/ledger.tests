@@ -8,7 +8,8 @@ fn Ledger.take_times(edit self) -> List<Time> { @take_lines().map(line => line.t
 test "a line keeps all of its item" {
   sample = Sample { time: 9_000_000_000_000_000_000, value: -2147483648 }
   reading = Reading { source: 4_999, sample }
-  item: Item = each(:sample(reading), :late(reading), :gap(4_999, 7), :resume(0, 0))
+  item: Item =
+    each(:sample(reading), :late(reading), :gap(4_999, 7), :resume(0, 0), :dropped(4_999))
   expect Line(item).item() == item
 }
 

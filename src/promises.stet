@@ -1,27 +1,45 @@
-// How far each of one subscriber's stations has promised, and which of them are in a gap.
+// How far each of one subscriber's stations has promised, and which are in a gap or were dropped.
 import sorted { SortedMap }
 import ./backlog { Source }
 import ./samples { Time }
 
 pub data Promise { time: Time, source: Source }
 
-// Each station is in one of the two maps, which order it by its promise.
+// A station that's dropped is leaving until its `dropped` line has been sent.
+pub table Standing | is_in_gap: Bool | is_dropped: Bool {
+  awaited          | false           | false
+  in_gap           | true            | false
+  leaving          | false           | true
+  leaving_in_gap   | true            | true
+  gone             | false           | true
+}
+
+// Each map has the stations of one standing, in the order of their promises.
 pub type Promises {
   pub readonly times: List<Time>,
-  awaited: SortedMap<(Time, Source), ()>,
-  in_gap: SortedMap<(Time, Source), ()>,
+  pub readonly standings: List<Standing> = [],
+  awaited: SortedMap<(Time, Source), ()> = SortedMap.new(),
+  in_gap: SortedMap<(Time, Source), ()> = SortedMap.new(),
+  leaving: SortedMap<(Time, Source), ()> = SortedMap.new(),
 }
-  claim @awaited.is_valid() and @in_gap.is_valid()
-  claim every source, time in @times { @awaited.has((time, source)) != @in_gap.has((time, source)) }
+  claim @standings.size == @times.size
+  claim @awaited.is_valid() and @in_gap.is_valid() and @leaving.is_valid()
+  claim every source, time in @times {
+    @awaited.has((time, source)) == (@standings.get(source) == :awaited)
+      and @in_gap.has((time, source)) == (@standings.get(source) == :in_gap)
+      and @leaving.has((time, source)) == (@standings.get(source) == :leaving)
+  }
+
   claim every entry in @awaited.entries() { @times.get(entry.key.1) == entry.key.0 }
   claim every entry in @in_gap.entries() { @times.get(entry.key.1) == entry.key.0 }
+  claim every entry in @leaving.entries() { @times.get(entry.key.1) == entry.key.0 }
 
 // No station has promised anything yet.
 pub fn Promises.new(station_count: Size) -> Promises {
   claim result.times.size == station_count and every time in result.times { time == 0 }
-  claim every source: Source { not result.is_in_gap(source) }
+  claim every standing in result.standings { standing is :awaited }
 
-  var promises = Promises { times: [], awaited: SortedMap.new(), in_gap: SortedMap.new() }
+  var promises = Promises { times: [] }
   for _ in 0..station_count { promises.add_station() }
 
   promises
@@ -30,64 +48,84 @@ pub fn Promises.new(station_count: Size) -> Promises {
 fn Promises.add_station(edit self) {
   _ = @awaited.put((0, @times.size), ())
   @times.push(0)
+  @standings.push(:awaited)
 }
 
 pub spec fn Promises.is_in_gap(self, source: Source) -> Bool {
-  source < @times.size and @in_gap.has((@times[source], source))
+  source < @standings.size and @standings[source].is_in_gap
 }
 
 pub fn Promises.raise(edit self, source: Source, time: Time) {
   require source < @times.size
   claim @times == (old @times).with_item_at(source, max((old @times)[source], time))
-  claim every other: Source { @is_in_gap(other) == (old self).is_in_gap(other) }
+  claim @standings == old @standings
 
-  if time <= @times[source] { return }
-  key = (@times[source], source)
-  edit order = if @in_gap.has(key) { @in_gap } else { @awaited }
-  _ = order.remove(key)
-  _ = order.put((time, source), ())
-  @times[source] = time
+  if time > @times[source] { @place(source, time, @standings[source]) }
 }
 
-pub fn Promises.set_in_gap(edit self, source: Source, is_in_gap: Bool) {
+pub fn Promises.set_standing(edit self, source: Source, standing: Standing) {
   require source < @times.size
-  claim @times == old @times
-  claim every other: Source {
-    @is_in_gap(other) == if other == source { is_in_gap } else { (old self).is_in_gap(other) }
-  }
+  claim @times == old @times and @standings == (old @standings).with_item_at(source, standing)
 
-  key = (@times[source], source)
-  if is_in_gap {
-    _ = @awaited.remove(key)
-    _ = @in_gap.put(key, ())
-  } else {
-    _ = @in_gap.remove(key)
-    _ = @awaited.put(key, ())
-  }
+  @place(source, @times[source], standing)
 }
 
-// The earliest promise among the stations that aren't in a gap.
-pub fn Promises.slowest_awaited(self) -> Promise? {
-  claim if result is some(slowest) {
-    @times.get(slowest.source) == slowest.time and not @is_in_gap(slowest.source)
+fn Promises.place(edit self, source: Source, time: Time, standing: Standing) {
+  require source < @times.size
+  claim @times == (old @times).with_item_at(source, time)
+  claim @standings == (old @standings).with_item_at(source, standing)
+
+  before = (@times[source], source)
+  match @standings[source] {
+    :awaited => _ = @awaited.remove(before)
+    :in_gap => _ = @in_gap.remove(before)
+    :leaving => _ = @leaving.remove(before)
+    :leaving_in_gap | :gone => {}
   }
 
-  claim every source, time in @times {
-    @is_in_gap(source) or (result is some(slowest) and slowest.time <= time)
+  match standing {
+    :awaited => _ = @awaited.put((time, source), ())
+    :in_gap => _ = @in_gap.put((time, source), ())
+    :leaving => _ = @leaving.put((time, source), ())
+    :leaving_in_gap | :gone => {}
   }
+
+  @times[source] = time
+  @standings[source] = standing
+}
+
+// Whether it's the earliest promise among the stations of that standing, or there are none.
+spec fn Promises.is_slowest(self, found: Promise?, standing: Standing) -> Bool {
+  (if found is some(slowest) {
+    @times.get(slowest.source) == slowest.time and @standings.get(slowest.source) == standing
+  })
+    and every source, time in @times {
+      if @standings.get(source) == standing { found is some(slowest) and slowest.time <= time }
+    }
+}
+
+pub fn Promises.slowest_awaited(self) -> Promise? {
+  claim @is_slowest(result, :awaited)
 
   (time, source) = try @awaited.first()?.key
   Promise { time, source }
 }
 
-// The latest promise among the stations that are in a gap.
+pub fn Promises.slowest_leaving(self) -> Promise? {
+  claim @is_slowest(result, :leaving)
+
+  (time, source) = try @leaving.first()?.key
+  Promise { time, source }
+}
+
+// The latest promise among the stations that are in a gap, and may yet resume.
 pub fn Promises.furthest_in_gap(self) -> Promise? {
   claim if result is some(furthest) {
-    @times.get(furthest.source) == furthest.time and @is_in_gap(furthest.source)
+    @times.get(furthest.source) == furthest.time and @standings.get(furthest.source) == :in_gap
   }
 
   claim every source, time in @times {
-    if @is_in_gap(source) { result is some(furthest) and furthest.time >= time }
+    if @standings[source] is :in_gap { result is some(furthest) and furthest.time >= time }
   }
 
   (time, source) = try @in_gap.last()?.key

@@ -188,5 +188,6 @@ pub fn add_line(edit lines: Text, item: Item, stations: [Text]) {
     }
     :gap(source, time) => lines.add("gap {time} {stations[source]}\n")
     :resume(source, time) => lines.add("resume {time} {stations[source]}\n")
+    :dropped(source) => lines.add("dropped {stations[source]}\n")
   }
 }

@@ -20,6 +20,7 @@ pub shared port Hub = State {
   publish,
   promise,
   subscribe,
+  drop_station,
   stop_news,
   unsubscribe,
   has_left,
@@ -40,23 +41,25 @@ pub shared port Hub = State {
   should_pause,
 }
 
+// A drop comes through the inbox too, so it's played in its turn, after all of its station's news.
 pub type News =
   | block(block: Frozen<Block>, arrived: Clocks)
   | promise(time: Time, arrived: MonotonicTime)
+  | drop(arrived: MonotonicTime)
 
 pub data Event { source: Source, news: News }
 
 pub fn News.memory(self) -> Size {
   match self {
     :block(block, _) => block.memory()
-    :promise(_, _) => promise_memory
+    :promise(_, _) | :drop(_) => promise_memory
   }
 }
 
 pub fn News.arrived(self) -> MonotonicTime {
   match self {
     :block(_, clocks) => clocks.monotonic
-    :promise(_, arrived) => arrived
+    :promise(_, arrived) | :drop(arrived) => arrived
   }
 }
 
@@ -71,6 +74,7 @@ type Subscriber {
   inbox_memory_by_source: Map<Source, Size> = Map(),
   backlog_memory: Size = 0,  // What its own task holds, as that last reported.
   backlog_size: Size = 0,    // The same, in blocks.
+  has_left: Bool = false,    // It takes no more news. Dropping every station isn't leaving.
   is_cut_off: Bool = false,  // Once it has missed one event it gets no more, so it has no holes.
   is_dropped: Bool = false,  // Its connection is being reset, to free its memory.
   is_writing: Bool = false,  // It's waiting for its own socket, and not for the processor.
@@ -192,6 +196,7 @@ pub type State {
     promise,
     announce,
     take_news,
+    drop_station,
     stop_news,
     unsubscribe,
     subscriber,
@@ -408,19 +413,32 @@ spec fn State.are_promises_of(self, names: [Text], events: [Event]) -> Bool {
     }
 }
 
+// The subscriber is told no more of this station. Its drop goes in the inbox however full that is,
+// since there's at most one for each station.
+pub fn State.drop_station(edit self, id: Int, name: Str) {
+  edit subscriber = @subscriber(id)
+  if subscriber.is_cut_off { return }  // A `dropped` line would hide the samples that it missed.
+  source = subscriber.sources.swap_remove(name) else return
+  if subscriber.inbox_memory > Size.largest() - promise_memory { panic("the inbox is in memory") }
+  subscriber.add_to_inbox(Event { source, news: :drop(Clock.monotonic()) })
+  news_for(id).wake_all()
+}
+
 // The subscriber keeps what's in its inbox, and gets no more.
 pub fn State.stop_news(edit self, id: Int) {
   claim @has_left_others_alone(old self, id)
   claim (old @subscribers).get(id) is some(before)
     and @subscribers.get(id) is some(after)
     and after.sources.is_empty()
-    and identical(after, Subscriber { ..before, sources: after.sources })
+    and identical(after, Subscriber { ..before, sources: after.sources, has_left: true })
 
-  @subscriber(id).sources = Map()
+  edit subscriber = @subscriber(id)
+  subscriber.sources = Map()
+  subscriber.has_left = true
   news_for(id).wake_all()
 }
 
-pub fn State.has_left(self, id: Int) -> Bool { @subscriber(id).sources.is_empty() }
+pub fn State.has_left(self, id: Int) -> Bool { @subscriber(id).has_left }
 
 pub fn State.unsubscribe(edit self, id: Int) {
   claim not @subscribers.has(id) and @has_left_others_alone(old self, id)

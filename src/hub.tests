@@ -73,6 +73,37 @@ test "a subscriber that has left keeps its inbox, and is neither told more nor c
   expect Hub.take_news(membership.id).size == 1
 }
 
+test "a drop is the last news of its station, and only for the subscriber that sent it" {
+  (mine, other) = (Hub.subscribe(["A", "B"]), Hub.subscribe(["A", "B"]))
+  expect Hub.publish("B", block_at(0)) == 10
+  for name in ["X", "B", "B", "A"] { Hub.drop_station(mine.id, name) }
+  expect Hub.publish("B", block_at(10)) == 10 and Hub.promise("A", 5) == 5
+  expect Hub.take_news(mine.id).map(event => (event.source, event.news is :drop(_)))
+    == [(1, false), (1, true), (0, true)]
+  expect Hub.take_news(other.id).map(event => (event.source, event.news is :drop(_)))
+    == [(1, false), (1, false), (0, false)]
+  expect not Hub.has_left(mine.id)
+}
+
+test "a drop never cuts a subscriber off, and nor does the station that it dropped" {
+  names = List.filled_by(20, i => "{i}")
+  membership = Hub.subscribe(names)
+  for i in 0..3 { expect Hub.publish("0", block_at(i * 10)) == 10 }
+  expect Hub.should_pause("0", block_memory)
+  for name in names { Hub.drop_station(membership.id, name) }
+  expect not Hub.should_pause("0", block_memory) and Hub.publish("0", block_at(30)) == 10
+  expect not Hub.is_cut_off(membership.id) and Hub.take_news(membership.id).size == 23
+}
+
+test "a drop changes nothing for a subscriber that has left or been cut off" {
+  membership = Hub.subscribe(["A"])
+  if each(false, true) { Hub.stop_news(membership.id) }
+  for i in 0..4 { expect Hub.publish("A", block_at(i * 10)) == 10 }
+  _ = Hub.take_news(membership.id)
+  Hub.drop_station(membership.id, "A")
+  expect Hub.take_news(membership.id).is_empty()
+}
+
 test "news says when it arrived" {
   membership = Hub.subscribe(["A"])
   began = Clock.monotonic()

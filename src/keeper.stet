@@ -139,6 +139,7 @@ fn Keeper.catch_up(edit self) -> Bool {
         @feed.add_block(event.source, block, arrived)
       }
       :promise(time, _) => @feed.add_promise(event.source, time)
+      :drop(_) => @feed.drop_station(event.source)
     }
   }
 

@@ -34,7 +34,13 @@ fn take_items(link: Link) -> List<Item> {
 
 type Station = a | b
 type Small = Int where 1 <= it <= 12
-type Step = block(Station, start: Small, count: Small) | promise(Station, Small) | wait(Small)
+
+type Step =
+  | block(Station, start: Small, count: Small)
+  | promise(Station, Small)
+  | drop(Station)
+  | wait(Small)
+
 type Steps = List<Step> where it.size <= 16
 
 // The first block has more lines than a keeper makes ahead, so all the rest waits to be played.
@@ -49,6 +55,10 @@ test "a feed that nobody is taking comes out the same as one that's read all alo
       match step {
         :block(station, start, count) => publish(station.name, base + start, count)
         :promise(station, time) => promise(station.name, base + 2 * time)
+        :drop(station) => {
+          for link in [reading.link, away.link] { Hub.drop_station(link.id, station.name) }
+          _ = tasks.sleep(10ms)
+        }
         :wait(tens) => _ = tasks.sleep(10ms * tens)
       }
     }

@@ -125,6 +125,7 @@ fn catch_up(edit feed: Feed, id: Int) {
     match event.news {
       :block(block, arrived) => feed.add_block(event.source, block, arrived)
       :promise(time, _) => feed.add_promise(event.source, time)
+      :drop(_) => feed.drop_station(event.source)
     }
   }
 

@@ -14,6 +14,9 @@ pub type Command =
   | keep(keep: Duration, patience: Duration, stations: List<Text>)
   | rejoin(key: Text, count: Int)
 
+// What a plain subscriber may send.
+pub type PlainRequest = drop(station: Text) | unsubscribe
+
 // What the subscriber of a kept subscription may send.
 pub type Request = got(count: Int) | unsubscribe
 
@@ -44,6 +47,16 @@ pub fn parse(line: [u8]) -> Command fails BadLine {
     ["rejoin", key, count] => :rejoin(key, parse_count(count))
     ["rejoin", ..] => fail BadLine { problem: "expected: rejoin KEY N" }
     else => fail BadLine { problem: "unknown command" }
+  }
+}
+
+pub fn parse_plain_request(line: [u8]) -> PlainRequest fails BadLine {
+  text = line.utf8_lossy()
+  words = text.words().list()
+  match words {
+    ["drop", ..] => :drop(parse_dropped_name(words[1..]))
+    ["unsubscribe"] => :unsubscribe
+    else => fail BadLine { problem: "expected: unsubscribe" }
   }
 }
 
@@ -94,6 +107,11 @@ fn parse_names(words: [Str]) -> List<Text> fails BadLine {
   names = words.map(parse_name)
   if Set.of(names).size < names.size { fail BadLine { problem: "a station is listed twice" } }
   names
+}
+
+fn parse_dropped_name(words: [Str]) -> Text fails BadLine {
+  [station] = words else fail BadLine { problem: "expected: drop STATION" }
+  parse_name(station)
 }
 
 fn parse_name(word: Str) -> Text fails BadLine {

@@ -85,3 +85,10 @@ test "a kept subscriber may only confirm or unsubscribe" {
   line = each("", "got", "got -1", "got x", "got 1 2", "unsubscribe A", "rejoin K 0", "promise A 1")
   expect parse_request(line) fails BadLine { .. }
 }
+
+expect parse_plain_request(" drop\tIU.ANMO ") == :drop("IU.ANMO")
+
+test "a plain subscriber may only drop one station, or unsubscribe" {
+  line = each("", "drop", "drop B A", "drop B*", "drop {"n".repeat(33)}", "got 1", "unsubscribe A")
+  expect parse_plain_request(line) fails BadLine { .. }
+}

@@ -1040,3 +1040,124 @@ test "however often a subscriber rejoins, it gets the lines of one that stayed" 
     expect traveler.lines.join("\n") + "\n" == send("stayer", "unsubscribe\n")
   })
 }
+
+type Kind = plain
+
+// Starts a subscription of that kind, with these words after its own.
+fn Kind.join(self, connection: Str, words: Str) {
+  match self {
+    :plain => expect send(connection, "subscribe {words}\n") == "ok\n"
+  }
+}
+
+test "dropping a dead station releases what waited for it, and nothing more comes from it" {
+  kind = each(Kind.all)
+  with_broker(() => {
+    kind.join("reader", "600000 A DEAD")
+    _ = send("link", "block A 10 10 1 2 3\npromise A 40\n")
+    expect receive("reader") == ""
+    expect send("reader", "drop DEAD\n")
+      == "dropped DEAD\nsample 10 A 1\nsample 20 A 2\nsample 30 A 3\n"
+    expect send("link", "block DEAD 5 10 7 8\n") == "ok 2\n"
+    _ = send("link", "block A 40 10 4\npromise A 50\n")
+    expect receive("reader") == "sample 40 A 4\n"
+    expect send_last("reader", "unsubscribe\n") == "end unsubscribed\n"
+  })
+}
+
+test "a station that's dropped in a gap doesn't resume, and isn't waited for" {
+  kind = each(Kind.all)
+  with_broker(() => {
+    kind.join("reader", "1000 A B")
+    _ = send("link", "block A 100 10 1 2 3\npromise A 130\npromise B 105\n")
+    expect receive("reader") == "sample 100 A 1\n"
+    wait(1s)
+    expect receive("reader") == "gap 105 B\nsample 110 A 2\nsample 120 A 3\n"
+    expect send("reader", "drop B\n") == "dropped B\n"
+    _ = send("link", "promise B 125\nblock A 130 10 4\npromise A 140\n")
+    expect receive("reader") == "sample 130 A 4\n"
+  })
+}
+
+test "a drop keeps the order of the other stations, and changes nothing for another subscriber" {
+  kind = each(Kind.all)
+  with_broker(() => {
+    for reader in ["first", "second"] { kind.join(reader, "600000 C B A") }
+    expect send("first", "drop B\n") == "dropped B\n"
+    _ = send("link", "block A 10 10 1\nblock B 10 10 2\nblock C 10 10 3\n")
+    _ = send("link", "promise A 20\npromise C 20\n")
+    expect receive("first") == "sample 10 C 3\nsample 10 A 1\n"
+    expect receive("second") == ""
+    _ = send("link", "promise B 20\n")
+    expect receive("second") == "sample 10 C 3\nsample 10 B 2\nsample 10 A 1\n"
+    expect receive("first") == ""
+  })
+}
+
+test "only a station that I still have is dropped, and the last one doesn't end my subscription" {
+  kind = each(Kind.all)
+  with_broker(() => {
+    kind.join("reader", "600000 A B")
+    expect send("reader", "drop X\ndrop B\ndrop B\ndrop A\n") == "dropped B\ndropped A\n"
+    _ = send("link", "block A 10 10 1\npromise A 20\n")
+    silence = write_bytes("reader", "", 2s)
+    expect silence.bytes().is_empty() and not silence.is_closed()
+    expect send_last("reader", "unsubscribe\n") == "end unsubscribed\n"
+  })
+}
+
+test "what a station sent before I dropped it still comes, and makes no other station late" {
+  kind = each(Kind.all)
+  with_broker(() => {
+    kind.join("reader", "600000 A B")
+    _ = send("link", "block B 10 10 7 8\npromise B 30\n")
+    expect send("reader", "drop B\n") == ""
+    _ = send("link", "block B 30 10 9\nblock A 5 10 1 2 3 4\npromise A 40\n")
+    expect receive("reader").lines() == [
+      "sample 5 A 1", "sample 10 B 7", "sample 15 A 2", "sample 20 B 8", "dropped B",
+      "sample 25 A 3", "sample 35 A 4",
+    ]
+  })
+}
+
+test "a drop counts before `unsubscribe`, and not after it" {
+  kind = each(Kind.all)
+  with_broker(() => {
+    kind.join("reader", "600000 A B C")
+    _ = send("link", "block B 10 10 7\npromise B 20\n")
+    expect send_last("reader", "drop B\ndrop C\nunsubscribe\ndrop A\n")
+      == "dropped C\ngap 0 A\nsample 10 B 7\ndropped B\nend unsubscribed\n"
+  })
+}
+
+test "a drop changes nothing once a stop has begun" {
+  kind = each(Kind.all)
+  with_process(broker => {
+    kind.join("reader", "600000 A B")
+    _ = send("link", "block A 10 10 1\npromise A 20\n")
+    broker.signal(:term)
+    wait(10ms)
+    expect write_bytes("reader", "drop B\n", 2s).bytes() == "gap 0 B\nsample 10 A 1\nend shutdown\n"
+    expect broker.wait_for_exit(5s) == 0
+  })
+}
+
+test "a bad drop ends a plain subscription, after all that it was waiting for" {
+  line = each("drop", "drop B A", "drop B*")
+  with_broker(() => {
+    _ = send("reader", "subscribe 600000 A B\n")
+    _ = send("link", "block A 10 10 1\npromise A 20\n")
+    reply = send_last("reader", "{line}\n")
+    expect reply.starts_with("gap 0 B\nsample 10 A 1\nerror ") and reply.count("\n") == 3
+  })
+}
+
+test "a drop may come in pieces" {
+  (kind, request) = (each(Kind.all), "drop AB\r\n")
+  cut = each(1..request.size)
+  with_broker(() => {
+    kind.join("reader", "600000 A AB C")
+    expect send("reader", "drop C\n{request[..cut]}") == "dropped C\n"
+    expect send("reader", request[cut..]) == "dropped AB\n"
+  })
+}

@@ -3,14 +3,19 @@
 import tasks
 import server/listener
 import ./backlog { Reading, Source }
-import ./commands { max_line_size }
+import ./commands { BadLine, max_line_size }
 import ./feed { Feed, Item }
 import ./hub { Event, Hub }
 import ./shutdown { Readers }
 
 const chunk_size = 64 << 10
 
-type Ending = unsubscribed | shutdown | sent_bad_line | fell_behind | failed(listener.EndReason)
+type Ending =
+  | unsubscribed
+  | shutdown
+  | sent_bad_line(problem: Text)
+  | fell_behind
+  | failed(listener.EndReason)
 
 pub fn serve(edit connection: listener.Connection, stations: [Text], patience: Duration) {
   membership = Hub.subscribe(stations)
@@ -76,11 +81,21 @@ fn wait(edit connection: listener.Connection, id: Int, timeout: Duration) -> End
   {
     woken_by = connection.wait_for_more_input_or(hub.news_for(id), timeout, () => Hub.has_news(id))
     if woken_by is not :input { return none }
-    line = try read_whole_line(edit connection)
-    if line.trim() == "unsubscribe" { :unsubscribed } else { :sent_bad_line }
-  } catch reason {
-    // One that has closed its sending side may still be reading.
-    if reason is :closed { :unsubscribed } else { :failed(reason) }
+    while read_whole_line(edit connection) is some(line) {
+      match commands.parse_plain_request(line) {
+        :drop(station) => if not listener.is_draining() { Hub.drop_station(id, station) }
+        :unsubscribe => return :unsubscribed
+      }
+    }
+
+    none
+  } catch problem {
+    match problem {
+      BadLine(bad) => :sent_bad_line(bad.problem)
+
+      // One that has closed its sending side may still be reading.
+      listener.EndReason(reason) => if reason is :closed { :unsubscribed } else { :failed(reason) }
+    }
   }
 }
 
@@ -95,7 +110,7 @@ fn send_last_line(edit connection: listener.Connection, id: Int, ending: Ending)
   line = match ending {
     :unsubscribed => "end unsubscribed\n"
     :shutdown => "end shutdown\n"
-    :sent_bad_line => "error expected: unsubscribe\n"
+    :sent_bad_line(problem) => "error {problem}\n"
     :fell_behind => "error fell too far behind\n"
     :failed(reason) => {
       connection.mark_idle()  // Otherwise the listener would reset it, and not give the reason.

@@ -18,7 +18,7 @@ pub type Command =
 pub type PlainRequest = drop(station: Text) | unsubscribe
 
 // What the subscriber of a kept subscription may send.
-pub type Request = got(count: Int) | unsubscribe
+pub type Request = got(count: Int) | drop(station: Text) | unsubscribe
 
 // `problem` is sent to the client, so it never quotes the line.
 pub data BadLine { problem: Text }
@@ -61,8 +61,10 @@ pub fn parse_plain_request(line: [u8]) -> PlainRequest fails BadLine {
 }
 
 pub fn parse_request(line: [u8]) -> Request fails BadLine {
-  match words_of(line) {
+  words = words_of(line)
+  match words {
     ["got", count] => :got(parse_count(count))
+    ["drop", ..] => :drop(parse_dropped_name(words[1..]))
     ["unsubscribe"] => :unsubscribe
     else => fail BadLine { problem: "expected: got N, or unsubscribe" }
   }

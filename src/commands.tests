@@ -81,9 +81,10 @@ test "a malformed keep or rejoin is rejected" {
   expect is_rejected(each("rejoin K", "rejoin K -1", "rejoin K x", "rejoin K 1 2", "got 1"))
 }
 
-test "a kept subscriber may only confirm or unsubscribe" {
+test "a kept subscriber may only confirm, drop one station or unsubscribe" {
   line = each("", "got", "got -1", "got x", "got 1 2", "unsubscribe A", "rejoin K 0", "promise A 1")
   expect parse_request(line) fails BadLine { .. }
+  expect parse_request(each("drop", "drop B A", "drop B*")) fails BadLine { .. }
 }
 
 expect parse_plain_request(" drop\tIU.ANMO ") == :drop("IU.ANMO")

@@ -18,6 +18,7 @@ pub shared port Kept = Register {
   is_connected,
   confirm,
   forget_sent_lines,
+  drop_station,
   unsubscribe,
   leave,
   has_output,
@@ -170,6 +171,10 @@ pub fn Register.confirm(edit self, link: Link, count: Int) -> Bool {
 // This is for a shutdown, when nobody can rejoin.
 pub fn Register.forget_sent_lines(edit self, link: Link) {
   if @is_latest(link) { _ = @confirm(link, @entry(link.id).ledger.sent) }
+}
+
+pub fn Register.drop_station(edit self, link: Link, name: Str) {
+  if @is_connected(link) { Hub.drop_station(link.id, name) }
 }
 
 pub fn Register.unsubscribe(edit self, link: Link) {

@@ -104,6 +104,7 @@ fn carry_out(request: Request, link: Link) {
     :got(count) => if not Kept.confirm(link, count) {
       fail BadLine { problem: "those lines haven't been sent" }
     }
+    :drop(station) => if not listener.is_draining() { Kept.drop_station(link, station) }
     :unsubscribe => Kept.unsubscribe(link)
   }
 }

@@ -1041,12 +1041,13 @@ test "however often a subscriber rejoins, it gets the lines of one that stayed" 
   })
 }
 
-type Kind = plain
+type Kind = plain | kept
 
 // Starts a subscription of that kind, with these words after its own.
 fn Kind.join(self, connection: Str, words: Str) {
   match self {
     :plain => expect send(connection, "subscribe {words}\n") == "ok\n"
+    :kept => _ = keep(connection, "60000 {words}")
   }
 }
 
@@ -1159,5 +1160,65 @@ test "a drop may come in pieces" {
     kind.join("reader", "600000 A AB C")
     expect send("reader", "drop C\n{request[..cut]}") == "dropped C\n"
     expect send("reader", request[cut..]) == "dropped AB\n"
+  })
+}
+
+test "`dropped` is a line of a kept feed, and the drop outlasts the connection" {
+  with_broker(() => {
+    key = keep("first", "60000 600000 A B")
+    _ = send("link", "block A 10 10 1 2\nblock B 15 10 7\npromise A 30\npromise B 16\n")
+    expect receive("first") == "sample 10 A 1\nsample 15 B 7\n"
+    expect send("first", "drop B\n") == "dropped B\nsample 20 A 2\n"
+    close("first")
+    _ = send("link", "block B 25 10 8\nblock A 30 10 3\npromise A 40\n")
+    expect send("second", "rejoin {key} 1\n")
+      == "ok\nsample 15 B 7\ndropped B\nsample 20 A 2\nsample 30 A 3\n"
+    expect send_last("second", "drop B\ngot 5\nunsubscribe\ndrop A\n") == "end unsubscribed\n"
+    expect send_last("third", "rejoin {key} 5\ndrop A\n") == "ok\nend unsubscribed\n"
+  })
+}
+
+test "a bad drop only makes a kept subscriber away, and drops nothing" {
+  line = each("drop", "drop B A", "drop B*")
+  with_broker(() => {
+    key = keep("first", "60000 600000 A B")
+    _ = send("link", "block A 10 10 1\npromise A 20\n")
+    reply = send_last("first", "{line}\n")
+    expect reply.starts_with("error ") and reply.count("\n") == 1
+    expect send("second", "rejoin {key} 0\n") == "ok\n"
+    _ = send("link", "promise B 20\n")
+    expect receive("second") == "sample 10 A 1\n"
+  })
+}
+
+test "a drop that releases a whole backlog doesn't end a kept subscription" {
+  with_broker(() => {
+    _ = keep("reader", "600000 600000 A DEAD")
+    publish_promised_blocks(0, 6)
+    var received = send("reader", "drop DEAD\n")
+    publish_promised_blocks(6, 8)
+    received += send_last("reader", "unsubscribe\n")
+    expect received == "dropped DEAD\n{samples_until(80_000)}end unsubscribed\n"
+  })
+}
+
+test "a block that races with a drop comes before `dropped` or not at all, and others get it" {
+  kind = each(Kind.all)
+  with_broker(() => {
+    for reader in ["reader", "other"] { kind.join(reader, "600000 A B") }
+    _ = send("link", "promise A 30\npromise B 30\n")
+    (first, _, _) = simulate(
+      only: [],
+      () => tasks.all(
+        () => send("reader", "drop B\n"),
+        () => send("b", "block B 10 10 7\n"),
+        () => send("a", "block A 10 10 1\n"),
+      ),
+    )
+
+    feed = first + receive("reader")
+    expect feed.replace("sample 10 A 1\n", "") is "dropped B\n" | "sample 10 B 7\ndropped B\n"
+    expect feed.count("sample 10 A 1\n") == 1
+    expect receive("other").lines().sorted() == ["sample 10 A 1", "sample 10 B 7"]
   })
 }

@@ -1222,3 +1222,22 @@ test "a block that races with a drop comes before `dropped` or not at all, and o
     expect receive("other").lines().sorted() == ["sample 10 A 1", "sample 10 B 7"]
   })
 }
+
+test "a drop counts while I'm still reading a backlog, so that station can't cut me off" {
+  request = each("subscribe", "keep 60000")
+  with_broker(() => {
+    reader = connect_and_send("{request} 600000 A B\n")
+    publish_promised_blocks(0, 6)
+    _ = send("link", "promise B 60000\n")
+    _ = Net.write(reader, "drop B\n")
+    var start = List<u8>()
+    while start.size < 200_000 { expect Net.read(reader, edit start, 10_000) is :ok(_) }
+    for index in 0..20 {
+      expect send("link", large_block(index).replace("A", "B")) == "ok 10000\n"
+    }
+
+    _ = Net.write(reader, "unsubscribe\n")
+    text = start.utf8_lossy() + read_steadily(reader, 100_000, 0s).text
+    expect text.cut('\n').1 == "{samples_until(60_000)}dropped B\nend unsubscribed\n"
+  })
+}

@@ -49,7 +49,9 @@ fn send_feed(edit connection: listener.Connection, id: Int, stations: [Text], pa
   catch_up(edit feed, id)
   if Hub.is_cut_off(id) { ending = :fell_behind }
   feed.stop_waiting()
-  send_ready_items(edit connection, edit feed, id, stations)
+  while send_chunk(edit connection, edit feed, id, stations) {
+    invariant feed.has_stopped_waiting()
+  }
 
   // The feed is empty, so the last line leaves nothing behind.
   prove every reading: Reading { feed.copies_of(reading) == 0 }
@@ -66,7 +68,7 @@ fn follow(
   while not listener.is_draining() {
     if Hub.is_cut_off(id) { return :fell_behind }
     catch_up(edit feed, id)
-    send_ready_items(edit connection, edit feed, id, stations)
+    if send_ready_items(edit connection, edit feed, id, stations) is some(ending) { return ending }
     until_due = if feed.next_deadline() is some(due) { due - Clock.monotonic() } else { forever }
     timeout = min(until_due, shutdown.check_interval)
     if wait(edit connection, id, timeout) is some(ending) { return ending }
@@ -155,29 +157,44 @@ pub spec fn carries(event: Event, reading: Reading) -> Bool {
     and block.samples.has(reading.sample)
 }
 
+// Returns how the subscription ends, if the subscriber has ended it meanwhile.
 fn send_ready_items(
   edit connection: listener.Connection,
   edit feed: Feed,
   id: Int,
   stations: [Text],
-) {
-  claim if succeeds and (old feed).has_stopped_waiting() {
+) -> Ending? {
+  var ending: Ending? = none
+  while send_chunk(edit connection, edit feed, id, stations) {
+    // This can take minutes, in which a station that was dropped mustn't fill the inbox.
+    if ending is none { ending = wait(edit connection, id, 0s) }
+  }
+
+  ending
+}
+
+// Returns false once it has sent all that's ready.
+fn send_chunk(
+  edit connection: listener.Connection,
+  edit feed: Feed,
+  id: Int,
+  stations: [Text],
+) -> Bool {
+  claim feed.has_stopped_waiting() == (old feed).has_stopped_waiting()
+  claim if succeeds and not result and feed.has_stopped_waiting() {
     every reading: Reading { feed.copies_of(reading) == 0 }
   }
 
   var lines = ""
-  while feed.next() is some(item) {
+  while lines.size < chunk_size and feed.next() is some(item) {
     add_line(edit lines, item, stations)
-    if lines.size >= chunk_size {
-      report_backlog(edit feed, id)
-      write(edit connection, id, lines)
-      lines.clear()
-      _ = tasks.sleep(0s)  // One promise can release millions of samples.
-    }
   }
 
   report_backlog(edit feed, id)
   if not lines.is_empty() { write(edit connection, id, lines) }
+  if lines.size < chunk_size { return false }
+  _ = tasks.sleep(0s)  // One promise can release millions of samples.
+  true
 }
 
 fn report_backlog(edit feed: Feed, id: Int) {

@@ -452,6 +452,7 @@ type Step =
   | block(station: Name, start: Early, step: Few, count: Few)
   | promise(station: Name, time: Early)
   | join(first: Name, second: Name, is_patient: Bool)
+  | drop(reader: Few, station: Name)
   | begin_leaving(reader: Few)
   | leave(reader: Few)
 
@@ -462,29 +463,43 @@ data Owed { time: Int, station: Name, value: Int }
 type Reader {
   connection: Text,
   stations: List<Name>,
+  dropped: List<Name> = [],         // Their `dropped` lines have yet to come.
   is_patient: Bool,                 // It waits for an hour, or else not at all.
   goodbye: Text = "unsubscribe\n",  // What it has yet to send, in order to leave.
   owed: List<Owed> = [],
   in_gap: Set<Text> = Set(),
   latest: Int = 0,
+  promised_at_drop: [Int; 3] = [0, 0, 0],
 }
 
 fn Reader.is_promised(self, time: Int, promises: [Int]) -> Bool {
   @stations.all(station => promises[Int(station)] > time)
 }
 
+fn Reader.is_owed(self, station: Name) -> Bool { @owed.any(owed => owed.station == station) }
+
 fn Reader.check(edit self, lines: [Str], promises: [Int], may_give_up: Bool) {
   for line in lines {
     words = line.words().list()
+    if words is ["dropped", name] {
+      index = @dropped.find_where(station => station.name == name) else panic("not due: {line}")
+      expect not @is_owed(@dropped.remove(index))
+      continue
+    }
+
     time = words[1].to_int() else panic("a bad line: {line}")
     station = Name.from_name(words[2]) else panic("a bad line: {line}")
-    expect @stations.has(station)
+    is_dropped = @dropped.has(station)
+    expect @stations.has(station) or is_dropped
     expect (words[0] == "late") == (time < @latest)
     @latest = max(@latest, time)
     match words {
+      ["gap", _, name] if is_dropped =>
+        expect @in_gap.add(name) and time == @promised_at_drop[Int(station)]
       ["gap", _, name] =>
         expect may_give_up and @in_gap.add(name) and time == promises[Int(station)]
-      ["resume", _, name] => expect @in_gap.swap_remove(name) and time < promises[Int(station)]
+      ["resume", _, name] =>
+        expect not is_dropped and @in_gap.swap_remove(name) and time < promises[Int(station)]
       ["sample" | "late", _, _, value] => {
         index = @owed.find(Owed { time, station, value: value.to_int() else panic("{line}") })
         @owed.remove(index else panic("this isn't owed: {line}"))
@@ -494,11 +509,23 @@ fn Reader.check(edit self, lines: [Str], promises: [Int], may_give_up: Bool) {
 
     if words[0] == "sample" {
       expect @stations.all(chosen => @in_gap.has(chosen.name) == (promises[Int(chosen)] <= time))
+      expect @dropped.all(gone => @in_gap.has(gone.name) or @promised_at_drop[Int(gone)] > time)
     }
   }
 
   // It's only kept waiting by its own stations.
   expect @owed.all(owed => not may_give_up and not @is_promised(owed.time, promises))
+  expect @dropped.all(station => @is_owed(station))
+}
+
+fn Reader.drop(edit self, station: Name, promises: [Int]) {
+  if @goodbye != "unsubscribe\n" { return }  // It's in the middle of a line.
+  if @stations.find(station) is some(index) {
+    @dropped.push(@stations.remove(index))
+    @promised_at_drop[Int(station)] = promises[Int(station)]
+  }
+
+  @check(send(@connection, "drop {station.name}\n").lines(), promises, not @is_patient)
 }
 
 fn Reader.leave(edit self, promises: [Int]) {
@@ -539,6 +566,9 @@ test "each subscriber gets what a plain model owes it, whoever comes and goes" (
           connection = "reader-{number}"
           expect send(connection, "subscribe {Int(is_patient) * 3_600_000} {names}\n") == "ok\n"
           readers.push(Reader { connection, stations, is_patient })
+        }
+        :drop(which, station) => if edit readers.get(which - 1) is some(reader) {
+          reader.drop(station, promises)
         }
         :begin_leaving(which) => if edit readers.get(which - 1) is some(reader) {
           half = reader.goodbye.size / 2
@@ -974,6 +1004,7 @@ type Mishap =
   | block(station: Name, start: Early, step: Few, count: Few)
   | promise(station: Name, time: Early)
   | confirm
+  | drop_station(Name)
   | drop(lines_lost: Early)
   | rejoin(lines_lost: Early)
 
@@ -1006,6 +1037,7 @@ test "however often a subscriber rejoins, it gets the lines of one that stayed" 
     terms = "{if patience == 0 { 0 } else { patience * 1000 + 500 }} a b c"
     expect send("stayer", "subscribe {terms}\n") == "ok\n"
     var traveler = Traveler { key: keep("first", "60000 {terms}"), connection: none }
+    var stayed = ""
     close("first")
     base = if starts_large { 1_100 } else { 1 }
     _ = send("link", "promise a {base}\npromise b {base}\npromise c {base}\n")
@@ -1022,6 +1054,10 @@ test "however often a subscriber rejoins, it gets the lines of one that stayed" 
           traveler.confirmed = traveler.lines.size
           traveler.say("got {traveler.confirmed}\n")
         }
+        :drop_station(station) => if traveler.connection is not none {
+          traveler.say("drop {station.name}\n")
+          stayed += send("stayer", "drop {station.name}\n")
+        }
         :drop(lines_lost) => {
           if traveler.connection.take() is some(connection) { close(connection) }
           traveler.lose(lines_lost)
@@ -1037,7 +1073,7 @@ test "however often a subscriber rejoins, it gets the lines of one that stayed" 
 
     traveler.rejoin("last")
     traveler.say("unsubscribe\n")
-    expect traveler.lines.join("\n") + "\n" == send("stayer", "unsubscribe\n")
+    expect traveler.lines.join("\n") + "\n" == stayed + send("stayer", "unsubscribe\n")
   })
 }
 

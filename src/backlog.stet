@@ -28,12 +28,23 @@ pub type Backlog {
 }
   claim @memory == @cursors.items().sum(cursor => 16 * cursor.block.samples.size + 128)
   claim is_heap(@cursors.items(), comes_before)
+  claim every source: Source {
+    @blocks_of(source) == @cursors.items().count(cursor => cursor.source == source)
+  }
 
 pub fn Backlog.new() -> Backlog { Backlog {} }
 
 pub fn Backlog.block_count(self) -> Size { @cursors.size }
 
-pub fn Backlog.has_samples_of(self, source: Source) -> Bool { @blocks_of(source) > 0 }
+pub fn Backlog.has_samples_of(self, source: Source) -> Bool {
+  claim result == any reading: Reading { reading.source == source and @copies_of(reading) > 0 }
+
+  prove every cursor in @cursors.items() {
+    @copies_of(Reading { source: cursor.source, sample: cursor.block.samples[cursor.at] }) > 0
+  }
+
+  @blocks_of(source) > 0
+}
 
 fn Backlog.blocks_of(self, source: Source) -> Int { @blocks_by_source.get(source) else 0 }
 
@@ -47,6 +58,10 @@ pub fn Backlog.add(edit self, source: Source, take block: Frozen<Block>) {
     @copies_of(reading)
       == (old self).copies_of(reading)
         + Int(reading.source == source and (old block).samples.has(reading.sample))
+  }
+
+  claim every other: Source {
+    other == source or @has_samples_of(other) == (old self).has_samples_of(other)
   }
 
   first = block.samples.first() else return
@@ -70,6 +85,10 @@ pub fn Backlog.pop(edit self) -> Reading {
   claim (old self).oldest_time() == result.sample.time
   claim every reading: Reading {
     @copies_of(reading) == (old self).copies_of(reading) - Int(reading == result)
+  }
+
+  claim (old self).has_samples_of(result.source) and every other: Source {
+    other == result.source or @has_samples_of(other) == (old self).has_samples_of(other)
   }
 
   cursor = @cursors.peek() else panic("the backlog is empty")

@@ -29,6 +29,13 @@ pub spec fn Item.carries(self, reading: Reading) -> Bool {
   self is :sample(sent) | :late(sent) and sent == reading
 }
 
+spec fn Item.source(self) -> Source {
+  match self {
+    :sample(reading) | :late(reading) => reading.source
+    :gap(source, _) | :resume(source, _) | :dropped(source) => source
+  }
+}
+
 pub type Feed {
   backlog: Backlog = Backlog(),
   promises: Promises,
@@ -42,10 +49,27 @@ pub type Feed {
     promised >= @position or @promises.is_in_gap(source) or @has_sent_dropped(source)
   }
 
+  // A `dropped` line is lined up once, just when its station has no samples left.
+  claim every source: Source {
+    @finished.items().count(other => other == source) == Int(
+      @is_dropped(source) and not @has_sent_dropped(source) and not @backlog.has_samples_of(source)
+    )
+  }
+
+  claim every source: Source {
+    if @has_sent_dropped(source) { not @backlog.has_samples_of(source) }
+  }
+
+  // Only `drop_station` drops a station, and nothing undoes that or its `dropped` line.
+  claim every method except [drop_station] {
+    every source: Source { @is_dropped(source) == (old self).is_dropped(source) }
+  }
+
   // Only `next` moves the feed or changes its gaps, and only it and `add_block` change its backlog.
   claim every method except [next] {
     @position == old @position and every source: Source {
       @promises.is_in_gap(source) == (old self).promises.is_in_gap(source)
+        and @has_sent_dropped(source) == (old self).has_sent_dropped(source)
     }
   }
 
@@ -73,9 +97,7 @@ spec fn Feed.is_promised(self, time: Time) -> Bool {
   every source, promised in @promises.times { promised > time or @is_dropped(source) }
 }
 
-fn Feed.is_dropped(self, source: Source) -> Bool {
-  @promises.standings.get(source) is some(standing) and standing.is_dropped
-}
+fn Feed.is_dropped(self, source: Source) -> Bool { @promises.is_dropped(source) }
 
 spec fn Feed.has_sent_dropped(self, source: Source) -> Bool {
   @promises.standings.get(source) == :gone
@@ -96,7 +118,10 @@ spec fn Feed.may_give_up_on(self, time: Time) -> Bool {
 pub fn Feed.new(station_count: Size, patience: Duration, max_memory: Int) -> Feed {
   claim result.position == 0 and every reading: Reading { result.backlog.copies_of(reading) == 0 }
   claim result.promises.times == List.filled(station_count, 0)
-  claim every source: Source { not result.promises.is_in_gap(source) }
+  claim every source: Source {
+    not result.promises.is_in_gap(source) and not result.is_dropped(source)
+  }
+
   claim result.patience.limit == patience and result.max_memory == max_memory
   claim result.patience.arrivals.size == 0 and not result.patience.has_ended
   claim every time: Time, now: MonotonicTime { not result.patience.has_waited_for(time, now) }
@@ -131,6 +156,9 @@ pub fn Feed.add_promise(edit self, source: Source, time: Time) {
 // their turn, since sending them sooner would make the other stations' late.
 pub fn Feed.drop_station(edit self, source: Source) {
   require not @is_dropped(source)
+  claim every other: Source {
+    @is_dropped(other) == (other == source or (old self).is_dropped(other))
+  }
 
   is_in_gap = @promises.standings[source].is_in_gap
   @promises.set_standing(source, if is_in_gap { :leaving_in_gap } else { :leaving })
@@ -215,6 +243,27 @@ pub fn Feed.next(edit self) -> Item? {
     }
   }
 
+  // A station that was dropped gets its line before the feed next waits, unless it has samples
+  // left.
+  claim every source: Source {
+    if result is none and @is_dropped(source) {
+      @has_sent_dropped(source) or @backlog.has_samples_of(source)
+    }
+  }
+
+  // No other station gets one. It leaves none of the station's samples behind, and no later item
+  // names that station. Nor does it resume before then.
+  claim if result is some(:dropped(source)) {
+    @is_dropped(source) and not @backlog.has_samples_of(source)
+  }
+
+  claim every source: Source {
+    @has_sent_dropped(source) == ((old self).has_sent_dropped(source) or result == :dropped(source))
+  }
+
+  claim if result is some(item) { not (old self).has_sent_dropped(item.source()) }
+  claim if result is some(:resume(source, _)) { not @is_dropped(source) }
+
   // A gap opens and closes only with its mark, and starts at the station's promise.
   claim every source: Source {
     @promises.is_in_gap(source) == match result {
@@ -251,7 +300,9 @@ pub fn Feed.next(edit self) -> Item? {
 
   // Stragglers go first, so that they've all been sent by the time that their gap is closed.
   oldest = @backlog.oldest_time()
-  if oldest is some(time) and time < @position { return :late(@take_oldest()) }
+  if oldest is some(time) and time < @position {
+    return :late(take_oldest(edit @backlog, edit @finished, @promises))
+  }
 
   in_gap = @promises.furthest_in_gap()
   if in_gap is some(promise) and promise.time > @position {
@@ -273,17 +324,17 @@ pub fn Feed.next(edit self) -> Item? {
   }
 
   @position = time
-  :sample(@take_oldest())
+  :sample(take_oldest(edit @backlog, edit @finished, @promises))
 }
 
 fn earlier(a: Promise?, b: Promise?) -> Promise? {
   if a is some(first) and b is some(second) and second.time < first.time { b } else { a else b }
 }
 
-fn Feed.take_oldest(edit self) -> Reading {
-  reading = @backlog.pop()
-  if @is_dropped(reading.source) and not @backlog.has_samples_of(reading.source) {
-    @finished.push_back(reading.source)
+fn take_oldest(edit backlog: Backlog, edit finished: Deque<Source>, promises: Promises) -> Reading {
+  reading = backlog.pop()
+  if promises.is_dropped(reading.source) and not backlog.has_samples_of(reading.source) {
+    finished.push_back(reading.source)
   }
 
   reading

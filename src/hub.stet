@@ -179,6 +179,15 @@ pub type State {
     }
   }
 
+  // Only `stop_news` makes a subscriber leave.
+  claim every method except [stop_news, subscriber] {
+    every id, after in @subscribers {
+      if after.has_left {
+        (old @subscribers).get(id) is some(before) and before.has_left
+      }
+    }
+  }
+
   // Only a station's own news counts as what it has sent.
   claim every method except [
     publish,
@@ -378,7 +387,7 @@ pub fn State.subscribe(edit self, names: [Text]) -> Membership {
   now = Clock.monotonic()
   var subscriber = Subscriber {}
   for source, name in names {
-    invariant not subscriber.is_cut_off and not subscriber.is_dropped
+    invariant not subscriber.is_cut_off and not subscriber.is_dropped and not subscriber.has_left
     invariant subscriber.has_chosen(names[..source])
     invariant @are_promises_of(names[..source], subscriber.inbox)
 
@@ -416,6 +425,22 @@ spec fn State.are_promises_of(self, names: [Text], events: [Event]) -> Bool {
 // The subscriber is told no more of this station. Its drop goes in the inbox however full that is,
 // since there's at most one for each station.
 pub fn State.drop_station(edit self, id: Int, name: Str) {
+  claim @has_left_others_alone(old self, id)
+  claim (old @subscribers).get(id) is some(before)
+    and @subscribers.get(id) is some(after)
+    and if not before.is_cut_off and before.sources.get(name) is some(source) {
+      not after.is_cut_off
+        and (every other: Text {
+          after.sources.get(other) == if other == name { none } else { before.sources.get(other) }
+        })
+        and any arrived: MonotonicTime {
+          Clock.monotonic returned arrived
+            and identical(after.inbox, before.inbox + [Event { source, news: :drop(arrived) }])
+        }
+    } else {
+      has_same_news(before, after)
+    }
+
   edit subscriber = @subscriber(id)
   if subscriber.is_cut_off { return }  // A `dropped` line would hide the samples that it missed.
   source = subscriber.sources.swap_remove(name) else return

@@ -174,6 +174,8 @@ pub fn Register.forget_sent_lines(edit self, link: Link) {
 }
 
 pub fn Register.drop_station(edit self, link: Link, name: Str) {
+  claim if not (old self).is_latest(link) { Hub.drop_station never called }
+
   if @is_connected(link) { Hub.drop_station(link.id, name) }
 }
 

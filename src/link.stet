@@ -100,6 +100,8 @@ fn next_request(edit connection: listener.Connection, link: Link, timeout: Durat
 }
 
 fn carry_out(request: Request, link: Link) {
+  claim before Kept.drop_station(_, _) { last listener.is_draining returned false }
+
   match request {
     :got(count) => if not Kept.confirm(link, count) {
       fail BadLine { problem: "those lines haven't been sent" }

@@ -55,6 +55,10 @@ pub spec fn Promises.is_in_gap(self, source: Source) -> Bool {
   source < @standings.size and @standings[source].is_in_gap
 }
 
+pub fn Promises.is_dropped(self, source: Source) -> Bool {
+  source < @standings.size and @standings[source].is_dropped
+}
+
 pub fn Promises.raise(edit self, source: Source, time: Time) {
   require source < @times.size
   claim @times == (old @times).with_item_at(source, max((old @times)[source], time))

@@ -80,6 +80,8 @@ fn follow(
 // Waits for news or input, and returns how the subscription ends if it does. Part of a line ends
 // nothing, since the subscriber is owed its samples until the rest has come.
 fn wait(edit connection: listener.Connection, id: Int, timeout: Duration) -> Ending? {
+  claim before Hub.drop_station(_, _) { last listener.is_draining returned false }
+
   {
     woken_by = connection.wait_for_more_input_or(hub.news_for(id), timeout, () => Hub.has_news(id))
     if woken_by is not :input { return none }

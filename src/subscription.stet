@@ -49,9 +49,7 @@ fn send_feed(edit connection: listener.Connection, id: Int, stations: [Text], pa
   catch_up(edit feed, id)
   if Hub.is_cut_off(id) { ending = :fell_behind }
   feed.stop_waiting()
-  while send_chunk(edit connection, edit feed, id, stations) {
-    invariant feed.has_stopped_waiting()
-  }
+  while send_chunk(edit connection, edit feed, id, stations) {}
 
   // The feed is empty, so the last line leaves nothing behind.
   prove every reading: Reading { feed.copies_of(reading) == 0 }

@@ -1,11 +1,11 @@
 # Notes
 
 ## Open questions about the spec
-- **May `dropped` come late, when I'm still owed samples of that station?** Here it does. Samples that
-  it sent before my drop may be waiting for my other stations. Throwing them away would break rule
-  2, and sending them early would break rule 8. So they come in their turn, and `dropped` follows the
-  last of them. If the feed passes the station's promise before then, rule 5 still gets it a `gap`.
-  Nothing waits for the station meanwhile.
+- **May `dropped` come late, when I'm still owed samples of that station?** Here it does. Samples
+  that it sent before my drop may be waiting for my other stations. Throwing them away would break
+  rule 2, and sending them early would break rule 8. So they come in their turn, and `dropped`
+  follows the last of them. If the feed passes the station's promise before then, rule 5 still gets
+  it a `gap`. Nothing waits for the station meanwhile.
 
 ## Rules that must always hold
 1. Timestamps in my main feed never go backward.

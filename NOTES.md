@@ -1,11 +1,7 @@
 # Notes
 
 ## Open questions about the spec
-- **May `dropped` come late, when I'm still owed samples of that station?** Here it does. Samples
-  that it sent before my drop may be waiting for my other stations. Throwing them away would break
-  rule 2, and sending them early would break rule 8. So they come in their turn, and `dropped`
-  follows the last of them. If the feed passes the station's promise before then, rule 5 still gets
-  it a `gap`. Nothing waits for the station meanwhile.
+None.
 
 ## Rules that must always hold
 1. Timestamps in my main feed never go backward.
@@ -62,6 +58,9 @@
   sending side partway through a line, that counts as `unsubscribe`.
 - A drop counts from when the broker reads it. That's at once on a kept subscription. On a plain one
   it's between writes of about 64 KB, so it has to wait while I'm not reading.
+- `dropped` comes after any samples of that station that I'm still owed, which keep their turn. So
+  it may take my whole patience. If the feed passes the station's promise before then, that gets a
+  `gap`. Nothing waits for the station meanwhile.
 - `dropped` lines come in the order of my drops, apart from any that follows samples I'm still owed.
 - A drop changes nothing once I've fallen too far behind. It's never the cause of that, but until
   the feed gets to it, it takes 64 bytes like a promise.

@@ -592,9 +592,9 @@ test "each subscriber gets what a plain model owes it, whoever comes and goes" (
 
 // A stop can outlast `send_sigterm`, and its clients read at their own pace. So these tests signal
 // a process of their own, and use plain sockets.
-fn with_process(scenario: fn(scenarios.HostProcess)) {
+fn with_process(backlog_mb: Int = 256, scenario: fn(scenarios.HostProcess)) {
   scenarios.run(main, autostart: false, () => {
-    broker = scenarios.start_command("--listen 127.0.0.1:8090")
+    broker = scenarios.start_command("--listen 127.0.0.1:8090 --backlog-mb {backlog_mb}")
     wait(1s)
     scenario(broker)
   })
@@ -1275,5 +1275,78 @@ test "a drop counts while I'm still reading a backlog, so that station can't cut
     _ = Net.write(reader, "unsubscribe\n")
     text = start.utf8_lossy() + read_steadily(reader, 100_000, 0s).text
     expect text.cut('\n').1 == "{samples_until(60_000)}dropped B\nend unsubscribed\n"
+  })
+}
+
+// As `join`, for a subscriber that reads at its own pace.
+fn Kind.join_on_a_socket(self, words: Str) -> net.Conn {
+  socket = connect_and_send("{if self is :plain { "subscribe" } else { "keep 60000" }} {words}\n")
+  var reply = List<u8>()
+  expect Net.read(socket, edit reply, 100) is :ok(_) and reply.starts_with("ok")
+  socket
+}
+
+type Remark = drop | unsubscribe | confirmation | bad_line | half_a_line | endless_line | silence
+
+// The subscriber is silent by closing its sending side.
+fn Remark.make(self, socket: net.Conn) {
+  text: Text = match self {
+    :drop => "drop DEAD\n"
+    :unsubscribe => "unsubscribe\n"
+    :confirmation => "got 999999\n"
+    :bad_line => "hello\n"
+    :half_a_line => "unsub"
+    :endless_line => "x".repeat(300_000)
+    :silence => return Net.shutdown(socket)
+  }
+
+  _ = Net.write(socket, text)
+}
+
+type Remarks = List<(Remark, Seconds)> where it.size <= 4
+
+// Makes each remark, and then waits that long, while it reads the feed to its end.
+fn read_while_remarking(socket: net.Conn, remarks: Remarks, bytes_a_second: Size) -> Text {
+  (received, _) = tasks.all(
+    () => read_steadily(socket, bytes_a_second, 1s),
+    () => {
+      for (remark, seconds) in remarks {
+        remark.make(socket)
+        _ = tasks.sleep(1s * seconds)
+      }
+    },
+  )
+
+  expect not received.was_reset
+  received.text
+}
+
+test "once my feed is ending, nothing that I send changes what I get" (
+  kind: Kind,
+  is_a_stop: Bool,
+  remarks: Remarks,
+) {
+  set_time_limit(120s)
+  with_process(broker => {
+    reader = kind.join_on_a_socket("600000 A DEAD")
+    expect send("link", large_block(0)) == "ok 10000\n"
+    if is_a_stop { broker.signal(:term) } else { Remark.unsubscribe.make(reader) }
+    wait(10ms)
+    last_line = if is_a_stop { "end shutdown" } else { "end unsubscribed" }
+    expect read_while_remarking(reader, remarks, 30_000)
+      == "gap 0 A\ngap 0 DEAD\n{samples_until(10_000)}{last_line}\n"
+    if is_a_stop { expect broker.wait_for_exit(3s) == 0 }
+  })
+}
+
+test "once I've fallen too far behind, nothing that I send changes what I get" {
+  set_time_limit(120s)
+  (kind, remark) = (each(Kind.all), each(Remark.all))
+  with_process(backlog_mb: 1, _ => {
+    reader = kind.join_on_a_socket("600000 A DEAD")
+    _ = send("link", "promise DEAD 1000000\n")
+    publish_promised_blocks(0, 15)
+    expect read_while_remarking(reader, [(remark, 0)], 200_000)
+      == "{samples_until(70_000)}error fell too far behind\n"
   })
 }

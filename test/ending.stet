@@ -6,14 +6,27 @@ import ./broker { Client }
 const block_size = 10_000
 const epoch = 1_700_000_000_000_000_000
 
+// Each is tried on its own, and all of them over and over.
+const remarks: List<Text> = [
+  "drop DEAD\n",
+  "unsubscribe\n",
+  "hello\n",
+  "unsub",
+  "x".repeat(300_000),
+]
+
 fn main() {
   server = broker.start(backlog_mb: 1)
-  _ = tasks.all(drop_after_unsubscribing, drop_after_falling_behind)
-  var reader = subscribe_and_publish("stop")
   _ = tasks.all(
-    () => drop_and_expect_a_block(edit reader, "stop", "end shutdown"),
-    () => broker.stop(server),
+    drop_after_falling_behind,
+    () => end_all_feeds("left", "unsubscribe\n", "end unsubscribed", kinds: [
+      "subscribe", "keep 0",
+    ]),
+    () => end_all_feeds("rude", "hello\n", "error expected: unsubscribe", kinds: ["subscribe"]),
   )
+
+  var readers = subscribe_and_publish("stop", ["subscribe", "keep 0"])
+  _ = tasks.all(() => read_all(edit readers, "stop", "end shutdown"), () => broker.stop(server))
 }
 
 fn publish(name: Str, block_count: Int) {
@@ -24,25 +37,44 @@ fn publish(name: Str, block_count: Int) {
   }
 }
 
-fn subscribe_and_publish(name: Str) -> Client {
-  var reader = Client.connect()
-  reader.ask("subscribe 600000 {name} DEAD", "ok")
+fn subscribe_and_publish(name: Str, kinds: [Str]) -> List<Client> {
+  var readers = List<Client>()
+  for kind in kinds {
+    for _ in 0..=remarks.size {
+      var reader = Client.connect()
+      reader.say("{kind} 600000 {name} DEAD")
+      if not reader.read_line().starts_with("ok") { panic("the subscription was refused") }
+      readers.push(reader)
+    }
+  }
+
   publish(name, 1)
-  reader
+  readers
 }
 
-fn drop_and_expect_a_block(edit reader: Client, name: Str, last_line: Str) {
-  _ = tasks.sleep(3s)
-  reader.say("drop DEAD")
-  for station in [name, "DEAD"] { reader.expect_line("gap 0 {station}") }
-  for time in epoch..epoch + block_size { reader.expect_line("sample {time} {name} 7") }
-  reader.expect_line(last_line)
+fn end_all_feeds(name: Str, request: Str, last_line: Str, kinds: [Str]) {
+  var readers = subscribe_and_publish(name, kinds)
+  for reader in readers { _ = Net.write(reader.socket, request) }
+  read_all(edit readers, name, last_line)
 }
 
-fn drop_after_unsubscribing() {
-  var reader = subscribe_and_publish("left")
-  reader.say("unsubscribe")
-  drop_and_expect_a_block(edit reader, "left", "end unsubscribed")
+fn read_all(edit readers: [Client], name: Str, last_line: Str) {
+  tasks.each(edit readers, (index, reader) => {
+    remark = remarks.get(index % (remarks.size + 1))
+    _ = tasks.sleep(3s)
+    if remark is some(text) { _ = Net.write(reader.socket, text) }
+    for station in [name, "DEAD"] { reader.expect_line("gap 0 {station}") }
+    for count in 0..block_size {
+      if remark is none and count % 1_000 == 0 {
+        _ = tasks.sleep(1s)
+        _ = Net.write(reader.socket, remarks.join(""))
+      }
+
+      reader.expect_line("sample {epoch + count} {name} 7")
+    }
+
+    reader.expect_line(last_line)
+  })
 }
 
 // It's owed 70,000 samples, or a block or two more if the sockets held that much.

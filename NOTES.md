@@ -27,6 +27,7 @@ None.
     on, and at 60% they're forgotten if they're over their share, even if not among the largest.
 12. Once I've dropped a station, it never delays me again, and no line after `dropped` names it.
 13. My drop changes nothing for any other subscriber.
+14. If I keep reading, an ending feed gives me all that I'm owed and its last line, whatever I send.
 
 ## Other rules
 - A sample is distinct by its station and its time. If a station sends another value for a time that
@@ -56,6 +57,10 @@ None.
 - Any line from a plain subscriber but a valid `drop` ends its subscription, with an error unless
   it's `unsubscribe`. Until the whole line has come, its feed goes on as usual. If it closes its
   sending side partway through a line, that counts as `unsubscribe`.
+- My feed is ending once I've left or fallen too far behind, or a stop has begun. From then on, all
+  that I send is ignored, apart from a valid `got`.
+- After a plain feed's last line, the broker closes its sending side. It closes the rest when I do,
+  or a minute after my system has received that line. A stop doesn't wait for that minute.
 - A drop counts from when the broker reads it. That's at once on a kept subscription. On a plain one
   it's between writes of about 64 KB, so it has to wait while I'm not reading.
 - `dropped` comes after any samples of that station that I'm still owed, which keep their turn. So
@@ -83,8 +88,8 @@ None.
 - A line counts as sent once the broker has begun to write it, on any connection.
 - A `drop` from a connection that another has replaced changes nothing.
 - A `got` never makes a connection skip lines that its `rejoin` asked for.
-- A second `unsubscribe` changes nothing. One that's followed by closing my sending side counts, but
-  I'm away then, and may have to rejoin for the rest.
+- Once my feed is ending, a bad line or a closed sending side doesn't make me away. After a line
+  that's too long or never ends, though, the broker takes no more `got` on that connection.
 - An unconfirmed line counts as 16 bytes. The subscription ends at the first block that comes with
   more than `--backlog-mb` of them piled up, and that block is the first that I miss.
 - Samples that waited for a slow station keep the room that they had when they're released. So a

@@ -24,6 +24,7 @@ pub shared port Hub = State {
   stop_news,
   unsubscribe,
   has_left,
+  is_ending,
   has_news,
   take_news,
   is_cut_off,
@@ -89,6 +90,8 @@ type Subscriber {
 fn Subscriber.inbox_memory_from(self, source: Source) -> Size {
   @inbox_memory_by_source.get(source) else 0
 }
+
+fn Subscriber.is_ending(self) -> Bool { @has_left or @is_cut_off }
 
 // A block counts in full for each subscriber that holds it, since it stays until all have let go.
 fn Subscriber.memory(self) -> Int { @inbox_memory + @backlog_memory + @unconfirmed_memory }
@@ -464,6 +467,9 @@ pub fn State.stop_news(edit self, id: Int) {
 }
 
 pub fn State.has_left(self, id: Int) -> Bool { @subscriber(id).has_left }
+
+// Whether the subscriber's news has stopped for good.
+pub fn State.is_ending(self, id: Int) -> Bool { @subscriber(id).is_ending() }
 
 pub fn State.unsubscribe(edit self, id: Int) {
   claim not @subscribers.has(id) and @has_left_others_alone(old self, id)

@@ -16,6 +16,7 @@ pub shared port Kept = Register {
   rejoin,
   is_latest,
   is_connected,
+  is_ending,
   confirm,
   forget_sent_lines,
   drop_station,
@@ -156,6 +157,10 @@ pub fn Register.is_latest(self, link: Link) -> Bool {
 
 pub fn Register.is_connected(self, link: Link) -> Bool {
   @is_latest(link) and @entry(link.id).away_since is none
+}
+
+pub fn Register.is_ending(self, link: Link) -> Bool {
+  @is_connected(link) and Hub.is_ending(link.id)
 }
 
 // Returns false if that many lines haven't been sent.

@@ -5,6 +5,7 @@ import tasks
 import server/listener
 import ./commands { BadLine, Request, max_line_size }
 import ./kept { Kept, Link, Visit }
+import ./output
 import ./shutdown { Readers }
 import ./subscription
 import ./talk
@@ -52,27 +53,34 @@ fn converse(edit connection: listener.Connection, visit: Visit, reply: Str) -> S
   }
 
   if complaint is some(line) { _ = write(socket, link, line) }
-  finish(socket)
+  output.finish(socket)
   none
 }
 
-// Reads until the subscriber is away, and returns the error that it's owed, if any.
+// Reads until the subscriber is away, and returns the error that it's owed, if any. Once its feed
+// is ending, nothing that it sends makes it away, since there may be no rejoining for the rest.
 fn read_requests(edit connection: listener.Connection, link: Link) -> Text? {
-  complaint = {
-    while Kept.is_connected(link) {
+  while Kept.is_connected(link) {
+    {
       if next_request(edit connection, link, forever) is some(request) { carry_out(request, link) }
-    }
+    } catch problem {
+      if not Kept.is_ending(link) and not listener.is_draining() {
+        Kept.leave(link)
+        return match problem {
+          BadLine(bad) => some("error {bad.problem}\n")
+          listener.EndReason(reason) => talk.goodbye(reason)
+        }
+      }
 
-    return none
-  } catch problem {
-    match problem {
-      BadLine(bad) => some("error {bad.problem}\n")
-      listener.EndReason(reason) => talk.goodbye(reason)
+      if problem is listener.EndReason(_) { break }  // No more lines can be read.
     }
   }
 
-  Kept.leave(link)
-  complaint
+  output.ignoring_input(connection.socket, () => {
+    _ = kept.link_news(link.id).wait_until(forever, () => not Kept.is_connected(link))
+  })
+
+  none
 }
 
 // The subscriber's system has the last line, but megabytes before that may still be unread. If the
@@ -82,9 +90,12 @@ fn take_last_confirmations(edit connection: listener.Connection, link: Link, lin
   while confirmed < line_count and not tasks.is_canceled() {
     limit = if listener.is_draining() { time_to_confirm_in_a_stop } else { time_to_confirm }
     if Clock.monotonic() - since >= limit { return }
-    request = next_request(edit connection, link, shutdown.check_interval) catch _ { return }
+    request = next_request(edit connection, link, shutdown.check_interval) catch problem {
+      if problem is BadLine(_) { continue } else { return }
+    }
+
     some(:got(count)) = request else continue
-    if not Kept.confirm(link, count) { return }
+    if not Kept.confirm(link, count) { continue }
     if count > confirmed { (confirmed, since) = (count, Clock.monotonic()) }
   }
 }
@@ -101,13 +112,14 @@ fn next_request(edit connection: listener.Connection, link: Link, timeout: Durat
 
 fn carry_out(request: Request, link: Link) {
   claim before Kept.drop_station(_, _) { last listener.is_draining returned false }
+  claim before Kept.unsubscribe(_) { last listener.is_draining returned false }
 
   match request {
     :got(count) => if not Kept.confirm(link, count) {
       fail BadLine { problem: "those lines haven't been sent" }
     }
     :drop(station) => if not listener.is_draining() { Kept.drop_station(link, station) }
-    :unsubscribe => Kept.unsubscribe(link)
+    :unsubscribe => if not listener.is_draining() { Kept.unsubscribe(link) }
   }
 }
 
@@ -126,7 +138,7 @@ fn write_feed(socket: net.ConnId, link: Link, stations: [Text]) -> Size? {
         _ = tasks.sleep(0s)  // A rejoin can ask for millions of lines.
       }
       :last_line(ending, line_count) => {
-        if write(socket, link, ending.line) { finish(socket) }
+        if write(socket, link, ending.line) { output.finish(socket) }
         Kept.leave(link)
         return line_count
       }
@@ -138,21 +150,9 @@ fn write_feed(socket: net.ConnId, link: Link, stations: [Text]) -> Size? {
   none
 }
 
-// Returns false if the connection has ended, as it does if the subscriber reads nothing.
 fn write(socket: net.ConnId, link: Link, text: Str) -> Bool {
   Kept.set_writing(link, true)
-  (outcome, _) = net.write_counted(socket, text, talk.options.write_timeout)
+  was_sent = output.write(socket, text)
   Kept.set_writing(link, false)
-  if outcome is not :sent { net.reset(socket) }
-  outcome is :sent
-}
-
-// Closes the sending side, and waits for as long as the subscriber keeps receiving what's left.
-fn finish(socket: net.ConnId) {
-  Net.shutdown(socket)
-  var left = Net.unacked_bytes(socket), since = Clock.monotonic()
-  while left > 0 and Clock.monotonic() - since < talk.options.write_timeout {
-    if Net.peek(socket) is :broken or tasks.sleep(20ms) is not :woke { return }
-    if replace(edit left, Net.unacked_bytes(socket)) > left { since = Clock.monotonic() }
-  }
+  was_sent
 }

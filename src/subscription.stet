@@ -1,14 +1,18 @@
 // Serves one subscriber. Its feed belongs to its own task, so the work of merging, and any wait for
 // a slow reader, happen outside the shared state.
+import net
 import tasks
 import server/listener
 import ./backlog { Reading, Source }
 import ./commands { BadLine, max_line_size }
 import ./feed { Feed, Item }
 import ./hub { Event, Hub }
+import ./output
 import ./shutdown { Readers }
+import ./talk
 
 const chunk_size = 64 << 10
+const time_to_close = 1m
 
 type Ending =
   | unsubscribed
@@ -18,19 +22,41 @@ type Ending =
   | failed(listener.EndReason)
 
 pub fn serve(edit connection: listener.Connection, stations: [Text], patience: Duration) {
-  membership = Hub.subscribe(stations)
-  id = membership.id
-  Readers.add(connection.socket)
+  socket = connection.socket
+  Readers.add(socket)
+  {
+    membership = Hub.subscribe(stations)
+    id = membership.id
 
-  // Only a cancel can end a write that's waiting for the subscriber to read.
-  tasks.cancel_when(
-    () => send_feed(edit connection, id, stations, patience),
-    () => hub.wait_until_dropped(id),
+    // Only a cancel can end a write that's waiting for the subscriber to read.
+    tasks.cancel_when(
+      () => send_feed(edit connection, id, stations, patience),
+      () => hub.wait_until_dropped(id),
+    )
+  } catch _ {
+    return net.reset(socket)
+  }
+
+  output.ignoring_input(socket, () => output.finish(socket))
+  if Net.unacked_bytes(socket) > 0 { return net.reset(socket) }
+  wait_for_close(socket)
+}
+
+// The subscriber's system has the last line, but megabytes before that may still be unread. Some
+// systems throw those away at a reset.
+fn wait_for_close(socket: net.ConnId) {
+  tasks.limit_waits(
+    time_to_close,
+    () => tasks.cancel_when(
+      () => output.discard_input(socket),
+      () => while not listener.is_draining() and tasks.sleep(shutdown.check_interval) is :woke {},
+    ),
   )
 }
 
 fn send_feed(edit connection: listener.Connection, id: Int, stations: [Text], patience: Duration) {
-  claim never uses listener.Connection.send except [write]
+  claim never uses listener.Connection.send
+  claim never uses output.write except [write]
 
   // `end` is only sent if the inbox was emptied after the subscriber's last line had come, and it
   // had missed nothing by then.
@@ -42,18 +68,19 @@ fn send_feed(edit connection: listener.Connection, id: Int, stations: [Text], pa
           and after Hub.take_news returned _ { Hub.is_cut_off(id) called }))
   }
 
+  socket = connection.socket
   var feed = Feed(stations.size, patience, Hub.backlog_limit())
   connection.idle_timeout = forever  // A subscriber only listens. TCP keepalive drops a dead one.
-  write(edit connection, id, "ok\n")
+  write(socket, id, "ok\n")
   var ending = follow(edit connection, edit feed, id, stations)
   catch_up(edit feed, id)
   if Hub.is_cut_off(id) { ending = :fell_behind }
   feed.stop_waiting()
-  while send_chunk(edit connection, edit feed, id, stations) {}
+  while send_chunk(socket, edit feed, id, stations) {}
 
   // The feed is empty, so the last line leaves nothing behind.
   prove every reading: Reading { feed.copies_of(reading) == 0 }
-  send_last_line(edit connection, id, ending)
+  send_last_line(socket, id, ending)
 }
 
 // Sends the feed until the subscription has to end.
@@ -78,6 +105,11 @@ fn follow(
 // Waits for news or input, and returns how the subscription ends if it does. Part of a line ends
 // nothing, since the subscriber is owed its samples until the rest has come.
 fn wait(edit connection: listener.Connection, id: Int, timeout: Duration) -> Ending? {
+  ending = try take_requests(edit connection, id, timeout)
+  if listener.is_draining() { :shutdown } else { ending }
+}
+
+fn take_requests(edit connection: listener.Connection, id: Int, timeout: Duration) -> Ending? {
   claim before Hub.drop_station(_, _) { last listener.is_draining returned false }
 
   {
@@ -108,19 +140,16 @@ pub fn read_whole_line(edit connection: listener.Connection) -> List<u8>? {
   none
 }
 
-fn send_last_line(edit connection: listener.Connection, id: Int, ending: Ending) {
+fn send_last_line(socket: net.ConnId, id: Int, ending: Ending) {
   line = match ending {
     :unsubscribed => "end unsubscribed\n"
     :shutdown => "end shutdown\n"
     :sent_bad_line(problem) => "error {problem}\n"
     :fell_behind => "error fell too far behind\n"
-    :failed(reason) => {
-      connection.mark_idle()  // Otherwise the listener would reset it, and not give the reason.
-      fail reason
-    }
+    :failed(reason) => talk.goodbye(reason) else fail reason
   }
 
-  write(edit connection, id, line)
+  write(socket, id, line)
 }
 
 // The clock is only advanced with an empty inbox, so a promise that came in time always counts.
@@ -165,7 +194,7 @@ fn send_ready_items(
   stations: [Text],
 ) -> Ending? {
   var ending: Ending? = none
-  while send_chunk(edit connection, edit feed, id, stations) {
+  while send_chunk(connection.socket, edit feed, id, stations) {
     // This can take minutes, in which a station that was dropped mustn't fill the inbox.
     if ending is none { ending = wait(edit connection, id, 0s) }
   }
@@ -174,12 +203,7 @@ fn send_ready_items(
 }
 
 // Returns false once it has sent all that's ready.
-fn send_chunk(
-  edit connection: listener.Connection,
-  edit feed: Feed,
-  id: Int,
-  stations: [Text],
-) -> Bool {
+fn send_chunk(socket: net.ConnId, edit feed: Feed, id: Int, stations: [Text]) -> Bool {
   claim feed.has_stopped_waiting() == (old feed).has_stopped_waiting()
   claim if succeeds and not result and feed.has_stopped_waiting() {
     every reading: Reading { feed.copies_of(reading) == 0 }
@@ -191,7 +215,7 @@ fn send_chunk(
   }
 
   report_backlog(edit feed, id)
-  if not lines.is_empty() { write(edit connection, id, lines) }
+  if not lines.is_empty() { write(socket, id, lines) }
   if lines.size < chunk_size { return false }
   _ = tasks.sleep(0s)  // One promise can release millions of samples.
   true
@@ -204,10 +228,9 @@ fn report_backlog(edit feed: Feed, id: Int) {
 }
 
 // All output goes through here, so that the hub never pauses a station for a slow reader.
-fn write(edit connection: listener.Connection, id: Int, text: Str) {
+fn write(socket: net.ConnId, id: Int, text: Str) {
   Hub.set_writing(id, true)
-  connection.send(text)
-  connection.flush()
+  if not output.write(socket, text) { fail listener.EndReason.aborted }
   Hub.set_writing(id, false)
 }
 

@@ -1350,3 +1350,22 @@ test "once I've fallen too far behind, nothing that I send changes what I get" {
       == "{samples_until(70_000)}error fell too far behind\n"
   })
 }
+
+test "samples that come after my `unsubscribe` aren't sent, though I'm still reading a backlog" {
+  with_process(backlog_mb: 1, _ => {
+    reader = Kind.plain.join_on_a_socket("600000 A DEAD")
+    publish_promised_blocks(0, 6)
+    (received, _) = tasks.all(
+      () => read_steadily(reader, 20_000, 100ms),
+      () => {
+        Remark.drop.make(reader)
+        wait(300ms)
+        Remark.unsubscribe.make(reader)
+        wait(3s)
+        publish_promised_blocks(6, 16)
+      },
+    )
+
+    expect received.text == "dropped DEAD\n{samples_until(60_000)}end unsubscribed\n"
+  })
+}

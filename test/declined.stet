@@ -1,0 +1,56 @@
+// A station floods after a subscriber has declined its samples, while that's reading slowly or not
+// at all.
+import exec
+import tasks
+import ./broker { Client }
+
+const block_size = 10_000
+const values: Text = " 7".repeat(block_size)
+const epoch = 1_700_000_000_000_000_000
+
+fn main() {
+  for by_closing in [false, true] { leave_in_short_memory(by_closing) }
+  drop_while_not_reading()
+}
+
+fn publish(name: Str, first: Int, end: Int) {
+  var link = Client.connect()
+  for index in first..end {
+    link.ask("block {name} {epoch + index * block_size} 1{values}", "ok {block_size}")
+  }
+}
+
+fn expect_samples(edit reader: Client, first: Int, end: Int) {
+  for time in epoch + first..epoch + end { reader.expect_line("sample {time} A 7") }
+}
+
+fn leave_in_short_memory(by_closing: Bool) {
+  server = broker.start(variables: [exec.EnvVar { name: "STET_MEMORY", value: "256M" }])
+  var reader = Client.connect()
+  reader.ask("subscribe 600000 A DEAD", "ok")
+  publish("A", 0, 100)
+  if by_closing { Net.shutdown(reader.socket) } else { reader.say("unsubscribe") }
+  for name in ["A", "DEAD"] { reader.expect_line("gap 0 {name}") }
+  expect_samples(edit reader, 0, 100_000)
+  publish("A", 100, 1_300)
+  expect_samples(edit reader, 100_000, 1_000_000)
+  reader.expect_line("end unsubscribed")
+  broker.stop(server)
+}
+
+fn drop_while_not_reading() {
+  server = broker.start(backlog_mb: 32)
+  var reader = Client.connect(), link = Client.connect()
+  reader.ask("subscribe 600000 A B", "ok")
+  publish("A", 0, 100)
+  end = epoch + 1_000_000
+  for name in ["A", "B"] { link.ask("promise {name} {end}", "ok {end}") }
+  _ = tasks.sleep(500ms)
+  reader.say("drop B")
+  _ = tasks.sleep(1s)
+  publish("B", 100, 600)
+  reader.say("unsubscribe")
+  expect_samples(edit reader, 0, 1_000_000)
+  for line in ["dropped B", "end unsubscribed"] { reader.expect_line(line) }
+  broker.stop(server)
+}

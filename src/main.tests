@@ -1369,3 +1369,44 @@ test "samples that come after my `unsubscribe` aren't sent, though I'm still rea
     expect received.text == "dropped DEAD\n{samples_until(60_000)}end unsubscribed\n"
   })
 }
+
+type Declining = unsubscribe | close_sending_side | bad_line | drop
+type Flood = Int where 0 <= it <= 8
+
+// The flood may be enough to cut the subscriber off, if it's still taking that station's samples.
+test "what a station sends after I've declined it changes nothing, however little I've read" (
+  kind: Kind,
+  declining: Declining,
+  blocks_owed: Few,
+  chunks_read: Seconds,
+  flood: Flood,
+) {
+  set_time_limit(120s)
+  with_process(backlog_mb: 1, _ => {
+    reader = kind.join_on_a_socket("600000 A DEAD")
+    _ = send("link", "promise DEAD 1000000\n")
+    publish_promised_blocks(0, blocks_owed)
+    var start = List<u8>()
+    while start.size < chunks_read * 50_000 {
+      expect Net.read(reader, edit start, 10_000) is :ok(_)
+    }
+
+    // Those two would only make a kept subscriber away.
+    (remark, last_lines): (Remark, Str) = match declining {
+      :close_sending_side if kind is :plain => (:silence, "end unsubscribed\n")
+      :bad_line if kind is :plain => (:bad_line, "error expected: unsubscribe\n")
+      :unsubscribe | :close_sending_side | :bad_line => (:unsubscribe, "end unsubscribed\n")
+      :drop => (:drop, "dropped DEAD\nend unsubscribed\n")
+    }
+
+    remark.make(reader)
+    wait(10ms)
+    for index in 0..flood {
+      expect send("link", large_block(index).replace("A", "DEAD")) == "ok 10000\n"
+    }
+
+    if declining is :drop { Remark.unsubscribe.make(reader) }
+    expect start.utf8_lossy() + read_steadily(reader, 100_000, 0s).text
+      == samples_until(blocks_owed * 10_000) + last_lines
+  })
+}

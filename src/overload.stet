@@ -86,6 +86,13 @@ pub fn State.make_room(edit self, memory: Memory) {
       }
   }
 
+  // Whatever the stations send, nobody who's there to read an ending feed loses it.
+  claim every id, before in old @subscribers {
+    if (before.has_left or before.is_cut_off) and not @is_absent(before) {
+      @subscribers.get(id) is some(after) and after.is_dropped == before.is_dropped
+    }
+  }
+
   // Before memory runs out, the largest has to give way, whether it reads or not. It's only let off
   // while someone who's away or doesn't confirm is being dropped.
   claim every _, subscriber in @subscribers {

@@ -11,6 +11,7 @@ const epoch = 1_700_000_000_000_000_000
 fn main() {
   for by_closing in [false, true] { leave_in_short_memory(by_closing) }
   drop_while_not_reading()
+  leave_while_another_fills_memory()
 }
 
 fn publish(name: Str, first: Int, end: Int) {
@@ -52,5 +53,27 @@ fn drop_while_not_reading() {
   reader.say("unsubscribe")
   expect_samples(edit reader, 0, 1_000_000)
   for line in ["dropped B", "end unsubscribed"] { reader.expect_line(line) }
+  broker.stop(server)
+}
+
+// The one that has left is the largest, and is hardly reading. It's the other that gives way.
+fn leave_while_another_fills_memory() {
+  server = broker.start(variables: [exec.EnvVar { name: "STET_MEMORY", value: "128M" }])
+  var reader = Client.connect(), other = Client.connect()
+  reader.ask("subscribe 600000 A", "ok")
+  publish("A", 0, 350)
+  reader.ask("unsubscribe", "gap 0 A")
+  other.ask("subscribe 600000 B", "ok")
+  socket = other.socket.id()
+  _ = tasks.all(
+    () => other.read_to_end(),
+    () => {
+      publish("B", 0, 600)
+      _ = Net.write(socket, "unsubscribe\n")
+    },
+  )
+
+  expect_samples(edit reader, 0, 3_500_000)
+  reader.expect_line("end unsubscribed")
   broker.stop(server)
 }

@@ -61,8 +61,9 @@ None.
   that I send is ignored, apart from a valid `got`.
 - After a plain feed's last line, the broker closes its sending side. It closes the rest when I do,
   or a minute after my system has received that line. A stop doesn't wait for that minute.
-- A drop counts from when the broker reads it. That's at once on a kept subscription. On a plain one
-  it's between writes of about 64 KB, so it has to wait while I'm not reading.
+- A `drop` or an `unsubscribe` counts from when it reaches the broker, even while I'm not reading.
+  So does whatever else ends a plain subscription. Later samples are neither sent to me nor held for
+  me.
 - `dropped` comes after any samples of that station that I'm still owed, which keep their turn. So
   it may take my whole patience. If the feed passes the station's promise before then, that gets a
   `gap`. Nothing waits for the station meanwhile.

@@ -14,7 +14,7 @@ import ./station { Refusal, Station, most_runs_kept, runs_that_fit }
 pub const promise_memory = 64  // Roughly how many bytes a promise takes in an inbox.
 const max_stations = 100_000
 const news_added = tasks.Notify.new()
-const subscriber_dropped = tasks.Notify.new()
+const subscriber_ended = tasks.Notify.new()
 
 pub shared port Hub = State {
   publish,
@@ -228,10 +228,11 @@ pub fn new(max_memory: Size) -> State {
 // This is woken when there's news for the subscriber.
 pub fn news_for(id: Int) -> tasks.Notify { news_added.derive(id) }
 
+// This is woken when the subscriber leaves or is dropped.
+pub fn end_of(id: Int) -> tasks.Notify { subscriber_ended.derive(id) }
+
 // Returns once the subscriber has been dropped, or this task is canceled.
-pub fn wait_until_dropped(id: Int) {
-  _ = subscriber_dropped.derive(id).wait_until(forever, () => Hub.is_dropped(id))
-}
+pub fn wait_until_dropped(id: Int) { _ = end_of(id).wait_until(forever, () => Hub.is_dropped(id)) }
 
 spec fn State.has_sent(self, name: Str, time: Time) -> Bool {
   @stations.get(name) is some(station) and station.has_sent(time)
@@ -464,6 +465,7 @@ pub fn State.stop_news(edit self, id: Int) {
   subscriber.sources = Map()
   subscriber.has_left = true
   news_for(id).wake_all()
+  end_of(id).wake_all()
 }
 
 pub fn State.has_left(self, id: Int) -> Bool { @subscriber(id).has_left }

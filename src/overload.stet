@@ -158,7 +158,7 @@ fn State.drop_those_over(edit self, limits: Limits, now: MonotonicTime) {
 
     if not subscriber.goes(limits, now, is_any_silent) { continue }
     subscriber.is_dropped = true
-    subscriber_dropped.derive(id).wake_all()
+    end_of(id).wake_all()
   }
 }
 

@@ -1,5 +1,6 @@
 // Serves one subscriber. Its feed belongs to its own task, so the work of merging, and any wait for
-// a slow reader, happen outside the shared state.
+// a slow reader, happen outside the shared state. Another task reads, so that what the subscriber
+// says counts at once.
 import net
 import tasks
 import server/listener
@@ -24,14 +25,16 @@ type Ending =
 pub fn serve(edit connection: listener.Connection, stations: [Text], patience: Duration) {
   socket = connection.socket
   Readers.add(socket)
+  connection.idle_timeout = forever  // A subscriber only listens. TCP keepalive drops a dead one.
   {
+    connection.flush()  // It may have been a station until now.
     membership = Hub.subscribe(stations)
     id = membership.id
 
     // Only a cancel can end a write that's waiting for the subscriber to read.
     tasks.cancel_when(
-      () => send_feed(edit connection, id, stations, patience),
-      () => hub.wait_until_dropped(id),
+      () => converse(edit connection, id, stations, patience),
+      () => wait_until_dropped(socket, id),
     )
   } catch _ {
     return net.reset(socket)
@@ -40,6 +43,14 @@ pub fn serve(edit connection: listener.Connection, stations: [Text], patience: D
   output.ignoring_input(socket, () => output.finish(socket))
   if Net.unacked_bytes(socket) > 0 { return net.reset(socket) }
   wait_for_close(socket)
+}
+
+// One that has left is never dropped, and whatever it sends from then on is thrown away.
+fn wait_until_dropped(socket: net.ConnId, id: Int) {
+  _ = hub.end_of(id).wait_until(forever, () => Hub.is_dropped(id) or Hub.has_left(id))
+  if not Hub.is_dropped(id) {
+    output.ignoring_input(socket, () => { _ = tasks.sleep(forever) })
+  }
 }
 
 // The subscriber's system has the last line, but megabytes before that may still be unread. Some
@@ -54,76 +65,41 @@ fn wait_for_close(socket: net.ConnId) {
   )
 }
 
-fn send_feed(edit connection: listener.Connection, id: Int, stations: [Text], patience: Duration) {
+fn converse(edit connection: listener.Connection, id: Int, stations: [Text], patience: Duration) {
   claim never uses listener.Connection.send
   claim never uses output.write except [write]
 
-  // `end` is only sent if the inbox was emptied after the subscriber's last line had come, and it
-  // had missed nothing by then.
+  // `end` is only sent after the whole feed, and if the subscriber missed nothing.
   claim before send_last_line(_, _, ending) {
-    (after listener.Connection.read_line returned _ { Hub.take_news(id) called })
-      and (after follow returned _ { Hub.take_news(id) called })
+    read_and_send returned _
       and (ending is :fell_behind
         or (last Hub.is_cut_off(id) returned false
-          and after Hub.take_news returned _ { Hub.is_cut_off(id) called }))
+          and after read_and_send returned _ { Hub.is_cut_off(id) called }))
   }
 
-  socket = connection.socket
-  var feed = Feed(stations.size, patience, Hub.backlog_limit())
-  connection.idle_timeout = forever  // A subscriber only listens. TCP keepalive drops a dead one.
-  write(socket, id, "ok\n")
-  var ending = follow(edit connection, edit feed, id, stations)
-  catch_up(edit feed, id)
-  if Hub.is_cut_off(id) { ending = :fell_behind }
-  feed.stop_waiting()
-  while send_chunk(socket, edit feed, id, stations) {}
-
-  // The feed is empty, so the last line leaves nothing behind.
-  prove every reading: Reading { feed.copies_of(reading) == 0 }
-  send_last_line(socket, id, ending)
+  ending = read_and_send(edit connection, id, stations, patience) else :shutdown
+  send_last_line(connection.socket, id, if Hub.is_cut_off(id) { :fell_behind } else { ending })
 }
 
-// Sends the feed until the subscription has to end.
-fn follow(
+// Returns how the subscriber ended its feed, if it did so before any stop.
+fn read_and_send(
   edit connection: listener.Connection,
-  edit feed: Feed,
   id: Int,
   stations: [Text],
-) -> Ending {
-  while not listener.is_draining() {
-    if Hub.is_cut_off(id) { return :fell_behind }
-    catch_up(edit feed, id)
-    if send_ready_items(edit connection, edit feed, id, stations) is some(ending) { return ending }
-    until_due = if feed.next_deadline() is some(due) { due - Clock.monotonic() } else { forever }
-    timeout = min(until_due, shutdown.check_interval)
-    if wait(edit connection, id, timeout) is some(ending) { return ending }
-  }
+  patience: Duration,
+) -> Ending? {
+  socket = connection.socket
+  (ending, _) = tasks.all(
+    () => read_requests(edit connection, id),
+    () => send_feed(socket, id, stations, patience),
+  )
 
-  :shutdown
+  ending
 }
 
-// Waits for news or input, and returns how the subscription ends if it does. Part of a line ends
-// nothing, since the subscriber is owed its samples until the rest has come.
-fn wait(edit connection: listener.Connection, id: Int, timeout: Duration) -> Ending? {
-  ending = try take_requests(edit connection, id, timeout)
-  if listener.is_draining() { :shutdown } else { ending }
-}
-
-fn take_requests(edit connection: listener.Connection, id: Int, timeout: Duration) -> Ending? {
-  claim before Hub.drop_station(_, _) { last listener.is_draining returned false }
-
-  {
-    woken_by = connection.wait_for_more_input_or(hub.news_for(id), timeout, () => Hub.has_news(id))
-    if woken_by is not :input { return none }
-    while read_whole_line(edit connection) is some(line) {
-      match commands.parse_plain_request(line) {
-        :drop(station) => if not listener.is_draining() { Hub.drop_station(id, station) }
-        :unsubscribe => return :unsubscribed
-      }
-    }
-
-    none
-  } catch problem {
+// Reads until the subscription has to end, and stops its news at once.
+fn read_requests(edit connection: listener.Connection, id: Int) -> Ending? {
+  ending = carry_out_drops(edit connection, id) catch problem {
     match problem {
       BadLine(bad) => :sent_bad_line(bad.problem)
 
@@ -131,6 +107,53 @@ fn take_requests(edit connection: listener.Connection, id: Int, timeout: Duratio
       listener.EndReason(reason) => if reason is :closed { :unsubscribed } else { :failed(reason) }
     }
   }
+
+  Hub.stop_news(id)
+  if listener.is_draining() { none } else { ending }
+}
+
+// Part of a line ends nothing, since the subscriber is owed its samples until the rest has come.
+fn carry_out_drops(edit connection: listener.Connection, id: Int) -> Ending? {
+  claim before Hub.drop_station(_, _) { last listener.is_draining returned false }
+
+  while not Hub.has_left(id) {
+    woken_by = connection.wait_for_more_input_or(hub.end_of(id), forever, () => Hub.has_left(id))
+    if woken_by is not :input { continue }
+    while read_whole_line(edit connection) is some(line) {
+      :drop(station) = commands.parse_plain_request(line) else return :unsubscribed
+      if listener.is_draining() { return none }
+      Hub.drop_station(id, station)
+    }
+  }
+
+  none
+}
+
+// Sends all but the last line.
+fn send_feed(socket: net.ConnId, id: Int, stations: [Text], patience: Duration) {
+  // The inbox is emptied after the news has stopped.
+  claim if succeeds {
+    Hub.stop_news(id) called and after Hub.stop_news returned _ { Hub.take_news(id) called }
+  }
+
+  var feed = Feed(stations.size, patience, Hub.backlog_limit())
+  write(socket, id, "ok\n")
+  while not Hub.is_ending(id) and not listener.is_draining() {
+    catch_up(edit feed, id)
+    while send_chunk(socket, edit feed, id, stations) {}
+    until_due = if feed.next_deadline() is some(due) { due - Clock.monotonic() } else { forever }
+    timeout = min(until_due, shutdown.check_interval)
+    _ = hub.news_for(id).wait_until(timeout, () => Hub.has_news(id) or Hub.has_left(id))
+    if tasks.is_canceled() { fail listener.EndReason.aborted }
+  }
+
+  Hub.stop_news(id)
+  catch_up(edit feed, id)
+  feed.stop_waiting()
+  while send_chunk(socket, edit feed, id, stations) {}
+
+  // The feed is empty, so the last line leaves nothing behind.
+  prove every reading: Reading { feed.copies_of(reading) == 0 }
 }
 
 // Returns none if only part of a line has come, and doesn't wait for the rest.
@@ -184,22 +207,6 @@ pub spec fn carries(event: Event, reading: Reading) -> Bool {
   event.source == reading.source
     and event.news is :block(block, _)
     and block.samples.has(reading.sample)
-}
-
-// Returns how the subscription ends, if the subscriber has ended it meanwhile.
-fn send_ready_items(
-  edit connection: listener.Connection,
-  edit feed: Feed,
-  id: Int,
-  stations: [Text],
-) -> Ending? {
-  var ending: Ending? = none
-  while send_chunk(connection.socket, edit feed, id, stations) {
-    // This can take minutes, in which a station that was dropped mustn't fill the inbox.
-    if ending is none { ending = wait(edit connection, id, 0s) }
-  }
-
-  ending
 }
 
 // Returns false once it has sent all that's ready.

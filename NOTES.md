@@ -27,7 +27,8 @@ None.
     on, and at 60% they're forgotten if they're over their share, even if not among the largest.
 12. Once I've dropped a station, it never delays me again, and no line after `dropped` names it.
 13. My drop changes nothing for any other subscriber.
-14. If I keep reading, an ending feed gives me all that I'm owed and its last line, whatever I send.
+14. If I keep reading, an ending feed gives me all that I'm owed and its last line, whatever I send
+    and whatever the stations send afterward.
 
 ## Other rules
 - A sample is distinct by its station and its time. If a station sends another value for a time that
@@ -59,6 +60,9 @@ None.
   sending side partway through a line, that counts as `unsubscribe`.
 - My feed is ending once I've left or fallen too far behind, or a stop has begun. From then on, all
   that I send is ignored, apart from a valid `got`.
+- An ending feed isn't reset for memory, unless it's kept and I'm away or not confirming. Past 55%
+  of memory it doesn't count as a large backlog, so the others give way in its place. If it and
+  their shares fill 70%, blocks get `refused full`.
 - After a plain feed's last line, the broker closes its sending side. It closes the rest when I do,
   or a minute after my system has received that line. A stop doesn't wait for that minute.
 - A `drop` or an `unsubscribe` counts from when it reaches the broker, even while I'm not reading.

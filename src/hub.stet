@@ -296,12 +296,13 @@ pub fn State.publish(edit self, name: Str, block: Block) -> Size fails Refusal {
       and @remembers(other, time) == (old self).remembers(other, time)
   }
 
-  // Large backlogs never get a block refused.
+  // Large backlogs never get a block refused, unless they're ending and so can't give way.
   claim if fails {
     Station.trim failed
       or (old self).is_too_many(name)
-      or (not @memory.has_room
-        and every _, subscriber in @subscribers { @is_within_share(subscriber) })
+      or (not @memory.has_room and every _, subscriber in @subscribers {
+        @is_within_share(subscriber) or @is_exempt(subscriber)
+      })
   }
 
   if not @has_room_for(name) or @is_out_of_memory() { fail Refusal.full }

@@ -326,6 +326,24 @@ test "a subscriber is dropped only if memory is critical, it's among the largest
   expect members.map(member => state.is_dropped(member.id)) == [true, false, false]
 }
 
+test "an ending feed isn't dropped, and the others give way for it once memory is very short" {
+  var (state, members) = hub_holding([8_000, 4_000, 1_000])
+  state.stop_news(members[0].id)
+  for member in members { state.set_writing(member.id, true) }
+  state.make_room(memory_at(55))
+  expect state.backlog_limit() == 7_000
+
+  state.make_room(memory_at(56))
+  expect state.backlog_limit() == 3_500
+
+  state.make_room(memory_at(61))
+  expect members.map(member => state.is_dropped(member.id)) == [false, true, false]
+
+  state.set_backlog_memory(members[1].id, 0)
+  state.make_room(memory_at(70))
+  expect state.publish("C", block_at(0)) fails :full
+}
+
 test "a subscriber within its share isn't dropped, even with more than the limit on a backlog" {
   var state = new(1_000)
   member = state.subscribe(["A"])

@@ -174,7 +174,7 @@ fn Subscriber.goes_first(self, limits: Limits, now: MonotonicTime) -> Bool {
 // Waiting for it to read, to confirm or to come back would hold up the stations.
 fn Subscriber.is_in_the_way(self, limits: Limits) -> Bool {
   if @is_absent(limits.unconfirmed_memory) { return @memory() > limits.absent_memory }
-  @is_writing and @memory() > limits.memory
+  @is_writing and not @is_ending() and @memory() > limits.memory
 }
 
 // From now on, each station remembers only as much behind its promise as fits in its share.
@@ -212,21 +212,46 @@ fn State.unconfirmed_limit(self) -> Size {
   if @memory.is_short() { min(limit, @fair_share()) } else { limit }
 }
 
+// An ending feed takes nothing more in, and its reader is owed all of it. It may be sent in time to
+// make room. Once memory is very short, though, the others have to give way in its place.
+spec fn State.is_exempt(self, subscriber: Subscriber) -> Bool {
+  (subscriber.has_left or subscriber.is_cut_off)
+    and not @is_absent(subscriber)
+    and @memory.is_very_short()
+}
+
+fn State.can_give_way(self, subscriber: Subscriber) -> Bool {
+  claim result == not @is_exempt(subscriber)
+
+  not subscriber.is_ending() or @counts_as_absent(subscriber) or not @memory.is_very_short()
+}
+
 spec fn State.is_largest(self, subscriber: Subscriber) -> Bool {
-  every _, other in @subscribers { other.memory() <= subscriber.memory() }
+  not @is_exempt(subscriber) and every _, other in @subscribers {
+    @is_exempt(other) or other.memory() <= subscriber.memory()
+  }
 }
 
 spec fn State.is_spared(self, subscriber: Subscriber) -> Bool {
-  @is_within_share(subscriber)
-    or any _, other in @subscribers { subscriber.memory() <= other.memory() / 8 * 7 }
+  @is_within_share(subscriber) or any _, other in @subscribers {
+    not @is_exempt(other) and subscriber.memory() <= other.memory() / 8 * 7
+  }
 }
 
 fn State.largest_holding(self) -> Int {
-  claim every _, subscriber in @subscribers { subscriber.memory() <= result }
-  claim result == 0 or any _, subscriber in @subscribers { subscriber.memory() == result }
+  claim every _, subscriber in @subscribers {
+    @is_exempt(subscriber) or subscriber.memory() <= result
+  }
+
+  claim result == 0 or any _, subscriber in @subscribers {
+    not @is_exempt(subscriber) and subscriber.memory() == result
+  }
 
   var largest = 0
-  for _, subscriber in @subscribers { largest = max(largest, subscriber.memory()) }
+  for _, subscriber in @subscribers {
+    if @can_give_way(subscriber) { largest = max(largest, subscriber.memory()) }
+  }
+
   largest
 }
 
@@ -322,6 +347,7 @@ fn State.is_behind_on_making_room(self) -> Bool {
 fn State.has_room_to_give(self, subscriber: Subscriber) -> Bool {
   subscriber.memory() > @max_backlog_memory + @max_backlog_memory / 16
     and not @counts_as_absent(subscriber)
+    and @can_give_way(subscriber)
 }
 
 // A wait for a reader's socket makes no room, so it doesn't renew the allowance. But nobody is

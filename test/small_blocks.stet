@@ -1,27 +1,121 @@
 // Subscribers that have fallen behind on many small blocks all catch up at once, in short memory.
+// However much the broker has let pile up for them, it has to have the room to send it.
 import exec
 import tasks
 import ./broker { Client }
 
 const epoch = 1_700_000_000_000_000_000
 const large_count = 200_000  // These samples come first, and fill the sockets.
+const batch_size = 500
 
-fn main() {
-  for is_a_stop in [true, false] { catch_up_together(is_a_stop) }
+data Shape {
+  reader_count: Size,
+  memory: Setting = "64M",
+  is_kept: Bool = false,
+  block_size: Size = 1,
+  is_ahead: Bool = false,
 }
 
-fn catch_up_together(is_a_stop: Bool) {
-  server = broker.start(variables: [exec.EnvVar { name: "STET_MEMORY", value: "256M" }])
-  var readers = List.filled_by(20, _ => Client.connect())
-  for edit reader in readers { reader.ask("subscribe 600000 A", "ok") }
+fn main() {
+  for is_a_stop in [true, false] {
+    var run = Run(Shape { reader_count: 20, memory: "256M" })
+    if not run.pile_up(80_000) { panic("a subscriber was reset before it could catch up") }
+    run.catch_up(is_a_stop)
+  }
+
+  // A list is emptiest just as it has doubled, so these have their brinks all over a doubling.
+  for reader_count in [1, 10, 12, 14, 17] {
+    for (block_size, is_ahead) in [(1, false), (1, true), (10, false)] {
+      for is_kept in [false, true] {
+        stop_at_the_brink(Shape { reader_count, is_kept, block_size, is_ahead })
+      }
+    }
+  }
+}
+
+// Piles up blocks until someone is reset, and then tries a few less each time.
+fn stop_at_the_brink(shape: Shape) {
+  var block_count = 10_000_000
+  loop {
+    var run = Run(shape)
+    if run.pile_up(block_count) { return run.catch_up(is_a_stop: true) }
+    block_count = run.block_count / 20 * 19
+    run.readers.clear()
+    broker.stop(run.server)
+  }
+}
+
+type Run {
+  shape: Shape,
+  server: exec.Child,
+  link: Client,
+  readers: List<Client>,
+  keys: List<Text>,
+  block_count: Int = 0,
+}
+
+fn Run.new(shape: Shape) -> Run {
+  server = broker.start(variables: [exec.EnvVar { name: "STET_MEMORY", value: shape.memory }])
+  var readers = List.filled_by(shape.reader_count, _ => Client.connect()), keys = List<Text>()
+  for edit reader in readers {
+    if shape.is_kept {
+      keys.push(reader.keep("0 600000 A"))
+    } else {
+      reader.ask("subscribe 600000 A", "ok")
+    }
+  }
+
+  Run { shape, server, link: Client.connect(), readers, keys }
+}
+
+// Returns false as soon as the broker has let a subscriber go.
+fn Run.pile_up(edit self, block_count: Int) -> Bool {
+  for start in epoch..epoch + large_count by 10_000 {
+    @link.ask("block A {start} 1{" 7".repeat(10_000)}", "ok 10000")
+    @link.ask("promise A {start + 10_000}", "ok {start + 10_000}")
+  }
+
+  first = if @shape.is_ahead { (Clock.now() + 9s).micros() * 1000 } else { epoch + large_count }
+  (size, values) = (@shape.block_size, " 7".repeat(@shape.block_size))
+  while @block_count < block_count {
+    starts = List.filled_by(batch_size, i => first + (@block_count + i) * size)
+    @link.connection.send(starts.map(start => "block A {start} 1{values}\n").join(""))
+    for _ in starts { @link.expect_line("ok {size}") }
+    @block_count += batch_size
+    if not @has_everyone() { return false }
+  }
+
+  @link.ask("promise A {first + @block_count * size}", "ok {first + @block_count * size}")
+  _ = tasks.sleep(50ms)
+  @has_everyone()
+}
+
+fn Run.has_everyone(edit self) -> Bool {
+  for key in copy @keys {
+    @link.say("rejoin {key} 999999999")
+    if @link.read_line() == "refused unknown" { return false }
+  }
+
+  _ = tasks.sleep(0s)
+  @readers.all(reader => Net.peek(reader.socket) is not :broken)
+}
+
+fn Run.catch_up(take self, is_a_stop: Bool) {
+  (shape, block_count, server) = (@shape, @block_count, take @server)
+  var readers = take @readers
   sockets = readers.map(reader => reader.socket.id())
-  publish(80_000)
   last_line = if is_a_stop { "end shutdown" } else { "end unsubscribed" }
+  sample_count = large_count + block_count * shape.block_size
   _ = tasks.all(
     () => tasks.each(edit readers, (_, reader) => {
-      (size, line) = reader.read_to_end()
-      expected = (large_count + 80_000) * "sample {epoch} A 7\n".size + last_line.size + 1
-      if line != last_line or size != expected { panic("a reader got {size} bytes, to `{line}`") }
+      _ = tasks.sleep(20ms)
+      (size, line) = reader.read_to_end(confirms: shape.is_kept)
+
+      // A kept subscription plays its news as it came, when short memory may have ended a wait.
+      marks = size - sample_count * "sample {epoch} A 7\n".size - last_line.size - 1
+      if line != last_line or marks < 0 or (marks > 0 and not shape.is_kept) {
+        panic("with {shape} and {block_count} blocks, a reader got {size} bytes, to `{line}`")
+      }
     }),
     () => {
       if not is_a_stop {
@@ -33,20 +127,4 @@ fn catch_up_together(is_a_stop: Bool) {
       broker.stop(server)
     },
   )
-}
-
-fn publish(small_count: Int) {
-  var link = Client.connect()
-  for start in epoch..epoch + large_count by 10_000 {
-    link.ask("block A {start} 1{" 7".repeat(10_000)}", "ok 10000")
-    link.ask("promise A {start + 10_000}", "ok {start + 10_000}")
-  }
-
-  first = epoch + large_count
-  for start in first..first + small_count by 500 {
-    link.connection.send(List.filled_by(500, i => "block A {start + i} 1 7\n").join(""))
-    for _ in 0..500 { link.expect_line("ok 1") }
-  }
-
-  link.ask("promise A {first + small_count}", "ok {first + small_count}")
 }

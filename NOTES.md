@@ -78,6 +78,8 @@ None.
   that send little beside it. A subscriber that reads slowly never pauses one. Short memory only
   pauses a station that a subscriber with more than its share has chosen, and that doesn't send
   little, as README.md defines it.
+- The blocks that wait for me while I'm not reading count, toward the percentages of memory, as what
+  they'll take when I catch up. So if I haven't been reset by then, there's room to send them.
 - Once memory has been over half full, each station's record of the samples behind its promise is
   kept to an equal part of an eighth of memory, until a restart. It always covers the latest 16
   runs of evenly spaced samples.

@@ -8,8 +8,9 @@ pub type Source = Size
 
 pub data Reading { source: Source, sample: Sample }
 
-// `time` repeats the next sample's, so that sifting the heap doesn't read the blocks.
-type Cursor { time: Time, source: Source, block: Frozen<Block>, at: Size }
+// `time` repeats the next sample's, so that sifting the heap doesn't read the blocks. A backlog
+// of small blocks is mostly cursors, so the other numbers are narrow.
+type Cursor { time: Time, block: Frozen<Block>, source: u32, at: u32 }
   claim @at < @block.samples.size and @time == @block.samples[@at].time
 
 spec fn Cursor.holds(self, reading: Reading) -> Bool {
@@ -68,7 +69,13 @@ pub fn Backlog.add(edit self, source: Source, take block: Frozen<Block>) {
   @memory += block.memory()
   @blocks_by_source.grow_to(source + 1, 0)
   @blocks_by_source[source] += 1
-  @cursors.push(Cursor { time: first.time, source, block, at: 0 }, comes_before)
+  @cursors.push(Cursor { time: first.time, source: u32(source), block, at: 0 }, comes_before)
+}
+
+pub fn Backlog.make_room_for(edit self, count: Size) {
+  @peak.set_expected(count)
+  if @peak.should_shrink(@cursors.size) { @cursors.shrink_to_fit() }
+  @cursors.reserve(count)
 }
 
 pub fn Backlog.oldest_time(self) -> Time? {

@@ -92,6 +92,12 @@ pub fn EarlyWaits.start(edit self, block: Frozen<Block>, first: Size, arrived: C
   @countdowns.push(Countdown(arrived, block, first), starts_before)
 }
 
+pub fn EarlyWaits.make_room_for(edit self, count: Size) {
+  @peak.set_expected(count)
+  if @peak.should_shrink(@countdowns.size) { @countdowns.shrink_to_fit() }
+  @countdowns.reserve(count)
+}
+
 // Ends the waits that are due, and drops those for samples that the feed has moved past.
 pub fn EarlyWaits.advance(edit self, now: MonotonicTime, position: Time) {
   claim every time: Time {

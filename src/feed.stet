@@ -73,7 +73,12 @@ pub type Feed {
     }
   }
 
-  claim every method except [next, add_block] { identical(@backlog, old @backlog) }
+  claim every method except [next, add_block] {
+    @backlog.memory == old @backlog.memory and every reading: Reading {
+      @backlog.copies_of(reading) == (old self).backlog.copies_of(reading)
+    }
+  }
+
   claim every method except [add_promise] { @promises.times == old @promises.times }
 
   // Its patience hears of its blocks, its clock and its end, and of nothing else.
@@ -128,6 +133,13 @@ pub fn Feed.new(station_count: Size, patience: Duration, max_memory: Int) -> Fee
   claim result.patience.now == MonotonicTime.distant_past()
 
   Feed { promises: Promises(station_count), patience: Patience(patience), max_memory }
+}
+
+// Keeps room for this many more blocks, until it's told another number. Without it, a run of blocks
+// would double the feed's lists, to twice what the hub has allowed for.
+pub fn Feed.make_room_for(edit self, block_count: Size, early_count: Size) {
+  @backlog.make_room_for(block_count)
+  @patience.make_room_for(block_count, early_count)
 }
 
 pub fn Feed.add_block(edit self, source: Source, take block: Frozen<Block>, arrived: Clocks) {

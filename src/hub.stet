@@ -7,6 +7,7 @@ import tasks
 import ./allowance { Allowance }
 import ./backlog { Source }
 import ./clocks { Clocks }
+import ./inbox { Inbox }
 import ./memory { Growth, Memory }
 import ./samples { Block, Sample, Time }
 import ./station { Refusal, Station, most_runs_kept, runs_that_fit }
@@ -26,6 +27,7 @@ pub shared port Hub = State {
   has_left,
   is_ending,
   has_news,
+  inbox_memory,
   take_news,
   is_cut_off,
   is_dropped,
@@ -70,7 +72,7 @@ spec fn memory_from(events: [Event], source: Source) -> Int {
 
 type Subscriber {
   sources: Map<Text, Source> = Map(),
-  inbox: List<Event> = [],
+  inbox: Inbox = Inbox(),
   inbox_memory: Size = 0,
   inbox_memory_by_source: Map<Source, Size> = Map(),
   backlog_memory: Size = 0,  // What its own task holds, as that last reported.
@@ -84,8 +86,10 @@ type Subscriber {
   unconfirmed_memory: Size = 0,
   confirmed_at: MonotonicTime = MonotonicTime.distant_past(),
 }
-  claim @inbox_memory == @inbox.sum(event => event.news.memory())
-  claim every source: Source { @inbox_memory_from(source) == memory_from(@inbox, source) }
+  claim @inbox_memory == @inbox.events.sum(event => event.news.memory())
+  claim every source: Source {
+    @inbox_memory_from(source) == memory_from(@inbox.events, source)
+  }
 
 fn Subscriber.inbox_memory_from(self, source: Source) -> Size {
   @inbox_memory_by_source.get(source) else 0
@@ -109,7 +113,10 @@ fn Subscriber.inbox_limit(self, limit: Size) -> Size {
 fn Subscriber.deliver(edit self, take event: Event, max_memory: Size) {
   claim @is_cut_off
     == (old @is_cut_off or old @inbox_memory + (old event).news.memory() > max_memory)
-  claim identical(@inbox, if @is_cut_off { old @inbox } else { old @inbox + [old event] })
+  claim identical(
+    @inbox.events,
+    if @is_cut_off { old @inbox.events } else { old @inbox.events + [old event] },
+  )
 
   if event.news.memory() > max_memory - @inbox_memory { @is_cut_off = true }
   if not @is_cut_off { @add_to_inbox(event) }
@@ -134,15 +141,15 @@ spec fn is_told(before: Subscriber, after: Subscriber, name: Str, news: News, li
     and after.is_cut_off == is_cut_off
     and after.is_dropped == before.is_dropped
     and identical(
-      after.inbox,
-      if is_cut_off { before.inbox } else { before.inbox + [Event { source, news }] },
+      after.inbox.events,
+      if is_cut_off { before.inbox.events } else { before.inbox.events + [Event { source, news }] },
     )
 }
 
 // Whether a subscriber still has the same stations and news, and is cut off only if it was before.
 spec fn has_same_news(before: Subscriber, after: Subscriber) -> Bool {
   identical(after.sources, before.sources)
-    and identical(after.inbox, before.inbox)
+    and identical(after.inbox.events, before.inbox.events)
     and after.is_cut_off == before.is_cut_off
 }
 
@@ -387,14 +394,14 @@ pub fn State.subscribe(edit self, names: [Text]) -> Membership {
     and not joined.is_cut_off
     and not joined.is_dropped
     and joined.has_chosen(names)
-    and @are_promises_of(names, joined.inbox)
+    and @are_promises_of(names, joined.inbox.events)
 
   now = Clock.monotonic()
   var subscriber = Subscriber {}
   for source, name in names {
     invariant not subscriber.is_cut_off and not subscriber.is_dropped and not subscriber.has_left
     invariant subscriber.has_chosen(names[..source])
-    invariant @are_promises_of(names[..source], subscriber.inbox)
+    invariant @are_promises_of(names[..source], subscriber.inbox.events)
 
     subscriber.sources[name] = source
     if @stations.get(name) is some(station) {
@@ -440,7 +447,10 @@ pub fn State.drop_station(edit self, id: Int, name: Str) {
         })
         and any arrived: MonotonicTime {
           Clock.monotonic returned arrived
-            and identical(after.inbox, before.inbox + [Event { source, news: :drop(arrived) }])
+            and identical(
+              after.inbox.events,
+              before.inbox.events + [Event { source, news: :drop(arrived) }],
+            )
         }
     } else {
       has_same_news(before, after)
@@ -493,11 +503,13 @@ pub fn State.has_news(self, id: Int) -> Bool {
     or subscriber.backlog_memory > @backlog_limit_for(id)
 }
 
-pub fn State.take_news(edit self, id: Int) -> List<Event> {
+pub fn State.inbox_memory(self, id: Int) -> Size { @subscriber(id).inbox_memory }
+
+pub fn State.take_news(edit self, id: Int) -> Inbox {
   claim @has_left_others_alone(old self, id)
   claim (old @subscribers).get(id) is some(before)
     and @subscribers.get(id) is some(after)
-    and identical(result, before.inbox)
+    and identical(result.events, before.inbox.events)
     and after.inbox.is_empty()
     and identical(after.sources, before.sources)
     and after.is_cut_off == before.is_cut_off
@@ -505,7 +517,7 @@ pub fn State.take_news(edit self, id: Int) -> List<Event> {
   edit subscriber = @subscriber(id)
   subscriber.inbox_memory = 0
   subscriber.inbox_memory_by_source.clear()
-  replace(edit subscriber.inbox, [])
+  replace(edit subscriber.inbox, Inbox())
 }
 
 pub fn State.is_cut_off(self, id: Int) -> Bool { @subscriber(id).is_cut_off }

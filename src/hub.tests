@@ -78,9 +78,9 @@ test "a drop is the last news of its station, and only for the subscriber that s
   expect Hub.publish("B", block_at(0)) == 10
   for name in ["X", "B", "B", "A"] { Hub.drop_station(mine.id, name) }
   expect Hub.publish("B", block_at(10)) == 10 and Hub.promise("A", 5) == 5
-  expect Hub.take_news(mine.id).map(event => (event.source, event.news is :drop(_)))
+  expect Hub.take_news(mine.id).take_page().map(event => (event.source, event.news is :drop(_)))
     == [(1, false), (1, true), (0, true)]
-  expect Hub.take_news(other.id).map(event => (event.source, event.news is :drop(_)))
+  expect Hub.take_news(other.id).take_page().map(event => (event.source, event.news is :drop(_)))
     == [(1, false), (1, false), (0, false)]
   expect not Hub.has_left(mine.id)
 }
@@ -110,7 +110,9 @@ test "news says when it arrived" {
   expect Hub.publish("A", block_at(0)) == 10
   _ = tasks.sleep(5s)
   expect Hub.promise("A", 10) == 10
-  expect Hub.take_news(membership.id).map(event => (event.news.arrived() - began).seconds())
+  expect Hub.take_news(membership.id)
+      .take_page()
+      .map(event => (event.news.arrived() - began).seconds())
     == [0, 5]
 }
 
@@ -286,7 +288,7 @@ test "room is kept for lists to double, and only an inbox's can get its subscrib
   state.set_writing(members[0].id, true)
   state.set_backlog_size(members[0].id, 50)
   expect state.publish("B", block_at(0)) == 10
-  expect state.growth() == Growth { inboxes: 40, backlogs: 2_800 }
+  expect state.growth() == Growth { inboxes: 104, backlogs: 2_800 }
 
   state.make_room(Memory { ..memory_at(50), growth: state.growth() })
   expect state.backlog_limit() == 7_000 and not state.is_dropped(members[0].id)

@@ -5,12 +5,12 @@ import tasks
 import server/listener
 import ./backlog { Reading }
 import ./feed { Feed }
-import ./hub { Hub }
+import ./hub { Event, Hub }
 import ./kept { Charge, Ending, Kept, Terms }
 import ./ledger { Line, page_size }
 import ./pile { Pile }
 import ./shutdown
-import ./subscription
+import ./subscription { copies_in }
 import ./talk
 
 // News this close together is taken in at once, as it would be for a subscriber that's reading.
@@ -68,6 +68,7 @@ fn make_feed(id: Int, terms: Terms) {
   Hub.stop_news(id)
   _ = Hub.take_news(id)
   keeper.unplayed_memory = 0
+  keeper.feed.make_room_for(0, 0)
   keeper.feed.stop_waiting()
   keeper.make_ready_lines()
   keeper.hand_over()
@@ -109,25 +110,45 @@ fn Keeper.catch_up(edit self) -> Bool {
   // It gains just the samples that were in the inbox.
   claim Hub.take_news.calls.size == 1
   claim if succeeds and result {
-    last Hub.take_news returned events and every reading: Reading {
-      @copies_of(reading)
-        == (old self).copies_of(reading)
-          + events.count(event => subscription.carries(event, reading))
+    last Hub.take_news returned taken and every reading: Reading {
+      @copies_of(reading) == (old self).copies_of(reading) + copies_in(taken.events, reading)
     }
   }
 
-  (inbox, taken_at, limit) = (Hub.take_news(@id), Clock.monotonic(), Hub.pile_limit())
-  @unplayed_memory = inbox.sum(event => event.news.memory())
+  @unplayed_memory = Hub.inbox_memory(@id)
+  var inbox = Hub.take_news(@id)
+  (taken_at, limit) = (Clock.monotonic(), Hub.pile_limit())
   @report_backlog()
 
   // What's confirmed from here on was still piled up when this news came.
   @pile.confirm(Kept.confirmed(@id))
-  spec events = inbox
-  for at, event in take inbox {
+  spec events = inbox.events
+  loop {
     invariant every reading: Reading {
-      @copies_of(reading)
-        == (old self).copies_of(reading)
-          + events[..at].count(done => subscription.carries(done, reading))
+      @copies_of(reading) + copies_in(inbox.events, reading)
+        == (old self).copies_of(reading) + copies_in(events, reading)
+    }
+
+    @feed.make_room_for(inbox.block_count, inbox.early_count)
+    if inbox.is_empty() { break }
+    if not @play(inbox.take_page(), limit) { return false }
+  }
+
+  @advance_to(taken_at)
+  @hand_over()
+  true
+}
+
+fn Keeper.play(edit self, take events: List<Event>, limit: Size) -> Bool {
+  claim if succeeds and result {
+    every reading: Reading {
+      @copies_of(reading) == (old self).copies_of(reading) + copies_in(old events, reading)
+    }
+  }
+
+  for at, event in take events {
+    invariant every reading: Reading {
+      @copies_of(reading) == (old self).copies_of(reading) + copies_in((old events)[..at], reading)
     }
 
     if event.news.arrived() - @now >= one_moment { @advance_to(event.news.arrived()) }
@@ -143,8 +164,6 @@ fn Keeper.catch_up(edit self) -> Bool {
     }
   }
 
-  @advance_to(taken_at)
-  @hand_over()
   true
 }
 

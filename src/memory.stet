@@ -13,8 +13,8 @@ pub data Memory {
   growth: Growth = Growth {},
 }
 
-// What the next block could add. Subscribers to the same stations have lists of the same length, so
-// those all double at once, with no chance to make room in between.
+// What could be added with no chance to make room in between. Subscribers to the same stations all
+// take their inboxes into their feeds at once, and their backlogs' lists all double at once.
 pub data Growth { inboxes: Size = 0, backlogs: Size = 0 }
 
 pub fn Memory.measure() -> Memory {
@@ -24,8 +24,8 @@ pub fn Memory.measure() -> Memory {
 
 fn read(metric: net.Metric) -> Size? { Size.of(try runtime.read(metric)) }
 
-// The hub needn't prepare for a shortage. From under a quarter, no doubling could reach half.
-pub fn Memory.is_plentiful(self) -> Bool { not @is_past(25) }
+// The hub needn't prepare for a shortage. From under a tenth, no growth could reach half.
+pub fn Memory.is_plentiful(self) -> Bool { not @is_past(10) }
 
 // The largest backlogs stop waiting for their oldest samples, and long records are cut short.
 pub fn Memory.is_short(self) -> Bool { @is_past(50, @growth.backlogs) }

@@ -1,8 +1,11 @@
 // Who gives way when the broker is short of memory or of time.
 part of hub
 
-// The bytes that an entry takes in a subscriber's own lists.
-const event_room = 40
+// How many more bytes a block takes in a feed than in an inbox, and an early one besides.
+const played_room = 8
+const early_room = 40
+
+// The bytes that a block takes in a subscriber's own lists.
 const block_room = 56
 
 // This is more lines than a fast reader has on their way to it.
@@ -34,7 +37,7 @@ pub fn State.set_kept(edit self, id: Int, is_away: Bool, unconfirmed_memory: Siz
 pub fn State.growth(self) -> Growth {
   var inboxes: i128 = 0, backlogs: i128 = 0
   for _, subscriber in @subscribers {
-    inboxes += subscriber.inbox.size * event_room
+    inboxes += room_to_play(subscriber.inbox)
     backlogs += subscriber.backlog_size * block_room
   }
 
@@ -42,6 +45,14 @@ pub fn State.growth(self) -> Growth {
     inboxes: Size.of(inboxes) else panic("the inboxes are in memory"),
     backlogs: Size.of(backlogs) else panic("the backlogs are in memory"),
   }
+}
+
+// The runtime also lists the blocks that a task holds, at 24 bytes a slot, in a table that doubles
+// when it's three quarters full. test/small_blocks.stet fails if these numbers are too low.
+fn room_to_play(inbox: Inbox) -> Size {
+  slots = i128(1) << u64(inbox.block_count + inbox.block_count / 3).bit_width()
+  room = inbox.block_count * played_room + inbox.early_count * early_room + 24 * slots
+  Size.of(room) else panic("the inbox is in memory")
 }
 
 pub fn State.backlog_limit(self) -> Size { @max_backlog_memory }
@@ -322,7 +333,7 @@ spec fn State.is_behind_on(self, subscriber: Subscriber) -> Bool {
 // Whether this much more would give the station over its equal part of a quarter of the inbox.
 spec fn State.would_crowd(self, subscriber: Subscriber, name: Str, memory: Int) -> Bool {
   subscriber.sources.get(name) is some(source)
-    and memory_from(subscriber.inbox, source) + memory
+    and memory_from(subscriber.inbox.events, source) + memory
       > @max_inbox_memory / 4 / subscriber.sources.size
 }
 

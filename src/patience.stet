@@ -124,6 +124,13 @@ fn Patience.start_together(edit self, through: Time, arrived: MonotonicTime) {
   @deadlines.push_back(Deadline { due: arrived + @limit, through })
 }
 
+pub fn Patience.make_room_for(edit self, count: Size, early_count: Size) {
+  @peak.set_expected(count)
+  if @peak.should_shrink(@deadlines.size) { @deadlines.shrink_to_fit() }
+  @deadlines.reserve(count)
+  @early.make_room_for(early_count)
+}
+
 // Ends the waits that are due, and drops those for samples that the feed has moved past.
 pub fn Patience.advance(edit self, now: MonotonicTime, position: Time) {
   claim @now == max(old @now, now) and @position == max(old @position, position)

@@ -179,16 +179,36 @@ fn send_last_line(socket: net.ConnId, id: Int, ending: Ending) {
 fn catch_up(edit feed: Feed, id: Int) {
   // The feed gains just the samples that were in the inbox.
   claim Hub.take_news.calls.size == 1
-  claim last Hub.take_news(id) returned events and every reading: Reading {
-    feed.copies_of(reading)
-      == (old feed).copies_of(reading) + events.count(event => carries(event, reading))
+  claim last Hub.take_news(id) returned taken and every reading: Reading {
+    feed.copies_of(reading) == (old feed).copies_of(reading) + copies_in(taken.events, reading)
   }
 
-  inbox = Hub.take_news(id)
-  for at, event in inbox {
+  var inbox = Hub.take_news(id)
+  spec events = inbox.events
+  loop {
     invariant every reading: Reading {
-      feed.copies_of(reading)
-        == (old feed).copies_of(reading) + inbox[..at].count(done => carries(done, reading))
+      feed.copies_of(reading) + copies_in(inbox.events, reading)
+        == (old feed).copies_of(reading) + copies_in(events, reading)
+    }
+
+    feed.make_room_for(inbox.block_count, inbox.early_count)
+    if inbox.is_empty() { break }
+    play(edit feed, inbox.take_page())
+  }
+
+  feed.advance_clock(Clock.monotonic())
+  feed.set_max_memory(Hub.backlog_limit())
+  report_backlog(edit feed, id)
+}
+
+fn play(edit feed: Feed, events: [Event]) {
+  claim every reading: Reading {
+    feed.copies_of(reading) == (old feed).copies_of(reading) + copies_in(events, reading)
+  }
+
+  for at, event in events {
+    invariant every reading: Reading {
+      feed.copies_of(reading) == (old feed).copies_of(reading) + copies_in(events[..at], reading)
     }
 
     match event.news {
@@ -197,13 +217,13 @@ fn catch_up(edit feed: Feed, id: Int) {
       :drop(_) => feed.drop_station(event.source)
     }
   }
-
-  feed.advance_clock(Clock.monotonic())
-  feed.set_max_memory(Hub.backlog_limit())
-  report_backlog(edit feed, id)
 }
 
-pub spec fn carries(event: Event, reading: Reading) -> Bool {
+pub spec fn copies_in(events: [Event], reading: Reading) -> Int {
+  events.count(event => carries(event, reading))
+}
+
+spec fn carries(event: Event, reading: Reading) -> Bool {
   event.source == reading.source
     and event.news is :block(block, _)
     and block.samples.has(reading.sample)

@@ -5,30 +5,31 @@ import tasks
 import ./broker { Client }
 
 const epoch = 1_700_000_000_000_000_000
-const large_count = 200_000  // These samples come first, and fill the sockets.
 const batch_size = 500
 
 data Shape {
   reader_count: Size,
   memory: Setting = "64M",
   is_kept: Bool = false,
+  large_count: Int = 50_000,  // These samples come first, in large blocks, and fill the sockets.
   block_size: Size = 1,
   is_ahead: Bool = false,
 }
 
 fn main() {
   for is_a_stop in [true, false] {
-    var run = Run(Shape { reader_count: 20, memory: "256M" })
+    var run = Run(Shape { reader_count: 20, memory: "256M", large_count: 200_000 })
     if not run.pile_up(80_000) { panic("a subscriber was reset before it could catch up") }
     run.catch_up(is_a_stop)
   }
 
-  // A list is emptiest just as it has doubled, so these have their brinks all over a doubling.
-  for reader_count in [1, 10, 12, 14, 17] {
-    for (block_size, is_ahead) in [(1, false), (1, true), (10, false)] {
-      for is_kept in [false, true] {
-        stop_at_the_brink(Shape { reader_count, is_kept, block_size, is_ahead })
-      }
+  try_every_shape(reader_count: 14)  // slow/small_blocks.stet has more.
+}
+
+pub fn try_every_shape(reader_count: Size) {
+  for (block_size, is_ahead) in [(1, false), (1, true), (10, false)] {
+    for is_kept in [false, true] {
+      stop_at_the_brink(Shape { reader_count, is_kept, block_size, is_ahead })
     }
   }
 }
@@ -40,8 +41,7 @@ fn stop_at_the_brink(shape: Shape) {
     var run = Run(shape)
     if run.pile_up(block_count) { return run.catch_up(is_a_stop: true) }
     block_count = run.block_count / 20 * 19
-    run.readers.clear()
-    broker.stop(run.server)
+    _ = exec.stop(run.server, :kill, 20s)
   }
 }
 
@@ -70,14 +70,19 @@ fn Run.new(shape: Shape) -> Run {
 
 // Returns false as soon as the broker has let a subscriber go.
 fn Run.pile_up(edit self, block_count: Int) -> Bool {
-  for start in epoch..epoch + large_count by 10_000 {
+  for start in epoch..epoch + @shape.large_count by 10_000 {
     @link.ask("block A {start} 1{" 7".repeat(10_000)}", "ok 10000")
     @link.ask("promise A {start + 10_000}", "ok {start + 10_000}")
   }
 
-  first = if @shape.is_ahead { (Clock.now() + 9s).micros() * 1000 } else { epoch + large_count }
+  first = if @shape.is_ahead {
+    (Clock.now() + 9s).micros() * 1000
+  } else {
+    epoch + @shape.large_count
+  }
+
   (size, values) = (@shape.block_size, " 7".repeat(@shape.block_size))
-  while @block_count < block_count {
+  while @block_count + batch_size <= block_count {
     starts = List.filled_by(batch_size, i => first + (@block_count + i) * size)
     @link.connection.send(starts.map(start => "block A {start} 1{values}\n").join(""))
     for _ in starts { @link.expect_line("ok {size}") }
@@ -105,7 +110,7 @@ fn Run.catch_up(take self, is_a_stop: Bool) {
   var readers = take @readers
   sockets = readers.map(reader => reader.socket.id())
   last_line = if is_a_stop { "end shutdown" } else { "end unsubscribed" }
-  sample_count = large_count + block_count * shape.block_size
+  sample_count = shape.large_count + block_count * shape.block_size
   _ = tasks.all(
     () => tasks.each(edit readers, (_, reader) => {
       _ = tasks.sleep(20ms)

@@ -1,5 +1,6 @@
 // Hundreds of stations catch up at once after an outage, each on a connection of its own.
 import exec
+import net
 import tasks
 import ./broker { Client }
 
@@ -8,7 +9,20 @@ const block_size = 10_000
 const round_count = 5
 
 fn main() {
-  server = broker.start(variables: [exec.EnvVar { name: "STET_MEMORY", value: "256M" }])
+  with_a_reader_that_waits_for_them_all()
+  for value in [" 7", " -2147483648", " 7".pad_start(26)] {
+    for piece_size in [1 << 20, 8 << 10] {
+      for blocks_waiting in [0, 180] { with_every_slot_taken(value, piece_size, blocks_waiting) }
+    }
+  }
+}
+
+fn start_broker(memory: Setting) -> exec.Child {
+  broker.start(variables: [exec.EnvVar { name: "STET_MEMORY", value: memory }])
+}
+
+fn with_a_reader_that_waits_for_them_all() {
+  server = start_broker("256M")
   names = List.filled_by(450, i => i.zero_pad(3))
   var reader = Client.connect()
   reader.ask("subscribe 600000 {names.join(" ")}", "ok")
@@ -48,4 +62,59 @@ fn catch_up(names: [Text]) {
       link.expect_line("ok {epoch + round * block_size}")
     }
   }
+}
+
+// README.md allows 128 connections in 64 MB. However long their lines are, however those arrive and
+// however full memory already is, each block is answered.
+fn with_every_slot_taken(value: Str, piece_size: Size, blocks_waiting: Int) {
+  server = start_broker("64M")
+  names = List.filled_by(124, i => i.zero_pad(3))
+  var readers = List.filled_by(4, _ => Client.connect()), links = names.map(_ => Client.connect())
+  for edit reader in readers[1..] { reader.ask("subscribe 600000 {names.join(" ")}", "ok") }
+  readers[0].ask("subscribe 600000 UNPROMISED", "ok")
+  for index, edit link in links { link.ask("promise {names[index]} {epoch}", "ok {epoch}") }
+  var extra = Client.connect()
+  extra.expect_line("error the broker is full")
+  for index in 0..blocks_waiting {
+    line = "block UNPROMISED {index * block_size} 1{" 7".repeat(block_size)}"
+    links[0].ask(line, "ok {block_size}")
+  }
+
+  sockets = readers.map(reader => reader.socket.id())
+  tasks.cancel_when(
+    () => send_in_pieces(edit links, names, value, piece_size),
+    () => {
+      _ = tasks.map(sockets, socket => read_and_discard(socket))
+      _ = tasks.sleep(forever)
+    },
+  )
+
+  readers.clear()
+  broker.stop(server)
+}
+
+fn send_in_pieces(edit links: [Client], names: [Text], value: Str, piece_size: Size) {
+  values = "{value.repeat(block_size)}\n"
+  for start in [epoch, epoch + block_size] {
+    for index, link in links { _ = Net.write(link.socket, "block {names[index]} {start} 1") }
+    for piece in values.bytes.chunks(piece_size) {
+      for link in links { _ = Net.write(link.socket, piece) }
+      _ = tasks.sleep(1ms)
+    }
+  }
+
+  // Lines of the most bytes can fill half of memory by themselves.
+  for edit link in links {
+    for _ in 0..2 {
+      reply = link.read_line()
+      if reply != "ok {block_size}" and (reply != "refused full" or values.size < 250_000) {
+        panic("with values of {value.size} bytes, in pieces of {piece_size}, a link got `{reply}`")
+      }
+    }
+  }
+}
+
+fn read_and_discard(socket: net.ConnId) {
+  var bytes = List<u8>()
+  while Net.read(socket, edit bytes, 1 << 20) is :ok(_) { bytes.clear() }
 }

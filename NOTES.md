@@ -29,6 +29,7 @@ None.
 13. My drop changes nothing for any other subscriber.
 14. If I keep reading, an ending feed gives me all that I'm owed and its last line, whatever I send
     and whatever the stations send afterward.
+15. A station that keeps within the limits is paused or told of a refusal, and never just reset.
 
 ## Other rules
 - A sample is distinct by its station and its time. If a station sends another value for a time that
@@ -78,6 +79,15 @@ None.
   that send little beside it. A subscriber that reads slowly never pauses one. Short memory only
   pauses a station that a subscriber with more than its share has chosen, and that doesn't send
   little, as README.md defines it.
+- Once a tenth of memory is in use, a subscriber only counts as reading slowly after the broker has
+  waited 250 ms for it. It earns that back while it isn't waited for. Until then, its stations may
+  be paused as if the broker were behind.
+- From then on too, links take turns with blocks whose lines are over 1 KB, and the one that has
+  sent least goes first. One that's paused, or whose line is slow to come, holds up no other.
+- A block's line that's over 32 KB may count as 10,000 samples, for whether its station is paused.
+  In a shorter one, an extra space may count as a sample.
+- Past 65% of memory, a block's line of over 32 KB may wait for the largest backlogs to give way,
+  whoever chose its station. If there are none, it gets `refused full`, even if it's malformed.
 - The blocks that wait for me while I'm not reading count, toward the percentages of memory, as what
   they'll take when I catch up. So if I haven't been reset by then, there's room to send them.
 - Once memory has been over half full, each station's record of the samples behind its promise is

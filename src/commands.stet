@@ -3,7 +3,7 @@ import ./samples { Block, Time }
 
 pub const max_line_size = 256 << 10
 const max_name_size = 32
-const max_block_size = 10_000
+pub const max_block_size = 10_000
 const max_chosen_stations = 5_000
 const max_duration = 24h
 
@@ -48,6 +48,18 @@ pub fn parse(line: [u8]) -> Command fails BadLine {
     ["rejoin", ..] => fail BadLine { problem: "expected: rejoin KEY N" }
     else => fail BadLine { problem: "unknown command" }
   }
+}
+
+// The station, if this is the start of a block's line.
+pub fn station_of_block(start: [u8]) -> Text? {
+  var words = start.words()
+  if (try words.next()) != "block" { return none }
+  try (try words.next()).utf8()
+}
+
+// The most values that a block's line can have. That's how many it has, unless it has extra spaces.
+pub fn count_values(line: [u8]) -> Size {
+  (line.count(byte => byte <= ' ') - 3).clamp(0, max_block_size)
 }
 
 pub fn parse_plain_request(line: [u8]) -> PlainRequest fails BadLine {

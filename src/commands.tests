@@ -93,3 +93,8 @@ test "a plain subscriber may only drop one station, or unsubscribe" {
   line = each("", "drop", "drop B A", "drop B*", "drop {"n".repeat(33)}", "got 1", "unsubscribe A")
   expect parse_plain_request(line) fails BadLine { .. }
 }
+
+test "a block's station and size can be told before it's parsed" {
+  expect station_of_block("block A.1 100 10 1 2") == "A.1" and count_values("block A 1 1 7 8") == 2
+  expect station_of_block(each("promise A 1", "block", "")) is none
+}

@@ -42,6 +42,7 @@ pub shared port Hub = State {
   make_room,
   has_room_to_keep,
   should_pause,
+  room_for_lines,
 }
 
 // A drop comes through the inbox too, so it's played in its turn, after all of its station's news.

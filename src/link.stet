@@ -5,7 +5,7 @@ import tasks
 import server/listener
 import ./commands { BadLine, Request, max_line_size }
 import ./kept { Kept, Link, Visit }
-import ./output
+import ./output { Writer }
 import ./shutdown { Readers }
 import ./subscription
 import ./talk
@@ -52,7 +52,8 @@ fn converse(edit connection: listener.Connection, visit: Visit, reply: Str) -> S
     return if complaint is none { line_count } else { none }
   }
 
-  if complaint is some(line) { _ = write(socket, link, line) }
+  var writer = Writer(socket)
+  if complaint is some(line) { _ = write(edit writer, link, line) }
   output.finish(socket)
   none
 }
@@ -127,18 +128,18 @@ fn carry_out(request: Request, link: Link) {
 // end.
 fn write_feed(socket: net.ConnId, link: Link, stations: [Text]) -> Size? {
   news = kept.line_news(link.id)
-  var text = ""
+  var text = "", writer = Writer(socket)
   while news.wait_until(forever, () => Kept.has_output(link) or not Kept.is_connected(link)) {
     match Kept.take_output(link) {
       :lines(lines) => {
         text.clear()
         for line in lines { subscription.add_line(edit text, line.item(), stations) }
-        if not write(socket, link, text) { break }
+        if not write(edit writer, link, text) { break }
         if listener.is_draining() { Kept.forget_sent_lines(link) }
         _ = tasks.sleep(0s)  // A rejoin can ask for millions of lines.
       }
       :last_line(ending, line_count) => {
-        if write(socket, link, ending.line) { output.finish(socket) }
+        if write(edit writer, link, ending.line) { output.finish(socket) }
         Kept.leave(link)
         return line_count
       }
@@ -150,9 +151,6 @@ fn write_feed(socket: net.ConnId, link: Link, stations: [Text]) -> Size? {
   none
 }
 
-fn write(socket: net.ConnId, link: Link, text: Str) -> Bool {
-  Kept.set_writing(link, true)
-  was_sent = output.write(socket, text)
-  Kept.set_writing(link, false)
-  was_sent
+fn write(edit writer: Writer, link: Link, text: Str) -> Bool {
+  writer.write(text, is_waiting => Kept.set_writing(link, is_waiting))
 }

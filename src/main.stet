@@ -11,6 +11,7 @@ import ./keeper
 import ./kept { Kept, Register }
 import ./shutdown { Readers, Sockets }
 import ./talk
+import ./turns { Queue, Turns }
 
 type Megabytes = Int where 1 <= it <= 1 << 20
 
@@ -22,7 +23,7 @@ data Options is cli.Cli {
 // The exit code is 2 for a bad option, and 1 for any other failure.
 fn main() {
   Options { listen: address, backlog_mb } = cli.read<Options>("broker")
-  with Hub = hub.new(backlog_mb << 20), Kept = Register(), Readers = Sockets() {
+  with Hub = hub.new(backlog_mb << 20), Kept = Register(), Readers = Sockets(), Turns = Queue() {
     has_listened = tasks.cancel_when(
       () => listener.serve(
         address.host,

@@ -1410,3 +1410,42 @@ test "what a station sends after I've declined it changes nothing, however littl
       == samples_until(blocks_owed * 10_000) + last_lines
   })
 }
+
+test "a long line is the same however it's cut, and may have 256 KiB and no more" {
+  (size, ending) = (each(40_000, 256 << 10, (256 << 10) + 1), each("\n", "\r\n"))
+  cut = each(2_000, 33_000, size, size + 1)
+  line = "block A 0 1{" 7".repeat(9_999)}".pad_end(size - 1) + "8{ending}"
+  with_broker(() => {
+    _ = send("reader", "subscribe 60000 A\n")
+    first = write_bytes("link", line[..cut], 200ms)
+    rest = if first.is_closed() { "" } else { send("link", line[cut..]) }
+    if size > 256 << 10 {
+      expect first.bytes().utf8_lossy() + rest == "error the line is too long\n"
+    } else {
+      expect first.bytes().utf8_lossy() + rest == "ok 10000\n"
+      expect send("reader", "unsubscribe\n")
+        == "gap 0 A\n{samples_until(9_999)}sample 9999 A 8\nend unsubscribed\n"
+    }
+  })
+}
+
+test "with no memory for a long line, its block is refused, and may be sent again" {
+  line = "block A 0 1{" 123456".repeat(10_000)}\n"
+  with_broker(() => {
+    runtime.simulate_memory_shortage(true)
+    expect send("link", "{line}promise A 5\n") == "refused full\nok 5\n"
+    runtime.simulate_memory_shortage(false)
+    expect send("link", line) == "ok 10000\n"
+  })
+}
+
+test "a station that stops partway through a long line holds up no other, and is closed in time" {
+  with_broker(() => {
+    expect send("slow", "promise B 1\nblock B 0 1{" 123456".repeat(9_000)}") == "ok 1\n"
+    expect send("link", large_block(0)) == "ok 10000\n"
+    wait(9m)
+    expect receive("slow") == ""
+    wait(2m)
+    expect receive("slow") == "error silent for too long\n"
+  })
+}

@@ -3,13 +3,45 @@
 // that has arrived, and whatever the subscriber sends until then is read.
 import net
 import tasks
+import ./memory { Memory }
 import ./talk
 
+const longest_stall = 250ms
+
+// No station is paused for a subscriber that the broker is waiting for. But even a fast one stalls
+// now and then, and stations can fill short memory in a few milliseconds. So it's let off some
+// waiting, which it earns back while it isn't waited for. A slow one never has the time to.
+pub type Writer {
+  pub readonly socket: net.ConnId,
+  leeway: Duration = longest_stall,
+  last_wrote_at: MonotonicTime = MonotonicTime.distant_past(),
+}
+
+pub fn Writer.new(socket: net.ConnId) -> Writer { Writer { socket } }
+
 // Returns false if the connection has ended, as it does if the subscriber reads nothing.
-pub fn write(socket: net.ConnId, text: Str) -> Bool {
-  (outcome, _) = net.write_counted(socket, text, talk.options.write_timeout)
-  if outcome is not :sent { net.reset(socket) }
+pub fn Writer.write(edit self, text: [u8], set_waiting: fn(Bool)) -> Bool {
+  began = Clock.monotonic()
+  leeway = min(@leeway + (began - @last_wrote_at), longest_stall)
+  var outcome: Net.write = :timed_out, count = 0
+  if not Memory.measure().is_plentiful() {
+    (outcome, count) = tasks.limit_waits(leeway, () => write_to(@socket, text))
+  }
+
+  if outcome is not :sent {
+    set_waiting(true)
+    (outcome, _) = write_to(@socket, text[count..])
+    set_waiting(false)
+  }
+
+  @last_wrote_at = Clock.monotonic()
+  @leeway = max(leeway - (@last_wrote_at - began), 0s)
+  if outcome is not :sent { net.reset(@socket) }
   outcome is :sent
+}
+
+fn write_to(socket: net.ConnId, bytes: [u8]) -> (Net.write, Int) {
+  net.write_counted(socket, bytes, talk.options.write_timeout)
 }
 
 // Closes the sending side, and waits for as long as the subscriber keeps receiving what's left.

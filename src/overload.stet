@@ -279,6 +279,14 @@ pub fn State.has_room_to_keep(self) -> Bool {
   @memory.has_room and (not @memory.is_short() or @largest_holding() > @fair_share())
 }
 
+pub type Room = enough | coming | lacking
+
+// Lines that have only partly arrived can fill memory too, whichever stations they're from.
+pub fn State.room_for_lines(self) -> Room {
+  if not @memory.is_too_full_for_lines() { return :enough }
+  if @largest_holding() > @fair_share() { :coming } else { :lacking }
+}
+
 // Whether a station should let the broker catch up before it publishes news that takes `memory`.
 // Blocks are cheaper to take in than to send out, so a fast replay would otherwise cut off
 // subscribers that read at full speed.

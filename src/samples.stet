@@ -24,7 +24,9 @@ pub fn Block.new(take samples: List<Sample>) -> Block {
 }
 
 // Roughly how many bytes it takes to keep the block waiting for a subscriber.
-pub fn Block.memory(self) -> Int { 16 * @samples.size + 128 }
+pub fn Block.memory(self) -> Int { memory_for(@samples.size) }
+
+pub fn memory_for(sample_count: Size) -> Int { 16 * sample_count + 128 }
 
 // Returns none if a sample would come after the last Time.
 pub fn Block.evenly_spaced(start: Time, step: Int, values: [i32]) -> Block? {

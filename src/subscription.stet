@@ -8,7 +8,7 @@ import ./backlog { Reading, Source }
 import ./commands { BadLine, max_line_size }
 import ./feed { Feed, Item }
 import ./hub { Event, Hub }
-import ./output
+import ./output { Writer }
 import ./shutdown { Readers }
 import ./talk
 
@@ -67,7 +67,7 @@ fn wait_for_close(socket: net.ConnId) {
 
 fn converse(edit connection: listener.Connection, id: Int, stations: [Text], patience: Duration) {
   claim never uses listener.Connection.send
-  claim never uses output.write except [write]
+  claim never uses Writer.write except [write]
 
   // `end` is only sent after the whole feed, and if the subscriber missed nothing.
   claim before send_last_line(_, _, ending) {
@@ -78,7 +78,8 @@ fn converse(edit connection: listener.Connection, id: Int, stations: [Text], pat
   }
 
   ending = read_and_send(edit connection, id, stations, patience) else :shutdown
-  send_last_line(connection.socket, id, if Hub.is_cut_off(id) { :fell_behind } else { ending })
+  var writer = Writer(connection.socket)
+  send_last_line(edit writer, id, if Hub.is_cut_off(id) { :fell_behind } else { ending })
 }
 
 // Returns how the subscriber ended its feed, if it did so before any stop.
@@ -136,11 +137,11 @@ fn send_feed(socket: net.ConnId, id: Int, stations: [Text], patience: Duration) 
     Hub.stop_news(id) called and after Hub.stop_news returned _ { Hub.take_news(id) called }
   }
 
-  var feed = Feed(stations.size, patience, Hub.backlog_limit())
-  write(socket, id, "ok\n")
+  var feed = Feed(stations.size, patience, Hub.backlog_limit()), writer = Writer(socket)
+  write(edit writer, id, "ok\n")
   while not Hub.is_ending(id) and not listener.is_draining() {
     catch_up(edit feed, id)
-    while send_chunk(socket, edit feed, id, stations) {}
+    while send_chunk(edit writer, edit feed, id, stations) {}
     until_due = if feed.next_deadline() is some(due) { due - Clock.monotonic() } else { forever }
     timeout = min(until_due, shutdown.check_interval)
     _ = hub.news_for(id).wait_until(timeout, () => Hub.has_news(id) or Hub.has_left(id))
@@ -150,7 +151,7 @@ fn send_feed(socket: net.ConnId, id: Int, stations: [Text], patience: Duration) 
   Hub.stop_news(id)
   catch_up(edit feed, id)
   feed.stop_waiting()
-  while send_chunk(socket, edit feed, id, stations) {}
+  while send_chunk(edit writer, edit feed, id, stations) {}
 
   // The feed is empty, so the last line leaves nothing behind.
   prove every reading: Reading { feed.copies_of(reading) == 0 }
@@ -163,7 +164,7 @@ pub fn read_whole_line(edit connection: listener.Connection) -> List<u8>? {
   none
 }
 
-fn send_last_line(socket: net.ConnId, id: Int, ending: Ending) {
+fn send_last_line(edit writer: Writer, id: Int, ending: Ending) {
   line = match ending {
     :unsubscribed => "end unsubscribed\n"
     :shutdown => "end shutdown\n"
@@ -172,7 +173,7 @@ fn send_last_line(socket: net.ConnId, id: Int, ending: Ending) {
     :failed(reason) => talk.goodbye(reason) else fail reason
   }
 
-  write(socket, id, line)
+  write(edit writer, id, line)
 }
 
 // The clock is only advanced with an empty inbox, so a promise that came in time always counts.
@@ -230,7 +231,7 @@ spec fn carries(event: Event, reading: Reading) -> Bool {
 }
 
 // Returns false once it has sent all that's ready.
-fn send_chunk(socket: net.ConnId, edit feed: Feed, id: Int, stations: [Text]) -> Bool {
+fn send_chunk(edit writer: Writer, edit feed: Feed, id: Int, stations: [Text]) -> Bool {
   claim feed.has_stopped_waiting() == (old feed).has_stopped_waiting()
   claim if succeeds and not result and feed.has_stopped_waiting() {
     every reading: Reading { feed.copies_of(reading) == 0 }
@@ -242,7 +243,7 @@ fn send_chunk(socket: net.ConnId, edit feed: Feed, id: Int, stations: [Text]) ->
   }
 
   report_backlog(edit feed, id)
-  if not lines.is_empty() { write(socket, id, lines) }
+  if not lines.is_empty() { write(edit writer, id, lines) }
   if lines.size < chunk_size { return false }
   _ = tasks.sleep(0s)  // One promise can release millions of samples.
   true
@@ -255,10 +256,9 @@ fn report_backlog(edit feed: Feed, id: Int) {
 }
 
 // All output goes through here, so that the hub never pauses a station for a slow reader.
-fn write(socket: net.ConnId, id: Int, text: Str) {
-  Hub.set_writing(id, true)
-  if not output.write(socket, text) { fail listener.EndReason.aborted }
-  Hub.set_writing(id, false)
+fn write(edit writer: Writer, id: Int, text: Str) {
+  was_sent = writer.write(text, is_waiting => Hub.set_writing(id, is_waiting))
+  if not was_sent { fail listener.EndReason.aborted }
 }
 
 pub fn add_line(edit lines: Text, item: Item, stations: [Text]) {

@@ -5,19 +5,24 @@ import tasks
 import server/listener
 import ./commands { max_line_size }
 import ./hub { Hub }
+import ./intake
 import ./kept { Denial, Kept, Terms, Visit }
 import ./link
 import ./memory { Memory }
 import ./shutdown
 import ./station { Refusal }
 import ./subscription
+import ./turns { Progress }
 
 // A link can stall for minutes, so a station gets longer than a client that has said nothing.
 const station_idle_timeout = 1h
 
+pub const pause_interval = 5ms  // How often a link that's paused asks again.
+
 pub const options: listener.Options = listener.Options {
   read_timeout: 10m,
   shutdown_timeout: shutdown.time_limit + 2s,  // src/shutdown.stet ends it before then.
+  queues_new_callers: false,  // It would hold some links back while others got ahead.
   files_per_connection: 0,
   memory_per_connection: max_line_size,
 }
@@ -56,36 +61,41 @@ fn answer_commands(edit connection: listener.Connection) -> Role {
     after listener.Connection.read_line returned _ { pause_while_overloaded(station) returned _ }
   }
 
+  var progress = Progress()
   loop {
     connection.mark_idle()
-    line = connection.read_line(max_line_size)
 
-    // A bad line closes the connection, since the client may be speaking some other protocol.
-    command = commands.parse(line) catch e { return :stranger(e.problem) }
-    make_room()
-    match command {
-      :block(station, block) => pause_while_overloaded(station, block.memory())
-      :promise(station, _) => pause_while_overloaded(station, hub.promise_memory)
-      :subscribe(_, _) | :keep(_, _, _) | :rejoin(_, _) => {}
-    }
-
-    // Subscribers may have been sent their last line, so a block accepted now would be lost.
-    if listener.is_draining() { fail listener.EndReason.draining }
-
-    reply = match command {
-      :block(station, block) => ("ok {Hub.publish(station, block)}") catch e { describe(e) }
-      :promise(station, time) => ("ok {Hub.promise(station, time)}") catch e { describe(e) }
-      :subscribe(patience, stations) => return :subscriber(patience, stations)
-      :keep(keep, patience, stations) => {
-        key = codec.hex(Random.bytes(16))
-        terms = Terms { keep, patience, stations: Frozen.of(stations) }
-        { return :kept(Kept.open(key, terms), "ok {key}\n") } catch e { explain(e) }
+    // The line and its block are freed before the reply, which may have to wait.
+    reply = if intake.read_line(edit connection, edit progress) is some(line) {
+      // A bad line closes the connection, since the client may be speaking some other protocol.
+      command = commands.parse(line) catch e { return :stranger(e.problem) }
+      make_room()
+      match command {
+        :block(station, block) => pause_while_overloaded(station, block.memory())
+        :promise(station, _) => pause_while_overloaded(station, hub.promise_memory)
+        :subscribe(_, _) | :keep(_, _, _) | :rejoin(_, _) => {}
       }
-      :rejoin(key, count) => {
-        return :kept(Kept.rejoin(key, count), "ok\n")
-      } catch e {
-        explain(e)
+
+      // Subscribers may have been sent their last line, so a block accepted now would be lost.
+      if listener.is_draining() { fail listener.EndReason.draining }
+
+      match command {
+        :block(station, block) => ("ok {Hub.publish(station, block)}") catch e { describe(e) }
+        :promise(station, time) => ("ok {Hub.promise(station, time)}") catch e { describe(e) }
+        :subscribe(patience, stations) => return :subscriber(patience, stations)
+        :keep(keep, patience, stations) => {
+          key = codec.hex(Random.bytes(16))
+          terms = Terms { keep, patience, stations: Frozen.of(stations) }
+          { return :kept(Kept.open(key, terms), "ok {key}\n") } catch e { explain(e) }
+        }
+        :rejoin(key, count) => {
+          return :kept(Kept.rejoin(key, count), "ok\n")
+        } catch e {
+          explain(e)
+        }
       }
+    } else {
+      describe(:full)
     }
 
     connection.send("{reply}\n")
@@ -104,8 +114,8 @@ pub fn make_room() {
   Hub.make_room(memory)
 }
 
-fn pause_while_overloaded(station: Str, memory: Size) {
-  while Hub.should_pause(station, memory) and tasks.sleep(5ms) is :woke { make_room() }
+pub fn pause_while_overloaded(station: Str, memory: Size) {
+  while Hub.should_pause(station, memory) and tasks.sleep(pause_interval) is :woke { make_room() }
 }
 
 fn describe(refusal: Refusal) -> Text {

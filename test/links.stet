@@ -28,7 +28,7 @@ fn with_a_reader_that_waits_for_them_all() {
   reader.ask("subscribe 600000 {names.join(" ")}", "ok")
   socket = reader.socket.id()
   ((size, last_line), _) = tasks.all(
-    () => reader.read_to_end(),
+    () => read_with_stalls(edit reader),
     () => {
       catch_up(names)
       _ = Net.write(socket, "unsubscribe\n")
@@ -41,6 +41,19 @@ fn with_a_reader_that_waits_for_them_all() {
   }
 
   broker.stop(server)
+}
+
+// Even a fast reader stalls now and then.
+fn read_with_stalls(edit reader: Client) -> (Int, Text) {
+  var size = 0, tail = List<u8>()
+  loop {
+    bytes = reader.connection.read_some(1 << 20) catch _ { break }
+    if (size + bytes.size) >> 27 > size >> 27 { _ = tasks.sleep(30ms) }
+    size += bytes.size
+    tail = concat([tail.last_items(100), bytes.last_items(100)])
+  }
+
+  (size, tail.utf8_lossy().lines().last() else "")
 }
 
 fn catch_up(names: [Text]) {

@@ -1,13 +1,32 @@
 // A kept subscriber drops the silent station that it and another were waiting for, in limited
 // memory. The other's feed has to be just what it would have been.
 import exec
+import tasks
 import ./broker { Client }
 
 const block_size = 10_000
 const epoch = 1_700_000_000_000_000_000
 
+data Shape { dropper_count: Size, confirms_every: Duration, block_size: Size }
+
 fn main() {
-  server = broker.start(variables: [exec.EnvVar { name: "STET_MEMORY", value: "256M" }])
+  with_six_million_samples()
+  for dropper_count in [1, 12] {
+    for size in [block_size, 10] {
+      block_count = find_brink(Shape { dropper_count, confirms_every: forever, block_size: size })
+      for confirms_every in [0s, 300ms, forever] {
+        drop_at_the_brink(Shape { dropper_count, confirms_every, block_size: size }, block_count)
+      }
+    }
+  }
+}
+
+fn start_broker(memory: Setting) -> exec.Child {
+  broker.start(variables: [exec.EnvVar { name: "STET_MEMORY", value: memory }])
+}
+
+fn with_six_million_samples() {
+  server = start_broker("256M")
   var dropper = Client.connect(), other = Client.connect(), link = Client.connect()
   _ = dropper.keep("60000 600000 A DEAD")
   other.ask("subscribe 600000 A DEAD", "ok")
@@ -30,4 +49,74 @@ fn main() {
 
   other.expect_line("end unsubscribed")
   broker.stop(server)
+}
+
+fn join(shape: Shape) -> (List<Client>, Client) {
+  var droppers = List.filled_by(shape.dropper_count, _ => Client.connect())
+  var other = Client.connect()
+  for edit dropper in droppers { _ = dropper.keep("60000 600000 A DEAD") }
+  other.ask("subscribe 600000 A DEAD", "ok")
+  (droppers, other)
+}
+
+// Returns a little less than how many blocks can wait for DEAD if nobody drops it.
+fn find_brink(shape: Shape) -> Int {
+  server = start_broker("64M")
+  (_droppers, other) = join(shape)
+  var link = Client.connect(), count = 0
+  while Net.peek(other.socket) is :quiet {
+    end = count + block_size.ceil_div(shape.block_size * 10)
+    publish(edit link, shape, count, end)
+    count = end
+  }
+
+  _ = exec.stop(server, :kill, 20s)
+  count * 9 / 10
+}
+
+fn publish(edit link: Client, shape: Shape, first: Int, end: Int) {
+  (size, values) = (shape.block_size, " 7".repeat(shape.block_size))
+  for start in first..end by 100 {
+    times = List.filled_by(min(end - start, 100), i => epoch + (start + i) * size)
+    link.connection.send(times.map(time => "block A {time} 1{values}\n").join(""))
+    for _ in times { link.expect_line("ok {size}") }
+  }
+
+  link.ask("promise A {epoch + end * size}", "ok {epoch + end * size}")
+}
+
+// Half of the blocks come before the drops, and half after them.
+fn drop_at_the_brink(shape: Shape, block_count: Int) {
+  server = start_broker("64M")
+  var (droppers, other) = join(shape)
+  var link = Client.connect()
+  publish(edit link, shape, 0, block_count / 2)
+  tasks.cancel_when(
+    () => tasks.each(edit droppers, (_, dropper) => {
+      drop_and_read(edit dropper, shape.confirms_every) catch _ {}  // It may have to give way.
+      _ = tasks.sleep(forever)
+    }),
+    () => finish_publishing(shape, block_count) catch e { panic("{e}") },
+  )
+
+  if Net.peek(other.socket) is not :quiet { panic("with {shape}, `{other.read_line()}` came") }
+  _ = exec.stop(server, :kill, 20s)
+}
+
+fn finish_publishing(shape: Shape, block_count: Int) {
+  var link = Client.connect()
+  _ = tasks.sleep(500ms)
+  publish(edit link, shape, block_count / 2, block_count)
+  _ = tasks.sleep(500ms)
+}
+
+fn drop_and_read(edit dropper: Client, confirms_every: Duration) {
+  dropper.say("drop DEAD")
+  var count = 0, confirmed_at = Clock.monotonic()
+  loop {
+    count += dropper.connection.read_some(1 << 20).count(byte => byte == '\n')
+    if Clock.monotonic() - confirmed_at < confirms_every { continue }
+    dropper.say("got {count}")
+    confirmed_at = Clock.monotonic()
+  }
 }

@@ -118,6 +118,9 @@ None.
   over my share while memory is short. Up to then I'm like any reader.
 - At 60% of memory, those who are away, or aren't confirming and have confirmed nothing for a
   second, are forgotten before anyone else is reset.
+- Once I've dropped a station, my unconfirmed lines don't count toward the percentages of memory at
+  which anyone gives way or is paused. If they take it past 60% and are over my share, I'm forgotten
+  instead, even if my feed is ending. Of several such subscribers, those with the most go first.
 - `keep` is refused for memory at 70%, or at 50% if no subscriber holds more than its share.
 - An ended subscription counts among the 1,000 until it's forgotten. I'm away from when my system
   has received its last line. A `got` is still taken after that, until I've confirmed nothing new

@@ -9,6 +9,7 @@ import ./backlog { Source }
 import ./clocks { Clocks }
 import ./inbox { Inbox }
 import ./memory { Growth, Memory }
+import ./released { Released }
 import ./samples { Block, Sample, Time }
 import ./station { Refusal, Station, most_runs_kept, runs_that_fit }
 
@@ -39,7 +40,9 @@ pub shared port Hub = State {
   backlog_limit,
   backlog_limit_for,
   pile_limit,
+  without_released_lines,
   make_room,
+  forget_unconfirmed_releases,
   has_room_to_keep,
   should_pause,
   room_for_lines,
@@ -82,6 +85,7 @@ type Subscriber {
   is_cut_off: Bool = false,  // Once it has missed one event it gets no more, so it has no holes.
   is_dropped: Bool = false,  // Its connection is being reset, to free its memory.
   is_writing: Bool = false,  // It's waiting for its own socket, and not for the processor.
+  has_dropped_a_station: Bool = false,
   is_kept: Bool = false,
   is_away: Bool = false,
   unconfirmed_memory: Size = 0,
@@ -159,6 +163,7 @@ pub type State {
   max_backlog_memory: Size,  // This is the same as for an inbox, unless memory is short.
   memory: Memory = Memory {},
   allowance: Allowance = Allowance(),
+  released: Released = Released(),
   stations: Map<Text, Station> = Map(),
   runs_kept: Size = most_runs_kept,  // This is for each station, and falls when memory is short.
   subscribers: Map<Int, Subscriber> = Map(),
@@ -181,9 +186,13 @@ pub type State {
     identical(@stations, old @stations)
   }
 
-  // Only `make_room` lowers the limit on backlogs, or drops a subscriber.
-  claim every method except [make_room, drop_those_over, subscriber] {
-    @max_backlog_memory == old @max_backlog_memory and every id, after in @subscribers {
+  // Only `make_room` lowers the limit on backlogs, and only these drop a subscriber.
+  claim every method except [make_room, subscriber] {
+    @max_backlog_memory == old @max_backlog_memory
+  }
+
+  claim every method except [make_room, drop_those_over, forget_unconfirmed_releases, subscriber] {
+    every id, after in @subscribers {
       if after.is_dropped {
         (old @subscribers).get(id) is some(before) and before.is_dropped
       }
@@ -462,6 +471,7 @@ pub fn State.drop_station(edit self, id: Int, name: Str) {
   source = subscriber.sources.swap_remove(name) else return
   if subscriber.inbox_memory > Size.largest() - promise_memory { panic("the inbox is in memory") }
   subscriber.add_to_inbox(Event { source, news: :drop(Clock.monotonic()) })
+  subscriber.has_dropped_a_station = true
   news_for(id).wake_all()
 }
 

@@ -404,6 +404,21 @@ test "while memory is short, a backlog makes room for lines that are about to be
   expect state.backlog_limit_for(id) == 700 and state.has_news(id)
 }
 
+test "lines that a drop released end nobody's wait, and at 60% whoever has the most is forgotten" {
+  percent = each(60, 61)
+  var (state, members) = hub_holding([0, 0, 8_000])
+  for i, unconfirmed in [3_000, 1_500] {
+    state.drop_station(members[i].id, "AB"[i..i + 1])
+    state.set_kept(members[i].id, false, unconfirmed)
+  }
+
+  memory = state.without_released_lines(memory_at(percent))
+  state.make_room(memory)
+  state.forget_unconfirmed_releases()
+  expect state.backlog_limit() == 100_000
+  expect members.map(member => state.is_dropped(member.id)) == [percent == 61, false, false]
+}
+
 test "a new kept subscription needs memory that's free, or that a large backlog will give up" {
   (percent, largest) = (each(50, 51, 70), each(1_000, 1_001))
   var (state, _members) = hub_holding([largest, 0, 0])

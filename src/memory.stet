@@ -35,10 +35,10 @@ pub fn Memory.is_very_short(self) -> Bool { @is_past(55, @growth.backlogs) }
 
 // Some of the largest backlogs aren't being read, so their subscribers are dropped. The last stage
 // has stopped the backlogs growing, so this one needn't allow for that.
-pub fn Memory.is_critical(self) -> Bool { @is_past(60) }
+pub fn Memory.is_critical(self, more: Size = 0) -> Bool { @is_past(60, more) }
 
 // Long lines aren't read any further. Not far beyond this, the runtime ends connections.
-pub fn Memory.is_too_full_for_lines(self) -> Bool { @is_past(65) }
+pub fn Memory.is_too_full_for_lines(self, more: Size) -> Bool { @is_past(65, more) }
 
 fn Memory.is_past(self, percent: Int, more: Size = 0) -> Bool {
   require 0 <= percent <= 100

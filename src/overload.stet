@@ -67,6 +67,63 @@ pub fn State.backlog_limit_for(self, id: Int) -> Size {
 
 pub fn State.pile_limit(self) -> Size { @max_inbox_memory }
 
+// A drop turns blocks that were shared into lines of the subscriber's own, and goes on doing so.
+// Nobody else may pay for those, so all that's decided for them goes by memory without them.
+pub fn State.without_released_lines(edit self, memory: Memory) -> Memory {
+  claim result == Memory { ..memory, used: result.used } and result.used <= memory.used
+  claim every _, subscriber in @subscribers {
+    result.used <= max(memory.used - subscriber.released_memory(), 0)
+  }
+
+  part = @released.part_of(memory.used, @released_memory())
+  Memory { ..memory, used: memory.used - part }
+}
+
+fn Subscriber.released_memory(self) -> Size {
+  if @has_dropped_a_station { @unconfirmed_memory } else { 0 }
+}
+
+fn State.released_memory(self) -> Size {
+  claim every _, subscriber in @subscribers { subscriber.released_memory() <= result }
+
+  var total: i128 = 0
+  for _, subscriber in @subscribers { total += subscriber.released_memory() }
+  Size.of(total) else panic("the lines are in memory")
+}
+
+// If there's no room for those lines as well, the subscribers that have the most of them give way.
+pub fn State.forget_unconfirmed_releases(edit self) {
+  claim identical(self, State { ..old self, subscribers: @subscribers })
+  claim every id, before in old @subscribers {
+    @subscribers.get(id) is some(after)
+      and identical(after, Subscriber { ..before, is_dropped: after.is_dropped })
+      and if after.is_dropped != before.is_dropped {
+        after.is_dropped
+          and before.has_dropped_a_station
+          and before.unconfirmed_memory > (old self).fair_share()
+          and @memory.is_critical((old self).released_memory())
+      }
+  }
+
+  if not @memory.is_critical(@released_memory()) { return }
+  var most = 0
+  for _, subscriber in @subscribers { most = max(most, subscriber.released_memory()) }
+  limit = max(most / 8 * 7, @fair_share())
+  for id, edit subscriber in @subscribers {
+    invariant every other, before in old @subscribers {
+      @subscribers.get(other) is some(after)
+        and identical(after, Subscriber { ..before, is_dropped: after.is_dropped })
+        and if after.is_dropped != before.is_dropped {
+          after.is_dropped and before.released_memory() > limit
+        }
+    }
+
+    if subscriber.released_memory() <= limit { continue }
+    subscriber.is_dropped = true
+    end_of(id).wake_all()
+  }
+}
+
 // While memory is short, this keeps the limit on backlogs a little under the largest. So those give
 // way first, and the others aren't touched.
 pub fn State.make_room(edit self, memory: Memory) {
@@ -283,7 +340,7 @@ pub type Room = enough | coming | lacking
 
 // Lines that have only partly arrived can fill memory too, whichever stations they're from.
 pub fn State.room_for_lines(self) -> Room {
-  if not @memory.is_too_full_for_lines() { return :enough }
+  if not @memory.is_too_full_for_lines(@released_memory()) { return :enough }
   if @largest_holding() > @fair_share() { :coming } else { :lacking }
 }
 

@@ -37,6 +37,7 @@ pub fn handle_connection(edit connection: listener.Connection) {
   claim never uses Hub.publish except [answer_commands]
   claim never uses Hub.promise except [answer_commands]
   claim never uses Hub.make_room except [make_room]
+  claim never uses Hub.forget_unconfirmed_releases except [make_room]
 
   match take answer_commands(edit connection) {
     :subscriber(patience, stations) => subscription.serve(edit connection, stations, patience)
@@ -107,11 +108,16 @@ fn answer_commands(edit connection: listener.Connection) -> Role {
 pub fn make_room() {
   // During a shutdown, no subscriber is dropped to make room.
   claim before Hub.make_room(_) { last listener.is_draining returned false }
+  claim before Hub.forget_unconfirmed_releases() { last listener.is_draining returned false }
 
   if listener.is_draining() { fail listener.EndReason.draining }
   var memory = Memory.measure()
-  if not memory.is_plentiful() { memory.growth = Hub.growth() }  // This visits every subscriber.
-  Hub.make_room(memory)
+  if memory.is_plentiful() { return Hub.make_room(memory) }
+
+  // These visit every subscriber.
+  memory.growth = Hub.growth()
+  Hub.make_room(Hub.without_released_lines(memory))
+  Hub.forget_unconfirmed_releases()
 }
 
 pub fn pause_while_overloaded(station: Str, memory: Size) {

@@ -10,6 +10,7 @@ const round_count = 5
 
 fn main() {
   with_a_reader_that_waits_for_them_all()
+  with_a_slow_reader()
   for value in [" 7", " -2147483648", " 7".pad_start(26)] {
     for piece_size in [1 << 20, 8 << 10] {
       for blocks_waiting in [0, 180] { with_every_slot_taken(value, piece_size, blocks_waiting) }
@@ -77,6 +78,24 @@ fn catch_up(names: [Text]) {
   }
 }
 
+// It's let off a stall like any other, but it can't hold the station to its own pace.
+fn with_a_slow_reader() {
+  server = broker.start(16, variables: [exec.EnvVar { name: "STET_MEMORY", value: "64M" }])
+  var reader = Client.connect(), link = Client.connect()
+  reader.ask("subscribe 0 A", "ok")
+  socket = reader.socket.id()
+  tasks.cancel_when(
+    () => for index in 0..200 {
+      link.ask("block A {index * block_size} 1{" 7".repeat(block_size)}", "ok {block_size}")
+    },
+    () => read_and_discard(socket, pause: 100ms),
+  )
+
+  (_, last_line) = reader.read_to_end()
+  if last_line != "error fell too far behind" { panic("the slow reader got `{last_line}`") }
+  broker.stop(server)
+}
+
 // README.md allows 128 connections in 64 MB. However long their lines are, however those arrive and
 // however full memory already is, each block is answered.
 fn with_every_slot_taken(value: Str, piece_size: Size, blocks_waiting: Int) {
@@ -127,7 +146,9 @@ fn send_in_pieces(edit links: [Client], names: [Text], value: Str, piece_size: S
   }
 }
 
-fn read_and_discard(socket: net.ConnId) {
+fn read_and_discard(socket: net.ConnId, pause: Duration = 0s) {
   var bytes = List<u8>()
-  while Net.read(socket, edit bytes, 1 << 20) is :ok(_) { bytes.clear() }
+  while Net.read(socket, edit bytes, 1 << 20) is :ok(_) and tasks.sleep(pause) is :woke {
+    bytes.clear()
+  }
 }

@@ -1,7 +1,12 @@
 # Notes
 
 ## Open questions about the spec
-None.
+- **Does rule 14 cover a kept subscriber that reads but doesn't confirm?** Here it doesn't. Its
+  lines have to be held until they're confirmed, so rules 11 and 13 come first, and it's forgotten
+  at 60% of memory even if its feed is ending.
+- **May a slow reader's ending feed cost the others their patience?** Here it may. Rule 14 forbids
+  resetting it, so once memory is very short, the others over their share give way in its place.
+  If that isn't enough, any station's blocks may be refused until it has read some.
 
 ## Rules that must always hold
 1. Timestamps in my main feed never go backward.
@@ -76,9 +81,9 @@ None.
 - A drop changes nothing once I've fallen too far behind. It's never the cause of that, but until
   the feed gets to it, it takes 64 bytes like a promise.
 - If the broker can't send as fast as a station publishes, it pauses that station, and not those
-  that send little beside it. A subscriber that reads slowly never pauses one. Short memory only
-  pauses a station that a subscriber with more than its share has chosen, and that doesn't send
-  little, as README.md defines it.
+  that send little beside it. A subscriber that reads slowly never pauses one. Up to 65%, short
+  memory only pauses a station that a subscriber with more than its share has chosen, and that
+  doesn't send little, as README.md defines it.
 - Once a tenth of memory is in use, a subscriber only counts as reading slowly after the broker has
   waited 250 ms for it. It earns that back while it isn't waited for. Until then, its stations may
   be paused as if the broker were behind.

@@ -1,5 +1,8 @@
 # Reviews
 
+The five bugs below have since been fixed, and so have the gaps about a plain subscriber's drop and
+a 30 ms stall. The owner has settled the one about a late `dropped`.
+
 ## 2027-01-09, at cb06e2b
 
 I read the code, and ran the built broker over loopback on Linux. These showed nothing wrong:

@@ -73,6 +73,7 @@ pub type Feed {
     }
   }
 
+  claim every method except [next, add_block, make_room_for] { identical(@backlog, old @backlog) }
   claim every method except [next, add_block] {
     @backlog.memory == old @backlog.memory and every reading: Reading {
       @backlog.copies_of(reading) == (old self).backlog.copies_of(reading)

@@ -89,6 +89,8 @@ fn read_and_send(
   stations: [Text],
   patience: Duration,
 ) -> Ending? {
+  claim if succeeds { send_feed returned _ }
+
   socket = connection.socket
   (ending, _) = tasks.all(
     () => read_requests(edit connection, id),

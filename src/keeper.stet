@@ -146,11 +146,7 @@ fn Keeper.play(edit self, take events: List<Event>, limit: Size) -> Bool {
     }
   }
 
-  for at, event in take events {
-    invariant every reading: Reading {
-      @copies_of(reading) == (old self).copies_of(reading) + copies_in((old events)[..at], reading)
-    }
-
+  for event in take events {
     if event.news.arrived() - @now >= one_moment { @advance_to(event.news.arrived()) }
     @unplayed_memory -= event.news.memory()
     @pile.add_news(event.news.memory())

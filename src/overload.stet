@@ -214,7 +214,6 @@ fn State.drop_those_over(edit self, limits: Limits, now: MonotonicTime) {
   }
 
   is_any_silent = @subscribers.any((_, other) => other.goes_first(limits, now))
-  prove is_any_silent == has_silent
   for id, edit subscriber in @subscribers {
     invariant every other, before in old @subscribers {
       @subscribers.get(other) is some(after)

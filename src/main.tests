@@ -1392,11 +1392,11 @@ test "what a station sends after I've declined it changes nothing, however littl
     }
 
     // Those two would only make a kept subscriber away.
-    (remark, last_lines): (Remark, Str) = match declining {
+    (remark, last_line): (Remark, Str) = match declining {
       :close_sending_side if kind is :plain => (:silence, "end unsubscribed\n")
       :bad_line if kind is :plain => (:bad_line, "error expected: unsubscribe\n")
       :unsubscribe | :close_sending_side | :bad_line => (:unsubscribe, "end unsubscribed\n")
-      :drop => (:drop, "dropped DEAD\nend unsubscribed\n")
+      :drop => (:drop, "end unsubscribed\n")
     }
 
     remark.make(reader)
@@ -1406,8 +1406,11 @@ test "what a station sends after I've declined it changes nothing, however littl
     }
 
     if declining is :drop { Remark.unsubscribe.make(reader) }
-    expect start.utf8_lossy() + read_steadily(reader, 100_000, 0s).text
-      == samples_until(blocks_owed * 10_000) + last_lines
+    text = start.utf8_lossy() + read_steadily(reader, 100_000, 0s).text
+
+    // `dropped` may come anywhere among the other station's samples.
+    expect text.ends_with(last_line) and text.count("dropped DEAD\n") == Int(declining is :drop)
+    expect text.replace("dropped DEAD\n", "") == samples_until(blocks_owed * 10_000) + last_line
   })
 }
 

@@ -4,6 +4,9 @@
 - **Does rule 14 cover a kept subscriber that reads but doesn't confirm?** Here it doesn't. Its
   lines have to be held until they're confirmed, so rules 11 and 13 come first, and it's forgotten
   at 60% of memory even if its feed is ending.
+- **Should a stop wait for subscribers to close?** Here it doesn't, since its time limits were to
+  stay. It ends once my system has received my last line, which may be before I've read it. A line
+  that I send after that gets a reset. Linux still lets me read the rest, but other systems may not.
 - **May a slow reader's ending feed cost the others their patience?** Here it may. Rule 14 forbids
   resetting it, so once memory is very short, the others over their share give way in its place.
   If that isn't enough, any station's blocks may be refused until it has read some.
@@ -69,8 +72,8 @@
 - An ending feed isn't reset for memory, unless it's kept and I'm away or not confirming. Past 55%
   of memory it doesn't count as a large backlog, so the others give way in its place. If it and
   their shares fill 70%, blocks get `refused full`.
-- After a plain feed's last line, the broker closes its sending side. It closes the rest when I do,
-  or a minute after my system has received that line. A stop doesn't wait for that minute.
+- After a feed's last line, the broker closes its sending side. It closes the rest when I do, or a
+  minute after my system has received that line and any `got` is over. A stop skips that minute.
 - A `drop` or an `unsubscribe` counts from when it reaches the broker, even while I'm not reading.
   So does whatever else ends a plain subscription. Later samples are neither sent to me nor held for
   me.

@@ -24,7 +24,9 @@ pub fn serve(edit connection: listener.Connection, take visit: Visit, reply: Str
   )
 
   if Net.unacked_bytes(socket) > 0 { return net.reset(socket) }
-  if line_count is some(count) { take_last_confirmations(edit connection, visit.link, count) }
+  count = line_count else return
+  take_last_confirmations(edit connection, visit.link, count)
+  output.wait_for_close(socket)
 }
 
 // Someone who's away may still read what was on its way, but nobody waits long for that.

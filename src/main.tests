@@ -1333,9 +1333,27 @@ test "once my feed is ending, nothing that I send changes what I get" (
     if is_a_stop { broker.signal(:term) } else { Remark.unsubscribe.make(reader) }
     wait(10ms)
     last_line = if is_a_stop { "end shutdown" } else { "end unsubscribed" }
-    expect read_while_remarking(reader, remarks, 30_000)
+
+    // A stop is over once the subscriber's system has it all, and this system throws away what's
+    // unread if it's then reset. So it reads slowly enough that the broker is up for each remark.
+    expect read_while_remarking(reader, remarks, if is_a_stop { 8_000 } else { 30_000 })
       == "gap 0 A\ngap 0 DEAD\n{samples_until(10_000)}{last_line}\n"
     if is_a_stop { expect broker.wait_for_exit(3s) == 0 }
+  })
+}
+
+test "a feed that's all in my system's buffer isn't lost to a line that I send much later" {
+  (kind, first) = (each(Kind.all), each(Remark.drop, :endless_line))
+  with_process(_ => {
+    reader = kind.join_on_a_socket("600000 A DEAD")
+    _ = send("link", "block A 0 1 7\n")
+    for remark in [Remark.unsubscribe, first, :drop] {
+      remark.make(reader)
+      wait(20s)
+    }
+
+    expect read_while_remarking(reader, [], 1_000)
+      == "gap 0 A\ngap 0 DEAD\nsample 0 A 7\nend unsubscribed\n"
   })
 }
 

@@ -3,10 +3,13 @@
 // that has arrived, and whatever the subscriber sends until then is read.
 import net
 import tasks
+import server/listener
 import ./memory { Memory }
+import ./shutdown
 import ./talk
 
 const longest_stall = 250ms
+const time_to_close = 1m
 
 // No station is paused for a subscriber that the broker is waiting for. But even a fast one stalls
 // now and then, and stations can fill short memory in a few milliseconds. So it's let off some
@@ -54,6 +57,18 @@ pub fn finish(socket: net.ConnId) {
   }
 }
 
+// The subscriber's system has the last line, but megabytes before that may still be unread. Some
+// systems throw those away at a reset. A stop can't wait for this, since a client needn't close.
+pub fn wait_for_close(socket: net.ConnId) {
+  tasks.limit_waits(
+    time_to_close,
+    () => tasks.cancel_when(
+      () => discard_input(socket),
+      () => while not listener.is_draining() and tasks.sleep(shutdown.check_interval) is :woke {},
+    ),
+  )
+}
+
 // Runs `f`, and meanwhile throws away all that the subscriber sends.
 pub fn ignoring_input<R: Any>(socket: net.ConnId, f: fn() -> R) -> R {
   tasks.cancel_when(f, () => {
@@ -63,7 +78,7 @@ pub fn ignoring_input<R: Any>(socket: net.ConnId, f: fn() -> R) -> R {
 }
 
 // Returns once the subscriber has closed its sending side, or the wait is interrupted.
-pub fn discard_input(socket: net.ConnId) {
+fn discard_input(socket: net.ConnId) {
   var bytes = List<u8>()
   while Net.read(socket, edit bytes, 4 << 10) is :ok(_) and tasks.yield_now() { bytes.clear() }
 }

@@ -13,7 +13,6 @@ import ./shutdown { Readers }
 import ./talk
 
 const chunk_size = 64 << 10
-const time_to_close = 1m
 
 type Ending =
   | unsubscribed
@@ -42,7 +41,7 @@ pub fn serve(edit connection: listener.Connection, stations: [Text], patience: D
 
   output.ignoring_input(socket, () => output.finish(socket))
   if Net.unacked_bytes(socket) > 0 { return net.reset(socket) }
-  wait_for_close(socket)
+  output.wait_for_close(socket)
 }
 
 // One that has left is never dropped, and whatever it sends from then on is thrown away.
@@ -51,18 +50,6 @@ fn wait_until_dropped(socket: net.ConnId, id: Int) {
   if not Hub.is_dropped(id) {
     output.ignoring_input(socket, () => { _ = tasks.sleep(forever) })
   }
-}
-
-// The subscriber's system has the last line, but megabytes before that may still be unread. Some
-// systems throw those away at a reset.
-fn wait_for_close(socket: net.ConnId) {
-  tasks.limit_waits(
-    time_to_close,
-    () => tasks.cancel_when(
-      () => output.discard_input(socket),
-      () => while not listener.is_draining() and tasks.sleep(shutdown.check_interval) is :woke {},
-    ),
-  )
 }
 
 fn converse(edit connection: listener.Connection, id: Int, stations: [Text], patience: Duration) {

@@ -3,20 +3,13 @@ import net
 import runtime
 import tasks
 import server/scenarios { checkpoint, close, send_sigterm, wait, write_bytes }
+import ./scenes/helpers {
+  Early, Few, Kind, Name, Remark, Seconds, Start, connect_and_send, keep, large_block,
+  publish_promised_blocks, read_steadily, receive, samples_until, send, send_last, with_broker,
+  with_process,
+}
 
 with scenarios
-
-fn with_broker(scenario: fn()) {
-  scenarios.run(main, settings: ["--listen", "127.0.0.1:8090", "--backlog-mb", "1"], scenario)
-}
-
-// Sends text on the named connection, which stays open, and returns the answer. This takes 100 ms
-// of simulated time, or 200 ms if there's no answer.
-fn send(connection: Str, text: Str) -> Text {
-  write_bytes(connection, text, 200ms).bytes().utf8_lossy()
-}
-
-fn receive(connection: Str) -> Text { send(connection, "") }
 
 fn nanoseconds_from_now(offset: Duration) -> Int { (Clock.now() + offset).micros() * 1000 }
 
@@ -107,15 +100,6 @@ test "a sample is sent just when patience runs out, counting from its block's ar
   })
 }
 
-// The broker's clock at the start of a test, from which that counts both times and timestamps.
-data Start { at: Moment }
-
-fn Start.new() -> Start { Start { at: Clock.now() } }
-
-fn Start.time(self, offset: Duration) -> Int { (@at + offset).micros() * 1000 }
-
-fn Start.wait_until(self, offset: Duration) { wait(@at + offset - Clock.now()) }
-
 // The reader is sent nothing until then, and then just this. A reply takes 100 ms to end.
 fn Start.expect_at(self, offset: Duration, lines: Str) {
   expect write_bytes("reader", "", 1m).bytes().utf8_lossy() == lines
@@ -177,7 +161,6 @@ test "no sample waits longer than its patience and 10 s, however the broker's cl
   })
 }
 
-type Seconds = Int where 0 <= it <= 3
 type Lead = Int where -4 <= it <= 6
 data Burst { station: Name, lead: Lead, step: Int where 1 <= it <= 2, count: Few }
 type Bursts = List<Burst?> where it.size <= 8
@@ -269,11 +252,6 @@ test "links that publish overlapping blocks at once give every subscriber the sa
     }
   })
 }
-
-// Block `index` of an unbroken stream whose times are 0, 1, 2 and so on.
-fn large_block(index: Int) -> Text { "block A {index * 10_000} 1{" 7".repeat(10_000)}\n" }
-
-fn samples_until(end: Int) -> Text { List.filled_by(end, time => "sample {time} A 7\n").join("") }
 
 test "a subscriber that stops reading is cut off and told, and holds up nobody else" {
   with_broker(() => {
@@ -442,12 +420,6 @@ test "a block that's completed during a shutdown isn't accepted" {
   })
 }
 
-// A plain model of what each subscriber is owed, written from the rules in NOTES.md. It's checked
-// on the wire, so it covers parsing, printing and all that joins the proved parts.
-type Name = a | b | c
-type Early = Int where 0 <= it <= 12
-type Few = Int where 1 <= it <= 3
-
 type Step =
   | block(station: Name, start: Early, step: Few, count: Few)
   | promise(station: Name, time: Early)
@@ -457,7 +429,6 @@ type Step =
   | leave(reader: Few)
 
 type Steps = List<Step> where it.size <= 14
-
 data Owed { time: Int, station: Name, value: Int }
 
 type Reader {
@@ -590,42 +561,6 @@ test "each subscriber gets what a plain model owes it, whoever comes and goes" (
   })
 }
 
-// A stop can outlast `send_sigterm`, and its clients read at their own pace. So these tests signal
-// a process of their own, and use plain sockets.
-fn with_process(backlog_mb: Int = 256, scenario: fn(scenarios.HostProcess)) {
-  scenarios.run(main, autostart: false, () => {
-    broker = scenarios.start_command("--listen 127.0.0.1:8090 --backlog-mb {backlog_mb}")
-    wait(1s)
-    scenario(broker)
-  })
-}
-
-fn connect_and_send(text: Str) -> net.Conn {
-  socket = net.connect("127.0.0.1", 8090) catch e { panic("{e}") }
-  _ = tasks.limit_waits(100ms, () => Net.write(socket, text))
-  wait(100ms)
-  socket
-}
-
-data Received { text: Text, was_reset: Bool, took: Duration }
-
-// Reads `size` bytes after each pause, until the connection ends.
-fn read_steadily(socket: net.Conn, size: Size, pause: Duration) -> Received {
-  began = Clock.monotonic()
-  var bytes = List<u8>(), goal = 0
-  loop {
-    if bytes.size == goal {
-      _ = tasks.sleep(pause)
-      goal += size
-    }
-
-    outcome = Net.read(socket, edit bytes, goal - bytes.size)
-    if outcome is :ok(_) { continue }
-    took = Clock.monotonic() - began
-    return Received { text: bytes.utf8_lossy(), was_reset: outcome is not :closed, took }
-  }
-}
-
 // Leaves a megabyte of lines waiting for SLOW, and returns all that a subscriber is then owed. A
 // sender only sees reading in steps of 64 KB, and this has over one for each minute of a stop.
 fn publish_a_backlog() -> Text {
@@ -723,27 +658,12 @@ fn check_reader(socket: net.Conn, pace: Pace, owed: Str) {
   }
 }
 
-// Sends `keep` with these words, and returns the key.
-fn keep(connection: Str, words: Str) -> Text {
-  reply = send(connection, "keep {words}\n")
-  key = reply.strip_prefix("ok ")?.strip_suffix("\n") else panic("no key: {reply}")
-  expect 1 <= key.size <= 32 and key.bytes.all(byte => byte.is_letter() or byte.is_digit())
-  key
-}
-
 // Leaves "first" connected with three lines, and returns its key.
 fn open_and_read_three() -> Text {
   key = keep("first", "60000 600000 A")
   _ = send("link", "block A 10 10 1 2 3\npromise A 40\n")
   expect receive("first") == "sample 10 A 1\nsample 20 A 2\nsample 30 A 3\n"
   key
-}
-
-// Sends text, and returns the answer, after which the broker has to close the connection.
-fn send_last(connection: Str, text: Str) -> Text {
-  reply = write_bytes(connection, text, 200ms)
-  expect reply.is_closed()
-  reply.bytes().utf8_lossy()
 }
 
 test "a kept subscription picks up where its link dropped, even after it has ended" {
@@ -815,14 +735,6 @@ test "a subscription is forgotten once its subscriber has been away for its time
     wait(2s)
     expect send("third", "rejoin {key} 0\n") == "refused unknown\n"
   })
-}
-
-fn publish_promised_blocks(first: Int, end: Int) {
-  for index in first..end {
-    promised = (index + 1) * 10_000
-    expect send("link", large_block(index)) == "ok 10000\n"
-    expect send("link", "promise A {promised}\n") == "ok {promised}\n"
-  }
 }
 
 test "a subscription ends once too much has piled up, and still gives all of that" {
@@ -1077,16 +989,6 @@ test "however often a subscriber rejoins, it gets the lines of one that stayed" 
   })
 }
 
-type Kind = plain | kept
-
-// Starts a subscription of that kind, with these words after its own.
-fn Kind.join(self, connection: Str, words: Str) {
-  match self {
-    :plain => expect send(connection, "subscribe {words}\n") == "ok\n"
-    :kept => _ = keep(connection, "60000 {words}")
-  }
-}
-
 test "dropping a dead station releases what waited for it, and nothing more comes from it" {
   kind = each(Kind.all)
   with_broker(() => {
@@ -1276,31 +1178,6 @@ test "a drop counts while I'm still reading a backlog, so that station can't cut
     text = start.utf8_lossy() + read_steadily(reader, 100_000, 0s).text
     expect text.cut('\n').1 == "{samples_until(60_000)}dropped B\nend unsubscribed\n"
   })
-}
-
-// As `join`, for a subscriber that reads at its own pace.
-fn Kind.join_on_a_socket(self, words: Str) -> net.Conn {
-  socket = connect_and_send("{if self is :plain { "subscribe" } else { "keep 60000" }} {words}\n")
-  var reply = List<u8>()
-  expect Net.read(socket, edit reply, 100) is :ok(_) and reply.starts_with("ok")
-  socket
-}
-
-type Remark = drop | unsubscribe | confirmation | bad_line | half_a_line | endless_line | silence
-
-// The subscriber is silent by closing its sending side.
-fn Remark.make(self, socket: net.Conn) {
-  text: Text = match self {
-    :drop => "drop DEAD\n"
-    :unsubscribe => "unsubscribe\n"
-    :confirmation => "got 999999\n"
-    :bad_line => "hello\n"
-    :half_a_line => "unsub"
-    :endless_line => "x".repeat(300_000)
-    :silence => return Net.shutdown(socket)
-  }
-
-  _ = Net.write(socket, text)
 }
 
 type Remarks = List<(Remark, Seconds)> where it.size <= 4

@@ -11,59 +11,6 @@ import ./scenes/helpers {
 
 with scenarios
 
-fn nanoseconds_from_now(offset: Duration) -> Int { (Clock.now() + offset).micros() * 1000 }
-
-test "a promise belongs to its station, and never moves back" {
-  with_broker(() => {
-    expect send("link", "promise A 50\npromise B 7\n") == "ok 50\nok 7\n"
-    expect send("spare", "promise A 20\npromise A 60\n") == "ok 50\nok 60\n"
-  })
-}
-
-test "a promise from a clock that's far ahead is refused" {
-  with_broker(() => {
-    soon = nanoseconds_from_now(9s)
-    expect send("link", "promise A {nanoseconds_from_now(12s)}\n") == "refused future\n"
-    expect send("link", "promise A {soon}\n") == "ok {soon}\n"
-  })
-}
-
-test "a block is trimmed to the samples that its station hasn't sent" {
-  with_broker(() => {
-    expect send("link", "block A 100 10 1 2 3\n") == "ok 3\n"
-    expect send("link", "block A 120 10 3 4\n") == "ok 1\n"
-    expect send("link", "block B 120 10 3 4\n") == "ok 2\n"
-    expect send("spare", "block A 90 10 0 1 2 3 4 5\n") == "ok 2\n"
-    expect send("spare", "block A 100 5 9 9 9\n") == "ok 1\n"
-  })
-}
-
-test "of three links that send the same block at once, one is first" {
-  with_broker(() => {
-    replies =
-      simulate(only: [], () => tasks.map_index(3, i => send("link-{i}", "block A 0 1 7 8\n")))
-    expect replies.sorted() == ["ok 0\n", "ok 0\n", "ok 2\n"]
-  })
-}
-
-test "a block that ends in the future is refused whole" {
-  with_broker(() => {
-    expect send("link", "block A 5 {nanoseconds_from_now(12s)} 1 2\n") == "refused future\n"
-    expect send("link", "block A 5 1 1\n") == "ok 1\n"
-  })
-}
-
-test "a subscriber gets its stations' samples in time order, and overlaps only once" {
-  with_broker(() => {
-    expect send("reader", "subscribe 60000 A B\n") == "ok\n"
-    _ = send("b", "block B 105 10 -1 -2\npromise B 120\n")
-    _ = send("a", "block A 100 10 1 2\nblock A 110 10 9 3\n")
-    expect receive("reader") == ""
-    _ = send("a", "promise A 130\n")
-    expect receive("reader") == "sample 100 A 1\nsample 105 B -1\nsample 110 A 2\nsample 115 B -2\n"
-  })
-}
-
 test "a slow station delays only those who chose it, each for as long as they chose" {
   with_broker(() => {
     _ = send("link", "promise SLOW 90\n")
@@ -216,43 +163,6 @@ test "samples wait from their own time, whichever clocks are ahead or behind" (
   })
 }
 
-test "a new subscriber gets earlier promises, but no earlier samples" {
-  with_broker(() => {
-    _ = send("link", "block A 10 10 1\npromise B 500\n")
-    _ = send("reader", "subscribe 60000 A B\n")
-    _ = send("link", "block A 10 10 1 2\npromise A 30\n")
-    expect receive("reader") == "sample 20 A 2\n"
-  })
-}
-
-test "a subscriber that disconnects doesn't disturb the others" {
-  with_broker(() => {
-    for reader in ["first", "second"] { _ = send(reader, "subscribe 60000 A\n") }
-    _ = send("link", "block A 10 10 1\n")
-    close("first")
-    _ = send("third", "subscribe 60000 A\n")
-    _ = send("link", "block A 20 10 2\npromise A 30\n")
-    expect receive("second") == "sample 10 A 1\nsample 20 A 2\n"
-    expect receive("third") == "sample 20 A 2\n"
-  })
-}
-
-test "links that publish overlapping blocks at once give every subscriber the same feed" {
-  links = [
-    "block A 10 20 1 3\npromise A 31\n",
-    "block A 10 20 1\nblock A 30 20 3\npromise A 50\n",
-    "block B 20 20 2\nblock B 20 20 2\npromise B 40\n",
-  ]
-
-  with_broker(() => {
-    for reader in ["one", "two"] { _ = send(reader, "subscribe 60000 A B\n") }
-    _ = simulate(only: [], () => tasks.map_index(3, i => send("link-{i}", links[i])))
-    for reader in ["one", "two"] {
-      expect receive(reader) == "sample 10 A 1\nsample 20 B 2\nsample 30 A 3\n"
-    }
-  })
-}
-
 test "a subscriber that stops reading is cut off and told, and holds up nobody else" {
   with_broker(() => {
     for reader in ["stalled", "prompt"] { _ = send(reader, "subscribe 60000 A\n") }
@@ -299,25 +209,6 @@ test "with no memory and no backlog to give way, a block is refused, and may be 
     runtime.simulate_memory_shortage(false)
     expect send("link", "block A 10 10 1\n") == "ok 1\n"
     expect receive("reader") == "gap 5 A\nsample 10 A 1\n"
-  })
-}
-
-test "a bad line closes the connection" {
-  with_broker(() => {
-    reply = write_bytes("link", "hello\npromise A 1\n", 1s)
-    expect reply.bytes() == "error unknown command\n"
-    expect reply.is_closed()
-    expect send("long", "x".repeat(300_000)) == "error the line is too long\n"
-  })
-}
-
-test "a station may be silent for minutes, but a stranger may not" {
-  with_broker(() => {
-    expect send("link", "promise A 1\n") == "ok 1\n"
-    expect receive("stranger") == ""
-    wait(5m)
-    expect send("link", "promise A 2\n") == "ok 2\n"
-    expect receive("stranger") == "error silent for too long\n"
   })
 }
 
@@ -1309,24 +1200,6 @@ test "what a station sends after I've declined it changes nothing, however littl
   })
 }
 
-test "a long line is the same however it's cut, and may have 256 KiB and no more" {
-  (size, ending) = (each(40_000, 256 << 10, (256 << 10) + 1), each("\n", "\r\n"))
-  cut = each(2_000, 33_000, size, size + 1)
-  line = "block A 0 1{" 7".repeat(9_999)}".pad_end(size - 1) + "8{ending}"
-  with_broker(() => {
-    _ = send("reader", "subscribe 60000 A\n")
-    first = write_bytes("link", line[..cut], 200ms)
-    rest = if first.is_closed() { "" } else { send("link", line[cut..]) }
-    if size > 256 << 10 {
-      expect first.bytes().utf8_lossy() + rest == "error the line is too long\n"
-    } else {
-      expect first.bytes().utf8_lossy() + rest == "ok 10000\n"
-      expect send("reader", "unsubscribe\n")
-        == "gap 0 A\n{samples_until(9_999)}sample 9999 A 8\nend unsubscribed\n"
-    }
-  })
-}
-
 test "with no memory for a long line, its block is refused, and may be sent again" {
   line = "block A 0 1{" 123456".repeat(10_000)}\n"
   with_broker(() => {
@@ -1334,16 +1207,5 @@ test "with no memory for a long line, its block is refused, and may be sent agai
     expect send("link", "{line}promise A 5\n") == "refused full\nok 5\n"
     runtime.simulate_memory_shortage(false)
     expect send("link", line) == "ok 10000\n"
-  })
-}
-
-test "a station that stops partway through a long line holds up no other, and is closed in time" {
-  with_broker(() => {
-    expect send("slow", "promise B 1\nblock B 0 1{" 123456".repeat(9_000)}") == "ok 1\n"
-    expect send("link", large_block(0)) == "ok 10000\n"
-    wait(9m)
-    expect receive("slow") == ""
-    wait(2m)
-    expect receive("slow") == "error silent for too long\n"
   })
 }

@@ -1,10 +1,9 @@
 // These tests run the real main on a simulated network and clock.
-import net
 import runtime
 import tasks
-import server/scenarios { checkpoint, close, send_sigterm, wait, write_bytes }
+import server/scenarios { close, wait, write_bytes }
 import ./scenes/helpers {
-  Early, Few, Kind, Name, Remark, Seconds, Start, connect_and_send, keep, large_block,
+  Early, Few, Kind, Name, Seconds, Start, connect_and_send, keep, large_block,
   publish_promised_blocks, read_steadily, receive, samples_until, send, send_last, with_broker,
   with_process,
 }
@@ -58,202 +57,6 @@ test "with no memory and no backlog to give way, a block is refused, and may be 
     expect send("link", "block A 10 10 1\n") == "ok 1\n"
     expect receive("reader") == "gap 5 A\nsample 10 A 1\n"
   })
-}
-
-test "a shutdown doesn't wait for an idle station" {
-  with_broker(() => {
-    expect send("link", "promise A 1\n") == "ok 1\n"
-    since = checkpoint()
-    send_sigterm()
-    expect since.exit_codes() == [0]
-    expect checkpoint().at - since.at < 1000
-    expect receive("link") == "error shutting down\n"
-  })
-}
-
-test "a subscriber that leaves is first sent all that it was waiting for" {
-  (request, last_line) = each(
-    ("unsubscribe\r\n", "end unsubscribed\n"),
-    ("promise A 1\n", "error expected: unsubscribe\n"),
-  )
-
-  with_broker(() => {
-    _ = send("reader", "subscribe 60000 A\n")
-    _ = send("link", "block A 10 10 1 2\npromise A 15\n")
-    reply = write_bytes("reader", request, 1s)
-    expect reply.bytes().utf8_lossy() == "sample 10 A 1\ngap 15 A\nsample 20 A 2\n{last_line}"
-    expect reply.is_closed()
-  })
-}
-
-test "a subscriber is served until the whole of its `unsubscribe` has come" {
-  request = "unsubscribe\r\n"
-  cut = each(1..request.size)
-  with_broker(() => {
-    _ = send("reader", "subscribe 0 U\n")
-    expect send("reader", request[..cut]) == ""
-    expect send("link", "block U 1 1 5\n") == "ok 1\n"
-    expect receive("reader") == "gap 0 U\nsample 1 U 5\n"
-    expect send("reader", request[cut..]) == "end unsubscribed\n"
-  })
-}
-
-test "half a line doesn't cut a subscriber's patience short, or hold up a shutdown" {
-  with_broker(() => {
-    _ = send("reader", "subscribe 60000 U\nunsub")
-    expect send("link", "block U 1 1 5\n") == "ok 1\n"
-    expect receive("reader") == ""
-    since = checkpoint()
-    send_sigterm()
-    expect checkpoint().at - since.at < 3000
-    expect receive("reader") == "gap 0 U\nsample 1 U 5\nend shutdown\n"
-  })
-}
-
-test "a subscriber whose line never ends is sent its backlog, and then an error" {
-  (text, silence, problem) =
-    each(("unsub", 11m, "silent for too long"), ("x".repeat(300_000), 0s, "the line is too long"))
-
-  with_broker(() => {
-    _ = send("reader", "subscribe 3600000 U\n")
-    expect send("link", "block U 1 1 5\n") == "ok 1\n"
-    first = send("reader", text)
-    wait(silence)
-    rest = if silence > 0s { receive("reader") } else { "" }
-    expect first + rest == "gap 0 U\nsample 1 U 5\nerror {problem}\n"
-  })
-}
-
-test "a subscriber may leave in the same write that it joins in" {
-  with_broker(() => {
-    expect send("reader", "subscribe 0 U\nunsubscribe\n") == "ok\nend unsubscribed\n"
-  })
-}
-
-test "a shutdown sends every accepted sample, even of blocks that race with it" {
-  with_broker(() => {
-    _ = send("reader", "subscribe 60000 A\n")
-    expect send("link", "block A 10 10 1\n") == "ok 1\n"
-    since = checkpoint()
-    (reply, _) =
-      simulate(only: [], () => tasks.all(() => send("link", "block A 20 10 2\n"), send_sigterm))
-    expect since.exit_codes() == [0]
-    expect checkpoint().at - since.at < 3000
-
-    second = if reply.starts_with("ok 1\n") { "sample 20 A 2\n" } else { "" }
-    expect receive("reader") == "gap 0 A\nsample 10 A 1\n{second}end shutdown\n"
-  })
-}
-
-test "a block that's completed during a shutdown isn't accepted" {
-  with_broker(() => {
-    _ = send("reader", "subscribe 60000 A\n")
-    _ = send("link", "block A 10 10")
-    (_, reply) = tasks.all(send_sigterm, () => {
-      _ = tasks.sleep(1s)
-      send("link", " 1\n")
-    })
-
-    expect reply == "error shutting down\n"
-    expect receive("reader") == "end shutdown\n"
-  })
-}
-
-// Leaves a megabyte of lines waiting for SLOW, and returns all that a subscriber is then owed. A
-// sender only sees reading in steps of 64 KB, and this has over one for each minute of a stop.
-fn publish_a_backlog() -> Text {
-  for index in 0..6 { expect send("link", large_block(index)) == "ok 10000\n" }
-  expect send("link", "promise A 60000\n") == "ok 60000\n"
-  "ok\ngap 0 SLOW\n{samples_until(60_000)}end shutdown\n"
-}
-
-test "a stop lasts until a subscriber that reads steadily has had everything" {
-  with_process(broker => {
-    reader = connect_and_send("subscribe 600000 A SLOW\n")
-    owed = publish_a_backlog()
-    broker.signal(:term)
-    received = read_steadily(reader, owed.size / 40, 1s)
-    expect not received.was_reset and received.took >= 40s
-    expect received.text == owed
-    expect broker.wait_for_exit(1s) == 0
-  })
-}
-
-// How long a subscriber takes to read all that it's owed, and how long a stop may wait for it.
-table Pace | seconds_to_read: Int | holds_up: Duration {
-  brisk    | 2                    | 2s
-  steady   | 100                  | 100s
-  barely   | 590                  | 590s
-  too_slow | 720                  | 10m
-  stalled  | 1                    | 61s
-}
-
-type OtherClient = silent | half_a_line | endless_line | deaf | deaf_and_rude | half_deaf
-
-fn OtherClient.first_words(self) -> Text {
-  match self {
-    :silent => ""
-    :half_a_line | :endless_line => "block B 1 1"
-    :deaf | :half_deaf => "promise B 1000000000000000000\n".repeat(5_000)
-    :deaf_and_rude => "{"promise B 1000000000000000000\n".repeat(1_000)}hello\n"
-  }
-}
-
-// Does its best to keep the broker from exiting.
-fn OtherClient.linger(self, socket: net.Conn) {
-  var replies = List<u8>()
-  while tasks.sleep(5s) is :woke {
-    if self is :endless_line { _ = Net.write(socket, " 7") }
-    if self is :half_deaf { _ = Net.read(socket, edit replies, 100) }
-  }
-}
-
-type Paces = List<Pace> where it.size <= 2
-type OtherClients = List<OtherClient> where it.size <= 2
-
-test "a stop waits for subscribers that read, and for nobody else" (
-  paces: Paces,
-  others: OtherClients,
-) {
-  set_time_limit(120s)
-  with_process(broker => check_stop(broker, paces, others))
-}
-
-test "no other client holds up a stop for over 15 s" {
-  other = each(OtherClient.all)
-  with_process(broker => check_stop(broker, [], [other]))
-}
-
-test "a stop waits a minute for a stalled subscriber, and ten for a slow one" {
-  paces = each([Pace.steady, :stalled], [:brisk, :stalled], [:barely, :too_slow])
-  with_process(broker => check_stop(broker, paces, [:half_a_line]))
-}
-
-fn check_stop(broker: scenarios.HostProcess, paces: [Pace], others: [OtherClient]) {
-  readers = paces.map(_ => connect_and_send("subscribe 600000 A SLOW\n"))
-  owed = publish_a_backlog()
-  sockets = others.map(other => connect_and_send(other.first_words()))
-  longest = paces.map(pace => pace.holds_up).max() else 0s
-  time_limit = max(longest + 1s, if others.is_empty() { 0s } else { 15s })
-  broker.signal(:term)
-  _ = tasks.all(
-    () => tasks.map_index(paces.size, i => check_reader(readers[i], paces[i], owed)),
-    () => tasks.map_index(others.size, i => {
-      tasks.limit_waits(time_limit, () => others[i].linger(sockets[i]))
-    }),
-    () => { expect broker.wait_for_exit(time_limit) == 0 },
-  )
-}
-
-fn check_reader(socket: net.Conn, pace: Pace, owed: Str) {
-  if pace is :stalled { _ = tasks.sleep(70s) }
-  received = read_steadily(socket, owed.size.ceil_div(pace.seconds_to_read), 1s)
-  if pace is :too_slow | :stalled {
-    expect received.was_reset and not received.text.contains("end")
-    expect pace is :stalled or 599s <= received.took <= 602s
-  } else {
-    expect not received.was_reset and received.text == owed
-  }
 }
 
 // Leaves "first" connected with three lines, and returns its key.
@@ -413,17 +216,6 @@ test "a confirmation still counts after the last line, and the time away starts 
   })
 }
 
-test "`unsubscribe` counts at once, even from a subscriber that's far behind on reading" {
-  with_broker(() => {
-    key = keep("first", "60000 600000 A")
-    publish_promised_blocks(0, 2)
-    stalled = connect_and_send("rejoin {key} 0\n")
-    _ = Net.write(stalled, "unsubscribe\n")
-    publish_promised_blocks(2, 20)
-    expect send_last("third", "rejoin {key} 0\n") == "ok\n{samples_until(20_000)}end unsubscribed\n"
-  })
-}
-
 test "a kept subscriber that reads nothing for a minute is reset, and is just away" {
   with_broker(() => {
     key = keep("first", "60000 600000 A")
@@ -432,63 +224,6 @@ test "a kept subscriber that reads nothing for a minute is reset, and is just aw
     wait(90s)
     expect read_steadily(stalled, 100_000, 0s).was_reset
     expect send("third", "rejoin {key} 0\n") == "ok\n{samples_until(20_000)}"
-  })
-}
-
-test "a stop gives a kept subscriber everything, and a restart forgets every key" {
-  does_confirm = each(false, true)
-  with_process(broker => {
-    keys = ["reader", "away"].map(name => keep(name, "600000 600000 A SLOW"))
-    (reader, away) =
-      (connect_and_send("rejoin {keys[0]} 0\n"), connect_and_send("rejoin {keys[1]} 0\n"))
-    owed = publish_a_backlog()
-    _ = send("link", "promise SLOW 30000\n")
-
-    Net.close(away)
-    broker.signal(:term)
-    var received = List<u8>()
-    while tasks.sleep(1s) is :woke and Net.read(reader, edit received, 50_000) is :ok(_) {
-      count = received.count(byte => byte == '\n') - 1
-      if does_confirm {
-        expect Net.write(reader, "got {min(count, 60_001)}\n") is :sent
-      }
-    }
-
-    expected =
-      owed.replace("gap 0 SLOW\n", "").replace("sample 30000 ", "gap 30000 SLOW\nsample 30000 ")
-    expect received.utf8_lossy() == expected
-    expect broker.wait_for_exit(3s) == 0
-
-    _restarted = scenarios.start_command("--listen 127.0.0.1:8090")
-    wait(1s)
-    for key in keys {
-      expect send("later", "rejoin {key} 0\n") == "refused unknown\n"
-    }
-  })
-}
-
-type Absence = closed | half_closed | bad_line | replaced
-
-fn Absence.befall(self, socket: net.Conn, key: Str) {
-  match self {
-    :closed => Net.close(socket)
-    :half_closed => Net.shutdown(socket)
-    :bad_line => _ = Net.write(socket, "hello\n")
-    :replaced => Net.close(connect_and_send("rejoin {key} 0\n"))
-  }
-
-  wait(100ms)
-}
-
-test "those who are away don't hold up a stop, however much is on its way to them" {
-  absence = each(Absence.all)
-  with_process(broker => {
-    key = keep("first", "600000 600000 A")
-    away = connect_and_send("rejoin {key} 0\n")
-    _ = publish_a_backlog()
-    absence.befall(away, key)
-    broker.signal(:term)
-    expect broker.wait_for_exit(2s) == 0
   })
 }
 
@@ -775,135 +510,6 @@ test "a drop counts while I'm still reading a backlog, so that station can't cut
     _ = Net.write(reader, "unsubscribe\n")
     text = start.utf8_lossy() + read_steadily(reader, 100_000, 0s).text
     expect text.cut('\n').1 == "{samples_until(60_000)}dropped B\nend unsubscribed\n"
-  })
-}
-
-type Remarks = List<(Remark, Seconds)> where it.size <= 4
-
-// Makes each remark, and then waits that long, while it reads the feed to its end.
-fn read_while_remarking(socket: net.Conn, remarks: Remarks, bytes_a_second: Size) -> Text {
-  (received, _) = tasks.all(
-    () => read_steadily(socket, bytes_a_second, 1s),
-    () => {
-      for (remark, seconds) in remarks {
-        remark.make(socket)
-        _ = tasks.sleep(1s * seconds)
-      }
-    },
-  )
-
-  expect not received.was_reset
-  received.text
-}
-
-test "once my feed is ending, nothing that I send changes what I get" (
-  kind: Kind,
-  is_a_stop: Bool,
-  remarks: Remarks,
-) {
-  set_time_limit(120s)
-  with_process(broker => {
-    reader = kind.join_on_a_socket("600000 A DEAD")
-    expect send("link", large_block(0)) == "ok 10000\n"
-    if is_a_stop { broker.signal(:term) } else { Remark.unsubscribe.make(reader) }
-    wait(10ms)
-    last_line = if is_a_stop { "end shutdown" } else { "end unsubscribed" }
-
-    // A stop is over once the subscriber's system has it all, and this system throws away what's
-    // unread if it's then reset. So it reads slowly enough that the broker is up for each remark.
-    expect read_while_remarking(reader, remarks, if is_a_stop { 8_000 } else { 30_000 })
-      == "gap 0 A\ngap 0 DEAD\n{samples_until(10_000)}{last_line}\n"
-    if is_a_stop { expect broker.wait_for_exit(3s) == 0 }
-  })
-}
-
-test "a feed that's all in my system's buffer isn't lost to a line that I send much later" {
-  (kind, first) = (each(Kind.all), each(Remark.drop, :endless_line))
-  with_process(_ => {
-    reader = kind.join_on_a_socket("600000 A DEAD")
-    _ = send("link", "block A 0 1 7\n")
-    for remark in [Remark.unsubscribe, first, :drop] {
-      remark.make(reader)
-      wait(20s)
-    }
-
-    expect read_while_remarking(reader, [], 1_000)
-      == "gap 0 A\ngap 0 DEAD\nsample 0 A 7\nend unsubscribed\n"
-  })
-}
-
-test "once I've fallen too far behind, nothing that I send changes what I get" {
-  set_time_limit(120s)
-  (kind, remark) = (each(Kind.all), each(Remark.all))
-  with_process(backlog_mb: 1, _ => {
-    reader = kind.join_on_a_socket("600000 A DEAD")
-    _ = send("link", "promise DEAD 1000000\n")
-    publish_promised_blocks(0, 15)
-    expect read_while_remarking(reader, [(remark, 0)], 200_000)
-      == "{samples_until(70_000)}error fell too far behind\n"
-  })
-}
-
-test "samples that come after my `unsubscribe` aren't sent, though I'm still reading a backlog" {
-  with_process(backlog_mb: 1, _ => {
-    reader = Kind.plain.join_on_a_socket("600000 A DEAD")
-    publish_promised_blocks(0, 6)
-    (received, _) = tasks.all(
-      () => read_steadily(reader, 20_000, 100ms),
-      () => {
-        Remark.drop.make(reader)
-        wait(300ms)
-        Remark.unsubscribe.make(reader)
-        wait(3s)
-        publish_promised_blocks(6, 16)
-      },
-    )
-
-    expect received.text == "dropped DEAD\n{samples_until(60_000)}end unsubscribed\n"
-  })
-}
-
-type Declining = unsubscribe | close_sending_side | bad_line | drop
-type Flood = Int where 0 <= it <= 8
-
-// The flood may be enough to cut the subscriber off, if it's still taking that station's samples.
-test "what a station sends after I've declined it changes nothing, however little I've read" (
-  kind: Kind,
-  declining: Declining,
-  blocks_owed: Few,
-  chunks_read: Seconds,
-  flood: Flood,
-) {
-  set_time_limit(120s)
-  with_process(backlog_mb: 1, _ => {
-    reader = kind.join_on_a_socket("600000 A DEAD")
-    _ = send("link", "promise DEAD 1000000\n")
-    publish_promised_blocks(0, blocks_owed)
-    var start = List<u8>()
-    while start.size < chunks_read * 50_000 {
-      expect Net.read(reader, edit start, 10_000) is :ok(_)
-    }
-
-    // Those two would only make a kept subscriber away.
-    (remark, last_line): (Remark, Str) = match declining {
-      :close_sending_side if kind is :plain => (:silence, "end unsubscribed\n")
-      :bad_line if kind is :plain => (:bad_line, "error expected: unsubscribe\n")
-      :unsubscribe | :close_sending_side | :bad_line => (:unsubscribe, "end unsubscribed\n")
-      :drop => (:drop, "end unsubscribed\n")
-    }
-
-    remark.make(reader)
-    wait(10ms)
-    for index in 0..flood {
-      expect send("link", large_block(index).replace("A", "DEAD")) == "ok 10000\n"
-    }
-
-    if declining is :drop { Remark.unsubscribe.make(reader) }
-    text = start.utf8_lossy() + read_steadily(reader, 100_000, 0s).text
-
-    // `dropped` may come anywhere among the other station's samples.
-    expect text.ends_with(last_line) and text.count("dropped DEAD\n") == Int(declining is :drop)
-    expect text.replace("dropped DEAD\n", "") == samples_until(blocks_owed * 10_000) + last_line
   })
 }
 

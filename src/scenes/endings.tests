@@ -69,14 +69,14 @@ test "`unsubscribe` counts at once, even from a subscriber that's far behind on 
 
 test "samples that come after my `unsubscribe` aren't sent, though I'm still reading a backlog" {
   with_process(backlog_mb: 1, _ => {
-    reader = Kind.plain.join_on_a_socket("600000 A DEAD")
+    reader = Kind.plain.join("600000 A DEAD")
     publish_promised_blocks(0, 6)
     (received, _) = tasks.all(
-      () => read_steadily(reader, 20_000, 100ms),
+      () => read_steadily(reader.socket, 20_000, 100ms),
       () => {
-        Remark.drop.make(reader)
+        Remark.drop.make(reader.socket)
         wait(300ms)
-        Remark.unsubscribe.make(reader)
+        Remark.unsubscribe.make(reader.socket)
         wait(3s)
         publish_promised_blocks(6, 16)
       },
@@ -111,15 +111,15 @@ test "once my feed is ending, nothing that I send changes what I get" (
 ) {
   set_time_limit(120s)
   with_process(broker => {
-    reader = kind.join_on_a_socket("600000 A DEAD")
+    reader = kind.join("600000 A DEAD")
     expect send("link", large_block(0)) == "ok 10000\n"
-    if is_a_stop { broker.signal(:term) } else { Remark.unsubscribe.make(reader) }
+    if is_a_stop { broker.signal(:term) } else { Remark.unsubscribe.make(reader.socket) }
     wait(10ms)
     last_line = if is_a_stop { "end shutdown" } else { "end unsubscribed" }
 
     // A stop is over once the subscriber's system has it all, and this system throws away what's
     // unread if it's then reset. So it reads slowly enough that the broker is up for each remark.
-    expect read_while_remarking(reader, remarks, if is_a_stop { 8_000 } else { 30_000 })
+    expect read_while_remarking(reader.socket, remarks, if is_a_stop { 8_000 } else { 30_000 })
       == "gap 0 A\ngap 0 DEAD\n{samples_until(10_000)}{last_line}\n"
     if is_a_stop { expect broker.wait_for_exit(3s) == 0 }
   })
@@ -128,14 +128,14 @@ test "once my feed is ending, nothing that I send changes what I get" (
 test "a feed that's all in my system's buffer isn't lost to a line that I send much later" {
   (kind, first) = (each(Kind.all), each(Remark.drop, :endless_line))
   with_process(_ => {
-    reader = kind.join_on_a_socket("600000 A DEAD")
+    reader = kind.join("600000 A DEAD")
     _ = send("link", "block A 0 1 7\n")
     for remark in [Remark.unsubscribe, first, :drop] {
-      remark.make(reader)
+      remark.make(reader.socket)
       wait(20s)
     }
 
-    expect read_while_remarking(reader, [], 1_000)
+    expect read_while_remarking(reader.socket, [], 1_000)
       == "gap 0 A\ngap 0 DEAD\nsample 0 A 7\nend unsubscribed\n"
   })
 }
@@ -144,10 +144,10 @@ test "once I've fallen too far behind, nothing that I send changes what I get" {
   set_time_limit(120s)
   (kind, remark) = (each(Kind.all), each(Remark.all))
   with_process(backlog_mb: 1, _ => {
-    reader = kind.join_on_a_socket("600000 A DEAD")
+    reader = kind.join("600000 A DEAD")
     _ = send("link", "promise DEAD 1000000\n")
     publish_promised_blocks(0, 15)
-    expect read_while_remarking(reader, [(remark, 0)], 200_000)
+    expect read_while_remarking(reader.socket, [(remark, 0)], 200_000)
       == "{samples_until(70_000)}error fell too far behind\n"
   })
 }
@@ -165,12 +165,12 @@ test "what a station sends after I've declined it changes nothing, however littl
 ) {
   set_time_limit(120s)
   with_process(backlog_mb: 1, _ => {
-    reader = kind.join_on_a_socket("600000 A DEAD")
+    reader = kind.join("600000 A DEAD")
     _ = send("link", "promise DEAD 1000000\n")
     publish_promised_blocks(0, blocks_owed)
     var start = List<u8>()
     while start.size < chunks_read * 50_000 {
-      expect Net.read(reader, edit start, 10_000) is :ok(_)
+      expect Net.read(reader.socket, edit start, 10_000) is :ok(_)
     }
 
     // Those two would only make a kept subscriber away.
@@ -181,14 +181,14 @@ test "what a station sends after I've declined it changes nothing, however littl
       :drop => (:drop, "end unsubscribed\n")
     }
 
-    remark.make(reader)
+    remark.make(reader.socket)
     wait(10ms)
     for index in 0..flood {
       expect send("link", large_block(index).replace("A", "DEAD")) == "ok 10000\n"
     }
 
-    if declining is :drop { Remark.unsubscribe.make(reader) }
-    text = start.utf8_lossy() + read_steadily(reader, 100_000, 0s).text
+    if declining is :drop { Remark.unsubscribe.make(reader.socket) }
+    text = start.utf8_lossy() + read_steadily(reader.socket, 100_000, 0s).text
 
     // `dropped` may come anywhere among the other station's samples.
     expect text.ends_with(last_line) and text.count("dropped DEAD\n") == Int(declining is :drop)

@@ -35,8 +35,9 @@ pub fn send_last(connection: Str, text: Str) -> Text {
 }
 
 // Sends `keep` with these words, and returns the key.
-pub fn keep(connection: Str, words: Str) -> Text {
-  reply = send(connection, "keep {words}\n")
+pub fn keep(connection: Str, words: Str) -> Text { key_in(send(connection, "keep {words}\n")) }
+
+fn key_in(reply: Str) -> Text {
   key = reply.strip_prefix("ok ")?.strip_suffix("\n") else panic("no key: {reply}")
   expect 1 <= key.size <= 32 and key.bytes.all(byte => byte.is_letter() or byte.is_digit())
   key
@@ -70,20 +71,41 @@ pub fn read_steadily(socket: net.Conn, size: Size, pause: Duration) -> Received 
 
 pub type Kind = plain | kept
 
+// It has a plain socket, so that it can also read at its own pace.
+pub data Subscriber { socket: net.Conn }
+
 // Starts a subscription of that kind, with these words after its own.
-pub fn Kind.join(self, connection: Str, words: Str) {
-  match self {
-    :plain => expect send(connection, "subscribe {words}\n") == "ok\n"
-    :kept => _ = keep(connection, "60000 {words}")
-  }
+pub fn Kind.join(self, words: Str) -> Subscriber {
+  command = if self is :plain { "subscribe" } else { "keep 60000" }
+  subscriber = Subscriber { socket: connect_and_send("{command} {words}\n") }
+  reply = subscriber.receive()
+  if self is :plain { expect reply == "ok\n" } else { _ = key_in(reply) }
+  subscriber
 }
 
-// As `join`, for a subscriber that reads at its own pace.
-pub fn Kind.join_on_a_socket(self, words: Str) -> net.Conn {
-  socket = connect_and_send("{if self is :plain { "subscribe" } else { "keep 60000" }} {words}\n")
-  var reply = List<u8>()
-  expect Net.read(socket, edit reply, 100) is :ok(_) and reply.starts_with("ok")
-  socket
+// These three work as they do on a named connection.
+pub fn Subscriber.send(self, text: Str) -> Text { @exchange(text, 200ms).text }
+
+pub fn Subscriber.receive(self) -> Text { @send("") }
+
+pub fn Subscriber.send_last(self, text: Str) -> Text {
+  answer = @exchange(text, 200ms)
+  expect answer.is_closed
+  answer.text
+}
+
+pub data Answer { text: Text, is_closed: Bool }
+
+// Waits up to `timeout` for an answer, and reads until nothing has come for 100 ms.
+pub fn Subscriber.exchange(self, text: Str, timeout: Duration) -> Answer {
+  _ = Net.write(@socket, text)
+  var bytes = List<u8>()
+  loop {
+    silence = if bytes.is_empty() { timeout } else { 100ms }
+    outcome = tasks.limit_waits(silence, () => Net.read(@socket, edit bytes, 1 << 16))
+    if outcome is :ok(_) { continue }
+    return Answer { text: bytes.utf8_lossy(), is_closed: outcome is :closed }
+  }
 }
 
 pub type Remark =

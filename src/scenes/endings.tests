@@ -152,13 +152,13 @@ test "once I've fallen too far behind, nothing that I send changes what I get" {
   })
 }
 
-type Declining = unsubscribe | close_sending_side | bad_line | drop
+type DecliningRemark = Remark where it is :unsubscribe | :half_close | :bad_line | :drop
 type Flood = Int where 0 <= it <= 8
 
 // The flood may be enough to cut the subscriber off, if it's still taking that station's samples.
 test "what a station sends after I've declined it changes nothing, however little I've read" (
   kind: Kind,
-  declining: Declining,
+  declining: DecliningRemark,
   blocks_owed: Few,
   chunks_read: Seconds,
   flood: Flood,
@@ -173,12 +173,12 @@ test "what a station sends after I've declined it changes nothing, however littl
       expect Net.read(reader.socket, edit start, 10_000) is :ok(_)
     }
 
-    // Those two would only make a kept subscriber away.
-    (remark, last_line): (Remark, Str) = match declining {
-      :close_sending_side if kind is :plain => (:silence, "end unsubscribed\n")
-      :bad_line if kind is :plain => (:bad_line, "error expected: unsubscribe\n")
-      :unsubscribe | :close_sending_side | :bad_line => (:unsubscribe, "end unsubscribed\n")
-      :drop => (:drop, "end unsubscribed\n")
+    // A half-close or a bad line would only make a kept subscriber away.
+    remark: Remark = if kind is :kept and declining is not :drop { :unsubscribe } else { declining }
+    last_line = if remark is :bad_line {
+      "error expected: unsubscribe\n"
+    } else {
+      "end unsubscribed\n"
     }
 
     remark.make(reader.socket)

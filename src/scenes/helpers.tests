@@ -108,6 +108,7 @@ pub fn Subscriber.exchange(self, text: Str, timeout: Duration) -> Answer {
   }
 }
 
+// What a subscriber might send at any moment.
 pub type Remark =
   | drop
   | unsubscribe
@@ -115,9 +116,8 @@ pub type Remark =
   | bad_line
   | half_a_line
   | endless_line
-  | silence
+  | half_close
 
-// The subscriber is silent by closing its sending side.
 pub fn Remark.make(self, socket: net.Conn) {
   text: Text = match self {
     :drop => "drop DEAD\n"
@@ -126,7 +126,7 @@ pub fn Remark.make(self, socket: net.Conn) {
     :bad_line => "hello\n"
     :half_a_line => "unsub"
     :endless_line => "x".repeat(300_000)
-    :silence => return Net.shutdown(socket)
+    :half_close => return Net.shutdown(socket)
   }
 
   _ = Net.write(socket, text)

@@ -3,8 +3,8 @@ import net
 import tasks
 import server/scenarios { checkpoint, send_sigterm, wait }
 import ./helpers {
-  connect_and_send, keep, large_block, read_steadily, receive, samples_until, send, with_broker,
-  with_process,
+  Remark, connect_and_send, keep, large_block, read_steadily, receive, samples_until, send,
+  with_broker, with_process,
 }
 
 with scenarios
@@ -190,27 +190,27 @@ test "a stop gives a kept subscriber everything, and a restart forgets every key
   })
 }
 
-type Absence = closed | half_closed | bad_line | replaced
-
-fn Absence.befall(self, socket: net.Conn, key: Str) {
-  match self {
-    :closed => Net.close(socket)
-    :half_closed => Net.shutdown(socket)
-    :bad_line => _ = Net.write(socket, "hello\n")
-    :replaced => Net.close(connect_and_send("rejoin {key} 0\n"))
-  }
-
-  wait(100ms)
-}
-
-test "those who are away don't hold up a stop, however much is on its way to them" {
-  absence = each(Absence.all)
+// The subscriber's connection has a backlog on its way when `go_away` is given it, and the key.
+fn check_stop_without_subscriber(go_away: fn(net.Conn, Str)) {
   with_process(broker => {
     key = keep("first", "600000 600000 A")
     away = connect_and_send("rejoin {key} 0\n")
     _ = publish_a_backlog()
-    absence.befall(away, key)
+    go_away(away, key)
+    wait(100ms)
     broker.signal(:term)
     expect broker.wait_for_exit(2s) == 0
+  })
+}
+
+test "those who are away don't hold up a stop, however much is on its way to them" {
+  remark = each(Remark.half_close, :bad_line)
+  check_stop_without_subscriber((socket, _) => remark.make(socket))
+}
+
+test "a connection that's closed or replaced doesn't hold up a stop" {
+  is_replaced = each(false, true)
+  check_stop_without_subscriber((socket, key) => {
+    if is_replaced { Net.close(connect_and_send("rejoin {key} 0\n")) } else { Net.close(socket) }
   })
 }

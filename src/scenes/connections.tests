@@ -1,4 +1,4 @@
-// Lines that are bad, long or slow to come, and connections that go silent.
+// Lines that are bad, long, pipelined or slow to come, and connections that go silent.
 import server/scenarios { wait, write_bytes }
 import ./helpers { large_block, receive, samples_until, send, with_broker }
 
@@ -10,6 +10,27 @@ test "a bad line closes the connection" {
     expect reply.bytes() == "error unknown command\n"
     expect reply.is_closed()
     expect send("long", "x".repeat(300_000)) == "error the line is too long\n"
+  })
+}
+
+test "a block with too many values or a bad one is rejected whole" {
+  with_broker(() => {
+    expect send("reader", "subscribe 600000 A\n") == "ok\n"
+    expect send("first", "block A 0 1{" 123456".repeat(10_001)}\n")
+      == "error a block has at most 10000 values\n"
+    expect send("second", "block A 0 1{" 123456".repeat(9_999)} x\n")
+      == "error a value is a signed 32-bit integer\n"
+    expect send("third", "block A 0 1 7\n") == "ok 1\n"
+    expect send("reader", "unsubscribe\n") == "gap 0 A\nsample 0 A 7\nend unsubscribed\n"
+  })
+}
+
+test "one connection may be refused a rejoin, publish and then subscribe, all in one write" {
+  with_broker(() => {
+    expect send("reader", "rejoin nokey 0\npromise A 5\nblock A 10 10 1\nsubscribe 600000 A\n")
+      == "refused unknown\nok 5\nok 1\nok\n"
+    expect send("link", "block A 10 10 1 2\n") == "ok 1\n"
+    expect send("reader", "unsubscribe\n") == "gap 5 A\nsample 20 A 2\nend unsubscribed\n"
   })
 }
 

@@ -24,6 +24,20 @@ test "a subscriber that leaves is first sent all that it was waiting for" {
   })
 }
 
+test "a plain subscriber's bad line is named after all that it was waiting for" {
+  (line, problem) = each(
+    (concat(["got 0"]), "expected: unsubscribe"),
+    (concat([[0xFF]]), "expected: unsubscribe"),
+    (concat(["drop ", [0xFF]]), "a station's name is 1 to 32 of A-Z a-z 0-9 . _ -"),
+  )
+
+  with_broker(() => {
+    expect send("reader", "subscribe 600000 A B\n") == "ok\n"
+    _ = send("link", "block A 10 10 1\npromise A 20\n")
+    expect send_last("reader", concat([line, "\n"])) == "gap 0 B\nsample 10 A 1\nerror {problem}\n"
+  })
+}
+
 test "a subscriber is served until the whole of its `unsubscribe` has come" {
   request = "unsubscribe\r\n"
   cut = each(1..request.size)

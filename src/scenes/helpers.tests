@@ -28,7 +28,7 @@ pub fn send(connection: Str, text: Str) -> Text {
 pub fn receive(connection: Str) -> Text { send(connection, "") }
 
 // Sends text, and returns the answer, after which the broker has to close the connection.
-pub fn send_last(connection: Str, text: Str) -> Text {
+pub fn send_last(connection: Str, text: [u8]) -> Text {
   reply = write_bytes(connection, text, 200ms)
   expect reply.is_closed()
   reply.bytes().utf8_lossy()

@@ -74,6 +74,22 @@ test "a bad line or a closed sending side only makes a subscriber away" {
   })
 }
 
+test "a kept subscriber's bad line gets only an error, and its feed waits for a rejoin" {
+  (line, problem) = each(
+    (concat(["hello"]), "expected: got N, or unsubscribe"),
+    (concat(["got 1"]), "those lines haven't been sent"),
+    (concat(["drop ", [0xFF]]), "a line has to be UTF-8"),
+  )
+
+  with_broker(() => {
+    key = keep("first", "60000 600000 A B")
+    _ = send("link", "block A 10 10 1\npromise A 20\n")
+    expect send_last("first", concat([line, "\n"])) == "error {problem}\n"
+    expect send_last("second", "rejoin {key} 0\nunsubscribe\n")
+      == "ok\ngap 0 B\nsample 10 A 1\nend unsubscribed\n"
+  })
+}
+
 test "a subscription is forgotten once its subscriber has been away for its time at a stretch" {
   with_broker(() => {
     key = keep("first", "1000 0 A")

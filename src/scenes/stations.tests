@@ -32,6 +32,14 @@ test "a block is trimmed to the samples that its station hasn't sent" {
   })
 }
 
+test "a block that's sent again is only trimmed where its times match to the nanosecond" {
+  with_broker(() => {
+    expect send("link", "block A 0 33333333 1 2 3 4\n") == "ok 4\n"
+    expect send("link", "block A 66666666 33333333 3 4\n") == "ok 0\n"
+    expect send("link", "block A 66666667 33333333 3 4\n") == "ok 2\n"
+  })
+}
+
 test "of three links that send the same block at once, one is first" {
   with_broker(() => {
     replies =
@@ -44,5 +52,20 @@ test "a block that ends in the future is refused whole" {
   with_broker(() => {
     expect send("link", "block A 5 {nanoseconds_from_now(12s)} 1 2\n") == "refused future\n"
     expect send("link", "block A 5 1 1\n") == "ok 1\n"
+  })
+}
+
+test "a promise clears `refused fragmented`, but can make a hole behind it too old to fill" {
+  set_time_limit(120s)
+  with_broker(() => {
+    for first in 1..=32_768 by 1_024 {
+      blocks = List.filled_by(1_024, i => "block A {10 * (first + i)} 1 7 7\n")
+      expect send("link", blocks.join("")) == "ok 2\n".repeat(1_024)
+    }
+
+    expect send("link", "block A 0 1 7 7\n") == "refused fragmented\n"
+    expect send("link", "promise A 400000\n") == "ok 400000\n"
+    expect send("link", "block A 0 1 7 7\n") == "refused too-old 245762\n"
+    expect send("link", "block A 400000 1 7 7\n") == "ok 2\n"
   })
 }

@@ -1,6 +1,5 @@
 // Forty subscribers chose a busy station, a silent one and a quiet one, and their backlogs fill
 // memory. Someone who chose only the quiet one must not notice, and the forty must lose nothing.
-import exec
 import tasks
 import ../test/broker { Client }
 
@@ -13,7 +12,7 @@ const end = epoch + block_count * block_size
 data Reader { client: Client, size: Int = 0 }
 
 fn main() {
-  server = broker.start(variables: [exec.EnvVar { name: "STET_MEMORY", value: "256M" }])
+  server = broker.start(memory: "256M")
   var readers = List.filled_by(40, _ => Reader { client: Client.connect() })
   for edit reader in readers { reader.client.ask("subscribe 3600000 B QUIET SLOW", "ok") }
   sockets = readers.map(reader => reader.client.socket.id())

@@ -1,6 +1,5 @@
 // Subscribers that are away or don't confirm fill memory. Those who read and confirm, and the
 // stations, must not notice.
-import exec
 import tasks
 import ./broker { Client }
 
@@ -14,10 +13,6 @@ fn main() {
   with_confirming_readers_that_fill_memory()
   with_a_replay_that_outruns_the_broker()
   with_the_largest_subscriptions()
-}
-
-fn start_broker(memory: Setting, backlog_mb: Int = 256) -> exec.Child {
-  broker.start(backlog_mb, variables: [exec.EnvVar { name: "STET_MEMORY", value: memory }])
 }
 
 fn publish(block_count: Int) {
@@ -37,7 +32,7 @@ fn expect_everything(edit reader: Client, confirms: Bool, block_count: Int, mark
 
 // They share their blocks, so they're kept until those fill memory, and then they're told so.
 fn with_a_thousand_that_are_away() {
-  server = start_broker("256M")
+  server = broker.start(memory: "256M")
   var readers = [Client.connect(), Client.connect()]
   readers[0].ask("subscribe 3600000 A", "ok")
   _ = readers[1].keep("0 3600000 A")
@@ -62,7 +57,7 @@ fn with_a_thousand_that_are_away() {
 
 // One promise releases a shared backlog, of which each would need its own copy.
 fn with_some_that_never_confirm() {
-  server = start_broker("128M")
+  server = broker.start(memory: "128M")
   var readers = List.filled_by(22, _ => Client.connect())
   readers[0].ask("subscribe 3600000 A SLOW", "ok")
   var keys = List<Text>()
@@ -97,7 +92,7 @@ fn with_some_that_never_confirm() {
 
 // They're sent their samples early, and lose none.
 fn with_confirming_readers_that_fill_memory() {
-  server = start_broker("128M")
+  server = broker.start(memory: "128M")
   var readers = List.filled_by(4, _ => Client.connect())
   for edit reader in readers { _ = reader.keep("0 3600000 A SLOW") }
   _ = tasks.all(
@@ -127,7 +122,7 @@ fn with_a_replay_that_outruns_the_broker() {
 
 // They're refused while there's still room for blocks.
 fn with_the_largest_subscriptions() {
-  server = start_broker("64M")
+  server = broker.start(memory: "64M")
   names = List.filled_by(5_000, i => i.zero_pad(32))
   var keys = List<Text>()
   loop {

@@ -7,12 +7,18 @@ import server/listener
 
 pub fn port() -> net.Port { settings.port("PORT") else panic("PORT isn't set") }
 
-pub fn start(backlog_mb: Int = 256, take variables: List<exec.EnvVar> = []) -> exec.Child {
-  program = Env.get("PROGRAM") else panic("PROGRAM isn't set")
+pub fn command(arguments: [Text]) -> exec.Command {
+  exec.any_program(Env.get("PROGRAM") else panic("PROGRAM isn't set"), arguments)
+}
+
+pub fn start(backlog_mb: Int = 256, memory: Setting? = none) -> exec.Child {
   arguments: List<Text> = ["--listen", "127.0.0.1:{port()}", "--backlog-mb", "{backlog_mb}"]
-  options = exec.Start { output: :pipe, error: :inherit, settings: variables }
-  :started(server) =
-    exec.start(exec.any_program(program, arguments), options) else panic("the broker didn't start")
+  var options = exec.Start { output: :pipe, error: :inherit }
+  if memory is some(value) {
+    options.settings.push(exec.EnvVar { name: "STET_MEMORY", value })
+  }
+
+  :started(server) = exec.start(command(arguments), options) else panic("the broker didn't start")
   if Exec.stream(server, :output)?.next() is none { panic("the broker didn't start") }
   server
 }
@@ -21,6 +27,8 @@ pub fn stop(server: exec.Child, time_limit: Duration = 20s) {
   outcome = exec.stop(server, :term, time_limit)
   if outcome is not :exited(0) { panic("the broker didn't stop cleanly within {time_limit}") }
 }
+
+pub fn kill(server: exec.Child) { _ = exec.stop(server, :kill, 20s) }
 
 pub data Client { socket: net.Conn, connection: listener.Connection }
 

@@ -1,6 +1,5 @@
 // A kept subscriber drops the silent station that it and another were waiting for, in limited
 // memory. The other's feed has to be just what it would have been.
-import exec
 import tasks
 import ./broker { Client }
 
@@ -21,12 +20,8 @@ fn main() {
   }
 }
 
-fn start_broker(memory: Setting) -> exec.Child {
-  broker.start(variables: [exec.EnvVar { name: "STET_MEMORY", value: memory }])
-}
-
 fn with_six_million_samples() {
-  server = start_broker("256M")
+  server = broker.start(memory: "256M")
   var dropper = Client.connect(), other = Client.connect(), link = Client.connect()
   _ = dropper.keep("60000 600000 A DEAD")
   other.ask("subscribe 600000 A DEAD", "ok")
@@ -61,7 +56,7 @@ fn join(shape: Shape) -> (List<Client>, Client) {
 
 // Returns a little less than how many blocks can wait for DEAD if nobody drops it.
 fn find_brink(shape: Shape) -> Int {
-  server = start_broker("64M")
+  server = broker.start(memory: "64M")
   (_droppers, other) = join(shape)
   var link = Client.connect(), count = 0
   while Net.peek(other.socket) is :quiet {
@@ -70,7 +65,7 @@ fn find_brink(shape: Shape) -> Int {
     count = end
   }
 
-  _ = exec.stop(server, :kill, 20s)
+  broker.kill(server)
   count * 9 / 10
 }
 
@@ -87,7 +82,7 @@ fn publish(edit link: Client, shape: Shape, first: Int, end: Int) {
 
 // Half of the blocks come before the drops, and half after them.
 fn drop_at_the_brink(shape: Shape, block_count: Int) {
-  server = start_broker("64M")
+  server = broker.start(memory: "64M")
   var (droppers, other) = join(shape)
   var link = Client.connect()
   publish(edit link, shape, 0, block_count / 2)
@@ -100,7 +95,7 @@ fn drop_at_the_brink(shape: Shape, block_count: Int) {
   )
 
   if Net.peek(other.socket) is not :quiet { panic("with {shape}, `{other.read_line()}` came") }
-  _ = exec.stop(server, :kill, 20s)
+  broker.kill(server)
 }
 
 fn finish_publishing(shape: Shape, block_count: Int) {

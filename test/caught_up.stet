@@ -1,11 +1,10 @@
 // Groups of subscribers take turns to wait for a slow station, and stay on once they've caught up.
 // One group's backlogs fit with ease, so nobody's patience may be cut short.
-import exec
 import tasks
 import ./broker { Client }
 
 fn main() {
-  server = broker.start(variables: [exec.EnvVar { name: "STET_MEMORY", value: "64M" }])
+  server = broker.start(memory: "64M")
   var link = Client.connect(), caught_up = List<Client>()
   count = 17_000
   for group in 0..5 {

@@ -1,6 +1,5 @@
 // A station floods after a subscriber has declined its samples, while that's reading slowly or not
 // at all.
-import exec
 import tasks
 import ./broker { Client }
 
@@ -26,7 +25,7 @@ fn expect_samples(edit reader: Client, first: Int, end: Int) {
 }
 
 fn leave_in_short_memory(by_closing: Bool) {
-  server = broker.start(variables: [exec.EnvVar { name: "STET_MEMORY", value: "256M" }])
+  server = broker.start(memory: "256M")
   var reader = Client.connect()
   reader.ask("subscribe 600000 A DEAD", "ok")
   publish("A", 0, 100)
@@ -58,7 +57,7 @@ fn drop_while_not_reading() {
 
 // The one that has left is the largest, and is hardly reading. It's the other that gives way.
 fn leave_while_another_fills_memory() {
-  server = broker.start(variables: [exec.EnvVar { name: "STET_MEMORY", value: "128M" }])
+  server = broker.start(memory: "128M")
   var reader = Client.connect(), other = Client.connect()
   reader.ask("subscribe 600000 A", "ok")
   publish("A", 0, 350)

@@ -1,5 +1,4 @@
 // Hundreds of stations catch up at once after an outage, each on a connection of its own.
-import exec
 import net
 import tasks
 import ./broker { Client }
@@ -18,12 +17,8 @@ fn main() {
   }
 }
 
-fn start_broker(memory: Setting) -> exec.Child {
-  broker.start(variables: [exec.EnvVar { name: "STET_MEMORY", value: memory }])
-}
-
 fn with_a_reader_that_waits_for_them_all() {
-  server = start_broker("256M")
+  server = broker.start(memory: "256M")
   names = List.filled_by(450, i => i.zero_pad(3))
   var reader = Client.connect()
   reader.ask("subscribe 600000 {names.join(" ")}", "ok")
@@ -80,7 +75,7 @@ fn catch_up(names: [Text]) {
 
 // It's let off a stall like any other, but it can't hold the station to its own pace.
 fn with_a_slow_reader() {
-  server = broker.start(16, variables: [exec.EnvVar { name: "STET_MEMORY", value: "64M" }])
+  server = broker.start(backlog_mb: 16, memory: "64M")
   var reader = Client.connect(), link = Client.connect()
   reader.ask("subscribe 0 A", "ok")
   socket = reader.socket.id()
@@ -99,7 +94,7 @@ fn with_a_slow_reader() {
 // README.md allows 128 connections in 64 MB. However long their lines are, however those arrive and
 // however full memory already is, each block is answered.
 fn with_every_slot_taken(value: Str, piece_size: Size, blocks_waiting: Int) {
-  server = start_broker("64M")
+  server = broker.start(memory: "64M")
   names = List.filled_by(124, i => i.zero_pad(3))
   var readers = List.filled_by(4, _ => Client.connect()), links = names.map(_ => Client.connect())
   for edit reader in readers[1..] { reader.ask("subscribe 600000 {names.join(" ")}", "ok") }

@@ -1,7 +1,6 @@
 // Subscribers to the same station hold the same number of blocks, so all their lists double at the
 // same moment. With small blocks those lists are most of memory, and the jump mustn't hurt anyone
 // who's reading or publishing.
-import exec
 import tasks
 import ./broker { Client }
 
@@ -17,13 +16,9 @@ fn main() {
   }
 }
 
-fn start_broker() -> exec.Child {
-  broker.start(variables: [exec.EnvVar { name: "STET_MEMORY", value: "64M" }])
-}
-
 // Their backlogs grow.
 fn with_subscribers_that_wait(count: Size) {
-  server = start_broker()
+  server = broker.start(memory: "64M")
   var readers = List.filled_by(count, _ => Client.connect())
   for edit reader in readers { reader.ask("subscribe 3600000 A", "ok") }
   _ = tasks.all(
@@ -42,7 +37,7 @@ fn with_subscribers_that_wait(count: Size) {
 
 // Their inboxes grow, once a few large blocks have filled their sockets.
 fn with_subscribers_that_stall(count: Size) {
-  server = start_broker()
+  server = broker.start(memory: "64M")
   var readers = List.filled_by(count, _ => Client.connect())
   for edit reader in readers { reader.ask("subscribe 0 A", "ok") }
   var link = Client.connect()

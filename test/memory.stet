@@ -1,5 +1,4 @@
 // Runs the broker short of memory. Someone who had no part in that must not notice.
-import exec
 import tasks
 import ./broker { Client }
 
@@ -16,13 +15,9 @@ fn main() {
   with_thousands_of_stations_that_send_a_little()
 }
 
-fn start_broker(memory: Setting = "512M") -> exec.Child {
-  broker.start(variables: [exec.EnvVar { name: "STET_MEMORY", value: memory }])
-}
-
 // They're sent their samples early, and lose none.
 fn with_subscribers_that_read() {
-  server = start_broker()
+  server = broker.start(memory: "512M")
   var readers = [subscribe("A0"), subscribe("A1")]
   _ = tasks.all(
     () => tasks.each(edit readers, (_, reader) => expect_every_sample(edit reader)),
@@ -35,7 +30,7 @@ fn with_subscribers_that_read() {
 
 // They can't both be kept, and neither is told that it missed nothing.
 fn with_subscribers_that_stall() {
-  server = start_broker()
+  server = broker.start(memory: "512M")
   var readers = [subscribe("A0"), subscribe("A1")]
   publish_beside_a_bystander()
   for edit reader in readers {
@@ -49,7 +44,7 @@ fn with_subscribers_that_stall() {
 // The second backlog grows faster than the first can be sent, while neither inbox is full. So its
 // station has to be paused, or readers that are keeping up would be dropped.
 fn with_a_replay_that_outruns_the_broker() {
-  server = start_broker()
+  server = broker.start(memory: "512M")
   var readers = [subscribe("A0"), subscribe("A0"), subscribe("A1")]
   _ = tasks.all(
     () => tasks.each(edit readers, (_, reader) => expect_every_sample(edit reader)),
@@ -66,7 +61,7 @@ fn with_a_replay_that_outruns_the_broker() {
 
 // Each station's samples come in 10,000 close pairs, and to remember them all would take 96 MB.
 fn with_stations_whose_timing_is_uneven() {
-  server = start_broker("64M")
+  server = broker.start(memory: "64M")
   var link = Client.connect()
   end = epoch + 10 * block_size
   for station in 0..400 {
@@ -83,7 +78,7 @@ fn with_stations_whose_timing_is_uneven() {
 
 // None of them is busy, but together they'd fill memory twice over. The readers lose nothing.
 fn with_thousands_of_stations_that_send_a_little() {
-  server = start_broker("64M")
+  server = broker.start(memory: "64M")
   names = List.filled_by(2_000, i => i.zero_pad(4))
   rounds = 100
   var readers = List.filled_by(20, _ => Client.connect())

@@ -41,7 +41,7 @@ fn stop_at_the_brink(shape: Shape) {
     var run = Run(shape)
     if run.pile_up(block_count) { return run.catch_up(is_a_stop: true) }
     block_count = run.block_count / 20 * 19
-    _ = exec.stop(run.server, :kill, 20s)
+    broker.kill(run.server)
   }
 }
 
@@ -55,7 +55,7 @@ type Run {
 }
 
 fn Run.new(shape: Shape) -> Run {
-  server = broker.start(variables: [exec.EnvVar { name: "STET_MEMORY", value: shape.memory }])
+  server = broker.start(memory: shape.memory)
   var readers = List.filled_by(shape.reader_count, _ => Client.connect()), keys = List<Text>()
   for edit reader in readers {
     if shape.is_kept {

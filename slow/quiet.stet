@@ -2,11 +2,10 @@
 // memory. Someone who chose only the quiet one must not notice, and the forty must lose nothing.
 import tasks
 import ../test/broker { Client }
+import ../test/stream { block_size, epoch }
 
 const block_count = 2_000
-const block_size = 10_000
 const batch_size = 100
-const epoch = 1_700_000_000_000_000_000
 const end = epoch + block_count * block_size
 
 data Reader { client: Client, size: Int = 0 }

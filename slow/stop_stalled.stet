@@ -6,7 +6,7 @@ import ../test/long_stop
 fn main() {
   server = broker.start()
   var reader = long_stop.subscribe(), stalled = long_stop.subscribe(), link = Client.connect()
-  long_stop.publish()
+  long_stop.fill_backlogs()
   link.connection.send("block B 1 1")
   _ = tasks.all(
     () => long_stop.expect_everything(edit reader, over: 40s),

@@ -6,7 +6,7 @@ import ../test/long_stop
 fn main() {
   server = broker.start()
   var reader = long_stop.subscribe()
-  long_stop.publish()
+  long_stop.fill_backlogs()
   _ = tasks.all(
     () => {
       began = Clock.monotonic()

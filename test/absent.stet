@@ -2,10 +2,7 @@
 // stations, must not notice.
 import tasks
 import ./broker { Client }
-
-const block_size = 10_000
-const values: Text = " 7".repeat(block_size)
-const epoch = 1_700_000_000_000_000_000
+import ./stream { Stream, block_size, epoch }
 
 fn main() {
   with_a_thousand_that_are_away()
@@ -13,14 +10,6 @@ fn main() {
   with_confirming_readers_that_fill_memory()
   with_a_replay_that_outruns_the_broker()
   with_the_largest_subscriptions()
-}
-
-fn publish(block_count: Int) {
-  var link = Client.connect()
-  for start in epoch..epoch + block_count * block_size by block_size {
-    link.ask("block A {start} 1{values}", "ok {block_size}")
-    link.ask("promise A {start + block_size}", "ok {start + block_size}")
-  }
 }
 
 fn expect_everything(edit reader: Client, confirms: Bool, block_count: Int, marks: Str) {
@@ -46,7 +35,7 @@ fn with_a_thousand_that_are_away() {
       (i, reader) => expect_everything(edit reader, i == 1, 1_200, ""),
     ),
     () => {
-      publish(1_200)
+      Stream {}.publish(1_200, promising: :after_each_block)
       var returned = Client.connect()
       for key in keys { returned.ask("rejoin {key} 0", "refused unknown") }
       _ = returned.keep("0 0 B")
@@ -62,7 +51,7 @@ fn with_some_that_never_confirm() {
   readers[0].ask("subscribe 3600000 A SLOW", "ok")
   var keys = List<Text>()
   for edit reader in readers[1..] { keys.push(reader.keep("3600000 3600000 A SLOW")) }
-  publish(200)
+  Stream {}.publish(200, promising: :after_each_block)
   _ = tasks.all(
     () => tasks.each(edit readers, (index, reader) => if index < 2 {
       for time in epoch..epoch + 200 * block_size {
@@ -100,7 +89,7 @@ fn with_confirming_readers_that_fill_memory() {
       expect_everything(edit reader, true, 800, "gap 0 SLOW\n")
     }),
     () => {
-      publish(800)
+      Stream {}.publish(800, promising: :after_each_block)
       broker.stop(server)
     },
   )
@@ -114,7 +103,7 @@ fn with_a_replay_that_outruns_the_broker() {
   _ = tasks.all(
     () => tasks.each(edit readers, (_, reader) => expect_everything(edit reader, true, 200, "")),
     () => {
-      publish(200)
+      Stream {}.publish(200, promising: :after_each_block)
       broker.stop(server)
     },
   )

@@ -2,9 +2,7 @@
 // memory. The other's feed has to be just what it would have been.
 import tasks
 import ./broker { Client }
-
-const block_size = 10_000
-const epoch = 1_700_000_000_000_000_000
+import ./stream { Stream, block_size, epoch }
 
 data Shape { dropper_count: Size, confirms_every: Duration, block_size: Size }
 
@@ -25,16 +23,14 @@ fn with_six_million_samples() {
   var dropper = Client.connect(), other = Client.connect(), link = Client.connect()
   _ = dropper.keep("60000 600000 A DEAD")
   other.ask("subscribe 600000 A DEAD", "ok")
-  values = " 7".repeat(block_size)
   end = epoch + 600 * block_size
-  for start in epoch..end by block_size { link.ask("block A {start} 1{values}", "ok {block_size}") }
-  link.ask("promise A {end}", "ok {end}")
+  Stream {}.publish(600, promising: :at_the_end)
   dropper.say("drop DEAD\nunsubscribe")
   (size, last_line) = dropper.read_to_end()
   whole = "dropped DEAD\nend unsubscribed\n".size + (end - epoch) * "sample {epoch} A 7\n".size
   if last_line.starts_with("end") and size != whole { panic("`end` came after {size} bytes") }
   if Net.peek(other.socket) is not :quiet { panic("the other got `{other.read_line()}`") }
-  link.ask("block DEAD {epoch} 1{values}", "ok {block_size}")
+  Stream { name: "DEAD" }.publish(1)
   link.ask("promise DEAD {end}", "ok {end}")
   other.say("unsubscribe")
   for time in epoch..end {
@@ -61,7 +57,7 @@ fn find_brink(shape: Shape) -> Int {
   var link = Client.connect(), count = 0
   while Net.peek(other.socket) is :quiet {
     end = count + block_size.ceil_div(shape.block_size * 10)
-    publish(edit link, shape, count, end)
+    send_batches(edit link, shape, count, end)
     count = end
   }
 
@@ -69,15 +65,10 @@ fn find_brink(shape: Shape) -> Int {
   count * 9 / 10
 }
 
-fn publish(edit link: Client, shape: Shape, first: Int, end: Int) {
-  (size, values) = (shape.block_size, " 7".repeat(shape.block_size))
-  for start in first..end by 100 {
-    times = List.filled_by(min(end - start, 100), i => epoch + (start + i) * size)
-    link.connection.send(times.map(time => "block A {time} 1{values}\n").join(""))
-    for _ in times { link.expect_line("ok {size}") }
-  }
-
-  link.ask("promise A {epoch + end * size}", "ok {epoch + end * size}")
+fn send_batches(edit link: Client, shape: Shape, first: Int, end: Int) {
+  station = Stream { block_size: shape.block_size }
+  for index in first..end by 100 { station.send_batch(edit link, index, min(end - index, 100)) }
+  station.promise(edit link, end)
 }
 
 // Half of the blocks come before the drops, and half after them.
@@ -85,7 +76,7 @@ fn drop_at_the_brink(shape: Shape, block_count: Int) {
   server = broker.start(memory: "64M")
   var (droppers, other) = join(shape)
   var link = Client.connect()
-  publish(edit link, shape, 0, block_count / 2)
+  send_batches(edit link, shape, 0, block_count / 2)
   tasks.cancel_when(
     () => tasks.each(edit droppers, (_, dropper) => {
       drop_and_read(edit dropper, shape.confirms_every) catch _ {}  // It may have to give way.
@@ -101,7 +92,7 @@ fn drop_at_the_brink(shape: Shape, block_count: Int) {
 fn finish_publishing(shape: Shape, block_count: Int) {
   var link = Client.connect()
   _ = tasks.sleep(500ms)
-  publish(edit link, shape, block_count / 2, block_count)
+  send_batches(edit link, shape, block_count / 2, block_count)
   _ = tasks.sleep(500ms)
 }
 

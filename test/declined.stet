@@ -2,22 +2,12 @@
 // at all.
 import tasks
 import ./broker { Client }
-
-const block_size = 10_000
-const values: Text = " 7".repeat(block_size)
-const epoch = 1_700_000_000_000_000_000
+import ./stream { Stream, epoch }
 
 fn main() {
   for by_closing in [false, true] { leave_in_short_memory(by_closing) }
   drop_while_not_reading()
   leave_while_another_fills_memory()
-}
-
-fn publish(name: Str, first: Int, end: Int) {
-  var link = Client.connect()
-  for index in first..end {
-    link.ask("block {name} {epoch + index * block_size} 1{values}", "ok {block_size}")
-  }
 }
 
 fn expect_samples(edit reader: Client, first: Int, end: Int) {
@@ -28,11 +18,11 @@ fn leave_in_short_memory(by_closing: Bool) {
   server = broker.start(memory: "256M")
   var reader = Client.connect()
   reader.ask("subscribe 600000 A DEAD", "ok")
-  publish("A", 0, 100)
+  Stream {}.publish(100)
   if by_closing { Net.shutdown(reader.socket) } else { reader.say("unsubscribe") }
   for name in ["A", "DEAD"] { reader.expect_line("gap 0 {name}") }
   expect_samples(edit reader, 0, 100_000)
-  publish("A", 100, 1_300)
+  Stream {}.publish(1_200, first: 100)
   expect_samples(edit reader, 100_000, 1_000_000)
   reader.expect_line("end unsubscribed")
   broker.stop(server)
@@ -42,13 +32,13 @@ fn drop_while_not_reading() {
   server = broker.start(backlog_mb: 32)
   var reader = Client.connect(), link = Client.connect()
   reader.ask("subscribe 600000 A B", "ok")
-  publish("A", 0, 100)
+  Stream {}.publish(100)
   end = epoch + 1_000_000
   for name in ["A", "B"] { link.ask("promise {name} {end}", "ok {end}") }
   _ = tasks.sleep(500ms)
   reader.say("drop B")
   _ = tasks.sleep(1s)
-  publish("B", 100, 600)
+  Stream { name: "B" }.publish(500, first: 100)
   reader.say("unsubscribe")
   expect_samples(edit reader, 0, 1_000_000)
   for line in ["dropped B", "end unsubscribed"] { reader.expect_line(line) }
@@ -60,14 +50,14 @@ fn leave_while_another_fills_memory() {
   server = broker.start(memory: "128M")
   var reader = Client.connect(), other = Client.connect()
   reader.ask("subscribe 600000 A", "ok")
-  publish("A", 0, 350)
+  Stream {}.publish(350)
   reader.ask("unsubscribe", "gap 0 A")
   other.ask("subscribe 600000 B", "ok")
   socket = other.socket.id()
   _ = tasks.all(
     () => other.read_to_end(),
     () => {
-      publish("B", 0, 600)
+      Stream { name: "B" }.publish(600)
       _ = Net.write(socket, "unsubscribe\n")
     },
   )

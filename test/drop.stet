@@ -1,6 +1,7 @@
 // Drops at full size, on a plain subscription and a kept one.
 import tasks
 import ./broker { Client }
+import ./stream { Stream, block_size }
 
 const sample_count = 1_000_000
 
@@ -25,19 +26,11 @@ fn longest_names(prefix: Str) -> List<Text> {
   List.filled_by(5_000, i => "{prefix}{i.zero_pad(31)}")
 }
 
-fn publish(name: Str, count: Int, block_size: Int) {
-  var link = Client.connect()
-  for start in 0..count by block_size {
-    link.ask("block {name} {start} 1{" 7".repeat(block_size)}", "ok {block_size}")
-  }
-
-  link.ask("promise {name} {count}", "ok {count}")
-}
-
 fn drop_all_but_one(request: Str) {
   names = longest_names("a")
   var reader = join(request, names)
-  publish(names[0], sample_count, block_size: 100)
+  station = Stream { name: names[0], start: 0, block_size: 100 }
+  station.publish(sample_count / 100, promising: :at_the_end)
   began = Clock.monotonic()
   others = names[1..].reversed()
   reader.say(others.map(name => "drop {name}").join("\n"))
@@ -70,7 +63,7 @@ fn drop_with_samples_owed(request: Str) {
 // A socket that's closed with input unread is reset, which would lose the end of the feed.
 fn drop_after_unsubscribing(request: Str) {
   var reader = join(request, ["A", "DEAD"])
-  publish("A", sample_count, block_size: 10_000)
+  Stream { start: 0 }.publish(sample_count / block_size, promising: :at_the_end)
   reader.ask("unsubscribe", "gap 0 DEAD")
   for time in 0..sample_count {
     // Sockets can hold the last few megabytes, and then the broker is free to close.

@@ -2,9 +2,7 @@
 // that the broker has closed answers with a reset, and throws away what it had yet to deliver.
 import tasks
 import ./broker { Client }
-
-const block_size = 10_000
-const epoch = 1_700_000_000_000_000_000
+import ./stream { Stream, block_size, epoch }
 
 // Each is tried on its own, and all of them over and over.
 const remarks: List<Text> = [
@@ -29,14 +27,6 @@ fn main() {
   _ = tasks.all(() => read_all(edit readers, "stop", "end shutdown"), () => broker.stop(server))
 }
 
-fn publish(name: Str, block_count: Int) {
-  var link = Client.connect()
-  for start in epoch..epoch + block_count * block_size by block_size {
-    link.ask("block {name} {start} 1{" 7".repeat(block_size)}", "ok {block_size}")
-    _ = tasks.sleep(20ms)
-  }
-}
-
 fn subscribe_and_publish(name: Str, kinds: [Str]) -> List<Client> {
   var readers = List<Client>()
   for kind in kinds {
@@ -48,7 +38,7 @@ fn subscribe_and_publish(name: Str, kinds: [Str]) -> List<Client> {
     }
   }
 
-  publish(name, 1)
+  Stream { name }.publish(1, pause: 20ms)
   readers
 }
 
@@ -83,7 +73,7 @@ fn drop_after_falling_behind() {
   reader.ask("subscribe 600000 A B", "ok")
   end = epoch + 1_000_000_000
   for name in ["A", "B"] { link.ask("promise {name} {end}", "ok {end}") }
-  publish("A", 30)
+  Stream {}.publish(30, pause: 20ms)
   var count = 0
   loop {
     if count >= 60_000 and count % block_size == 3_000 {

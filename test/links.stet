@@ -2,9 +2,8 @@
 import net
 import tasks
 import ./broker { Client }
+import ./stream { Stream, block_size, epoch }
 
-const epoch = 1_700_000_000_000_000_000
-const block_size = 10_000
 const round_count = 5
 
 fn main() {
@@ -76,13 +75,11 @@ fn catch_up(names: [Text]) {
 // It's let off a stall like any other, but it can't hold the station to its own pace.
 fn with_a_slow_reader() {
   server = broker.start(backlog_mb: 16, memory: "64M")
-  var reader = Client.connect(), link = Client.connect()
+  var reader = Client.connect()
   reader.ask("subscribe 0 A", "ok")
   socket = reader.socket.id()
   tasks.cancel_when(
-    () => for index in 0..200 {
-      link.ask("block A {index * block_size} 1{" 7".repeat(block_size)}", "ok {block_size}")
-    },
+    () => Stream { start: 0 }.publish(200),
     () => read_and_discard(socket, pause: 100ms),
   )
 
@@ -102,11 +99,8 @@ fn with_every_slot_taken(value: Str, piece_size: Size, blocks_waiting: Int) {
   for index, edit link in links { link.ask("promise {names[index]} {epoch}", "ok {epoch}") }
   var extra = Client.connect()
   extra.expect_line("error the broker is full")
-  for index in 0..blocks_waiting {
-    line = "block UNPROMISED {index * block_size} 1{" 7".repeat(block_size)}"
-    links[0].ask(line, "ok {block_size}")
-  }
-
+  unpromised = Stream { name: "UNPROMISED", start: 0 }
+  for index in 0..blocks_waiting { unpromised.send_block(edit links[0], index) }
   sockets = readers.map(reader => reader.socket.id())
   tasks.cancel_when(
     () => send_in_pieces(edit links, names, value, piece_size),

@@ -3,10 +3,10 @@
 // who's reading or publishing.
 import tasks
 import ./broker { Client }
+import ./stream { Stream, block_size, epoch }
 
 const block_count = 40_000
 const batch_size = 50
-const epoch = 1_700_000_000_000_000_000
 
 // Over a doubling of their number, the jump comes at every level of memory.
 fn main() {
@@ -40,11 +40,7 @@ fn with_subscribers_that_stall(count: Size) {
   server = broker.start(memory: "64M")
   var readers = List.filled_by(count, _ => Client.connect())
   for edit reader in readers { reader.ask("subscribe 0 A", "ok") }
-  var link = Client.connect()
-  for index in 1..=20 {
-    link.ask("block A {epoch - (21 - index) * 10_000} 1{" 7".repeat(10_000)}", "ok 10000")
-  }
-
+  Stream { start: epoch - 20 * block_size }.publish(20)
   publish_small_blocks()
   readers.clear()
   broker.stop(server)
@@ -55,9 +51,7 @@ fn publish_small_blocks() {
   var link = Client.connect(), other_link = Client.connect(), bystander = Client.connect()
   bystander.ask("subscribe 3600000 BY", "ok")
   for first in 0..block_count by batch_size {
-    blocks = List.filled_by(batch_size, i => "block A {epoch + first + i} 1 7\n")
-    link.connection.send(blocks.join(""))
-    for _ in blocks { link.expect_line("ok 1") }
+    Stream { block_size: 1 }.send_batch(edit link, first, batch_size)
     other_link.ask("block BY {first} 1 5", "ok 1")
     other_link.ask("promise BY {first + 1}", "ok {first + 1}")
     bystander.expect_line("sample {first} BY 5")

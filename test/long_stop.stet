@@ -1,9 +1,9 @@
 // Five million samples that wait for a silent station, for the scripts that try a long stop.
 import tasks
 import ./broker { Client }
+import ./stream { Stream, block_size }
 
 const block_count = 500
-const block_size = 10_000
 const sample_count = block_count * block_size
 
 pub fn subscribe() -> Client {
@@ -12,14 +12,8 @@ pub fn subscribe() -> Client {
   reader
 }
 
-pub fn publish() {
-  var link = Client.connect()
-  values = " 7".repeat(block_size)
-  for block in 0..block_count {
-    link.ask("block A {block * block_size} 1{values}", "ok {block_size}")
-  }
-
-  link.ask("promise A {sample_count}", "ok {sample_count}")
+pub fn fill_backlogs() {
+  Stream { start: 0 }.publish(block_count, promising: :at_the_end)
 }
 
 // Reads at a steady pace, and fails if the connection ends first.

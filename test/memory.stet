@@ -1,11 +1,9 @@
 // Runs the broker short of memory. Someone who had no part in that must not notice.
 import tasks
 import ./broker { Client }
+import ./stream { Stream, block_size, epoch }
 
 const block_count = 4_000  // They would take 640 MB.
-const block_size = 10_000
-const values: Text = " 7".repeat(block_size)
-const epoch = 1_700_000_000_000_000_000
 
 fn main() {
   with_subscribers_that_read()
@@ -49,11 +47,7 @@ fn with_a_replay_that_outruns_the_broker() {
   _ = tasks.all(
     () => tasks.each(edit readers, (_, reader) => expect_every_sample(edit reader)),
     () => {
-      var link = Client.connect()
-      for station in 0..2 {
-        for index in 0..block_count / 2 { publish(edit link, station, index) }
-      }
-
+      for name in ["A0", "A1"] { Stream { name }.publish(block_count / 2) }
       broker.stop(server)
     },
   )
@@ -63,7 +57,7 @@ fn with_a_replay_that_outruns_the_broker() {
 fn with_stations_whose_timing_is_uneven() {
   server = broker.start(memory: "64M")
   var link = Client.connect()
-  end = epoch + 10 * block_size
+  (values, end) = (" 7".repeat(block_size), epoch + 10 * block_size)
   for station in 0..400 {
     for offset in 0..2 {
       link.ask("block A{station} {epoch + offset} 10{values}", "ok {block_size}")
@@ -103,10 +97,6 @@ fn with_thousands_of_stations_that_send_a_little() {
   )
 }
 
-fn publish(edit link: Client, station: Int, index: Int) {
-  link.ask("block A{station} {epoch + index * block_size} 1{values}", "ok {block_size}")
-}
-
 fn subscribe(station: Str) -> Client {
   var reader = Client.connect()
   reader.ask("subscribe 3600000 {station} SLOW", "ok")
@@ -126,7 +116,7 @@ fn publish_beside_a_bystander() {
   var link = Client.connect(), bystander = Client.connect()
   bystander.ask("subscribe 3600000 BY", "ok")
   for block in 0..block_count {
-    publish(edit link, block % 2, block / 2)
+    Stream { name: "A{block % 2}" }.send_block(edit link, block / 2)
     link.ask("block BY {block} 1 5", "ok 1")
     link.ask("promise BY {block}", "ok {block}")
     if block > 0 { bystander.expect_line("sample {block - 1} BY 5") }

@@ -3,8 +3,8 @@ import net
 import tasks
 import ./broker { Client }
 import ./long_stop
+import ./stream { Stream, epoch }
 
-const epoch = 1_700_000_000_000_000_000
 const step = 10_000_000  // 100 samples a second
 
 fn main() {
@@ -29,14 +29,7 @@ fn with_one_that_piles_up_and_one_that_confirms() {
   _ = reader.keep("600000 600000 A SLOW")
   _ = tasks.all(
     () => confirm_samples(edit reader, 0, 940_000),  // Six blocks fit in its backlog.
-    () => {
-      var link = Client.connect()
-      for start in 0..1_000_000 by 10_000 {
-        link.ask("block A {start} 1{" 7".repeat(10_000)}", "ok 10000")
-        link.ask("promise A {start + 10_000}", "ok {start + 10_000}")
-        _ = tasks.sleep(50ms)
-      }
-    },
+    () => Stream { start: 0 }.publish(100, promising: :after_each_block, pause: 50ms),
   )
 
   reader.say("unsubscribe")
@@ -121,7 +114,7 @@ fn with_a_stop() {
   server = broker.start()
   var reader = Client.connect()
   keys = [reader.keep("600000 600000 A SLOW"), broker.keep_and_leave("600000 600000 A SLOW")]
-  long_stop.publish()
+  long_stop.fill_backlogs()
   (read_at, stopped_at) = tasks.all(
     () => {
       confirm_samples(edit reader, 0, 5_000_000)

@@ -2,10 +2,9 @@
 // broker falls behind, and has to pause the station if it's not to cut off its subscribers.
 import tasks
 import ./broker { Client }
+import ./stream { Stream, block_size, epoch }
 
 const block_count = 200  // This is four times the limit on a backlog.
-const block_size = 10_000
-const epoch = 1_700_000_000_000_000_000
 
 fn main() {
   server = broker.start(backlog_mb: 8)
@@ -32,10 +31,6 @@ fn main() {
 
 fn replay() {
   var link = Client.connect()
-  end = epoch + block_count * block_size
-  link.ask("promise A {end}", "ok {end}")
-  values = " 7".repeat(block_size)
-  for block in 0..block_count {
-    link.ask("block A {epoch + block * block_size} 1{values}", "ok {block_size}")
-  }
+  Stream {}.promise(edit link, block_count)
+  Stream {}.publish(block_count)
 }

@@ -1,12 +1,12 @@
 // Tries the built broker on real sockets, under load and with the largest commands.
 import tasks
 import ./broker { Client }
+import ./stream { epoch }
 
 const station_count = 200
 const block_count = 50
 const block_size = 100
 const overlap = 20
-const epoch = 1_700_000_000_000_000_000
 const step = 10_000_000  // 100 samples a second
 
 fn main() {
@@ -50,12 +50,12 @@ fn merge_a_network() {
       late_count = read_feed(edit reader)
       if (late_count > 0) != (index == 1) { panic("reader {index} got {late_count} late samples") }
     }),
-    () => tasks.map_index(station_count, station => publish(station)),
+    () => tasks.map_index(station_count, station => send_overlapping_blocks(station)),
   )
 }
 
 // A sample's value is its index in its station's stream.
-fn publish(station: Int) {
+fn send_overlapping_blocks(station: Int) {
   var link = Client.connect()
   if station % 10 == 0 { _ = tasks.sleep(1s) }
   for block in 0..block_count {

@@ -3,8 +3,8 @@
 import exec
 import tasks
 import ./broker { Client }
+import ./stream { Stream, block_size, epoch }
 
-const epoch = 1_700_000_000_000_000_000
 const batch_size = 500
 
 data Shape {
@@ -27,9 +27,9 @@ fn main() {
 }
 
 pub fn try_every_shape(reader_count: Size) {
-  for (block_size, is_ahead) in [(1, false), (1, true), (10, false)] {
+  for (size, is_ahead) in [(1, false), (1, true), (10, false)] {
     for is_kept in [false, true] {
-      stop_at_the_brink(Shape { reader_count, is_kept, block_size, is_ahead })
+      stop_at_the_brink(Shape { reader_count, is_kept, block_size: size, is_ahead })
     }
   }
 }
@@ -70,27 +70,21 @@ fn Run.new(shape: Shape) -> Run {
 
 // Returns false as soon as the broker has let a subscriber go.
 fn Run.pile_up(edit self, block_count: Int) -> Bool {
-  for start in epoch..epoch + @shape.large_count by 10_000 {
-    @link.ask("block A {start} 1{" 7".repeat(10_000)}", "ok 10000")
-    @link.ask("promise A {start + 10_000}", "ok {start + 10_000}")
-  }
-
+  Stream {}.publish(@shape.large_count / block_size, promising: :after_each_block)
   first = if @shape.is_ahead {
     (Clock.now() + 9s).micros() * 1000
   } else {
     epoch + @shape.large_count
   }
 
-  (size, values) = (@shape.block_size, " 7".repeat(@shape.block_size))
+  small = Stream { start: first, block_size: @shape.block_size }
   while @block_count + batch_size <= block_count {
-    starts = List.filled_by(batch_size, i => first + (@block_count + i) * size)
-    @link.connection.send(starts.map(start => "block A {start} 1{values}\n").join(""))
-    for _ in starts { @link.expect_line("ok {size}") }
+    small.send_batch(edit @link, @block_count, batch_size)
     @block_count += batch_size
     if not @has_everyone() { return false }
   }
 
-  @link.ask("promise A {first + @block_count * size}", "ok {first + @block_count * size}")
+  small.promise(edit @link, @block_count)
   _ = tasks.sleep(50ms)
   @has_everyone()
 }

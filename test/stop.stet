@@ -6,7 +6,7 @@ import ./long_stop
 fn main() {
   server = broker.start()
   var reader = long_stop.subscribe()
-  long_stop.publish()
+  long_stop.fill_backlogs()
   _ = tasks.all(
     () => long_stop.expect_everything(edit reader, over: 40s),
     () => broker.stop(server, 45s),

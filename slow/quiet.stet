@@ -1,14 +1,14 @@
 // Forty subscribers chose a busy station, a silent one and a quiet one, and their backlogs fill
 // memory. Someone who chose only the quiet one must not notice, and the forty must lose nothing.
 import tasks
-import ../test/broker { Client }
+import ../test/broker { Client, Rest }
 import ../test/stream { block_size, epoch }
 
 const block_count = 2_000
 const batch_size = 100
 const end = epoch + block_count * block_size
 
-data Reader { client: Client, size: Int = 0 }
+data Reader { client: Client, rest: Rest = Rest { size: 0, last_line: "" } }
 
 fn main() {
   server = broker.start(memory: "256M")
@@ -16,11 +16,7 @@ fn main() {
   for edit reader in readers { reader.client.ask("subscribe 3600000 B QUIET SLOW", "ok") }
   sockets = readers.map(reader => reader.client.socket.id())
   (_, quiet_count) = tasks.all(
-    () => tasks.each(edit readers, (_, reader) => {
-      (size, last_line) = reader.client.read_to_end()
-      if last_line != "end unsubscribed" { panic("a reader got `{last_line}`") }
-      reader.size = size
-    }),
+    () => tasks.each(edit readers, (_, reader) => { reader.rest = reader.client.read_to_end() }),
     () => {
       count = tasks.cancel_when(publish_quietly, () => publish_busily() catch e { panic("{e}") })
       for socket in sockets { _ = Net.write(socket, "unsubscribe\n") }
@@ -30,13 +26,8 @@ fn main() {
 
   expected = block_count * block_size * "sample {epoch} B 7\n".size
     + quiet_count * "sample {end} QUIET 5\n".size
-    + "gap 0 QUIET\ngap 0 SLOW\ngap {end} B\nend unsubscribed\n".size
-  for reader in readers {
-    if reader.size != expected {
-      panic("a reader got {reader.size} bytes, and not {expected}")
-    }
-  }
-
+    + "gap 0 QUIET\ngap 0 SLOW\ngap {end} B\n".size
+  for reader in readers { reader.rest.check(expected, "end unsubscribed") }
   broker.stop(server)
 }
 

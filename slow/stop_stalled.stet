@@ -13,7 +13,6 @@ fn main() {
     () => broker.stop(server, 70s),
   )
 
-  (_, last_line) = stalled.read_to_end()
-  if last_line.starts_with("end") { panic("the stalled reader got `{last_line}`") }
+  stalled.read_to_end().check_has_no_end()
   link.expect_line("error shutting down")
 }

@@ -13,10 +13,8 @@ fn main() {
 }
 
 fn expect_everything(edit reader: Client, confirms: Bool, block_count: Int, marks: Str) {
-  (size, last_line) = reader.read_to_end(confirms)
-  if last_line != "end shutdown" { panic("a fast reader got `{last_line}`") }
-  expected = block_count * block_size * "sample {epoch} A 7\n".size + "{marks}end shutdown\n".size
-  if size != expected { panic("a reader got {size} bytes, and not {expected}") }
+  size = block_count * block_size * "sample {epoch} A 7\n".size + marks.size
+  reader.read_to_end(confirms).check(size, "end shutdown")
 }
 
 // They share their blocks, so they're kept until those fill memory, and then they're told so.

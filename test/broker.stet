@@ -3,6 +3,7 @@
 import exec
 import net
 import settings
+import tasks
 import server/listener
 
 pub fn port() -> net.Port { settings.port("PORT") else panic("PORT isn't set") }
@@ -67,12 +68,16 @@ pub fn Client.say(edit self, line: Str) {
   @connection.flush()
 }
 
-// Reads until the connection ends, far faster than the broker can write. Returns how many bytes
-// came, and the last line. If it confirms, it leaves out the latest line, which may be the last.
-pub fn Client.read_to_end(edit self, confirms: Bool = false) -> (Int, Text) {
+// What came until a connection ended. `size` counts the bytes ahead of the last line.
+pub data Rest { size: Int, last_line: Text }
+
+// Reads until the connection ends, far faster than the broker can write. If it confirms, it leaves
+// out the latest line, which may be the last. It stalls for `stall` after each 128 MB.
+pub fn Client.read_to_end(edit self, confirms: Bool = false, stall: Duration = 0s) -> Rest {
   var size = 0, line_count = 0, tail = List<u8>()
   loop {
     bytes = @connection.read_some(1 << 20) catch _ { break }
+    if stall > 0s and (size + bytes.size) >> 27 > size >> 27 { _ = tasks.sleep(stall) }
     size += bytes.size
     tail = concat([tail.last_items(100), bytes.last_items(100)])
     if confirms {
@@ -81,5 +86,24 @@ pub fn Client.read_to_end(edit self, confirms: Bool = false) -> (Int, Text) {
     }
   }
 
-  (size, tail.utf8_lossy().lines().last() else "")
+  last_line: Text = tail.utf8_lossy().lines().last() else ""
+  Rest { size: size - "{last_line}\n".size, last_line }
+}
+
+pub fn Rest.check_last_line(self, expected: Str) {
+  if @last_line != expected {
+    panic("a reader's last line was `{@last_line}`, and not `{expected}`")
+  }
+}
+
+pub fn Rest.check(self, size: Int, last_line: Str) {
+  @check_last_line(last_line)
+  if @size != size {
+    panic("a reader got {@size} bytes before `{last_line}`, and not {size}")
+  }
+}
+
+// For a reader that missed something, and mustn't be told otherwise.
+pub fn Rest.check_has_no_end(self) {
+  if @last_line.starts_with("end") { panic("a stalled reader got `{@last_line}`") }
 }

@@ -26,9 +26,9 @@ fn with_six_million_samples() {
   end = epoch + 600 * block_size
   Stream {}.publish(600, promising: :at_the_end)
   dropper.say("drop DEAD\nunsubscribe")
-  (size, last_line) = dropper.read_to_end()
-  whole = "dropped DEAD\nend unsubscribed\n".size + (end - epoch) * "sample {epoch} A 7\n".size
-  if last_line.starts_with("end") and size != whole { panic("`end` came after {size} bytes") }
+  rest = dropper.read_to_end()
+  whole = "dropped DEAD\n".size + (end - epoch) * "sample {epoch} A 7\n".size
+  if rest.last_line.starts_with("end") { rest.check(whole, "end unsubscribed") }
   if Net.peek(other.socket) is not :quiet { panic("the other got `{other.read_line()}`") }
   Stream { name: "DEAD" }.publish(1)
   link.ask("promise DEAD {end}", "ok {end}")

@@ -22,8 +22,8 @@ fn with_a_reader_that_waits_for_them_all() {
   var reader = Client.connect()
   reader.ask("subscribe 600000 {names.join(" ")}", "ok")
   socket = reader.socket.id()
-  ((size, last_line), _) = tasks.all(
-    () => read_with_stalls(edit reader),
+  (rest, _) = tasks.all(
+    () => reader.read_to_end(stall: 30ms),  // Even a fast reader stalls now and then.
     () => {
       catch_up(names)
       _ = Net.write(socket, "unsubscribe\n")
@@ -31,24 +31,8 @@ fn with_a_reader_that_waits_for_them_all() {
   )
 
   samples = names.size * round_count * block_size * "sample {epoch} 000 123456\n".size
-  if last_line != "end unsubscribed" or size != samples + last_line.size + 1 {
-    panic("the reader got {size} bytes, to `{last_line}`")
-  }
-
+  rest.check(samples, "end unsubscribed")
   broker.stop(server)
-}
-
-// Even a fast reader stalls now and then.
-fn read_with_stalls(edit reader: Client) -> (Int, Text) {
-  var size = 0, tail = List<u8>()
-  loop {
-    bytes = reader.connection.read_some(1 << 20) catch _ { break }
-    if (size + bytes.size) >> 27 > size >> 27 { _ = tasks.sleep(30ms) }
-    size += bytes.size
-    tail = concat([tail.last_items(100), bytes.last_items(100)])
-  }
-
-  (size, tail.utf8_lossy().lines().last() else "")
 }
 
 fn catch_up(names: [Text]) {
@@ -83,8 +67,7 @@ fn with_a_slow_reader() {
     () => read_and_discard(socket, pause: 100ms),
   )
 
-  (_, last_line) = reader.read_to_end()
-  if last_line != "error fell too far behind" { panic("the slow reader got `{last_line}`") }
+  reader.read_to_end().check_last_line("error fell too far behind")
   broker.stop(server)
 }
 

@@ -21,13 +21,9 @@ fn with_subscribers_that_wait(count: Size) {
   server = broker.start(memory: "64M")
   var readers = List.filled_by(count, _ => Client.connect())
   for edit reader in readers { reader.ask("subscribe 3600000 A", "ok") }
+  size = "gap 0 A\n".size + block_count * "sample {epoch} A 7\n".size
   _ = tasks.all(
-    () => tasks.each(edit readers, (_, reader) => {
-      (size, last_line) = reader.read_to_end()
-      if last_line != "end shutdown" { panic("one of {count} readers got `{last_line}`") }
-      expected = block_count * "sample {epoch} A 7\n".size + "gap 0 A\nend shutdown\n".size
-      if size != expected { panic("a reader got {size} bytes, and not {expected}") }
-    }),
+    () => tasks.each(edit readers, (_, reader) => reader.read_to_end().check(size, "end shutdown")),
     () => {
       publish_small_blocks()
       broker.stop(server)

@@ -31,11 +31,7 @@ fn with_subscribers_that_stall() {
   server = broker.start(memory: "512M")
   var readers = [subscribe("A0"), subscribe("A1")]
   publish_beside_a_bystander()
-  for edit reader in readers {
-    (_, last_line) = reader.read_to_end()
-    if last_line.starts_with("end") { panic("a stalled reader got `{last_line}`") }
-  }
-
+  for edit reader in readers { reader.read_to_end().check_has_no_end() }
   broker.stop(server)
 }
 
@@ -77,14 +73,9 @@ fn with_thousands_of_stations_that_send_a_little() {
   rounds = 100
   var readers = List.filled_by(20, _ => Client.connect())
   for edit reader in readers { reader.ask("subscribe 3600000 {names.join(" ")}", "ok") }
+  size = names.size * ("gap 0 0000\n".size + rounds * "sample {epoch} 0000 7\n".size)
   _ = tasks.all(
-    () => tasks.each(edit readers, (_, reader) => {
-      (size, last_line) = reader.read_to_end()
-      if last_line != "end shutdown" { panic("a fast reader got `{last_line}`") }
-      each_station = "gap 0 0000\n".size + rounds * "sample {epoch} 0000 7\n".size
-      expected = names.size * each_station + "end shutdown\n".size
-      if size != expected { panic("a reader got {size} bytes, and not {expected}") }
-    }),
+    () => tasks.each(edit readers, (_, reader) => reader.read_to_end().check(size, "end shutdown")),
     () => {
       var link = Client.connect()
       for round in 0..rounds {
@@ -104,11 +95,8 @@ fn subscribe(station: Str) -> Client {
 }
 
 fn expect_every_sample(edit reader: Client) {
-  (size, last_line) = reader.read_to_end()
-  if last_line != "end shutdown" { panic("a fast reader got `{last_line}`") }
-  expected = block_count / 2 * block_size * "sample {epoch} A0 7\n".size
-    + "gap 0 A0\ngap 0 SLOW\nend shutdown\n".size
-  if size != expected { panic("a reader got {size} bytes, and not {expected}") }
+  samples = block_count / 2 * block_size * "sample {epoch} A0 7\n".size
+  reader.read_to_end().check("gap 0 A0\ngap 0 SLOW\n".size + samples, "end shutdown")
 }
 
 // The bystander's samples go out when they're promised, with no gap, and none is refused.

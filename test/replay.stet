@@ -10,20 +10,15 @@ fn main() {
   server = broker.start(backlog_mb: 8)
   var readers = List.filled_by(4, _ => Client.connect())
   for edit reader in readers { reader.ask("subscribe 3600000 A", "ok") }
+  size = block_count * block_size * "sample {epoch} A 7\n".size
   _ = tasks.all(
-    () => tasks.each(edit readers, (_, reader) => {
-      (size, last_line) = reader.read_to_end()
-      if last_line != "end shutdown" { panic("a fast reader got `{last_line}`") }
-      expected = block_count * block_size * "sample {epoch} A 7\n".size + "end shutdown\n".size
-      if size != expected { panic("a reader got {size} bytes, and not {expected}") }
-    }),
+    () => tasks.each(edit readers, (_, reader) => reader.read_to_end().check(size, "end shutdown")),
     () => {
       // This one reads nothing, so the replay would stall if it could pause the station.
       var stalled = Client.connect()
       stalled.ask("subscribe 3600000 A", "ok")
       replay()
-      (_, last_line) = stalled.read_to_end()
-      if last_line != "error fell too far behind" { panic("the stalled reader got `{last_line}`") }
+      stalled.read_to_end().check_last_line("error fell too far behind")
       broker.stop(server)
     },
   )

@@ -108,12 +108,12 @@ fn Run.catch_up(take self, is_a_stop: Bool) {
   _ = tasks.all(
     () => tasks.each(edit readers, (_, reader) => {
       _ = tasks.sleep(20ms)
-      (size, line) = reader.read_to_end(confirms: shape.is_kept)
+      rest = reader.read_to_end(confirms: shape.is_kept)
 
       // A kept subscription plays its news as it came, when short memory may have ended a wait.
-      marks = size - sample_count * "sample {epoch} A 7\n".size - last_line.size - 1
-      if line != last_line or marks < 0 or (marks > 0 and not shape.is_kept) {
-        panic("with {shape} and {block_count} blocks, a reader got {size} bytes, to `{line}`")
+      marks = rest.size - sample_count * "sample {epoch} A 7\n".size
+      if rest.last_line != last_line or marks < 0 or (marks > 0 and not shape.is_kept) {
+        panic("with {shape} and {block_count} blocks, a reader got {rest}")
       }
     }),
     () => {

@@ -60,14 +60,14 @@ fn drop_with_samples_owed(request: Str) {
   reader.ask("unsubscribe", "end unsubscribed")
 }
 
-// A socket that's closed with input unread is reset, which would lose the end of the feed.
+// A socket that's closed with input unread is reset, which would lose the end of the feed. The last
+// drops come when the sockets hold all of the rest.
 fn drop_after_unsubscribing(request: Str) {
   var reader = join(request, ["A", "DEAD"])
   Stream { start: 0 }.publish(sample_count / block_size, promising: :at_the_end)
   reader.ask("unsubscribe", "gap 0 DEAD")
   for time in 0..sample_count {
-    // Sockets can hold the last few megabytes, and then the broker is free to close.
-    if time % 50_000 == 0 and time < sample_count / 2 {
+    if time % 50_000 == 0 or time == sample_count - 1 {
       reader.say("drop DEAD")
       _ = tasks.sleep(100ms)
     }

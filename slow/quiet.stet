@@ -49,17 +49,13 @@ fn publish_busily() {
 
 // Sends a sample every 10 ms until it's canceled, and returns how many it sent.
 fn publish_quietly() -> Int {
-  var link = Client.connect(), other_link = Client.connect(), bystander = Client.connect()
+  var links = List.filled_by(4, _ => Client.connect())
+  var witnesses = List.filled_by(3, _ => Client.connect()), bystander = Client.connect()
   bystander.ask("subscribe 0 QUIET", "ok")
   var count = 0
   while tasks.sleep(10ms) is :woke {
     tasks.uncanceled(1m, () => {
-      link.connection.send("block QUIET {end + count} 1 5\n")
-
-      // The machine can stall too, so a pause is told by later commands being answered first.
-      for _ in 0..3 { other_link.ask("promise UNCHOSEN 1", "ok 1") }
-      if Net.peek(link.socket) is not :has_input { panic("QUIET was paused at sample {count}") }
-      link.expect_line("ok 1")
+      send_unpaused(edit links, edit witnesses, "block QUIET {end + count} 1 5")
       if count == 0 { bystander.expect_line("gap 0 QUIET") }
       bystander.expect_line("sample {end + count} QUIET 5")
     })
@@ -68,4 +64,20 @@ fn publish_quietly() -> Int {
   }
 
   count
+}
+
+// The machine can stall too, so a pause is told by later commands being answered first. But a link
+// whose task was running during a stall loses its turn, and is overtaken just as if it were paused.
+// That only happens to one link, while a pause holds up all of a station's. So each sends the
+// block.
+fn send_unpaused(edit links: [Client], edit witnesses: [Client], block: Str) {
+  for edit link in links { link.say(block) }
+  for edit witness in witnesses { witness.ask("promise UNCHOSEN 1", "ok 1") }
+  if links.all(link => Net.peek(link.socket) is not :has_input) {
+    panic("QUIET was paused at `{block}`")
+  }
+
+  var replies = List<Text>()
+  for edit link in links { replies.push(link.read_line()) }
+  if replies.sorted() != ["ok 0", "ok 0", "ok 0", "ok 1"] { panic("`{block}` got {replies}") }
 }

@@ -98,7 +98,7 @@ pub fn EarlyWaits.make_room_for(edit self, count: Size) {
   @countdowns.reserve(count)
 }
 
-// Ends the waits that are due, and drops those for samples that the feed has moved past.
+// Ends the waits that are due, and forgets those for samples that the feed has moved past.
 pub fn EarlyWaits.advance(edit self, now: MonotonicTime, position: Time) {
   claim every time: Time {
     @has_run_out_for(time)

@@ -204,7 +204,7 @@ pub fn Feed.next_deadline(self) -> MonotonicTime? {
 }
 
 // Until this is called, the waits of samples that have been sent may keep their blocks alive.
-pub fn Feed.drop_past_waits(edit self) {
+pub fn Feed.forget_past_waits(edit self) {
   @patience.advance(MonotonicTime.distant_past(), @position)
 }
 

@@ -387,7 +387,7 @@ test "blocks that came early take no memory once they've been sent" {
     }
 
     while feed.next() is not none {}
-    feed.drop_past_waits()
+    feed.forget_past_waits()
     expect feed.memory() == 0 and at_first - memory_left() <= 5_000
   })
 }

@@ -31,7 +31,7 @@ pub shared port Hub = State {
   inbox_memory,
   take_news,
   is_cut_off,
-  is_dropped,
+  is_evicted,
   set_writing,
   set_backlog_memory,
   set_backlog_size,
@@ -83,7 +83,7 @@ type Subscriber {
   backlog_size: Size = 0,    // The same, in blocks.
   has_left: Bool = false,    // It takes no more news. Dropping every station isn't leaving.
   is_cut_off: Bool = false,  // Once it has missed one event it gets no more, so it has no holes.
-  is_dropped: Bool = false,  // Its connection is being reset, to free its memory.
+  is_evicted: Bool = false,  // Its connection is being reset, to free its memory.
   is_writing: Bool = false,  // It's waiting for its own socket, and not for the processor.
   has_dropped_a_station: Bool = false,
   is_kept: Bool = false,
@@ -144,7 +144,7 @@ spec fn is_told(before: Subscriber, after: Subscriber, name: Str, news: News, li
   is_cut_off = before.is_cut_off or before.inbox_memory + news.memory() > before.inbox_limit(limit)
   identical(after.sources, before.sources)
     and after.is_cut_off == is_cut_off
-    and after.is_dropped == before.is_dropped
+    and after.is_evicted == before.is_evicted
     and identical(
       after.inbox.events,
       if is_cut_off { before.inbox.events } else { before.inbox.events + [Event { source, news }] },
@@ -186,15 +186,15 @@ pub type State {
     identical(@stations, old @stations)
   }
 
-  // Only `make_room` lowers the limit on backlogs, and only these drop a subscriber.
+  // Only `make_room` lowers the limit on backlogs, and only these evict a subscriber.
   claim every method except [make_room, subscriber] {
     @max_backlog_memory == old @max_backlog_memory
   }
 
-  claim every method except [make_room, drop_those_over, forget_unconfirmed_releases, subscriber] {
+  claim every method except [make_room, evict_those_over, forget_unconfirmed_releases, subscriber] {
     every id, after in @subscribers {
-      if after.is_dropped {
-        (old @subscribers).get(id) is some(before) and before.is_dropped
+      if after.is_evicted {
+        (old @subscribers).get(id) is some(before) and before.is_evicted
       }
     }
   }
@@ -235,7 +235,7 @@ pub type State {
     }
   }
 
-// However its connection ends, a subscriber is removed when this is dropped.
+// However its connection ends, a subscriber is removed once its task lets go of this.
 pub unique type Membership { pub readonly id: Int } cleanup Hub.unsubscribe(id)
 
 pub fn new(max_memory: Size) -> State {
@@ -245,11 +245,11 @@ pub fn new(max_memory: Size) -> State {
 // This is woken when there's news for the subscriber.
 pub fn news_for(id: Int) -> tasks.Notify { news_added.derive(id) }
 
-// This is woken when the subscriber leaves or is dropped.
+// This is woken when the subscriber leaves or is evicted.
 pub fn end_of(id: Int) -> tasks.Notify { subscriber_ended.derive(id) }
 
-// Returns once the subscriber has been dropped, or this task is canceled.
-pub fn wait_until_dropped(id: Int) { _ = end_of(id).wait_until(forever, () => Hub.is_dropped(id)) }
+// Returns once the subscriber has been evicted, or this task is canceled.
+pub fn wait_until_evicted(id: Int) { _ = end_of(id).wait_until(forever, () => Hub.is_evicted(id)) }
 
 spec fn State.has_sent(self, name: Str, time: Time) -> Bool {
   @stations.get(name) is some(station) and station.has_sent(time)
@@ -402,14 +402,14 @@ pub fn State.subscribe(edit self, names: [Text]) -> Membership {
   claim not (old @subscribers).has(result.id)
   claim @subscribers.get(result.id) is some(joined)
     and not joined.is_cut_off
-    and not joined.is_dropped
+    and not joined.is_evicted
     and joined.has_chosen(names)
     and @are_promises_of(names, joined.inbox.events)
 
   now = Clock.monotonic()
   var subscriber = Subscriber {}
   for source, name in names {
-    invariant not subscriber.is_cut_off and not subscriber.is_dropped and not subscriber.has_left
+    invariant not subscriber.is_cut_off and not subscriber.is_evicted and not subscriber.has_left
     invariant subscriber.has_chosen(names[..source])
     invariant @are_promises_of(names[..source], subscriber.inbox.events)
 
@@ -533,7 +533,7 @@ pub fn State.take_news(edit self, id: Int) -> Inbox {
 
 pub fn State.is_cut_off(self, id: Int) -> Bool { @subscriber(id).is_cut_off }
 
-pub fn State.is_dropped(self, id: Int) -> Bool { @subscriber(id).is_dropped }
+pub fn State.is_evicted(self, id: Int) -> Bool { @subscriber(id).is_evicted }
 
 fn State.subscriber(self, id: Int) -> edit Subscriber {
   @subscribers.get(id) else panic("a subscriber stays while it has its Membership")

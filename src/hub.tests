@@ -283,7 +283,7 @@ test "stations that send a little each can't fill short memory" {
   expect added <= very_short.limit / 25
 }
 
-test "room is kept for lists to double, and only an inbox's can get its subscriber dropped" {
+test "room is kept for lists to double, and only an inbox's can get its subscriber evicted" {
   var (state, members) = hub_holding([8_000, 0, 0])
   state.set_writing(members[0].id, true)
   state.set_backlog_size(members[0].id, 50)
@@ -291,11 +291,11 @@ test "room is kept for lists to double, and only an inbox's can get its subscrib
   expect state.growth() == Growth { inboxes: 104, backlogs: 2_800 }
 
   state.make_room(Memory { ..memory_at(50), growth: state.growth() })
-  expect state.backlog_limit() == 7_000 and not state.is_dropped(members[0].id)
+  expect state.backlog_limit() == 7_000 and not state.is_evicted(members[0].id)
   expect state.memory.is_very_short()
 
   state.make_room(Memory { ..memory_at(60), growth: state.growth() })
-  expect state.is_dropped(members[0].id)
+  expect state.is_evicted(members[0].id)
 }
 
 test "a backlog that's one block over the limit pauses nothing" {
@@ -318,17 +318,17 @@ test "a block is refused for memory only if no backlog is over its share" {
   expect state.publish("D", block_at(10)) == 10
 }
 
-test "a subscriber is dropped only if memory is critical, it's among the largest and isn't reading" {
+test "a subscriber is evicted only if memory is critical, it's among the largest and isn't reading" {
   var (state, members) = hub_holding([8_000, 8_000, 7_000])
   for i in [0, 2] { state.set_writing(members[i].id, true) }
   state.make_room(memory_at(60))
-  expect not members.any(member => state.is_dropped(member.id))
+  expect not members.any(member => state.is_evicted(member.id))
 
   state.make_room(memory_at(61))
-  expect members.map(member => state.is_dropped(member.id)) == [true, false, false]
+  expect members.map(member => state.is_evicted(member.id)) == [true, false, false]
 }
 
-test "an ending feed isn't dropped, and the others give way for it once memory is very short" {
+test "an ending feed isn't evicted, and the others give way for it once memory is very short" {
   var (state, members) = hub_holding([8_000, 4_000, 1_000])
   state.stop_news(members[0].id)
   for member in members { state.set_writing(member.id, true) }
@@ -339,21 +339,21 @@ test "an ending feed isn't dropped, and the others give way for it once memory i
   expect state.backlog_limit() == 3_500
 
   state.make_room(memory_at(61))
-  expect members.map(member => state.is_dropped(member.id)) == [false, true, false]
+  expect members.map(member => state.is_evicted(member.id)) == [false, true, false]
 
   state.set_backlog_memory(members[1].id, 0)
   state.make_room(memory_at(70))
   expect state.publish("C", block_at(0)) fails :full
 }
 
-test "a subscriber within its share isn't dropped, even with more than the limit on a backlog" {
+test "a subscriber within its share isn't evicted, even with more than the limit on a backlog" {
   var state = new(1_000)
   member = state.subscribe(["A"])
   state.set_backlog_memory(member.id, 1_000)
   state.set_writing(member.id, true)
   expect state.publish("A", block_at(0)) == 10
   state.make_room(memory_at(61))
-  expect not state.is_dropped(member.id)
+  expect not state.is_evicted(member.id)
 }
 
 test "someone who's away or doesn't confirm gives way like one who isn't reading, and first" {
@@ -362,15 +362,15 @@ test "someone who's away or doesn't confirm gives way like one who isn't reading
   for i in [0, 2] { state.set_kept(members[i].id, is_away, unconfirmed) }
   state.set_writing(members[1].id, true)
   state.make_room(memory_at(60))
-  expect not members.any(member => state.is_dropped(member.id))
+  expect not members.any(member => state.is_evicted(member.id))
   expect not ["A", "B", "C"].any(name => state.should_pause(name, block_memory))
 
   state.make_room(memory_at(61))
-  expect members.map(member => state.is_dropped(member.id)) == [true, false, false]
+  expect members.map(member => state.is_evicted(member.id)) == [true, false, false]
 
   state.unsubscribe(members[0].id)
   state.make_room(memory_at(61))
-  expect members[1..].map(member => state.is_dropped(member.id)) == [true, false]
+  expect members[1..].map(member => state.is_evicted(member.id)) == [true, false]
 }
 
 test "someone who's only behind on confirming isn't forgotten along with those who never do" {
@@ -380,7 +380,7 @@ test "someone who's only behind on confirming isn't forgotten along with those w
   state.set_kept(members[1].id, false, 1_900)
   _ = tasks.sleep(silence)
   state.make_room(memory_at(61))
-  expect members.map(member => state.is_dropped(member.id)) == [true, silence > 0s, false]
+  expect members.map(member => state.is_evicted(member.id)) == [true, silence > 0s, false]
 }
 
 test "while a reader's stations are paused, those of someone who's away carry on at its own cost" {
@@ -390,7 +390,7 @@ test "while a reader's stations are paused, those of someone who's away carry on
   expect state.should_pause("A", block_memory) and not state.should_pause("B", block_memory)
 
   state.make_room(memory_at(61))
-  expect members.map(member => state.is_dropped(member.id)) == [false, true, false]
+  expect members.map(member => state.is_evicted(member.id)) == [false, true, false]
 }
 
 test "while memory is short, a backlog makes room for lines that are about to be confirmed" {
@@ -416,7 +416,7 @@ test "lines that a drop released end nobody's wait, and at 60% whoever has the m
   state.make_room(memory)
   state.forget_unconfirmed_releases()
   expect state.backlog_limit() == 100_000
-  expect members.map(member => state.is_dropped(member.id)) == [percent == 61, false, false]
+  expect members.map(member => state.is_evicted(member.id)) == [percent == 61, false, false]
 }
 
 test "a new kept subscription needs memory that's free, or that a large backlog will give up" {

@@ -29,7 +29,7 @@ fn keep(take charge: Charge) {
       _ = tasks.sleep(forever)  // An ended subscription can still be rejoined.
     },
     () => wait_until_expired(id),
-    () => hub.wait_until_dropped(id),
+    () => hub.wait_until_evicted(id),
   )
 }
 
@@ -208,7 +208,7 @@ fn Keeper.hand_over(edit self) {
 }
 
 fn Keeper.report_backlog(edit self) {
-  @feed.drop_past_waits()
+  @feed.forget_past_waits()
   Hub.set_backlog_memory(@id, @feed.memory() + @unplayed_memory)
   Hub.set_backlog_size(@id, @feed.block_count())
 }

@@ -48,11 +48,11 @@ pub table Ending | line: Str {
 pub type Output = lines(List<Line>) | last_line(ending: Ending, after: Size) | nothing
 pub type Denial = full | unknown | out_of_range(low: Int, high: Int)
 
-// However its connection ends, a subscriber is away once this is dropped.
+// However its connection ends, a subscriber is away once its task lets go of this.
 pub unique type Visit { pub readonly link: Link, pub readonly stations: Frozen<List<Text>> }
   cleanup Kept.leave(link)
 
-// However its keeper ends, a subscription is forgotten once this is dropped.
+// However its keeper ends, a subscription is forgotten once its task lets go of this.
 pub unique type Charge { pub readonly id: Int, pub readonly terms: Terms } cleanup Kept.forget(id)
 
 type Entry {
@@ -117,7 +117,7 @@ pub fn Register.rejoin(edit self, key: Str, count: Int) -> Visit fails Denial {
 
   id = @find(key) else fail Denial.unknown
   edit entry = @entry(id)
-  if entry.time_left(Clock.monotonic()) <= 0s or Hub.is_dropped(id) { fail Denial.unknown }
+  if entry.time_left(Clock.monotonic()) <= 0s or Hub.is_evicted(id) { fail Denial.unknown }
   if not entry.ledger.rejoin(count) {
     fail Denial.out_of_range(entry.ledger.confirmed, entry.ledger.sent)
   }

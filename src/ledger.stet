@@ -125,7 +125,7 @@ pub fn Ledger.rejoin(edit self, count: Int) -> Bool {
   true
 }
 
-// Drops the pages that end between these two counts, and returns the second.
+// Frees the pages that end between these two counts, and returns the second.
 fn forget(edit pages: Map<Int, List<Line>>, from: Size, to: Size) -> Size {
   for number in from / page_size..to / page_size { pages.swap_remove(number) }
   to

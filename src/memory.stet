@@ -33,7 +33,7 @@ pub fn Memory.is_short(self) -> Bool { @is_past(50, @growth.backlogs) }
 // Sending those isn't keeping up, so the stations that add much to large backlogs are paused.
 pub fn Memory.is_very_short(self) -> Bool { @is_past(55, @growth.backlogs) }
 
-// Some of the largest backlogs aren't being read, so their subscribers are dropped. The last stage
+// Some of the largest backlogs aren't being read, so their subscribers are evicted. The last stage
 // has stopped the backlogs growing, so this one needn't allow for that.
 pub fn Memory.is_critical(self, more: Size = 0) -> Bool { @is_past(60, more) }
 

@@ -96,9 +96,9 @@ pub fn State.forget_unconfirmed_releases(edit self) {
   claim identical(self, State { ..old self, subscribers: @subscribers })
   claim every id, before in old @subscribers {
     @subscribers.get(id) is some(after)
-      and identical(after, Subscriber { ..before, is_dropped: after.is_dropped })
-      and if after.is_dropped != before.is_dropped {
-        after.is_dropped
+      and identical(after, Subscriber { ..before, is_evicted: after.is_evicted })
+      and if after.is_evicted != before.is_evicted {
+        after.is_evicted
           and before.has_dropped_a_station
           and before.unconfirmed_memory > (old self).fair_share()
           and @memory.is_critical((old self).released_memory())
@@ -112,14 +112,14 @@ pub fn State.forget_unconfirmed_releases(edit self) {
   for id, edit subscriber in @subscribers {
     invariant every other, before in old @subscribers {
       @subscribers.get(other) is some(after)
-        and identical(after, Subscriber { ..before, is_dropped: after.is_dropped })
-        and if after.is_dropped != before.is_dropped {
-          after.is_dropped and before.released_memory() > limit
+        and identical(after, Subscriber { ..before, is_evicted: after.is_evicted })
+        and if after.is_evicted != before.is_evicted {
+          after.is_evicted and before.released_memory() > limit
         }
     }
 
     if subscriber.released_memory() <= limit { continue }
-    subscriber.is_dropped = true
+    subscriber.is_evicted = true
     end_of(id).wake_all()
   }
 }
@@ -142,9 +142,9 @@ pub fn State.make_room(edit self, memory: Memory) {
 
   claim every id, before in old @subscribers {
     @subscribers.get(id) is some(after)
-      and identical(after, Subscriber { ..before, is_dropped: after.is_dropped })
-      and if after.is_dropped != before.is_dropped {
-        after.is_dropped
+      and identical(after, Subscriber { ..before, is_evicted: after.is_evicted })
+      and if after.is_evicted != before.is_evicted {
+        after.is_evicted
           and memory.is_critical()
           and if @is_absent(after) {
             not @is_within_share(after) and (not @is_spared(after) or @is_behind_on_making_room())
@@ -157,19 +157,19 @@ pub fn State.make_room(edit self, memory: Memory) {
   // Whatever the stations send, nobody who's there to read an ending feed loses it.
   claim every id, before in old @subscribers {
     if (before.has_left or before.is_cut_off) and not @is_absent(before) {
-      @subscribers.get(id) is some(after) and after.is_dropped == before.is_dropped
+      @subscribers.get(id) is some(after) and after.is_evicted == before.is_evicted
     }
   }
 
   // Before memory runs out, the largest has to give way, whether it reads or not. It's only let off
-  // while someone who's away or doesn't confirm is being dropped.
+  // while someone who's away or doesn't confirm is being evicted.
   claim every _, subscriber in @subscribers {
     if memory.is_short() and @is_largest(subscriber) and not @is_within_share(subscriber) {
       subscriber.memory() > @max_backlog_memory
-        and if memory.is_critical() and subscriber.is_away { subscriber.is_dropped }
+        and if memory.is_critical() and subscriber.is_away { subscriber.is_evicted }
         and if memory.is_critical() and (subscriber.is_writing or @is_absent(subscriber)) {
-          subscriber.is_dropped
-            or any _, other in @subscribers { @is_absent(other) and other.is_dropped }
+          subscriber.is_evicted
+            or any _, other in @subscribers { @is_absent(other) and other.is_evicted }
         }
     }
   }
@@ -196,35 +196,35 @@ pub fn State.make_room(edit self, memory: Memory) {
   // The absent pause no station, so they can't have more than their share while others are paused.
   absent_memory = if @is_behind_on_making_room() { @fair_share() } else { limit }
   limits = Limits { memory: limit, absent_memory, unconfirmed_memory: @unconfirmed_limit() }
-  @drop_those_over(limits, Clock.monotonic())
+  @evict_those_over(limits, Clock.monotonic())
 }
 
 data Limits { memory: Int, absent_memory: Int, unconfirmed_memory: Size }
 
 // Unconfirmed lines aren't shared, so those who have stopped confirming go before any reader.
-fn State.drop_those_over(edit self, limits: Limits, now: MonotonicTime) {
+fn State.evict_those_over(edit self, limits: Limits, now: MonotonicTime) {
   spec has_silent = any _, other in old @subscribers { other.goes_first(limits, now) }
   claim identical(self, State { ..old self, subscribers: @subscribers })
   claim @subscribers.size == (old @subscribers).size
   claim every id, _ in @subscribers { (old @subscribers).has(id) }
   claim every id, before in old @subscribers {
     @subscribers.get(id) is some(after)
-      and identical(after, Subscriber { ..before, is_dropped: after.is_dropped })
-      and after.is_dropped == (before.is_dropped or before.goes(limits, now, has_silent))
+      and identical(after, Subscriber { ..before, is_evicted: after.is_evicted })
+      and after.is_evicted == (before.is_evicted or before.goes(limits, now, has_silent))
   }
 
   is_any_silent = @subscribers.any((_, other) => other.goes_first(limits, now))
   for id, edit subscriber in @subscribers {
     invariant every other, before in old @subscribers {
       @subscribers.get(other) is some(after)
-        and identical(after, Subscriber { ..before, is_dropped: after.is_dropped })
-        and after.is_dropped
-          == (before.is_dropped
+        and identical(after, Subscriber { ..before, is_evicted: after.is_evicted })
+        and after.is_evicted
+          == (before.is_evicted
             or (not _rest.has(other) and before.goes(limits, now, is_any_silent)))
     }
 
     if not subscriber.goes(limits, now, is_any_silent) { continue }
-    subscriber.is_dropped = true
+    subscriber.is_evicted = true
     end_of(id).wake_all()
   }
 }

@@ -131,7 +131,7 @@ pub fn Patience.make_room_for(edit self, count: Size, early_count: Size) {
   @early.make_room_for(early_count)
 }
 
-// Ends the waits that are due, and drops those for samples that the feed has moved past.
+// Ends the waits that are due, and forgets those for samples that the feed has moved past.
 pub fn Patience.advance(edit self, now: MonotonicTime, position: Time) {
   claim @now == max(old @now, now) and @position == max(old @position, position)
   claim every time: Time {

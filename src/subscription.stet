@@ -24,7 +24,7 @@ type Ending =
 pub fn serve(edit connection: listener.Connection, stations: [Text], patience: Duration) {
   socket = connection.socket
   Readers.add(socket)
-  connection.idle_timeout = forever  // A subscriber only listens. TCP keepalive drops a dead one.
+  connection.idle_timeout = forever  // A subscriber only listens. TCP keepalive finds a dead one.
   {
     connection.flush()  // It may have been a station until now.
     membership = Hub.subscribe(stations)
@@ -33,7 +33,7 @@ pub fn serve(edit connection: listener.Connection, stations: [Text], patience: D
     // Only a cancel can end a write that's waiting for the subscriber to read.
     tasks.cancel_when(
       () => converse(edit connection, id, stations, patience),
-      () => wait_until_dropped(socket, id),
+      () => watch_for_eviction(socket, id),
     )
   } catch _ {
     return net.reset(socket)
@@ -44,10 +44,10 @@ pub fn serve(edit connection: listener.Connection, stations: [Text], patience: D
   output.wait_for_close(socket)
 }
 
-// One that has left is never dropped, and whatever it sends from then on is thrown away.
-fn wait_until_dropped(socket: net.ConnId, id: Int) {
-  _ = hub.end_of(id).wait_until(forever, () => Hub.is_dropped(id) or Hub.has_left(id))
-  if not Hub.is_dropped(id) {
+// One that has left is never evicted, and whatever it sends from then on is thrown away.
+fn watch_for_eviction(socket: net.ConnId, id: Int) {
+  _ = hub.end_of(id).wait_until(forever, () => Hub.is_evicted(id) or Hub.has_left(id))
+  if not Hub.is_evicted(id) {
     output.ignoring_input(socket, () => { _ = tasks.sleep(forever) })
   }
 }
@@ -239,7 +239,7 @@ fn send_chunk(edit writer: Writer, edit feed: Feed, id: Int, stations: [Text]) -
 }
 
 fn report_backlog(edit feed: Feed, id: Int) {
-  feed.drop_past_waits()
+  feed.forget_past_waits()
   Hub.set_backlog_memory(id, feed.memory())
   Hub.set_backlog_size(id, feed.block_count())
 }

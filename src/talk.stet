@@ -106,7 +106,7 @@ fn answer_commands(edit connection: listener.Connection) -> Role {
 
 // A shutdown takes nothing more in, so it needs no room, and a pause ends with it.
 pub fn make_room() {
-  // During a shutdown, no subscriber is dropped to make room.
+  // During a shutdown, no subscriber is evicted to make room.
   claim before Hub.make_room(_) { last listener.is_draining returned false }
   claim before Hub.forget_unconfirmed_releases() { last listener.is_draining returned false }
 

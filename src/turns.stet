@@ -16,7 +16,7 @@ pub type Progress { bytes: Size = 0 }
 
 pub fn Progress.new() -> Progress { Progress {} }
 
-// However its connection ends, a link leaves the queue once this is dropped.
+// However its connection ends, a link leaves the queue once its task lets go of this.
 pub unique type Place { pub readonly ticket: Int } cleanup Turns.leave(ticket)
 
 data Waiter { ticket: Int, progress: Progress, station: Text, memory: Size }

@@ -16,7 +16,7 @@ fn open_and_read_three() -> Text {
   key
 }
 
-test "a kept subscription picks up where its link dropped, even after it has ended" {
+test "a kept subscription picks up where its connection broke, even after it has ended" {
   with_broker(() => {
     key = open_and_read_three()
     close("first")
@@ -153,8 +153,8 @@ type Mishap =
   | block(station: Name, start: Early, step: Few, count: Few)
   | promise(station: Name, time: Early)
   | confirm
-  | drop_station(Name)
-  | drop(lines_lost: Early)
+  | drop(Name)
+  | disconnect(lines_lost: Early)
   | rejoin(lines_lost: Early)
 
 type Mishaps = List<Mishap> where it.size <= 14
@@ -203,11 +203,11 @@ test "however often a subscriber rejoins, it gets the lines of one that stayed" 
           traveler.confirmed = traveler.lines.size
           traveler.say("got {traveler.confirmed}\n")
         }
-        :drop_station(station) => if traveler.connection is not none {
+        :drop(station) => if traveler.connection is not none {
           traveler.say("drop {station.name}\n")
           stayed += send("stayer", "drop {station.name}\n")
         }
-        :drop(lines_lost) => {
+        :disconnect(lines_lost) => {
           if traveler.connection.take() is some(connection) { close(connection) }
           traveler.lose(lines_lost)
         }

@@ -72,7 +72,7 @@ pub fn Backlog.add(edit self, source: Source, take block: Frozen<Block>) {
   @cursors.push(Cursor { time: first.time, source: u32(source), block, at: 0 }, comes_before)
 }
 
-pub fn Backlog.make_room_for(edit self, count: Size) {
+pub fn Backlog.reserve(edit self, count: Size) {
   @peak.set_expected(count)
   if @peak.should_shrink(@cursors.size) { @cursors.shrink_to_fit() }
   @cursors.reserve(count)

@@ -92,7 +92,7 @@ pub fn EarlyWaits.start(edit self, block: Frozen<Block>, first: Size, arrived: C
   @countdowns.push(Countdown(arrived, block, first), starts_before)
 }
 
-pub fn EarlyWaits.make_room_for(edit self, count: Size) {
+pub fn EarlyWaits.reserve(edit self, count: Size) {
   @peak.set_expected(count)
   if @peak.should_shrink(@countdowns.size) { @countdowns.shrink_to_fit() }
   @countdowns.reserve(count)

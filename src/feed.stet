@@ -42,7 +42,7 @@ pub type Feed {
   patience: Patience,
   max_memory: Int,  // While the backlog is larger than this, its oldest samples stop waiting.
   position: Time = 0,  // The latest timestamp in the main feed.
-  finished: Deque<Source> = Deque(),  // The leaving stations that have no samples left.
+  finished: Deque<Source> = Deque(),  // The dropped stations whose `dropped` line is due.
 }
   // The feed is never past a station's promise without an open gap or a `dropped` for it.
   claim every source, promised in @promises.times {
@@ -73,7 +73,7 @@ pub type Feed {
     }
   }
 
-  claim every method except [next, add_block, make_room_for] { identical(@backlog, old @backlog) }
+  claim every method except [next, add_block, reserve] { identical(@backlog, old @backlog) }
   claim every method except [next, add_block] {
     @backlog.memory == old @backlog.memory and every reading: Reading {
       @backlog.copies_of(reading) == (old self).backlog.copies_of(reading)
@@ -138,9 +138,9 @@ pub fn Feed.new(station_count: Size, patience: Duration, max_memory: Int) -> Fee
 
 // Keeps room for this many more blocks, until it's told another number. Without it, a run of blocks
 // would double the feed's lists, to twice what the hub has allowed for.
-pub fn Feed.make_room_for(edit self, block_count: Size, early_count: Size) {
-  @backlog.make_room_for(block_count)
-  @patience.make_room_for(block_count, early_count)
+pub fn Feed.reserve(edit self, block_count: Size, early_count: Size) {
+  @backlog.reserve(block_count)
+  @patience.reserve(block_count, early_count)
 }
 
 pub fn Feed.add_block(edit self, source: Source, take block: Frozen<Block>, arrived: Clocks) {
@@ -174,7 +174,7 @@ pub fn Feed.drop_station(edit self, source: Source) {
   }
 
   is_in_gap = @promises.standings[source].is_in_gap
-  @promises.set_standing(source, if is_in_gap { :leaving_in_gap } else { :leaving })
+  @promises.set_standing(source, if is_in_gap { :dropping_in_gap } else { :dropping })
   if not @backlog.has_samples_of(source) { @finished.push_back(source) }
 }
 
@@ -329,8 +329,8 @@ pub fn Feed.next(edit self) -> Item? {
   is_unpromised = in_gap is not none or (awaited is some(promise) and promise.time <= time)
   if is_unpromised and not @is_out_of_patience_for(time) { return none }
 
-  if earlier(awaited, @promises.slowest_leaving()) is some(promise) and promise.time <= time {
-    standing: Standing = if @is_dropped(promise.source) { :leaving_in_gap } else { :in_gap }
+  if earlier(awaited, @promises.slowest_dropping()) is some(promise) and promise.time <= time {
+    standing: Standing = if @is_dropped(promise.source) { :dropping_in_gap } else { :in_gap }
     @promises.set_standing(promise.source, standing)
     @position = promise.time
     return :gap(promise.source, promise.time)

@@ -24,8 +24,8 @@ pub shared port Hub = State {
   subscribe,
   drop_station,
   stop_news,
-  unsubscribe,
-  has_left,
+  remove,
+  is_news_stopped,
   is_ending,
   has_news,
   inbox_memory,
@@ -80,8 +80,8 @@ type Subscriber {
   inbox_memory: Size = 0,
   inbox_memory_by_source: Map<Source, Size> = Map(),
   backlog_memory: Size = 0,  // What its own task holds, as that last reported.
-  backlog_size: Size = 0,    // The same, in blocks.
-  has_left: Bool = false,    // It takes no more news. Dropping every station isn't leaving.
+  backlog_size: Size = 0,  // The same, in blocks.
+  is_news_stopped: Bool = false,  // Dropping every station doesn't set this.
   is_cut_off: Bool = false,  // Once it has missed one event it gets no more, so it has no holes.
   is_evicted: Bool = false,  // Its connection is being reset, to free its memory.
   is_writing: Bool = false,  // It's waiting for its own socket, and not for the processor.
@@ -100,7 +100,7 @@ fn Subscriber.inbox_memory_from(self, source: Source) -> Size {
   @inbox_memory_by_source.get(source) else 0
 }
 
-fn Subscriber.is_ending(self) -> Bool { @has_left or @is_cut_off }
+fn Subscriber.is_ending(self) -> Bool { @is_news_stopped or @is_cut_off }
 
 // A block counts in full for each subscriber that holds it, since it stays until all have let go.
 fn Subscriber.memory(self) -> Int { @inbox_memory + @backlog_memory + @unconfirmed_memory }
@@ -199,11 +199,11 @@ pub type State {
     }
   }
 
-  // Only `stop_news` makes a subscriber leave.
+  // Only `stop_news` stops a subscriber's news.
   claim every method except [stop_news, subscriber] {
     every id, after in @subscribers {
-      if after.has_left {
-        (old @subscribers).get(id) is some(before) and before.has_left
+      if after.is_news_stopped {
+        (old @subscribers).get(id) is some(before) and before.is_news_stopped
       }
     }
   }
@@ -227,7 +227,7 @@ pub type State {
     take_news,
     drop_station,
     stop_news,
-    unsubscribe,
+    remove,
     subscriber,
   ] {
     every id, before in old @subscribers {
@@ -236,7 +236,7 @@ pub type State {
   }
 
 // However its connection ends, a subscriber is removed once its task lets go of this.
-pub unique type Membership { pub readonly id: Int } cleanup Hub.unsubscribe(id)
+pub unique type Membership { pub readonly id: Int } cleanup Hub.remove(id)
 
 pub fn new(max_memory: Size) -> State {
   State { max_inbox_memory: max_memory, max_backlog_memory: max_memory }
@@ -245,7 +245,7 @@ pub fn new(max_memory: Size) -> State {
 // This is woken when there's news for the subscriber.
 pub fn news_for(id: Int) -> tasks.Notify { news_added.derive(id) }
 
-// This is woken when the subscriber leaves or is evicted.
+// This is woken when the subscriber's news is stopped, or it's evicted.
 pub fn end_of(id: Int) -> tasks.Notify { subscriber_ended.derive(id) }
 
 // Returns once the subscriber has been evicted, or this task is canceled.
@@ -409,7 +409,9 @@ pub fn State.subscribe(edit self, names: [Text]) -> Membership {
   now = Clock.monotonic()
   var subscriber = Subscriber {}
   for source, name in names {
-    invariant not subscriber.is_cut_off and not subscriber.is_evicted and not subscriber.has_left
+    invariant not subscriber.is_cut_off
+      and not subscriber.is_evicted
+      and not subscriber.is_news_stopped
     invariant subscriber.has_chosen(names[..source])
     invariant @are_promises_of(names[..source], subscriber.inbox.events)
 
@@ -481,21 +483,21 @@ pub fn State.stop_news(edit self, id: Int) {
   claim (old @subscribers).get(id) is some(before)
     and @subscribers.get(id) is some(after)
     and after.sources.is_empty()
-    and identical(after, Subscriber { ..before, sources: after.sources, has_left: true })
+    and identical(after, Subscriber { ..before, sources: after.sources, is_news_stopped: true })
 
   edit subscriber = @subscriber(id)
   subscriber.sources = Map()
-  subscriber.has_left = true
+  subscriber.is_news_stopped = true
   news_for(id).wake_all()
   end_of(id).wake_all()
 }
 
-pub fn State.has_left(self, id: Int) -> Bool { @subscriber(id).has_left }
+pub fn State.is_news_stopped(self, id: Int) -> Bool { @subscriber(id).is_news_stopped }
 
 // Whether the subscriber's news has stopped for good.
 pub fn State.is_ending(self, id: Int) -> Bool { @subscriber(id).is_ending() }
 
-pub fn State.unsubscribe(edit self, id: Int) {
+pub fn State.remove(edit self, id: Int) {
   claim not @subscribers.has(id) and @has_left_others_alone(old self, id)
 
   @subscribers.swap_remove(id)

@@ -64,12 +64,12 @@ test "a subscriber that has missed a block gets no later one" {
   expect Hub.take_news(membership.id).is_empty()
 }
 
-test "a subscriber that has left keeps its inbox, and is neither told more nor cut off" {
+test "a subscriber whose news is stopped keeps its inbox, and is neither told more nor cut off" {
   membership = Hub.subscribe(["A"])
   expect Hub.publish("A", block_at(0)) == 10
   Hub.stop_news(membership.id)
   for i in 1..9 { expect Hub.publish("A", block_at(i * 10)) == 10 }
-  expect Hub.has_left(membership.id) and not Hub.is_cut_off(membership.id)
+  expect Hub.is_news_stopped(membership.id) and not Hub.is_cut_off(membership.id)
   expect Hub.take_news(membership.id).size == 1
 }
 
@@ -82,7 +82,7 @@ test "a drop is the last news of its station, and only for the subscriber that s
     == [(1, false), (1, true), (0, true)]
   expect Hub.take_news(other.id).take_page().map(event => (event.source, event.news is :drop(_)))
     == [(1, false), (1, false), (0, false)]
-  expect not Hub.has_left(mine.id)
+  expect not Hub.is_news_stopped(mine.id)
 }
 
 test "a drop never cuts a subscriber off, and nor does the station that it dropped" {
@@ -95,7 +95,7 @@ test "a drop never cuts a subscriber off, and nor does the station that it dropp
   expect not Hub.is_cut_off(membership.id) and Hub.take_news(membership.id).size == 23
 }
 
-test "a drop changes nothing for a subscriber that has left or been cut off" {
+test "a drop changes nothing for a subscriber whose news is stopped or cut off" {
   membership = Hub.subscribe(["A"])
   if each(false, true) { Hub.stop_news(membership.id) }
   for i in 0..4 { expect Hub.publish("A", block_at(i * 10)) == 10 }
@@ -368,7 +368,7 @@ test "someone who's away or doesn't confirm gives way like one who isn't reading
   state.make_room(memory_at(61))
   expect members.map(member => state.is_evicted(member.id)) == [true, false, false]
 
-  state.unsubscribe(members[0].id)
+  state.remove(members[0].id)
   state.make_room(memory_at(61))
   expect members[1..].map(member => state.is_evicted(member.id)) == [true, false]
 }

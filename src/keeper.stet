@@ -68,7 +68,7 @@ fn make_feed(id: Int, terms: Terms) {
   Hub.stop_news(id)
   _ = Hub.take_news(id)
   keeper.unplayed_memory = 0
-  keeper.feed.make_room_for(0, 0)
+  keeper.feed.reserve(0, 0)
   keeper.feed.stop_waiting()
   keeper.make_ready_lines()
   keeper.hand_over()
@@ -94,14 +94,14 @@ fn Keeper.follow(edit self) -> Ending {
     if ending is some(reason) { return reason }
     until_due = if @feed.next_deadline() is some(due) { due - Clock.monotonic() } else { forever }
     timeout = min(until_due, shutdown.check_interval)
-    _ = hub.news_for(@id).wait_until(timeout, () => Hub.has_news(@id) or Hub.has_left(@id))
+    _ = hub.news_for(@id).wait_until(timeout, () => Hub.has_news(@id) or Hub.is_news_stopped(@id))
     if tasks.is_canceled() { fail Forgotten {} }
   }
 }
 
 fn find_ending(id: Int) -> Ending? {
   if Hub.is_cut_off(id) { return :fell_behind }
-  if Hub.has_left(id) { return :unsubscribed }
+  if Hub.is_news_stopped(id) { return :unsubscribed }
   if listener.is_draining() { :shutdown } else { none }
 }
 
@@ -129,7 +129,7 @@ fn Keeper.catch_up(edit self) -> Bool {
         == (old self).copies_of(reading) + copies_in(events, reading)
     }
 
-    @feed.make_room_for(inbox.block_count, inbox.early_count)
+    @feed.reserve(inbox.block_count, inbox.early_count)
     if inbox.is_empty() { break }
     if not @play(inbox.take_page(), limit) { return false }
   }

@@ -21,7 +21,7 @@ pub shared port Kept = Register {
   forget_sent_lines,
   drop_station,
   unsubscribe,
-  leave,
+  mark_away,
   has_output,
   take_output,
   set_writing,
@@ -50,7 +50,7 @@ pub type Denial = full | unknown | out_of_range(low: Int, high: Int)
 
 // However its connection ends, a subscriber is away once its task lets go of this.
 pub unique type Visit { pub readonly link: Link, pub readonly stations: Frozen<List<Text>> }
-  cleanup Kept.leave(link)
+  cleanup Kept.mark_away(link)
 
 // However its keeper ends, a subscription is forgotten once its task lets go of this.
 pub unique type Charge { pub readonly id: Int, pub readonly terms: Terms } cleanup Kept.forget(id)
@@ -190,7 +190,7 @@ pub fn Register.unsubscribe(edit self, link: Link) {
   if @is_connected(link) { Hub.stop_news(link.id) }
 }
 
-pub fn Register.leave(edit self, link: Link) {
+pub fn Register.mark_away(edit self, link: Link) {
   claim if not (old self).is_latest(link) { identical(self, old self) }
 
   if not @is_connected(link) { return }
@@ -286,7 +286,7 @@ fn announce_link(id: Int) {
   lines_moved.derive(id).wake_all()
 }
 
-// This is woken when the subscriber leaves or rejoins, or is forgotten.
+// This is woken when the subscriber goes away or rejoins, or is forgotten.
 pub fn link_news(id: Int) -> tasks.Notify { link_changed.derive(id) }
 
 // So is this, and also when lines are added or taken.

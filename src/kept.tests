@@ -18,7 +18,7 @@ test "nothing counts from a connection that another has replaced" {
   Kept.drop_station(first.link, "A")
   Kept.unsubscribe(first.link)
   _ = take first
-  expect Kept.is_connected(second.link) and not Hub.has_left(id) and not Hub.has_news(id)
+  expect Kept.is_connected(second.link) and not Hub.is_news_stopped(id) and not Hub.has_news(id)
   expect Kept.rejoin("key", 0) fails :out_of_range(1, 3)
   expect Kept.take_output(second.link) == :lines(gaps(3)[1..])
 }

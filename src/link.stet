@@ -68,7 +68,7 @@ fn read_requests(edit connection: listener.Connection, link: Link) -> Text? {
       if next_request(edit connection, link, forever) is some(request) { carry_out(request, link) }
     } catch problem {
       if not Kept.is_ending(link) and not listener.is_draining() {
-        Kept.leave(link)
+        Kept.mark_away(link)
         return match problem {
           BadLine(bad) => some("error {bad.problem}\n")
           listener.EndReason(reason) => talk.goodbye(reason)
@@ -142,14 +142,14 @@ fn write_feed(socket: net.ConnId, link: Link, stations: [Text]) -> Size? {
       }
       :last_line(ending, line_count) => {
         if write(edit writer, link, ending.line) { output.finish(socket) }
-        Kept.leave(link)
+        Kept.mark_away(link)
         return line_count
       }
       :nothing => break
     }
   }
 
-  Kept.leave(link)
+  Kept.mark_away(link)
   none
 }
 

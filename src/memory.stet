@@ -48,7 +48,7 @@ fn Memory.is_past(self, percent: Int, more: Size = 0) -> Bool {
 
 // What the subscribers may hold between them, however short memory is. The stations' records of
 // their past samples may take as much again.
-pub fn Memory.reserve(self) -> Size { @limit / 8 }
+pub fn Memory.guaranteed(self) -> Size { @limit / 8 }
 
 // What the stations that aren't paused may add between them, while memory is very short. That stops
 // well before it's critical.

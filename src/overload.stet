@@ -156,7 +156,7 @@ pub fn State.make_room(edit self, memory: Memory) {
 
   // Whatever the stations send, nobody who's there to read an ending feed loses it.
   claim every id, before in old @subscribers {
-    if (before.has_left or before.is_cut_off) and not @is_absent(before) {
+    if (before.is_news_stopped or before.is_cut_off) and not @is_absent(before) {
       @subscribers.get(id) is some(after) and after.is_evicted == before.is_evicted
     }
   }
@@ -246,7 +246,7 @@ fn Subscriber.is_in_the_way(self, limits: Limits) -> Bool {
 
 // From now on, each station remembers only as much behind its promise as fits in its share.
 fn State.shorten_records(edit self) {
-  runs_kept = runs_that_fit(@memory.reserve() / max(@stations.size, 1))
+  runs_kept = runs_that_fit(@memory.guaranteed() / max(@stations.size, 1))
   if runs_kept >= @runs_kept { return }
   @runs_kept = runs_kept
   for _, edit station in @stations { station.forget_old_runs(runs_kept) }
@@ -282,7 +282,7 @@ fn State.unconfirmed_limit(self) -> Size {
 // An ending feed takes nothing more in, and its reader is owed all of it. It may be sent in time to
 // make room. Once memory is very short, though, the others have to give way in its place.
 spec fn State.is_exempt(self, subscriber: Subscriber) -> Bool {
-  (subscriber.has_left or subscriber.is_cut_off)
+  (subscriber.is_news_stopped or subscriber.is_cut_off)
     and not @is_absent(subscriber)
     and @memory.is_very_short()
 }
@@ -323,7 +323,7 @@ fn State.largest_holding(self) -> Int {
 }
 
 // What each subscriber may hold, however short memory is.
-fn State.fair_share(self) -> Size { @memory.reserve() / max(@subscribers.size, 1) }
+fn State.fair_share(self) -> Size { @memory.guaranteed() / max(@subscribers.size, 1) }
 
 // Memory that a large backlog is about to give up is no reason to refuse a station.
 fn State.is_out_of_memory(self) -> Bool {

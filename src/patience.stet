@@ -124,11 +124,11 @@ fn Patience.start_together(edit self, through: Time, arrived: MonotonicTime) {
   @deadlines.push_back(Deadline { due: arrived + @limit, through })
 }
 
-pub fn Patience.make_room_for(edit self, count: Size, early_count: Size) {
+pub fn Patience.reserve(edit self, count: Size, early_count: Size) {
   @peak.set_expected(count)
   if @peak.should_shrink(@deadlines.size) { @deadlines.shrink_to_fit() }
   @deadlines.reserve(count)
-  @early.make_room_for(early_count)
+  @early.reserve(early_count)
 }
 
 // Ends the waits that are due, and forgets those for samples that the feed has moved past.

@@ -5,12 +5,12 @@ import ./samples { Time }
 
 pub data Promise { time: Time, source: Source }
 
-// A station that's dropped is leaving until its `dropped` line has been sent.
+// A station that was dropped is `dropping` until its `dropped` line has been sent, and then `gone`.
 pub table Standing | is_in_gap: Bool | is_dropped: Bool {
   awaited          | false           | false
   in_gap           | true            | false
-  leaving          | false           | true
-  leaving_in_gap   | true            | true
+  dropping         | false           | true
+  dropping_in_gap  | true            | true
   gone             | false           | true
 }
 
@@ -20,19 +20,19 @@ pub type Promises {
   pub readonly standings: List<Standing> = [],
   awaited: SortedMap<(Time, Source), ()> = SortedMap.new(),
   in_gap: SortedMap<(Time, Source), ()> = SortedMap.new(),
-  leaving: SortedMap<(Time, Source), ()> = SortedMap.new(),
+  dropping: SortedMap<(Time, Source), ()> = SortedMap.new(),
 }
   claim @standings.size == @times.size
-  claim @awaited.is_valid() and @in_gap.is_valid() and @leaving.is_valid()
+  claim @awaited.is_valid() and @in_gap.is_valid() and @dropping.is_valid()
   claim every source, time in @times {
     @awaited.has((time, source)) == (@standings.get(source) == :awaited)
       and @in_gap.has((time, source)) == (@standings.get(source) == :in_gap)
-      and @leaving.has((time, source)) == (@standings.get(source) == :leaving)
+      and @dropping.has((time, source)) == (@standings.get(source) == :dropping)
   }
 
   claim every entry in @awaited.entries() { @times.get(entry.key.1) == entry.key.0 }
   claim every entry in @in_gap.entries() { @times.get(entry.key.1) == entry.key.0 }
-  claim every entry in @leaving.entries() { @times.get(entry.key.1) == entry.key.0 }
+  claim every entry in @dropping.entries() { @times.get(entry.key.1) == entry.key.0 }
 
 // No station has promised anything yet.
 pub fn Promises.new(station_count: Size) -> Promises {
@@ -83,15 +83,15 @@ fn Promises.place(edit self, source: Source, time: Time, standing: Standing) {
   match @standings[source] {
     :awaited => _ = @awaited.remove(before)
     :in_gap => _ = @in_gap.remove(before)
-    :leaving => _ = @leaving.remove(before)
-    :leaving_in_gap | :gone => {}
+    :dropping => _ = @dropping.remove(before)
+    :dropping_in_gap | :gone => {}
   }
 
   match standing {
     :awaited => _ = @awaited.put((time, source), ())
     :in_gap => _ = @in_gap.put((time, source), ())
-    :leaving => _ = @leaving.put((time, source), ())
-    :leaving_in_gap | :gone => {}
+    :dropping => _ = @dropping.put((time, source), ())
+    :dropping_in_gap | :gone => {}
   }
 
   @times[source] = time
@@ -115,10 +115,10 @@ pub fn Promises.slowest_awaited(self) -> Promise? {
   Promise { time, source }
 }
 
-pub fn Promises.slowest_leaving(self) -> Promise? {
-  claim @is_slowest(result, :leaving)
+pub fn Promises.slowest_dropping(self) -> Promise? {
+  claim @is_slowest(result, :dropping)
 
-  (time, source) = try @leaving.first()?.key
+  (time, source) = try @dropping.first()?.key
   Promise { time, source }
 }
 

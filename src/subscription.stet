@@ -44,9 +44,9 @@ pub fn serve(edit connection: listener.Connection, stations: [Text], patience: D
   output.wait_for_close(socket)
 }
 
-// One that has left is never evicted, and whatever it sends from then on is thrown away.
+// Once its news has stopped, a subscriber is never evicted, and whatever it sends is thrown away.
 fn watch_for_eviction(socket: net.ConnId, id: Int) {
-  _ = hub.end_of(id).wait_until(forever, () => Hub.is_evicted(id) or Hub.has_left(id))
+  _ = hub.end_of(id).wait_until(forever, () => Hub.is_evicted(id) or Hub.is_news_stopped(id))
   if not Hub.is_evicted(id) {
     output.ignoring_input(socket, () => { _ = tasks.sleep(forever) })
   }
@@ -106,8 +106,9 @@ fn read_requests(edit connection: listener.Connection, id: Int) -> Ending? {
 fn carry_out_drops(edit connection: listener.Connection, id: Int) -> Ending? {
   claim before Hub.drop_station(_, _) { last listener.is_draining returned false }
 
-  while not Hub.has_left(id) {
-    woken_by = connection.wait_for_more_input_or(hub.end_of(id), forever, () => Hub.has_left(id))
+  while not Hub.is_news_stopped(id) {
+    woken_by =
+      connection.wait_for_more_input_or(hub.end_of(id), forever, () => Hub.is_news_stopped(id))
     if woken_by is not :input { continue }
     while read_whole_line(edit connection) is some(line) {
       :drop(station) = commands.parse_plain_request(line) else return :unsubscribed
@@ -133,7 +134,7 @@ fn send_feed(socket: net.ConnId, id: Int, stations: [Text], patience: Duration) 
     while send_chunk(edit writer, edit feed, id, stations) {}
     until_due = if feed.next_deadline() is some(due) { due - Clock.monotonic() } else { forever }
     timeout = min(until_due, shutdown.check_interval)
-    _ = hub.news_for(id).wait_until(timeout, () => Hub.has_news(id) or Hub.has_left(id))
+    _ = hub.news_for(id).wait_until(timeout, () => Hub.has_news(id) or Hub.is_news_stopped(id))
     if tasks.is_canceled() { fail listener.EndReason.aborted }
   }
 
@@ -181,7 +182,7 @@ fn catch_up(edit feed: Feed, id: Int) {
         == (old feed).copies_of(reading) + copies_in(events, reading)
     }
 
-    feed.make_room_for(inbox.block_count, inbox.early_count)
+    feed.reserve(inbox.block_count, inbox.early_count)
     if inbox.is_empty() { break }
     play(edit feed, inbox.take_page())
   }

@@ -8,7 +8,7 @@ import ./hub { Hub }
 const most_behind = 640_000  // This is four of the largest blocks.
 const turn_came = tasks.Notify.new()
 
-pub shared port Turns = Queue { add_block, join, is_next, leave }
+pub shared port Turns = Queue { add_block, join, is_next, remove }
 
 // How many bytes of blocks a link has sent. The one that has sent least goes first, so those that
 // are behind catch up, and a quiet one hardly waits.
@@ -16,8 +16,8 @@ pub type Progress { bytes: Size = 0 }
 
 pub fn Progress.new() -> Progress { Progress {} }
 
-// However its connection ends, a link leaves the queue once its task lets go of this.
-pub unique type Place { pub readonly ticket: Int } cleanup Turns.leave(ticket)
+// However its connection ends, a link loses its place once its task lets go of this.
+pub unique type Place { pub readonly ticket: Int } cleanup Turns.remove(ticket)
 
 data Waiter { ticket: Int, progress: Progress, station: Text, memory: Size }
 
@@ -51,10 +51,10 @@ fn Queue.next(self) -> Int? {
   @waiters.first_where(waiter => not Hub.should_pause(waiter.station, waiter.memory))?.ticket
 }
 
-pub fn Queue.leave(edit self, ticket: Int) {
+pub fn Queue.remove(edit self, ticket: Int) {
   @waiters.retain(waiter => waiter.ticket != ticket)
   if @next() is some(next) { turn_of(next).wake_all() }
 }
 
-// This is woken when the link ahead has left. Nothing wakes it when a pause ends.
+// This is woken when the link ahead has had its turn. Nothing wakes it when a pause ends.
 pub fn turn_of(ticket: Int) -> tasks.Notify { turn_came.derive(ticket) }

@@ -23,7 +23,7 @@ fn with_a_thousand_that_are_away() {
   var readers = [Client.connect(), Client.connect()]
   readers[0].ask("subscribe 3600000 A", "ok")
   _ = readers[1].keep("0 3600000 A")
-  keys = List.filled_by(999, _ => broker.keep_and_leave("3600000 3600000 A"))
+  keys = List.filled_by(999, _ => broker.keep_and_go_away("3600000 3600000 A"))
   var client = Client.connect()
   client.ask("keep 0 0 A", "refused full")
   if Set.of(keys).size < keys.size { panic("a key was used twice") }

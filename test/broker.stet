@@ -58,7 +58,7 @@ pub fn Client.keep(edit self, words: Str) -> Text {
   reply.strip_prefix("ok ") else panic("expected a key, but got `{reply}`")
 }
 
-pub fn keep_and_leave(words: Str) -> Text {
+pub fn keep_and_go_away(words: Str) -> Text {
   var client = Client.connect()
   client.keep(words)
 }

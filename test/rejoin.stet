@@ -24,7 +24,7 @@ fn confirm_samples(edit reader: Client, first: Int, end: Int) {
 
 fn with_one_that_piles_up_and_one_that_confirms() {
   server = broker.start(backlog_mb: 1)
-  key = broker.keep_and_leave("600000 600000 A")
+  key = broker.keep_and_go_away("600000 600000 A")
   var reader = Client.connect()
   _ = reader.keep("600000 600000 A SLOW")
   _ = tasks.all(
@@ -113,7 +113,7 @@ fn publish_five_minutes() {
 fn with_a_stop() {
   server = broker.start()
   var reader = Client.connect()
-  keys = [reader.keep("600000 600000 A SLOW"), broker.keep_and_leave("600000 600000 A SLOW")]
+  keys = [reader.keep("600000 600000 A SLOW"), broker.keep_and_go_away("600000 600000 A SLOW")]
   long_stop.fill_backlogs()
   (read_at, stopped_at) = tasks.all(
     () => {

@@ -35,7 +35,7 @@ fn keep(take charge: Charge) {
 
 fn wait_until_expired(id: Int) {
   while Kept.time_left(id) > 0s and not tasks.is_canceled() {
-    _ = kept.link_news(id).wait(Kept.time_left(id))
+    _ = kept.visit_news(id).wait(Kept.time_left(id))
   }
 }
 

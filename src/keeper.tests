@@ -1,11 +1,11 @@
 import ./feed { Item }
-import ./kept { Link, Register, Visit }
+import ./kept { Visit, Register, Presence }
 import ./samples { Block, Time }
 
 with Hub = hub.new(1 << 20)
 with Kept = Register()
 
-fn open(patience: Duration) -> Visit {
+fn open(patience: Duration) -> Presence {
   Kept.open("key", Terms { keep: 1h, patience, stations: Frozen.of(["a", "b"]) })
 }
 
@@ -22,10 +22,10 @@ fn promise(station: Str, time: Time) {
 }
 
 // Takes lines until none has come for a millisecond.
-fn take_items(link: Link) -> List<Item> {
+fn take_items(visit: Visit) -> List<Item> {
   var items = List<Item>()
-  while kept.line_news(link.id).wait_until(1ms, () => Kept.has_output(link)) {
-    :lines(lines) = Kept.take_output(link) else break
+  while kept.line_news(visit.id).wait_until(1ms, () => Kept.has_output(visit)) {
+    :lines(lines) = Kept.take_output(visit) else break
     items.append(lines.map(line => line.item()))
   }
 
@@ -50,13 +50,13 @@ test "a feed that nobody is taking comes out the same as one that's read all alo
     base = 3 * page_size
     publish("a", 0, base)
     for station in Station.all { promise(station.name, base) }
-    var read = take_items(reading.link)
+    var read = take_items(reading.visit)
     for step in steps {
       match step {
         :block(station, start, count) => publish(station.name, base + start, count)
         :promise(station, time) => promise(station.name, base + 2 * time)
         :drop(station) => {
-          for link in [reading.link, away.link] { Hub.drop_station(link.id, station.name) }
+          for visit in [reading.visit, away.visit] { Hub.drop_station(visit.id, station.name) }
           _ = tasks.sleep(10ms)
         }
         :wait(tens) => _ = tasks.sleep(10ms * tens)
@@ -64,8 +64,8 @@ test "a feed that nobody is taking comes out the same as one that's read all alo
     }
 
     _ = tasks.sleep(1s)
-    read.append(take_items(reading.link))
-    expect not Kept.wants_lines(away.link.id) and read.size >= base
-    expect take_items(away.link) == read
+    read.append(take_items(reading.visit))
+    expect not Kept.wants_lines(away.visit.id) and read.size >= base
+    expect take_items(away.visit) == read
   }, keep_all)
 }

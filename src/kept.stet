@@ -1,5 +1,5 @@
 // The subscriptions that outlive their connections. A keeper (src/keeper.stet) adds each one's
-// lines, and its latest connection (src/link.stet) takes them. Like the hub, it's edited in place.
+// lines, and its latest connection (src/visit.stet) takes them. Like the hub, it's edited in place.
 must only panic explicitly
 
 import tasks
@@ -9,7 +9,7 @@ import ./ledger { Ledger, Line, page_size }
 const max_subscriptions = 1_000
 const opened = tasks.Notify.new()
 const lines_moved = tasks.Notify.new()
-const link_changed = tasks.Notify.new()
+const visit_changed = tasks.Notify.new()
 
 pub shared port Kept = Register {
   open,
@@ -37,7 +37,7 @@ pub shared port Kept = Register {
 pub data Terms { keep: Duration, patience: Duration, stations: Frozen<List<Text>> }
 
 // One of a subscription's connections. `id` is the subscription's, and is the same in the hub.
-pub data Link { id: Int, number: Int }
+pub data Visit { id: Int, number: Int }
 
 pub table Ending | line: Str {
   unsubscribed   | "end unsubscribed\n"
@@ -49,8 +49,8 @@ pub type Output = lines(List<Line>) | last_line(ending: Ending, after: Size) | n
 pub type Denial = full | unknown | out_of_range(low: Int, high: Int)
 
 // However its connection ends, a subscriber is away once its task lets go of this.
-pub unique type Visit { pub readonly link: Link, pub readonly stations: Frozen<List<Text>> }
-  cleanup Kept.mark_away(link)
+pub unique type Presence { pub readonly visit: Visit, pub readonly stations: Frozen<List<Text>> }
+  cleanup Kept.mark_away(visit)
 
 // However its keeper ends, a subscription is forgotten once its task lets go of this.
 pub unique type Charge { pub readonly id: Int, pub readonly terms: Terms } cleanup Kept.forget(id)
@@ -61,7 +61,7 @@ type Entry {
   membership: Membership,
   ledger: Ledger = Ledger(),
   ending: Ending? = none,
-  latest_link: Int = 0,
+  latest_visit: Int = 0,
   away_since: MonotonicTime? = none,
 }
 
@@ -85,13 +85,13 @@ pub type Register { entries: Map<Int, Entry> = Map(), unstarted: List<Int> = [] 
   // A connection that has been replaced stays so.
   claim every method except [open, forget, entry] {
     every id, before in old @entries {
-      @entries.get(id) is some(after) and after.latest_link >= before.latest_link
+      @entries.get(id) is some(after) and after.latest_visit >= before.latest_visit
     }
   }
 
 pub fn Register.new() -> Register { Register {} }
 
-pub fn Register.open(edit self, key: Str, take terms: Terms) -> Visit fails Denial {
+pub fn Register.open(edit self, key: Str, take terms: Terms) -> Presence fails Denial {
   if @entries.size >= max_subscriptions or not Hub.has_room_to_keep() { fail Denial.full }
   membership = Hub.subscribe(terms.stations)
   id = membership.id
@@ -99,18 +99,18 @@ pub fn Register.open(edit self, key: Str, take terms: Terms) -> Visit fails Deni
   @report(id)
   @unstarted.push(id)
   opened.wake_all()
-  Visit { link: Link { id, number: 0 }, stations: terms.stations }
+  Presence { visit: Visit { id, number: 0 }, stations: terms.stations }
 }
 
-pub fn Register.rejoin(edit self, key: Str, count: Int) -> Visit fails Denial {
+pub fn Register.rejoin(edit self, key: Str, count: Int) -> Presence fails Denial {
   // The key's feed goes on after `count` lines, on a connection that replaces all the others.
   claim if succeeds {
-    (old @entries).get(result.link.id) is some(before)
+    (old @entries).get(result.visit.id) is some(before)
       and before.key == key
       and before.ledger.confirmed <= count <= before.ledger.sent
-      and result.link.number > before.latest_link
-      and @is_connected(result.link)
-      and @entry(result.link.id).ledger.position == count
+      and result.visit.number > before.latest_visit
+      and @is_connected(result.visit)
+      and @entry(result.visit.id).ledger.position == count
   }
 
   claim if fails { @has_same_entries(old self) }
@@ -122,13 +122,13 @@ pub fn Register.rejoin(edit self, key: Str, count: Int) -> Visit fails Denial {
     fail Denial.out_of_range(entry.ledger.confirmed, entry.ledger.sent)
   }
 
-  entry.latest_link += 1
+  entry.latest_visit += 1
   entry.away_since = none
   stations = entry.terms.stations
-  link = Link { id, number: entry.latest_link }
+  visit = Visit { id, number: entry.latest_visit }
   @report(id)
-  announce_link(id)
-  Visit { link, stations }
+  announce_visit(id)
+  Presence { visit, stations }
 }
 
 spec fn Register.has_same_entries(self, earlier: Register) -> Bool {
@@ -151,91 +151,91 @@ fn Register.find(self, key: Str) -> Int? {
 }
 
 // Nothing counts from any other connection.
-pub fn Register.is_latest(self, link: Link) -> Bool {
-  @entries.get(link.id) is some(entry) and entry.latest_link == link.number
+pub fn Register.is_latest(self, visit: Visit) -> Bool {
+  @entries.get(visit.id) is some(entry) and entry.latest_visit == visit.number
 }
 
-pub fn Register.is_connected(self, link: Link) -> Bool {
-  @is_latest(link) and @entry(link.id).away_since is none
+pub fn Register.is_connected(self, visit: Visit) -> Bool {
+  @is_latest(visit) and @entry(visit.id).away_since is none
 }
 
-pub fn Register.is_ending(self, link: Link) -> Bool {
-  @is_connected(link) and Hub.is_ending(link.id)
+pub fn Register.is_ending(self, visit: Visit) -> Bool {
+  @is_connected(visit) and Hub.is_ending(visit.id)
 }
 
 // Returns false if that many lines haven't been sent.
-pub fn Register.confirm(edit self, link: Link, count: Int) -> Bool {
-  claim if not (old self).is_latest(link) { identical(self, old self) }
+pub fn Register.confirm(edit self, visit: Visit, count: Int) -> Bool {
+  claim if not (old self).is_latest(visit) { identical(self, old self) }
 
-  if not @is_latest(link) { return true }
-  were_sent = @entry(link.id).ledger.confirm(count)
-  @report(link.id)
+  if not @is_latest(visit) { return true }
+  were_sent = @entry(visit.id).ledger.confirm(count)
+  @report(visit.id)
   were_sent
 }
 
 // This is for a shutdown, when nobody can rejoin.
-pub fn Register.forget_sent_lines(edit self, link: Link) {
-  if @is_latest(link) { _ = @confirm(link, @entry(link.id).ledger.sent) }
+pub fn Register.forget_sent_lines(edit self, visit: Visit) {
+  if @is_latest(visit) { _ = @confirm(visit, @entry(visit.id).ledger.sent) }
 }
 
-pub fn Register.drop_station(edit self, link: Link, name: Str) {
-  claim if not (old self).is_latest(link) { Hub.drop_station never called }
+pub fn Register.drop_station(edit self, visit: Visit, name: Str) {
+  claim if not (old self).is_latest(visit) { Hub.drop_station never called }
 
-  if @is_connected(link) { Hub.drop_station(link.id, name) }
+  if @is_connected(visit) { Hub.drop_station(visit.id, name) }
 }
 
-pub fn Register.unsubscribe(edit self, link: Link) {
-  claim if not (old self).is_latest(link) { Hub.stop_news never called }
+pub fn Register.unsubscribe(edit self, visit: Visit) {
+  claim if not (old self).is_latest(visit) { Hub.stop_news never called }
 
-  if @is_connected(link) { Hub.stop_news(link.id) }
+  if @is_connected(visit) { Hub.stop_news(visit.id) }
 }
 
-pub fn Register.mark_away(edit self, link: Link) {
-  claim if not (old self).is_latest(link) { identical(self, old self) }
+pub fn Register.mark_away(edit self, visit: Visit) {
+  claim if not (old self).is_latest(visit) { identical(self, old self) }
 
-  if not @is_connected(link) { return }
-  @entry(link.id).away_since = Clock.monotonic()
-  @report(link.id)
-  announce_link(link.id)
+  if not @is_connected(visit) { return }
+  @entry(visit.id).away_since = Clock.monotonic()
+  @report(visit.id)
+  announce_visit(visit.id)
 }
 
-pub fn Register.has_output(self, link: Link) -> Bool {
-  if not @is_connected(link) { return false }
-  entry = @entry(link.id)
+pub fn Register.has_output(self, visit: Visit) -> Bool {
+  if not @is_connected(visit) { return false }
+  entry = @entry(visit.id)
   entry.ledger.unsent() > 0 or entry.ending is not none
 }
 
-pub fn Register.take_output(edit self, link: Link) -> Output {
+pub fn Register.take_output(edit self, visit: Visit) -> Output {
   // A connection gets the lines that follow its last ones, and the last line only after them all.
   claim match result {
     :lines(lines) => {
-      ledger = @entry(link.id).ledger
-      lines == ledger.history[(old self).entry(link.id).ledger.position..ledger.position]
+      ledger = @entry(visit.id).ledger
+      lines == ledger.history[(old self).entry(visit.id).ledger.position..ledger.position]
     }
     :last_line(ending, count) => {
-      entry = (old self).entry(link.id)
+      entry = (old self).entry(visit.id)
       entry.ending == ending and entry.ledger.position == count and entry.ledger.made == count
     }
-    :nothing => not (old self).has_output(link)
+    :nothing => not (old self).has_output(visit)
   }
 
-  claim if not (old self).is_latest(link) { result is :nothing and identical(self, old self) }
+  claim if not (old self).is_latest(visit) { result is :nothing and identical(self, old self) }
 
-  if not @is_connected(link) { return :nothing }
-  edit entry = @entry(link.id)
+  if not @is_connected(visit) { return :nothing }
+  edit entry = @entry(visit.id)
   lines = entry.ledger.take_lines()
   if lines.is_empty() {
     ending = entry.ending else return :nothing
     return :last_line(ending, entry.ledger.made)
   }
 
-  @report(link.id)
-  lines_moved.derive(link.id).wake_all()
+  @report(visit.id)
+  lines_moved.derive(visit.id).wake_all()
   :lines(lines)
 }
 
-pub fn Register.set_writing(edit self, link: Link, is_writing: Bool) {
-  if @is_latest(link) { Hub.set_writing(link.id, is_writing) }
+pub fn Register.set_writing(edit self, visit: Visit, is_writing: Bool) {
+  if @is_latest(visit) { Hub.set_writing(visit.id, is_writing) }
 }
 
 pub fn Register.next_to_start(edit self) -> Charge? {
@@ -269,7 +269,7 @@ pub fn Register.time_left(self, id: Int) -> Duration { @entry(id).time_left(Cloc
 
 pub fn Register.forget(edit self, id: Int) {
   _ = @entries.swap_remove(id)
-  announce_link(id)
+  announce_visit(id)
 }
 
 fn Register.entry(self, id: Int) -> edit Entry {
@@ -281,13 +281,13 @@ fn Register.report(self, id: Int) {
   Hub.set_kept(id, entry.away_since is not none, entry.ledger.memory())
 }
 
-fn announce_link(id: Int) {
-  link_changed.derive(id).wake_all()
+fn announce_visit(id: Int) {
+  visit_changed.derive(id).wake_all()
   lines_moved.derive(id).wake_all()
 }
 
 // This is woken when the subscriber goes away or rejoins, or is forgotten.
-pub fn link_news(id: Int) -> tasks.Notify { link_changed.derive(id) }
+pub fn visit_news(id: Int) -> tasks.Notify { visit_changed.derive(id) }
 
 // So is this, and also when lines are added or taken.
 pub fn line_news(id: Int) -> tasks.Notify { lines_moved.derive(id) }

@@ -6,8 +6,8 @@ import server/listener
 import ./commands { max_line_size }
 import ./hub { Hub }
 import ./intake
-import ./kept { Denial, Kept, Terms, Visit }
-import ./link
+import ./kept { Denial, Kept, Terms, Presence }
+import ./visit
 import ./memory { Memory }
 import ./shutdown
 import ./station { Refusal }
@@ -30,7 +30,7 @@ pub const options: listener.Options = listener.Options {
 // What a connection turns out to be, once it has sent its last command.
 type Role =
   | subscriber(patience: Duration, stations: List<Text>)
-  | kept(visit: Visit, reply: Text)
+  | kept(presence: Presence, reply: Text)
   | stranger(problem: Text)
 
 pub fn handle_connection(edit connection: listener.Connection) {
@@ -41,7 +41,7 @@ pub fn handle_connection(edit connection: listener.Connection) {
 
   match take answer_commands(edit connection) {
     :subscriber(patience, stations) => subscription.serve(edit connection, stations, patience)
-    :kept(visit, reply) => link.serve(edit connection, visit, reply)
+    :kept(presence, reply) => visit.serve(edit connection, presence, reply)
     :stranger(problem) => connection.send("error {problem}\n")
   }
 }
@@ -114,7 +114,7 @@ pub fn make_room() {
   var memory = Memory.measure()
   if memory.is_plentiful() { return Hub.make_room(memory) }
 
-  // These visit every subscriber.
+  // These presence every subscriber.
   memory.growth = Hub.growth()
   Hub.make_room(Hub.without_released_lines(memory))
   Hub.forget_unconfirmed_releases()

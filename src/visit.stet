@@ -1,10 +1,10 @@
-// Serves one connection of a kept subscription. One task reads while another writes, so that what
-// the subscriber says counts at once, however far behind its reading is.
+// Serves a visit, which is one connection of a kept subscription. One task reads while another
+// writes, so that what the subscriber says counts at once, however far behind its reading is.
 import net
 import tasks
 import server/listener
 import ./commands { BadLine, Request, max_line_size }
-import ./kept { Kept, Link, Visit }
+import ./kept { Kept, Visit, Presence }
 import ./output { Writer }
 import ./shutdown { Readers }
 import ./subscription
@@ -14,40 +14,40 @@ const time_to_let_go = 1s
 const time_to_confirm = 1m
 const time_to_confirm_in_a_stop = 2s
 
-pub fn serve(edit connection: listener.Connection, take visit: Visit, reply: Str) {
+pub fn serve(edit connection: listener.Connection, take presence: Presence, reply: Str) {
   socket = connection.socket
   Readers.add(socket)
   connection.idle_timeout = forever
   line_count = tasks.cancel_when(
-    () => converse(edit connection, visit, reply),
-    () => wait_until_unwanted(visit.link),
+    () => converse(edit connection, presence, reply),
+    () => wait_until_unwanted(presence.visit),
   )
 
   if Net.unacked_bytes(socket) > 0 { return net.reset(socket) }
   count = line_count else return
-  take_last_confirmations(edit connection, visit.link, count)
+  take_last_confirmations(edit connection, presence.visit, count)
   output.wait_for_close(socket)
 }
 
 // Someone who's away may still read what was on its way, but nobody waits long for that.
-fn wait_until_unwanted(link: Link) {
-  while Kept.is_connected(link) or (Kept.is_latest(link) and not listener.is_draining()) {
-    if kept.link_news(link.id).wait(shutdown.check_interval) is :canceled { return }
+fn wait_until_unwanted(visit: Visit) {
+  while Kept.is_connected(visit) or (Kept.is_latest(visit) and not listener.is_draining()) {
+    if kept.visit_news(visit.id).wait(shutdown.check_interval) is :canceled { return }
   }
 
   _ = tasks.sleep(time_to_let_go)
 }
 
 // Returns how many lines the feed had, if all went well to the last one.
-fn converse(edit connection: listener.Connection, visit: Visit, reply: Str) -> Size? {
-  (socket, link) = (connection.socket, visit.link)
-  Kept.set_writing(link, true)
+fn converse(edit connection: listener.Connection, presence: Presence, reply: Str) -> Size? {
+  (socket, visit) = (connection.socket, presence.visit)
+  Kept.set_writing(visit, true)
   connection.send(reply)
   connection.flush()
-  Kept.set_writing(link, false)
+  Kept.set_writing(visit, false)
   (complaint, line_count) = tasks.all(
-    () => read_requests(edit connection, link),
-    () => write_feed(socket, link, visit.stations),
+    () => read_requests(edit connection, visit),
+    () => write_feed(socket, visit, presence.stations),
   )
 
   if line_count is not none {
@@ -55,20 +55,22 @@ fn converse(edit connection: listener.Connection, visit: Visit, reply: Str) -> S
   }
 
   var writer = Writer(socket)
-  if complaint is some(line) { _ = write(edit writer, link, line) }
+  if complaint is some(line) { _ = write(edit writer, visit, line) }
   output.finish(socket)
   none
 }
 
 // Reads until the subscriber is away, and returns the error that it's owed, if any. Once its feed
 // is ending, nothing that it sends makes it away, since there may be no rejoining for the rest.
-fn read_requests(edit connection: listener.Connection, link: Link) -> Text? {
-  while Kept.is_connected(link) {
+fn read_requests(edit connection: listener.Connection, visit: Visit) -> Text? {
+  while Kept.is_connected(visit) {
     {
-      if next_request(edit connection, link, forever) is some(request) { carry_out(request, link) }
+      if next_request(edit connection, visit, forever) is some(request) {
+        carry_out(request, visit)
+      }
     } catch problem {
-      if not Kept.is_ending(link) and not listener.is_draining() {
-        Kept.mark_away(link)
+      if not Kept.is_ending(visit) and not listener.is_draining() {
+        Kept.mark_away(visit)
         return match problem {
           BadLine(bad) => some("error {bad.problem}\n")
           listener.EndReason(reason) => talk.goodbye(reason)
@@ -80,7 +82,7 @@ fn read_requests(edit connection: listener.Connection, link: Link) -> Text? {
   }
 
   output.ignoring_input(connection.socket, () => {
-    _ = kept.link_news(link.id).wait_until(forever, () => not Kept.is_connected(link))
+    _ = kept.visit_news(visit.id).wait_until(forever, () => not Kept.is_connected(visit))
   })
 
   none
@@ -88,71 +90,71 @@ fn read_requests(edit connection: listener.Connection, link: Link) -> Text? {
 
 // The subscriber's system has the last line, but megabytes before that may still be unread. If the
 // connection were closed now, the next `got` would reset it.
-fn take_last_confirmations(edit connection: listener.Connection, link: Link, line_count: Size) {
+fn take_last_confirmations(edit connection: listener.Connection, visit: Visit, line_count: Size) {
   var confirmed = 0, since = Clock.monotonic()
   while confirmed < line_count and not tasks.is_canceled() {
     limit = if listener.is_draining() { time_to_confirm_in_a_stop } else { time_to_confirm }
     if Clock.monotonic() - since >= limit { return }
-    request = next_request(edit connection, link, shutdown.check_interval) catch problem {
+    request = next_request(edit connection, visit, shutdown.check_interval) catch problem {
       if problem is BadLine(_) { continue } else { return }
     }
 
     some(:got(count)) = request else continue
-    if not Kept.confirm(link, count) { continue }
+    if not Kept.confirm(visit, count) { continue }
     if count > confirmed { (confirmed, since) = (count, Clock.monotonic()) }
   }
 }
 
-fn next_request(edit connection: listener.Connection, link: Link, timeout: Duration) -> Request? {
-  was_connected = Kept.is_connected(link)
-  woken_by = connection.wait_for_more_input_or(kept.link_news(link.id), timeout, () => {
-    Kept.is_connected(link) != was_connected
+fn next_request(edit connection: listener.Connection, visit: Visit, timeout: Duration) -> Request? {
+  was_connected = Kept.is_connected(visit)
+  woken_by = connection.wait_for_more_input_or(kept.visit_news(visit.id), timeout, () => {
+    Kept.is_connected(visit) != was_connected
   })
 
   if woken_by is not :input { return none }
   commands.parse_request(try subscription.read_whole_line(edit connection))
 }
 
-fn carry_out(request: Request, link: Link) {
+fn carry_out(request: Request, visit: Visit) {
   claim before Kept.drop_station(_, _) { last listener.is_draining returned false }
   claim before Kept.unsubscribe(_) { last listener.is_draining returned false }
 
   match request {
-    :got(count) => if not Kept.confirm(link, count) {
+    :got(count) => if not Kept.confirm(visit, count) {
       fail BadLine { problem: "those lines haven't been sent" }
     }
-    :drop(station) => if not listener.is_draining() { Kept.drop_station(link, station) }
-    :unsubscribe => if not listener.is_draining() { Kept.unsubscribe(link) }
+    :drop(station) => if not listener.is_draining() { Kept.drop_station(visit, station) }
+    :unsubscribe => if not listener.is_draining() { Kept.unsubscribe(visit) }
   }
 }
 
 // Writes until the subscriber is away, and returns how many lines the feed had if it got to the
 // end.
-fn write_feed(socket: net.ConnId, link: Link, stations: [Text]) -> Size? {
-  news = kept.line_news(link.id)
+fn write_feed(socket: net.ConnId, visit: Visit, stations: [Text]) -> Size? {
+  news = kept.line_news(visit.id)
   var text = "", writer = Writer(socket)
-  while news.wait_until(forever, () => Kept.has_output(link) or not Kept.is_connected(link)) {
-    match Kept.take_output(link) {
+  while news.wait_until(forever, () => Kept.has_output(visit) or not Kept.is_connected(visit)) {
+    match Kept.take_output(visit) {
       :lines(lines) => {
         text.clear()
         for line in lines { subscription.add_line(edit text, line.item(), stations) }
-        if not write(edit writer, link, text) { break }
-        if listener.is_draining() { Kept.forget_sent_lines(link) }
+        if not write(edit writer, visit, text) { break }
+        if listener.is_draining() { Kept.forget_sent_lines(visit) }
         _ = tasks.sleep(0s)  // A rejoin can ask for millions of lines.
       }
       :last_line(ending, line_count) => {
-        if write(edit writer, link, ending.line) { output.finish(socket) }
-        Kept.mark_away(link)
+        if write(edit writer, visit, ending.line) { output.finish(socket) }
+        Kept.mark_away(visit)
         return line_count
       }
       :nothing => break
     }
   }
 
-  Kept.mark_away(link)
+  Kept.mark_away(visit)
   none
 }
 
-fn write(edit writer: Writer, link: Link, text: Str) -> Bool {
-  writer.write(text, is_waiting => Kept.set_writing(link, is_waiting))
+fn write(edit writer: Writer, visit: Visit, text: Str) -> Bool {
+  writer.write(text, is_waiting => Kept.set_writing(visit, is_waiting))
 }

@@ -6,7 +6,7 @@ import ./commands { max_block_size, max_line_size }
 import ./hub { Hub }
 import ./memory { Memory }
 import ./samples
-import ./talk { pause_interval }
+import ./room
 import ./turns { Progress, Turns }
 
 const short_line_size = 1 << 10
@@ -36,14 +36,14 @@ pub fn read_line(edit connection: listener.Connection, edit progress: Progress) 
 
 fn wait_for_turn(edit progress: Progress, station: Str, memory: Size) {
   progress = Turns.add_block(progress, memory)
-  if Memory.measure().is_plentiful() { return talk.pause_while_overloaded(station, memory) }
+  if Memory.measure().is_plentiful() { return room.pause_while_overloaded(station, memory) }
   place = Turns.join(progress, station, memory)
   _ = tasks.sleep(0s)  // Other links may have blocks too.
-  talk.make_room()
-  while Hub.should_pause(station, memory) or not Turns.is_next(place.ticket) {
-    if turns.turn_of(place.ticket).wait(pause_interval) is :canceled { return }
-    talk.make_room()
-  }
+  room.make_room()
+  room.wait_while(
+    () => Hub.should_pause(station, memory) or not Turns.is_next(place.ticket),
+    woken_by: turns.turn_of(place.ticket),
+  )
 }
 
 // Until it has all been read, the line counts as the largest block.
@@ -51,17 +51,14 @@ fn read_in_pieces(edit connection: listener.Connection, station: Str) -> List<u8
   var pieces = List<List<u8>>(), size = 0
   loop {
     piece = next_piece(edit connection, max_line_size - size)
-    talk.make_room()
-    talk.pause_while_overloaded(station, samples.memory_for(max_block_size))
+    room.make_room()
+    room.pause_while_overloaded(station, samples.memory_for(max_block_size))
     if piece.is_last {
       pieces.push(connection.read_line(max_line_size - size))
       return pieces.join([])
     }
 
-    while Hub.room_for_lines() is :coming and tasks.sleep(pause_interval) is :woke {
-      talk.make_room()
-    }
-
+    room.wait_while(() => Hub.room_for_lines() is :coming)
     if Hub.room_for_lines() is not :enough { return none }
 
     // The last byte stays, since it may be part of the line's ending.

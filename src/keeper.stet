@@ -11,7 +11,7 @@ import ./ledger { Line, page_size }
 import ./pile { Pile }
 import ./shutdown
 import ./subscription { copies_in }
-import ./talk
+import ./room
 
 // News this close together is taken in at once, as it would be for a subscriber that's reading.
 const one_moment = 1ms
@@ -187,7 +187,7 @@ fn Keeper.make_ready_lines(edit self) {
       @hand_over()
 
       // Unconfirmed lines can fill memory while no station is sending.
-      talk.make_room() catch _ {}  // That only fails during a shutdown, which needs no room.
+      room.make_room() catch _ {}  // That only fails during a shutdown, which needs no room.
     }
   }
 }

@@ -1,14 +1,13 @@
 // Handles one connection: it reads each line, parses it, and sends the reply.
 import codec
 import net
-import tasks
 import server/listener
 import ./commands { max_line_size }
 import ./hub { Hub }
 import ./intake
 import ./kept { Denial, Kept, Terms, Presence }
 import ./visit
-import ./memory { Memory }
+import ./room { make_room, pause_while_overloaded }
 import ./shutdown
 import ./station { Refusal }
 import ./subscription
@@ -16,8 +15,6 @@ import ./turns { Progress }
 
 // A link can stall for minutes, so a station gets longer than a client that has said nothing.
 const station_idle_timeout = 1h
-
-pub const pause_interval = 5ms  // How often a link that's paused asks again.
 
 pub const options: listener.Options = listener.Options {
   read_timeout: 10m,
@@ -102,26 +99,6 @@ fn answer_commands(edit connection: listener.Connection) -> Role {
     connection.send("{reply}\n")
     connection.idle_timeout = station_idle_timeout
   }
-}
-
-// A shutdown takes nothing more in, so it needs no room, and a pause ends with it.
-pub fn make_room() {
-  // During a shutdown, no subscriber is evicted to make room.
-  claim before Hub.make_room(_) { last listener.is_draining returned false }
-  claim before Hub.forget_unconfirmed_releases() { last listener.is_draining returned false }
-
-  if listener.is_draining() { fail listener.EndReason.draining }
-  var memory = Memory.measure()
-  if memory.is_plentiful() { return Hub.make_room(memory) }
-
-  // These presence every subscriber.
-  memory.growth = Hub.growth()
-  Hub.make_room(Hub.without_released_lines(memory))
-  Hub.forget_unconfirmed_releases()
-}
-
-pub fn pause_while_overloaded(station: Str, memory: Size) {
-  while Hub.should_pause(station, memory) and tasks.sleep(pause_interval) is :woke { make_room() }
 }
 
 fn describe(refusal: Refusal) -> Text {

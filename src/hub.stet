@@ -10,8 +10,9 @@ import ./clocks { Clocks }
 import ./inbox { Inbox }
 import ./memory { Growth, Memory }
 import ./released { Released }
+import ./replies { Refusal }
 import ./samples { Block, Sample, Time }
-import ./station { Refusal, Station, most_runs_kept, runs_that_fit }
+import ./station { Station, most_runs_kept, runs_that_fit }
 
 pub const promise_memory = 64  // Roughly how many bytes a promise takes in an inbox.
 const max_stations = 100_000

@@ -5,8 +5,8 @@ import server/listener
 import ./commands { max_block_size, max_line_size }
 import ./hub { Hub }
 import ./memory { Memory }
-import ./samples
 import ./room
+import ./samples
 import ./turns { Progress, Turns }
 
 const short_line_size = 1 << 10

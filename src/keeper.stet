@@ -9,9 +9,9 @@ import ./hub { Event, Hub }
 import ./kept { Charge, Ending, Kept, Terms }
 import ./ledger { Line, page_size }
 import ./pile { Pile }
+import ./room
 import ./shutdown
 import ./subscription { copies_in }
-import ./room
 
 // News this close together is taken in at once, as it would be for a subscriber that's reading.
 const one_moment = 1ms

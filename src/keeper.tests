@@ -1,5 +1,5 @@
 import ./feed { Item }
-import ./kept { Visit, Register, Presence }
+import ./kept { Presence, Register, Visit }
 import ./samples { Block, Time }
 
 with Hub = hub.new(1 << 20)

@@ -5,6 +5,7 @@ must only panic explicitly
 import tasks
 import ./hub { Hub, Membership }
 import ./ledger { Ledger, Line, page_size }
+import ./replies { Refusal }
 
 const max_subscriptions = 1_000
 const opened = tasks.Notify.new()
@@ -46,7 +47,6 @@ pub table Ending | line: Str {
 }
 
 pub type Output = lines(List<Line>) | last_line(ending: Ending, after: Size) | nothing
-pub type Denial = full | unknown | out_of_range(low: Int, high: Int)
 
 // However its connection ends, a subscriber is away once its task lets go of this.
 pub unique type Presence { pub readonly visit: Visit, pub readonly stations: Frozen<List<Text>> }
@@ -91,8 +91,8 @@ pub type Register { entries: Map<Int, Entry> = Map(), unstarted: List<Int> = [] 
 
 pub fn Register.new() -> Register { Register {} }
 
-pub fn Register.open(edit self, key: Str, take terms: Terms) -> Presence fails Denial {
-  if @entries.size >= max_subscriptions or not Hub.has_room_to_keep() { fail Denial.full }
+pub fn Register.open(edit self, key: Str, take terms: Terms) -> Presence fails Refusal {
+  if @entries.size >= max_subscriptions or not Hub.has_room_to_keep() { fail Refusal.full }
   membership = Hub.subscribe(terms.stations)
   id = membership.id
   @entries[id] = Entry { key, terms, membership }
@@ -102,7 +102,7 @@ pub fn Register.open(edit self, key: Str, take terms: Terms) -> Presence fails D
   Presence { visit: Visit { id, number: 0 }, stations: terms.stations }
 }
 
-pub fn Register.rejoin(edit self, key: Str, count: Int) -> Presence fails Denial {
+pub fn Register.rejoin(edit self, key: Str, count: Int) -> Presence fails Refusal {
   // The key's feed goes on after `count` lines, on a connection that replaces all the others.
   claim if succeeds {
     (old @entries).get(result.visit.id) is some(before)
@@ -115,11 +115,11 @@ pub fn Register.rejoin(edit self, key: Str, count: Int) -> Presence fails Denial
 
   claim if fails { @has_same_entries(old self) }
 
-  id = @find(key) else fail Denial.unknown
+  id = @find(key) else fail Refusal.unknown
   edit entry = @entry(id)
-  if entry.time_left(Clock.monotonic()) <= 0s or Hub.is_evicted(id) { fail Denial.unknown }
+  if entry.time_left(Clock.monotonic()) <= 0s or Hub.is_evicted(id) { fail Refusal.unknown }
   if not entry.ledger.rejoin(count) {
-    fail Denial.out_of_range(entry.ledger.confirmed, entry.ledger.sent)
+    fail Refusal.out_of_range(entry.ledger.confirmed, entry.ledger.sent)
   }
 
   entry.latest_visit += 1

@@ -6,8 +6,8 @@ import tasks
 import server/listener
 import ./memory { Memory }
 import ./shutdown
-import ./talk
 
+pub const write_timeout = 1m  // A client that reads nothing for this long is reset.
 const longest_stall = 250ms
 const time_to_close = 1m
 
@@ -44,14 +44,14 @@ pub fn Writer.write(edit self, text: [u8], set_waiting: fn(Bool)) -> Bool {
 }
 
 fn write_to(socket: net.ConnId, bytes: [u8]) -> (Net.write, Int) {
-  net.write_counted(socket, bytes, talk.options.write_timeout)
+  net.write_counted(socket, bytes, write_timeout)
 }
 
 // Closes the sending side, and waits for as long as the subscriber keeps receiving what's left.
 pub fn finish(socket: net.ConnId) {
   Net.shutdown(socket)
   var left = Net.unacked_bytes(socket), since = Clock.monotonic()
-  while left > 0 and Clock.monotonic() - since < talk.options.write_timeout {
+  while left > 0 and Clock.monotonic() - since < write_timeout {
     if Net.peek(socket) is :broken or tasks.sleep(20ms) is not :woke { return }
     if replace(edit left, Net.unacked_bytes(socket)) > left { since = Clock.monotonic() }
   }

@@ -1,6 +1,7 @@
 // What the broker remembers about one station, whichever connections it publishes on.
 must only panic explicitly
 
+import ./replies { Refusal }
 import ./samples { Block, Sample, Time, is_ascending }
 import ./seen { Seen }
 
@@ -17,8 +18,6 @@ const max_runs = 4 * most_runs_kept
 // How many runs a station can keep in this much memory. A run takes 24 bytes, twice as many gather
 // before any are forgotten, and their list may be half empty.
 pub fn runs_that_fit(memory: Size) -> Size { max(memory / (4 * 24), fewest_runs_kept) }
-
-pub type Refusal = in_the_future | forgotten(horizon: Time) | too_fragmented | full
 
 pub type Station {
   pub readonly promised: Time = 0,  // The station has said that nothing older than this is coming.

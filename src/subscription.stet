@@ -9,8 +9,8 @@ import ./commands { BadLine, max_line_size }
 import ./feed { Feed, Item }
 import ./hub { Event, Hub }
 import ./output { Writer }
+import ./replies
 import ./shutdown { Readers }
-import ./talk
 
 const chunk_size = 64 << 10
 
@@ -158,9 +158,9 @@ fn send_last_line(edit writer: Writer, id: Int, ending: Ending) {
   line = match ending {
     :unsubscribed => "end unsubscribed\n"
     :shutdown => "end shutdown\n"
-    :sent_bad_line(problem) => "error {problem}\n"
+    :sent_bad_line(problem) => replies.error(problem)
     :fell_behind => "error fell too far behind\n"
-    :failed(reason) => talk.goodbye(reason) else fail reason
+    :failed(reason) => replies.goodbye(reason) else fail reason
   }
 
   write(edit writer, id, line)

@@ -1,28 +1,19 @@
-// Handles one connection: it reads each line, parses it, and sends the reply.
+// Answers one connection's commands, until it closes or becomes a subscriber's.
 import codec
 import net
 import server/listener
-import ./commands { max_line_size }
+import ./commands
 import ./hub { Hub }
 import ./intake
-import ./kept { Denial, Kept, Terms, Presence }
-import ./visit
+import ./kept { Kept, Presence, Terms }
+import ./replies { Refusal }
 import ./room { make_room, pause_while_overloaded }
-import ./shutdown
-import ./station { Refusal }
 import ./subscription
 import ./turns { Progress }
+import ./visit
 
 // A link can stall for minutes, so a station gets longer than a client that has said nothing.
 const station_idle_timeout = 1h
-
-pub const options: listener.Options = listener.Options {
-  read_timeout: 10m,
-  shutdown_timeout: shutdown.time_limit + 2s,  // src/shutdown.stet ends it before then.
-  queues_new_callers: false,  // It would hold some links back while others got ahead.
-  files_per_connection: 0,
-  memory_per_connection: max_line_size,
-}
 
 // What a connection turns out to be, once it has sent its last command.
 type Role =
@@ -39,7 +30,7 @@ pub fn handle_connection(edit connection: listener.Connection) {
   match take answer_commands(edit connection) {
     :subscriber(patience, stations) => subscription.serve(edit connection, stations, patience)
     :kept(presence, reply) => visit.serve(edit connection, presence, reply)
-    :stranger(problem) => connection.send("error {problem}\n")
+    :stranger(problem) => connection.send(replies.error(problem))
   }
 }
 
@@ -77,58 +68,31 @@ fn answer_commands(edit connection: listener.Connection) -> Role {
       // Subscribers may have been sent their last line, so a block accepted now would be lost.
       if listener.is_draining() { fail listener.EndReason.draining }
 
-      match command {
-        :block(station, block) => ("ok {Hub.publish(station, block)}") catch e { describe(e) }
-        :promise(station, time) => ("ok {Hub.promise(station, time)}") catch e { describe(e) }
-        :subscribe(patience, stations) => return :subscriber(patience, stations)
-        :keep(keep, patience, stations) => {
-          key = codec.hex(Random.bytes(16))
-          terms = Terms { keep, patience, stations: Frozen.of(stations) }
-          { return :kept(Kept.open(key, terms), "ok {key}\n") } catch e { explain(e) }
+      {
+        match command {
+          :block(station, block) => "ok {Hub.publish(station, block)}\n"
+          :promise(station, time) => "ok {Hub.promise(station, time)}\n"
+          :subscribe(patience, stations) => return :subscriber(patience, stations)
+          :keep(keep, patience, stations) => {
+            key = codec.hex(Random.bytes(16))
+            terms = Terms { keep, patience, stations: Frozen.of(stations) }
+            return :kept(Kept.open(key, terms), "ok {key}\n")
+          }
+          :rejoin(key, count) => return :kept(Kept.rejoin(key, count), "ok\n")
         }
-        :rejoin(key, count) => {
-          return :kept(Kept.rejoin(key, count), "ok\n")
-        } catch e {
-          explain(e)
-        }
+      } catch refusal {
+        refusal.line()
       }
     } else {
-      describe(:full)
+      Refusal.full.line()
     }
 
-    connection.send("{reply}\n")
+    connection.send(reply)
     connection.idle_timeout = station_idle_timeout
-  }
-}
-
-fn describe(refusal: Refusal) -> Text {
-  match refusal {
-    :in_the_future => "refused future"
-    :forgotten(horizon) => "refused too-old {horizon}"
-    :too_fragmented => "refused fragmented"
-    :full => "refused full"
-  }
-}
-
-fn explain(denial: Denial) -> Text {
-  match denial {
-    :full => "refused full"
-    :unknown => "refused unknown"
-    :out_of_range(low, high) => "refused range {low} {high}"
   }
 }
 
 // The listener calls this whenever a connection ends, unless handle_connection returned normally.
 pub fn send_goodbye(socket: net.Conn, reason: listener.EndReason) {
-  if goodbye(reason) is some(line) { _ = Net.write(socket, line) }
-}
-
-pub fn goodbye(reason: listener.EndReason) -> Text? {
-  match reason {
-    :full => "error the broker is full\n"
-    :idle => "error silent for too long\n"
-    :too_long => "error the line is too long\n"
-    :draining => "error shutting down\n"
-    :stopped(_) | :closed | :aborted => none
-  }
+  if replies.goodbye(reason) is some(line) { _ = Net.write(socket, line) }
 }

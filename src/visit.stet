@@ -4,11 +4,11 @@ import net
 import tasks
 import server/listener
 import ./commands { BadLine, Request, max_line_size }
-import ./kept { Kept, Visit, Presence }
+import ./kept { Kept, Presence, Visit }
 import ./output { Writer }
+import ./replies
 import ./shutdown { Readers }
 import ./subscription
-import ./talk
 
 const time_to_let_go = 1s
 const time_to_confirm = 1m
@@ -72,8 +72,8 @@ fn read_requests(edit connection: listener.Connection, visit: Visit) -> Text? {
       if not Kept.is_ending(visit) and not listener.is_draining() {
         Kept.mark_away(visit)
         return match problem {
-          BadLine(bad) => some("error {bad.problem}\n")
-          listener.EndReason(reason) => talk.goodbye(reason)
+          BadLine(bad) => some(replies.error(bad.problem))
+          listener.EndReason(reason) => replies.goodbye(reason)
         }
       }
 

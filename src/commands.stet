@@ -14,11 +14,11 @@ pub type Command =
   | keep(keep: Duration, patience: Duration, stations: List<Text>)
   | rejoin(key: Text, count: Int)
 
-// What a plain subscriber may send.
-pub type PlainRequest = drop(station: Text) | unsubscribe
+// What any subscriber may send.
+pub type Request = drop(station: Text) | unsubscribe
 
-// What the subscriber of a kept subscription may send.
-pub type Request = got(count: Int) | drop(station: Text) | unsubscribe
+// The subscriber of a kept subscription may confirm lines as well.
+pub type KeptRequest = got(count: Int) | common(Request)
 
 // `problem` is sent to the client, so it never quotes the line.
 pub data BadLine { problem: Text }
@@ -62,23 +62,25 @@ pub fn count_values(line: [u8]) -> Size {
   (line.count(byte => byte <= ' ') - 3).clamp(0, max_block_size)
 }
 
-pub fn parse_plain_request(line: [u8]) -> PlainRequest fails BadLine {
+// Unlike any other client, a plain subscriber isn't told that its line has to be UTF-8. It gets the
+// error for the word that has the bad bytes.
+pub fn parse_plain_request(line: [u8]) -> Request fails BadLine {
   text = line.utf8_lossy()
-  words = text.words().list()
-  match words {
-    ["drop", ..] => :drop(parse_dropped_name(words[1..]))
-    ["unsubscribe"] => :unsubscribe
-    else => fail BadLine { problem: "expected: unsubscribe" }
-  }
+  parse_request(text.words().list(), expected: "unsubscribe")
 }
 
-pub fn parse_request(line: [u8]) -> Request fails BadLine {
+pub fn parse_kept_request(line: [u8]) -> KeptRequest fails BadLine {
   words = words_of(line)
+  if words is ["got", count] { return :got(parse_count(count)) }
+  :common(parse_request(words, expected: "got N, or unsubscribe"))
+}
+
+fn parse_request(words: [Str], expected: Str) -> Request fails BadLine {
   match words {
-    ["got", count] => :got(parse_count(count))
-    ["drop", ..] => :drop(parse_dropped_name(words[1..]))
+    ["drop", station] => :drop(parse_name(station))
+    ["drop", ..] => fail BadLine { problem: "expected: drop STATION" }
     ["unsubscribe"] => :unsubscribe
-    else => fail BadLine { problem: "expected: got N, or unsubscribe" }
+    else => fail BadLine { problem: "expected: {expected}" }
   }
 }
 
@@ -121,11 +123,6 @@ fn parse_names(words: [Str]) -> List<Text> fails BadLine {
   names = words.map(parse_name)
   if Set.of(names).size < names.size { fail BadLine { problem: "a station is listed twice" } }
   names
-}
-
-fn parse_dropped_name(words: [Str]) -> Text fails BadLine {
-  [station] = words else fail BadLine { problem: "expected: drop STATION" }
-  parse_name(station)
 }
 
 fn parse_name(word: Str) -> Text fails BadLine {

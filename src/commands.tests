@@ -72,7 +72,8 @@ test "no line makes the parser panic" (line: List<u8>) { _ = is_rejected(line) }
 
 expect parse("keep 86400000 1500 B A") == :keep(24h, 1.5s, ["B", "A"])
 expect parse("rejoin abc123 0") == :rejoin("abc123", 0)
-expect parse_request(" got\t12 ") == :got(12) and parse_request("unsubscribe") == :unsubscribe
+expect parse_kept_request(" got\t12 ") == :got(12)
+expect parse_kept_request("unsubscribe") == :common(:unsubscribe)
 
 test "a malformed keep or rejoin is rejected" {
   expect is_rejected(
@@ -83,8 +84,8 @@ test "a malformed keep or rejoin is rejected" {
 
 test "a kept subscriber may only confirm, drop one station or unsubscribe" {
   line = each("", "got", "got -1", "got x", "got 1 2", "unsubscribe A", "rejoin K 0", "promise A 1")
-  expect parse_request(line) fails BadLine { .. }
-  expect parse_request(each("drop", "drop B A", "drop B*")) fails BadLine { .. }
+  expect parse_kept_request(line) fails BadLine { .. }
+  expect parse_kept_request(each("drop", "drop B A", "drop B*")) fails BadLine { .. }
 }
 
 expect parse_plain_request(" drop\tIU.ANMO ") == :drop("IU.ANMO")

@@ -34,6 +34,13 @@ pub fn read_line(edit connection: listener.Connection, edit progress: Progress) 
   line
 }
 
+// This is for a subscriber's lines. It returns none if only part of one has come, and doesn't wait.
+pub fn read_whole_line(edit connection: listener.Connection) -> List<u8>? {
+  if connection.buffered().has('\n') { return connection.read_line(max_line_size) }
+  if connection.buffered_size() > max_line_size + 1 { fail listener.EndReason.too_long }
+  none
+}
+
 fn wait_for_turn(edit progress: Progress, station: Str, memory: Size) {
   progress = Turns.add_block(progress, memory)
   if Memory.measure().is_plentiful() { return room.pause_while_overloaded(station, memory) }

@@ -6,9 +6,10 @@ import server/listener
 import ./backlog { Reading }
 import ./feed { Feed }
 import ./hub { Event, Hub }
-import ./kept { Charge, Ending, Kept, Terms }
+import ./kept { Charge, Kept, Terms }
 import ./ledger { Line, page_size }
 import ./pile { Pile }
+import ./replies { Ending }
 import ./room
 import ./shutdown
 import ./subscription { copies_in }

@@ -5,7 +5,7 @@ must only panic explicitly
 import tasks
 import ./hub { Hub, Membership }
 import ./ledger { Ledger, Line, page_size }
-import ./replies { Refusal }
+import ./replies { Ending, Refusal }
 
 const max_subscriptions = 1_000
 const opened = tasks.Notify.new()
@@ -39,12 +39,6 @@ pub data Terms { keep: Duration, patience: Duration, stations: Frozen<List<Text>
 
 // One of a subscription's connections. `id` is the subscription's, and is the same in the hub.
 pub data Visit { id: Int, number: Int }
-
-pub table Ending | line: Str {
-  unsubscribed   | "end unsubscribed\n"
-  shutdown       | "end shutdown\n"
-  fell_behind    | "error fell too far behind\n"
-}
 
 pub type Output = lines(List<Line>) | last_line(ending: Ending, after: Size) | nothing
 

@@ -1,5 +1,7 @@
 // The words that the broker sends, other than a command's `ok`.
 import server/listener
+import ./backlog { Reading }
+import ./feed { Item }
 import ./samples { Time }
 
 // Why a command had no effect. Its connection stays open.
@@ -19,6 +21,27 @@ pub fn Refusal.line(self) -> Text {
     :full => "refused full\n"
     :unknown => "refused unknown\n"
     :out_of_range(low, high) => "refused range {low} {high}\n"
+  }
+}
+
+// The last line of a feed, whether it's plain or kept.
+pub table Ending | line: Str {
+  unsubscribed   | "end unsubscribed\n"
+  shutdown       | "end shutdown\n"
+  fell_behind    | "error fell too far behind\n"
+}
+
+pub fn add_line(edit lines: Text, item: Item, stations: [Text]) {
+  match item {
+    :sample(Reading { source, sample }) => {
+      lines.add("sample {sample.time} {stations[source]} {sample.value}\n")
+    }
+    :late(Reading { source, sample }) => {
+      lines.add("late {sample.time} {stations[source]} {sample.value}\n")
+    }
+    :gap(source, time) => lines.add("gap {time} {stations[source]}\n")
+    :resume(source, time) => lines.add("resume {time} {stations[source]}\n")
+    :dropped(source) => lines.add("dropped {stations[source]}\n")
   }
 }
 

@@ -5,21 +5,19 @@ import net
 import tasks
 import server/listener
 import ./backlog { Reading, Source }
-import ./commands { BadLine, max_line_size }
-import ./feed { Feed, Item }
+import ./commands { BadLine }
+import ./feed { Feed }
 import ./hub { Event, Hub }
+import ./intake
 import ./output { Writer }
-import ./replies
+import ./replies { Ending }
 import ./shutdown { Readers }
 
 const chunk_size = 64 << 10
 
-type Ending =
-  | unsubscribed
-  | shutdown
-  | sent_bad_line(problem: Text)
-  | fell_behind
-  | failed(listener.EndReason)
+// A line that's bad or never ends is the end of a plain subscription, where it only makes a kept
+// subscriber away. If the connection itself has failed, there's no line to send.
+type LastLine = ending(Ending) | error(Text) | unsendable
 
 pub fn serve(edit connection: listener.Connection, stations: [Text], patience: Duration) {
   socket = connection.socket
@@ -57,16 +55,20 @@ fn converse(edit connection: listener.Connection, id: Int, stations: [Text], pat
   claim never uses Writer.write except [write]
 
   // `end` is only sent after the whole feed, and if the subscriber missed nothing.
-  claim before send_last_line(_, _, ending) {
+  claim before send_last_line(_, _, last_line) {
     read_and_send returned _
-      and (ending is :fell_behind
+      and (last_line is :ending(:fell_behind)
         or (last Hub.is_cut_off(id) returned false
           and after read_and_send returned _ { Hub.is_cut_off(id) called }))
   }
 
-  ending = read_and_send(edit connection, id, stations, patience) else :shutdown
+  last_line = read_and_send(edit connection, id, stations, patience) else :ending(:shutdown)
   var writer = Writer(connection.socket)
-  send_last_line(edit writer, id, if Hub.is_cut_off(id) { :fell_behind } else { ending })
+  send_last_line(
+    edit writer,
+    id,
+    if Hub.is_cut_off(id) { :ending(:fell_behind) } else { last_line },
+  )
 }
 
 // Returns how the subscriber ended its feed, if it did so before any stop.
@@ -75,43 +77,46 @@ fn read_and_send(
   id: Int,
   stations: [Text],
   patience: Duration,
-) -> Ending? {
+) -> LastLine? {
   claim if succeeds { send_feed returned _ }
 
   socket = connection.socket
-  (ending, _) = tasks.all(
+  (last_line, _) = tasks.all(
     () => read_requests(edit connection, id),
     () => send_feed(socket, id, stations, patience),
   )
 
-  ending
+  last_line
 }
 
 // Reads until the subscription has to end, and stops its news at once.
-fn read_requests(edit connection: listener.Connection, id: Int) -> Ending? {
-  ending = carry_out_drops(edit connection, id) catch problem {
+fn read_requests(edit connection: listener.Connection, id: Int) -> LastLine? {
+  last_line = carry_out_drops(edit connection, id) catch problem {
     match problem {
-      BadLine(bad) => :sent_bad_line(bad.problem)
-
-      // One that has closed its sending side may still be reading.
-      listener.EndReason(reason) => if reason is :closed { :unsubscribed } else { :failed(reason) }
+      BadLine(bad) => :error(replies.error(bad.problem))
+      listener.EndReason(:closed) => :ending(:unsubscribed)  // It may still be reading.
+      listener.EndReason(reason) => if replies.goodbye(reason) is some(line) {
+        :error(line)
+      } else {
+        :unsendable
+      }
     }
   }
 
   Hub.stop_news(id)
-  if listener.is_draining() { none } else { ending }
+  if listener.is_draining() { none } else { last_line }
 }
 
 // Part of a line ends nothing, since the subscriber is owed its samples until the rest has come.
-fn carry_out_drops(edit connection: listener.Connection, id: Int) -> Ending? {
+fn carry_out_drops(edit connection: listener.Connection, id: Int) -> LastLine? {
   claim before Hub.drop_station(_, _) { last listener.is_draining returned false }
 
   while not Hub.is_news_stopped(id) {
     woken_by =
       connection.wait_for_more_input_or(hub.end_of(id), forever, () => Hub.is_news_stopped(id))
     if woken_by is not :input { continue }
-    while read_whole_line(edit connection) is some(line) {
-      :drop(station) = commands.parse_plain_request(line) else return :unsubscribed
+    while intake.read_whole_line(edit connection) is some(line) {
+      :drop(station) = commands.parse_plain_request(line) else return :ending(:unsubscribed)
       if listener.is_draining() { return none }
       Hub.drop_station(id, station)
     }
@@ -147,23 +152,12 @@ fn send_feed(socket: net.ConnId, id: Int, stations: [Text], patience: Duration) 
   prove every reading: Reading { feed.copies_of(reading) == 0 }
 }
 
-// Returns none if only part of a line has come, and doesn't wait for the rest.
-pub fn read_whole_line(edit connection: listener.Connection) -> List<u8>? {
-  if connection.buffered().has('\n') { return connection.read_line(max_line_size) }
-  if connection.buffered_size() > max_line_size + 1 { fail listener.EndReason.too_long }
-  none
-}
-
-fn send_last_line(edit writer: Writer, id: Int, ending: Ending) {
-  line = match ending {
-    :unsubscribed => "end unsubscribed\n"
-    :shutdown => "end shutdown\n"
-    :sent_bad_line(problem) => replies.error(problem)
-    :fell_behind => "error fell too far behind\n"
-    :failed(reason) => replies.goodbye(reason) else fail reason
+fn send_last_line(edit writer: Writer, id: Int, last_line: LastLine) {
+  match last_line {
+    :ending(ending) => write(edit writer, id, ending.line)
+    :error(line) => write(edit writer, id, line)
+    :unsendable => fail listener.EndReason.aborted
   }
-
-  write(edit writer, id, line)
 }
 
 // The clock is only advanced with an empty inbox, so a promise that came in time always counts.
@@ -229,7 +223,7 @@ fn send_chunk(edit writer: Writer, edit feed: Feed, id: Int, stations: [Text]) -
 
   var lines = ""
   while lines.size < chunk_size and feed.next() is some(item) {
-    add_line(edit lines, item, stations)
+    replies.add_line(edit lines, item, stations)
   }
 
   report_backlog(edit feed, id)
@@ -249,18 +243,4 @@ fn report_backlog(edit feed: Feed, id: Int) {
 fn write(edit writer: Writer, id: Int, text: Str) {
   was_sent = writer.write(text, is_waiting => Hub.set_writing(id, is_waiting))
   if not was_sent { fail listener.EndReason.aborted }
-}
-
-pub fn add_line(edit lines: Text, item: Item, stations: [Text]) {
-  match item {
-    :sample(Reading { source, sample }) => {
-      lines.add("sample {sample.time} {stations[source]} {sample.value}\n")
-    }
-    :late(Reading { source, sample }) => {
-      lines.add("late {sample.time} {stations[source]} {sample.value}\n")
-    }
-    :gap(source, time) => lines.add("gap {time} {stations[source]}\n")
-    :resume(source, time) => lines.add("resume {time} {stations[source]}\n")
-    :dropped(source) => lines.add("dropped {stations[source]}\n")
-  }
 }

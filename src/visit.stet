@@ -3,12 +3,12 @@
 import net
 import tasks
 import server/listener
-import ./commands { BadLine, Request, max_line_size }
+import ./commands { BadLine, KeptRequest }
+import ./intake
 import ./kept { Kept, Presence, Visit }
 import ./output { Writer }
 import ./replies
 import ./shutdown { Readers }
-import ./subscription
 
 const time_to_let_go = 1s
 const time_to_confirm = 1m
@@ -105,17 +105,21 @@ fn take_last_confirmations(edit connection: listener.Connection, visit: Visit, l
   }
 }
 
-fn next_request(edit connection: listener.Connection, visit: Visit, timeout: Duration) -> Request? {
+fn next_request(
+  edit connection: listener.Connection,
+  visit: Visit,
+  timeout: Duration,
+) -> KeptRequest? {
   was_connected = Kept.is_connected(visit)
   woken_by = connection.wait_for_more_input_or(kept.visit_news(visit.id), timeout, () => {
     Kept.is_connected(visit) != was_connected
   })
 
   if woken_by is not :input { return none }
-  commands.parse_request(try subscription.read_whole_line(edit connection))
+  commands.parse_kept_request(try intake.read_whole_line(edit connection))
 }
 
-fn carry_out(request: Request, visit: Visit) {
+fn carry_out(request: KeptRequest, visit: Visit) {
   claim before Kept.drop_station(_, _) { last listener.is_draining returned false }
   claim before Kept.unsubscribe(_) { last listener.is_draining returned false }
 
@@ -123,8 +127,8 @@ fn carry_out(request: Request, visit: Visit) {
     :got(count) => if not Kept.confirm(visit, count) {
       fail BadLine { problem: "those lines haven't been sent" }
     }
-    :drop(station) => if not listener.is_draining() { Kept.drop_station(visit, station) }
-    :unsubscribe => if not listener.is_draining() { Kept.unsubscribe(visit) }
+    :common(:drop(station)) => if not listener.is_draining() { Kept.drop_station(visit, station) }
+    :common(:unsubscribe) => if not listener.is_draining() { Kept.unsubscribe(visit) }
   }
 }
 
@@ -137,7 +141,7 @@ fn write_feed(socket: net.ConnId, visit: Visit, stations: [Text]) -> Size? {
     match Kept.take_output(visit) {
       :lines(lines) => {
         text.clear()
-        for line in lines { subscription.add_line(edit text, line.item(), stations) }
+        for line in lines { replies.add_line(edit text, line.item(), stations) }
         if not write(edit writer, visit, text) { break }
         if listener.is_draining() { Kept.forget_sent_lines(visit) }
         _ = tasks.sleep(0s)  // A rejoin can ask for millions of lines.

@@ -5,14 +5,13 @@ import tasks
 import server/listener
 import ./backlog { Reading }
 import ./feed { Feed }
+import ./feeding { copies_in }
 import ./hub { Event, Hub }
 import ./kept { Charge, Kept, Terms }
 import ./ledger { Line, page_size }
 import ./pile { Pile }
 import ./replies { Ending }
 import ./room
-import ./shutdown
-import ./subscription { copies_in }
 
 // News this close together is taken in at once, as it would be for a subscriber that's reading.
 const one_moment = 1ms
@@ -64,12 +63,7 @@ fn make_feed(id: Int, terms: Terms) {
 
   var keeper = Keeper { id, feed: Feed(terms.stations.size, terms.patience, Hub.backlog_limit()) }
   ending = keeper.follow()
-
-  // If it fell behind, then the rest of its news came after it had ended.
-  Hub.stop_news(id)
-  _ = Hub.take_news(id)
-  keeper.unplayed_memory = 0
-  keeper.feed.reserve(0, 0)
+  keeper.discard_news()
   keeper.feed.stop_waiting()
   keeper.make_ready_lines()
   keeper.hand_over()
@@ -79,24 +73,31 @@ fn make_feed(id: Int, terms: Terms) {
   Kept.end(id, ending)
 }
 
+// If the subscriber fell behind, then the rest of its news came after its feed had ended.
+fn Keeper.discard_news(edit self) {
+  Hub.stop_news(@id)
+  _ = Hub.take_news(@id)
+  @unplayed_memory = 0
+
+  // A replay that stopped partway still has memory reserved for the blocks that it didn't play.
+  @feed.reserve(block_count: 0, early_count: 0)
+}
+
 // Makes lines until the subscription has to end.
 fn Keeper.follow(edit self) -> Ending {
   // `end` is only given if nothing was missed when the news stopped, and all of it was then played.
   claim if succeeds and result is not :fell_behind {
     last Hub.is_cut_off returned false
-      and (after find_ending returned _ { Keeper.catch_up called })
-      and last Keeper.catch_up returned true
+      and (after find_ending returned _ { Keeper.replay_news called })
+      and last Keeper.replay_news returned true
   }
 
   loop {
     // Once there's an ending, no more news can come.
     ending = find_ending(@id)
-    if not @catch_up() { return :fell_behind }
+    if not @replay_news() { return :fell_behind }
     if ending is some(reason) { return reason }
-    until_due = if @feed.next_deadline() is some(due) { due - Clock.monotonic() } else { forever }
-    timeout = min(until_due, shutdown.check_interval)
-    _ = hub.news_for(@id).wait_until(timeout, () => Hub.has_news(@id) or Hub.is_news_stopped(@id))
-    if tasks.is_canceled() { fail Forgotten {} }
+    if not feeding.wait_for_news(@feed, @id) { fail Forgotten {} }
   }
 }
 
@@ -107,7 +108,7 @@ fn find_ending(id: Int) -> Ending? {
 }
 
 // Plays all the news so far, or returns false at the first block that finds too much piled up.
-fn Keeper.catch_up(edit self) -> Bool {
+fn Keeper.replay_news(edit self) -> Bool {
   // It gains just the samples that were in the inbox.
   claim Hub.take_news.calls.size == 1
   claim if succeeds and result {
@@ -119,20 +120,18 @@ fn Keeper.catch_up(edit self) -> Bool {
   @unplayed_memory = Hub.inbox_memory(@id)
   var inbox = Hub.take_news(@id)
   (taken_at, limit) = (Clock.monotonic(), Hub.pile_limit())
-  @report_backlog()
+  feeding.report_backlog(edit @feed, @id, @unplayed_memory)
 
   // What's confirmed from here on was still piled up when this news came.
   @pile.confirm(Kept.confirmed(@id))
   spec events = inbox.events
-  loop {
+  while feeding.next_page(edit @feed, edit inbox) is some(page) {
     invariant every reading: Reading {
       @copies_of(reading) + copies_in(inbox.events, reading)
         == (old self).copies_of(reading) + copies_in(events, reading)
     }
 
-    @feed.reserve(inbox.block_count, inbox.early_count)
-    if inbox.is_empty() { break }
-    if not @play(inbox.take_page(), limit) { return false }
+    if not @replay_page(page, limit) { return false }
   }
 
   @advance_to(taken_at)
@@ -140,7 +139,7 @@ fn Keeper.catch_up(edit self) -> Bool {
   true
 }
 
-fn Keeper.play(edit self, take events: List<Event>, limit: Size) -> Bool {
+fn Keeper.replay_page(edit self, take events: List<Event>, limit: Size) -> Bool {
   claim if succeeds and result {
     every reading: Reading {
       @copies_of(reading) == (old self).copies_of(reading) + copies_in(old events, reading)
@@ -151,14 +150,8 @@ fn Keeper.play(edit self, take events: List<Event>, limit: Size) -> Bool {
     if event.news.arrived() - @now >= one_moment { @advance_to(event.news.arrived()) }
     @unplayed_memory -= event.news.memory()
     @pile.add_news(event.news.memory())
-    match event.news {
-      :block(block, arrived) => {
-        if @pile.is_over(limit) { return false }
-        @feed.add_block(event.source, block, arrived)
-      }
-      :promise(time, _) => @feed.add_promise(event.source, time)
-      :drop(_) => @feed.drop_station(event.source)
-    }
+    if event.news is :block(_, _) and @pile.is_over(limit) { return false }
+    feeding.play(edit @feed, event)
   }
 
   true
@@ -201,15 +194,9 @@ fn Keeper.hand_over(edit self) {
   claim every reading: Reading { @feed.copies_of(reading) == (old @feed).copies_of(reading) }
   claim @feed.has_stopped_waiting() == (old @feed).has_stopped_waiting()
 
-  @report_backlog()
+  feeding.report_backlog(edit @feed, @id, @unplayed_memory)
   if @lines.is_empty() { return }
   @handed_over = proof_only(@handed_over + @lines)
   Kept.add_lines(@id, replace(edit @lines, []))
   if not kept.line_news(@id).wait_until(forever, () => Kept.wants_lines(@id)) { fail Forgotten {} }
-}
-
-fn Keeper.report_backlog(edit self) {
-  @feed.forget_past_waits()
-  Hub.set_backlog_memory(@id, @feed.memory() + @unplayed_memory)
-  Hub.set_backlog_size(@id, @feed.block_count())
 }

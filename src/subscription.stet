@@ -1,12 +1,13 @@
-// Serves one subscriber. Its feed belongs to its own task, so the work of merging, and any wait for
-// a slow reader, happen outside the shared state. Another task reads, so that what the subscriber
-// says counts at once.
+// Serves one plain subscription, which ends with its connection. Its feed belongs to its own task,
+// so the work of merging, and any wait for a slow reader, happen outside the shared state. Another
+// task reads, so that what the subscriber says counts at once.
 import net
 import tasks
 import server/listener
-import ./backlog { Reading, Source }
+import ./backlog { Reading }
 import ./commands { BadLine }
 import ./feed { Feed }
+import ./feeding { copies_in }
 import ./hub { Event, Hub }
 import ./intake
 import ./output { Writer }
@@ -135,16 +136,13 @@ fn send_feed(socket: net.ConnId, id: Int, stations: [Text], patience: Duration) 
   var feed = Feed(stations.size, patience, Hub.backlog_limit()), writer = Writer(socket)
   write(edit writer, id, "ok\n")
   while not Hub.is_ending(id) and not listener.is_draining() {
-    catch_up(edit feed, id)
+    play_news(edit feed, id)
     while send_chunk(edit writer, edit feed, id, stations) {}
-    until_due = if feed.next_deadline() is some(due) { due - Clock.monotonic() } else { forever }
-    timeout = min(until_due, shutdown.check_interval)
-    _ = hub.news_for(id).wait_until(timeout, () => Hub.has_news(id) or Hub.is_news_stopped(id))
-    if tasks.is_canceled() { fail listener.EndReason.aborted }
+    if not feeding.wait_for_news(feed, id) { fail listener.EndReason.aborted }
   }
 
   Hub.stop_news(id)
-  catch_up(edit feed, id)
+  play_news(edit feed, id)
   feed.stop_waiting()
   while send_chunk(edit writer, edit feed, id, stations) {}
 
@@ -161,7 +159,7 @@ fn send_last_line(edit writer: Writer, id: Int, last_line: LastLine) {
 }
 
 // The clock is only advanced with an empty inbox, so a promise that came in time always counts.
-fn catch_up(edit feed: Feed, id: Int) {
+fn play_news(edit feed: Feed, id: Int) {
   // The feed gains just the samples that were in the inbox.
   claim Hub.take_news.calls.size == 1
   claim last Hub.take_news(id) returned taken and every reading: Reading {
@@ -170,48 +168,26 @@ fn catch_up(edit feed: Feed, id: Int) {
 
   var inbox = Hub.take_news(id)
   spec events = inbox.events
-  loop {
+  while feeding.next_page(edit feed, edit inbox) is some(page) {
     invariant every reading: Reading {
       feed.copies_of(reading) + copies_in(inbox.events, reading)
         == (old feed).copies_of(reading) + copies_in(events, reading)
     }
 
-    feed.reserve(inbox.block_count, inbox.early_count)
-    if inbox.is_empty() { break }
-    play(edit feed, inbox.take_page())
+    play_page(edit feed, page)
   }
 
   feed.advance_clock(Clock.monotonic())
   feed.set_max_memory(Hub.backlog_limit())
-  report_backlog(edit feed, id)
+  feeding.report_backlog(edit feed, id)
 }
 
-fn play(edit feed: Feed, events: [Event]) {
+fn play_page(edit feed: Feed, take events: List<Event>) {
   claim every reading: Reading {
-    feed.copies_of(reading) == (old feed).copies_of(reading) + copies_in(events, reading)
+    feed.copies_of(reading) == (old feed).copies_of(reading) + copies_in(old events, reading)
   }
 
-  for at, event in events {
-    invariant every reading: Reading {
-      feed.copies_of(reading) == (old feed).copies_of(reading) + copies_in(events[..at], reading)
-    }
-
-    match event.news {
-      :block(block, arrived) => feed.add_block(event.source, block, arrived)
-      :promise(time, _) => feed.add_promise(event.source, time)
-      :drop(_) => feed.drop_station(event.source)
-    }
-  }
-}
-
-pub spec fn copies_in(events: [Event], reading: Reading) -> Int {
-  events.count(event => carries(event, reading))
-}
-
-spec fn carries(event: Event, reading: Reading) -> Bool {
-  event.source == reading.source
-    and event.news is :block(block, _)
-    and block.samples.has(reading.sample)
+  for event in take events { feeding.play(edit feed, event) }
 }
 
 // Returns false once it has sent all that's ready.
@@ -226,17 +202,11 @@ fn send_chunk(edit writer: Writer, edit feed: Feed, id: Int, stations: [Text]) -
     replies.add_line(edit lines, item, stations)
   }
 
-  report_backlog(edit feed, id)
+  feeding.report_backlog(edit feed, id)
   if not lines.is_empty() { write(edit writer, id, lines) }
   if lines.size < chunk_size { return false }
   _ = tasks.sleep(0s)  // One promise can release millions of samples.
   true
-}
-
-fn report_backlog(edit feed: Feed, id: Int) {
-  feed.forget_past_waits()
-  Hub.set_backlog_memory(id, feed.memory())
-  Hub.set_backlog_size(id, feed.block_count())
 }
 
 // All output goes through here, so that the hub never pauses a station for a slow reader.

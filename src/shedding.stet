@@ -1,59 +1,6 @@
-// Who gives way when the broker is short of memory or of time.
+// Who gives way when memory is short: whose patience runs out early, who's evicted, and what's
+// refused.
 part of hub
-
-// How many more bytes a block takes in a feed than in an inbox, and an early one besides.
-const played_room = 8
-const early_room = 40
-
-// The bytes that a block takes in a subscriber's own lists.
-const block_room = 56
-
-// This is more lines than a fast reader has on their way to it.
-const most_unconfirmed = 4 << 20
-
-pub fn State.set_writing(edit self, id: Int, is_writing: Bool) {
-  @subscriber(id).is_writing = is_writing
-}
-
-pub fn State.set_backlog_memory(edit self, id: Int, memory: Size) {
-  @subscriber(id).backlog_memory = memory
-}
-
-pub fn State.set_backlog_size(edit self, id: Int, size: Size) {
-  @subscriber(id).backlog_size = size
-}
-
-pub fn State.set_kept(edit self, id: Int, is_away: Bool, unconfirmed_memory: Size) {
-  edit subscriber = @subscriber(id)
-  subscriber.is_kept = true
-  subscriber.is_away = is_away
-  if unconfirmed_memory < subscriber.unconfirmed_memory {
-    subscriber.confirmed_at = Clock.monotonic()
-  }
-
-  subscriber.unconfirmed_memory = unconfirmed_memory
-}
-
-pub fn State.growth(self) -> Growth {
-  var inboxes: i128 = 0, backlogs: i128 = 0
-  for _, subscriber in @subscribers {
-    inboxes += room_to_play(subscriber.inbox)
-    backlogs += subscriber.backlog_size * block_room
-  }
-
-  Growth {
-    inboxes: Size.of(inboxes) else panic("the inboxes are in memory"),
-    backlogs: Size.of(backlogs) else panic("the backlogs are in memory"),
-  }
-}
-
-// The runtime also lists the blocks that a task holds, at 24 bytes a slot, in a table that doubles
-// when it's three quarters full. test/small_blocks.stet fails if these numbers are too low.
-fn room_to_play(inbox: Inbox) -> Size {
-  slots = i128(1) << u64(inbox.block_count + inbox.block_count / 3).bit_width()
-  room = inbox.block_count * played_room + inbox.early_count * early_room + 24 * slots
-  Size.of(room) else panic("the inbox is in memory")
-}
 
 pub fn State.backlog_limit(self) -> Size { @max_backlog_memory }
 
@@ -252,33 +199,6 @@ fn State.shorten_records(edit self) {
   for _, edit station in @stations { station.forget_old_runs(runs_kept) }
 }
 
-spec fn State.is_within_share(self, subscriber: Subscriber) -> Bool {
-  subscriber.inbox_memory + subscriber.backlog_memory + subscriber.unconfirmed_memory
-    <= @memory.limit / 8 / max(@subscribers.size, 1)
-}
-
-// The rule in NOTES.md for someone who's away or doesn't confirm.
-spec fn State.is_absent(self, subscriber: Subscriber) -> Bool {
-  subscriber.is_away
-    or subscriber.unconfirmed_memory > 4 * 1024 * 1024
-    or 2 * subscriber.unconfirmed_memory > @max_inbox_memory
-    or (@memory.is_short()
-      and subscriber.unconfirmed_memory > @memory.limit / 8 / max(@subscribers.size, 1))
-}
-
-fn State.counts_as_absent(self, subscriber: Subscriber) -> Bool {
-  claim result == @is_absent(subscriber)
-
-  subscriber.is_absent(@unconfirmed_limit())
-}
-
-fn Subscriber.is_absent(self, limit: Size) -> Bool { @is_away or @unconfirmed_memory > limit }
-
-fn State.unconfirmed_limit(self) -> Size {
-  limit = min(most_unconfirmed, @max_inbox_memory / 2)
-  if @memory.is_short() { min(limit, @fair_share()) } else { limit }
-}
-
 // An ending feed takes nothing more in, and its reader is owed all of it. It may be sent in time to
 // make room. Once memory is very short, though, the others have to give way in its place.
 spec fn State.is_exempt(self, subscriber: Subscriber) -> Bool {
@@ -325,6 +245,11 @@ fn State.largest_holding(self) -> Int {
 // What each subscriber may hold, however short memory is.
 fn State.fair_share(self) -> Size { @memory.guaranteed() / max(@subscribers.size, 1) }
 
+spec fn State.is_within_share(self, subscriber: Subscriber) -> Bool {
+  subscriber.inbox_memory + subscriber.backlog_memory + subscriber.unconfirmed_memory
+    <= @memory.limit / 8 / max(@subscribers.size, 1)
+}
+
 // Memory that a large backlog is about to give up is no reason to refuse a station.
 fn State.is_out_of_memory(self) -> Bool {
   not @memory.has_room and @largest_holding() <= @fair_share()
@@ -341,114 +266,4 @@ pub type Room = enough | coming | lacking
 pub fn State.room_for_lines(self) -> Room {
   if not @memory.is_too_full_for_lines(@released_memory()) { return :enough }
   if @largest_holding() > @fair_share() { :coming } else { :lacking }
-}
-
-// Whether a station should let the broker catch up before it publishes news that takes `memory`.
-// Blocks are cheaper to take in than to send out, so a fast replay would otherwise cut off
-// subscribers that read at full speed.
-pub fn State.should_pause(self, name: Str, memory: Size) -> Bool {
-  // A station is paused well before it could fill the inbox of a subscriber that's keeping up.
-  claim every _, subscriber in @subscribers {
-    if @is_behind_on(subscriber) and @would_crowd(subscriber, name, memory) { result }
-  }
-
-  // It's only paused for a subscriber that chose it, and never just because someone reads slowly.
-  // Nor is it paused for someone who's away or doesn't confirm, or if it has sent little itself.
-  claim if result {
-    any _, subscriber in @subscribers {
-      subscriber.sources.has(name)
-        and not @is_absent(subscriber)
-        and ((@is_behind_on(subscriber) and @would_crowd(subscriber, name, memory))
-          or (@memory.is_very_short()
-            and not @is_within_share(subscriber)
-            and not @sends_little(name, memory)))
-    }
-  }
-
-  claim if result {
-    any _, subscriber in @subscribers { not subscriber.is_writing }
-  }
-
-  @subscribers.any((_, subscriber) => {
-    subscriber.is_crowded_by(name, memory, @max_inbox_memory / 4)
-      and not @counts_as_absent(subscriber)
-  }) or (@needs_allowance(name) and not @allowance.covers(name, memory, @memory))
-}
-
-// The rule in README.md, which counts this much more as sent.
-spec fn State.sends_little(self, name: Str, memory: Int) -> Bool {
-  @allowance.sent_by(name) + memory <= (@memory.limit / 32 - @allowance.used).floor_div(32)
-}
-
-// Once an inbox is past `room`, its stations get as much again between them, in equal parts. So one
-// that sends little carries on while another catches up.
-fn Subscriber.is_crowded_by(self, name: Str, memory: Size, room: Size) -> Bool {
-  if @is_writing or @inbox_memory <= room { return false }
-  source = @sources.get(name) else return false
-  @inbox_memory_from(source) + memory > room / @sources.size
-}
-
-spec fn State.is_behind_on(self, subscriber: Subscriber) -> Bool {
-  not subscriber.is_writing
-    and not @is_absent(subscriber)
-    and 4 * subscriber.inbox_memory > @max_inbox_memory
-}
-
-// Whether this much more would give the station over its equal part of a quarter of the inbox.
-spec fn State.would_crowd(self, subscriber: Subscriber, name: Str, memory: Int) -> Bool {
-  subscriber.sources.get(name) is some(source)
-    and memory_from(subscriber.inbox.events, source) + memory
-      > @max_inbox_memory / 4 / subscriber.sources.size
-}
-
-// Whether the station adds to a large backlog, while the broker is behind on making room.
-fn State.needs_allowance(self, name: Str) -> Bool {
-  @is_behind_on_making_room() and @subscribers.any((_, other) => {
-    other.memory() > @fair_share() and other.sources.has(name) and not @counts_as_absent(other)
-  })
-}
-
-fn State.is_making_room(self) -> Bool {
-  @memory.is_very_short() and @subscribers.any((_, subscriber) => @has_room_to_give(subscriber))
-}
-
-fn State.is_behind_on_making_room(self) -> Bool {
-  @memory.is_very_short() and @subscribers.any((_, subscriber) => {
-    not subscriber.is_writing and @has_room_to_give(subscriber)
-  })
-}
-
-// Without the margin, a backlog that's sitting at the limit would cause a pause after every block.
-fn State.has_room_to_give(self, subscriber: Subscriber) -> Bool {
-  subscriber.memory() > @max_backlog_memory + @max_backlog_memory / 16
-    and not @counts_as_absent(subscriber)
-    and @can_give_way(subscriber)
-}
-
-// A wait for a reader's socket makes no room, so it doesn't renew the allowance. But nobody is
-// paused during it, so what was sent before it can be forgotten.
-fn State.refresh_allowance(edit self) {
-  if not @is_making_room() { @allowance.renew() }
-  if not @is_behind_on_making_room() { @allowance.forget_old_news(Clock.monotonic()) }
-}
-
-fn State.count_as_sent(edit self, name: Str, memory: Size) {
-  claim @has_counted_at_most(old self, name, memory)
-
-  if @memory.is_plentiful() { return }
-  @allowance.count(name, memory, if @needs_allowance(name) { @cost_of(name, memory) } else { 0 })
-}
-
-// News is shared, but each of its subscribers has entries of its own, in lists that may double.
-fn State.cost_of(self, name: Str, memory: Size) -> Size {
-  holders = @subscribers.count((_, subscriber) => subscriber.sources.has(name))
-  Size.of(memory + holders * 2 * block_room) else panic("the subscribers are in memory")
-}
-
-// Whether up to `memory` more is counted as sent by this station, and nothing by any other.
-spec fn State.has_counted_at_most(self, earlier: State, name: Str, memory: Int) -> Bool {
-  every other: Text {
-    @allowance.sent_by(other)
-      <= earlier.allowance.sent_by(other) + if other == name { memory } else { 0 }
-  }
 }

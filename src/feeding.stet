@@ -7,9 +7,9 @@
 //   memory they lower the limit on its backlog.
 import tasks
 import ./backlog { Reading }
+import ./batch { Batch }
 import ./feed { Feed }
 import ./hub { Event, Hub }
-import ./inbox { Inbox }
 import ./shutdown
 
 // Waits until there's news, a sample is due, or it's time to look for a shutdown. Returns false if
@@ -23,9 +23,9 @@ pub fn wait_for_news(feed: Feed, id: Int) -> Bool {
 
 // Takes the oldest events, once the feed has reserved memory for all that are left. So it has none
 // reserved by the time that this returns none.
-pub fn next_page(edit feed: Feed, edit inbox: Inbox) -> List<Event>? {
-  feed.reserve(inbox.block_count, inbox.early_count)
-  if inbox.is_empty() { none } else { inbox.take_page() }
+pub fn next_page(edit feed: Feed, edit batch: Batch) -> List<Event>? {
+  feed.reserve(batch.block_count, batch.early_count)
+  if batch.is_empty() { none } else { batch.take_page() }
 }
 
 pub fn play(edit feed: Feed, take event: Event) {

@@ -11,7 +11,7 @@ const block_room = 56
 pub fn State.growth(self) -> Growth {
   var inboxes: i128 = 0, backlogs: i128 = 0
   for _, subscriber in @subscribers {
-    inboxes += room_to_play(subscriber.inbox)
+    inboxes += room_to_play(subscriber.inbox.batch)
     backlogs += subscriber.backlog_size * block_room
   }
 
@@ -23,9 +23,9 @@ pub fn State.growth(self) -> Growth {
 
 // The runtime also lists the blocks that a task holds, at 24 bytes a slot, in a table that doubles
 // when it's three quarters full. test/small_blocks.stet fails if these numbers are too low.
-fn room_to_play(inbox: Inbox) -> Size {
-  slots = i128(1) << u64(inbox.block_count + inbox.block_count / 3).bit_width()
-  room = inbox.block_count * played_room + inbox.early_count * early_room + 24 * slots
+fn room_to_play(batch: Batch) -> Size {
+  slots = i128(1) << u64(batch.block_count + batch.block_count / 3).bit_width()
+  room = batch.block_count * played_room + batch.early_count * early_room + 24 * slots
   Size.of(room) else panic("the inbox is in memory")
 }
 

@@ -7,8 +7,9 @@ part subscriber, growth, shedding, pausing
 import tasks
 import ./allowance { Allowance }
 import ./backlog { Source }
+import ./batch { Batch }
 import ./clocks { Clocks }
-import ./inbox { Inbox }
+import ./inbox { Inbox, memory_in }
 import ./memory { Growth, Memory }
 import ./released { Released }
 import ./replies { Refusal }
@@ -72,30 +73,31 @@ pub fn News.arrived(self) -> MonotonicTime {
   }
 }
 
-spec fn memory_from(events: [Event], source: Source) -> Int {
-  events.sum(event => if event.source == source { event.news.memory() } else { 0 })
-}
-
 // News of a station reaches a subscriber that chose it, once, and leaves any other untouched. It
 // only cuts one off if it doesn't fit in the inbox.
 spec fn is_told(before: Subscriber, after: Subscriber, name: Str, news: News, limit: Size) -> Bool {
   opaque
   source = before.sources.get(name) else return identical(after, before)
-  is_cut_off = before.is_cut_off or before.inbox_memory + news.memory() > before.inbox_limit(limit)
+  is_cut_off =
+    before.inbox.is_cut_off or before.inbox.memory + news.memory() > before.inbox_limit(limit)
   identical(after.sources, before.sources)
-    and after.is_cut_off == is_cut_off
+    and after.inbox.is_cut_off == is_cut_off
     and after.is_evicted == before.is_evicted
     and identical(
-      after.inbox.events,
-      if is_cut_off { before.inbox.events } else { before.inbox.events + [Event { source, news }] },
+      after.inbox.batch.events,
+      if is_cut_off {
+        before.inbox.batch.events
+      } else {
+        before.inbox.batch.events + [Event { source, news }]
+      },
     )
 }
 
 // Whether a subscriber still has the same stations and news, and is cut off only if it was before.
 spec fn has_same_news(before: Subscriber, after: Subscriber) -> Bool {
   identical(after.sources, before.sources)
-    and identical(after.inbox.events, before.inbox.events)
-    and after.is_cut_off == before.is_cut_off
+    and identical(after.inbox.batch.events, before.inbox.batch.events)
+    and after.inbox.is_cut_off == before.inbox.is_cut_off
 }
 
 pub type State {
@@ -332,7 +334,7 @@ fn State.announce(edit self, name: Str, news: News) {
     }
 
     source = subscriber.sources.get(name) else continue
-    subscriber.deliver(Event { source, news }, subscriber.inbox_limit(@max_inbox_memory))
+    subscriber.inbox.deliver(Event { source, news }, subscriber.inbox_limit(@max_inbox_memory))
     news_for(id).wake_all()
   }
 }
@@ -341,23 +343,23 @@ fn State.announce(edit self, name: Str, news: News) {
 pub fn State.subscribe(edit self, names: [Text]) -> Membership {
   claim not (old @subscribers).has(result.id)
   claim @subscribers.get(result.id) is some(joined)
-    and not joined.is_cut_off
+    and not joined.inbox.is_cut_off
     and not joined.is_evicted
     and joined.has_chosen(names)
-    and @are_promises_of(names, joined.inbox.events)
+    and @are_promises_of(names, joined.inbox.batch.events)
 
   now = Clock.monotonic()
   var subscriber = Subscriber {}
   for source, name in names {
-    invariant not subscriber.is_cut_off
+    invariant not subscriber.inbox.is_cut_off
       and not subscriber.is_evicted
       and not subscriber.is_news_stopped
     invariant subscriber.has_chosen(names[..source])
-    invariant @are_promises_of(names[..source], subscriber.inbox.events)
+    invariant @are_promises_of(names[..source], subscriber.inbox.batch.events)
 
     subscriber.sources[name] = source
     if @stations.get(name) is some(station) {
-      subscriber.add_to_inbox(Event { source, news: :promise(station.promised, now) })
+      subscriber.inbox.add(Event { source, news: :promise(station.promised, now) })
     }
   }
 
@@ -392,16 +394,16 @@ pub fn State.drop_station(edit self, id: Int, name: Str) {
   claim @has_left_others_alone(old self, id)
   claim (old @subscribers).get(id) is some(before)
     and @subscribers.get(id) is some(after)
-    and if not before.is_cut_off and before.sources.get(name) is some(source) {
-      not after.is_cut_off
+    and if not before.inbox.is_cut_off and before.sources.get(name) is some(source) {
+      not after.inbox.is_cut_off
         and (every other: Text {
           after.sources.get(other) == if other == name { none } else { before.sources.get(other) }
         })
         and any arrived: MonotonicTime {
           Clock.monotonic returned arrived
             and identical(
-              after.inbox.events,
-              before.inbox.events + [Event { source, news: :drop(arrived) }],
+              after.inbox.batch.events,
+              before.inbox.batch.events + [Event { source, news: :drop(arrived) }],
             )
         }
     } else {
@@ -409,10 +411,12 @@ pub fn State.drop_station(edit self, id: Int, name: Str) {
     }
 
   edit subscriber = @subscriber(id)
-  if subscriber.is_cut_off { return }  // A `dropped` line would hide the samples that it missed.
+
+  // A `dropped` line would hide the samples that it missed.
+  if subscriber.inbox.is_cut_off { return }
   source = subscriber.sources.swap_remove(name) else return
-  if subscriber.inbox_memory > Size.largest() - promise_memory { panic("the inbox is in memory") }
-  subscriber.add_to_inbox(Event { source, news: :drop(Clock.monotonic()) })
+  if subscriber.inbox.memory > Size.largest() - promise_memory { panic("the inbox is in memory") }
+  subscriber.inbox.add(Event { source, news: :drop(Clock.monotonic()) })
   subscriber.has_dropped_a_station = true
   news_for(id).wake_all()
 }
@@ -451,29 +455,26 @@ spec fn State.has_left_others_alone(self, earlier: State, id: Int) -> Bool {
 
 pub fn State.has_news(self, id: Int) -> Bool {
   subscriber = @subscriber(id)
-  subscriber.is_cut_off
-    or not subscriber.inbox.is_empty()
+  subscriber.inbox.is_cut_off
+    or not subscriber.inbox.batch.is_empty()
     or subscriber.backlog_memory > @backlog_limit_for(id)
 }
 
-pub fn State.inbox_memory(self, id: Int) -> Size { @subscriber(id).inbox_memory }
+pub fn State.inbox_memory(self, id: Int) -> Size { @subscriber(id).inbox.memory }
 
-pub fn State.take_news(edit self, id: Int) -> Inbox {
+pub fn State.take_news(edit self, id: Int) -> Batch {
   claim @has_left_others_alone(old self, id)
   claim (old @subscribers).get(id) is some(before)
     and @subscribers.get(id) is some(after)
-    and identical(result.events, before.inbox.events)
-    and after.inbox.is_empty()
+    and identical(result.events, before.inbox.batch.events)
+    and after.inbox.batch.is_empty()
     and identical(after.sources, before.sources)
-    and after.is_cut_off == before.is_cut_off
+    and after.inbox.is_cut_off == before.inbox.is_cut_off
 
-  edit subscriber = @subscriber(id)
-  subscriber.inbox_memory = 0
-  subscriber.inbox_memory_by_source.clear()
-  replace(edit subscriber.inbox, Inbox())
+  @subscriber(id).inbox.take_all()
 }
 
-pub fn State.is_cut_off(self, id: Int) -> Bool { @subscriber(id).is_cut_off }
+pub fn State.is_cut_off(self, id: Int) -> Bool { @subscriber(id).inbox.is_cut_off }
 
 pub fn State.is_evicted(self, id: Int) -> Bool { @subscriber(id).is_evicted }
 

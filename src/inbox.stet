@@ -1,63 +1,55 @@
-// The news that one subscriber has yet to take. It's in pages, so that a long inbox never doubles,
-// isn't copied as it's taken from the hub, and gives its memory back as fast as a feed needs more.
+// The news that one subscriber has yet to take, and how much memory that is.
 must only panic explicitly
 
+import ./backlog { Source }
+import ./batch { Batch }
 import ./hub { Event }
 
-const page_size = 1024
-
 pub type Inbox {
-  full_pages: Deque<Frozen<List<Event>>> = Deque(),
-  last_page: List<Event> = [],
-  pub readonly size: Size = 0,
-  pub readonly block_count: Size = 0,
-  pub readonly early_count: Size = 0,  // The blocks that came ahead of the broker's clock.
-
-  // All of it in one list, which only the claims read.
-  pub readonly events: ProofOnly<List<Event>> = proof_only([]),
+  pub readonly batch: Batch = Batch(),
+  pub readonly memory: Size = 0,
+  memory_by_source: Map<Source, Size> = Map(),
+  pub readonly is_cut_off: Bool = false,  // Once it has missed one event it gets no more.
 }
-  claim identical(@events, @full_pages.items().flat_map(page => page.value) + @last_page)
-  claim @size == @events.size and every page in @full_pages { not page.is_empty() }
-  claim @block_count == @events.count(is_block) and @early_count == @events.count(is_early)
+  claim @memory == @batch.events.sum(event => event.news.memory())
+  claim every source: Source { @memory_from(source) == memory_in(@batch.events, source) }
 
-fn is_block(event: Event) -> Bool { event.news is :block(_, _) }
-
-fn is_early(event: Event) -> Bool {
-  event.news is :block(block, arrived)
-    and block.samples.last() is some(last)
-    and not arrived.has_reached(last.time)
+pub spec fn memory_in(events: [Event], source: Source) -> Int {
+  events.sum(event => if event.source == source { event.news.memory() } else { 0 })
 }
 
 pub fn Inbox.new() -> Inbox {
-  claim result.events.is_empty()
+  claim result.batch.events.is_empty() and not result.is_cut_off
 
   Inbox {}
 }
 
-pub fn Inbox.is_empty(self) -> Bool { @size == 0 }
+pub fn Inbox.memory_from(self, source: Source) -> Size { @memory_by_source.get(source) else 0 }
 
-pub fn Inbox.push(edit self, take event: Event) {
-  claim identical(@events, old @events + [old event])
+// Adds the event if it fits, and otherwise cuts the subscriber off, so that its news has no holes.
+pub fn Inbox.deliver(edit self, take event: Event, max_memory: Size) {
+  claim @is_cut_off == (old @is_cut_off or old @memory + (old event).news.memory() > max_memory)
+  claim identical(
+    @batch.events,
+    if @is_cut_off { old @batch.events } else { old @batch.events + [old event] },
+  )
 
-  @size = Size.of(@size + 1) else panic("the inbox is in memory")
-  @block_count += Int(is_block(event))
-  @early_count += Int(is_early(event))
-  @events = proof_only(@events + [event])
-  @last_page.push(event)
-  if @last_page.size == page_size {
-    @full_pages.push_back(Frozen.of(replace(edit @last_page, [])))
-  }
+  if event.news.memory() > max_memory - @memory { @is_cut_off = true }
+  if not @is_cut_off { @add(event) }
 }
 
-// Removes the oldest events, and returns them.
-pub fn Inbox.take_page(edit self) -> List<Event> {
-  claim identical(result + @events, old @events)
-  claim result.is_empty() == (old @events).is_empty()
+// Adds the event however full the inbox is.
+pub fn Inbox.add(edit self, take event: Event) {
+  proved require @memory + event.news.memory() <= Size.largest()
 
-  page = @full_pages.pop_front()?.into_owned() else replace(edit @last_page, [])
-  @size -= page.size
-  @block_count -= page.count(is_block)
-  @early_count -= page.count(is_early)
-  @events = proof_only(@events[page.size..])
-  page
+  memory = event.news.memory()
+  @memory += memory
+  @memory_by_source.get_or_insert(event.source, 0) += memory
+  @batch.push(event)
+}
+
+pub fn Inbox.take_all(edit self) -> Batch {
+  @memory = 0
+  @memory_by_source.clear()
+  replace(edit @batch, Batch())
 }

@@ -118,16 +118,16 @@ fn Keeper.replay_news(edit self) -> Bool {
   }
 
   @unplayed_memory = Hub.inbox_memory(@id)
-  var inbox = Hub.take_news(@id)
+  var batch = Hub.take_news(@id)
   (taken_at, limit) = (Clock.monotonic(), Hub.pile_limit())
   feeding.report_backlog(edit @feed, @id, @unplayed_memory)
 
   // What's confirmed from here on was still piled up when this news came.
   @pile.confirm(Kept.confirmed(@id))
-  spec events = inbox.events
-  while feeding.next_page(edit @feed, edit inbox) is some(page) {
+  spec events = batch.events
+  while feeding.next_page(edit @feed, edit batch) is some(page) {
     invariant every reading: Reading {
-      @copies_of(reading) + copies_in(inbox.events, reading)
+      @copies_of(reading) + copies_in(batch.events, reading)
         == (old self).copies_of(reading) + copies_in(events, reading)
     }
 

@@ -41,21 +41,21 @@ spec fn State.sends_little(self, name: Str, memory: Int) -> Bool {
 // Once an inbox is past `room`, its stations get as much again between them, in equal parts. So one
 // that sends little carries on while another catches up.
 fn Subscriber.is_crowded_by(self, name: Str, memory: Size, room: Size) -> Bool {
-  if @is_writing or @inbox_memory <= room { return false }
+  if @is_writing or @inbox.memory <= room { return false }
   source = @sources.get(name) else return false
-  @inbox_memory_from(source) + memory > room / @sources.size
+  @inbox.memory_from(source) + memory > room / @sources.size
 }
 
 spec fn State.is_behind_on(self, subscriber: Subscriber) -> Bool {
   not subscriber.is_writing
     and not @is_absent(subscriber)
-    and 4 * subscriber.inbox_memory > @max_inbox_memory
+    and 4 * subscriber.inbox.memory > @max_inbox_memory
 }
 
 // Whether this much more would give the station over its equal part of a quarter of the inbox.
 spec fn State.would_crowd(self, subscriber: Subscriber, name: Str, memory: Int) -> Bool {
   subscriber.sources.get(name) is some(source)
-    and memory_from(subscriber.inbox.events, source) + memory
+    and memory_in(subscriber.inbox.batch.events, source) + memory
       > @max_inbox_memory / 4 / subscriber.sources.size
 }
 

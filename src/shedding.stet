@@ -103,7 +103,7 @@ pub fn State.make_room(edit self, memory: Memory) {
 
   // Whatever the stations send, nobody who's there to read an ending feed loses it.
   claim every id, before in old @subscribers {
-    if (before.is_news_stopped or before.is_cut_off) and not @is_absent(before) {
+    if (before.is_news_stopped or before.inbox.is_cut_off) and not @is_absent(before) {
       @subscribers.get(id) is some(after) and after.is_evicted == before.is_evicted
     }
   }
@@ -202,7 +202,7 @@ fn State.shorten_records(edit self) {
 // An ending feed takes nothing more in, and its reader is owed all of it. It may be sent in time to
 // make room. Once memory is very short, though, the others have to give way in its place.
 spec fn State.is_exempt(self, subscriber: Subscriber) -> Bool {
-  (subscriber.is_news_stopped or subscriber.is_cut_off)
+  (subscriber.is_news_stopped or subscriber.inbox.is_cut_off)
     and not @is_absent(subscriber)
     and @memory.is_very_short()
 }
@@ -246,7 +246,7 @@ fn State.largest_holding(self) -> Int {
 fn State.fair_share(self) -> Size { @memory.guaranteed() / max(@subscribers.size, 1) }
 
 spec fn State.is_within_share(self, subscriber: Subscriber) -> Bool {
-  subscriber.inbox_memory + subscriber.backlog_memory + subscriber.unconfirmed_memory
+  subscriber.inbox.memory + subscriber.backlog_memory + subscriber.unconfirmed_memory
     <= @memory.limit / 8 / max(@subscribers.size, 1)
 }
 

@@ -166,11 +166,11 @@ fn play_news(edit feed: Feed, id: Int) {
     feed.copies_of(reading) == (old feed).copies_of(reading) + copies_in(taken.events, reading)
   }
 
-  var inbox = Hub.take_news(id)
-  spec events = inbox.events
-  while feeding.next_page(edit feed, edit inbox) is some(page) {
+  var batch = Hub.take_news(id)
+  spec events = batch.events
+  while feeding.next_page(edit feed, edit batch) is some(page) {
     invariant every reading: Reading {
-      feed.copies_of(reading) + copies_in(inbox.events, reading)
+      feed.copies_of(reading) + copies_in(batch.events, reading)
         == (old feed).copies_of(reading) + copies_in(events, reading)
     }
 

@@ -417,7 +417,7 @@ pub fn State.drop_station(edit self, id: Int, name: Str) {
   source = subscriber.sources.swap_remove(name) else return
   if subscriber.inbox.memory > Size.largest() - promise_memory { panic("the inbox is in memory") }
   subscriber.inbox.add(Event { source, news: :drop(Clock.monotonic()) })
-  subscriber.has_dropped_a_station = true
+  if edit subscriber.keeping is some(kept) { kept.has_dropped_a_station = true }
   news_for(id).wake_all()
 }
 

@@ -408,8 +408,8 @@ test "lines that a drop released end nobody's wait, and at 60% whoever has the m
   percent = each(60, 61)
   var (state, members) = hub_holding([0, 0, 8_000])
   for i, unconfirmed in [3_000, 1_500] {
-    state.drop_station(members[i].id, "AB"[i..i + 1])
     state.set_kept(members[i].id, false, unconfirmed)
+    state.drop_station(members[i].id, "AB"[i..i + 1])
   }
 
   memory = state.without_released_lines(memory_at(percent))

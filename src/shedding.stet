@@ -9,7 +9,7 @@ pub fn State.backlog_limit(self) -> Size { @max_backlog_memory }
 pub fn State.backlog_limit_for(self, id: Int) -> Size {
   subscriber = @subscriber(id)
   if not @memory.is_short() or @counts_as_absent(subscriber) { return @max_backlog_memory }
-  max(@max_backlog_memory - subscriber.unconfirmed_memory, 0)
+  max(@max_backlog_memory - subscriber.unconfirmed_memory(), 0)
 }
 
 pub fn State.pile_limit(self) -> Size { @max_inbox_memory }
@@ -24,10 +24,6 @@ pub fn State.without_released_lines(edit self, memory: Memory) -> Memory {
 
   part = @released.part_of(memory.used, @released_memory())
   Memory { ..memory, used: memory.used - part }
-}
-
-fn Subscriber.released_memory(self) -> Size {
-  if @has_dropped_a_station { @unconfirmed_memory } else { 0 }
 }
 
 fn State.released_memory(self) -> Size {
@@ -46,8 +42,8 @@ pub fn State.forget_unconfirmed_releases(edit self) {
       and identical(after, Subscriber { ..before, is_evicted: after.is_evicted })
       and if after.is_evicted != before.is_evicted {
         after.is_evicted
-          and before.has_dropped_a_station
-          and before.unconfirmed_memory > (old self).fair_share()
+          and before.keeping?.has_dropped_a_station == true
+          and before.unconfirmed_memory() > (old self).fair_share()
           and @memory.is_critical((old self).released_memory())
       }
   }
@@ -113,7 +109,7 @@ pub fn State.make_room(edit self, memory: Memory) {
   claim every _, subscriber in @subscribers {
     if memory.is_short() and @is_largest(subscriber) and not @is_within_share(subscriber) {
       subscriber.memory() > @max_backlog_memory
-        and if memory.is_critical() and subscriber.is_away { subscriber.is_evicted }
+        and if memory.is_critical() and subscriber.is_away() { subscriber.is_evicted }
         and if memory.is_critical() and (subscriber.is_writing or @is_absent(subscriber)) {
           subscriber.is_evicted
             or any _, other in @subscribers { @is_absent(other) and other.is_evicted }
@@ -182,7 +178,8 @@ fn Subscriber.goes(self, limits: Limits, now: MonotonicTime, is_any_silent: Bool
 
 fn Subscriber.goes_first(self, limits: Limits, now: MonotonicTime) -> Bool {
   @is_in_the_way(limits)
-    and (@is_away or (@is_absent(limits.unconfirmed_memory) and now - @confirmed_at >= 1s))
+    and @keeping is some(kept)
+    and (kept.is_away or (@is_absent(limits.unconfirmed_memory) and now - kept.confirmed_at >= 1s))
 }
 
 // Waiting for it to read, to confirm or to come back would hold up the stations.
@@ -246,7 +243,7 @@ fn State.largest_holding(self) -> Int {
 fn State.fair_share(self) -> Size { @memory.guaranteed() / max(@subscribers.size, 1) }
 
 spec fn State.is_within_share(self, subscriber: Subscriber) -> Bool {
-  subscriber.inbox.memory + subscriber.backlog_memory + subscriber.unconfirmed_memory
+  subscriber.inbox.memory + subscriber.backlog_memory + subscriber.unconfirmed_memory()
     <= @memory.limit / 8 / max(@subscribers.size, 1)
 }
 

@@ -133,7 +133,13 @@ pub type State {
     @max_backlog_memory == old @max_backlog_memory
   }
 
-  claim every method except [make_room, evict_those_over, forget_unconfirmed_releases, subscriber] {
+  claim every method except [
+    make_room,
+    evict_those_over,
+    evict_where,
+    forget_unconfirmed_releases,
+    subscriber,
+  ] {
     every id, after in @subscribers {
       if after.is_evicted {
         (old @subscribers).get(id) is some(before) and before.is_evicted

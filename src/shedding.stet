@@ -51,20 +51,8 @@ pub fn State.forget_unconfirmed_releases(edit self) {
   if not @memory.is_critical(@released_memory()) { return }
   var most = 0
   for _, subscriber in @subscribers { most = max(most, subscriber.released_memory()) }
-  limit = max(most / 8 * 7, @fair_share())
-  for id, edit subscriber in @subscribers {
-    invariant every other, before in old @subscribers {
-      @subscribers.get(other) is some(after)
-        and identical(after, Subscriber { ..before, is_evicted: after.is_evicted })
-        and if after.is_evicted != before.is_evicted {
-          after.is_evicted and before.released_memory() > limit
-        }
-    }
-
-    if subscriber.released_memory() <= limit { continue }
-    subscriber.is_evicted = true
-    end_of(id).wake_all()
-  }
+  limit = @limit_just_under(most)
+  @evict_where(subscriber => subscriber.released_memory() > limit)
 }
 
 // While memory is short, this keeps the limit on backlogs a little under the largest. So those give
@@ -126,7 +114,7 @@ pub fn State.make_room(edit self, memory: Memory) {
   if not memory.is_short() { return @refresh_allowance() }
 
   @shorten_records()
-  limit = max(@largest_holding() / 8 * 7, @fair_share())
+  limit = @limit_just_under(@largest_holding())
   @max_backlog_memory = min(limit, @max_inbox_memory)
   @refresh_allowance()
 
@@ -157,16 +145,27 @@ fn State.evict_those_over(edit self, limits: Limits, now: MonotonicTime) {
   }
 
   is_any_silent = @subscribers.any((_, other) => other.goes_first(limits, now))
+  @evict_where(subscriber => subscriber.goes(limits, now, is_any_silent))
+}
+
+fn State.evict_where(edit self, has_to_go: fn(Subscriber) -> Bool) {
+  claim identical(self, State { ..old self, subscribers: @subscribers })
+  claim @subscribers.size == (old @subscribers).size
+  claim every id, _ in @subscribers { (old @subscribers).has(id) }
+  claim every id, before in old @subscribers {
+    @subscribers.get(id) is some(after)
+      and identical(after, Subscriber { ..before, is_evicted: after.is_evicted })
+      and after.is_evicted == (before.is_evicted or has_to_go(before))
+  }
+
   for id, edit subscriber in @subscribers {
     invariant every other, before in old @subscribers {
       @subscribers.get(other) is some(after)
         and identical(after, Subscriber { ..before, is_evicted: after.is_evicted })
-        and after.is_evicted
-          == (before.is_evicted
-            or (not _rest.has(other) and before.goes(limits, now, is_any_silent)))
+        and after.is_evicted == (before.is_evicted or (not _rest.has(other) and has_to_go(before)))
     }
 
-    if not subscriber.goes(limits, now, is_any_silent) { continue }
+    if not has_to_go(subscriber) { continue }
     subscriber.is_evicted = true
     end_of(id).wake_all()
   }
@@ -238,6 +237,9 @@ fn State.largest_holding(self) -> Int {
 
   largest
 }
+
+// Those within an eighth of the largest give way with it, but nobody who's within their share.
+fn State.limit_just_under(self, largest: Int) -> Int { max(largest / 8 * 7, @fair_share()) }
 
 // What each subscriber may hold, however short memory is.
 fn State.fair_share(self) -> Size { @memory.guaranteed() / max(@subscribers.size, 1) }

@@ -8,7 +8,7 @@ const early_room = 40
 // The bytes that a block takes in a subscriber's own lists.
 const block_room = 56
 
-pub fn State.growth(self) -> Growth {
+fn State.growth(self) -> Growth {
   var inboxes: i128 = 0, backlogs: i128 = 0
   for _, subscriber in @subscribers {
     inboxes += room_to_play(subscriber.inbox.batch)

@@ -39,13 +39,10 @@ pub shared port Hub = State {
   set_backlog_memory,
   set_backlog_size,
   set_kept,
-  growth,
   backlog_limit,
   backlog_limit_for,
   pile_limit,
-  without_released_lines,
   make_room,
-  forget_unconfirmed_releases,
   has_room_to_keep,
   should_pause,
   room_for_lines,
@@ -124,20 +121,26 @@ pub type State {
     }
   }
 
-  claim every method except [publish, promise, make_room, shorten_records, subscriber] {
-    identical(@stations, old @stations)
-  }
+  claim every method except [
+    publish,
+    promise,
+    make_room,
+    shed_backlogs,
+    shorten_records,
+    subscriber,
+  ] { identical(@stations, old @stations) }
 
-  // Only `make_room` lowers the limit on backlogs, and only these evict a subscriber.
-  claim every method except [make_room, subscriber] {
+  // Only making room lowers the limit on backlogs, or evicts a subscriber.
+  claim every method except [make_room, shed_backlogs, subscriber] {
     @max_backlog_memory == old @max_backlog_memory
   }
 
   claim every method except [
     make_room,
+    shed_backlogs,
     evict_those_over,
     evict_where,
-    forget_unconfirmed_releases,
+    shed_released_lines,
     subscriber,
   ] {
     every id, after in @subscribers {
@@ -163,6 +166,7 @@ pub type State {
     announce,
     count_as_sent,
     make_room,
+    shed_backlogs,
     refresh_allowance,
     subscriber,
   ] { identical(@allowance, old @allowance) }

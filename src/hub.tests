@@ -138,23 +138,23 @@ fn memory_at(percent: Size) -> Memory {
 
 test "only the largest backlogs give way, and only while memory is short" {
   var (state, members) = hub_holding([8_000, 7_500, 7_000])
-  state.make_room(memory_at(50))
+  state.shed_backlogs(memory_at(50))
   expect state.backlog_limit() == 100_000
 
-  state.make_room(memory_at(51))
+  state.shed_backlogs(memory_at(51))
   expect state.backlog_limit() == 7_000
   expect members.map(member => state.has_news(member.id)) == [true, true, false]
 
-  state.make_room(memory_at(50))
+  state.shed_backlogs(memory_at(50))
   expect state.backlog_limit() == 100_000
 }
 
 test "while the broker is behind on making room, it pauses only what adds to a large backlog" {
   var (state, members) = hub_holding([8_000, 1_001, 1_000])
-  state.make_room(memory_at(55))
+  state.shed_backlogs(memory_at(55))
   expect not state.should_pause(each("A", "B", "C"), block_memory)
 
-  state.make_room(memory_at(56))
+  state.shed_backlogs(memory_at(56))
   expect state.should_pause("A", block_memory)
     and state.should_pause("B", block_memory)
     and not state.should_pause("C", block_memory)
@@ -172,7 +172,7 @@ fn hub_behind_on(stations: [Text], subscribers: Size) -> (State, List<Membership
   var state = new(256 * megabyte)
   members = List.filled_by(subscribers, _ => state.subscribe(stations))
   for member in members { state.set_backlog_memory(member.id, 130 * megabyte) }
-  state.make_room(very_short)
+  state.shed_backlogs(very_short)
   (state, members)
 }
 
@@ -180,7 +180,7 @@ fn hub_behind_on(stations: [Text], subscribers: Size) -> (State, List<Membership
 fn State.try_to_send(edit self, name: Str, index: Int, size: Size) -> Bool {
   values = List.filled(size, i32(0))
   block = Block.evenly_spaced(index * 10_000, 1, values) else panic("out of range")
-  @make_room(@memory)
+  @shed_backlogs(@memory)
   if @should_pause(name, block.memory()) { return false }
   expect @publish(name, block) == size
   true
@@ -217,9 +217,9 @@ test "a quiet station carries on, whichever others flood or are silent" (
   others = List.filled_by(if crowd is :none_more { 0 } else { 1_000 }, i => "other-{i}")
   var (state, _members) = hub_behind_on(["0", "1", "2", "3", "QUIET"] + others, subscribers: 4)
   if crowd is :idle {
-    state.make_room(filling)
+    state.shed_backlogs(filling)
     for name in others { expect state.try_to_send(name, 0, 1) }
-    state.make_room(very_short)
+    state.shed_backlogs(very_short)
   }
 
   var index = 0
@@ -235,12 +235,12 @@ test "a quiet station carries on, whichever others flood or are silent" (
 test "dozens of stations that were catching up leave the allowance to a quiet one" {
   busy = List.filled_by(50, i => "{i}")
   var (state, _members) = hub_behind_on(busy + ["QUIET"], subscribers: 40)
-  state.make_room(filling)
+  state.shed_backlogs(filling)
   for name in busy {
     for index in 0..70 { expect state.try_to_send(name, index, 100) }
   }
 
-  state.make_room(very_short)
+  state.shed_backlogs(very_short)
   for name in busy {
     var index = 70
     while state.try_to_send(name, index, 100) { index += 1 }
@@ -252,16 +252,16 @@ test "dozens of stations that were catching up leave the allowance to a quiet on
 test "a station that was busy sends little after two seconds, unless the broker is still behind" {
   (memory, is_writing) = (each(filling, very_short), each(false, true))
   var (state, members) = hub_behind_on(["A"], subscribers: 1)
-  state.make_room(filling)
+  state.shed_backlogs(filling)
   for index in 0..2 { expect state.try_to_send("A", index, 10_000) }
   state.set_writing(members[0].id, is_writing)
   for _ in 0..2 {
     _ = tasks.sleep(1s)
-    state.make_room(memory)
+    state.shed_backlogs(memory)
   }
 
   state.set_writing(members[0].id, false)
-  state.make_room(very_short)
+  state.shed_backlogs(very_short)
   expect state.try_to_send("A", 2, 1) == (memory == filling or is_writing)
 }
 
@@ -290,11 +290,11 @@ test "room is kept for lists to double, and only an inbox's can get its subscrib
   expect state.publish("B", block_at(0)) == 10
   expect state.growth() == Growth { inboxes: 104, backlogs: 2_800 }
 
-  state.make_room(Memory { ..memory_at(50), growth: state.growth() })
+  state.shed_backlogs(Memory { ..memory_at(50), growth: state.growth() })
   expect state.backlog_limit() == 7_000 and not state.is_evicted(members[0].id)
   expect state.memory.is_very_short()
 
-  state.make_room(Memory { ..memory_at(60), growth: state.growth() })
+  state.shed_backlogs(Memory { ..memory_at(60), growth: state.growth() })
   expect state.is_evicted(members[0].id)
 }
 
@@ -302,29 +302,29 @@ test "a backlog that's one block over the limit pauses nothing" {
   var (state, members) = hub_holding([8_000, 7_000, 0])
   state.set_writing(members[0].id, true)
   expect state.publish("B", block_at(0)) == 10
-  state.make_room(memory_at(56))
+  state.shed_backlogs(memory_at(56))
   expect state.has_news(members[1].id) and not state.should_pause("B", block_memory)
 }
 
 test "a block is refused for memory only if no backlog is over its share" {
   var (state, members) = hub_holding([1_001, 1_000, 1_000])
-  state.make_room(memory_at(70))
+  state.shed_backlogs(memory_at(70))
   expect state.backlog_limit() == 1_000
   expect state.publish("D", block_at(0)) == 10
 
   state.set_backlog_memory(members[0].id, 1_000)
   expect state.publish("D", block_at(10)) fails :full
-  state.make_room(memory_at(69))
+  state.shed_backlogs(memory_at(69))
   expect state.publish("D", block_at(10)) == 10
 }
 
 test "a subscriber is evicted only if memory is critical, it's among the largest and isn't reading" {
   var (state, members) = hub_holding([8_000, 8_000, 7_000])
   for i in [0, 2] { state.set_writing(members[i].id, true) }
-  state.make_room(memory_at(60))
+  state.shed_backlogs(memory_at(60))
   expect not members.any(member => state.is_evicted(member.id))
 
-  state.make_room(memory_at(61))
+  state.shed_backlogs(memory_at(61))
   expect members.map(member => state.is_evicted(member.id)) == [true, false, false]
 }
 
@@ -332,17 +332,17 @@ test "an ending feed isn't evicted, and the others give way for it once memory i
   var (state, members) = hub_holding([8_000, 4_000, 1_000])
   state.stop_news(members[0].id)
   for member in members { state.set_writing(member.id, true) }
-  state.make_room(memory_at(55))
+  state.shed_backlogs(memory_at(55))
   expect state.backlog_limit() == 7_000
 
-  state.make_room(memory_at(56))
+  state.shed_backlogs(memory_at(56))
   expect state.backlog_limit() == 3_500
 
-  state.make_room(memory_at(61))
+  state.shed_backlogs(memory_at(61))
   expect members.map(member => state.is_evicted(member.id)) == [false, true, false]
 
   state.set_backlog_memory(members[1].id, 0)
-  state.make_room(memory_at(70))
+  state.shed_backlogs(memory_at(70))
   expect state.publish("C", block_at(0)) fails :full
 }
 
@@ -352,7 +352,7 @@ test "a subscriber within its share isn't evicted, even with more than the limit
   state.set_backlog_memory(member.id, 1_000)
   state.set_writing(member.id, true)
   expect state.publish("A", block_at(0)) == 10
-  state.make_room(memory_at(61))
+  state.shed_backlogs(memory_at(61))
   expect not state.is_evicted(member.id)
 }
 
@@ -361,15 +361,15 @@ test "someone who's away or doesn't confirm gives way like one who isn't reading
   var (state, members) = hub_holding([8_000 - unconfirmed, 8_000, 7_000 - unconfirmed])
   for i in [0, 2] { state.set_kept(members[i].id, is_away, unconfirmed) }
   state.set_writing(members[1].id, true)
-  state.make_room(memory_at(60))
+  state.shed_backlogs(memory_at(60))
   expect not members.any(member => state.is_evicted(member.id))
   expect not ["A", "B", "C"].any(name => state.should_pause(name, block_memory))
 
-  state.make_room(memory_at(61))
+  state.shed_backlogs(memory_at(61))
   expect members.map(member => state.is_evicted(member.id)) == [true, false, false]
 
   state.remove(members[0].id)
-  state.make_room(memory_at(61))
+  state.shed_backlogs(memory_at(61))
   expect members[1..].map(member => state.is_evicted(member.id)) == [true, false]
 }
 
@@ -379,17 +379,17 @@ test "someone who's only behind on confirming isn't forgotten along with those w
   for member in members[..2] { state.set_kept(member.id, false, 2_000) }
   state.set_kept(members[1].id, false, 1_900)
   _ = tasks.sleep(silence)
-  state.make_room(memory_at(61))
+  state.shed_backlogs(memory_at(61))
   expect members.map(member => state.is_evicted(member.id)) == [true, silence > 0s, false]
 }
 
 test "while a reader's stations are paused, those of someone who's away carry on at its own cost" {
   var (state, members) = hub_holding([8_000, 1_001, 1_000])
   for member in members[1..] { state.set_kept(member.id, true, 0) }
-  state.make_room(memory_at(60))
+  state.shed_backlogs(memory_at(60))
   expect state.should_pause("A", block_memory) and not state.should_pause("B", block_memory)
 
-  state.make_room(memory_at(61))
+  state.shed_backlogs(memory_at(61))
   expect members.map(member => state.is_evicted(member.id)) == [false, true, false]
 }
 
@@ -397,10 +397,10 @@ test "while memory is short, a backlog makes room for lines that are about to be
   var (state, members) = hub_holding([900, 0, 0])
   id = members[0].id
   state.set_kept(id, false, 700)
-  state.make_room(memory_at(50))
+  state.shed_backlogs(memory_at(50))
   expect state.backlog_limit_for(id) == 100_000
 
-  state.make_room(memory_at(51))
+  state.shed_backlogs(memory_at(51))
   expect state.backlog_limit_for(id) == 700 and state.has_news(id)
 }
 
@@ -412,9 +412,8 @@ test "lines that a drop released end nobody's wait, and at 60% whoever has the m
     state.drop_station(members[i].id, "AB"[i..i + 1])
   }
 
-  memory = state.without_released_lines(memory_at(percent))
-  state.make_room(memory)
-  state.forget_unconfirmed_releases()
+  memory = memory_at(percent)
+  state.make_room(Memory { ..memory, used: memory.used - state.growth().inboxes })
   expect state.backlog_limit() == 100_000
   expect members.map(member => state.is_evicted(member.id)) == [percent == 61, false, false]
 }
@@ -422,7 +421,7 @@ test "lines that a drop released end nobody's wait, and at 60% whoever has the m
 test "a new kept subscription needs memory that's free, or that a large backlog will give up" {
   (percent, largest) = (each(50, 51, 70), each(1_000, 1_001))
   var (state, _members) = hub_holding([largest, 0, 0])
-  state.make_room(memory_at(percent))
+  state.shed_backlogs(memory_at(percent))
   expect state.has_room_to_keep() == (percent == 50 or (percent == 51 and largest > 1_000))
 }
 
@@ -439,10 +438,10 @@ test "once memory is short, what's remembered behind promises fits an eighth of 
     }
 
     _ = state.promise("{station}", block_counts[station] * 20)
-    state.make_room(Memory { ..short, used: 1_000 * count })
+    state.shed_backlogs(Memory { ..short, used: 1_000 * count })
   }
 
-  state.make_room(short)
+  state.shed_backlogs(short)
 
   // A block that's sent again is never taken as new, and the latest ones aren't refused.
   var remembered = 0

@@ -6,9 +6,12 @@ import net
 import runtime
 import server/config
 
+// A drop turns blocks that were shared into lines of the subscriber's own, and goes on doing so.
+// Nobody else may pay for those, so they're counted in `released` and not in `used`.
 pub data Memory {
   limit: Size = Size.largest(),
   used: Size = 0,
+  released: Size = 0,
   has_room: Bool = true,  // This is false from about 70% of the limit.
   growth: Growth = Growth {},
 }
@@ -17,6 +20,7 @@ pub data Memory {
 // take their inboxes into their feeds at once, and their backlogs' lists all double at once.
 pub data Growth { inboxes: Size = 0, backlogs: Size = 0 }
 
+// Only the hub can add `growth`, and tell which part of `used` is `released`.
 pub fn Memory.measure() -> Memory {
   limit = read(:memory_limit) else return Memory {}
   Memory { limit, used: read(:memory) else 0, has_room: config.has_memory_for_growth() }
@@ -35,10 +39,13 @@ pub fn Memory.is_very_short(self) -> Bool { @is_past(55, @growth.backlogs) }
 
 // Some of the largest backlogs aren't being read, so their subscribers are evicted. The last stage
 // has stopped the backlogs growing, so this one needn't allow for that.
-pub fn Memory.is_critical(self, more: Size = 0) -> Bool { @is_past(60, more) }
+pub fn Memory.is_critical(self) -> Bool { @is_past(60) }
+
+// There's no room for the lines that drops released, so those who hold them are evicted.
+pub fn Memory.is_too_full_for_releases(self) -> Bool { @is_past(60, @released) }
 
 // Long lines aren't read any further. Not far beyond this, the runtime ends connections.
-pub fn Memory.is_too_full_for_lines(self, more: Size) -> Bool { @is_past(65, more) }
+pub fn Memory.is_too_full_for_lines(self) -> Bool { @is_past(65, @released) }
 
 fn Memory.is_past(self, percent: Int, more: Size = 0) -> Bool {
   require 0 <= percent <= 100

@@ -10,16 +10,9 @@ const retry_interval = 5ms
 pub fn make_room() {
   // During a shutdown, no subscriber is evicted to make room.
   claim before Hub.make_room(_) { last listener.is_draining returned false }
-  claim before Hub.forget_unconfirmed_releases() { last listener.is_draining returned false }
 
   if listener.is_draining() { fail listener.EndReason.draining }
-  var memory = Memory.measure()
-  if memory.is_plentiful() { return Hub.make_room(memory) }
-
-  // These visit every subscriber.
-  memory.growth = Hub.growth()
-  Hub.make_room(Hub.without_released_lines(memory))
-  Hub.forget_unconfirmed_releases()
+  Hub.make_room(Memory.measure())
 }
 
 pub fn pause_while_overloaded(station: Str, memory: Size) {

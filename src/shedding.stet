@@ -14,16 +14,70 @@ pub fn State.backlog_limit_for(self, id: Int) -> Size {
 
 pub fn State.pile_limit(self) -> Size { @max_inbox_memory }
 
-// A drop turns blocks that were shared into lines of the subscriber's own, and goes on doing so.
-// Nobody else may pay for those, so all that's decided for them goes by memory without them.
-pub fn State.without_released_lines(edit self, memory: Memory) -> Memory {
-  claim result == Memory { ..memory, used: result.used } and result.used <= memory.used
+// Takes in how full memory is, and has the subscribers give way as far as that calls for.
+pub fn State.make_room(edit self, measured: Memory) {
+  claim last State.assess(measured: measured) returned memory and @memory == memory
+  claim State.shed_backlogs(memory: @memory) called and State.shed_released_lines called
   claim every _, subscriber in @subscribers {
-    result.used <= max(memory.used - subscriber.released_memory(), 0)
+    if @is_spared(subscriber) {
+      min(subscriber.memory(), @max_inbox_memory) <= @max_backlog_memory
+    }
   }
 
-  part = @released.part_of(memory.used, @released_memory())
-  Memory { ..memory, used: memory.used - part }
+  // There are only two grounds for an eviction.
+  claim every id, before in old @subscribers {
+    @subscribers.get(id) is some(after)
+      and identical(after, Subscriber { ..before, is_evicted: after.is_evicted })
+      and if after.is_evicted != before.is_evicted {
+        after.is_evicted and (@may_go_for_backlog(before) or @may_go_for_releases(before))
+      }
+  }
+
+  claim every name: Text { @allowance.sent_by(name) <= (old @allowance).sent_by(name) }
+
+  @shed_backlogs(@assess(measured))
+  @shed_released_lines()
+}
+
+// Whatever the stations send, nobody who's there to read an ending feed loses it.
+spec fn State.may_go_for_backlog(self, subscriber: Subscriber) -> Bool {
+  @memory.is_critical()
+    and if @is_absent(subscriber) {
+      not @is_within_share(subscriber)
+        and (not @is_spared(subscriber) or @is_behind_on_making_room())
+    } else {
+      subscriber.is_writing
+        and not @is_spared(subscriber)
+        and not (subscriber.is_news_stopped or subscriber.inbox.is_cut_off)
+    }
+}
+
+spec fn State.may_go_for_releases(self, subscriber: Subscriber) -> Bool {
+  @memory.is_too_full_for_releases()
+    and subscriber.keeping is some(kept)
+    and kept.has_dropped_a_station
+    and kept.unconfirmed_memory > @fair_share()
+}
+
+// Adds what only the subscribers can tell. That means visiting them all, so it waits until it could
+// matter.
+fn State.assess(edit self, measured: Memory) -> Memory {
+  claim result.limit == measured.limit and result.has_room == measured.has_room
+  claim result.used <= measured.used
+  claim if measured.is_plentiful() {
+    result == measured
+  } else {
+    last State.released_memory returned total
+      and result.released == total
+      and every _, subscriber in @subscribers {
+        result.used <= max(measured.used - subscriber.released_memory(), 0)
+      }
+  }
+
+  if measured.is_plentiful() { return measured }
+  released = @released_memory()
+  used = measured.used - @released.part_of(measured.used, released)
+  Memory { ..measured, used, released, growth: @growth() }
 }
 
 fn State.released_memory(self) -> Size {
@@ -34,30 +88,9 @@ fn State.released_memory(self) -> Size {
   Size.of(total) else panic("the lines are in memory")
 }
 
-// If there's no room for those lines as well, the subscribers that have the most of them give way.
-pub fn State.forget_unconfirmed_releases(edit self) {
-  claim identical(self, State { ..old self, subscribers: @subscribers })
-  claim every id, before in old @subscribers {
-    @subscribers.get(id) is some(after)
-      and identical(after, Subscriber { ..before, is_evicted: after.is_evicted })
-      and if after.is_evicted != before.is_evicted {
-        after.is_evicted
-          and before.keeping?.has_dropped_a_station == true
-          and before.unconfirmed_memory() > (old self).fair_share()
-          and @memory.is_critical((old self).released_memory())
-      }
-  }
-
-  if not @memory.is_critical(@released_memory()) { return }
-  var most = 0
-  for _, subscriber in @subscribers { most = max(most, subscriber.released_memory()) }
-  limit = @limit_just_under(most)
-  @evict_where(subscriber => subscriber.released_memory() > limit)
-}
-
 // While memory is short, this keeps the limit on backlogs a little under the largest. So those give
 // way first, and the others aren't touched.
-pub fn State.make_room(edit self, memory: Memory) {
+fn State.shed_backlogs(edit self, memory: Memory) {
   claim @memory == memory and @max_backlog_memory <= @max_inbox_memory
   claim if memory.has_room
       and 2 * (memory.used + memory.growth.inboxes + memory.growth.backlogs) <= memory.limit {
@@ -75,21 +108,8 @@ pub fn State.make_room(edit self, memory: Memory) {
     @subscribers.get(id) is some(after)
       and identical(after, Subscriber { ..before, is_evicted: after.is_evicted })
       and if after.is_evicted != before.is_evicted {
-        after.is_evicted
-          and memory.is_critical()
-          and if @is_absent(after) {
-            not @is_within_share(after) and (not @is_spared(after) or @is_behind_on_making_room())
-          } else {
-            before.is_writing and not @is_spared(after)
-          }
+        after.is_evicted and @may_go_for_backlog(before)
       }
-  }
-
-  // Whatever the stations send, nobody who's there to read an ending feed loses it.
-  claim every id, before in old @subscribers {
-    if (before.is_news_stopped or before.inbox.is_cut_off) and not @is_absent(before) {
-      @subscribers.get(id) is some(after) and after.is_evicted == before.is_evicted
-    }
   }
 
   // Before memory runs out, the largest has to give way, whether it reads or not. It's only let off
@@ -148,6 +168,40 @@ fn State.evict_those_over(edit self, limits: Limits, now: MonotonicTime) {
   @evict_where(subscriber => subscriber.goes(limits, now, is_any_silent))
 }
 
+fn Subscriber.goes(self, limits: Limits, now: MonotonicTime, is_any_silent: Bool) -> Bool {
+  if is_any_silent { @goes_first(limits, now) } else { @is_in_the_way(limits) }
+}
+
+fn Subscriber.goes_first(self, limits: Limits, now: MonotonicTime) -> Bool {
+  @is_in_the_way(limits)
+    and @keeping is some(kept)
+    and (kept.is_away or (@is_absent(limits.unconfirmed_memory) and now - kept.confirmed_at >= 1s))
+}
+
+// Waiting for it to read, to confirm or to come back would hold up the stations.
+fn Subscriber.is_in_the_way(self, limits: Limits) -> Bool {
+  if @is_absent(limits.unconfirmed_memory) { return @memory() > limits.absent_memory }
+  @is_writing and not @is_ending() and @memory() > limits.memory
+}
+
+// If there's no room for the lines that drops released, those who have the most of them give way.
+fn State.shed_released_lines(edit self) {
+  claim identical(self, State { ..old self, subscribers: @subscribers })
+  claim every id, before in old @subscribers {
+    @subscribers.get(id) is some(after)
+      and identical(after, Subscriber { ..before, is_evicted: after.is_evicted })
+      and if after.is_evicted != before.is_evicted {
+        after.is_evicted and @may_go_for_releases(before)
+      }
+  }
+
+  if not @memory.is_too_full_for_releases() { return }
+  var most = 0
+  for _, subscriber in @subscribers { most = max(most, subscriber.released_memory()) }
+  limit = @limit_just_under(most)
+  @evict_where(subscriber => subscriber.released_memory() > limit)
+}
+
 fn State.evict_where(edit self, has_to_go: fn(Subscriber) -> Bool) {
   claim identical(self, State { ..old self, subscribers: @subscribers })
   claim @subscribers.size == (old @subscribers).size
@@ -169,22 +223,6 @@ fn State.evict_where(edit self, has_to_go: fn(Subscriber) -> Bool) {
     subscriber.is_evicted = true
     end_of(id).wake_all()
   }
-}
-
-fn Subscriber.goes(self, limits: Limits, now: MonotonicTime, is_any_silent: Bool) -> Bool {
-  if is_any_silent { @goes_first(limits, now) } else { @is_in_the_way(limits) }
-}
-
-fn Subscriber.goes_first(self, limits: Limits, now: MonotonicTime) -> Bool {
-  @is_in_the_way(limits)
-    and @keeping is some(kept)
-    and (kept.is_away or (@is_absent(limits.unconfirmed_memory) and now - kept.confirmed_at >= 1s))
-}
-
-// Waiting for it to read, to confirm or to come back would hold up the stations.
-fn Subscriber.is_in_the_way(self, limits: Limits) -> Bool {
-  if @is_absent(limits.unconfirmed_memory) { return @memory() > limits.absent_memory }
-  @is_writing and not @is_ending() and @memory() > limits.memory
 }
 
 // From now on, each station remembers only as much behind its promise as fits in its share.
@@ -263,6 +301,6 @@ pub type Room = enough | coming | lacking
 
 // Lines that have only partly arrived can fill memory too, whichever stations they're from.
 pub fn State.room_for_lines(self) -> Room {
-  if not @memory.is_too_full_for_lines(@released_memory()) { return :enough }
+  if not @memory.is_too_full_for_lines() { return :enough }
   if @largest_holding() > @fair_share() { :coming } else { :lacking }
 }

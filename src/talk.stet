@@ -25,7 +25,6 @@ pub fn handle_connection(edit connection: listener.Connection) {
   claim never uses Hub.publish except [answer_commands]
   claim never uses Hub.promise except [answer_commands]
   claim never uses Hub.make_room except [make_room]
-  claim never uses Hub.forget_unconfirmed_releases except [make_room]
 
   match take answer_commands(edit connection) {
     :subscriber(patience, stations) => subscription.serve(edit connection, stations, patience)
